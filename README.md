@@ -1,0 +1,3 @@
+# Cut Path Joiner
+
+`cutjoin` joins loose line segments into continuous vinyl cuts. SPEC.md describes it.

@@ -1,0 +1,42 @@
+// Points and segments. Every length is a whole number of nanometers, so comparisons are exact.
+
+// A kilometer. It's far beyond any roll of vinyl, and products of lengths still fit in an i128.
+pub const max_coordinate = 1_000_000_000_000
+
+pub type Coordinate = Int where -max_coordinate <= it <= max_coordinate
+pub type Tolerance = Int where 0 <= it <= max_coordinate
+
+pub data Point { x: Coordinate, y: Coordinate }
+
+// `line` is the line of the input that the segment came from, counting from 1.
+pub data Segment { from: Point, to: Point, line: Int }
+
+pub fn squared_distance(a: Point, b: Point) -> i128 {
+  dx = i128(a.x - b.x)
+  dy = i128(a.y - b.y)
+  dx * dx + dy * dy
+}
+
+// What it means for two points to be no farther apart than `limit`.
+pub spec fn no_farther(a: Point, b: Point, limit: Int) -> Bool {
+  (a.x - b.x) * (a.x - b.x) + (a.y - b.y) * (a.y - b.y) <= limit * limit
+}
+
+pub fn is_within(a: Point, b: Point, limit: Size) -> Bool {
+  claim result == no_farther(a, b, limit)
+
+  squared_distance(a, b) <= i128(limit) * limit
+}
+
+test "a distance is measured in a straight line, and the limit itself is within it" {
+  origin = Point { x: 0, y: 0 }
+  expect is_within(origin, Point { x: 3, y: -4 }, 5)
+  expect not is_within(origin, Point { x: 4, y: 4 }, 5)
+  expect is_within(origin, origin, 0)
+}
+
+test "opposite corners of the largest sheet don't overflow" {
+  low = Point { x: -max_coordinate, y: -max_coordinate }
+  high = Point { x: max_coordinate, y: max_coordinate }
+  expect not is_within(low, high, 2 * max_coordinate) and is_within(low, high, 3 * max_coordinate)
+}

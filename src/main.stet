@@ -1,0 +1,46 @@
+// The command line. Only this module reads or writes anything.
+import cli
+import io
+import system
+import ./artwork
+
+// Joins loose line segments into continuous cutting paths.
+data Options {
+  file: cli.FileOrDash?,  // a segment on each line, as x1 y1 x2 y2 in mm (default: standard input)
+}
+
+Options is cli.Cli { file as "FILE" }
+
+// Each case holds the message for the user.
+type Failure = bad_artwork(Text) | read_failed(Text) | write_failed(Text)
+
+fn run(options: Options) {
+  input = io.reader_or_stdin(options.file?.path()).read_all() catch e {
+    fail Failure.read_failed("{e}")
+  }
+
+  segments = artwork.read(input) catch e {
+    fail Failure.bad_artwork("line {e.line}: {e.problem.message}")
+  }
+
+  io.with_stdout(add => add("{segments.size} segments\n")) catch e {
+    fail Failure.write_failed("the output is incomplete: {e}")
+  }
+}
+
+fn report_error(exit_code: u8, message: Str) -> u8 {
+  io.report(exit_code, "cutjoin: {system.unquoted_line(message)}")
+}
+
+fn main() -> u8 {
+  options = cli.read<Options>("cutjoin") catch e { return cli.report(e) }
+  run(options) catch failure {
+    return match failure {
+      :bad_artwork(message) => report_error(1, message)
+      :read_failed(message) => report_error(2, message)
+      :write_failed(message) => report_error(3, message)
+    }
+  }
+
+  0
+}
