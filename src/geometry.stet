@@ -28,6 +28,15 @@ pub fn is_within(a: Point, b: Point, limit: Size) -> Bool {
   squared_distance(a, b) <= i128(limit) * limit
 }
 
+// Rounded down to a whole nanometer.
+pub fn distance(a: Point, b: Point) -> Size {
+  dx = F64(a.x - b.x)
+  dy = F64(a.y - b.y)
+  (dx * dx + dy * dy).sqrt().to_int() else panic("coordinates are in range")
+}
+
+pub fn Segment.length(self) -> Size { distance(@from, @to) }
+
 test "a distance is measured in a straight line, and the limit itself is within it" {
   origin = Point { x: 0, y: 0 }
   expect is_within(origin, Point { x: 3, y: -4 }, 5)

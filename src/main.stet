@@ -3,13 +3,32 @@ import cli
 import io
 import system
 import ./artwork
+import ./doubles
+import ./geometry { Tolerance }
+import ./millimeters
 
 // Joins loose line segments into continuous cutting paths.
 data Options {
   file: cli.FileOrDash?,  // a segment on each line, as x1 y1 x2 y2 in mm (default: standard input)
+  tolerance: Millimeters = Millimeters { nanometers: 50_000 },  // join ends this close together
 }
 
-Options is cli.Cli { file as "FILE" }
+Options is cli.Cli { file as "FILE", tolerance as "-t --tolerance MM" }
+
+data Millimeters { nanometers: Tolerance }
+
+Millimeters is Shown {
+  fn text(self) -> Text { millimeters.text(@nanometers) }
+}
+
+Millimeters is FromText {
+  misfit = "must be from 0 to 1000000 mm"
+
+  fn read(text: Str) -> Millimeters? {
+    nanometers = millimeters.parse(text) catch _ { return none }
+    Millimeters { nanometers: try Tolerance.of(nanometers) }
+  }
+}
 
 // Each case holds the message for the user.
 type Failure = bad_artwork(Text) | read_failed(Text) | write_failed(Text)
@@ -23,7 +42,8 @@ fn run(options: Options) {
     fail Failure.bad_artwork("line {e.line}: {e.problem.message}")
   }
 
-  io.with_stdout(add => add("{segments.size} segments\n")) catch e {
+  sifted = doubles.sift(segments, options.tolerance.nanometers)
+  io.with_stdout(add => add("{sifted.kept.size} segments\n")) catch e {
     fail Failure.write_failed("the output is incomplete: {e}")
   }
 }

@@ -27,3 +27,10 @@ test "bad artwork exits with 1, and a missing file with 2" with scenarios {
       == CommandResult { exit_code: 2, stderr: "cutjoin: \"x\": no such file or folder\n" }
   })
 }
+
+test "a tolerance that isn't a length is refused" with scenarios {
+  with_tool(() => {
+    result = run_command("in --tolerance={each("-1", "wide", "1e7")}")
+    expect result.exit_code == 2 and result.stderr.contains("must be from 0 to 1000000 mm")
+  })
+}

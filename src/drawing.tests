@@ -1,0 +1,33 @@
+// Helpers that draw artwork for the tests. Their numbers are in nanometers.
+import random
+import ./geometry { Point, Segment }
+
+// Numbers the segments from line 1.
+pub fn drawn(rows: [[Int; 4]]) -> List<Segment> {
+  List.filled_by(rows.size, index => {
+    [x1, y1, x2, y2] = rows[index]
+    Segment { from: Point { x: x1, y: y1 }, to: Point { x: x2, y: y2 }, line: index + 1 }
+  })
+}
+
+// Up to 40 segments between a few jittered points, so that there are many junctions, near misses,
+// doubles and ties, and lengths on both sides of a small tolerance.
+pub fn tangle(seed: u64) -> List<Segment> {
+  var rng = random.new(seed)
+  side = rng.between(2, 5)
+  spacing = rng.between(1, 40)
+  jitter = rng.below(8)
+  drawn(List.filled_by(rng.below(41), _ => {
+    var row = [0; 4]
+    for edit number in row {
+      number = (rng.below(side) - 1) * spacing + rng.between(0, jitter)
+    }
+
+    row
+  }))
+}
+
+pub type SmallTolerance = Int where 0 <= it <= 24
+
+// The models' own measure, which shares nothing with the program's.
+pub fn squared(a: Point, b: Point) -> Int { (a.x - b.x).pow(2) + (a.y - b.y).pow(2) }
