@@ -5,6 +5,7 @@ import system
 import ./artwork
 import ./doubles
 import ./geometry { Tolerance }
+import ./joins
 import ./millimeters
 
 // Joins loose line segments into continuous cutting paths.
@@ -43,7 +44,9 @@ fn run(options: Options) {
   }
 
   sifted = doubles.sift(segments, options.tolerance.nanometers)
-  io.with_stdout(add => add("{sifted.kept.size} segments\n")) catch e {
+  partners = joins.join(sifted.kept, options.tolerance.nanometers)
+  join_count = partners.count(partner => partner is not none) / 2
+  io.with_stdout(add => add("{sifted.kept.size} segments, {join_count} joined\n")) catch e {
     fail Failure.write_failed("the output is incomplete: {e}")
   }
 }

@@ -9,7 +9,7 @@ fn with_tool(scene: fn()) {
 
 test "the artwork comes from a file or standard input" with scenarios {
   with_tool(() => {
-    expected = CommandResult { stdout: "2 segments\n" }
+    expected = CommandResult { stdout: "2 segments, 1 joined\n" }
     expect run_command("in") == expected
     expect run_command("-", input: corner) == expected
     expect run_command("", input: corner) == expected

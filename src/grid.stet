@@ -1,0 +1,54 @@
+// A spatial hash that's built once, and finds the entries within a fixed radius of a point.
+import parallel
+import ./cells { Cells, bucket }
+import ./geometry { Point, is_within }
+
+pub data Entry<T: Plain> { point: Point, value: T }
+
+pub type Grid<T: Plain> {
+  // Sorted by bucket, so a pass over them finds each one's neighbors already in the cache.
+  pub readonly entries: List<Entry<T>>,
+  // Bucket b has the entries from starts[b] up to starts[b + 1].
+  starts: List<u32>,
+  cells: Cells,
+  radius: Size,
+}
+
+pub fn Grid.new<T: Plain>(take entries: List<Entry<T>>, radius: Size) -> Grid<T> {
+  cells = Cells.for_radius(radius)
+  bucket_count = entries.size + 1
+  parallel.sort_by_int(edit entries, entry => bucket(cells.hash(entry.point), bucket_count))
+
+  var starts = List.filled(bucket_count + 1, u32(0))
+  for entry in entries {
+    starts[bucket(cells.hash(entry.point), bucket_count) + 1] += 1
+  }
+
+  for index in 1..starts.size { starts[index] += starts[index - 1] }
+
+  Grid { entries, starts, cells, radius }
+}
+
+// Passes on the position in `entries` of each one that's within the radius. A position comes twice
+// if two of the cells share a bucket.
+pub inline fn Grid.each_near<T: Plain>(self, point: Point, visit: fn(Int)) {
+  @cells.each_near(point, @radius, hash => {
+    home = bucket(hash, @starts.size - 1)
+    for slot in Int(@starts[home])..Int(@starts[home + 1]) {
+      if is_within(point, @entries[slot].point, @radius) { visit(slot) }
+    }
+  })
+}
+
+test "a search finds exactly the entries within the radius" (spots: List<(i8, i8)>, radius: u8) {
+  points = spots.map(((x, y)) => Point { x, y })
+  grid = Grid.new(List.filled_by(points.size, n => Entry { point: points[n], value: n }), radius)
+  for center in points {
+    var found = Set<Int>()
+    grid.each_near(center, slot => { found.add(grid.entries[slot].value) })
+    for n, point in points {
+      squared = (point.x - center.x).pow(2) + (point.y - center.y).pow(2)
+      expect found.has(n) == (squared <= Int(radius).pow(2))
+    }
+  }
+}
