@@ -40,6 +40,12 @@ pub inline fn Grid.each_near<T: Plain>(self, point: Point, visit: fn(Int)) {
   })
 }
 
+pub fn Grid.has_near<T: Plain>(self, point: Point) -> Bool {
+  var is_found = false
+  @each_near(point, _ => { is_found = true })
+  is_found
+}
+
 test "a search finds exactly the entries within the radius" (spots: List<(i8, i8)>, radius: u8) {
   points = spots.map(((x, y)) => Point { x, y })
   grid = Grid.new(List.filled_by(points.size, n => Entry { point: points[n], value: n }), radius)

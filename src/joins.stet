@@ -2,7 +2,7 @@
 import math { tau }
 import parallel
 import ./ends { End, opposite, point_of, segment_of }
-import ./geometry { Segment, Tolerance, squared_distance }
+import ./geometry { Segment, Tolerance, is_within, squared_distance }
 import ./grid { Entry, Grid }
 
 // An end, and the direction in which its segment leaves it. A full circle is 2^32.
@@ -10,13 +10,55 @@ data Tip { end: End, heading: u32 }
 
 const half_circle: u32 = 1 << 31
 
+// Which pair of ends is joined first. The other quality settles ties.
+type Preference = nearest | straightest
+
 // Returns each end's partner. The straightest pair is joined first, then the straightest of those
-// that are left, and so on.
+// that are left, and so on. But the straightest join could jump right over a tiny scrap, so the
+// ends around those are joined beforehand, nearest first.
 pub fn join(segments: [Segment], tolerance: Tolerance) -> List<End?> {
   var partners = List<End?>.filled(2 * segments.size, none)
-  tips = parallel.filled_by(partners.size, end => tip(segments, u32(end)))
-  pair_up(Grid.new(tips, tolerance), edit partners)
+  var tips = parallel.filled_by(partners.size, end => tip(segments, u32(end)))
+  join_fine_detail(segments, tips, tolerance, edit partners)
+  tips.retain(each => partners[each.value.end] is none)
+  pair_up(Grid.new(tips, tolerance), :straightest, edit partners)
   partners
+}
+
+// Twice the tolerance, because a scrap's own gaps can bring its two neighbors closer together.
+fn is_tiny(segment: Segment, tolerance: Tolerance) -> Bool {
+  is_within(segment.from, segment.to, 2 * tolerance)
+}
+
+// Joins the tips that are within the tolerance of a tiny scrap's end. Thousands of them may be
+// within the tolerance of each other, so the search starts small, and widens for those that are
+// left.
+fn join_fine_detail(
+  segments: [Segment],
+  tips: [Entry<Tip>],
+  tolerance: Tolerance,
+  edit partners: [End?],
+) {
+  var radius = tolerance, tiny_tips = List<Entry<Tip>>()
+  for index, segment in segments {
+    if not is_tiny(segment, tolerance) { continue }
+    tiny_tips.extend(tips[2 * index..2 * index + 2])
+    radius = min(radius, segment.length() / 2)
+  }
+
+  if tiny_tips.is_empty() { return }
+  tiny = Grid.new(tiny_tips, tolerance)
+  var free = parallel.filter(tips, each => {
+    is_tiny(segments[segment_of(each.value.end)], tolerance) or tiny.has_near(each.point)
+  })
+
+  loop {
+    grid = Grid.new(free, radius)
+    pair_up(grid, :nearest, edit partners)
+    if radius == tolerance { return }
+    free = grid.entries.filter(each => partners[each.value.end] is none)
+    radius = min(4 * radius + 1, tolerance)
+  }
 }
 
 fn tip(segments: [Segment], end: End) -> Entry<Tip> {
@@ -31,19 +73,24 @@ fn tip(segments: [Segment], end: End) -> Entry<Tip> {
 fn turn(a: Tip, b: Tip) -> Int { Int(i32.wrap(a.heading -% b.heading -% half_circle)).abs() }
 
 // Lower is better. The end's number settles ties, so no two partners rank the same.
-fn rank(tip: Entry<Tip>, partner: Entry<Tip>) -> (Int, i128, End) {
-  (turn(tip.value, partner.value), squared_distance(tip.point, partner.point), partner.value.end)
+fn Preference.rank(self, tip: Entry<Tip>, partner: Entry<Tip>) -> (i128, i128, End) {
+  angle = i128(turn(tip.value, partner.value))
+  gap = squared_distance(tip.point, partner.point)
+  match self {
+    :nearest => (gap, angle, partner.value.end)
+    :straightest => (angle, gap, partner.value.end)
+  }
 }
 
 // Returns the slot of the best tip that isn't taken. A segment is never joined to itself.
-fn best_partner(grid: Grid<Tip>, is_taken: [Bool], slot: Int) -> u32? {
+fn best_partner(grid: Grid<Tip>, preference: Preference, is_taken: [Bool], slot: Int) -> u32? {
   tip = grid.entries[slot]
-  var best: u32? = none
+  var best: u32? = none, best_rank = (i128.max_value(), i128.max_value(), End.max_value())
   grid.each_near(tip.point, other => {
     candidate = grid.entries[other]
     if is_taken[other] or segment_of(candidate.value.end) == segment_of(tip.value.end) { return }
-    if best is some(rival) and rank(tip, grid.entries[rival]) <= rank(tip, candidate) { return }
-    best = u32(other)
+    rank = preference.rank(tip, candidate)
+    if rank < best_rank { (best, best_rank) = (u32(other), rank) }
   })
 
   best
@@ -52,16 +99,17 @@ fn best_partner(grid: Grid<Tip>, is_taken: [Bool], slot: Int) -> u32? {
 // Joins the tips best pair first, without listing the pairs, which a crowded junction has too many
 // of. Following each tip to its favorite leads to ever better pairs, and so to two tips that favor
 // each other. No better pair could claim either of those, so they can be joined at once.
-fn pair_up(grid: Grid<Tip>, edit partners: [End?]) {
+fn pair_up(grid: Grid<Tip>, preference: Preference, edit partners: [End?]) {
   var is_taken = List.filled(grid.entries.size, false)
-  var favorites = parallel.filled_by(is_taken.size, slot => best_partner(grid, is_taken, slot))
+  var favorites =
+    parallel.filled_by(is_taken.size, slot => best_partner(grid, preference, is_taken, slot))
   var chain = List<u32>()
   for start in 0..is_taken.size {
     chain.push(u32(start))
     while chain.pop() is some(slot) {
       if is_taken[slot] { continue }
       if favorites[slot] is some(stale) and is_taken[stale] {
-        favorites[slot] = best_partner(grid, is_taken, slot)
+        favorites[slot] = best_partner(grid, preference, is_taken, slot)
       }
 
       favorite = favorites[slot] else continue

@@ -36,6 +36,23 @@ test "a row of near misses doesn't join its outer ends" {
 
 test "a segment isn't joined to itself" { expect joined_lines([[0, 0, 1, 0]], 5) == [] }
 
+test "a tiny scrap isn't jumped over, though that would be straighter" {
+  expect joined_lines([[-100, 0, 0, 0], [0, 0, 2, 2], [2, 2, 100, 2]], 5) == [(1, 2), (2, 3)]
+
+  // This one is longer than the tolerance, but its neighbors overlap it.
+  expect joined_lines([[-100, 0, 1, 0], [0, 0, 7, 1], [6, 0, 100, 0]], 5) == [(1, 2), (2, 3)]
+}
+
+test "a zigzag far finer than the tolerance is joined in order" {
+  rows = List.filled_by(60, n => [10 * n, 10 * (n % 2), 10 * n + 11, 10 * ((n + 1) % 2)])
+  expect joined_lines(rows, 500) == List.filled_by(59, n => (n + 1, n + 2))
+}
+
+test "tiny scraps that cross at one point are still cut straight through" {
+  rows = [[0, 0, 9, 0], [0, 0, 0, 9], [-9, 0, 0, 0], [0, -9, 0, 0]]
+  expect joined_lines(rows, 5) == [(1, 3), (2, 4)]
+}
+
 // Each end's own point, and the far end of its segment.
 fn rays(segments: [Segment]) -> List<(Point, Point)> {
   segments.flat_map(segment => [(segment.from, segment.to), (segment.to, segment.from)])
@@ -53,17 +70,22 @@ fn plain_turn(a: (Point, Point), b: (Point, Point)) -> Int {
 // Lists every pair of ends that's in reach, and joins them best first.
 fn plain_join(segments: [Segment], tolerance: Int) -> List<End?> {
   all = rays(segments)
-  var pairs = List<(Int, Int, Int, Int)>()
+  tiny = all.filter(((near, far)) => squared(near, far) <= 4 * tolerance * tolerance)
+  is_fine = all.map(ray => tiny.any(other => squared(ray.0, other.0) <= tolerance * tolerance))
+  var pairs = List<(Int, Int, Int, Int, Int)>()
   for b in 0..all.size {
     for a in 0..b {
       gap = squared(all[a].0, all[b].0)
       if a / 2 == b / 2 or gap > tolerance * tolerance { continue }
-      pairs.push((plain_turn(all[a], all[b]), gap, a, b))
+      angle = plain_turn(all[a], all[b])
+      pairs.push(
+        if is_fine[a] and is_fine[b] { (0, gap, angle, a, b) } else { (1, angle, gap, a, b) }
+      )
     }
   }
 
   var partners = List<End?>.filled(all.size, none)
-  for (_, _, a, b) in pairs.sorted() {
+  for (_, _, _, a, b) in pairs.sorted() {
     if partners[a] is none and partners[b] is none {
       partners[a] = u32(b)
       partners[b] = u32(a)
