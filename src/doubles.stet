@@ -4,7 +4,7 @@ import ./geometry { Segment, Tolerance, is_within }
 
 pub data Discard { line: Int, reason: Reason }
 
-pub type Reason = zero_length | double_of(line: Int)
+pub type Reason = zero_length | double_of(line: Int) | speck
 
 // Both lists are in the order of the input.
 pub data Sifted { kept: List<Segment>, discards: List<Discard> }

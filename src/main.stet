@@ -3,10 +3,10 @@ import cli
 import io
 import system
 import ./artwork
-import ./doubles
 import ./geometry { Tolerance }
-import ./joins
+import ./listing
 import ./millimeters
+import ./plan
 
 // Joins loose line segments into continuous cutting paths.
 data Options {
@@ -43,12 +43,12 @@ fn run(options: Options) {
     fail Failure.bad_artwork("line {e.line}: {e.problem.message}")
   }
 
-  sifted = doubles.sift(segments, options.tolerance.nanometers)
-  partners = joins.join(sifted.kept, options.tolerance.nanometers)
-  join_count = partners.count(partner => partner is not none) / 2
-  io.with_stdout(add => add("{sifted.kept.size} segments, {join_count} joined\n")) catch e {
+  job = plan.make(segments, options.tolerance.nanometers)
+  io.with_stdout(add => listing.write(job, add)) catch e {
     fail Failure.write_failed("the output is incomplete: {e}")
   }
+
+  io.print_error(listing.summary(job))
 }
 
 fn report_error(exit_code: u8, message: Str) -> u8 {

@@ -1,18 +1,22 @@
 // These tests run the real main on a simulated machine.
 import server/scenarios { CommandResult, run_command }
 
-const corner = "0 0 10 0\n10 0 10 10\n"
+const triangle = "0 0 10 0\n10 0 10 10\n0 0 10 10\n"
 
 fn with_tool(scene: fn()) {
-  scenarios.run(main, autostart: false, files: [("in", corner)], scene)
+  scenarios.run(main, autostart: false, files: [("in", triangle)], scene)
 }
 
 test "the artwork comes from a file or standard input" with scenarios {
   with_tool(() => {
-    expected = CommandResult { stdout: "2 segments, 1 joined\n" }
+    expected = CommandResult {
+      stdout: "path 1 closed\nmove 0 0\ncut 10 0 line 1\ncut 10 10 line 2\ncut 0 0 line 3\n",
+      stderr: "3 segments cut, 0 discarded, 1 closed path, 0 open paths\n",
+    }
+
     expect run_command("in") == expected
-    expect run_command("-", input: corner) == expected
-    expect run_command("", input: corner) == expected
+    expect run_command("-", input: triangle) == expected
+    expect run_command("", input: triangle) == expected
   })
 }
 
@@ -32,5 +36,40 @@ test "a tolerance that isn't a length is refused" with scenarios {
   with_tool(() => {
     result = run_command("in --tolerance={each("-1", "wide", "1e7")}")
     expect result.exit_code == 2 and result.stderr.contains("must be from 0 to 1000000 mm")
+  })
+}
+
+test "near misses are bridged, and each discard has its reason" with scenarios {
+  input = """
+    0 0 10 0
+    50 50 50.05 50
+    10.03 0.04 5 8
+    5 8 -0.01 0
+    10 0.01 0 0
+    3 3 3 3
+    """
+  with_tool(() => {
+    expect run_command("", input: input).stdout == """
+      path 1 closed
+      move 0 0
+      cut 10 0 line 1
+      bridge 10.03 0.04
+      cut 5 8 line 3
+      cut -0.01 0 line 4
+      bridge 0 0
+      discard line 2 speck
+      discard line 5 double of line 1
+      discard line 6 zero-length
+
+      """
+    expect run_command("-t 0.049999", input: input).stderr
+      == "4 segments cut, 2 discarded, 0 closed paths, 2 open paths\n"
+  })
+}
+
+test "empty artwork gives an empty plan" with scenarios {
+  with_tool(() => {
+    expect run_command("", input: "# nothing\n")
+      == CommandResult { stderr: "0 segments cut, 0 discarded, 0 closed paths, 0 open paths\n" }
   })
 }

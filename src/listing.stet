@@ -1,0 +1,70 @@
+// Writes a plan as text. README.md describes the format.
+import io
+import ./cuts { Cut }
+import ./doubles { Discard }
+import ./ends { opposite, point_of, segment_of }
+import ./geometry { Point, Segment }
+import ./millimeters
+import ./plan { Plan }
+
+pub fn write(plan: Plan, add: fn([u8]) fails io.Error) {
+  var out = List<u8>()
+  for index, cut in plan.cuts { write_cut(edit out, plan.segments, cut, index + 1) }
+  for discard in plan.discards { write_discard(edit out, discard) }
+  add(out)
+}
+
+fn write_cut(edit out: List<u8>, segments: [Segment], cut: Cut, number: Int) {
+  out.extend("path ")
+  out.extend_number(number, 10)
+  out.extend(if cut.is_closed { " closed\n" } else { " open\n" })
+
+  start = point_of(segments, cut.start())
+  write_move(edit out, "move ", start)
+  var knife = start
+  for entry in cut.entries {
+    from = point_of(segments, entry)
+    if from != knife { write_move(edit out, "bridge ", from) }
+    knife = point_of(segments, opposite(entry))
+    out.extend("cut ")
+    millimeters.write_point(edit out, knife)
+    out.extend(" line ")
+    out.extend_number(segments[segment_of(entry)].line, 10)
+    out.push('\n')
+  }
+
+  if cut.is_closed and knife != start { write_move(edit out, "bridge ", start) }
+}
+
+fn write_move(edit out: List<u8>, command: Str, to: Point) {
+  out.extend(command)
+  millimeters.write_point(edit out, to)
+  out.push('\n')
+}
+
+fn write_discard(edit out: List<u8>, discard: Discard) {
+  out.extend("discard line ")
+  out.extend_number(discard.line, 10)
+  match discard.reason {
+    :zero_length => out.extend(" zero-length")
+    :speck => out.extend(" speck")
+    :double_of(line) => {
+      out.extend(" double of line ")
+      out.extend_number(line, 10)
+    }
+  }
+
+  out.push('\n')
+}
+
+// One line for the operator.
+pub fn summary(plan: Plan) -> Text {
+  closed = plan.cuts.count(cut => cut.is_closed)
+  used = plan.cuts.sum(cut => cut.entries.size)
+  [
+    "{used.with_noun("segment", "segments")} cut",
+    "{plan.discards.size} discarded",
+    closed.with_noun("closed path", "closed paths"),
+    (plan.cuts.size - closed).with_noun("open path", "open paths"),
+  ].join(", ")
+}

@@ -1,0 +1,38 @@
+// Turns loose segments into a plan for the cutter.
+import ./cuts { Cut }
+import ./doubles { Discard }
+import ./ends { segment_of }
+import ./geometry { Segment, Tolerance, is_within }
+import ./joins
+
+pub data Plan {
+  // What the ends in `cuts` refer to: the input, without its doubles and its zero-length segments.
+  segments: List<Segment>,
+  // In the order that they're to be cut.
+  cuts: List<Cut>,
+  // In the order of the input.
+  discards: List<Discard>,
+}
+
+pub fn make(input: [Segment], tolerance: Tolerance) -> Plan {
+  var sifted = doubles.sift(input, tolerance)
+  segments = take sifted.kept
+  var discards = take sifted.discards, kept_cuts = List<Cut>()
+  for cut in take cuts.trace(segments, joins.join(segments, tolerance)) {
+    if is_speck(cut, segments, tolerance) {
+      discards.push(Discard { line: segments[segment_of(cut.start())].line, reason: :speck })
+    } else {
+      kept_cuts.push(cut)
+    }
+  }
+
+  discards.sort_by_int(discard => discard.line)
+  Plan { segments, cuts: kept_cuts, discards }
+}
+
+// A scrap that's joined to nothing, and no longer than the tolerance, would only nick the vinyl.
+fn is_speck(cut: Cut, segments: [Segment], tolerance: Tolerance) -> Bool {
+  if cut.entries.size > 1 { return false }
+  segment = segments[segment_of(cut.start())]
+  is_within(segment.from, segment.to, tolerance)
+}
