@@ -10,6 +10,18 @@ pub fn drawn(rows: [[Int; 4]]) -> List<Segment> {
   })
 }
 
+// The sides of a closed shape.
+pub fn polygon(corners: [(Int, Int)]) -> List<[Int; 4]> {
+  List.filled_by(corners.size, index => {
+    (from, to) = (corners[index], corners[(index + 1) % corners.size])
+    [from.0, from.1, to.0, to.1]
+  })
+}
+
+pub fn square(x: Int, y: Int, side: Int) -> List<[Int; 4]> {
+  polygon([(x, y), (x + side, y), (x + side, y + side), (x, y + side)])
+}
+
 // Up to 40 segments between a few jittered points, so that there are many junctions, near misses,
 // doubles and ties, and lengths on both sides of a small tolerance.
 pub fn tangle(seed: u64) -> List<Segment> {

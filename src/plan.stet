@@ -4,6 +4,7 @@ import ./doubles { Discard }
 import ./ends { segment_of }
 import ./geometry { Segment, Tolerance, is_within }
 import ./joins
+import ./order
 
 pub data Plan {
   // What the ends in `cuts` refer to: the input, without its doubles and its zero-length segments.
@@ -27,7 +28,8 @@ pub fn make(input: [Segment], tolerance: Tolerance) -> Plan {
   }
 
   discards.sort_by_int(discard => discard.line)
-  Plan { segments, cuts: kept_cuts, discards }
+  ordered = order.arrange(segments, kept_cuts)
+  Plan { segments, cuts: ordered, discards }
 }
 
 // A scrap that's joined to nothing, and no longer than the tolerance, would only nick the vinyl.

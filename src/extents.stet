@@ -1,0 +1,53 @@
+// Measures how far a shape reaches, and from that, how early it has to be cut.
+import ./geometry { Point, max_coordinate }
+
+pub type Offset = Int where -2 * max_coordinate <= it <= 2 * max_coordinate
+
+pub data Span { low: Offset, high: Offset }
+
+// The smallest octagon around a shape: its spans along both axes and both diagonals. A shape that
+// lies inside another can't reach farther than it in any direction.
+pub data Extent { x: Span, y: Span, sum: Span, difference: Span }
+
+pub fn Extent.of(point: Point) -> Extent {
+  Extent {
+    x: Span.of(point.x),
+    y: Span.of(point.y),
+    sum: Span.of(point.x + point.y),
+    difference: Span.of(point.x - point.y),
+  }
+}
+
+pub fn Extent.include(edit self, point: Point) {
+  @x.include(point.x)
+  @y.include(point.y)
+  @sum.include(point.x + point.y)
+  @difference.include(point.x - point.y)
+}
+
+pub spec fn Extent.fits_in(self, outer: Extent) -> Bool {
+  [(@x, outer.x), (@y, outer.y), (@sum, outer.sum), (@difference, outer.difference)].all(
+    ((a, b)) => b.low <= a.low and a.high <= b.high
+  )
+}
+
+// Shapes are cut in order of this number. It's mostly the right edge, so the roll feeds one way.
+// But a larger shape waits longer, so it still follows a small one that jitter has pushed over its
+// edge.
+pub fn Extent.due(self) -> Int {
+  8 * @x.high + @x.width() + @y.width() + @sum.width() + @difference.width()
+}
+
+pub proof fn inner_is_due_first(inner: Extent, outer: Extent) {
+  require inner.fits_in(outer), inner != outer
+  claim inner.due() < outer.due()
+}
+
+fn Span.of(offset: Offset) -> Span { Span { low: offset, high: offset } }
+
+fn Span.include(edit self, offset: Offset) {
+  @low = min(@low, offset)
+  @high = max(@high, offset)
+}
+
+pub fn Span.width(self) -> Int { @high - @low }
