@@ -3,13 +3,15 @@ import io
 import ./cuts { Cut }
 import ./doubles { Discard }
 import ./ends { opposite, point_of, segment_of }
-import ./geometry { Point, Segment }
+import ./gaps { OpenEnd }
+import ./geometry { Point, Segment, distance }
 import ./millimeters
 import ./plan { Plan }
 
 pub fn write(plan: Plan, add: fn([u8]) fails io.Error) {
   var out = List<u8>()
   for index, cut in plan.cuts { write_cut(edit out, plan.segments, cut, index + 1) }
+  for open in plan.open_ends { write_open_end(edit out, plan.segments, open) }
   for discard in plan.discards { write_discard(edit out, discard) }
   add(out)
 }
@@ -39,6 +41,25 @@ fn write_cut(edit out: List<u8>, segments: [Segment], cut: Cut, number: Int) {
 fn write_move(edit out: List<u8>, command: Str, to: Point) {
   out.extend(command)
   millimeters.write_point(edit out, to)
+  out.push('\n')
+}
+
+fn write_open_end(edit out: List<u8>, segments: [Segment], open: OpenEnd) {
+  here = point_of(segments, open.end)
+  out.extend("open ")
+  millimeters.write_point(edit out, here)
+  out.extend(" path ")
+  out.extend_number(open.cut + 1, 10)
+  out.extend(" line ")
+  out.extend_number(segments[segment_of(open.end)].line, 10)
+  if open.nearest is some(end) {
+    there = point_of(segments, end)
+    out.extend(" gap ")
+    millimeters.write(edit out, distance(here, there))
+    out.extend(" to ")
+    millimeters.write_point(edit out, there)
+  }
+
   out.push('\n')
 }
 

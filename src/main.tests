@@ -73,3 +73,31 @@ test "empty artwork gives an empty plan" with scenarios {
       == CommandResult { stderr: "0 segments cut, 0 discarded, 0 closed paths, 0 open paths\n" }
   })
 }
+
+test "a letter with a gap has its counter cut first, and its open ends listed" with scenarios {
+  input = """
+    0 0 30 0
+    30 0 15 40
+    15 40 0.3 0.4
+    10 10 20 10
+    20 10 15 25
+    15 25 10 10
+    """
+  with_tool(() => {
+    expect run_command("", input: input).stdout == """
+      path 1 closed
+      move 10 10
+      cut 20 10 line 4
+      cut 15 25 line 5
+      cut 10 10 line 6
+      path 2 open
+      move 0 0
+      cut 30 0 line 1
+      cut 15 40 line 2
+      cut 0.3 0.4 line 3
+      open 0 0 path 2 line 1 gap 0.5 to 0.3 0.4
+      open 0.3 0.4 path 2 line 3 gap 0.5 to 0 0
+
+      """
+  })
+}

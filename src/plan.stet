@@ -2,6 +2,7 @@
 import ./cuts { Cut }
 import ./doubles { Discard }
 import ./ends { segment_of }
+import ./gaps { OpenEnd }
 import ./geometry { Segment, Tolerance, is_within }
 import ./joins
 import ./order
@@ -11,6 +12,8 @@ pub data Plan {
   segments: List<Segment>,
   // In the order that they're to be cut.
   cuts: List<Cut>,
+  // In the order of their cuts.
+  open_ends: List<OpenEnd>,
   // In the order of the input.
   discards: List<Discard>,
 }
@@ -29,7 +32,8 @@ pub fn make(input: [Segment], tolerance: Tolerance) -> Plan {
 
   discards.sort_by_int(discard => discard.line)
   ordered = order.arrange(segments, kept_cuts)
-  Plan { segments, cuts: ordered, discards }
+  open_ends = gaps.open_ends(segments, ordered, tolerance)
+  Plan { segments, cuts: ordered, open_ends, discards }
 }
 
 // A scrap that's joined to nothing, and no longer than the tolerance, would only nick the vinyl.
