@@ -1,4 +1,5 @@
 // Turns loose segments into a plan for the cutter.
+import ./audit
 import ./cuts { Cut }
 import ./doubles { Discard }
 import ./ends { segment_of }
@@ -18,7 +19,21 @@ pub data Plan {
   discards: List<Discard>,
 }
 
+// The input has to be in the order of its lines.
 pub fn make(input: [Segment], tolerance: Tolerance) -> Plan {
+  claim audit.accounts_for(result, input, tolerance)
+  claim audit.joins_are_close(result, tolerance)
+
+  plan = draft(input, tolerance)
+  if not audit.accounts_for(plan, input, tolerance) { panic("the plan loses or repeats a segment") }
+  if not audit.joins_are_close(plan, tolerance) {
+    panic("the plan joins ends that are too far apart")
+  }
+
+  plan
+}
+
+fn draft(input: [Segment], tolerance: Tolerance) -> Plan {
   var sifted = doubles.sift(input, tolerance)
   segments = take sifted.kept
   var discards = take sifted.discards, kept_cuts = List<Cut>()
