@@ -10,6 +10,14 @@ pub fn Cut.start(self) -> End { @entries[0] }
 
 pub fn Cut.finish(self) -> End { opposite(@entries[@entries.size - 1]) }
 
+// Passes on both ends of each segment, in the order that the knife meets them.
+pub inline fn Cut.each_point(self, segments: [Segment], visit: fn(Point)) {
+  for entry in @entries {
+    visit(point_of(segments, entry))
+    visit(point_of(segments, opposite(entry)))
+  }
+}
+
 // Every segment is in exactly one of the cuts.
 pub fn trace(segments: [Segment], partners: [End?]) -> List<Cut> {
   var cuts = List<Cut>(), is_traced = List.filled(segments.size, false)

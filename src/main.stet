@@ -7,14 +7,18 @@ import ./geometry { Tolerance }
 import ./listing
 import ./millimeters
 import ./plan
+import ./svg
 
 // Joins loose line segments into continuous cutting paths.
 data Options {
   file: cli.FileOrDash?,  // a segment on each line, as x1 y1 x2 y2 in mm (default: standard input)
   tolerance: Millimeters = Millimeters { nanometers: 50_000 },  // join ends this close together
+  svg: cli.File?,  // also save the paths as an SVG, with the open ones in red
 }
 
-Options is cli.Cli { file as "FILE", tolerance as "-t --tolerance MM" }
+Options is cli.Cli {
+  file as "FILE", tolerance as "-t --tolerance MM", svg as "--svg FILE"
+}
 
 data Millimeters { nanometers: Tolerance }
 
@@ -32,9 +36,10 @@ Millimeters is FromText {
 }
 
 // Each case holds the message for the user.
-type Failure = bad_artwork(Text) | read_failed(Text) | write_failed(Text)
+type Failure = bad_artwork(Text) | bad_usage(Text) | read_failed(Text) | write_failed(Text)
 
 fn run(options: Options) {
+  if would_overwrite_artwork(options) { fail Failure.bad_usage("--svg names the input file") }
   input = io.reader_or_stdin(options.file?.path()).read_all() catch e {
     fail Failure.read_failed("{e}")
   }
@@ -44,11 +49,23 @@ fn run(options: Options) {
   }
 
   job = plan.make(segments, options.tolerance.nanometers)
+  if options.svg is some(file) {
+    io.save_or_print(file.path(), add => svg.write(job, add)) catch e {
+      fail Failure.write_failed("{e}")
+    }
+  }
+
   io.with_stdout(add => listing.write(job, add)) catch e {
     fail Failure.write_failed("the output is incomplete: {e}")
   }
 
   io.print_error(listing.summary(job))
+}
+
+fn would_overwrite_artwork(options: Options) -> Bool {
+  input = options.file?.path() else return false
+  output = options.svg else return false
+  io.is_same_file(input, output.path()) catch e { fail Failure.read_failed("{e}") }
 }
 
 fn report_error(exit_code: u8, message: Str) -> u8 {
@@ -60,7 +77,7 @@ fn main() -> u8 {
   run(options) catch failure {
     return match failure {
       :bad_artwork(message) => report_error(1, message)
-      :read_failed(message) => report_error(2, message)
+      :bad_usage(message) | :read_failed(message) => report_error(2, message)
       :write_failed(message) => report_error(3, message)
     }
   }

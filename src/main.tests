@@ -1,5 +1,5 @@
 // These tests run the real main on a simulated machine.
-import server/scenarios { CommandResult, run_command }
+import server/scenarios { CommandResult, check_all_or_nothing, read_file, run_command }
 
 const triangle = "0 0 10 0\n10 0 10 10\n0 0 10 10\n"
 
@@ -100,4 +100,37 @@ test "a letter with a gap has its counter cut first, and its open ends listed" w
 
       """
   })
+}
+
+test "the SVG has the paths in cutting order, at true size" with scenarios {
+  with_tool(() => {
+    result = run_command("--svg out.svg", input: "0 0 10 0\n10 0.01 10 10\n0 0 10 10\n6 2 8 2.5\n")
+    expect result.exit_code == 0 and result.stdout.starts_with("path 1 open")
+    expect read_file("out.svg") == """
+      <svg xmlns="http://www.w3.org/2000/svg" width="12mm" height="12mm"
+        viewBox="-1 -1 12 12" fill="none" stroke="black" stroke-width="0.2">
+      <path stroke="red" d="M6 2 L8 2.5"/>
+      <path d="M0 0 L10 0 L10 0.01 L10 10 L0 0 Z"/>
+      </svg>
+
+      """
+  })
+}
+
+test "the SVG never replaces the artwork" with scenarios {
+  with_tool(() => {
+    expect run_command("in --svg ./in")
+      == CommandResult { exit_code: 2, stderr: "cutjoin: --svg names the input file\n" }
+    expect read_file("in") == triangle
+  })
+}
+
+test "an SVG that can't be saved exits with 3" with scenarios {
+  with_tool(() => {
+    expect run_command("in --svg missing/out.svg").exit_code == 3
+  })
+}
+
+test "whatever fails, no partial SVG is left for the cutter" with scenarios {
+  with_tool(() => check_all_or_nothing("in --svg out.svg"))
 }

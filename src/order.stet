@@ -4,7 +4,7 @@
 // around it, and they're sorted by those.
 import parallel
 import ./cuts { Cut }
-import ./ends { opposite, point_of }
+import ./ends { point_of }
 import ./extents { Extent, Span }
 import ./geometry { Point, Segment }
 
@@ -37,11 +37,7 @@ pub fn arrange(segments: [Segment], take cuts: List<Cut>) -> List<Cut> {
 
 fn extent_of(segments: [Segment], cut: Cut) -> Extent {
   var extent = Extent.of(point_of(segments, cut.start()))
-  for entry in cut.entries {
-    extent.include(point_of(segments, entry))
-    extent.include(point_of(segments, opposite(entry)))
-  }
-
+  cut.each_point(segments, point => extent.include(point))
   extent
 }
 
@@ -51,10 +47,8 @@ fn settle_tie(segments: [Segment], cuts: [Cut], edit tied: [Place]) {
   var measured = parallel.map(tied, place => {
     cut = cuts[place.index]
     if not cut.is_closed { return (0, i128(0), place) }
-    outline = cut.entries.flat_map(entry => [
-      point_of(segments, entry),
-      point_of(segments, opposite(entry)),
-    ])
+    var outline = List<Point>()
+    cut.each_point(segments, point => outline.push(point))
     (covered_length(outline, place.y), doubled_area(outline), place)
   })
 

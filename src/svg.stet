@@ -1,0 +1,56 @@
+// Writes the cuts as an SVG at true size, in cutting order. Open cuts are red. Nothing else is
+// drawn, because a cutter would cut it.
+import io
+import ./cuts { Cut }
+import ./ends { point_of }
+import ./extents { Extent }
+import ./geometry { Point, Segment }
+import ./millimeters
+import ./plan { Plan }
+
+// A millimeter, which keeps strokes on the edge visible, and the page from being empty.
+const margin = 1_000_000
+
+pub fn write(plan: Plan, add: fn([u8]) fails io.Error) {
+  add(header(plan))
+  var out = List<u8>()
+  for cut in plan.cuts { write_cut(edit out, plan.segments, cut) }
+  add(out)
+  add("</svg>\n")
+}
+
+fn header(plan: Plan) -> Text {
+  page = page_extent(plan)
+  left = millimeters.text(page.x.low - margin)
+  top = millimeters.text(page.y.low - margin)
+  width = millimeters.text(page.x.width() + 2 * margin)
+  height = millimeters.text(page.y.width() + 2 * margin)
+  """
+    <svg xmlns="http://www.w3.org/2000/svg" width="{width}mm" height="{height}mm"
+      viewBox="{left} {top} {width} {height}" fill="none" stroke="black" stroke-width="0.2">
+
+    """
+}
+
+fn page_extent(plan: Plan) -> Extent {
+  first = plan.cuts.first() else return Extent.of(Point { x: 0, y: 0 })
+  var extent = Extent.of(point_of(plan.segments, first.start()))
+  for cut in plan.cuts {
+    cut.each_point(plan.segments, point => extent.include(point))
+  }
+
+  extent
+}
+
+fn write_cut(edit out: List<u8>, segments: [Segment], cut: Cut) {
+  out.extend(if cut.is_closed { `<path d="` } else { `<path stroke="red" d="` })
+  var knife: Point? = none
+  cut.each_point(segments, point => {
+    if knife == point { return }
+    out.extend(if knife is none { "M" } else { " L" })
+    millimeters.write_point(edit out, point)
+    knife = point
+  })
+
+  out.extend(if cut.is_closed { " Z\"/>\n" } else { "\"/>\n" })
+}
