@@ -10,6 +10,11 @@ pub fn Cut.start(self) -> End { @entries[0] }
 
 pub fn Cut.finish(self) -> End { opposite(@entries[@entries.size - 1]) }
 
+// Where the knife is just before the entry at `index`.
+pub fn Cut.end_before(self, index: Int) -> End {
+  if index == 0 { @start() } else { opposite(@entries[index - 1]) }
+}
+
 // Passes on both ends of each segment, in the order that the knife meets them.
 pub inline fn Cut.each_point(self, segments: [Segment], visit: fn(Point)) {
   for entry in @entries {

@@ -1,30 +1,36 @@
 // Writes a plan as text. README.md describes the format.
 import io
-import ./cuts { Cut }
 import ./doubles { Discard }
 import ./ends { opposite, point_of, segment_of }
 import ./gaps { OpenEnd }
 import ./geometry { Point, Segment, distance }
 import ./millimeters
+import ./output { Stretch, stretches, write_each }
 import ./plan { Plan }
 
 pub fn write(plan: Plan, add: fn([u8]) fails io.Error) {
-  var out = List<u8>()
-  for index, cut in plan.cuts { write_cut(edit out, plan.segments, cut, index + 1) }
-  for open in plan.open_ends { write_open_end(edit out, plan.segments, open) }
-  for discard in plan.discards { write_discard(edit out, discard) }
-  add(out)
+  write_each(
+    stretches(plan.cuts),
+    add,
+    (edit out, stretch) => write_stretch(edit out, plan, stretch),
+  )
+  write_each(plan.open_ends, add, (edit out, open) => write_open_end(edit out, plan.segments, open))
+  write_each(plan.discards, add, (edit out, discard) => write_discard(edit out, discard))
 }
 
-fn write_cut(edit out: List<u8>, segments: [Segment], cut: Cut, number: Int) {
-  out.extend("path ")
-  out.extend_number(number, 10)
-  out.extend(if cut.is_closed { " closed\n" } else { " open\n" })
-
+fn write_stretch(edit out: List<u8>, plan: Plan, stretch: Stretch) {
+  segments = plan.segments
+  cut = plan.cuts[stretch.cut]
   start = point_of(segments, cut.start())
-  write_move(edit out, "move ", start)
-  var knife = start
-  for entry in cut.entries {
+  if stretch.start == 0 {
+    out.extend("path ")
+    out.extend_number(stretch.cut + 1, 10)
+    out.extend(if cut.is_closed { " closed\n" } else { " open\n" })
+    write_move(edit out, "move ", start)
+  }
+
+  var knife = point_of(segments, cut.end_before(stretch.start))
+  for entry in cut.entries[stretch.start..stretch.end] {
     from = point_of(segments, entry)
     if from != knife { write_move(edit out, "bridge ", from) }
     knife = point_of(segments, opposite(entry))
@@ -35,7 +41,9 @@ fn write_cut(edit out: List<u8>, segments: [Segment], cut: Cut, number: Int) {
     out.push('\n')
   }
 
-  if cut.is_closed and knife != start { write_move(edit out, "bridge ", start) }
+  if stretch.end == cut.entries.size and cut.is_closed and knife != start {
+    write_move(edit out, "bridge ", start)
+  }
 }
 
 fn write_move(edit out: List<u8>, command: Str, to: Point) {

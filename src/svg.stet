@@ -1,11 +1,11 @@
 // Writes the cuts as an SVG at true size, in cutting order. Open cuts are red. Nothing else is
 // drawn, because a cutter would cut it.
 import io
-import ./cuts { Cut }
-import ./ends { point_of }
+import ./ends { opposite, point_of }
 import ./extents { Extent }
-import ./geometry { Point, Segment }
+import ./geometry { Point }
 import ./millimeters
+import ./output { Stretch, stretches, write_each }
 import ./plan { Plan }
 
 // A millimeter, which keeps strokes on the edge visible, and the page from being empty.
@@ -13,9 +13,11 @@ const margin = 1_000_000
 
 pub fn write(plan: Plan, add: fn([u8]) fails io.Error) {
   add(header(plan))
-  var out = List<u8>()
-  for cut in plan.cuts { write_cut(edit out, plan.segments, cut) }
-  add(out)
+  write_each(
+    stretches(plan.cuts),
+    add,
+    (edit out, stretch) => write_stretch(edit out, plan, stretch),
+  )
   add("</svg>\n")
 }
 
@@ -42,15 +44,24 @@ fn page_extent(plan: Plan) -> Extent {
   extent
 }
 
-fn write_cut(edit out: List<u8>, segments: [Segment], cut: Cut) {
-  out.extend(if cut.is_closed { `<path d="` } else { `<path stroke="red" d="` })
-  var knife: Point? = none
-  cut.each_point(segments, point => {
-    if knife == point { return }
-    out.extend(if knife is none { "M" } else { " L" })
-    millimeters.write_point(edit out, point)
-    knife = point
-  })
+fn write_stretch(edit out: List<u8>, plan: Plan, stretch: Stretch) {
+  cut = plan.cuts[stretch.cut]
+  var knife = point_of(plan.segments, cut.end_before(stretch.start))
+  if stretch.start == 0 {
+    out.extend(if cut.is_closed { `<path d="M` } else { `<path stroke="red" d="M` })
+    millimeters.write_point(edit out, knife)
+  }
 
+  for entry in cut.entries[stretch.start..stretch.end] {
+    for end in [entry, opposite(entry)] {
+      point = point_of(plan.segments, end)
+      if point == knife { continue }
+      out.extend(" L")
+      millimeters.write_point(edit out, point)
+      knife = point
+    }
+  }
+
+  if stretch.end < cut.entries.size { return }
   out.extend(if cut.is_closed { " Z\"/>\n" } else { "\"/>\n" })
 }
