@@ -2,6 +2,9 @@
 import ./cells { Cells, bucket }
 import ./geometry { Segment, Tolerance, is_within }
 
+// How many segments ahead to start loading buckets, which are nearly always cache misses.
+const look_ahead = 8
+
 pub data Discard { line: Int, reason: Reason }
 
 pub type Reason = zero_length | double_of(line: Int) | speck
@@ -13,7 +16,8 @@ pub data Sifted { kept: List<Segment>, discards: List<Discard> }
 // little from the last can't all vanish.
 pub fn sift(segments: [Segment], tolerance: Tolerance) -> Sifted {
   var kept = KeptStrokes.new(segments.size, tolerance), discards = List<Discard>()
-  for segment in segments {
+  for position, segment in segments {
+    if segments.get(position + look_ahead) is some(coming) { kept.prefetch(coming) }
     if segment.from == segment.to {
       discards.push(Discard { line: segment.line, reason: :zero_length })
     } else if kept.first_doubled_by(segment) is some(index) {
@@ -30,8 +34,7 @@ pub fn sift(segments: [Segment], tolerance: Tolerance) -> Sifted {
 // tiny scraps of a smooth curve would each pass for a copy of the one before.
 fn slack(segment: Segment, tolerance: Tolerance) -> Size { min(tolerance, segment.length() / 2) }
 
-fn is_double(a: Segment, b: Segment, tolerance: Tolerance) -> Bool {
-  limit = min(slack(a, tolerance), slack(b, tolerance))
+fn ends_match(a: Segment, b: Segment, limit: Size) -> Bool {
   (is_within(a.from, b.from, limit) and is_within(a.to, b.to, limit))
     or (is_within(a.from, b.to, limit) and is_within(a.to, b.from, limit))
 }
@@ -62,29 +65,47 @@ fn KeptStrokes.add(edit self, segment: Segment) {
   @heads[home] = u32(@segments.size)
 }
 
-// Returns the position of the earliest kept segment that this one repeats.
+fn KeptStrokes.prefetch(self, segment: Segment) {
+  @each_bucket(segment, home => @heads.prefetch(home))
+}
+
+// Returns the position of the earliest kept segment that matches this one within the slack of both.
 fn KeptStrokes.first_doubled_by(self, segment: Segment) -> Int? {
+  own_slack = slack(segment, @tolerance)
+  var first = @segments.size
+  @each_bucket(segment, home => {
+    var link = @heads[home]
+    while link != 0 {
+      index = Int(link) - 1
+      other = @segments[index]
+      if ends_match(segment, other, own_slack)
+          and ends_match(segment, other, slack(other, @tolerance)) {
+        first = min(first, index)
+      }
+
+      link = @links[index]
+    }
+  })
+
+  if first < @segments.size { first } else { none }
+}
+
+// Passes on each bucket that could hold an original of this segment.
+inline fn KeptStrokes.each_bucket(self, segment: Segment, visit: fn(Int)) {
   radius = slack(segment, @tolerance)
 
   // The original is from half to twice as long, so it may be filed under cells of another size.
   half_length = segment.length() / 2
   finest = cells_for(min(@tolerance, half_length / 2))
   coarsest = cells_for(min(@tolerance, half_length * 2))
-
-  var first = @segments.size
   for shift in finest.shift..=coarsest.shift {
     cells = Cells { shift }
     cells.each_near(segment.from, radius, from_hash => {
-      cells.each_near(segment.to, radius, to_hash => {
-        var link = @heads[bucket(from_hash +% to_hash, @heads.size)]
-        while link != 0 {
-          index = Int(link) - 1
-          if is_double(segment, @segments[index], @tolerance) { first = min(first, index) }
-          link = @links[index]
-        }
-      })
+      cells.each_near(
+        segment.to,
+        radius,
+        to_hash => visit(bucket(from_hash +% to_hash, @heads.size)),
+      )
     })
   }
-
-  if first < @segments.size { first } else { none }
 }
