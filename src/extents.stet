@@ -10,6 +10,8 @@ pub data Span { low: Offset, high: Offset }
 pub data Extent { x: Span, y: Span, sum: Span, difference: Span }
 
 pub fn Extent.of(point: Point) -> Extent {
+  claim every outer: Extent { result.fits_in(outer) == outer.holds(point) }
+
   Extent {
     x: Span.of(point.x),
     y: Span.of(point.y),
@@ -19,10 +21,22 @@ pub fn Extent.of(point: Point) -> Extent {
 }
 
 pub fn Extent.include(edit self, point: Point) {
+  // It grows as far as the point, and no farther.
+  claim every outer: Extent {
+    @fits_in(outer) == ((old self).fits_in(outer) and outer.holds(point))
+  }
+
   @x.include(point.x)
   @y.include(point.y)
   @sum.include(point.x + point.y)
   @difference.include(point.x - point.y)
+}
+
+pub spec fn Extent.holds(self, point: Point) -> Bool {
+  @x.low <= point.x <= @x.high
+    and @y.low <= point.y <= @y.high
+    and @sum.low <= point.x + point.y <= @sum.high
+    and @difference.low <= point.x - point.y <= @difference.high
 }
 
 pub spec fn Extent.fits_in(self, outer: Extent) -> Bool {
