@@ -92,7 +92,7 @@ pub fn summary(plan: Plan) -> Text {
   used = plan.cuts.sum(cut => cut.entries.size)
   [
     "{used.with_noun("segment", "segments")} cut",
-    "{plan.discards.size} discarded",
+    "{plan.discards.size.with_commas()} discarded",
     closed.with_noun("closed path", "closed paths"),
     (plan.cuts.size - closed).with_noun("open path", "open paths"),
   ].join(", ")

@@ -1,0 +1,62 @@
+#!/bin/sh
+# Runs a million scraps through the built program, $PROGRAM. The time limit is far above what it
+# needs, and far below what comparing every pair would.
+set -eu
+
+# Usage: expect_summary SUMMARY ARGUMENTS...
+expect_summary() {
+  summary=$1
+  shift
+  timeout 60 "$PROGRAM" "$@" > plan 2> err
+  [ "$(cat err)" = "$summary" ] || { echo "$*: expected '$summary', but got: $(cat err)"; exit 1; }
+}
+
+# 2,500 letters O, each two rings of 200 scraps. They're scattered through the file, jittered, and
+# half of them reversed. Every 20th is doubled.
+awk 'function jitter() { return (rand() - 0.5) * 0.02 }
+  function end(step) {
+    angle = step * 6.283185307179586 / 200
+    return sprintf("%.4f %.4f", x + radius * cos(angle) + jitter(), y + radius * sin(angle) + jitter())
+  }
+  BEGIN {
+    for (n = 0; n < 1000000; n++) {
+      scrap = n * 618031 % 1000000
+      letter = int(scrap / 400)
+      x = int(letter / 10) * 100; y = letter % 10 * 100; radius = scrap % 400 < 200 ? 40 : 25
+      flip = rand() < 0.5
+      print end(scrap % 200 + flip), end(scrap % 200 + 1 - flip)
+      if (n % 20 == 0) print end(scrap % 200), end(scrap % 200 + 1)
+    }
+  }' > letters
+
+whole='1,000,000 segments cut, 50,000 discarded, 5,000 closed paths, 0 open paths'
+expect_summary "$whole" letters --svg letters.svg
+[ "$(grep -c ' Z"/>$' letters.svg)" = 5000 ]
+
+# Checks the three rules of SPEC.md against the text that was printed.
+awk 'function fail(why) { print why ": " $0; failed = 1; exit 1 }
+  NR == FNR { ends[FNR] = ($1 + 0) " " ($2 + 0) " " ($3 + 0) " " ($4 + 0); next }
+  $1 == "move" {
+    letter = int(($2 + 50) / 100) " " int(($3 + 50) / 100)
+    is_outer = ($2 + 50) % 100 < 20
+    if (is_outer != rings[letter]++) fail("a letter is not cut inside first")
+  }
+  $1 == "bridge" && ($2 - x) ^ 2 + ($3 - y) ^ 2 > 0.05 ^ 2 { fail("a join is too wide") }
+  $1 == "cut" {
+    from = x " " y; to = ($2 + 0) " " ($3 + 0)
+    if (ends[$5] != from " " to && ends[$5] != to " " from) fail("a cut is not its segment")
+  }
+  $1 == "cut" || $1 == "discard" { if (used[$1 == "cut" ? $5 : $3]++) fail("used twice"); total++ }
+  $1 == "move" || $1 == "bridge" || $1 == "cut" { x = $2 + 0; y = $3 + 0 }
+  END { if (!failed && total != 1050000) fail("some segments are missing") }
+' CONVFMT=%.4f letters plan
+
+# With this tolerance, every scrap is within reach of tens of thousands of others.
+expect_summary "$whole" letters --tolerance 1000
+
+awk 'BEGIN { for (n = 0; n < 1000000; n++) print "0 0 5", 5 + n % 2 }' > copies
+expect_summary '2 segments cut, 999,998 discarded, 0 closed paths, 1 open path' copies
+
+awk 'BEGIN { for (n = 0; n < 1000000; n++) print int(n / 1000) * 3, n % 1000, int(n / 1000) * 3 + 1, n % 1000 }' > dashes
+expect_summary '1,000,000 segments cut, 0 discarded, 0 closed paths, 1,000,000 open paths' dashes
+[ "$(grep -c '^open .* gap 1 to ' plan)" = 2000000 ]

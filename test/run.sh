@@ -1,0 +1,44 @@
+#!/bin/sh
+# Runs README.md's example through the built program, $PROGRAM, with real files and pipes.
+set -eu
+
+cat > letter.txt <<'END'
+# A letter A with a gap in its outline
+0 0 30 0
+15 40 30 0
+15 40 0.3 0.4
+10 10 20 10
+20.01 10 15 25
+15 25 10 10
+30 0 0 0
+END
+
+cat > expected <<'END'
+path 1 closed
+move 10 10
+cut 20 10 line 5
+bridge 20.01 10
+cut 15 25 line 6
+cut 10 10 line 7
+path 2 open
+move 0 0
+cut 30 0 line 2
+cut 15 40 line 3
+cut 0.3 0.4 line 4
+open 0 0 path 2 line 2 gap 0.5 to 0.3 0.4
+open 0.3 0.4 path 2 line 4 gap 0.5 to 0 0
+discard line 8 double of line 2
+END
+
+"$PROGRAM" letter.txt --svg letter.svg > out 2> err
+diff expected out
+grep -qx '6 segments cut, 1 discarded, 1 closed path, 1 open path' err
+grep -qF '<path stroke="red" d="M0 0 L30 0 L15 40 L0.3 0.4"/>' letter.svg
+
+cat letter.txt | "$PROGRAM" --tolerance 0.5 > out 2> err
+grep -qx '6 segments cut, 1 discarded, 2 closed paths, 0 open paths' err
+
+code=0
+"$PROGRAM" letter.txt > /dev/full 2> err || code=$?
+echo "a full disk gave exit code $code: $(cat err)"
+[ "$code" = 3 ]
