@@ -1,3 +1,72 @@
 # Cut Path Joiner
 
-`cutjoin` joins loose line segments into continuous vinyl cuts. SPEC.md describes it.
+`cutjoin` turns artwork made of loose line segments into continuous cuts for a vinyl cutter. It drops doubled strokes, joins ends that are within a tolerance, goes straight on at junctions, cuts inner shapes first, and lists the ends that are still open.
+
+## Running it
+Build it with `stet build -o cutjoin`.
+
+    cutjoin [FILE] [--tolerance MM] [--svg FILE]
+
+The input is FILE, or standard input. Each line is a segment, `x1 y1 x2 y2` in millimeters, separated by spaces, tabs or commas. `#` starts a comment. The tolerance is 0.05 mm unless you set it.
+
+```sh
+cat > letter.txt <<'END'
+# A letter A with a gap in its outline
+0 0 30 0
+15 40 30 0
+15 40 0.3 0.4
+10 10 20 10
+20.01 10 15 25
+15 25 10 10
+30 0 0 0
+END
+./cutjoin letter.txt --svg letter.svg
+```
+```text
+path 1 closed
+move 10 10
+cut 20 10 line 5
+bridge 20.01 10
+cut 15 25 line 6
+cut 10 10 line 7
+path 2 open
+move 0 0
+cut 30 0 line 2
+cut 15 40 line 3
+cut 0.3 0.4 line 4
+open 0 0 path 2 line 2 gap 0.5 to 0.3 0.4
+open 0.3 0.4 path 2 line 4 gap 0.5 to 0 0
+discard line 8 double of line 2
+6 segments cut, 1 discarded, 1 closed path, 1 open path
+```
+The last line goes to standard error. With `--tolerance 0.5`, the outline closes too.
+
+| Line | Meaning |
+|-|-|
+| `path N closed`, `path N open` | A path starts. They come in cutting order. |
+| `move X Y` | Go there with the knife up. |
+| `cut X Y line L` | Cut to there, along the segment on line L of the input. |
+| `bridge X Y` | Cut to there, across a near miss. |
+| `open X Y path N line L gap D to X Y` | An open end, and the nearest open end of another segment, D mm away. It stops before `gap` if there's none. |
+| `discard line L REASON` | `zero-length`, `double of line M`, or `speck`: joined to nothing, and no longer than the tolerance. |
+
+`--svg` also saves the paths at true size and in cutting order, with the open ones in red.
+
+It exits with 0 once the plan is written, even if ends are open. It exits with 1 for a bad line, 2 for a bad option or input that can't be read, and 3 if the output can't be written.
+
+## Speed
+On four cores, a million shuffled scraps of lettering take about 0.7 s and 300 MB. A million random strokes that mostly join nothing take 2.5 s. A junction's time grows with the square of the ends that meet there: 20,000 at one point take 0.6 s.
+
+## How sure it is
+**Checked on every run,** before anything is written. It's proved that no plan skips this audit, and the program stops if one fails it. The audit itself is only tested.
+- Every segment that was read is cut once, unchanged, or is discarded once, for a reason that fits it.
+- No join is wider than the tolerance.
+
+**Proved:**
+- The test of whether two points are within a distance is exact.
+- Shapes are sorted by a number that comes from the smallest octagon around each. That octagon grows just enough for each point that's added, and one that fits inside another always gets a lower number.
+
+**Only tested:**
+- That inner shapes come first, as a whole: feeding the points to the octagon, the sort, and shapes whose octagons are the same.
+- Finding doubles, choosing joins and finding the nearest open end. Each is compared with a slow version that tries every pair.
+- Listing every open end, reading the input, and writing the plan and the SVG. test/million.sh checks the printed plan for a million scraps against its input.
