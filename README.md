@@ -55,7 +55,7 @@ The last line goes to standard error. With `--tolerance 0.5`, the outline closes
 It exits with 0 once the plan is written, even if ends are open. It exits with 1 for a bad line, 2 for a bad option or input that can't be read, and 3 if the output can't be written.
 
 ## Speed
-On four cores, a million shuffled scraps of lettering take about 0.7 s and 300 MB. A million random strokes that mostly join nothing take 2.5 s. A junction's time grows with the square of the ends that meet there: 20,000 at one point take 0.6 s.
+On four cores, a million shuffled scraps of lettering take about 0.7 s and 210 MB. A million random strokes that mostly join nothing take 2.5 s. A junction's time grows with the square of the ends that meet there: 20,000 at one point take 0.6 s.
 
 ## How sure it is
 **Checked on every run,** before anything is written. It's proved that no plan skips this audit, and the program stops if one fails it. The audit itself is only tested.
