@@ -155,3 +155,196 @@ test "a path that's formatted in several stretches has no seams" with scenarios 
     expect read_file("out.svg") is some(picture) and picture.contains("\"{drawn} L5 5 L0 0.01 Z\"")
   })
 }
+
+fn expect_plan(input: Str, expected: Str) {
+  with_tool(() => {
+    result = run_command("", input: input)
+    expect result.exit_code == 0 and result.stdout == "{expected}\n"
+  })
+}
+
+test "both sides of a sharp point are cut" with scenarios {
+  input = """
+    0 0 0.2 0.02
+    0.2 0.02 20 2
+    20 2 20 -2
+    20 -2 0.2 -0.02
+    0.2 -0.02 0 0
+    """
+  expected = """
+    path 1 closed
+    move 0 0
+    cut 0.2 0.02 line 1
+    cut 20 2 line 2
+    cut 20 -2 line 3
+    cut 0.2 -0.02 line 4
+    cut 0 0 line 5
+    """
+  expect_plan(input, expected)
+}
+
+test "both sides of a notch are cut, in any order and direction" with scenarios {
+  input = """
+    0 0 60 0
+    10.8 20.016 10.4 20.008
+    10 20 10.4 19.992
+    60 19 11.2 19.976
+    10.8 20.016 11.2 20.024
+    0 40 60 40
+    10.8 19.984 10.4 19.992
+    10 20 10.4 20.008
+    60 0 60 19
+    10.8 19.984 11.2 19.976
+    60 21 11.2 20.024
+    0 0 0 40
+    60 40 60 21
+    """
+  expected = """
+    path 1 closed
+    move 0 0
+    cut 60 0 line 1
+    cut 60 19 line 9
+    cut 11.2 19.976 line 4
+    cut 10.8 19.984 line 10
+    cut 10.4 19.992 line 7
+    cut 10 20 line 3
+    cut 10.4 20.008 line 8
+    cut 10.8 20.016 line 2
+    cut 11.2 20.024 line 5
+    cut 60 21 line 11
+    cut 60 40 line 13
+    cut 0 40 line 6
+    cut 0 0 line 12
+    """
+  expect_plan(input, expected)
+}
+
+test "exact copies are dropped from an outline with a sharp point" with scenarios {
+  input = """
+    0 0 0.2 0.02
+    0.2 0.02 20 2
+    20 2 20 -2
+    20 -2 0.2 -0.02
+    0.2 -0.02 0 0
+    0.2 0.02 0 0
+    20 -2 20 2
+    """
+  expected = """
+    path 1 closed
+    move 0 0
+    cut 0.2 0.02 line 1
+    cut 20 2 line 2
+    cut 20 -2 line 3
+    cut 0.2 -0.02 line 4
+    cut 0 0 line 5
+    discard line 6 double of line 1
+    discard line 7 double of line 3
+    """
+  expect_plan(input, expected)
+}
+
+test "a sharp point is cut where its ends miss slightly" with scenarios {
+  input = """
+    0 0.001 0.2 0.02
+    0.202 0.02 20 2
+    20 2.003 20 -2
+    20 -2 0.203 -0.02
+    0.2 -0.02 0.001 -0.001
+    """
+  expected = """
+    path 1 closed
+    move 0 0.001
+    cut 0.2 0.02 line 1
+    bridge 0.202 0.02
+    cut 20 2 line 2
+    bridge 20 2.003
+    cut 20 -2 line 3
+    cut 0.203 -0.02 line 4
+    bridge 0.2 -0.02
+    cut 0.001 -0.001 line 5
+    bridge 0 0.001
+    """
+  expect_plan(input, expected)
+}
+
+test "a sharp point is cut when the outline has a gap elsewhere" with scenarios {
+  input = """
+    0 0 0.2 0.02
+    0.2 0.02 20 2
+    20 2 20 0.5
+    20 0 20 -2
+    20 -2 0.2 -0.02
+    0.2 -0.02 0 0
+    """
+  expected = """
+    path 1 open
+    move 20 0
+    cut 20 -2 line 4
+    cut 0.2 -0.02 line 5
+    cut 0 0 line 6
+    cut 0.2 0.02 line 1
+    cut 20 2 line 2
+    cut 20 0.5 line 3
+    open 20 0 path 1 line 4 gap 0.5 to 20 0.5
+    open 20 0.5 path 1 line 3 gap 0.5 to 20 0
+    """
+  expect_plan(input, expected)
+}
+
+test "a near copy that shares an end with its original is dropped" with scenarios {
+  input = """
+    0 0 10 0
+    10 0 10 10
+    10 10 0 10
+    0 10 0 0
+    0 0 10 0.02
+    """
+  expected = """
+    path 1 closed
+    move 0 0
+    cut 10 0 line 1
+    cut 10 10 line 2
+    cut 0 10 line 3
+    cut 0 0 line 4
+    discard line 5 double of line 1
+    """
+  expect_plan(input, expected)
+}
+
+test "an outline that's drawn twice is cut once" with scenarios {
+  input = """
+    0 0 10 0
+    10 0 5 8
+    5 8 0 0
+    0.01 0.01 10.01 0.01
+    10.01 0.01 5.01 8.01
+    5.01 8.01 0.01 0.01
+    """
+  expected = """
+    path 1 closed
+    move 0 0
+    cut 10 0 line 1
+    cut 5 8 line 2
+    cut 0 0 line 3
+    discard line 4 double of line 1
+    discard line 5 double of line 2
+    discard line 6 double of line 3
+    """
+  expect_plan(input, expected)
+}
+
+test "an open stroke that's drawn twice is cut once" with scenarios {
+  input = """
+    0 0 10 0
+    0 0 10 0.02
+    """
+  expected = """
+    path 1 open
+    move 0 0
+    cut 10 0 line 1
+    open 0 0 path 1 line 1
+    open 10 0 path 1 line 1
+    discard line 2 double of line 1
+    """
+  expect_plan(input, expected)
+}
