@@ -59,3 +59,16 @@ test "a shattered letter O comes out whole, inside first" (seed: u64, tolerance:
   expect point_of(job.segments, job.cuts[0].start()).x > 390
   expect job.discards.all(discard => discard.reason is :double_of(_))
 }
+
+test "of two segments with the same ends, only one is cut" (seed: u64, tolerance: SmallTolerance) {
+  var rng = random.new(seed)
+  rows: List<[Int; 4]> = tangle(seed).map(each => [each.from.x, each.from.y, each.to.x, each.to.y])
+  var all = rows + rows.map(([x1, y1, x2, y2]) => [x2, y2, x1, y1]) + rows
+  rng.shuffle(edit all)
+  var seen = Set<((Int, Int), (Int, Int))>()
+  for segment in make(drawn(all), tolerance).segments {
+    from = (segment.from.x, segment.from.y)
+    to = (segment.to.x, segment.to.y)
+    expect seen.add((min(from, to), max(from, to)))
+  }
+}
