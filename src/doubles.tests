@@ -1,4 +1,4 @@
-import ./drawing { SmallTolerance, drawn, squared, tangle }
+import ./drawing { SmallTolerance, drawn, polygon, square, squared, tangle }
 
 test "a copy is dropped in either direction, up to the tolerance" {
   segments = drawn([[0, 0, 100, 0], [100, 0, 0, 0], [3, 4, 100, -5], [0, 0, 100, 6], [7, 7, 7, 7]])
@@ -22,6 +22,76 @@ test "scraps far shorter than the tolerance are kept, and their copies aren't" {
   expect sift(drawn(scraps + copies), 1000).kept == drawn(scraps)
 }
 
+// Each line that's dropped, with the line that it's a double of.
+fn doubles_in(rows: [[Int; 4]]) -> List<(Int, Int)> {
+  sift(drawn(rows), 50).discards.map(discard => {
+    :double_of(line) = discard.reason else panic("expected a double")
+    (discard.line, line)
+  })
+}
+
+// Its first and last pieces are the sides of the point, and end 40 apart.
+fn wedge() -> List<[Int; 4]> {
+  polygon([(0, 0), (200, 20), (2000, 200), (2000, -200), (200, -20)])
+}
+
+fn shifted(rows: [[Int; 4]], dx: Int, dy: Int) -> List<[Int; 4]> {
+  rows.map(([x1, y1, x2, y2]) => [x1 + dx, y1 + dy, x2 + dx, y2 + dy])
+}
+
+test "a near copy of one side of a point is named after that side" {
+  expect doubles_in(wedge() + [[0, 0, 200, each(-15, -25, -35)]]) == [(6, 5)]
+  expect doubles_in(wedge() + [[0, 0, 200, each(15, 25, 35)]]) == [(6, 1)]
+}
+
+test "a miss has to be under half the width where the sides part" {
+  var rows = wedge()
+  rows[4][2] = 19
+  expect doubles_in(rows) == []
+  rows[4][2] = 20
+  expect doubles_in(rows) == [(5, 1)]
+}
+
+test "a point that's drawn many times is cut once, gap and all" {
+  var rows = List<[Int; 4]>()
+  for n in 0..12 { rows.append(shifted(wedge()[..2] + wedge()[3..], n, 0)) }
+  expect doubles_in(rows) == List.filled_by(44, n => (n + 5, n % 4 + 1))
+}
+
+test "an exact outline that's thinner than the tolerance is kept" {
+  expect doubles_in(polygon([(0, 0), (1000, 10), (2000, 0), (1000, -10)])) == []
+}
+
+test "an exact outline is kept, however many of its pieces crowd together" {
+  comb = List.filled_by(600, n => (n % 2 * 1000 + n / 40, n / 2 % 20))
+  expect doubles_in(polygon(comb)) == []
+}
+
+test "a neck is kept in an exact outline that has a gap" {
+  upper = [[-500, 500, 0, 10], [0, 10, 300, 10], [300, 10, 800, 500]]
+  lower = [[-500, -500, 0, -10], [0, -10, 300, -10], [300, -10, 800, -500]]
+  expect doubles_in(upper[..] + lower + [[-500, 500, -500, -500]]) == []
+}
+
+test "two shapes side by side still share one cut" {
+  expect doubles_in(square(0, 0, 1000) + square(1010, 0, 1000)) == [(8, 2)]
+}
+
+test "a stem that's drawn twice isn't a spike" {
+  tee = [[-1000, 0, 0, 0], [0, 0, 1000, 0], [0, 0, 0, 1000]]
+  expect doubles_in(tee[..] + [[each(0, 10), 0, each(0, 10), 1000]]) == [(4, 3)]
+}
+
+test "a copy of an outline is dropped though it shares a corner" {
+  larger = polygon([(0, 0), (202, 20), (2020, 202), (2020, -202), (202, -20)])
+  expect doubles_in(wedge() + larger) == [(6, 1), (7, 2), (8, 3), (9, 4), (10, 5)]
+}
+
+test "a copy of a stroke is dropped on both sides of a piece that's too tiny to be a double" {
+  stroke = [[0, 0, 1000, 0], [1000, 0, 1010, 0], [1010, 0, 2000, 0]]
+  expect doubles_in(shifted(stroke, 0, 0) + shifted(stroke, 0, 10)) == [(4, 1), (6, 3)]
+}
+
 fn plain_is_double(a: Segment, b: Segment, tolerance: Int) -> Bool {
   shorter = min(squared(a.from, a.to), squared(b.from, b.to)).isqrt()
   forward = max(squared(a.from, b.from), squared(a.to, b.to))
@@ -29,18 +99,28 @@ fn plain_is_double(a: Segment, b: Segment, tolerance: Int) -> Bool {
   min(forward, backward) <= min(tolerance, shorter / 2).pow(2)
 }
 
+// Which twins are sides is taken from the result. The tests in whole_outlines.tests judge that.
 test "hashing finds what comparing every pair does" (seed: u64, tolerance: SmallTolerance) {
   segments = tangle(seed)
+  sifted = sift(segments, tolerance)
+  sides = sifted.sides.map(side => sifted.kept[side])
   var kept = List<Segment>(), discards = List<Discard>()
   for segment in segments {
+    twins = kept.filter(other => plain_is_double(segment, other, tolerance))
     if squared(segment.from, segment.to) == 0 {
       discards.push(Discard { line: segment.line, reason: :zero_length })
-    } else if kept.find_where(other => plain_is_double(segment, other, tolerance)) is some(index) {
-      discards.push(Discard { line: segment.line, reason: :double_of(kept[index].line) })
-    } else {
+    } else if twins.is_empty() or (sides.has(segment) and twins.all(twin => sides.has(twin))) {
       kept.push(segment)
+    } else if twins.any(twin => sides.has(twin)) {
+      found = sifted.discards[discards.size]
+      expect twins.any(
+        twin => found == Discard { line: segment.line, reason: :double_of(twin.line) }
+      )
+      discards.push(found)
+    } else {
+      discards.push(Discard { line: segment.line, reason: :double_of(twins[0].line) })
     }
   }
 
-  expect sift(segments, tolerance) == Sifted { kept, discards }
+  expect sifted.kept == kept and sifted.discards == discards
 }

@@ -37,6 +37,19 @@ pub fn distance(a: Point, b: Point) -> Size {
 
 pub fn Segment.length(self) -> Size { distance(@from, @to) }
 
+// How far the ends of a copy may be from this segment's. It's at most half the length, or else the
+// tiny scraps of a smooth curve would each pass for a copy of the one before.
+pub fn Segment.slack(self, tolerance: Tolerance) -> Size { min(tolerance, @length() / 2) }
+
+// To the nearest point of the segment, which has to have a length. Rounded to a whole nanometer.
+pub fn Segment.distance_to(self, point: Point) -> Size {
+  (dx, dy) = (F64(@to.x - @from.x), F64(@to.y - @from.y))
+  (x, y) = (F64(point.x - @from.x), F64(point.y - @from.y))
+  along = ((x * dx + y * dy) / (dx * dx + dy * dy)).clamp(0.0, 1.0)
+  ((x - along * dx).powi(2) + (y - along * dy).powi(2)).sqrt().round().to_int()
+    else panic("the segment has a length")
+}
+
 test "a distance is measured in a straight line, and the limit itself is within it" {
   origin = Point { x: 0, y: 0 }
   expect is_within(origin, Point { x: 3, y: -4 }, 5)

@@ -29,11 +29,15 @@ pub fn Grid.new<T: Plain>(take entries: List<Entry<T>>, radius: Size) -> Grid<T>
   Grid { entries, starts, cells, radius }
 }
 
-// Passes on the position in `entries` of each one that's within the radius. A position comes twice
-// if two of the cells share a bucket.
+// Passes on the position in `entries` of each one that's within the radius.
 pub inline fn Grid.each_near<T: Plain>(self, point: Point, visit: fn(Int)) {
+  // The radius reaches at most four cells, and two of them may share a bucket.
+  var searched = [-1; 4], count = 0
   @cells.each_near(point, @radius, hash => {
     home = bucket(hash, @starts.size - 1)
+    if searched.has(home) { return }
+    searched[count] = home
+    count += 1
     for slot in Int(@starts[home])..Int(@starts[home + 1]) {
       if is_within(point, @entries[slot].point, @radius) { visit(slot) }
     }
@@ -46,12 +50,28 @@ pub fn Grid.has_near<T: Plain>(self, point: Point) -> Bool {
   is_found
 }
 
+// Whether a search would look through a cell that has more than `limit` entries.
+pub fn Grid.is_crowded_near<T: Plain>(self, point: Point, limit: Size) -> Bool {
+  var is_crowded = false
+  @cells.each_near(point, @radius, hash => {
+    home = bucket(hash, @starts.size - 1)
+    entries = @entries[Int(@starts[home])..Int(@starts[home + 1])]
+
+    // The bucket may have been filled by a cell that's far away.
+    if entries.size > limit and @cells.hash(entries[entries.size / 2].point) == hash {
+      is_crowded = true
+    }
+  })
+
+  is_crowded
+}
+
 test "a search finds exactly the entries within the radius" (spots: List<(i8, i8)>, radius: u8) {
   points = spots.map(((x, y)) => Point { x, y })
   grid = Grid.new(List.filled_by(points.size, n => Entry { point: points[n], value: n }), radius)
   for center in points {
     var found = Set<Int>()
-    grid.each_near(center, slot => { found.add(grid.entries[slot].value) })
+    grid.each_near(center, slot => { expect found.add(grid.entries[slot].value) })
     for n, point in points {
       squared = (point.x - center.x).pow(2) + (point.y - center.y).pow(2)
       expect found.has(n) == (squared <= Int(radius).pow(2))

@@ -15,11 +15,14 @@ type Preference = nearest | straightest
 
 // Returns each end's partner. The straightest pair is joined first, then the straightest of those
 // that are left, and so on. But the straightest join could jump right over a tiny scrap, so the
-// ends around those are joined beforehand, nearest first.
-pub fn join(segments: [Segment], tolerance: Tolerance) -> List<End?> {
+// ends around those are joined beforehand, nearest first. So are the ends around `sides`, the
+// positions of segments that run close together, where it could jump from one to the other.
+pub fn join(segments: [Segment], tolerance: Tolerance, sides: [Int] = []) -> List<End?> {
   var partners = List<End?>.filled(2 * segments.size, none)
   var tips = parallel.filled_by(partners.size, end => tip(segments, u32(end)))
-  join_fine_detail(segments, tips, tolerance, edit partners)
+  var is_fine = parallel.map(segments, segment => is_tiny(segment, tolerance))
+  for side in sides { is_fine[side] = true }
+  join_fine_detail(segments, is_fine, tips, tolerance, edit partners)
   tips.retain(each => partners[each.value.end] is none)
   pair_up(Grid.new(tips, tolerance), :straightest, edit partners)
   partners
@@ -30,26 +33,27 @@ fn is_tiny(segment: Segment, tolerance: Tolerance) -> Bool {
   is_within(segment.from, segment.to, 2 * tolerance)
 }
 
-// Joins the tips that are within the tolerance of a tiny scrap's end. Thousands of them may be
+// Joins the tips that are within the tolerance of a fine segment's end. Thousands of them may be
 // within the tolerance of each other, so the search starts small, and widens for those that are
 // left.
 fn join_fine_detail(
   segments: [Segment],
+  is_fine: [Bool],
   tips: [Entry<Tip>],
   tolerance: Tolerance,
   edit partners: [End?],
 ) {
-  var radius = tolerance, tiny_tips = List<Entry<Tip>>()
+  var radius = tolerance, fine_tips = List<Entry<Tip>>()
   for index, segment in segments {
-    if not is_tiny(segment, tolerance) { continue }
-    tiny_tips.extend(tips[2 * index..2 * index + 2])
+    if not is_fine[index] { continue }
+    fine_tips.extend(tips[2 * index..2 * index + 2])
     radius = min(radius, segment.length() / 2)
   }
 
-  if tiny_tips.is_empty() { return }
-  tiny = Grid.new(tiny_tips, tolerance)
+  if fine_tips.is_empty() { return }
+  fine = Grid.new(fine_tips, tolerance)
   var free = parallel.filter(tips, each => {
-    is_tiny(segments[segment_of(each.value.end)], tolerance) or tiny.has_near(each.point)
+    is_fine[segment_of(each.value.end)] or fine.has_near(each.point)
   })
 
   loop {

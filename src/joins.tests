@@ -53,6 +53,13 @@ test "tiny scraps that cross at one point are still cut straight through" {
   expect joined_lines(rows, 5) == [(1, 3), (2, 4)]
 }
 
+test "the knife doesn't jump between two sides, though that would be straighter" {
+  // Both sides bend the same way, and each one's first piece points along the other's second.
+  rows = drawn([[-100, 0, 0, 0], [0, 0, 100, 4], [-100, -1, 0, 3], [0, 3, 100, 3]])
+  expect join(rows, 5)[1] == 6
+  expect join(rows, 5, sides: [0, 2])[1] == 2
+}
+
 // Each end's own point, and the far end of its segment.
 fn rays(segments: [Segment]) -> List<(Point, Point)> {
   segments.flat_map(segment => [(segment.from, segment.to), (segment.to, segment.from)])

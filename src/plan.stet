@@ -37,7 +37,7 @@ fn draft(input: [Segment], tolerance: Tolerance) -> Plan {
   var sifted = doubles.sift(input, tolerance)
   segments = take sifted.kept
   var discards = take sifted.discards, kept_cuts = List<Cut>()
-  for cut in take cuts.trace(segments, joins.join(segments, tolerance)) {
+  for cut in take cuts.trace(segments, joins.join(segments, tolerance, sifted.sides)) {
     if is_speck(cut, segments, tolerance) {
       discards.push(Discard { line: segments[segment_of(cut.start())].line, reason: :speck })
     } else {
