@@ -60,3 +60,38 @@ expect_summary '2 segments cut, 999,998 discarded, 0 closed paths, 1 open path' 
 awk 'BEGIN { for (n = 0; n < 1000000; n++) print int(n / 1000) * 3, n % 1000, int(n / 1000) * 3 + 1, n % 1000 }' > dashes
 expect_summary '1,000,000 segments cut, 0 discarded, 0 closed paths, 1,000,000 open paths' dashes
 [ "$(grep -c '^open .* gap 1 to ' plan)" = 2000000 ]
+
+# 200,000 wedges, each with a sharp point whose sides pass for copies of each other.
+awk 'BEGIN {
+  split("0 0.2 20 20 0.2 0", x); split("0 0.02 2 -2 -0.02 0", y)
+  for (n = 0; n < 1000000; n++) {
+    scrap = n * 618031 % 1000000
+    left = int(scrap / 2500) * 30; top = int(scrap / 5) % 500 * 10; side = scrap % 5 + 1
+    printf "%.2f %.2f %.2f %.2f\n", left + x[side], top + y[side], left + x[side + 1], top + y[side + 1]
+  }
+}' > wedges
+expect_summary '1,000,000 segments cut, 0 discarded, 200,000 closed paths, 0 open paths' wedges
+
+# One point whose sides run together for half a million pieces, in an outline with a gap.
+awk 'BEGIN {
+  for (n = 0; n < 1000000; n++) {
+    scrap = n * 618031 % 1000000
+    step = int(scrap / 2); sign = scrap % 2 * 2 - 1
+    printf "%.1f %.6f %.1f %.6f\n", step / 5, sign * int((step + 24) / 25) / 1e6,
+      (step + 1) / 5, sign * int((step + 25) / 25) / 1e6
+  }
+  print "100000 0.02 100000 9"; print "100000 -0.02 100000 -9"
+}' > needle
+expect_summary '1,000,002 segments cut, 0 discarded, 0 closed paths, 1 open path' needle
+
+# A long stroke that's drawn 40 times, each a little beside the last.
+awk 'BEGIN {
+  for (n = 0; n < 1000000; n++) {
+    scrap = n * 618031 % 1000000
+    print int(scrap / 40), scrap % 40 / 2000, int(scrap / 40) + 1, scrap % 40 / 2000
+  }
+}' > strands
+expect_summary '25,000 segments cut, 975,000 discarded, 0 closed paths, 1 open path' strands
+
+awk 'BEGIN { for (n = 0; n < 1000000; n++) print rand() / 100, rand() / 100, 5 + rand() / 100, 5 }' > pile
+expect_summary '1 segment cut, 999,999 discarded, 0 closed paths, 1 open path' pile
