@@ -10,6 +10,9 @@ import ./grid { Entry, Grid }
 // Where more ends than this share a cell, comparing them all would take quadratic time.
 const max_in_cell = 200
 
+// How many ends ahead to start loading segments, which are nearly always cache misses.
+const look_ahead = 16
+
 pub data Neighbors {
   // The first end that's at exactly this point. It may be this one.
   corner: End,
@@ -45,10 +48,17 @@ pub fn find(
   crowd: Size = max_in_cell,
 ) -> List<Neighbors> {
   grids = grids_by_slack(segments, tolerance)
-  var found = List.filled_by(2 * segments.size, end => Neighbors { corner: u32(end) })
+  var found = parallel.filled_by(2 * segments.size, end => Neighbors { corner: u32(end) })
   var crowded = List<End>()
   for grid in grids {
-    searched = parallel.map(grid.entries, entry => search(segments, grids, entry, crowd))
+    searched = parallel.filled_by(grid.entries.size, slot => {
+      if grid.entries.get(slot + look_ahead) is some(coming) {
+        segments.prefetch(segment_of(coming.value.end))
+      }
+
+      search(segments, grids, grid.entries[slot], crowd)
+    })
+
     for slot, entry in grid.entries {
       if searched[slot] is some(near) {
         found[entry.value.end] = near
