@@ -54,8 +54,17 @@ The last line goes to standard error. With `--tolerance 0.5`, the outline closes
 
 It exits with 0 once the plan is written, even if ends are open. It exits with 1 for a bad line, 2 for a bad option or input that can't be read, and 3 if the output can't be written.
 
+## Doubles and sharp points
+Two segments are *twins* if both their ends match, in either direction, within the tolerance and within half the shorter one's length. The later twin is dropped as a double, and an exact copy always is. But twins are both cut if they're:
+- **The two sides of a sharp point or notch.** Followed from each end to the nearest next piece, they meet at a tip one way, and go more than the tolerance apart the other way.
+- **Parts of one outline whose pieces meet exactly,** if it's closed, or if they're a neck that widens both ways.
+
+**The limit: a side is told from a copy when its ends miss by less than half the point's width.** The misses at the tip, and where the sides part, are measured against the width where they part. In between, each end has to be nearer to its own next piece than to the other side's. A near copy's distance from its original counts as a miss. Past that limit a side is taken for a copy, and the discard and any open ends are listed as usual. It can also go the other way: a stem that's drawn twice is cut as a spike, if each copy happens to fit one arm of its junction that well.
+
+So unless its outline is exact and closed, a sliver that's never wider than the tolerance counts as a stroke that's drawn twice. So does a point where over 200 ends crowd within a few tolerances of each other, since pieces aren't followed there.
+
 ## Speed
-On four cores, a million shuffled scraps of lettering take about 0.7 s and 210 MB. A million random strokes that mostly join nothing take 2.5 s. A junction's time grows with the square of the ends that meet there: 20,000 at one point take 0.6 s.
+On four cores, a million shuffled scraps of lettering take about 0.8 s and 250 MB. A million random strokes that mostly join nothing take up to 3.5 s. Long strokes that run together have to be followed piece by piece, so a million scraps that are all one point, or one stroke drawn 40 times, take 2 to 3 s. A junction's time grows with the square of the ends that meet there: 20,000 at one point take 0.6 s.
 
 ## How sure it is
 **Checked on every run,** before anything is written. It's proved that no plan skips this audit, and the program stops if one fails it. The audit itself is only tested.
@@ -68,5 +77,7 @@ On four cores, a million shuffled scraps of lettering take about 0.7 s and 210 M
 
 **Only tested:**
 - That inner shapes come first, as a whole: feeding the points to the octagon, the sort, and shapes whose octagons are the same.
-- Finding doubles, choosing joins and finding the nearest open end. Each is compared with a slow version that tries every pair.
+- Finding twins, choosing joins and finding the nearest open end. Each is compared with a slow version that tries every pair.
+- Telling sides from copies, on generated spikes and notches with near misses, copies and gaps.
+- That dropping doubles never opens an exact outline that's clear of other strokes and doesn't retrace itself, and that only one of two exact copies is cut. Both are tried on generated artwork.
 - Listing every open end, reading the input, and writing the plan and the SVG. test/million.sh checks the printed plan for a million scraps against its input.
