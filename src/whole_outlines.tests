@@ -1,6 +1,5 @@
 // Draws whole outlines, and checks that they're still whole in the plan. These tests say what a
 // sign maker should get, and know nothing of how doubles are found.
-import arrays
 import random
 import ./drawing { SmallTolerance, drawn, polygon }
 import ./doubles { Discard }
@@ -69,7 +68,8 @@ test "a point comes out whole, and only its copies are dropped" (seed: u64) {
         :no_piece => {}
         :some_pieces => if rng.chance(0.3) { pieces.push((number, row)) }
         :every_piece => pieces.push((number, row))
-        :shifted_outline => pieces.push((number, arrays.map(row, value => value + 400)))
+        :shifted_outline =>
+          pieces.push((number, [row[0] + 400, row[1] + 400, row[2] + 400, row[3] + 400]))
       }
     }
 
