@@ -64,7 +64,7 @@ Two segments are *twins* if both their ends match, in either direction, within t
 So unless its outline is exact and closed, a sliver that's never wider than the tolerance counts as a stroke that's drawn twice. So does a point where over 200 ends crowd within a few tolerances of each other, since pieces aren't followed there.
 
 ## Speed
-On four cores, a million shuffled scraps of lettering take about 0.8 s and 250 MB. A million random strokes that mostly join nothing take up to 3.5 s. Long strokes that run together have to be followed piece by piece, so a million scraps that are all one point, or one stroke drawn 40 times, take 2 to 3 s. A junction's time grows with the square of the ends that meet there: 20,000 at one point take 0.6 s.
+On four cores, a million shuffled scraps of lettering take about 0.8 s and 250 MB. A million random strokes that mostly join nothing take up to 4 s. Long strokes that run together have to be followed piece by piece, so a million scraps that are all one point, or one stroke drawn 40 times, take about 3 s. A junction's time grows with the square of the ends that meet there: 20,000 at one point take 0.6 s.
 
 ## How sure it is
 **Checked on every run,** before anything is written. It's proved that no plan skips this audit, and the program stops if one fails it. The audit itself is only tested.
