@@ -1,89 +1,94 @@
 // Writes a plan as text. README.md describes the format.
-import io
+import ./buffer { Pen }
 import ./doubles { Discard }
 import ./ends { opposite, point_of, segment_of }
 import ./gaps { OpenEnd }
 import ./geometry { Point, Segment, distance }
-import ./millimeters
-import ./output { Stretch, stretches, write_each }
+import ./output { Printer, Stretch, stretches }
 import ./plan { Plan }
 
-pub fn write(plan: Plan, add: fn([u8]) fails io.Error) {
-  write_each(
+pub fn print(plan: Plan) {
+  var printer = Printer.new()
+  printer.print_each(
     stretches(plan.cuts),
-    add,
-    (edit out, stretch) => write_stretch(edit out, plan, stretch),
+    stretch => stretch.max_lines(),
+    (edit pen, stretch) => write_stretch(edit pen, plan, stretch),
   )
-  write_each(plan.open_ends, add, (edit out, open) => write_open_end(edit out, plan.segments, open))
-  write_each(plan.discards, add, (edit out, discard) => write_discard(edit out, discard))
+  printer.print_each(
+    plan.open_ends,
+    _ => 1,
+    (edit pen, open) => write_open_end(edit pen, plan.segments, open),
+  )
+  printer.print_each(plan.discards, _ => 1, (edit pen, discard) => write_discard(edit pen, discard))
+  printer.finish()
 }
 
-fn write_stretch(edit out: List<u8>, plan: Plan, stretch: Stretch) {
+fn write_stretch(edit pen: Pen, plan: Plan, stretch: Stretch) {
   segments = plan.segments
   cut = plan.cuts[stretch.cut]
   start = point_of(segments, cut.start())
   if stretch.start == 0 {
-    out.extend("path ")
-    out.extend_number(stretch.cut + 1, 10)
-    out.extend(if cut.is_closed { " closed\n" } else { " open\n" })
-    write_move(edit out, "move ", start)
+    pen.put("path ")
+    pen.put_count(stretch.cut + 1)
+    pen.put(if cut.is_closed { " closed\n" } else { " open\n" })
+    write_move(edit pen, "move ", start)
   }
 
   var knife = point_of(segments, cut.end_before(stretch.start))
   for entry in cut.entries[stretch.start..stretch.end] {
     from = point_of(segments, entry)
-    if from != knife { write_move(edit out, "bridge ", from) }
+    if from != knife { write_move(edit pen, "bridge ", from) }
     knife = point_of(segments, opposite(entry))
-    out.extend("cut ")
-    millimeters.write_point(edit out, knife)
-    out.extend(" line ")
-    out.extend_number(segments[segment_of(entry)].line, 10)
-    out.push('\n')
+    pen.put("cut ")
+    pen.put_point(knife)
+    pen.put(" line ")
+    pen.put_count(segments[segment_of(entry)].line)
+    pen.put("\n")
   }
 
   if stretch.end == cut.entries.size and cut.is_closed and knife != start {
-    write_move(edit out, "bridge ", start)
+    write_move(edit pen, "bridge ", start)
   }
 }
 
-fn write_move(edit out: List<u8>, command: Str, to: Point) {
-  out.extend(command)
-  millimeters.write_point(edit out, to)
-  out.push('\n')
+inline fn write_move(edit pen: Pen, command: Str, to: Point) {
+  pen.put(command)
+  pen.put_point(to)
+  pen.put("\n")
 }
 
-fn write_open_end(edit out: List<u8>, segments: [Segment], open: OpenEnd) {
+fn write_open_end(edit pen: Pen, segments: [Segment], open: OpenEnd) {
   here = point_of(segments, open.end)
-  out.extend("open ")
-  millimeters.write_point(edit out, here)
-  out.extend(" path ")
-  out.extend_number(open.cut + 1, 10)
-  out.extend(" line ")
-  out.extend_number(segments[segment_of(open.end)].line, 10)
+  pen.put("open ")
+  pen.put_point(here)
+  pen.put(" path ")
+  pen.put_count(open.cut + 1)
+  pen.put(" line ")
+  pen.put_count(segments[segment_of(open.end)].line)
   if open.nearest is some(end) {
     there = point_of(segments, end)
-    out.extend(" gap ")
-    millimeters.write(edit out, distance(here, there))
-    out.extend(" to ")
-    millimeters.write_point(edit out, there)
+    pen.put(" gap ")
+    pen.put_length(distance(here, there))
+    pen.put(" to ")
+    pen.put_point(there)
   }
 
-  out.push('\n')
+  pen.put("\n")
 }
 
-fn write_discard(edit out: List<u8>, discard: Discard) {
-  out.extend("discard line ")
-  out.extend_number(discard.line, 10)
+fn write_discard(edit pen: Pen, discard: Discard) {
+  pen.put("discard line ")
+  pen.put_count(discard.line)
   match discard.reason {
-    :zero_length => out.extend(" zero-length")
-    :speck => out.extend(" speck")
+    :zero_length => pen.put(" zero-length")
+    :speck => pen.put(" speck")
     :double_of(line) => {
-      out.extend(" double of line ")
-      out.extend_number(line, 10)
+      pen.put(" double of line ")
+      pen.put_count(line)
     }
   }
 
-  out.push('\n')
+  pen.put("\n")
 }
 
 // One line for the operator.

@@ -1,4 +1,4 @@
-// The command line. Only this module reads or writes anything.
+// The command line.
 import cli
 import io
 import system
@@ -55,9 +55,7 @@ fn run(options: Options) {
     }
   }
 
-  io.with_stdout(add => listing.write(job, add)) catch e {
-    fail Failure.write_failed("the output is incomplete: {e}")
-  }
+  listing.print(job) catch e { fail Failure.write_failed("the output is incomplete: {e}") }
 
   io.print_error(listing.summary(job))
 }

@@ -1,5 +1,5 @@
 // Converts between millimeters, as people write them, and the nanometers that the program uses.
-import ./geometry { Coordinate, Point }
+import ./geometry { Coordinate }
 
 const places = 6
 const nanometers_each = 1_000_000
@@ -85,7 +85,7 @@ pub fn parse(text: [u8]) -> Coordinate {
 }
 
 // Writes a length exactly, with no trailing zeros.
-pub fn write(edit out: List<u8>, nanometers: Int) {
+fn write(edit out: List<u8>, nanometers: Int) {
   if nanometers < 0 { out.push('-') }
   size = nanometers.abs()
   out.extend_number(size / nanometers_each, 10)
@@ -97,12 +97,6 @@ pub fn write(edit out: List<u8>, nanometers: Int) {
   out.extend_number(nanometers_each + fraction, 10)
   out[point] = '.'
   while out.last() is some('0') { out.pop() }
-}
-
-pub fn write_point(edit out: List<u8>, point: Point) {
-  write(edit out, point.x)
-  out.push(' ')
-  write(edit out, point.y)
 }
 
 pub fn text(nanometers: Int) -> Text {

@@ -1,6 +1,7 @@
 // Writes the cuts as an SVG at true size, in cutting order. Open cuts are red. Nothing else is
 // drawn, because a cutter would cut it.
 import io
+import ./buffer { Pen }
 import ./ends { opposite, point_of }
 import ./extents { Extent }
 import ./geometry { Point }
@@ -16,7 +17,8 @@ pub fn write(plan: Plan, add: fn([u8]) fails io.Error) {
   write_each(
     stretches(plan.cuts),
     add,
-    (edit out, stretch) => write_stretch(edit out, plan, stretch),
+    stretch => stretch.max_lines(),
+    (edit pen, stretch) => write_stretch(edit pen, plan, stretch),
   )
   add("</svg>\n")
 }
@@ -44,24 +46,24 @@ fn page_extent(plan: Plan) -> Extent {
   extent
 }
 
-fn write_stretch(edit out: List<u8>, plan: Plan, stretch: Stretch) {
+fn write_stretch(edit pen: Pen, plan: Plan, stretch: Stretch) {
   cut = plan.cuts[stretch.cut]
   var knife = point_of(plan.segments, cut.end_before(stretch.start))
   if stretch.start == 0 {
-    out.extend(if cut.is_closed { `<path d="M` } else { `<path stroke="red" d="M` })
-    millimeters.write_point(edit out, knife)
+    pen.put(if cut.is_closed { `<path d="M` } else { `<path stroke="red" d="M` })
+    pen.put_point(knife)
   }
 
   for entry in cut.entries[stretch.start..stretch.end] {
     for end in [entry, opposite(entry)] {
       point = point_of(plan.segments, end)
       if point == knife { continue }
-      out.extend(" L")
-      millimeters.write_point(edit out, point)
+      pen.put(" L")
+      pen.put_point(point)
       knife = point
     }
   }
 
   if stretch.end < cut.entries.size { return }
-  out.extend(if cut.is_closed { " Z\"/>\n" } else { "\"/>\n" })
+  pen.put(if cut.is_closed { " Z\"/>\n" } else { "\"/>\n" })
 }
