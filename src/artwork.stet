@@ -2,6 +2,7 @@
 import parallel
 import ./geometry { Point, Segment }
 import ./millimeters
+import ./usual_lines { Place }
 
 const separators = ascii_set(" \t\r,")
 const byte_order_mark: [u8] = [0xef, 0xbb, 0xbf]
@@ -36,11 +37,14 @@ fn blocks(text: [u8], block_size: Size) -> List<Block> {
 }
 
 fn read_block(block: Block) -> List<Segment> {
-  var segments = List<Segment>(), line = block.first_line
-  for text in block.text.split('\n') {
-    segment = read_line(text, line) catch problem { fail BadLine { line, problem } }
+  text = block.text
+  var segments = List<Segment>(), place = Place { at: 0, line: block.first_line }
+  while place.at < text.size {
+    Place { at, line } = usual_lines.read(text, place, edit segments)
+    end = at + text[at..].find_or_end('\n')
+    segment = read_line(text[at..end], line) catch problem { fail BadLine { line, problem } }
     if segment is some(found) { segments.push(found) }
-    line += 1
+    place = Place { at: end + 1, line: line + 1 }
   }
 
   segments

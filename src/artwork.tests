@@ -1,0 +1,66 @@
+import random
+
+// Reads every line a byte at a time.
+fn plain_read(text: [u8]) -> List<Segment> {
+  var segments = List<Segment>(), line = 1
+  for each_line in text.split('\n') {
+    segment = read_line(each_line, line) catch problem { fail BadLine { line, problem } }
+    if segment is some(found) { segments.push(found) }
+    line += 1
+  }
+
+  segments
+}
+
+fn one_of(choices: [Str], edit rng: random.Rng) -> Text {
+  rng.choice(choices) else panic("there are choices")
+}
+
+fn any_digits(edit rng: random.Rng) -> Text {
+  count = if rng.chance(0.01) { rng.below(10) } else { rng.between(1, 6) }
+  List.filled_by(count, _ => one_of(["0", "0", "1", "5", "9", "9"], edit rng)).join("")
+}
+
+// Mostly usual lines, with lengths on both sides of the limits, and sometimes a damaged byte.
+fn any_text(edit rng: random.Rng) -> List<u8> {
+  var text = List<u8>()
+  for _ in 0..rng.below(8) {
+    for index in 0..4 {
+      if index > 0 {
+        text.extend(one_of([" ", " ", " ", " ", ",", ",", "\t", ", "], edit rng))
+      }
+
+      if rng.chance(0.4) { text.push('-') }
+      text.extend(any_digits(edit rng))
+      if rng.chance(0.8) { text.extend(".{any_digits(edit rng)}") }
+    }
+
+    text.extend(one_of(["\n", "\n", "\n", "\r\n", "\r\n", " \n", "e-1\n", "#\n", "\n\n"], edit rng))
+  }
+
+  if not text.is_empty() and rng.chance(0.5) {
+    text[rng.below(text.size)] =
+      one_of([" ", "\n", "\r", ".", "-", "+", "/", ":", "7"], edit rng)[0]
+  }
+
+  if rng.chance(0.8) { text.extend("#".repeat(80)) }
+  text
+}
+
+type Outcome = segments(List<Segment>) | refused(BadLine)
+
+test "the quick way reads and refuses what the plain way does" (seed: u64) {
+  var rng = random.new(seed)
+  for _ in 0..50 {
+    text = any_text(edit rng)
+    expected = Outcome.segments(plain_read(text)) catch e { Outcome.refused(e) }
+    expect (Outcome.segments(read(text)) catch e { Outcome.refused(e) }) == expected
+  }
+}
+
+test "usual lines are read the quick way" {
+  text = "-999999.999999 0.1,2\t3.25\r\n1 2 3 4\n{"#".repeat(80)}"
+  var segments = List<Segment>()
+  expect usual_lines.read(text, Place { at: 0, line: 1 }, edit segments).line == 3
+  expect segments == plain_read(text)
+}
