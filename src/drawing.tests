@@ -1,6 +1,9 @@
 // Helpers that draw artwork for the tests. Their numbers are in nanometers.
 import random
 import ./geometry { Point, Segment }
+import ./pages { Page }
+import ./sheet { Scrap, Sheet }
+import ./tiles { Tiles }
 
 // Numbers the segments from line 1.
 pub fn drawn(rows: [[Int; 4]]) -> List<Segment> {
@@ -43,3 +46,19 @@ pub type SmallTolerance = Int where 0 <= it <= 24
 
 // The models' own measure, which shares nothing with the program's.
 pub fn squared(a: Point, b: Point) -> Int { (a.x - b.x).pow(2) + (a.y - b.y).pow(2) }
+
+// Puts the segments on a sheet, `page_size` to a page.
+pub fn sheet_of(segments: [Segment], tiles: Tiles, page_size: Size = 16) -> Sheet {
+  Sheet.new(segments.chunks(page_size).map(chunk => Page.new(chunk, tiles)), tiles)
+}
+
+// The scraps in the order of their lines.
+pub fn scraps_of(sheet: Sheet) -> List<Scrap> {
+  var scraps = List<Scrap>()
+  sheet.each_page((first, size) => for index in 0..size { scraps.push(first + u32(index)) })
+  scraps.sorted_by(scrap => sheet.line(scrap))
+}
+
+pub fn segments_of(sheet: Sheet) -> List<Segment> {
+  scraps_of(sheet).map(scrap => sheet.segment(scrap))
+}

@@ -1,0 +1,61 @@
+// Divides the plane into square tiles, and deals them into bins. A bin's scraps fit in one core's
+// cache, and most of them meet nothing outside their own tile.
+import splitmix
+import ./cells { Cells, Shift }
+import ./geometry { Point, Tolerance }
+
+const bin_bits = 10
+pub const bin_count = 1 << bin_bits
+
+pub type Bin = Int where 0 <= it < bin_count
+
+// A tile is at least 67 mm across, and at least 256 cells.
+const min_shift = 26
+const min_cell_bits = 8
+
+// Artwork often runs along an axis, so the borders are moved this many cells off them.
+const offset_cells = 37
+
+// A tile's side is 2^shift nanometers, and is a whole number of cells.
+pub type Tiles {
+  pub readonly tolerance: Tolerance,
+  pub readonly cells: Cells,
+  shift: Shift,
+  offset: Size,
+}
+
+pub fn Tiles.new(tolerance: Tolerance) -> Tiles {
+  Tiles.of_cells(tolerance, max(min_cell_bits, min_shift - Cells.for_radius(tolerance).shift))
+}
+
+// Tiles that are 2^bits cells across.
+pub fn Tiles.of_cells(tolerance: Tolerance, bits: Shift) -> Tiles {
+  cells = Cells.for_radius(tolerance)
+  Tiles { tolerance, cells, shift: cells.shift + bits, offset: offset_cells << cells.shift }
+}
+
+pub inline fn Tiles.bin(self, point: Point) -> Bin {
+  column = u64.wrap((point.x + @offset) >> @shift)
+  row = u64.wrap((point.y + @offset) >> @shift)
+  Int((((column <<% 32) +% row) *% splitmix.increment) >> (64 - bin_bits))
+}
+
+pub inline fn Tiles.are_together(self, a: Point, b: Point) -> Bool {
+  (((a.x + @offset) ^ (b.x + @offset)) | ((a.y + @offset) ^ (b.y + @offset))) >> @shift == 0
+}
+
+// Whether everything within the tolerance of the point is in its own tile.
+pub inline fn Tiles.is_inner(self, point: Point) -> Bool {
+  (x, y) = (point.x + @offset, point.y + @offset)
+  (((x - @tolerance) ^ (x + @tolerance)) | ((y - @tolerance) ^ (y + @tolerance))) >> @shift == 0
+}
+
+test "an inner point's neighbors are all in its tile, and so in its bin" (x: i8, y: i8) {
+  tiles = Tiles.of_cells(2, each(0, 1))
+  center = Point { x, y }
+  corners = [(-2, -2), (2, 2)].map(((dx, dy)) => Point { x: center.x + dx, y: center.y + dy })
+  expect tiles.is_inner(center) == corners.all(corner => tiles.are_together(center, corner))
+  for corner in corners {
+    expect not tiles.are_together(center, corner) or tiles.bin(corner) == tiles.bin(center)
+  }
+}
