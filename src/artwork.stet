@@ -2,6 +2,9 @@
 import parallel
 import ./geometry { Point, Segment }
 import ./millimeters
+import ./pages { Page }
+import ./sheet { Sheet }
+import ./tiles { Tiles }
 import ./usual_lines { Place }
 
 const separators = ascii_set(" \t\r,")
@@ -18,9 +21,12 @@ pub table Problem | message: Str {
 type Block { text: [u8], first_line: Int }
 
 // Fails with the first bad line. The result doesn't depend on `block_size`.
-pub fn read(input: [u8], block_size: Size = 1 << 18) -> List<Segment> {
+pub fn read(input: [u8], tiles: Tiles, block_size: Size = 1 << 19) -> Sheet {
   text = input.strip_prefix(byte_order_mark) else input
-  parallel.map(blocks(text, block_size), block => read_block(block)).flatten()
+  Sheet.new(
+    parallel.map(blocks(text, block_size), block => Page.new(read_block(block), tiles)),
+    tiles,
+  )
 }
 
 fn blocks(text: [u8], block_size: Size) -> List<Block> {
@@ -73,37 +79,3 @@ fn read_line(text: [u8], line: Int) -> Segment? {
 }
 
 fn is_line_end(text: [u8], at: Int) -> Bool { at == text.size or text[at] == '#' }
-
-test "comments, blank lines, commas and CR LF are accepted, and lines keep their numbers" {
-  input = concat([byte_order_mark, "# a sign\r\n\n 0 0\t1 2\r\n1,2, -3,4# last"])
-  corner = Point { x: 1_000_000, y: 2_000_000 }
-  expect read(input, each(0..40)) == [
-    Segment { from: Point { x: 0, y: 0 }, to: corner, line: 3 },
-    Segment { from: corner, to: Point { x: -3_000_000, y: 4_000_000 }, line: 4 },
-  ]
-}
-
-test "the first bad line is the one that's reported" {
-  bad = each(
-    "1 2 3",
-    "1 2 3 4 5",
-    "1 2 3 x",
-    "1 2 3-4",
-    "1 2 3 4x",
-    "1 2 # 3 4",
-    "1 2 3 4\r5 6 7 8",
-  )
-  expect read("0 0 1 1\n{bad}\n0 0 1 1e9\n", each(1, 100)) fails BadLine {
-    line: 2,
-    problem: :not_a_segment,
-  }
-}
-
-expect read("0 0 1 1e9") fails BadLine { line: 1, problem: :out_of_range }
-expect read("").is_empty()
-
-test "damaged input is read or refused, without a panic" (position: u8, byte: u8) {
-  var input = copy "-1.5,2e-1 3 4 # note\r\n5 6 7 8".bytes
-  input[Int(position) % input.size] = byte
-  _ = read(input, 4) catch _ { return }
-}

@@ -1,4 +1,43 @@
 import random
+import ./drawing { segments_of }
+
+fn segments_in(text: [u8], block_size: Size = 1000) -> List<Segment> {
+  segments_of(read(text, Tiles.new(0), block_size))
+}
+
+test "comments, blank lines, commas and CR LF are accepted, and lines keep their numbers" {
+  input = concat([byte_order_mark, "# a sign\r\n\n 0 0\t1 2\r\n1,2, -3,4# last"])
+  corner = Point { x: 1_000_000, y: 2_000_000 }
+  expect segments_in(input, each(0..40)) == [
+    Segment { from: Point { x: 0, y: 0 }, to: corner, line: 3 },
+    Segment { from: corner, to: Point { x: -3_000_000, y: 4_000_000 }, line: 4 },
+  ]
+}
+
+test "the first bad line is the one that's reported" {
+  bad = each(
+    "1 2 3",
+    "1 2 3 4 5",
+    "1 2 3 x",
+    "1 2 3-4",
+    "1 2 3 4x",
+    "1 2 # 3 4",
+    "1 2 3 4\r5 6 7 8",
+  )
+  expect segments_in("0 0 1 1\n{bad}\n0 0 1 1e9\n", each(1, 100)) fails BadLine {
+    line: 2,
+    problem: :not_a_segment,
+  }
+}
+
+expect segments_in("0 0 1 1e9") fails BadLine { line: 1, problem: :out_of_range }
+expect segments_in("").is_empty()
+
+test "damaged input is read or refused, without a panic" (position: u8, byte: u8) {
+  var input = copy "-1.5,2e-1 3 4 # note\r\n5 6 7 8".bytes
+  input[Int(position) % input.size] = byte
+  _ = segments_in(input, 4) catch _ { return }
+}
 
 // Reads every line a byte at a time.
 fn plain_read(text: [u8]) -> List<Segment> {
@@ -54,7 +93,7 @@ test "the quick way reads and refuses what the plain way does" (seed: u64) {
   for _ in 0..50 {
     text = any_text(edit rng)
     expected = Outcome.segments(plain_read(text)) catch e { Outcome.refused(e) }
-    expect (Outcome.segments(read(text)) catch e { Outcome.refused(e) }) == expected
+    expect (Outcome.segments(segments_in(text)) catch e { Outcome.refused(e) }) == expected
   }
 }
 

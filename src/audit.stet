@@ -2,65 +2,69 @@
 // vinyl.
 import parallel
 import ./cuts { Cut }
-import ./doubles { Reason }
-import ./ends { End, opposite, point_of, segment_of }
+import ./discards { Dropped }
 import ./geometry { Segment, Tolerance, is_within }
 import ./plan { Plan }
+import ./sheet { Scrap, Sheet }
+
+// How many cores may mark the scraps that are cut, each in a set of its own.
+const parts = 4
 
 // No join spans more than the tolerance, including the one that closes a cut.
-pub fn joins_are_close(plan: Plan, tolerance: Tolerance) -> Bool {
-  parallel.find_where(plan.cuts, cut => has_wide_join(plan.segments, cut, tolerance)) is none
+pub fn joins_are_close(plan: Plan, sheet: Sheet, tolerance: Tolerance) -> Bool {
+  parallel.find_where(plan.cuts, cut => has_wide_join(sheet, cut, tolerance)) is none
 }
 
-fn has_wide_join(segments: [Segment], cut: Cut, tolerance: Tolerance) -> Bool {
-  for index in 1..cut.entries.size {
-    if is_wide(segments, opposite(cut.entries[index - 1]), cut.entries[index], tolerance) {
-      return true
-    }
+simd fn has_wide_join(sheet: Sheet, cut: Cut, tolerance: Tolerance) -> Bool {
+  var knife = sheet.point(if cut.is_closed { cut.finish() } else { cut.start() }), is_wide = false
+  for run in cut.runs {
+    sheet.each_entered(run, segment => {
+      if not is_within(knife, segment.from, tolerance) { is_wide = true }
+      knife = segment.to
+    })
   }
 
-  cut.is_closed and is_wide(segments, cut.finish(), cut.start(), tolerance)
+  is_wide
 }
 
-fn is_wide(segments: [Segment], a: End, b: End, tolerance: Tolerance) -> Bool {
-  not is_within(point_of(segments, a), point_of(segments, b), tolerance)
-}
-
-// Each segment of the input is cut once, unchanged, or is discarded once, for a reason that fits
-// it. The input has to be in the order of its lines.
-pub fn accounts_for(plan: Plan, input: [Segment], tolerance: Tolerance) -> Bool {
-  var is_cut = List.filled(plan.segments.size, false)
-  for cut in plan.cuts {
-    for entry in cut.entries {
-      if replace(edit is_cut[segment_of(entry)], true) { return false }
-    }
+// Each scrap of the sheet is cut once, or is discarded once, for a reason that fits it.
+pub fn accounts_for(plan: Plan, sheet: Sheet) -> Bool {
+  // If there are as many uses as scraps, and no scrap is missed, then none is used twice.
+  if plan.cuts.sum(cut => cut.size()) + plan.discards.size != sheet.size { return false }
+  var used = cut_scraps(plan.cuts, sheet)
+  for dropped in plan.discards {
+    if dropped.why == :speck { used.add(dropped.scrap) }
   }
 
-  // The input is then a merge of the segments that are cut and the discards.
-  var next = 0, discarded = 0
-  for segment in input {
-    is_kept = plan.segments.get(next) is some(kept) and kept == segment
-    if is_kept { next += 1 }
-    if is_kept and is_cut[next - 1] { continue }
-    discard = plan.discards.get(discarded) else return false
-    if discard.line != segment.line or not fits(discard.reason, segment, plan, tolerance) {
-      return false
-    }
-
-    discarded += 1
-  }
-
-  next == plan.segments.size and discarded == plan.discards.size
+  // A double has to name one of those.
+  kept = copy used
+  for dropped in plan.discards { used.add(dropped.scrap) }
+  var is_whole = true
+  sheet.each_page((first, size) => { is_whole = is_whole and used.has_all(first, size) })
+  is_whole and parallel.find_where(plan.discards, dropped => not fits(dropped, kept, sheet)) is none
 }
 
-fn fits(reason: Reason, segment: Segment, plan: Plan, tolerance: Tolerance) -> Bool {
-  match reason {
+fn cut_scraps(cuts: [Cut], sheet: Sheet) -> Scraps {
+  parallel.fold(
+    cuts.size,
+    parts,
+    Scraps { words: List.filled(sheet.scrap_limit().ceil_div(64), u64(0)) },
+    (edit found, index) => for run in cuts[index].runs {
+      for entry in run { found.add(entry / 2) }
+    },
+    (edit found, take more) => for index, word in more.words { found.words[index] |= word },
+  )
+}
+
+fn fits(dropped: Dropped, kept: Scraps, sheet: Sheet) -> Bool {
+  segment = sheet.segment(dropped.scrap)
+  match dropped.why {
     :zero_length => segment.from == segment.to
-    :speck => is_within(segment.from, segment.to, tolerance)
-    :double_of(line) => {
-      position = plan.segments.partition_point(kept => kept.line < line)
-      original = plan.segments.get(position) else return false
-      original.line == line and line < segment.line and has_same_ends(segment, original, tolerance)
+    :speck => is_within(segment.from, segment.to, sheet.tiles.tolerance)
+    :double_of(scrap) => {
+      if not kept.has(scrap) { return false }
+      original = sheet.segment(scrap)
+      original.line < segment.line and has_same_ends(segment, original, sheet.tiles.tolerance)
     }
   }
 }
@@ -68,4 +72,21 @@ fn fits(reason: Reason, segment: Segment, plan: Plan, tolerance: Tolerance) -> B
 fn has_same_ends(a: Segment, b: Segment, tolerance: Tolerance) -> Bool {
   (is_within(a.from, b.from, tolerance) and is_within(a.to, b.to, tolerance))
     or (is_within(a.from, b.to, tolerance) and is_within(a.to, b.from, tolerance))
+}
+
+// A set with a bit for each scrap.
+type Scraps { words: List<u64> }
+
+fn Scraps.add(edit self, scrap: Scrap) { @words[scrap / 64] |= u64(1) << (scrap % 64) }
+
+fn Scraps.has(self, scrap: Scrap) -> Bool { (@words[scrap / 64] >> (scrap % 64)) & 1 == 1 }
+
+fn Scraps.has_all(self, first: Scrap, count: Size) -> Bool {
+  var scrap = Int(first)
+  while scrap < first + count {
+    if not @has(u32(scrap)) { return false }
+    scrap += if @words[scrap / 64] == u64.max_value() { 64 - scrap % 64 } else { 1 }
+  }
+
+  true
 }

@@ -1,9 +1,10 @@
-import ./drawing { drawn }
+import ./drawing { drawn, sheet_of }
 import ./plan as plans
+import ./tiles { Tiles }
 
 // A triangle with gaps of 1, 2 and 3, and then a discard of each kind.
-fn sample() -> List<Segment> {
-  drawn([
+fn sample() -> Sheet {
+  segments = drawn([
     [0, 0, 100, 0],
     [101, 0, 50, 80],
     [50, 82, 0, 3],
@@ -11,19 +12,21 @@ fn sample() -> List<Segment> {
     [9, 9, 9, 9],
     [500, 0, 501, 0],
   ])
+
+  sheet_of(segments, Tiles.new(3))
 }
 
 test "a join that's too wide is caught, within a cut or where it closes" {
-  var job = plans.make(sample(), 3)
-  expect joins_are_close(job, 3) and not joins_are_close(job, 2)
+  var job = plans.make(sample())
+  expect joins_are_close(job, sample(), 3) and not joins_are_close(job, sample(), 2)
   job.cuts[0].is_closed = false
-  expect joins_are_close(job, 2) and not joins_are_close(job, 1)
+  expect joins_are_close(job, sample(), 2) and not joins_are_close(job, sample(), 1)
 }
 
 type Slip =
   | segment_skipped
   | segment_cut_twice
-  | segment_moved
+  | segment_in_place_of_another
   | segment_invented
   | discard_unlisted
   | discard_listed_twice
@@ -34,21 +37,21 @@ type Slip =
   | double_of_a_discard
 
 test "each slip in the accounts is caught" {
-  var job = plans.make(sample(), 3)
-  expect accounts_for(job, sample(), 3)
+  var job = plans.make(sample())
+  expect accounts_for(job, sample())
   match each(Slip.all) {
-    :segment_skipped => job.cuts[0].entries.truncate(2)
-    :segment_cut_twice => job.cuts[0].entries.push(1)
-    :segment_moved => job.segments[2].to.x += 1
-    :segment_invented => job.segments.push(Segment { ..job.segments[0], line: 7 })
+    :segment_skipped => job.cuts[0].runs[0].truncate(2)
+    :segment_cut_twice => job.cuts[0].runs[0].push(1)
+    :segment_in_place_of_another => job.cuts[0].runs[0][1] = job.cuts[0].runs[0][0]
+    :segment_invented => job.cuts[0].runs[0][1] = 2 * 6
     :discard_unlisted => job.discards.truncate(2)
     :discard_listed_twice => job.discards.push(job.discards[2])
-    :discard_also_cut => job.cuts.push(Cut { entries: [6], is_closed: false })
-    :not_zero_length => job.discards[2].reason = :zero_length
-    :not_a_speck => job.discards[0].reason = :speck
-    :not_a_double => job.discards[0].reason = :double_of(2)
-    :double_of_a_discard => job.discards[0].reason = :double_of(4)
+    :discard_also_cut => job.cuts.push(Cut { runs: [[6]], is_closed: false })
+    :not_zero_length => job.discards[2].why = :zero_length
+    :not_a_speck => job.discards[0].why = :speck
+    :not_a_double => job.discards[0].why = :double_of(1)
+    :double_of_a_discard => job.discards[0].why = :double_of(3)
   }
 
-  expect not accounts_for(job, sample(), 3)
+  expect not accounts_for(job, sample())
 }

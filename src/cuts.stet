@@ -1,67 +1,146 @@
-// Follows the joins from segment to segment, to make continuous cuts.
-import ./ends { End, opposite, point_of, segment_of }
-import ./geometry { Point, Segment }
+// Follows the joins from run to run, to make continuous cuts.
+import parallel
+import ./ends { End, each_chain, opposite, segment_of }
+import ./extents { Extent }
+import ./geometry { Point }
+import ./runs { Run }
+import ./sheet { Sheet }
 
-// One pass of the knife. `entries` has the end at which it enters each segment, in order. In a
-// closed cut, the last segment is joined back to the first.
-pub data Cut { entries: List<End>, is_closed: Bool }
+// One pass of the knife. `runs` has the end at which it enters each scrap, in order, in lists that
+// aren't empty. In a closed cut, the last scrap is joined back to the first.
+pub data Cut { runs: List<List<End>>, is_closed: Bool }
 
-pub fn Cut.start(self) -> End { @entries[0] }
+pub fn Cut.size(self) -> Size { @runs.sum(run => run.size) }
 
-pub fn Cut.finish(self) -> End { opposite(@entries[@entries.size - 1]) }
+pub fn Cut.start(self) -> End { @runs[0][0] }
 
-// Where the knife is just before the entry at `index`.
-pub fn Cut.end_before(self, index: Int) -> End {
-  if index == 0 { @start() } else { opposite(@entries[index - 1]) }
+pub fn Cut.finish(self) -> End { @end_before(@runs.size, 0) }
+
+// Where the knife is just before the entry at `index` of a run.
+pub fn Cut.end_before(self, run: Int, index: Int) -> End {
+  if index > 0 { return opposite(@runs[run][index - 1]) }
+  if run == 0 { @start() } else { opposite(@runs[run - 1][@runs[run - 1].size - 1]) }
 }
 
 // Passes on both ends of each segment, in the order that the knife meets them.
-pub inline fn Cut.each_point(self, segments: [Segment], visit: fn(Point)) {
-  for entry in @entries {
-    visit(point_of(segments, entry))
-    visit(point_of(segments, opposite(entry)))
+pub inline fn Cut.each_point(self, sheet: Sheet, visit: fn(Point)) {
+  for run in @runs {
+    sheet.each_entered(run, segment => {
+      visit(segment.from)
+      visit(segment.to)
+    })
   }
 }
 
-// Every segment is in exactly one of the cuts.
-pub fn trace(segments: [Segment], partners: [End?]) -> List<Cut> {
-  var cuts = List<Cut>(), is_traced = List.filled(segments.size, false)
-  for end, partner in partners {
-    if partner is none and not is_traced[segment_of(u32(end))] {
-      cuts.push(follow(u32(end), partners, edit is_traced))
-    }
-  }
+// A cut, and what decides its turn. `rank` only settles ties: it's the lower rank of an open cut's
+// two ends, or a closed cut's earliest line.
+pub data Shape { cut: Cut, extent: Extent, rank: Int }
 
-  // Whatever couldn't be reached from an open end is part of a loop.
-  for index in 0..segments.size {
-    if not is_traced[index] { cuts.push(follow(u32(2 * index), partners, edit is_traced)) }
-  }
+// Every run that has scraps is in exactly one of the cuts.
+pub fn trace(sheet: Sheet, take runs: List<Run>, partners: [End?]) -> List<Shape> {
+  var chains = List<Chain>()
+  each_chain(
+    runs.size,
+    end => partners[end],
+    (entries, is_closed) => {
+      if runs[segment_of(entries[0])].entries.is_empty() { return }
+      legs = entries.map(entry => Leg {
+        run: replace(edit runs[segment_of(entry)], Run.empty()),
+        is_reversed: entry % 2 == 1,
+      })
 
-  cuts.parallel_each((_, edit cut) => cut.start_at_left(segments))
-  cuts
+      chains.push(Chain { legs, is_closed })
+    },
+  )
+
+  var shapes = List.filled(chains.size, Shape.empty())
+  parallel.each_index(chains.size, index => { shapes[index] = chains[index].take_shape(sheet) })
+  shapes
 }
 
-fn follow(start: End, partners: [End?], edit is_traced: [Bool]) -> Cut {
-  var entries = List<End>(), entry = start
-  loop {
-    entries.push(entry)
-    is_traced[segment_of(entry)] = true
-    entry = partners[opposite(entry)] else return Cut { entries, is_closed: false }
-    if entry == start { return Cut { entries, is_closed: true } }
+pub fn Shape.empty() -> Shape {
+  Shape { cut: Cut { runs: [], is_closed: false }, extent: Run.empty().extent, rank: 0 }
+}
+
+data Leg { run: Run, is_reversed: Bool }
+data Chain { legs: List<Leg>, is_closed: Bool }
+
+// An open cut runs from its left end. A closed one goes the way that its earliest line was drawn.
+fn Chain.take_shape(edit self, sheet: Sheet) -> Shape {
+  var extent = @legs[0].run.extent
+  for leg in @legs[1..] { extent.include_all(leg.run.extent) }
+  if not @is_closed {
+    (start, finish) = (@legs[0].start(), @legs[@legs.size - 1].finish())
+    @face(is_backward: left_to_right(sheet, finish) < left_to_right(sheet, start))
+    cut = Cut { runs: @take_runs(), is_closed: false }
+    return Shape { cut, extent, rank: min(sheet.rank(start), sheet.rank(finish)) }
   }
+
+  first = @legs[@earliest_leg()]
+  rank = first.run.earliest_line
+  @face(is_backward: (first.run.earliest % 2 == 1) != first.is_reversed)
+  (leg, index) = @leftmost_entry(sheet)
+  var runs = @take_runs()
+  runs.rotate_left(leg)
+  if runs.size == 1 {
+    runs[0].rotate_left(index)
+  } else if index > 0 {
+    runs.push(copy runs[0][..index])
+    runs[0].remove_range(0, index)
+  }
+
+  Shape { cut: Cut { runs, is_closed: true }, extent, rank }
+}
+
+fn Leg.start(self) -> End {
+  if @is_reversed { @run.finish() } else { @run.start() }
+}
+
+fn Leg.finish(self) -> End {
+  if @is_reversed { @run.start() } else { @run.finish() }
+}
+
+fn left_to_right(sheet: Sheet, end: End) -> (Int, Int, Int) {
+  point = sheet.point(end)
+  (point.x, point.y, sheet.rank(end))
+}
+
+fn Chain.earliest_leg(self) -> Int {
+  @legs.find_min_by(leg => leg.run.earliest_line) else panic("a chain has a run")
+}
+
+// Turns every run the way that the knife goes.
+fn Chain.face(edit self, is_backward: Bool) {
+  if is_backward { @legs.reverse() }
+  for edit leg in @legs {
+    if leg.is_reversed != is_backward { leg.run.reverse() }
+    leg.is_reversed = false
+  }
+}
+
+fn Chain.take_runs(edit self) -> List<List<End>> {
+  List.filled_by(@legs.size, index => @legs[index].run.entries.take())
 }
 
 // A closed cut's leftmost point is on its outer edge. So if it curls inside itself, starting there
-// finishes the inner loop before the outer one.
-fn Cut.start_at_left(edit self, segments: [Segment]) {
-  if @is_closed {
-    leftmost = @entries.find_min_by(entry => left_to_right(point_of(segments, entry)))
-    @entries.rotate_left(leftmost else panic("a cut has a segment"))
-  } else if left_to_right(point_of(segments, @finish()))
-      < left_to_right(point_of(segments, @start())) {
-    @entries.reverse()
-    for edit entry in @entries { entry = opposite(entry) }
-  }
-}
+// finishes the inner loop before the outer one. A tie goes to the first from the earliest line on.
+fn Chain.leftmost_entry(self, sheet: Sheet) -> (Int, Int) {
+  first_leg = @earliest_leg()
+  first_run = @legs[first_leg].run
+  first = (first_leg, first_run.entries.find(first_run.earliest) else panic("it's one of them"))
+  var best = (Int.max_value(), 0, false, first)
+  for leg in @legs.sorted_indexes((a, b) => a.run.extent.x.low < b.run.extent.x.low) {
+    run = @legs[leg].run
+    if run.extent.x.low > best.0 { break }
+    var index = 0
+    sheet.each_entered(run.entries, segment => {
+      if segment.from.x <= best.0 {
+        best = min(best, (segment.from.x, segment.from.y, (leg, index) < first, (leg, index)))
+      }
 
-fn left_to_right(point: Point) -> (Int, Int) { (point.x, point.y) }
+      index += 1
+    })
+  }
+
+  best.3
+}

@@ -1,16 +1,16 @@
 import ./drawing { drawn }
-import ./joins
+import ./flat
 
-fn traced(rows: [[Int; 4]]) -> List<Cut> { trace(drawn(rows), joins.join(drawn(rows), 0)) }
+fn traced(rows: [[Int; 4]]) -> List<flat.Cut> { flat.make(drawn(rows), 0).cuts }
 
 test "an open cut runs from its left end, whichever way its segments point" {
   expect traced([[10, 0, 20, 5], [30, 0, 20, 5], [10, 0, 0, 5]])
-    == [Cut { entries: [5, 0, 3], is_closed: false }]
+    == [flat.Cut { entries: [5, 0, 3], is_closed: false }]
 }
 
 test "a closed cut starts at its leftmost point" {
   expect traced([[10, 0, 10, 10], [0, 5, 10, 10], [0, 5, 10, 0]])
-    == [Cut { entries: [4, 0, 3], is_closed: true }]
+    == [flat.Cut { entries: [4, 0, 3], is_closed: true }]
 }
 
 test "a loop that curls inside itself finishes the curl first" {

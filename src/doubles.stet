@@ -14,7 +14,7 @@ const look_ahead = 8
 
 pub data Discard { line: Int, reason: Reason }
 
-pub type Reason = zero_length | double_of(line: Int) | speck
+pub type Reason = zero_length | double_of(line: Int)
 
 // All the lists are in the order of the input. `sides` has the positions in `kept` of the segments
 // that run close to another part of their own outline.

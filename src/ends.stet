@@ -12,3 +12,26 @@ pub fn point_of(segments: [Segment], end: End) -> Point {
   segment = segments[segment_of(end)]
   if end % 2 == 0 { segment.from } else { segment.to }
 }
+
+// Follows the joins between `count` things that each have two ends. For each chain, passes on the
+// ends at which its things are entered, and whether it's a loop. Open chains come first.
+pub inline fn each_chain(count: Size, partner: fn(End) -> End?, visit: fn([End], Bool)) {
+  var is_traced = List.filled(count, false), entries = List<End>()
+  for is_loop in [false, true] {
+    // Whatever couldn't be reached from an open end is part of a loop.
+    for index in 0..count {
+      if is_traced[index] { continue }
+      start = u32(2 * index) + u32(not is_loop and partner(u32(2 * index)) is not none)
+      if not is_loop and partner(start) is not none { continue }
+      entries.clear()
+      var entry = start
+      while not is_traced[segment_of(entry)] {
+        is_traced[segment_of(entry)] = true
+        entries.push(entry)
+        entry = partner(opposite(entry)) else break
+      }
+
+      visit(entries, is_loop)
+    }
+  }
+}

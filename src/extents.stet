@@ -32,6 +32,18 @@ pub fn Extent.include(edit self, point: Point) {
   @difference.include(point.x - point.y)
 }
 
+pub fn Extent.include_all(edit self, other: Extent) {
+  // It grows as far as the other, and no farther.
+  claim every outer: Extent {
+    @fits_in(outer) == ((old self).fits_in(outer) and other.fits_in(outer))
+  }
+
+  @x.include_all(other.x)
+  @y.include_all(other.y)
+  @sum.include_all(other.sum)
+  @difference.include_all(other.difference)
+}
+
 pub spec fn Extent.holds(self, point: Point) -> Bool {
   @x.low <= point.x <= @x.high
     and @y.low <= point.y <= @y.high
@@ -62,6 +74,11 @@ fn Span.of(offset: Offset) -> Span { Span { low: offset, high: offset } }
 fn Span.include(edit self, offset: Offset) {
   @low = min(@low, offset)
   @high = max(@high, offset)
+}
+
+fn Span.include_all(edit self, other: Span) {
+  @low = min(@low, other.low)
+  @high = max(@high, other.high)
 }
 
 pub fn Span.width(self) -> Int { @high - @low }

@@ -1,9 +1,10 @@
+import ./ends { point_of }
 import ./drawing { SmallTolerance, drawn, squared, tangle }
 import ./geometry { max_coordinate }
-import ./plan
+import ./flat
 
 fn nearest_ends(rows: [[Int; 4]]) -> List<End?> {
-  plan.make(drawn(rows), 0).open_ends.map(open => open.nearest)
+  flat.make(drawn(rows), 0).open_ends.map(open => open.nearest)
 }
 
 test "an outline with one gap points across it" {
@@ -20,7 +21,7 @@ test "a neighbor is found across the largest sheet" {
 }
 
 test "each open end gets the nearest of the others" (seed: u64, tolerance: SmallTolerance) {
-  job = plan.make(tangle(seed), tolerance)
+  job = flat.make(tangle(seed), tolerance)
   for open in job.open_ends {
     here = point_of(job.segments, open.end)
     others = job.open_ends.map(other => other.end).filter(end => end / 2 != open.end / 2)

@@ -1,53 +1,55 @@
 // Writes a plan as text. README.md describes the format.
 import ./buffer { Pen }
-import ./doubles { Discard }
-import ./ends { opposite, point_of, segment_of }
+import ./discards { Dropped }
 import ./gaps { OpenEnd }
-import ./geometry { Point, Segment, distance }
+import ./geometry { Point, distance }
 import ./output { Printer, Stretch, stretches }
 import ./plan { Plan }
+import ./sheet { Sheet }
 
-pub fn print(plan: Plan) {
+pub fn print(plan: Plan, sheet: Sheet) {
   var printer = Printer.new()
   printer.print_each(
     stretches(plan.cuts),
     stretch => stretch.max_lines(),
-    (edit pen, stretch) => write_stretch(edit pen, plan, stretch),
+    (edit pen, stretch) => write_stretch(edit pen, plan, sheet, stretch),
   )
   printer.print_each(
     plan.open_ends,
     _ => 1,
-    (edit pen, open) => write_open_end(edit pen, plan.segments, open),
+    (edit pen, open) => write_open_end(edit pen, sheet, open),
   )
-  printer.print_each(plan.discards, _ => 1, (edit pen, discard) => write_discard(edit pen, discard))
+  printer.print_each(
+    plan.discards,
+    _ => 1,
+    (edit pen, discard) => write_discard(edit pen, sheet, discard),
+  )
   printer.finish()
 }
 
-fn write_stretch(edit pen: Pen, plan: Plan, stretch: Stretch) {
-  segments = plan.segments
+simd fn write_stretch(edit pen: Pen, plan: Plan, sheet: Sheet, stretch: Stretch) {
   cut = plan.cuts[stretch.cut]
-  start = point_of(segments, cut.start())
-  if stretch.start == 0 {
+  var knife = sheet.point(cut.end_before(stretch.run, stretch.start))
+  if stretch.is_first() {
     pen.put("path ")
     pen.put_count(stretch.cut + 1)
     pen.put(if cut.is_closed { " closed\n" } else { " open\n" })
-    write_move(edit pen, "move ", start)
+    write_move(edit pen, "move ", knife)
   }
 
-  var knife = point_of(segments, cut.end_before(stretch.start))
-  for entry in cut.entries[stretch.start..stretch.end] {
-    from = point_of(segments, entry)
-    if from != knife { write_move(edit pen, "bridge ", from) }
-    knife = point_of(segments, opposite(entry))
+  sheet.each_entered(stretch.entries(cut), segment => {
+    if segment.from != knife { write_move(edit pen, "bridge ", segment.from) }
+    knife = segment.to
     pen.put("cut ")
     pen.put_point(knife)
     pen.put(" line ")
-    pen.put_count(segments[segment_of(entry)].line)
+    pen.put_count(segment.line)
     pen.put("\n")
-  }
+  })
 
-  if stretch.end == cut.entries.size and cut.is_closed and knife != start {
-    write_move(edit pen, "bridge ", start)
+  if cut.is_closed and stretch.is_last(cut) {
+    start = sheet.point(cut.start())
+    if knife != start { write_move(edit pen, "bridge ", start) }
   }
 }
 
@@ -57,16 +59,16 @@ inline fn write_move(edit pen: Pen, command: Str, to: Point) {
   pen.put("\n")
 }
 
-fn write_open_end(edit pen: Pen, segments: [Segment], open: OpenEnd) {
-  here = point_of(segments, open.end)
+fn write_open_end(edit pen: Pen, sheet: Sheet, open: OpenEnd) {
+  here = sheet.point(open.end)
   pen.put("open ")
   pen.put_point(here)
   pen.put(" path ")
   pen.put_count(open.cut + 1)
   pen.put(" line ")
-  pen.put_count(segments[segment_of(open.end)].line)
+  pen.put_count(sheet.line(open.end / 2))
   if open.nearest is some(end) {
-    there = point_of(segments, end)
+    there = sheet.point(end)
     pen.put(" gap ")
     pen.put_length(distance(here, there))
     pen.put(" to ")
@@ -76,15 +78,15 @@ fn write_open_end(edit pen: Pen, segments: [Segment], open: OpenEnd) {
   pen.put("\n")
 }
 
-fn write_discard(edit pen: Pen, discard: Discard) {
+fn write_discard(edit pen: Pen, sheet: Sheet, discard: Dropped) {
   pen.put("discard line ")
-  pen.put_count(discard.line)
-  match discard.reason {
+  pen.put_count(sheet.line(discard.scrap))
+  match discard.why {
     :zero_length => pen.put(" zero-length")
     :speck => pen.put(" speck")
-    :double_of(line) => {
+    :double_of(original) => {
       pen.put(" double of line ")
-      pen.put_count(line)
+      pen.put_count(sheet.line(original))
     }
   }
 
@@ -94,7 +96,7 @@ fn write_discard(edit pen: Pen, discard: Discard) {
 // One line for the operator.
 pub fn summary(plan: Plan) -> Text {
   closed = plan.cuts.count(cut => cut.is_closed)
-  used = plan.cuts.sum(cut => cut.entries.size)
+  used = plan.cuts.sum(cut => cut.size())
   [
     "{used.with_noun("segment", "segments")} cut",
     "{plan.discards.size.with_commas()} discarded",

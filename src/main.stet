@@ -8,6 +8,7 @@ import ./listing
 import ./millimeters
 import ./plan
 import ./svg
+import ./tiles { Tiles }
 
 // Joins loose line segments into continuous cutting paths.
 data Options {
@@ -44,18 +45,18 @@ fn run(options: Options) {
     fail Failure.read_failed("{e}")
   }
 
-  segments = artwork.read(input) catch e {
+  sheet = artwork.read(input, Tiles.new(options.tolerance.nanometers)) catch e {
     fail Failure.bad_artwork("line {e.line}: {e.problem.message}")
   }
 
-  job = plan.make(segments, options.tolerance.nanometers)
+  job = plan.make(sheet)
   if options.svg is some(file) {
-    io.save_or_print(file.path(), add => svg.write(job, add)) catch e {
+    io.save_or_print(file.path(), add => svg.write(job, sheet, add)) catch e {
       fail Failure.write_failed("{e}")
     }
   }
 
-  listing.print(job) catch e { fail Failure.write_failed("the output is incomplete: {e}") }
+  listing.print(job, sheet) catch e { fail Failure.write_failed("the output is incomplete: {e}") }
 
   io.print_error(listing.summary(job))
 }

@@ -3,10 +3,10 @@
 // No pair of shapes is ever compared. Each gets measures that can only grow from a shape to one
 // around it, and they're sorted by those.
 import parallel
-import ./cuts { Cut }
-import ./ends { point_of }
-import ./extents { Extent, Span }
-import ./geometry { Point, Segment }
+import ./cuts { Cut, Shape }
+import ./extents { Span }
+import ./geometry { Point }
+import ./sheet { Sheet }
 
 const scan_lines = 256
 
@@ -15,45 +15,43 @@ data Place { due: Int, y: Span, index: Int }
 
 fn Place.key(self) -> (Int, Int, Int) { (@due, @y.low, @y.high) }
 
-pub fn arrange(segments: [Segment], take cuts: List<Cut>) -> List<Cut> {
-  var places = parallel.filled_by(cuts.size, index => {
-    extent = extent_of(segments, cuts[index])
-    Place { due: extent.due(), y: extent.y, index }
+pub fn arrange(sheet: Sheet, take shapes: List<Shape>) -> List<Cut> {
+  var places = parallel.filled_by(shapes.size, index => {
+    Place { due: shapes[index].extent.due(), y: shapes[index].extent.y, index }
   })
 
   parallel.sort_by(edit places, place => place.key())
   var start = 0
   for end in 1..=places.size {
     if end < places.size and places[end].key() == places[start].key() { continue }
-    if end - start > 1 { settle_tie(segments, cuts, edit places[start..end]) }
+    if end - start > 1 { settle_tie(sheet, shapes, edit places[start..end]) }
     start = end
   }
 
   places.map(place => Cut {
-    entries: cuts[place.index].entries.take(),
-    is_closed: cuts[place.index].is_closed,
+    runs: shapes[place.index].cut.runs.take(),
+    is_closed: shapes[place.index].cut.is_closed,
   })
-}
-
-fn extent_of(segments: [Segment], cut: Cut) -> Extent {
-  var extent = Extent.of(point_of(segments, cut.start()))
-  cut.each_point(segments, point => extent.include(point))
-  extent
 }
 
 // A shape can touch the one around it on all eight sides, as a star does a frame through its tips.
 // Then the one that covers less goes first. An open cut covers nothing.
-fn settle_tie(segments: [Segment], cuts: [Cut], edit tied: [Place]) {
+fn settle_tie(sheet: Sheet, shapes: [Shape], edit tied: [Place]) {
   var measured = parallel.map(tied, place => {
-    cut = cuts[place.index]
-    if not cut.is_closed { return (0, i128(0), place) }
+    shape = shapes[place.index]
+    if not shape.cut.is_closed { return (((0, i128(0)), false, shape.rank), place) }
     var outline = List<Point>()
-    cut.each_point(segments, point => outline.push(point))
-    (covered_length(outline, place.y), doubled_area(outline), place)
+    shape.cut.each_point(sheet, point => outline.push(point))
+    ((cover(outline, place.y), true, shape.rank), place)
   })
 
-  measured.sort_by(((covered, area, _)) => (covered, area))
-  for index, (_, _, place) in measured { tied[index] = place }
+  measured.sort_by(((key, _)) => key)
+  for index, (_, place) in measured { tied[index] = place }
+}
+
+// Two measures of how much a closed outline covers. The second only settles ties.
+pub fn cover(outline: [Point], heights: Span) -> (Int, i128) {
+  (covered_length(outline, heights), doubled_area(outline))
 }
 
 fn each_edge(outline: [Point], visit: fn(Point, Point)) {

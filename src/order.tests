@@ -1,20 +1,28 @@
 import random
-import ./drawing { drawn, polygon, square }
+import ./cuts
+import ./drawing { drawn, polygon, scraps_of, sheet_of, square }
+import ./ends { End, point_of }
+import ./runs { Run }
+import ./tiles { Tiles }
 
 // Makes a closed cut of each shape, and returns the shapes' positions in the order that they're
 // cut.
 fn cutting_order(shapes: [List<[Int; 4]>]) -> List<Int> {
-  var all = List<Cut>(), first = 0
-  for shape in shapes {
-    all.push(Cut {
-      entries: List.filled_by(shape.size, n => u32(2 * (first + n))),
-      is_closed: true,
-    })
-
+  segments = drawn(shapes.flatten())
+  sheet = sheet_of(segments, Tiles.new(0))
+  scraps = scraps_of(sheet)
+  var all = List<Run>(), partners = List<End?>(), first = 0
+  for index, shape in shapes {
+    chain = List.filled_by(shape.size, n => u32(2 * (first + n)))
+    all.push(Run.new(sheet, scraps, chain, end => point_of(segments, end)))
+    partners.extend([some(u32(2 * index + 1)), some(u32(2 * index))])
     first += shape.size
   }
 
-  arrange(drawn(shapes.flatten()), all).map(cut => all.find(cut) else panic("a cut was changed"))
+  arrange(sheet, cuts.trace(sheet, all, partners)).map(cut => {
+    all.find_where(run => run.entries.sorted() == cut.runs.flatten().sorted())
+      else panic("a cut was changed")
+  })
 }
 
 fn expect_inner_first(inner: [[Int; 4]], outer: [[Int; 4]]) {

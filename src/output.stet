@@ -4,6 +4,7 @@ import io
 import parallel
 import ./buffer { Buffer, Pen }
 import ./cuts { Cut }
+import ./ends { End }
 
 const batch_lines = 16_384
 const usual_line_size = 40
@@ -99,18 +100,33 @@ fn formatted<T: Any>(
   out
 }
 
-// The entries from `start` up to `end` of the cut at position `cut`.
-pub data Stretch { cut: Int, start: Int, end: Int }
+// The entries from `start` up to `end` of one run of the cut at position `cut`.
+pub data Stretch { cut: u32, run: u32, start: u32, end: u32 }
 
 // Each entry may have a bridge, and the path has a heading, a move and a last bridge.
 pub fn Stretch.max_lines(self) -> Size { 2 * (@end - @start) + 3 }
+
+pub fn Stretch.entries(self, cut: Cut) -> [End] {
+  from cut
+
+  cut.runs[@run][@start..@end]
+}
+
+pub fn Stretch.is_first(self) -> Bool { @run == 0 and @start == 0 }
+
+pub fn Stretch.is_last(self, cut: Cut) -> Bool {
+  @run == cut.runs.size - 1 and @end == cut.runs[@run].size
+}
 
 // Divides up the long cuts, since a whole sign may be one.
 pub fn stretches(cuts: [Cut]) -> List<Stretch> {
   var found = List<Stretch>()
   for index, cut in cuts {
-    for start in 0..cut.entries.size by stretch_size {
-      found.push(Stretch { cut: index, start, end: min(start + stretch_size, cut.entries.size) })
+    for run, entries in cut.runs {
+      for start in 0..entries.size by stretch_size {
+        end = min(start + stretch_size, entries.size)
+        found.push(Stretch { cut: u32(index), run: u32(run), start: u32(start), end: u32(end) })
+      }
     }
   }
 

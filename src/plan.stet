@@ -1,59 +1,55 @@
 // Turns loose segments into a plan for the cutter.
 import ./audit
 import ./cuts { Cut }
-import ./doubles { Discard }
-import ./ends { segment_of }
+import ./discards { Dropped }
 import ./gaps { OpenEnd }
-import ./geometry { Segment, Tolerance, is_within }
-import ./joins
+import ./geometry { is_within }
 import ./order
+import ./runs { Joined }
+import ./sheet { Sheet }
+import ./tangles
 
 pub data Plan {
-  // What the ends in `cuts` refer to: the input, without its doubles and its zero-length segments.
-  segments: List<Segment>,
   // In the order that they're to be cut.
   cuts: List<Cut>,
   // In the order of their cuts.
   open_ends: List<OpenEnd>,
   // In the order of the input.
-  discards: List<Discard>,
+  discards: List<Dropped>,
 }
 
-// The input has to be in the order of its lines.
-pub fn make(input: [Segment], tolerance: Tolerance) -> Plan {
-  claim audit.accounts_for(result, input, tolerance)
-  claim audit.joins_are_close(result, tolerance)
+pub fn make(sheet: Sheet) -> Plan {
+  claim audit.accounts_for(result, sheet)
+  claim audit.joins_are_close(result, sheet, sheet.tiles.tolerance)
 
-  plan = draft(input, tolerance)
-  if not audit.accounts_for(plan, input, tolerance) { panic("the plan loses or repeats a segment") }
-  if not audit.joins_are_close(plan, tolerance) {
+  plan = draft(sheet)
+  if not audit.accounts_for(plan, sheet) { panic("the plan loses or repeats a segment") }
+  if not audit.joins_are_close(plan, sheet, sheet.tiles.tolerance) {
     panic("the plan joins ends that are too far apart")
   }
 
   plan
 }
 
-fn draft(input: [Segment], tolerance: Tolerance) -> Plan {
-  var sifted = doubles.sift(input, tolerance)
-  segments = take sifted.kept
-  var discards = take sifted.discards, kept_cuts = List<Cut>()
-  for cut in take cuts.trace(segments, joins.join(segments, tolerance, sifted.sides)) {
-    if is_speck(cut, segments, tolerance) {
-      discards.push(Discard { line: segments[segment_of(cut.start())].line, reason: :speck })
-    } else {
-      kept_cuts.push(cut)
-    }
-  }
+fn draft(sheet: Sheet) -> Plan {
+  joined = tangles.join_all(sheet)
+  var dropped = take joined.discards
+  var shapes = cuts.trace(sheet, take joined.runs, joined.partners)
+  shapes.retain(shape => {
+    if not is_speck(shape.cut, sheet) { return true }
+    dropped.push(Dropped { scrap: shape.cut.start() / 2, why: :speck })
+    false
+  })
 
-  discards.sort_by_int(discard => discard.line)
-  ordered = order.arrange(segments, kept_cuts)
-  open_ends = gaps.open_ends(segments, ordered, tolerance)
-  Plan { segments, cuts: ordered, open_ends, discards }
+  discards.sort_by_line(edit dropped, sheet)
+  ordered = order.arrange(sheet, shapes)
+  open_ends = gaps.open_ends(sheet, ordered)
+  Plan { cuts: ordered, open_ends, discards: dropped }
 }
 
 // A scrap that's joined to nothing, and no longer than the tolerance, would only nick the vinyl.
-fn is_speck(cut: Cut, segments: [Segment], tolerance: Tolerance) -> Bool {
-  if cut.entries.size > 1 { return false }
-  segment = segments[segment_of(cut.start())]
-  is_within(segment.from, segment.to, tolerance)
+fn is_speck(cut: Cut, sheet: Sheet) -> Bool {
+  if cut.runs.size > 1 or cut.runs[0].size > 1 { return false }
+  segment = sheet.segment_from(cut.start())
+  is_within(segment.from, segment.to, sheet.tiles.tolerance)
 }

@@ -1,10 +1,12 @@
 import random
 import ./drawing { SmallTolerance, drawn, square, squared, tangle }
 import ./ends { opposite, point_of }
+import ./flat
+import ./geometry { Segment }
 
 test "the rules hold for any tangle" (seed: u64, tolerance: SmallTolerance) {
   input = tangle(seed)
-  job = make(input, tolerance)
+  job = flat.make(input, tolerance)
   limit = tolerance * tolerance
 
   var lines = job.discards.map(discard => discard.line), unjoined = List<u32>()
@@ -54,7 +56,7 @@ fn shattered(sides: [[Int; 4]], pieces: Int, seed: u64) -> List<Segment> {
 type WideTolerance = Int where 9 <= it <= 300
 
 test "a shattered letter O comes out whole, inside first" (seed: u64, tolerance: WideTolerance) {
-  job = make(shattered(square(0, 0, 1200) + square(400, 400, 400), 10, seed), tolerance)
+  job = flat.make(shattered(square(0, 0, 1200) + square(400, 400, 400), 10, seed), tolerance)
   expect job.cuts.map(cut => (cut.is_closed, cut.entries.size)) == [(true, 40), (true, 40)]
   expect point_of(job.segments, job.cuts[0].start()).x > 390
   expect job.discards.all(discard => discard.reason is :double_of(_))
@@ -66,9 +68,14 @@ test "of two segments with the same ends, only one is cut" (seed: u64, tolerance
   var all = rows + rows.map(([x1, y1, x2, y2]) => [x2, y2, x1, y1]) + rows
   rng.shuffle(edit all)
   var seen = Set<((Int, Int), (Int, Int))>()
-  for segment in make(drawn(all), tolerance).segments {
+  for segment in flat.make(drawn(all), tolerance).segments {
     from = (segment.from.x, segment.from.y)
     to = (segment.to.x, segment.to.y)
     expect seen.add((min(from, to), max(from, to)))
   }
+}
+
+test "the plan is the plain version's for any tangle" (seed: u64, tolerance: SmallTolerance) {
+  input = tangle(seed)
+  expect flat.make(input, tolerance) == flat.plain(input, tolerance)
 }

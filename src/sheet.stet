@@ -1,4 +1,5 @@
 // Holds the input as it was read. Nothing in it changes afterward, and a plan only refers to it.
+import parallel
 import ./ends { End }
 import ./geometry { Point, Segment }
 import ./pages { Page }
@@ -10,6 +11,9 @@ pub type Scrap = u32
 
 // Each page's numbers start at a multiple of this, so that a small table finds a scrap's page.
 const slot_size = 1024
+
+// How many scraps ahead to start loading them, since each is on another page.
+const look_ahead = 12
 
 data Slot { page: u32, first: Scrap }
 
@@ -63,6 +67,29 @@ pub fn Sheet.line(self, scrap: Scrap) -> Int { @segment(scrap).line }
 
 // Ends are ranked by this wherever a tie goes to the earlier line.
 pub fn Sheet.rank(self, end: End) -> Int { 2 * @line(end / 2) + end % 2 }
+
+// Passes on the segment of each entry, turned so that it starts there.
+pub inline fn Sheet.each_entered(self, entries: [End], visit: fn(Segment)) {
+  for entry in entries.first_items(look_ahead) { @prefetch(entry / 2) }
+  for index, entry in entries {
+    if entries.get(index + look_ahead) is some(coming) { @prefetch(coming / 2) }
+    visit(@segment_from(entry))
+  }
+}
+
+pub fn Sheet.page_of(self, scrap: Scrap) -> Int { @slots[scrap / slot_size].page }
+
+// All the scraps, in the order of the input.
+pub fn Sheet.scraps(self) -> List<Scrap> {
+  parallel
+    .filled_by(@pages.size, number => {
+      page = @pages[number]
+      var scraps = List.filled_by(page.size, index => @firsts[number] + u32(index))
+      scraps.sort_by_int(scrap => page.segment(scrap - @firsts[number]).line)
+      scraps
+    })
+    .flatten()
+}
 
 pub inline fn Sheet.prefetch(self, scrap: Scrap) {
   slot = @slots[scrap / slot_size]

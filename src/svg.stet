@@ -2,29 +2,29 @@
 // drawn, because a cutter would cut it.
 import io
 import ./buffer { Pen }
-import ./ends { opposite, point_of }
 import ./extents { Extent }
 import ./geometry { Point }
 import ./millimeters
 import ./output { Stretch, stretches, write_each }
 import ./plan { Plan }
+import ./sheet { Sheet }
 
 // A millimeter, which keeps strokes on the edge visible, and the page from being empty.
 const margin = 1_000_000
 
-pub fn write(plan: Plan, add: fn([u8]) fails io.Error) {
-  add(header(plan))
+pub fn write(plan: Plan, sheet: Sheet, add: fn([u8]) fails io.Error) {
+  add(header(plan, sheet))
   write_each(
     stretches(plan.cuts),
     add,
     stretch => stretch.max_lines(),
-    (edit pen, stretch) => write_stretch(edit pen, plan, stretch),
+    (edit pen, stretch) => write_stretch(edit pen, plan, sheet, stretch),
   )
   add("</svg>\n")
 }
 
-fn header(plan: Plan) -> Text {
-  page = page_extent(plan)
+fn header(plan: Plan, sheet: Sheet) -> Text {
+  page = page_extent(plan, sheet)
   left = millimeters.text(page.x.low - margin)
   top = millimeters.text(page.y.low - margin)
   width = millimeters.text(page.x.width() + 2 * margin)
@@ -36,34 +36,31 @@ fn header(plan: Plan) -> Text {
     """
 }
 
-fn page_extent(plan: Plan) -> Extent {
+fn page_extent(plan: Plan, sheet: Sheet) -> Extent {
   first = plan.cuts.first() else return Extent.of(Point { x: 0, y: 0 })
-  var extent = Extent.of(point_of(plan.segments, first.start()))
-  for cut in plan.cuts {
-    cut.each_point(plan.segments, point => extent.include(point))
-  }
+  var extent = Extent.of(sheet.point(first.start()))
+  for cut in plan.cuts { cut.each_point(sheet, point => extent.include(point)) }
 
   extent
 }
 
-fn write_stretch(edit pen: Pen, plan: Plan, stretch: Stretch) {
+fn write_stretch(edit pen: Pen, plan: Plan, sheet: Sheet, stretch: Stretch) {
   cut = plan.cuts[stretch.cut]
-  var knife = point_of(plan.segments, cut.end_before(stretch.start))
-  if stretch.start == 0 {
+  var knife = sheet.point(cut.end_before(stretch.run, stretch.start))
+  if stretch.is_first() {
     pen.put(if cut.is_closed { `<path d="M` } else { `<path stroke="red" d="M` })
     pen.put_point(knife)
   }
 
-  for entry in cut.entries[stretch.start..stretch.end] {
-    for end in [entry, opposite(entry)] {
-      point = point_of(plan.segments, end)
+  sheet.each_entered(stretch.entries(cut), segment => {
+    for point in [segment.from, segment.to] {
       if point == knife { continue }
       pen.put(" L")
       pen.put_point(point)
       knife = point
     }
-  }
+  })
 
-  if stretch.end < cut.entries.size { return }
+  if not stretch.is_last(cut) { return }
   pen.put(if cut.is_closed { " Z\"/>\n" } else { "\"/>\n" })
 }

@@ -2,9 +2,8 @@
 // sign maker should get, and know nothing of how doubles are found.
 import random
 import ./drawing { SmallTolerance, drawn, polygon }
-import ./doubles { Discard }
+import ./flat { Discard }
 import ./geometry { Segment }
-import ./plan
 
 const mm = 1_000_000
 const default_tolerance = 50_000
@@ -85,7 +84,7 @@ test "a point comes out whole, and only its copies are dropped" (seed: u64) {
       }
     }
 
-    job = plan.make(input, default_tolerance)
+    job = flat.make(input, default_tolerance)
     expect job.discards == expected
 
     // Sides that are split differently may have no twins. Then nothing was at risk of being
@@ -116,7 +115,7 @@ test "an exact outline isn't opened by dropping doubles" (seed: u64, tolerance: 
   var rng = random.new(seed)
   for _ in 0..20 {
     (_, input) = scrambled(scribble(edit rng).map(row => (0, row)), edit rng)
-    job = plan.make(input, tolerance)
+    job = flat.make(input, tolerance)
     expect job.discards.is_empty() or job.open_ends.is_empty()
   }
 }

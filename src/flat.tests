@@ -1,0 +1,174 @@
+// A plan in a form that's easy to test, with each cut in one list and no sheet. `plain` makes one
+// in the plainest way, and `make` by way of the real program.
+import ./discards { Dropped }
+import ./doubles
+import ./drawing { scraps_of, sheet_of }
+import ./ends { End, opposite, point_of, segment_of }
+import ./extents { Extent }
+import ./gaps { OpenEnd }
+import ./geometry { Point, Segment, Tolerance, is_within, squared_distance }
+import ./joins
+import ./order
+import ./plan
+import ./sheet { Sheet }
+import ./tiles { Tiles }
+
+pub data Plan {
+  // What the ends refer to: the input, without its doubles and its zero-length segments.
+  segments: List<Segment>,
+  cuts: List<Cut>,
+  open_ends: List<OpenEnd>,
+  discards: List<Discard>,
+}
+
+pub data Cut { entries: List<End>, is_closed: Bool }
+
+pub data Discard { line: Int, reason: Reason }
+
+pub type Reason = zero_length | double_of(line: Int) | speck
+
+pub fn make(input: [Segment], tolerance: Tolerance) -> Plan {
+  of_sheet(sheet_of(input, Tiles.new(tolerance)))
+}
+
+pub fn of_sheet(sheet: Sheet) -> Plan {
+  job = plan.make(sheet)
+  gone = Set.of(job.discards.filter(dropped => dropped.why != :speck).map(dropped => dropped.scrap))
+  kept = scraps_of(sheet).filter(scrap => not gone.has(scrap))
+  var ends = Map<End, End>()
+  for position, scrap in kept {
+    for side in 0..2 { ends[2 * scrap + u32(side)] = u32(2 * position + side) }
+  }
+
+  Plan {
+    segments: kept.map(scrap => sheet.segment(scrap)),
+    cuts: job.cuts.map(cut => Cut {
+      entries: cut.runs.flatten().map(end => renumbered(end, ends)),
+      is_closed: cut.is_closed,
+    }),
+    open_ends: job.open_ends.map(open => OpenEnd {
+      end: renumbered(open.end, ends),
+      cut: open.cut,
+      nearest: open.nearest.map(end => renumbered(end, ends)),
+    }),
+    discards: job.discards.map(dropped => by_line(dropped, sheet)),
+  }
+}
+
+fn renumbered(end: End, ends: Map<End, End>) -> End { ends.get(end) else panic("it was dropped") }
+
+fn by_line(dropped: Dropped, sheet: Sheet) -> Discard {
+  reason = match dropped.why {
+    :zero_length => Reason.zero_length
+    :double_of(scrap) => Reason.double_of(sheet.line(scrap))
+    :speck => Reason.speck
+  }
+
+  Discard { line: sheet.line(dropped.scrap), reason }
+}
+
+// Applies the full rules to all of the input at once, a segment at a time.
+pub fn plain(input: [Segment], tolerance: Tolerance) -> Plan {
+  sifted = doubles.sift(input, tolerance)
+  segments = sifted.kept
+  var cuts = List<Cut>()
+  var discards = sifted.discards.map(discard => Discard {
+    line: discard.line,
+    reason: if discard.reason is :double_of(line) { :double_of(line) } else { :zero_length },
+  })
+
+  for cut in trace(segments, joins.join(segments, tolerance, sifted.sides)) {
+    first = segments[segment_of(cut.start())]
+    if cut.entries.size == 1 and is_within(first.from, first.to, tolerance) {
+      discards.push(Discard { line: first.line, reason: :speck })
+    } else {
+      cuts.push(cut)
+    }
+  }
+
+  cuts = arranged(segments, cuts)
+  open_ends = open_ends_of(segments, cuts)
+  Plan { segments, cuts, open_ends, discards: discards.sorted_by(discard => discard.line) }
+}
+
+pub fn Cut.start(self) -> End { @entries[0] }
+
+fn Cut.finish(self) -> End { opposite(@entries[@entries.size - 1]) }
+
+fn trace(segments: [Segment], partners: [End?]) -> List<Cut> {
+  var cuts = List<Cut>(), is_traced = List.filled(segments.size, false)
+  for end, partner in partners {
+    if partner is none and not is_traced[segment_of(u32(end))] {
+      cuts.push(follow(u32(end), partners, edit is_traced))
+    }
+  }
+
+  for index in 0..segments.size {
+    if not is_traced[index] { cuts.push(follow(u32(2 * index), partners, edit is_traced)) }
+  }
+
+  for edit cut in cuts { cut.start_at_left(segments) }
+  cuts
+}
+
+fn follow(start: End, partners: [End?], edit is_traced: [Bool]) -> Cut {
+  var entries = List<End>(), entry = start
+  loop {
+    entries.push(entry)
+    is_traced[segment_of(entry)] = true
+    entry = partners[opposite(entry)] else return Cut { entries, is_closed: false }
+    if entry == start { return Cut { entries, is_closed: true } }
+  }
+}
+
+fn Cut.start_at_left(edit self, segments: [Segment]) {
+  if @is_closed {
+    leftmost = @entries.find_min_by(entry => left_to_right(point_of(segments, entry)))
+    @entries.rotate_left(leftmost else panic("a cut has a segment"))
+  } else if left_to_right(point_of(segments, @finish()))
+      < left_to_right(point_of(segments, @start())) {
+    @entries.reverse()
+    for edit entry in @entries { entry = opposite(entry) }
+  }
+}
+
+fn left_to_right(point: Point) -> (Int, Int) { (point.x, point.y) }
+
+fn Cut.points(self, segments: [Segment]) -> List<Point> {
+  @entries.flat_map(entry => [point_of(segments, entry), point_of(segments, opposite(entry))])
+}
+
+fn arranged(segments: [Segment], cuts: [Cut]) -> List<Cut> {
+  extents = cuts.map(cut => {
+    var extent = Extent.of(point_of(segments, cut.start()))
+    for point in cut.points(segments) { extent.include(point) }
+    extent
+  })
+
+  reaches = extents.map(extent => (extent.due(), extent.y.low, extent.y.high))
+  keys = List.filled_by(cuts.size, index => {
+    is_measured = cuts[index].is_closed and reaches.count(reach => reach == reaches[index]) > 1
+    outline = cuts[index].points(segments)
+    cover = if is_measured { order.cover(outline, extents[index].y) } else { (0, i128(0)) }
+    (reaches[index], cover, index)
+  })
+
+  keys.sorted().map(key => cuts[key.2])
+}
+
+fn open_ends_of(segments: [Segment], cuts: [Cut]) -> List<OpenEnd> {
+  var found = List<OpenEnd>()
+  for index, cut in cuts {
+    if cut.is_closed { continue }
+    for end in [cut.start(), cut.finish()] { found.push(OpenEnd { end, cut: index }) }
+  }
+
+  ends = found.map(open => open.end)
+  for edit open in found {
+    here = point_of(segments, open.end)
+    others = ends.filter(end => end / 2 != open.end / 2)
+    open.nearest = others.min_by(end => (squared_distance(here, point_of(segments, end)), end))
+  }
+
+  found
+}

@@ -1,0 +1,50 @@
+// Scraps that are joined one after another. Later steps handle a whole run at a time, so that they
+// don't have to look at every scrap again.
+import ./discards { Dropped }
+import ./ends { End, opposite, segment_of }
+import ./extents { Extent }
+import ./geometry { Point }
+import ./sheet { Scrap, Sheet }
+
+pub data Run {
+  // The end of the sheet at which each scrap is entered. A run that was dropped has none.
+  entries: List<End>,
+  extent: Extent,
+  // The entry of the scrap with the earliest line, and that line.
+  earliest: End,
+  earliest_line: Int,
+}
+
+// The artwork once every join is decided. Runs have two ends, numbered as in ends.stet, and
+// `partners` has the one that each is joined to.
+pub data Joined { runs: List<Run>, partners: List<End?>, discards: List<Dropped> }
+
+// `chain` numbers its ends by their positions in `scraps`, which is in the order of the input.
+pub inline fn Run.new(sheet: Sheet, scraps: [Scrap], chain: [End], point: fn(End) -> Point) -> Run {
+  var extent = Extent.of(point(chain[0])), first = chain[0]
+  entries = chain.map(entry => {
+    extent.include(point(entry))
+    extent.include(point(opposite(entry)))
+    first = min(first, entry)
+    on_sheet(scraps, entry)
+  })
+
+  earliest = on_sheet(scraps, first)
+  Run { entries, extent, earliest, earliest_line: sheet.line(earliest / 2) }
+}
+
+pub inline fn on_sheet(scraps: [Scrap], end: End) -> End { 2 * scraps[segment_of(end)] + end % 2 }
+
+pub fn Run.empty() -> Run {
+  Run { entries: [], extent: Extent.of(Point { x: 0, y: 0 }), earliest: 0, earliest_line: 0 }
+}
+
+pub fn Run.start(self) -> End { @entries[0] }
+
+pub fn Run.finish(self) -> End { opposite(@entries[@entries.size - 1]) }
+
+pub fn Run.reverse(edit self) {
+  @entries.reverse()
+  for edit entry in @entries { entry = opposite(entry) }
+  @earliest = opposite(@earliest)
+}
