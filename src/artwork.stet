@@ -1,5 +1,4 @@
 // Reads the input: a segment on each line, as `x1 y1 x2 y2` in millimeters.
-import parallel
 import ./geometry { Point, Segment }
 import ./millimeters
 import ./pages { Page }
@@ -9,6 +8,7 @@ import ./usual_lines { Place }
 
 const separators = ascii_set(" \t\r,")
 const byte_order_mark: [u8] = [0xef, 0xbb, 0xbf]
+const usual_line_size = 32
 
 pub data BadLine { line: Int, problem: Problem }
 
@@ -17,34 +17,37 @@ pub table Problem | message: Str {
   out_of_range    | "a coordinate is more than 1000000 mm from zero"
 }
 
-// Some whole lines of the input, which one core reads.
-type Block { text: [u8], first_line: Int }
+// Some whole lines of the input, which one core has read. They're numbered from 1.
+pub type Block = read(page: Page, lines: Size) | refused(BadLine)
 
-// Fails with the first bad line. The result doesn't depend on `block_size`.
-pub fn read(input: [u8], tiles: Tiles, block_size: Size = 1 << 19) -> Sheet {
-  text = input.strip_prefix(byte_order_mark) else input
-  Sheet.new(
-    parallel.map(blocks(text, block_size), block => Page.new(read_block(block), tiles)),
-    tiles,
-  )
+pub fn read_block(text: [u8], tiles: Tiles, is_first: Bool) -> Block {
+  var segments = List<Segment>()
+  segments.reserve(text.size / usual_line_size)
+  body = if is_first { text.strip_prefix(byte_order_mark) else text } else { text }
+  lines = read_lines(body, edit segments) catch bad { return :refused(bad) }
+  :read(Page.new(segments, tiles), lines)
 }
 
-fn blocks(text: [u8], block_size: Size) -> List<Block> {
-  var found = List<Block>(), start = 0, first_line = 1
-  while start < text.size {
-    middle = min(start + block_size, text.size)
-    end = min(middle + text[middle..].find_or_end('\n') + 1, text.size)
-    found.push(Block { text: text[start..end], first_line })
-    first_line += text[start..end].count(byte => byte == '\n')
-    start = end
+// Puts the blocks together, or fails with the first bad line.
+pub fn gather(take blocks: List<Block>, tiles: Tiles) -> Sheet {
+  var pages = List<Page>(), earlier_lines = 0
+  for block in take blocks {
+    match take block {
+      :refused(bad) => fail BadLine { ..bad, line: earlier_lines + bad.line }
+      :read(page, lines) => {
+        pages.push(page)
+        pages[pages.size - 1].skip_lines(earlier_lines)
+        earlier_lines += lines
+      }
+    }
   }
 
-  found
+  Sheet.new(pages, tiles)
 }
 
-fn read_block(block: Block) -> List<Segment> {
-  text = block.text
-  var segments = List<Segment>(), place = Place { at: 0, line: block.first_line }
+// Returns how many lines there were.
+fn read_lines(text: [u8], edit segments: List<Segment>) -> Size {
+  var place = Place { at: 0, line: 1 }
   while place.at < text.size {
     Place { at, line } = usual_lines.read(text, place, edit segments)
     end = at + text[at..].find_or_end('\n')
@@ -53,7 +56,7 @@ fn read_block(block: Block) -> List<Segment> {
     place = Place { at: end + 1, line: line + 1 }
   }
 
-  segments
+  place.line - 1
 }
 
 // Returns none for a line that's blank or only a comment.

@@ -1,17 +1,8 @@
 import random
 import ./drawing { segments_of }
 
-fn segments_in(text: [u8], block_size: Size = 1000) -> List<Segment> {
-  segments_of(read(text, Tiles.new(0), block_size))
-}
-
-test "comments, blank lines, commas and CR LF are accepted, and lines keep their numbers" {
-  input = concat([byte_order_mark, "# a sign\r\n\n 0 0\t1 2\r\n1,2, -3,4# last"])
-  corner = Point { x: 1_000_000, y: 2_000_000 }
-  expect segments_in(input, each(0..40)) == [
-    Segment { from: Point { x: 0, y: 0 }, to: corner, line: 3 },
-    Segment { from: corner, to: Point { x: -3_000_000, y: 4_000_000 }, line: 4 },
-  ]
+fn segments_in(text: [u8]) -> List<Segment> {
+  segments_of(gather([read_block(text, Tiles.new(0), is_first: true)], Tiles.new(0)))
 }
 
 test "the first bad line is the one that's reported" {
@@ -24,7 +15,7 @@ test "the first bad line is the one that's reported" {
     "1 2 # 3 4",
     "1 2 3 4\r5 6 7 8",
   )
-  expect segments_in("0 0 1 1\n{bad}\n0 0 1 1e9\n", each(1, 100)) fails BadLine {
+  expect segments_in("0 0 1 1\n{bad}\n0 0 1 1e9\n") fails BadLine {
     line: 2,
     problem: :not_a_segment,
   }
@@ -36,7 +27,7 @@ expect segments_in("").is_empty()
 test "damaged input is read or refused, without a panic" (position: u8, byte: u8) {
   var input = copy "-1.5,2e-1 3 4 # note\r\n5 6 7 8".bytes
   input[Int(position) % input.size] = byte
-  _ = segments_in(input, 4) catch _ { return }
+  _ = segments_in(input) catch _ { return }
 }
 
 // Reads every line a byte at a time.

@@ -2,7 +2,8 @@
 import cli
 import io
 import system
-import ./artwork
+import ./artwork { BadLine }
+import ./input
 import ./geometry { Tolerance }
 import ./listing
 import ./millimeters
@@ -41,12 +42,11 @@ type Failure = bad_artwork(Text) | bad_usage(Text) | read_failed(Text) | write_f
 
 fn run(options: Options) {
   if would_overwrite_artwork(options) { fail Failure.bad_usage("--svg names the input file") }
-  input = io.reader_or_stdin(options.file?.path()).read_all() catch e {
-    fail Failure.read_failed("{e}")
-  }
-
-  sheet = artwork.read(input, Tiles.new(options.tolerance.nanometers)) catch e {
-    fail Failure.bad_artwork("line {e.line}: {e.problem.message}")
+  sheet = input.read(options.file?.path(), Tiles.new(options.tolerance.nanometers)) catch e {
+    fail match e {
+      BadLine(bad) => Failure.bad_artwork("line {bad.line}: {bad.problem.message}")
+      io.Error(reason) => Failure.read_failed("{reason}")
+    }
   }
 
   job = plan.make(sheet)
@@ -62,9 +62,9 @@ fn run(options: Options) {
 }
 
 fn would_overwrite_artwork(options: Options) -> Bool {
-  input = options.file?.path() else return false
+  artwork_path = options.file?.path() else return false
   output = options.svg else return false
-  io.is_same_file(input, output.path()) catch e { fail Failure.read_failed("{e}") }
+  io.is_same_file(artwork_path, output.path()) catch e { fail Failure.read_failed("{e}") }
 }
 
 fn report_error(exit_code: u8, message: Str) -> u8 {
