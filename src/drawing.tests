@@ -62,3 +62,53 @@ pub fn scraps_of(sheet: Sheet) -> List<Scrap> {
 pub fn segments_of(sheet: Sheet) -> List<Segment> {
   scraps_of(sheet).map(scrap => sheet.segment(scrap))
 }
+
+// Strokes that wander, close, double back beside themselves and cross, in pieces that are mostly
+// longer than the tolerance. They're jittered, some are copied or missing, and all are shuffled.
+pub fn scatter(seed: u64, tolerance: Int) -> List<Segment> {
+  var rng = random.new(seed), rows = List<[Int; 4]>()
+  unit = tolerance + 1
+  for _ in 0..rng.between(1, 3) {
+    jitter = if rng.chance(0.3) { 0 } else { rng.below(unit / 3 + 2) }
+    (copy_chance, missing_chance) = (rng.float() * rng.float(), rng.float() / 20.0)
+    for row in stroke(unit, edit rng) {
+      if rng.chance(missing_chance) { continue }
+      rows.push(jittered(row, if rng.chance(0.2) { 0 } else { jitter }, edit rng))
+      while rng.chance(copy_chance / 2.0) {
+        rows.push(jittered(rows[rows.size - 1], rng.below(unit / 3 + 2), edit rng))
+      }
+    }
+  }
+
+  rng.shuffle(edit rows)
+  drawn(rows)
+}
+
+fn stroke(unit: Int, edit rng: random.Rng) -> List<[Int; 4]> {
+  var corners: List<(Int, Int)> = [(rng.below(20 * unit), rng.below(20 * unit))]
+  for _ in 0..rng.between(1, 16) {
+    (x, y) = corners[corners.size - 1]
+    step = if rng.chance(0.1) { rng.below(2 * unit) } else { rng.between(2 * unit, 6 * unit) }
+    corners.push((x + step, y + rng.between(-step, step) / 2))
+  }
+
+  // The way back starts beside the way out, and is split at the same places or between them.
+  widening = rng.between(1, if rng.chance(0.7) { unit } else { 10 * unit })
+  aligned = rng.below(corners.size + 1)
+  for index in reverse 0..rng.below(2) * (corners.size - 1) {
+    ((x, y), (next_x, next_y)) = (corners[index], corners[index + 1])
+    width = (corners.size - index) * widening / 8
+    corners.push(
+      if index >= aligned { (x, y + width) } else { ((x + next_x) / 2, (y + next_y) / 2 + width) }
+    )
+  }
+
+  sides = polygon(corners)
+  if rng.chance(0.5) { sides } else { copy sides[..sides.size - 1] }
+}
+
+fn jittered(take row: [Int; 4], jitter: Int, edit rng: random.Rng) -> [Int; 4] {
+  for edit number in row { number += rng.between(-jitter, jitter) }
+  if rng.chance(0.5) { row.rotate_left(2) }
+  row
+}
