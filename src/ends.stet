@@ -19,12 +19,10 @@ pub inline fn each_chain(count: Size, partner: fn(End) -> End?, visit: fn([End],
   var is_traced = List.filled(count, false), entries = List<End>()
   for is_loop in [false, true] {
     // Whatever couldn't be reached from an open end is part of a loop.
-    for index in 0..count {
-      if is_traced[index] { continue }
-      start = u32(2 * index) + u32(not is_loop and partner(u32(2 * index)) is not none)
-      if not is_loop and partner(start) is not none { continue }
+    for start in 0..2 * count by if is_loop { 2 } else { 1 } {
+      if (not is_loop and partner(u32(start)) is not none) or is_traced[start / 2] { continue }
       entries.clear()
-      var entry = start
+      var entry = u32(start)
       while not is_traced[segment_of(entry)] {
         is_traced[segment_of(entry)] = true
         entries.push(entry)

@@ -8,7 +8,7 @@ import ./geometry { Point, Segment, Tolerance, is_within, squared_distance }
 import ./grid { Entry, Grid }
 
 // Where more ends than this share a cell, comparing them all would take quadratic time.
-const max_in_cell = 200
+pub const max_in_cell = 200
 
 // How many ends ahead to start loading segments, which are nearly always cache misses.
 const look_ahead = 16

@@ -7,7 +7,7 @@ import ./geometry { is_within }
 import ./order
 import ./runs { Joined }
 import ./sheet { Sheet }
-import ./tangles
+import ./stitching
 
 pub data Plan {
   // In the order that they're to be cut.
@@ -32,7 +32,7 @@ pub fn make(sheet: Sheet) -> Plan {
 }
 
 fn draft(sheet: Sheet) -> Plan {
-  joined = tangles.join_all(sheet)
+  joined = stitching.join(sheet)
   var dropped = take joined.discards
   var shapes = cuts.trace(sheet, take joined.runs, joined.partners)
   shapes.retain(shape => {

@@ -1,9 +1,10 @@
 // Scraps that are joined one after another. Later steps handle a whole run at a time, so that they
 // don't have to look at every scrap again.
-import ./discards { Dropped }
+import ./discards { Dropped, Why }
 import ./ends { End, opposite, segment_of }
 import ./extents { Extent }
 import ./geometry { Point }
+import ./junctions { Joint }
 import ./sheet { Scrap, Sheet }
 
 pub data Run {
@@ -18,6 +19,29 @@ pub data Run {
 // The artwork once every join is decided. Runs have two ends, numbered as in ends.stet, and
 // `partners` has the one that each is joined to.
 pub data Joined { runs: List<Run>, partners: List<End?>, discards: List<Dropped> }
+
+// The artwork while some joins are undecided. `joints` has one for each end of a run, and `tangled`
+// counts those that are undecided for another reason than a tile's border.
+pub data Stitched {
+  runs: List<Run> = [],
+  joints: List<Joint> = [],
+  discards: List<Dropped> = [],
+  tangled: Size = 0,
+}
+
+// Discards a run of one scrap.
+pub fn Stitched.drop(edit self, run: Size, why: Why) {
+  require @runs[run].entries.size == 1
+
+  @discards.push(Dropped { scrap: @runs[run].start() / 2, why })
+  @runs[run].entries.clear()
+  (@joints[2 * run], @joints[2 * run + 1]) = (:dropped, :dropped)
+}
+
+// The end of the sheet that an end of a run is.
+pub fn end_of(runs: [Run], tip: End) -> End {
+  if tip % 2 == 0 { runs[segment_of(tip)].start() } else { runs[segment_of(tip)].finish() }
+}
 
 // `chain` numbers its ends by their positions in `scraps`, which is in the order of the input.
 pub inline fn Run.new(sheet: Sheet, scraps: [Scrap], chain: [End], point: fn(End) -> Point) -> Run {

@@ -104,6 +104,15 @@ pub fn Sheet.each_page(self, visit: fn(Scrap, Size)) {
   for number, page in @pages { visit(@firsts[number], page.size) }
 }
 
+// Starts loading the bin's scraps, and returns how many there are.
+pub fn Sheet.prefetch_bin(self, bin: Bin) -> Size {
+  @pages.sum(page => {
+    (start, end) = page.bin(bin)
+    for index in start..end by 4 { page.prefetch(index) }
+    end - start
+  })
+}
+
 // Passes on each scrap that starts in the bin, in the order of the input.
 pub inline fn Sheet.each_in_bin(self, bin: Bin, visit: fn(Scrap, Segment)) {
   for number, page in @pages {

@@ -1,12 +1,14 @@
 // Applies the rules for doubles and joins in full, to scraps of the sheet.
+import graph
 import parallel
 import ./discards { Dropped, Why }
 import ./doubles
-import ./ends { End, each_chain, point_of }
-import ./geometry { Segment }
+import ./ends { End, each_chain, opposite, point_of, segment_of }
+import ./geometry { Point, Segment }
 import ./joins
-import ./runs { Joined, Run }
+import ./runs { Joined, Run, Stitched, end_of, on_sheet }
 import ./sheet { Scrap, Sheet }
+import ./sweep
 
 // `kept` has the scrap of each of `segments`, and those are what the ends in `partners` refer to.
 data Untangled {
@@ -62,4 +64,122 @@ pub fn join_all(sheet: Sheet) -> Joined {
 
   runs = parallel.map(chains, chain => Run.new(sheet, kept, chain, end => point_of(segments, end)))
   Joined { runs, partners: loops, discards }
+}
+
+// Runs that are joined already, and whose two ends, or one of them, are undecided. `legs` has the
+// end at which each run is entered.
+data Strand { legs: List<End> }
+
+fn Strand.tips(self) -> [End; 2] { [@legs[0], opposite(@legs[@legs.size - 1])] }
+
+// What the full rules decide about one tangle: the partner of each undecided end of a run, and the
+// runs that are copies.
+data Verdict { partners: List<(End, End?)> = [], copies: List<(Size, Why)> = [] }
+
+// Decides the ends that are left. A tangle is a set of strands whose undecided ends reach each
+// other. The rules never look from one tangle into another, so each can have a core of its own.
+pub fn settle_rest(sheet: Sheet, edit all: Stitched) {
+  tangles = find_tangles(sheet, all)
+  if all.joints.has(:twinned) {
+    parallel.sort_by_int(edit all.discards, dropped => original_of(dropped))
+  }
+
+  for verdict in parallel.map(tangles, tangle => judge(sheet, all, tangle)) {
+    for (tip, partner) in verdict.partners {
+      all.joints[tip] = if partner is some(other) { :to(other) } else { :open }
+    }
+
+    for (run, why) in verdict.copies { all.drop(run, why) }
+  }
+}
+
+fn original_of(dropped: Dropped) -> Int {
+  if dropped.why is :double_of(scrap) { scrap } else { -1 }
+}
+
+// The discards have to be sorted by `original_of`. So far, no scrap has lost more than one copy.
+fn copy_of(scrap: Scrap, discards: [Dropped]) -> Scrap? {
+  dropped = try discards.get(discards.partition_point(dropped => original_of(dropped) < scrap))
+  if original_of(dropped) == scrap { dropped.scrap } else { none }
+}
+
+fn find_tangles(sheet: Sheet, all: Stitched) -> List<List<Strand>> {
+  var strands = List<Strand>(), points = List<Point>(), owners = List<Size>()
+  each_chain(
+    all.runs.size,
+    end => all.joints[end].partner(),
+    (legs, _) => {
+      count = points.size
+      for tip in [legs[0], opposite(legs[legs.size - 1])] {
+        if not all.joints[tip].is_undecided() { continue }
+        points.push(sheet.point(end_of(all.runs, tip)))
+        owners.push(strands.size)
+      }
+
+      if points.size > count { strands.push(Strand { legs: copy legs }) }
+    },
+  )
+
+  var sets = graph.UnionFind.new()
+  sweep.each_pair(points, _ => true, sheet.tiles.tolerance, (a, b) => {
+    _ = sets.union(owners[a], owners[b])
+  })
+
+  var tangles = List.filled(strands.size, List<Strand>())
+  labels = sets.labels(strands.size)
+  for index, strand in take strands { tangles[labels[index]].push(strand) }
+  tangles.into_filtered(tangle => not tangle.is_empty())
+}
+
+fn judge(sheet: Sheet, all: Stitched, tangle: [Strand]) -> Verdict {
+  var tips = Map<End, End>(), has_twins = false
+  for strand in tangle {
+    for tip in strand.tips() {
+      if all.joints[tip].is_undecided() { tips[end_of(all.runs, tip)] = tip }
+      if all.joints[tip] == :twinned { has_twins = true }
+    }
+  }
+
+  // Twins are followed along their strokes. Without them, only the ends themselves matter.
+  var scraps = tips.map((end, _) => end / 2)
+  if has_twins {
+    for strand in tangle {
+      for leg in strand.legs {
+        for entry in all.runs[segment_of(leg)].entries {
+          scraps.push(entry / 2)
+          if copy_of(entry / 2, all.discards) is some(repeat) { scraps.push(repeat) }
+        }
+      }
+    }
+  }
+
+  var by_line = scraps.map(scrap => (sheet.line(scrap), scrap))
+  by_line.sort_by_int(((line, _)) => line)
+  by_line.dedup()
+  verdict_on(tips, untangle(sheet, by_line.map(((_, scrap)) => scrap)))
+}
+
+// `tips` has the end of a run that each undecided end of the sheet is.
+fn verdict_on(tips: Map<End, End>, untangled: Untangled) -> Verdict {
+  var verdict = Verdict {}
+  for end, partner in untangled.partners {
+    tip = tips.get(on_sheet(untangled.kept, u32(end))) else continue
+    verdict.partners.push(
+      (
+        tip,
+        partner.map(other => {
+          tips.get(on_sheet(untangled.kept, other))
+            else panic("only undecided ends reach each other")
+        }),
+      )
+    )
+  }
+
+  for dropped in untangled.discards {
+    if tips.get(2 * dropped.scrap) is some(tip) {
+      verdict.copies.push((segment_of(tip), dropped.why))
+    }
+  }
+
+  verdict
 }
