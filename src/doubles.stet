@@ -17,20 +17,28 @@ pub data Discard { line: Int, reason: Reason }
 pub type Reason = zero_length | double_of(line: Int)
 
 // All the lists are in the order of the input. `sides` has the positions in `kept` of the segments
-// that run close to another part of their own outline.
-pub data Sifted { kept: List<Segment>, discards: List<Discard>, sides: List<Int> }
+// that run close to another part of their own outline. None of it can be trusted if `was_cut_off`.
+pub data Sifted {
+  kept: List<Segment>,
+  discards: List<Discard>,
+  sides: List<Int>,
+  was_cut_off: Bool,
+}
 
-pub fn sift(segments: [Segment], tolerance: Tolerance) -> Sifted {
-  strokes = Strokes { segments, neighbors: neighbors.find(segments, tolerance), tolerance }
+// The segments may be a part of the artwork. Then `cut_off` has the ends where its strokes go on.
+pub fn sift(segments: [Segment], tolerance: Tolerance, cut_off: [End] = []) -> Sifted {
+  var found = neighbors.find(segments, tolerance), was_cut_off = false
+  for end in cut_off { found[end].is_cut_off = true }
+  strokes = Strokes { segments, neighbors: found, tolerance }
   var outlines = Outlines.new(strokes.neighbors)
-  var fates = decide(strokes, outlines)
+  var fates = decide(strokes, outlines, edit was_cut_off)
   opened = opened_knots(strokes, outlines, fates)
   if not opened.is_empty() {
     for position in opened { outlines.keep_whole(position) }
-    fates = decide(strokes, outlines)
+    fates = decide(strokes, outlines, edit was_cut_off)
   }
 
-  var sifted = Sifted { kept: [], discards: [], sides: [] }
+  var sifted = Sifted { kept: [], discards: [], sides: [], was_cut_off }
   for position, segment in segments {
     match fates[position] {
       :kept => sifted.kept.push(segment)
@@ -54,7 +62,7 @@ type Fate = kept | side | zero_length | copy_of(position: u32)
 
 // A segment is only compared with those that were kept, so a row of strokes that each drift a
 // little from the last can't all vanish.
-fn decide(strokes: Strokes, outlines: Outlines) -> List<Fate> {
+fn decide(strokes: Strokes, outlines: Outlines, edit was_cut_off: Bool) -> List<Fate> {
   segments = strokes.segments
   var fates = parallel.filled_by(segments.size, position => plain_fate(strokes, outlines, position))
   doubtful = doubtful_positions(strokes, fates)
@@ -77,6 +85,7 @@ fn decide(strokes: Strokes, outlines: Outlines) -> List<Fate> {
     }
   }
 
+  if walks.was_cut_off() { was_cut_off = true }
   walks.each_side(position => {
     fates[if fates[position] is :copy_of(original) { Int(original) } else { position }] = :side
   })

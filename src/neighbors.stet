@@ -20,6 +20,8 @@ pub data Neighbors {
   is_repeat: Bool = false,
   // The rest isn't looked for in a crowd.
   is_crowded: Bool = false,
+  // Whether what it meets was left out of the segments that were searched.
+  is_cut_off: Bool = false,
   twin_count: u16 = 0,
   // The matching end of the twin that fits worst.
   farthest_twin: End? = none,

@@ -16,6 +16,8 @@ type Ending =
   | part(width: Size)
   // They merge, one stops, they go round for ever, or their misses are too wide to say.
   | unclear
+  // They lead out of the segments that were given, so there's no telling.
+  | cut_off
 
 // Two ends that are being followed side by side, each out of its own segment.
 type Fronts = (End, End)
@@ -75,6 +77,8 @@ fn Strokes.step(self, fronts: Fronts) -> Step {
     widest_miss = max(widest_miss, @gap(next[index], entry))
     next[index] = opposite(entry)
   }
+
+  if next[0] != next[1] and next.any(end => @neighbors[end].is_cut_off) { return :stop(:cut_off) }
 
   // They're still together if any of their ends could be joined, including the next pieces'.
   reach = @tolerance + (@miss(next[0]) else 0) + (@miss(next[1]) else 0)
@@ -156,6 +160,8 @@ fn Walks.follow_both_ways(
   @walks[behind].is_along_sides = true
   true
 }
+
+pub fn Walks.was_cut_off(self) -> Bool { @walks.any(walk => walk.ending == :cut_off) }
 
 // Passes on the position of each segment along the sides that were found, whether or not it's a
 // twin.

@@ -1,4 +1,4 @@
-import ./drawing { SmallTolerance, drawn, scatter, sheet_of, tangle }
+import ./drawing { SmallTolerance, drawn, polygon, scatter, sheet_of, tangle }
 import ./flat
 import ./geometry { Segment }
 import ./tiles { Tiles }
@@ -33,4 +33,16 @@ test "artwork with a crowd is left to the full rules" (seed: u64, bits: TileBits
   input = drawn(rows + List.filled(half_crowd + 1, [0, 0, -50, -50]))
   expect stitch(sheet_of(input, Tiles.of_cells(5, bits))) fails TooDense {}
   expect_plain_plan(input, 5, bits)
+}
+
+test "sides are followed as far as they go, though their ends never come near each other" {
+  // Only the pieces at the tip are twins. After those, the sides are split at different places.
+  pieces = each(1, 3, 4, 30)
+  upper = List.filled_by(pieces, n => (100 * n + 100, 2))
+  lower = List.filled_by(pieces, n => (100 * n + 150, -2))
+  far = 100 * pieces + 100
+  corners = [(100, -2), (0, 0)][..] + upper + [(far, 500), (far, -500)] + lower.reversed()
+  input = drawn(polygon(corners).map(([x1, y1, x2, y2]) => [x1, y1, x2 + 1, y2]))
+  expect flat.make(input, 10).discards.is_empty()
+  expect_plain_plan(input, 10, each(0, 6))
 }

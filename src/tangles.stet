@@ -10,6 +10,10 @@ import ./runs { Joined, Run, Stitched, end_of, on_sheet }
 import ./sheet { Scrap, Sheet }
 import ./sweep
 
+// How many plain joins along a strand are looked at first. Twins nearly always part or merge by
+// then.
+const usual_depth = 3
+
 // `kept` has the scrap of each of `segments`, and those are what the ends in `partners` refer to.
 data Untangled {
   kept: List<Scrap>,
@@ -18,11 +22,14 @@ data Untangled {
   discards: List<Dropped>,
 }
 
-// The scraps have to be in the order of the input.
-fn untangle(sheet: Sheet, take scraps: List<Scrap>) -> Untangled {
+// The scraps have to be in the order of the input. `cut_off` has the ends of the sheet where their
+// strokes go on without them, and the result is none if the rules had to know how.
+fn untangle(sheet: Sheet, take scraps: List<Scrap>, cut_off: [End] = []) -> Untangled? {
   tolerance = sheet.tiles.tolerance
   input = parallel.map(scraps, scrap => sheet.segment(scrap))
-  var sifted = doubles.sift(input, tolerance)
+  frontier = cut_off.map(end => u32(2 * position_of(sheet.line(end / 2), input)) + end % 2)
+  var sifted = doubles.sift(input, tolerance, frontier)
+  if sifted.was_cut_off { return none }
   discards = parallel.map(sifted.discards, discard => Dropped {
     scrap: scraps[position_of(discard.line, input)],
     why: match discard.reason {
@@ -50,7 +57,8 @@ fn position_of(line: Int, segments: [Segment]) -> Int {
 
 // Joins the whole sheet.
 pub fn join_all(sheet: Sheet) -> Joined {
-  Untangled { kept, segments, partners, discards } = take untangle(sheet, sheet.scraps())
+  Untangled { kept, segments, partners, discards } =
+    untangle(sheet, sheet.scraps()) else panic("nothing is cut off")
   var chains = List<List<End>>(), loops = List<End?>()
   each_chain(
     kept.size,
@@ -141,22 +149,75 @@ fn judge(sheet: Sheet, all: Stitched, tangle: [Strand]) -> Verdict {
   }
 
   // Twins are followed along their strokes. Without them, only the ends themselves matter.
-  var scraps = tips.map((end, _) => end / 2)
-  if has_twins {
-    for strand in tangle {
-      for leg in strand.legs {
-        for entry in all.runs[segment_of(leg)].entries {
-          scraps.push(entry / 2)
-          if copy_of(entry / 2, all.discards) is some(repeat) { scraps.push(repeat) }
-        }
+  for depth in [usual_depth, Int.max_value()] {
+    var excerpt = Excerpt { scraps: tips.map((end, _) => end / 2) }
+    if has_twins {
+      for strand in tangle { excerpt.add_strand(sheet, all, strand, depth) }
+    }
+
+    if excerpt.untangle(sheet) is some(untangled) { return verdict_on(tips, untangled) }
+  }
+
+  panic("whole strands aren't cut off")
+}
+
+// Some scraps in any order, and the ends where their strokes go on without them.
+data Excerpt { scraps: List<Scrap> = [], cut_off: List<End> = [] }
+
+fn Excerpt.untangle(self, sheet: Sheet) -> Untangled? {
+  var by_line = @scraps.map(scrap => (sheet.line(scrap), scrap))
+  by_line.sort_by_int(((line, _)) => line)
+  by_line.dedup()
+  untangle(sheet, by_line.map(((_, scrap)) => scrap), @cut_off)
+}
+
+// Adds the strand's scraps and their copies, as far as `depth` plain joins from each undecided end.
+fn Excerpt.add_strand(edit self, sheet: Sheet, all: Stitched, strand: Strand, depth: Int) {
+  [first, last] = strand.tips()
+  backward = strand.legs.reversed().map(leg => opposite(leg))
+  var ahead: (Int, End?) = (0, none), behind = ahead
+  if all.joints[first].is_undecided() { ahead = @add_from(sheet, all, strand.legs, depth) }
+  if all.joints[last].is_undecided() { behind = @add_from(sheet, all, backward, depth) }
+  if ahead.0 + behind.0 >= strand.legs.sum(leg => all.runs[segment_of(leg)].entries.size) { return }
+  for frontier in [ahead.1, behind.1] {
+    if frontier is some(end) { @cut_off.push(end) }
+  }
+}
+
+// Returns how many of the legs' scraps were added, and the end where that stopped short, if it did.
+// It only stops at a plain join: a near miss between two scraps that have no copy. So every double
+// and every exact outline in the excerpt is whole.
+fn Excerpt.add_from(
+  edit self,
+  sheet: Sheet,
+  all: Stitched,
+  legs: [End],
+  depth: Int,
+) -> (Int, End?) {
+  var count = 0, plain_joins = 0, plain_exit: End? = none
+  for leg in legs {
+    entries = all.runs[segment_of(leg)].entries
+    for index in 0..entries.size {
+      entry = if leg % 2 == 0 {
+        entries[index]
+      } else {
+        opposite(entries[entries.size - 1 - index])
       }
+
+      repeat = copy_of(entry / 2, all.discards)
+      if plain_exit is some(exit) and repeat is none and sheet.point(exit) != sheet.point(entry) {
+        plain_joins += 1
+        if plain_joins == depth { return (count, exit) }
+      }
+
+      @scraps.push(entry / 2)
+      if repeat is some(scrap) { @scraps.push(scrap) }
+      plain_exit = if repeat is none { opposite(entry) } else { none }
+      count += 1
     }
   }
 
-  var by_line = scraps.map(scrap => (sheet.line(scrap), scrap))
-  by_line.sort_by_int(((line, _)) => line)
-  by_line.dedup()
-  verdict_on(tips, untangle(sheet, by_line.map(((_, scrap)) => scrap)))
+  (count, none)
 }
 
 // `tips` has the end of a run that each undecided end of the sheet is.
