@@ -3,28 +3,69 @@
 import parallel
 import ./cuts { Cut }
 import ./discards { Dropped }
+import ./ends { End }
 import ./geometry { Segment, Tolerance, is_within }
 import ./plan { Plan }
 import ./sheet { Scrap, Sheet }
+import ./tiles { Bin, bin_count }
 
 // How many cores may mark the scraps that are cut, each in a set of its own.
 const parts = 4
 
 // No join spans more than the tolerance, including the one that closes a cut.
 pub fn joins_are_close(plan: Plan, sheet: Sheet, tolerance: Tolerance) -> Bool {
-  parallel.find_where(plan.cuts, cut => has_wide_join(sheet, cut, tolerance)) is none
+  parallel.find_where(plan.cuts, cut => has_wide_seam(sheet, cut, tolerance)) is none
+    and parallel.find_where(
+      runs_by_bin(plan.cuts, sheet),
+      bin => has_wide_join(sheet, bin, tolerance),
+    ) is none
 }
 
-simd fn has_wide_join(sheet: Sheet, cut: Cut, tolerance: Tolerance) -> Bool {
-  var knife = sheet.point(if cut.is_closed { cut.finish() } else { cut.start() }), is_wide = false
-  for run in cut.runs {
-    sheet.each_entered(run, segment => {
-      if not is_within(knife, segment.from, tolerance) { is_wide = true }
-      knife = segment.to
-    })
+// Looks at the joins between the cut's runs.
+fn has_wide_seam(sheet: Sheet, cut: Cut, tolerance: Tolerance) -> Bool {
+  for index, run in cut.runs {
+    before = if index > 0 {
+      cut.end_before(index, 0)
+    } else if cut.is_closed {
+      cut.finish()
+    } else {
+      continue
+    }
+
+    if not is_within(sheet.point(before), sheet.point(run[0]), tolerance) { return true }
   }
 
-  is_wide
+  false
+}
+
+// Every run is in one of these. Most lie in one bin, whose scraps are quicker to load together.
+data BinRuns { bin: Bin, runs: List<[End]> }
+
+fn runs_by_bin(cuts: [Cut], sheet: Sheet) -> List<BinRuns> {
+  var runs = List<[End]>(), found = List.filled_by(bin_count, bin => BinRuns { bin, runs: [] })
+  for cut in cuts {
+    for run in cut.runs { runs.push(run) }
+  }
+
+  bins = parallel.map(runs, run => sheet.tiles.bin(sheet.segment(run[0] / 2).from))
+  for index, run in runs { found[bins[index]].runs.push(run) }
+  found
+}
+
+// Looks at the joins within each run.
+simd fn has_wide_join(sheet: Sheet, group: BinRuns, tolerance: Tolerance) -> Bool {
+  if group.runs.is_empty() { return false }
+  _ = sheet.prefetch_bin(group.bin)
+  for run in group.runs {
+    var knife = sheet.point(run[0])
+    for entry in run {
+      segment = sheet.segment_from(entry)
+      if not is_within(knife, segment.from, tolerance) { return true }
+      knife = segment.to
+    }
+  }
+
+  false
 }
 
 // Each scrap of the sheet is cut once, or is discarded once, for a reason that fits it.
@@ -41,7 +82,20 @@ pub fn accounts_for(plan: Plan, sheet: Sheet) -> Bool {
   for dropped in plan.discards { used.add(dropped.scrap) }
   var is_whole = true
   sheet.each_page((first, size) => { is_whole = is_whole and used.has_all(first, size) })
-  is_whole and parallel.find_where(plan.discards, dropped => not fits(dropped, kept, sheet)) is none
+  is_whole
+    and parallel.find_where(
+      plan.discards.chunks(discards.batch_size).list(),
+      batch => has_misfit(batch, kept, sheet),
+    ) is none
+}
+
+fn has_misfit(batch: [Dropped], kept: Scraps, sheet: Sheet) -> Bool {
+  var is_found = false
+  discards.each_loaded(batch, sheet, dropped => if not fits(dropped, kept, sheet) {
+    is_found = true
+  })
+
+  is_found
 }
 
 fn cut_scraps(cuts: [Cut], sheet: Sheet) -> Scraps {

@@ -23,6 +23,13 @@ test "a join that's too wide is caught, within a cut or where it closes" {
   expect joins_are_close(job, sample(), 2) and not joins_are_close(job, sample(), 1)
 }
 
+test "a join that's too wide is caught between two runs" {
+  var job = plans.make(sample())
+  entries = job.cuts[0].runs.flatten()
+  job.cuts[0] = Cut { runs: entries.map(entry => [entry]), is_closed: false }
+  expect joins_are_close(job, sample(), 2) and not joins_are_close(job, sample(), 1)
+}
+
 type Slip =
   | segment_skipped
   | segment_cut_twice

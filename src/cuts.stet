@@ -126,20 +126,14 @@ fn Chain.take_runs(edit self) -> List<List<End>> {
 // finishes the inner loop before the outer one. A tie goes to the first from the earliest line on.
 fn Chain.leftmost_entry(self, sheet: Sheet) -> (Int, Int) {
   first_leg = @earliest_leg()
-  first_run = @legs[first_leg].run
-  first = (first_leg, first_run.entries.find(first_run.earliest) else panic("it's one of them"))
+  first = (first_leg, @legs[first_leg].run.position_of(@legs[first_leg].run.earliest))
   var best = (Int.max_value(), 0, false, first)
   for leg in @legs.sorted_indexes((a, b) => a.run.extent.x.low < b.run.extent.x.low) {
     run = @legs[leg].run
     if run.extent.x.low > best.0 { break }
-    var index = 0
-    sheet.each_entered(run.entries, segment => {
-      if segment.from.x <= best.0 {
-        best = min(best, (segment.from.x, segment.from.y, (leg, index) < first, (leg, index)))
-      }
-
-      index += 1
-    })
+    point = sheet.point(run.leftmost)
+    place = (leg, run.position_of(run.leftmost))
+    best = min(best, (point.x, point.y, place < first, place))
   }
 
   best.3

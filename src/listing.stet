@@ -20,10 +20,13 @@ pub fn print(plan: Plan, sheet: Sheet) {
     (edit pen, open) => write_open_end(edit pen, sheet, open),
   )
   printer.print_each(
-    plan.discards,
-    _ => 1,
-    (edit pen, discard) => write_discard(edit pen, sheet, discard),
+    plan.discards.chunks(discards.batch_size).list(),
+    batch => batch.size,
+    (edit pen, batch) => {
+      discards.each_loaded(batch, sheet, dropped => write_discard(edit pen, sheet, dropped))
+    },
   )
+
   printer.finish()
 }
 

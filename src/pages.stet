@@ -12,13 +12,18 @@ type Zeros = Int where 0 <= it <= 6
 // How many segments the unit is guessed from.
 const sample_size = 16
 
-// One number of a record. It's stored as its distance above `low`, from bit `start` on.
-data Field { low: Int, start: u8, width: u8 }
+// Ranges that spare a record's arithmetic its guards. No distance on the sheet needs over 42 bits.
+type Bits = Int where 0 <= it < 1 << 42
+type Low = Int where -(1 << 56) <= it <= 1 << 56
+type Unit = Int where 1 <= it <= 1_000_000
 
-inline fn Field.bits(self, record: [u8]) -> Int {
+// One number of a record. It's stored as its distance above `low`, from bit `shift` of byte `at`.
+data Field { low: Low, mask: Bits, at: u8 where it <= window_size - 8, shift: u8 where it < 8 }
+
+inline fn Field.bits(self, record: [u8]) -> Bits {
   require record.size == window_size
 
-  Int((record.load_le64(@start / 8) >> (@start % 8)) & ((u64(1) << (@width & 63)) - 1))
+  Int((record.load_le64(@at) >> @shift) & u64(@mask))
 }
 
 // What a record holds, in the order of its fields.
@@ -33,7 +38,7 @@ pub data Visitor { index: u32, bin: u16 }
 pub type Page {
   records: List<u8>,
   record_size: u8,
-  unit: u32,
+  unit: Unit,
   fields: [Field; 5],
   // The segments whose `from` is in bin b are those from starts[b] up to starts[b + 1], in the
   // order that they were given.
@@ -57,8 +62,8 @@ pub fn Page.new(segments: [Segment], tiles: Tiles) -> Page {
   }
 }
 
-pub inline fn Page.segment(self, index: Size) -> Segment {
-  at = index * @record_size
+pub inline fn Page.segment(self, index: u32) -> Segment {
+  at = Int(index) * @record_size
   record = @records[at..at + window_size]
   x = @fields[0].low + @fields[0].bits(record) * @unit
   y = @fields[1].low + @fields[1].bits(record) * @unit
@@ -68,9 +73,10 @@ pub inline fn Page.segment(self, index: Size) -> Segment {
   Segment { from: Point { x, y }, to: Point { x: x + dx, y: y + dy }, line }
 }
 
-pub inline fn Page.prefetch(self, index: Size) {
-  @records.prefetch(index * @record_size)
-  @records.prefetch(index * @record_size + @record_size + 7)
+pub inline fn Page.prefetch(self, index: u32) {
+  at = Int(index) * @record_size
+  @records.prefetch(at)
+  @records.prefetch(at + @record_size - 1)
 }
 
 // Where the bin's segments start and end.
@@ -121,24 +127,22 @@ fn guess_zeros(sample: [Segment]) -> Zeros {
 
 fn Page.blank(low: [Int; 5], high: [Int; 5], zeros: Zeros, size: Size) -> Page {
   unit = 10.pow(zeros)
-  var fields = [Field { low: 0, start: 0, width: 0 }; 5], start = 0
+  var fields = [Field { low: 0, mask: 0, at: 0, shift: 0 }; 5], start = 0
   for k in 0..5 {
     width = ((high[k] - low[k]) / if k < 4 { unit } else { 1 }).bit_width()
-    fields[k] = Field { low: low[k], start: u8(start), width: u8(width) }
+    fields[k] = Field {
+      low: low[k],
+      mask: (1 << width) - 1,
+      at: u8(start / 8),
+      shift: u8(start % 8),
+    }
+
     start += width
   }
 
   record_size = start.ceil_div(8)
   records = List.filled(size * record_size + window_size, u8(0))
-  Page {
-    records,
-    record_size: u8(record_size),
-    unit: u32(unit),
-    fields,
-    starts: [],
-    size,
-    visitors: [],
-  }
+  Page { records, record_size: u8(record_size), unit, fields, starts: [], size, visitors: [] }
 }
 
 // Multiplying by this undoes a multiplication by 5, modulo 2^64.
@@ -172,9 +176,9 @@ simd fn Page.pack(
         all_bits |= bits
       }
 
-      pending |= bits <<% (fields[k].start % 8)
-      record.store_le64(fields[k].start / 8, pending)
-      pending >>= (fields[k].start % 8 + fields[k].width) & 56
+      pending |= bits <<% fields[k].shift
+      record.store_le64(fields[k].at, pending)
+      if k < 4 { pending >>= (8 * (fields[k + 1].at -% fields[k].at)) & 63 }
     }
 
     if not tiles.are_together(segment.from, segment.to) {

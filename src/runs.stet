@@ -14,6 +14,9 @@ pub data Run {
   // The entry of the scrap with the earliest line, and that line.
   earliest: End,
   earliest_line: Int,
+  // The first entry that's farthest left, and the one that would be if the run were reversed.
+  leftmost: End,
+  leftmost_reversed: End,
 }
 
 // The artwork once every join is decided. Runs have two ends, numbered as in ends.stet, and
@@ -46,21 +49,49 @@ pub fn end_of(runs: [Run], tip: End) -> End {
 // `chain` numbers its ends by their positions in `scraps`, which is in the order of the input.
 pub inline fn Run.new(sheet: Sheet, scraps: [Scrap], chain: [End], point: fn(End) -> Point) -> Run {
   var extent = Extent.of(point(chain[0])), first = chain[0]
+  var ahead = Leftmost { point: point(first), end: first }
+  var behind = Leftmost { point: point(opposite(first)), end: opposite(first) }
   entries = chain.map(entry => {
-    extent.include(point(entry))
-    extent.include(point(opposite(entry)))
+    (from, to) = (point(entry), point(opposite(entry)))
+    extent.include(from)
+    extent.include(to)
+    ahead.include(from, entry)
+    behind.include(to, opposite(entry))
     first = min(first, entry)
     on_sheet(scraps, entry)
   })
 
-  earliest = on_sheet(scraps, first)
-  Run { entries, extent, earliest, earliest_line: sheet.line(earliest / 2) }
+  Run {
+    entries,
+    extent,
+    earliest: on_sheet(scraps, first),
+    earliest_line: sheet.line(scraps[segment_of(first)]),
+    leftmost: on_sheet(scraps, ahead.end),
+    leftmost_reversed: on_sheet(scraps, behind.end),
+  }
+}
+
+// Two ends at one point are only in the same run if it's a whole cut, which is never reversed if
+// it's closed. So keeping the first of them is right for both directions.
+data Leftmost { point: Point, end: End }
+
+inline fn Leftmost.include(edit self, point: Point, end: End) {
+  if point.x <= @point.x and (point.x < @point.x or point.y < @point.y) {
+    self = Leftmost { point, end }
+  }
 }
 
 pub inline fn on_sheet(scraps: [Scrap], end: End) -> End { 2 * scraps[segment_of(end)] + end % 2 }
 
 pub fn Run.empty() -> Run {
-  Run { entries: [], extent: Extent.of(Point { x: 0, y: 0 }), earliest: 0, earliest_line: 0 }
+  Run {
+    entries: [],
+    extent: Extent.of(Point { x: 0, y: 0 }),
+    earliest: 0,
+    earliest_line: 0,
+    leftmost: 0,
+    leftmost_reversed: 0,
+  }
 }
 
 pub fn Run.start(self) -> End { @entries[0] }
@@ -71,4 +102,9 @@ pub fn Run.reverse(edit self) {
   @entries.reverse()
   for edit entry in @entries { entry = opposite(entry) }
   @earliest = opposite(@earliest)
+  swap(edit @leftmost, edit @leftmost_reversed)
+}
+
+pub fn Run.position_of(self, entry: End) -> Int {
+  @entries.find(entry) else panic("it's in the run")
 }

@@ -108,7 +108,7 @@ pub fn Sheet.each_page(self, visit: fn(Scrap, Size)) {
 pub fn Sheet.prefetch_bin(self, bin: Bin) -> Size {
   @pages.sum(page => {
     (start, end) = page.bin(bin)
-    for index in start..end by 4 { page.prefetch(index) }
+    for index in start..end by 4 { page.prefetch(u32(index)) }
     end - start
   })
 }
@@ -118,7 +118,7 @@ pub inline fn Sheet.each_in_bin(self, bin: Bin, visit: fn(Scrap, Segment)) {
   for number, page in @pages {
     (start, end) = page.bin(bin)
     first = @firsts[number]
-    for index in start..end { visit(first + u32(index), page.segment(index)) }
+    for index in start..end { visit(first + u32(index), page.segment(u32(index))) }
   }
 }
 
