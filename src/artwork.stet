@@ -4,9 +4,8 @@ import ./millimeters
 import ./pages { Page }
 import ./sheet { Sheet }
 import ./tiles { Tiles }
-import ./usual_lines { Place }
+import ./usual_lines { Place, separators }
 
-const separators = ascii_set(" \t\r,")
 const byte_order_mark: [u8] = [0xef, 0xbb, 0xbf]
 const usual_line_size = 32
 
@@ -47,9 +46,9 @@ pub fn gather(take blocks: List<Block>, tiles: Tiles) -> Sheet {
 
 // Returns how many lines there were.
 fn read_lines(text: [u8], edit segments: List<Segment>) -> Size {
-  var place = Place { at: 0, line: 1 }
+  var place = Place { at: 0, line: 1 }, usual = usual_lines.Reader.new()
   while place.at < text.size {
-    Place { at, line } = usual_lines.read(text, place, edit segments)
+    Place { at, line } = usual.read(text, place, edit segments)
     end = at + text[at..].find_or_end('\n')
     segment = read_line(text[at..end], line) catch problem { fail BadLine { line, problem } }
     if segment is some(found) { segments.push(found) }

@@ -68,6 +68,8 @@ fn any_text(edit rng: random.Rng) -> List<u8> {
     text.extend(one_of(["\n", "\n", "\n", "\r\n", "\r\n", " \n", "e-1\n", "#\n", "\n\n"], edit rng))
   }
 
+  // The same forms again, with other digits.
+  text.append(text.map(byte => if byte.is_digit() { '0' + u8(rng.below(10)) } else { byte }))
   if not text.is_empty() and rng.chance(0.5) {
     text[rng.below(text.size)] =
       one_of([" ", "\n", "\r", ".", "-", "+", "/", ":", "7"], edit rng)[0]
@@ -91,6 +93,16 @@ test "the quick way reads and refuses what the plain way does" (seed: u64) {
 test "usual lines are read the quick way" {
   text = "-999999.999999 0.1,2\t3.25\r\n1 2 3 4\n{"#".repeat(80)}"
   var segments = List<Segment>()
-  expect usual_lines.read(text, Place { at: 0, line: 1 }, edit segments).line == 3
+  var usual = usual_lines.Reader.new()
+  expect usual.read(text, Place { at: 0, line: 1 }, edit segments).line == 3
   expect segments == plain_read(text)
+}
+
+test "a text with more forms than are remembered is read whole" {
+  var text = ""
+  for n in 0..700 {
+    text.add("{10.pow(n % 5)} {10.pow(n / 5 % 5)} -{10.pow(n / 25 % 5)} 0.{10.pow(n / 125)}\n")
+  }
+
+  expect segments_in(text + text) == plain_read(text + text)
 }

@@ -1,81 +1,143 @@
-// Reads the lines that exporters usually write, without a loop over their bytes. Such a line has
-// four numbers with up to six digits on each side of the point, one separator between each two, and
-// nothing else. It's up to artwork.stet to read or refuse any other.
+// Reads the lines that exporters usually write, with a few vector instructions each. Such a line is
+// short, and has four numbers with no exponent and up to six digits before the point. It's up to
+// artwork.stet to read or refuse any other.
+//
+// Most lines of a file differ only in their digits. So the first line of each form is looked at a
+// byte at a time, to note where its digits are, and the rest only have to match that form.
 import masks
+import splitmix
 import ./geometry { Point, Segment }
 
-// A line is looked at in one piece of this size, and the last number's load may pass its end.
-const window_size = 64
-const margin = 16
+pub const separators = ascii_set(" \t\r,")
+const digits = ascii_set("0123456789")
 
-const digit_values: u64 = 0x0f0f_0f0f_0f0f_0f0f
+// A line is looked at in one piece of this size, and its last number's piece may pass its end.
+const line_size = 64
+const piece_size = 16
+
+// A number's digits are lined up in a piece: six whole ones, six places, and one to round by.
+const whole_digits = 6
+const max_places = 7
+
+const hash_bits = 12
 
 // Where a line starts, and its number.
 pub data Place { at: Size, line: Int }
 
+type Column = u8 where it < line_size
+
+data Form {
+  // A bit for each byte of the line that isn't a digit, including its line feed.
+  stops: u64 = u64.max_value(),
+  // What those bytes are. With these defaults, no line matches.
+  template: [u8; line_size] = ['0'; line_size],
+  // Where each number's piece is read from.
+  starts: [Column; 4] = [0; 4],
+  // For each lined-up digit, where it is in the piece, and a mask that's 0 if there's none.
+  picks: [[u8; piece_size]; 4] = [[0; piece_size]; 4],
+  keeps: [[u8; piece_size]; 4] = [[0; piece_size]; 4],
+  signs: [Int; 4] = [1; 4],
+}
+
+// The forms that have been seen, and their positions by the hash of their stops.
+pub type Reader { forms: List<Form>, positions: [u8; 1 << hash_bits] }
+
+pub fn Reader.new() -> Reader { Reader { forms: [Form {}], positions: [0; 1 << hash_bits] } }
+
 // Reads lines for as long as they're usual, and returns the place of the first that it didn't read.
-pub simd fn read(text: [u8], start: Place, edit segments: List<Segment>) -> Place {
+pub fn Reader.read(edit self, text: [u8], start: Place, edit segments: List<Segment>) -> Place {
+  var place = start
+  loop {
+    place = @read_known(text, place, edit segments)
+    if place.at > text.size - line_size - piece_size { return place }
+    form = form_of(text[place.at..place.at + line_size]) else return place
+    if @forms.size > u8.max_value() { self = Reader.new() }
+    @positions[hash(form.stops)] = u8(@forms.size)
+    @forms.push(form)
+  }
+}
+
+inline fn hash(stops: u64) -> Int { Int((stops *% splitmix.increment) >> (64 - hash_bits)) }
+
+simd fn Reader.read_known(self, text: [u8], start: Place, edit segments: List<Segment>) -> Place {
   var at = start.at, line = start.line
-  while at <= text.size - window_size - margin {
-    window = text[at..at + window_size + margin]
-    size = masks.first_set_bit(masks.bitmask_x64(k => window[k] == '\n'))
-    var stops = masks.bitmask_x64(k => window[k] -% '0' > 9)
-    (x1, end1) = number(window, 0, edit stops) else break
-    (y1, end2) = number(window, end1 + 1, edit stops) else break
-    (x2, end3) = number(window, end2 + 1, edit stops) else break
-    (y2, end4) = number(window, end3 + 1, edit stops) else break
-    is_usual = is_separator(window[end1])
-      and is_separator(window[end2])
-      and is_separator(window[end3])
-      and size < window_size
-      and (end4 == size or (end4 + 1 == size and window[end4] == '\r'))
-    if not is_usual { break }
+  while at <= text.size - line_size - piece_size {
+    window = text[at..at + line_size + piece_size]
+    feeds = masks.bitmask_x64(k => window[k] == '\n')
+    stops = masks.bitmask_x64(k => window[k] -% '0' > 9) & (feeds ^ (feeds -% 1))
+    form = @forms[@positions[hash(stops)]]
+    if form.stops != stops or masks.bitmask_x64(k => window[k] != form.template[k]) & stops != 0 {
+      break
+    }
+
+    [x1, y1, x2, y2] = form.numbers(window)
     segments.push(Segment { from: Point { x: x1, y: y1 }, to: Point { x: x2, y: y2 }, line })
-    at += size + 1
+    at += masks.first_set_bit(feeds) + 1
     line += 1
   }
 
   Place { at, line }
 }
 
-inline fn is_separator(byte: u8) -> Bool { byte == ' ' or byte == ',' or byte == '\t' }
+// In nanometers, with halves going away from zero.
+inline fn Form.numbers(self, window: [u8]) -> [Int; 4] {
+  require window.size == line_size + piece_size
 
-type Column = Int where 0 <= it <= window_size
-
-// Returns the number at `start` in nanometers, and where it ends. `stops` has a bit for each byte
-// from `start` on that isn't a digit, and loses those up to and including the end.
-inline fn number(window: [u8], start: Int, edit stops: u64) -> (Int, Column)? {
-  require window.size == window_size + margin, 0 <= start <= window_size + 1
-
-  is_negative = window[start] == '-'
-  stops &= stops -% u64(is_negative)
-  first = start + Int(is_negative)
-  point = next_stop(edit stops)
-  if not (1 <= point - first <= 6) { return none }
-  var size = value_of(window.load_le64(first) <<% (64 - 8 * (point - first))) * 1_000_000
-  var end = point
-  if window[point] == '.' {
-    end = next_stop(edit stops)
-    places = end - point - 1
-    if not (1 <= places <= 6) { return none }
-
-    // This leaves the digits where the first of six places would be.
-    size += value_of((window.load_le64(point + 1) <<% (64 - 8 * places)) >> (48 - 8 * places))
+  var lined_up = [u8(0); 4 * piece_size]
+  for n in 0..4 {
+    var piece = [u8(0); piece_size]
+    for k in 0..piece_size { piece[k] = window[Int(@starts[n]) + k] }
+    for k in 0..piece_size {
+      lined_up[piece_size * n + k] = piece[Int(@picks[n][k] & 15)] & @keeps[n][k]
+    }
   }
 
-  (if is_negative { -size } else { size }, end)
+  var pairs = [i16(0); 32], groups = [i32(0); 16], numbers = [0; 4]
+  for k in 0..32 { pairs[k] = i16(lined_up[2 * k]) * 10 + lined_up[2 * k + 1] }
+  for k in 0..16 { groups[k] = i32(pairs[2 * k]) * 100 + pairs[2 * k + 1] }
+  for n in 0..4 {
+    size = Int(groups[4 * n]) * 100_000_000 + Int(groups[4 * n + 1]) * 10_000 + groups[4 * n + 2]
+
+    // The last group is the seventh place, times 1,000. It carries from 5,000 up.
+    rounded = size + ((Int(groups[4 * n + 3]) + (1 << 13) - 5000) >> 13)
+    numbers[n] = if @signs[n] < 0 { -rounded } else { rounded }
+  }
+
+  numbers
 }
 
-inline fn next_stop(edit stops: u64) -> Column {
-  stop = masks.first_set_bit(stops)
-  stops = masks.clear_first_set_bit(stops)
-  stop
+// Returns none unless the text starts with a usual line.
+fn form_of(text: [u8]) -> Form? {
+  require text.size == line_size
+
+  line = text[..try text.find('\n')]
+  var form = Form { stops: 0 }, at = 0
+  for n in 0..4 {
+    start = line.skip(at, separators)
+    if n > 0 and start == at { return none }
+    at = try form.add_number(n, line, start)
+  }
+
+  if line.skip(at, separators) < line.size { return none }
+  form.template.copy_from(text)
+  for k in 0..=line.size { form.stops |= u64(not text[k].is_digit()) << k }
+  form
 }
 
-// The number that eight digits make, with the first in the lowest byte. A byte of 0 counts as '0'.
-// Each step multiplies every other group by its weight and adds its neighbor.
-inline fn value_of(digits: u64) -> Int {
-  pairs = (((digits & digit_values) *% (10 * (1 << 8) + 1)) >> 8) & 0x00ff_00ff_00ff_00ff
-  fours = ((pairs *% (100 * (1 << 16) + 1)) >> 16) & 0x0000_ffff_0000_ffff
-  Int((fours *% (10_000 * (1 << 32) + 1)) >> 32)
+// Returns where the number ends.
+fn Form.add_number(edit self, n: Int, line: [u8], start: Size) -> Size? {
+  sign = try line.get(start)
+  first = start + Int(sign is '-' | '+')
+  point = line.skip(first, digits)
+  has_point = line.get(point) is some('.')
+  end = if has_point { line.skip(point + 1, digits) } else { point }
+  (wholes, places) = (point - first, end - point - Int(has_point))
+  if wholes > whole_digits or wholes + places == 0 { return none }
+  (@starts[n], @signs[n]) = (u8(first), if sign == '-' { -1 } else { 1 })
+  for k in -wholes..min(places, max_places) {
+    @picks[n][whole_digits + k] = u8(wholes + k + Int(k >= 0))
+    @keeps[n][whole_digits + k] = 0x0f
+  }
+
+  end
 }
