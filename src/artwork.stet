@@ -1,7 +1,6 @@
 // Reads the input: a segment on each line, as `x1 y1 x2 y2` in millimeters.
-import ./geometry { Point, Segment }
 import ./millimeters
-import ./pages { Page }
+import ./pages { Ends, Page, Rows }
 import ./sheet { Sheet }
 import ./tiles { Tiles }
 import ./usual_lines { Place, separators }
@@ -20,11 +19,12 @@ pub table Problem | message: Str {
 pub type Block = read(page: Page, lines: Size) | refused(BadLine)
 
 pub fn read_block(text: [u8], tiles: Tiles, is_first: Bool) -> Block {
-  var segments = List<Segment>()
-  segments.reserve(text.size / usual_line_size)
+  var rows = Rows {}
+  rows.ends.reserve(text.size / usual_line_size)
+  rows.lines.reserve(text.size / usual_line_size)
   body = if is_first { text.strip_prefix(byte_order_mark) else text } else { text }
-  lines = read_lines(body, edit segments) catch bad { return :refused(bad) }
-  :read(Page.new(segments, tiles), lines)
+  lines = read_lines(body, edit rows) catch bad { return :refused(bad) }
+  :read(Page.new(rows, tiles), lines)
 }
 
 // Puts the blocks together, or fails with the first bad line.
@@ -45,13 +45,13 @@ pub fn gather(take blocks: List<Block>, tiles: Tiles) -> Sheet {
 }
 
 // Returns how many lines there were.
-fn read_lines(text: [u8], edit segments: List<Segment>) -> Size {
+fn read_lines(text: [u8], edit rows: Rows) -> Size {
   var place = Place { at: 0, line: 1 }, usual = usual_lines.Reader.new()
   while place.at < text.size {
-    Place { at, line } = usual.read(text, place, edit segments)
+    Place { at, line } = usual.read(text, place, edit rows)
     end = at + text[at..].find_or_end('\n')
-    segment = read_line(text[at..end], line) catch problem { fail BadLine { line, problem } }
-    if segment is some(found) { segments.push(found) }
+    ends = read_line(text[at..end]) catch problem { fail BadLine { line, problem } }
+    if ends is some(found) { rows.push(found, line) }
     place = Place { at: end + 1, line: line + 1 }
   }
 
@@ -59,10 +59,10 @@ fn read_lines(text: [u8], edit segments: List<Segment>) -> Size {
 }
 
 // Returns none for a line that's blank or only a comment.
-fn read_line(text: [u8], line: Int) -> Segment? {
+fn read_line(text: [u8]) -> Ends? {
   var at = text.skip(0, separators)
   if is_line_end(text, at) { return none }
-  var numbers = [0; 4]
+  var numbers: Ends = [0; 4]
   for edit number in numbers {
     number = millimeters.read(text, edit at) catch e {
       fail match e {
@@ -76,8 +76,7 @@ fn read_line(text: [u8], line: Int) -> Segment? {
   }
 
   if not is_line_end(text, at) { fail Problem.not_a_segment }
-  [x1, y1, x2, y2] = numbers
-  Segment { from: Point { x: x1, y: y1 }, to: Point { x: x2, y: y2 }, line }
+  numbers
 }
 
 fn is_line_end(text: [u8], at: Int) -> Bool { at == text.size or text[at] == '#' }

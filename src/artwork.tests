@@ -1,5 +1,6 @@
 import random
 import ./drawing { segments_of }
+import ./geometry { Point, Segment }
 
 fn segments_in(text: [u8]) -> List<Segment> {
   segments_of(gather([read_block(text, Tiles.new(0), is_first: true)], Tiles.new(0)))
@@ -30,12 +31,17 @@ test "damaged input is read or refused, without a panic" (position: u8, byte: u8
   _ = segments_in(input) catch _ { return }
 }
 
+fn segment_at(ends: Ends) -> Segment {
+  [x1, y1, x2, y2] = ends
+  Segment { from: Point { x: x1, y: y1 }, to: Point { x: x2, y: y2 }, line: 0 }
+}
+
 // Reads every line a byte at a time.
 fn plain_read(text: [u8]) -> List<Segment> {
   var segments = List<Segment>(), line = 1
   for each_line in text.split('\n') {
-    segment = read_line(each_line, line) catch problem { fail BadLine { line, problem } }
-    if segment is some(found) { segments.push(found) }
+    ends = read_line(each_line) catch problem { fail BadLine { line, problem } }
+    if ends is some(found) { segments.push(Segment { ..segment_at(found), line }) }
     line += 1
   }
 
@@ -92,10 +98,11 @@ test "the quick way reads and refuses what the plain way does" (seed: u64) {
 
 test "usual lines are read the quick way" {
   text = "-999999.999999 0.1,2\t3.25\r\n1 2 3 4\n{"#".repeat(80)}"
-  var segments = List<Segment>()
+  var rows = Rows {}
   var usual = usual_lines.Reader.new()
-  expect usual.read(text, Place { at: 0, line: 1 }, edit segments).line == 3
-  expect segments == plain_read(text)
+  expect usual.read(text, Place { at: 0, line: 1 }, edit rows).line == 3
+  expect List.filled_by(2, n => Segment { ..segment_at(rows.ends[n]), line: rows.lines[n] })
+    == plain_read(text)
 }
 
 test "a text with more forms than are remembered is read whole" {

@@ -1,7 +1,7 @@
 // Helpers that draw artwork for the tests. Their numbers are in nanometers.
 import random
 import ./geometry { Point, Segment }
-import ./pages { Page }
+import ./pages { Page, Rows }
 import ./sheet { Scrap, Sheet }
 import ./tiles { Tiles }
 
@@ -49,7 +49,16 @@ pub fn squared(a: Point, b: Point) -> Int { (a.x - b.x).pow(2) + (a.y - b.y).pow
 
 // Puts the segments on a sheet, `page_size` to a page.
 pub fn sheet_of(segments: [Segment], tiles: Tiles, page_size: Size = 16) -> Sheet {
-  Sheet.new(segments.chunks(page_size).map(chunk => Page.new(chunk, tiles)), tiles)
+  pages = segments.chunks(page_size).map(chunk => {
+    var rows = Rows {}
+    for each in chunk {
+      rows.push([each.from.x, each.from.y, each.to.x, each.to.y], each.line)
+    }
+
+    Page.new(rows, tiles)
+  })
+
+  Sheet.new(pages, tiles)
 }
 
 // The scraps in the order of their lines.

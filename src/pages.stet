@@ -1,6 +1,8 @@
 // Packs some thousands of segments into as few bits as their numbers need, sorted by bin. A scrap
 // of lettering takes about 12 bytes, where a Segment takes 40.
-import ./geometry { Point, Segment }
+import arrays
+import cpu/simd512
+import ./geometry { Coordinate, Point, Segment }
 import ./tiles { Bin, Tiles, bin_count }
 
 // A record is read through a window of this size, which its last field's load fits in.
@@ -26,10 +28,20 @@ inline fn Field.bits(self, record: [u8]) -> Bits {
   Int((record.load_le64(@at) >> @shift) & u64(@mask))
 }
 
-// What a record holds, in the order of its fields.
-inline fn numbers_of(segment: Segment) -> [Int; 5] {
-  Segment { from, to, line } = segment
-  [from.x, from.y, to.x - from.x, to.y - from.y, line]
+// A segment's x1, y1, x2 and y2.
+pub type Ends = [Coordinate; 4]
+
+// Segments that are waiting to be packed.
+pub data Rows { ends: List<Ends> = [], lines: List<Size> = [] }
+
+pub inline fn Rows.push(edit self, ends: Ends, line: Size) {
+  @ends.push(ends)
+  @lines.push(line)
+}
+
+// The lengths that a record holds, in the order of its fields. The line comes last.
+inline fn lengths_of(ends: Ends) -> [Int; 4] {
+  [ends[0], ends[1], ends[2] - ends[0], ends[3] - ends[1]]
 }
 
 // A segment whose `to` is outside the tile of its `from`. `bin` is the one that it reaches into.
@@ -47,14 +59,15 @@ pub type Page {
   visitors: List<Visitor>,
 }
 
-pub fn Page.new(segments: [Segment], tiles: Tiles) -> Page {
-  (low, high) = limits_of(segments)
-  (starts, order) = sorted_by_bin(segments, tiles)
-  var zeros = guess_zeros(segments.first_items(sample_size))
+// The rows have to be in the order of their lines.
+pub fn Page.new(rows: Rows, tiles: Tiles) -> Page {
+  (low, high) = limits_of(rows)
+  (starts, places, visitors) = sort_into_bins(rows.ends, tiles)
+  var zeros = guess_zeros(rows.ends.first_items(sample_size))
   loop {
-    var page = Page.blank(low, high, zeros, segments.size)
-    if page.pack(segments, order, zeros, tiles) {
-      page.starts = starts
+    var page = Page.blank(low, high, zeros, places.size)
+    if page.pack(rows, places, zeros) {
+      (page.starts, page.visitors) = (starts, visitors)
       return page
     }
 
@@ -87,37 +100,49 @@ pub fn Page.take_visitors(edit self) -> List<Visitor> { @visitors.take() }
 // Moves every segment that many lines down the input.
 pub fn Page.skip_lines(edit self, count: Size) { @fields[4].low += count }
 
-fn limits_of(segments: [Segment]) -> ([Int; 5], [Int; 5]) {
-  var low = numbers_of(segments.first() else return ([0; 5], [0; 5])), high = low
-  for segment in segments {
-    numbers = numbers_of(segment)
-    for k in 0..5 {
-      (low[k], high[k]) = (min(low[k], numbers[k]), max(high[k], numbers[k]))
+simd fn limits_of(rows: Rows) -> ([Int; 5], [Int; 5]) {
+  var low = lengths_of(rows.ends.first() else return ([0; 5], [0; 5])), high = copy low
+  for ends in rows.ends {
+    lengths = lengths_of(ends)
+    for k in 0..4 {
+      (low[k], high[k]) = (min(low[k], lengths[k]), max(high[k], lengths[k]))
     }
   }
 
-  (low, high)
+  (
+    [low[0], low[1], low[2], low[3], rows.lines[0]],
+    [high[0], high[1], high[2], high[3], rows.lines[rows.lines.size - 1]],
+  )
 }
 
-// Returns where each bin starts, and the segments' positions in that order.
-fn sorted_by_bin(segments: [Segment], tiles: Tiles) -> (List<u32>, List<u32>) {
-  bins = segments.map(segment => u16(tiles.bin(segment.from)))
-  var starts = List.filled(bin_count + 1, u32(0))
-  for bin in bins { starts[bin + 1] += 1 }
+// Returns where each bin starts, each row's index in the page, and the visitors.
+simd fn sort_into_bins(rows: [Ends], tiles: Tiles) -> (List<u32>, List<u32>, List<Visitor>) {
+  // Each row's key is twice its bin, plus one for a visitor.
+  keys = rows.map(([x1, y1, x2, y2]) => {
+    tile = tiles.tile_at(x1, y1)
+    u16(2 * tile.bin() + Int(tile != tiles.tile_at(x2, y2)))
+  })
+
+  var starts = List.filled(bin_count + 1, u32(0)), visitors = List<Visitor>()
+  for key in keys { starts[key / 2 + 1] += 1 }
   for bin in 0..bin_count { starts[bin + 1] += starts[bin] }
-  var next = copy starts, order = List.filled(segments.size, u32(0))
-  for position, bin in bins {
-    order[next[bin]] = u32(position)
-    next[bin] += 1
+  var next = copy starts, places = List.filled(keys.size, u32(0))
+  for position, key in keys {
+    place = next[key / 2]
+    (places[position], next[key / 2]) = (place, place + 1)
+    if key % 2 == 1 {
+      bin = tiles.tile_at(rows[position][2], rows[position][3]).bin()
+      visitors.push(Visitor { index: place, bin: u16(bin) })
+    }
   }
 
-  (starts, order)
+  (starts, places, visitors)
 }
 
-fn guess_zeros(sample: [Segment]) -> Zeros {
+fn guess_zeros(sample: [Ends]) -> Zeros {
   var zeros = 6
-  for segment in sample {
-    for number in numbers_of(segment)[..4] {
+  for ends in sample {
+    for number in ends {
       while number % 10.pow(zeros) != 0 { zeros -= 1 }
     }
   }
@@ -140,7 +165,7 @@ fn Page.blank(low: [Int; 5], high: [Int; 5], zeros: Zeros, size: Size) -> Page {
     start += width
   }
 
-  record_size = start.ceil_div(8)
+  record_size = max(start.ceil_div(8), 8)
   records = List.filled(size * record_size + window_size, u8(0))
   Page { records, record_size: u8(record_size), unit, fields, starts: [], size, visitors: [] }
 }
@@ -152,39 +177,75 @@ const inverse_of_five: u64 = 0xcccc_cccc_cccc_cccd
 // least 2^64 / 10^6, which is more than any distance on the sheet.
 const max_quotient_bits = 42
 
-// Returns false if the unit turns out to be too coarse.
-simd fn Page.pack(
-  edit self,
-  segments: [Segment],
-  order: [u32],
+// Returns false if the unit turns out to be too coarse. The records are filled eight bytes at a
+// time, from the back, since their last eight may spill into the start of the next record.
+fn Page.pack(edit self, rows: Rows, places: [u32], zeros: Zeros) -> Bool {
+  var words = List.filled(places.size, u64(0))
+  for word in reverse 0..Int(@record_size).ceil_div(8) {
+    if not fill_words(rows, @fields, zeros, 64 * word, edit words) { return false }
+    scatter(words, places, @record_size, edit @records[8 * word..])
+  }
+
+  true
+}
+
+fn scatter(words: [u64], places: [u32], record_size: u8, edit records: [u8]) {
+  require words.size == places.size
+
+  for position, place in places {
+    records.store_le64(Int(place) * record_size, words[position])
+  }
+}
+
+// Works out 64 bits of each row's record, from bit `first` on. Returns false if some length isn't a
+// whole number of units.
+simd fn fill_words(
+  rows: Rows,
+  fields: [Field; 5],
   zeros: Zeros,
-  tiles: Tiles,
+  first: Size,
+  edit words: [u64],
 ) -> Bool {
+  require rows.ends.size == words.size, rows.lines.size == words.size
+
+  simd512.enable()
   var inverse: u64 = 1, all_bits: u64 = 0
   for _ in 0..zeros { inverse = inverse *% inverse_of_five }
-  fields = @fields
-  for index, position in order {
-    segment = segments[position]
-    numbers = numbers_of(segment)
-    at = index * @record_size
-    edit record = @records[at..at + window_size]
-    var pending: u64 = 0
-    for k in 0..5 {
-      var bits = u64(numbers[k] - fields[k].low)
-      if k < 4 {
-        bits = (bits *% inverse).rotate_right(zeros)
-        all_bits |= bits
-      }
-
-      pending |= bits <<% fields[k].shift
-      record.store_le64(fields[k].at, pending)
-      if k < 4 { pending >>= (8 * (fields[k + 1].at -% fields[k].at)) & 63 }
-    }
-
-    if not tiles.are_together(segment.from, segment.to) {
-      @visitors.push(Visitor { index: u32(index), bin: u16(tiles.bin(segment.to)) })
-    }
+  Rows { ends, lines } = rows
+  moves = arrays.map(fields, field => Move.of(field, first))
+  for position in 0..words.size {
+    (x1, y1) = (ends[position][0], ends[position][1])
+    (x2, y2) = (ends[position][2], ends[position][3])
+    x = units_in(x1 - moves[0].low, inverse, zeros)
+    y = units_in(y1 - moves[1].low, inverse, zeros)
+    dx = units_in(x2 - x1 - moves[2].low, inverse, zeros)
+    dy = units_in(y2 - y1 - moves[3].low, inverse, zeros)
+    line = units_in(lines[position] - moves[4].low, 1, 0)
+    all_bits |= x | y | dx | dy | line
+    words[position] = moves[0].apply(x)
+      | moves[1].apply(y)
+      | moves[2].apply(dx)
+      | moves[3].apply(dy)
+      | moves[4].apply(line)
   }
 
   all_bits >> max_quotient_bits == 0
 }
+
+// A negative length is no whole number of units either.
+inline fn units_in(length: Int, inverse: u64, zeros: Zeros) -> u64 {
+  (u64.wrap(length) *% inverse).rotate_right(zeros)
+}
+
+// Moves a field's bits to their place in one word of a record. `keep` is 0 if they're outside it.
+data Move { low: Low, left: Shift, right: Shift, keep: u64 }
+
+type Shift = Int where 0 <= it < 64
+
+fn Move.of(field: Field, first: Size) -> Move {
+  offset = 8 * Int(field.at) + field.shift - first
+  if offset.abs() >= 64 { return Move { low: field.low, left: 0, right: 0, keep: 0 } }
+  Move { low: field.low, left: max(offset, 0), right: max(-offset, 0), keep: u64.max_value() }
+}
+
+inline fn Move.apply(self, bits: u64) -> u64 { ((bits <<% @left) >> @right) & @keep }

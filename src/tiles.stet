@@ -1,8 +1,7 @@
 // Divides the plane into square tiles, and deals them into bins. A bin's scraps fit in one core's
 // cache, and most of them meet nothing outside their own tile.
-import splitmix
 import ./cells { Cells, Shift }
-import ./geometry { Point, Tolerance }
+import ./geometry { Coordinate, Point, Tolerance }
 
 const bin_bits = 10
 pub const bin_count = 1 << bin_bits
@@ -34,11 +33,17 @@ pub fn Tiles.of_cells(tolerance: Tolerance, bits: Shift) -> Tiles {
   Tiles { tolerance, cells, shift: cells.shift + bits, offset: offset_cells << cells.shift }
 }
 
-pub inline fn Tiles.bin(self, point: Point) -> Bin {
-  column = u64.wrap((point.x + @offset) >> @shift)
-  row = u64.wrap((point.y + @offset) >> @shift)
-  Int((((column <<% 32) +% row) *% splitmix.increment) >> (64 - bin_bits))
+pub data Tile { column: Int, row: Int }
+
+pub inline fn Tiles.tile_at(self, x: Coordinate, y: Coordinate) -> Tile {
+  Tile { column: (x + @offset) >> @shift, row: (y + @offset) >> @shift }
 }
+
+pub inline fn Tile.bin(self) -> Bin {
+  Int((u32.wrap(@column) *% 0x9e37_79b9 +% u32.wrap(@row) *% 0x6c8e_9cf5) >> (32 - bin_bits))
+}
+
+pub inline fn Tiles.bin(self, point: Point) -> Bin { @tile_at(point.x, point.y).bin() }
 
 pub inline fn Tiles.are_together(self, a: Point, b: Point) -> Bool {
   (((a.x + @offset) ^ (b.x + @offset)) | ((a.y + @offset) ^ (b.y + @offset))) >> @shift == 0

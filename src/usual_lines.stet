@@ -6,7 +6,7 @@
 // byte at a time, to note where its digits are, and the rest only have to match that form.
 import masks
 import splitmix
-import ./geometry { Point, Segment }
+import ./pages { Ends, Rows }
 
 pub const separators = ascii_set(" \t\r,")
 const digits = ascii_set("0123456789")
@@ -22,8 +22,11 @@ const max_places = 7
 const hash_bits = 12
 
 // Where a line starts, and its number.
-pub data Place { at: Size, line: Int }
+pub data Place { at: Size, line: Size }
 
+type Digit = u8 where it <= 9
+type Pair = i16 where 0 <= it <= 99
+type Group = i32 where 0 <= it <= 9999
 type Column = u8 where it < line_size
 
 data Form {
@@ -33,9 +36,9 @@ data Form {
   template: [u8; line_size] = ['0'; line_size],
   // Where each number's piece is read from.
   starts: [Column; 4] = [0; 4],
-  // For each lined-up digit, where it is in the piece, and a mask that's 0 if there's none.
+  // For each lined-up digit, where it is in the piece, and its limit: 9, or 0 if there's none.
   picks: [[u8; piece_size]; 4] = [[0; piece_size]; 4],
-  keeps: [[u8; piece_size]; 4] = [[0; piece_size]; 4],
+  limits: [[Digit; piece_size]; 4] = [[0; piece_size]; 4],
   signs: [Int; 4] = [1; 4],
 }
 
@@ -45,10 +48,10 @@ pub type Reader { forms: List<Form>, positions: [u8; 1 << hash_bits] }
 pub fn Reader.new() -> Reader { Reader { forms: [Form {}], positions: [0; 1 << hash_bits] } }
 
 // Reads lines for as long as they're usual, and returns the place of the first that it didn't read.
-pub fn Reader.read(edit self, text: [u8], start: Place, edit segments: List<Segment>) -> Place {
+pub fn Reader.read(edit self, text: [u8], start: Place, edit rows: Rows) -> Place {
   var place = start
   loop {
-    place = @read_known(text, place, edit segments)
+    place = @read_known(text, place, edit rows)
     if place.at > text.size - line_size - piece_size { return place }
     form = form_of(text[place.at..place.at + line_size]) else return place
     if @forms.size > u8.max_value() { self = Reader.new() }
@@ -59,7 +62,7 @@ pub fn Reader.read(edit self, text: [u8], start: Place, edit segments: List<Segm
 
 inline fn hash(stops: u64) -> Int { Int((stops *% splitmix.increment) >> (64 - hash_bits)) }
 
-simd fn Reader.read_known(self, text: [u8], start: Place, edit segments: List<Segment>) -> Place {
+simd fn Reader.read_known(self, text: [u8], start: Place, edit rows: Rows) -> Place {
   var at = start.at, line = start.line
   while at <= text.size - line_size - piece_size {
     window = text[at..at + line_size + piece_size]
@@ -70,8 +73,7 @@ simd fn Reader.read_known(self, text: [u8], start: Place, edit segments: List<Se
       break
     }
 
-    [x1, y1, x2, y2] = form.numbers(window)
-    segments.push(Segment { from: Point { x: x1, y: y1 }, to: Point { x: x2, y: y2 }, line })
+    rows.push(form.numbers(window), line)
     at += masks.first_set_bit(feeds) + 1
     line += 1
   }
@@ -80,19 +82,19 @@ simd fn Reader.read_known(self, text: [u8], start: Place, edit segments: List<Se
 }
 
 // In nanometers, with halves going away from zero.
-inline fn Form.numbers(self, window: [u8]) -> [Int; 4] {
+inline fn Form.numbers(self, window: [u8]) -> Ends {
   require window.size == line_size + piece_size
 
-  var lined_up = [u8(0); 4 * piece_size]
+  var lined_up: [Digit; 4 * piece_size] = [0; 4 * piece_size]
   for n in 0..4 {
     var piece = [u8(0); piece_size]
     for k in 0..piece_size { piece[k] = window[Int(@starts[n]) + k] }
     for k in 0..piece_size {
-      lined_up[piece_size * n + k] = piece[Int(@picks[n][k] & 15)] & @keeps[n][k]
+      lined_up[piece_size * n + k] = min(piece[Int(@picks[n][k] & 15)] & 0x0f, @limits[n][k])
     }
   }
 
-  var pairs = [i16(0); 32], groups = [i32(0); 16], numbers = [0; 4]
+  var pairs: [Pair; 32] = [0; 32], groups: [Group; 16] = [0; 16], numbers: Ends = [0; 4]
   for k in 0..32 { pairs[k] = i16(lined_up[2 * k]) * 10 + lined_up[2 * k + 1] }
   for k in 0..16 { groups[k] = i32(pairs[2 * k]) * 100 + pairs[2 * k + 1] }
   for n in 0..4 {
@@ -136,7 +138,7 @@ fn Form.add_number(edit self, n: Int, line: [u8], start: Size) -> Size? {
   (@starts[n], @signs[n]) = (u8(first), if sign == '-' { -1 } else { 1 })
   for k in -wholes..min(places, max_places) {
     @picks[n][whole_digits + k] = u8(wholes + k + Int(k >= 0))
-    @keeps[n][whole_digits + k] = 0x0f
+    @limits[n][whole_digits + k] = 9
   }
 
   end
