@@ -1,5 +1,6 @@
 // The command line.
 import cli
+import cores
 import io
 import system
 import ./artwork { BadLine }
@@ -73,6 +74,7 @@ fn report_error(exit_code: u8, message: Str) -> u8 {
 
 fn main() -> u8 {
   options = cli.read<Options>("cutjoin") catch e { return cli.report(e) }
+  cores.use_huge_pages()
   run(options) catch failure {
     return match failure {
       :bad_artwork(message) => report_error(1, message)

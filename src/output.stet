@@ -2,13 +2,13 @@
 import cores
 import io
 import parallel
-import ./buffer { Buffer, Pen }
+import ./buffer { Buffer }
 import ./cuts { Cut }
 import ./ends { End }
 
 const batch_lines = 16_384
-const usual_line_size = 40
-const stretch_size = 256
+const usual_line_size = 33
+const stretch_size = 2048
 
 // How many batches `write_each` formats before it writes them.
 const round_size = 16
@@ -22,18 +22,18 @@ pub type Printer { pending: List<u8> = [] }
 pub fn Printer.new() -> Printer { Printer {} }
 
 // Prints what `format` gives for each item, in order, while the other cores format what comes next.
-// An item may have as many lines as `lines` says.
+// `lines` says about how many lines an item has.
 pub fn Printer.print_each<T: Any>(
   edit self,
   items: [T],
   lines: pure fn(T) -> Size,
-  format: pure fn(edit Pen, T),
+  format: pure fn(edit Buffer, T),
 ) {
   self = cores.fold(
     batches(items, lines),
     :in_order,
     Printer { pending: @pending.take() },
-    batch => formatted(items[batch.start..batch.end], batch.lines, lines, format),
+    batch => formatted(items[batch.start..batch.end], batch.lines, format),
     (edit printer, take out) => printer.print(out.text()),
   )
 }
@@ -59,19 +59,19 @@ pub fn write_each<T: Any>(
   items: [T],
   add: fn([u8]) fails io.Error,
   lines: pure fn(T) -> Size,
-  format: pure fn(edit Pen, T),
+  format: pure fn(edit Buffer, T),
 ) {
   all = batches(items, lines)
   for round in all.chunks(round_size) {
     texts = parallel.map(round, batch => {
-      formatted(items[batch.start..batch.end], batch.lines, lines, format)
+      formatted(items[batch.start..batch.end], batch.lines, format)
     })
 
     for out in texts { add(out.text()) }
   }
 }
 
-// The items from `start` up to `end`, and the most lines that they have.
+// The items from `start` up to `end`, and about how many lines they have.
 data Batch { start: Size, end: Size, lines: Size }
 
 fn batches<T: Any>(items: [T], lines: fn(T) -> Size) -> List<Batch> {
@@ -86,47 +86,59 @@ fn batches<T: Any>(items: [T], lines: fn(T) -> Size) -> List<Batch> {
   found
 }
 
-fn formatted<T: Any>(
-  items: [T],
-  total_lines: Size,
-  lines: fn(T) -> Size,
-  format: fn(edit Pen, T),
-) -> Buffer {
-  var out = Buffer.new(total_lines * usual_line_size)
+fn formatted<T: Any>(items: [T], lines: Size, format: fn(edit Buffer, T)) -> Buffer {
+  var out = Buffer.new(lines * usual_line_size)
   for item in items {
-    out.add_lines(lines(item), (edit pen) => format(edit pen, item))
+    out.make_room()
+    format(edit out, item)
   }
 
   out
 }
 
-// The entries from `start` up to `end` of one run of the cut at position `cut`.
-pub data Stretch { cut: u32, run: u32, start: u32, end: u32 }
+// `size` entries of the cut at position `cut`, from the one at `start` in one of its runs.
+pub data Stretch { cut: u32, run: u32, start: u32, size: u16, is_last: Bool }
 
-// Each entry may have a bridge, and the path has a heading, a move and a last bridge.
-pub fn Stretch.max_lines(self) -> Size { 2 * (@end - @start) + 3 }
-
-pub fn Stretch.entries(self, cut: Cut) -> [End] {
-  from cut
-
-  cut.runs[@run][@start..@end]
-}
+// Each entry may have a bridge, and the path has a heading and a move.
+pub fn Stretch.lines(self) -> Size { 2 * Int(@size) + 2 }
 
 pub fn Stretch.is_first(self) -> Bool { @run == 0 and @start == 0 }
 
-pub fn Stretch.is_last(self, cut: Cut) -> Bool {
-  @run == cut.runs.size - 1 and @end == cut.runs[@run].size
+// They're copied into one list, so that scraps can be loaded ahead from one run into the next.
+pub fn Stretch.entries(self, cut: Cut) -> List<End> {
+  var entries = List<End>(), start = Int(@start)
+  entries.reserve_exact(@size)
+  for run in cut.runs[@run..] {
+    if entries.size == @size { break }
+    entries.extend(run[start..].first_items(@size - entries.size))
+    start = 0
+  }
+
+  entries
 }
 
 // Divides up the long cuts, since a whole sign may be one.
 pub fn stretches(cuts: [Cut]) -> List<Stretch> {
   var found = List<Stretch>()
   for index, cut in cuts {
+    // How many of the cut's entries are left, and where in the next run a stretch starts.
+    var left = cut.size(), start = 0
     for run, entries in cut.runs {
-      for start in 0..entries.size by stretch_size {
-        end = min(start + stretch_size, entries.size)
-        found.push(Stretch { cut: u32(index), run: u32(run), start: u32(start), end: u32(end) })
+      while left > 0 and start < entries.size {
+        size = min(left, stretch_size)
+        left -= size
+        found.push(Stretch {
+          cut: u32(index),
+          run: u32(run),
+          start: u32(start),
+          size: u16(size),
+          is_last: left == 0,
+        })
+
+        start += size
       }
+
+      start -= entries.size
     }
   }
 

@@ -20,7 +20,7 @@ type Low = Int where -(1 << 56) <= it <= 1 << 56
 type Unit = Int where 1 <= it <= 1_000_000
 
 // One number of a record. It's stored as its distance above `low`, from bit `shift` of byte `at`.
-data Field { low: Low, mask: Bits, at: u8 where it <= window_size - 8, shift: u8 where it < 8 }
+data Field { low: Low, mask: Bits, at: u8 where it <= window_size - 8, shift: u8 where it < 64 }
 
 inline fn Field.bits(self, record: [u8]) -> Bits {
   require record.size == window_size
@@ -152,20 +152,17 @@ fn guess_zeros(sample: [Ends]) -> Zeros {
 
 fn Page.blank(low: [Int; 5], high: [Int; 5], zeros: Zeros, size: Size) -> Page {
   unit = 10.pow(zeros)
+  widths = List.filled_by(5, k => ((high[k] - low[k]) / if k < 4 { unit } else { 1 }).bit_width())
+  record_size = max(widths.sum().ceil_div(8), 8)
   var fields = [Field { low: 0, mask: 0, at: 0, shift: 0 }; 5], start = 0
-  for k in 0..5 {
-    width = ((high[k] - low[k]) / if k < 4 { unit } else { 1 }).bit_width()
-    fields[k] = Field {
-      low: low[k],
-      mask: (1 << width) - 1,
-      at: u8(start / 8),
-      shift: u8(start % 8),
-    }
-
+  for k, width in widths {
+    // No load passes the end of the record, where it could miss the cache.
+    at = min(start / 8, record_size - 8)
+    shift = if width == 0 { 0 } else { start - 8 * at }
+    fields[k] = Field { low: low[k], mask: (1 << width) - 1, at: u8(at), shift: u8(shift) }
     start += width
   }
 
-  record_size = max(start.ceil_div(8), 8)
   records = List.filled(size * record_size + window_size, u8(0))
   Page { records, record_size: u8(record_size), unit, fields, starts: [], size, visitors: [] }
 }

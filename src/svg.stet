@@ -1,7 +1,7 @@
 // Writes the cuts as an SVG at true size, in cutting order. Open cuts are red. Nothing else is
 // drawn, because a cutter would cut it.
 import io
-import ./buffer { Pen }
+import ./buffer { Buffer }
 import ./extents { Extent }
 import ./geometry { Point }
 import ./millimeters
@@ -17,8 +17,8 @@ pub fn write(plan: Plan, sheet: Sheet, add: fn([u8]) fails io.Error) {
   write_each(
     stretches(plan.cuts),
     add,
-    stretch => stretch.max_lines(),
-    (edit pen, stretch) => write_stretch(edit pen, plan, sheet, stretch),
+    stretch => stretch.lines(),
+    (edit out, stretch) => write_stretch(edit out, plan, sheet, stretch),
   )
   add("</svg>\n")
 }
@@ -44,23 +44,24 @@ fn page_extent(plan: Plan, sheet: Sheet) -> Extent {
   extent
 }
 
-fn write_stretch(edit pen: Pen, plan: Plan, sheet: Sheet, stretch: Stretch) {
+fn write_stretch(edit out: Buffer, plan: Plan, sheet: Sheet, stretch: Stretch) {
   cut = plan.cuts[stretch.cut]
   var knife = sheet.point(cut.end_before(stretch.run, stretch.start))
   if stretch.is_first() {
-    pen.put(if cut.is_closed { `<path d="M` } else { `<path stroke="red" d="M` })
-    pen.put_point(knife)
+    out.put(if cut.is_closed { `<path d="M` } else { `<path stroke="red" d="M` })
+    out.put_point(knife)
   }
 
   sheet.each_entered(stretch.entries(cut), segment => {
+    out.make_room()
     for point in [segment.from, segment.to] {
       if point == knife { continue }
-      pen.put(" L")
-      pen.put_point(point)
+      out.put(" L")
+      out.put_point(point)
       knife = point
     }
   })
 
-  if not stretch.is_last(cut) { return }
-  pen.put(if cut.is_closed { " Z\"/>\n" } else { "\"/>\n" })
+  if not stretch.is_last { return }
+  out.put(if cut.is_closed { " Z\"/>\n" } else { "\"/>\n" })
 }
