@@ -37,21 +37,17 @@ pub inline fn Cut.each_point(self, sheet: Sheet, visit: fn(Point)) {
 pub data Shape { cut: Cut, extent: Extent, rank: Int }
 
 // Every run that has scraps is in exactly one of the cuts.
-pub fn trace(sheet: Sheet, take runs: List<Run>, partners: [End?]) -> List<Shape> {
+pub fn trace(sheet: Sheet, take runs: List<Run>, partners: [End]) -> List<Shape> {
   var chains = List<Chain>()
-  each_chain(
-    runs.size,
-    end => partners[end],
-    (entries, is_closed) => {
-      if runs[segment_of(entries[0])].entries.is_empty() { return }
-      legs = entries.map(entry => Leg {
-        run: replace(edit runs[segment_of(entry)], Run.empty()),
-        is_reversed: entry % 2 == 1,
-      })
+  each_chain(partners, [], (entries, is_closed) => {
+    if runs[segment_of(entries[0])].entries.is_empty() { return }
+    legs = entries.map(entry => Leg {
+      run: replace(edit runs[segment_of(entry)], Run.empty()),
+      is_reversed: entry % 2 == 1,
+    })
 
-      chains.push(Chain { legs, is_closed })
-    },
-  )
+    chains.push(Chain { legs, is_closed })
+  })
 
   var shapes = List.filled(chains.size, Shape.empty())
   parallel.each_index(chains.size, index => { shapes[index] = chains[index].take_shape(sheet) })

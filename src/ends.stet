@@ -13,23 +13,43 @@ pub fn point_of(segments: [Segment], end: End) -> Point {
   if end % 2 == 0 { segment.from } else { segment.to }
 }
 
-// Follows the joins between `count` things that each have two ends. For each chain, passes on the
-// ends at which its things are entered, and whether it's a loop. Open chains come first.
-pub inline fn each_chain(count: Size, partner: fn(End) -> End?, visit: fn([End], Bool)) {
-  var is_traced = List.filled(count, false), entries = List<End>()
+// Stands for no partner, where a list of partners has to be small.
+pub const no_end: End = End.max_value()
+
+// Follows the joins between things that each have two ends. For each chain, passes on the ends at
+// which its things are entered, and whether it's a loop. Open chains come first, and a loop starts
+// with its first thing. Those that are `skipped` mustn't be joined to any other.
+pub inline fn each_chain(partners: [End], skipped: [u32], visit: fn([End], Bool)) {
+  var is_traced = List.filled(partners.size / 2, u8(0))
+  var entries = List.filled(is_traced.size, u32(0))
+  for index in skipped { is_traced[index] = 1 }
   for is_loop in [false, true] {
-    // Whatever couldn't be reached from an open end is part of a loop.
-    for start in 0..2 * count by if is_loop { 2 } else { 1 } {
-      if (not is_loop and partner(u32(start)) is not none) or is_traced[start / 2] { continue }
-      entries.clear()
-      var entry = u32(start)
-      while not is_traced[segment_of(entry)] {
-        is_traced[segment_of(entry)] = true
-        entries.push(entry)
-        entry = partner(opposite(entry)) else break
+    var start = 0
+    loop {
+      // Whatever couldn't be reached from an open end is part of a loop.
+      start += (if is_loop {
+        is_traced[start / 2..].find(0).map(n => 2 * n)
+      } else {
+        partners[start..].find(no_end)
+      }) else break
+
+      if is_traced[start / 2] == 0 {
+        visit(entries[..follow(partners, u32(start), edit is_traced, edit entries)], is_loop)
       }
 
-      visit(entries, is_loop)
+      start += if is_loop { 2 } else { 1 }
     }
+  }
+}
+
+// Returns how many entries the chain has.
+fn follow(partners: [End], start: End, edit is_traced: [u8], edit entries: [End]) -> Size {
+  var entry = start, count = 0
+  loop {
+    is_traced[segment_of(entry)] = 1
+    entries[count] = entry
+    count += 1
+    entry = partners[opposite(entry)]
+    if entry == no_end or entry == start { return count }
   }
 }

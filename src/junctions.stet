@@ -2,9 +2,13 @@
 // most artwork is nearly all of them. It looks at nothing but the ends within the tolerance.
 //
 // A change to doubles.stet, sides.stet or joins.stet has to keep the reasons given here true.
-import ./ends { End, opposite, segment_of }
-import ./geometry { Point, Segment, Tolerance, is_within, squared_distance }
-import ./sweep
+import splitmix
+import cpu/simd512
+import ./cells { Cells }
+import ./ends { End, no_end, opposite }
+import ./geometry { Point, Reach, Segment, Tolerance, is_within, squared_distance }
+import ./neighbors { max_in_cell }
+import ./sweep { TooDense }
 
 // What's known about an end beforehand.
 pub type Role =
@@ -30,24 +34,21 @@ pub type Joint =
   // It's undecided, and its segment may be a twin.
   | twinned
 
-pub inline fn Joint.partner(self) -> End? {
-  if self is :to(end) { end } else { none }
-}
-
 pub fn Joint.is_undecided(self) -> Bool { self is :loose | :doubled | :twinned }
 
 // Two positions among the segments.
 pub data Double { original: u32, repeat: u32 }
 
-// `tangled` counts the inner ends that are undecided.
-pub data Settled { joints: List<Joint>, doubles: List<Double>, tangled: Size }
+// The full rules treat a crowd differently, and count it by hash bucket, which may hold two cells.
+// So artwork that has even half a crowd in one cell is left to them whole.
+pub const half_crowd = max_in_cell / 2
 
 // A copy, and an original and its copy on the other side of the junction.
 const max_listed = 3
 
-// The ends within the tolerance of one end. `twins` counts those whose far ends are too, up to 2.
-// `ends` is only complete if `count` is at most `max_listed`.
-data Near { ends: [End; max_listed] = [0; max_listed], count: u16 = 0, twins: u8 = 0, role: Role }
+// The ends within the tolerance of one end. `ends` is only complete if `count` is at most
+// `max_listed`.
+data Near { ends: [End; max_listed] = [0; max_listed], count: u32 = 0 }
 
 inline fn Near.add(edit self, end: End) {
   @ends[min(@count, max_listed - 1)] = end
@@ -61,70 +62,126 @@ fn Near.remove(edit self, end: End) {
   @ends[position] = @ends[@count]
 }
 
-inline fn Near.is_whole(self) -> Bool { @role is :inner | :doubled }
+inline fn Role.is_whole(self) -> Bool { (self == :inner) | (self == :doubled) }
 
-inline fn Near.has_one_choice(self) -> Bool { (@count == 1) & (@twins == 0) & @is_whole() }
+// Ends are numbered as in ends.stet, and each list but the last has an item for each.
+pub type Junctions {
+  points: [Point],
+  tolerance: Tolerance,
+  roles: List<Role>,
+  near: List<Near>,
+  // How many of the ends around it have far ends that are within the tolerance too, up to 2.
+  twins: List<u8>,
+  // The end that it's joined to, or `no_end`. A copy's two ends have each other.
+  pub readonly partners: List<End> = [],
+  pub readonly doubles: List<Double> = [],
+}
 
-// Ends are numbered as in ends.stet.
-pub type Junctions { pub readonly points: List<Point>, near: List<Near>, tolerance: Tolerance }
+// The segments that have inner ends have to be in the order of the input, and have a length. Fails
+// if there's a crowd.
+pub fn Junctions.settle(
+  points: [Point],
+  take roles: List<Role>,
+  tolerance: Tolerance,
+) -> Junctions {
+  require roles.size == points.size
 
-pub fn Junctions.new(tolerance: Tolerance, capacity: Size) -> Junctions {
-  var junctions = Junctions { points: [], near: [], tolerance }
-  junctions.points.reserve_exact(2 * capacity)
-  junctions.near.reserve_exact(2 * capacity)
+  if has_crowd(points, Cells.for_radius(tolerance)) { fail TooDense {} }
+  var near = List.filled(points.size, Near {}), twins = List.filled(points.size, u8(0))
+  var pairs = find_neighbors(points, roles, tolerance, edit near, edit twins)
+  var junctions = Junctions { points, tolerance, roles, near, twins }
+  pairs.retain(((a, b)) => junctions.is_plain_double(a, b))
+  for (original, repeat) in pairs {
+    junctions.drop_end(original, repeat)
+    junctions.drop_end(opposite(original), opposite(repeat))
+    junctions.doubles.push(Double { original: original / 2, repeat: repeat / 2 })
+  }
+
+  junctions.partners = sole_partners(junctions.near, junctions.twins, junctions.roles)
+  for (_, repeat) in pairs {
+    (junctions.partners[repeat], junctions.partners[opposite(repeat)]) = (opposite(repeat), repeat)
+  }
+
   junctions
 }
 
-// Segments with inner ends have to be added in the order of the input, and have a length.
-pub inline fn Junctions.add(edit self, segment: Segment, from: Role, to: Role) {
-  @points.push(segment.from)
-  @points.push(segment.to)
-  @near.push(Near { role: from })
-  @near.push(Near { role: to })
+pub fn Junctions.joint(self, end: End) -> Joint {
+  partner = @partners[end]
+  if partner == opposite(end) { return :dropped }
+  if partner != no_end { return :to(partner) }
+  if @near[end].count == 0 and @roles[end].is_whole() { return :open }
+  if @twins[end] > 0 { :twinned } else if @roles[end] == :doubled { :doubled } else { :loose }
 }
 
-// No end may be in a crowd, as neighbors.stet counts them.
-pub fn Junctions.settle(edit self) -> Settled {
-  var twins = @find_neighbors()
-  twins.retain(((a, b)) => @is_plain_double(a, b))
-  for (original, repeat) in twins {
-    @drop_end(original, repeat)
-    @drop_end(opposite(original), opposite(repeat))
+// Whether an end is undecided though all the ends around it are here.
+pub fn Junctions.is_tangled(self, end: End) -> Bool {
+  @roles[end].is_whole() and @joint(end).is_undecided()
+}
+
+// Counts the points in each cell by its hash, so a count can only be too high.
+simd fn has_crowd(points: [Point], cells: Cells) -> Bool {
+  if points.size <= half_crowd { return false }
+  simd512.enable()
+  bits = min(points.size.bit_width(), 32)
+  buckets = points.map(point => {
+    cell = (u64.wrap(point.x >> cells.shift) <<% 32) +% u64.wrap(point.y >> cells.shift)
+    u32.wrap((cell *% splitmix.increment) >> (64 - bits))
+  })
+
+  var counts = List.filled(1 << bits, u8(0))
+  for bucket in buckets {
+    if counts[bucket] == half_crowd { return true }
+    counts[bucket] += 1
   }
 
-  var tangled = 0
-  var joints = @near.map(near => {
-    // Two ends that reach nothing else are joined, whichever pairs go first. Neither is a twin's,
-    // so both segments are kept.
-    if near.has_one_choice() and @near[near.ends[0]].has_one_choice() { return :to(near.ends[0]) }
-    if near.count == 0 and near.is_whole() { return :open }
-    tangled += Int(near.is_whole())
-    if near.twins > 0 { Joint.twinned } else if near.role == :doubled { :doubled } else { :loose }
-  })
-
-  doubles = twins.map(((original, repeat)) => {
-    (joints[repeat], joints[opposite(repeat)]) = (:dropped, :dropped)
-    Double { original: original / 2, repeat: repeat / 2 }
-  })
-
-  Settled { joints, doubles, tangled }
+  false
 }
 
 // Returns the matching ends of the segments that may be twins, with the earlier one's `from` first.
 // Where a segment has several, it lists at most one.
-simd fn Junctions.find_neighbors(edit self) -> List<(End, End)> {
-  var near = @near.take(), twins = List<(End, End)>()
-  roles = near.map(each => each.role)
-  sweep.each_pair(@points, end => roles[end] != :absent, @tolerance, (a, b) => {
+simd fn find_neighbors(
+  points: [Point],
+  roles: [Role],
+  tolerance: Tolerance,
+  edit near: [Near],
+  edit twins: [u8],
+) -> List<(End, End)> {
+  require roles.size == points.size, near.size == points.size, twins.size == points.size
+
+  simd512.enable()
+  reach = Reach.new(tolerance)
+  var pairs = List<(End, End)>()
+  sweep.each_pair(points, end => roles[end] != :absent, tolerance, (a, b) => {
     near[a].add(b)
     near[b].add(a)
-    if not is_within(@points[opposite(a)], @points[opposite(b)], @tolerance) { return }
-    for end in [a, b] { near[end].twins = min(near[end].twins + 1, 2) }
-    if min(a, b) % 2 == 0 and near[min(a, b)].twins == 1 { twins.push((min(a, b), max(a, b))) }
+    if reach.falls_short(points[opposite(a)], points[opposite(b)]) { return }
+    (twins[a], twins[b]) = (min(twins[a] + 1, 2), min(twins[b] + 1, 2))
+    if min(a, b) % 2 == 0 and twins[min(a, b)] == 1 { pairs.push((min(a, b), max(a, b))) }
   })
 
-  @near = near
-  twins
+  pairs
+}
+
+// Two ends that reach nothing else are joined, whichever pairs go first. If neither is a twin's,
+// both segments are kept.
+simd fn sole_partners(near: [Near], twins: [u8], roles: [Role]) -> List<End> {
+  require twins.size == near.size, roles.size == near.size
+
+  // An end that doesn't have just one choice chooses a spare place at the end of the list.
+  spare = u32(near.size)
+  var choices = List.filled(near.size + 1, spare), partners = List.filled(near.size, no_end)
+  for end in 0..near.size {
+    has_one = (near[end].count == 1) & (twins[end] == 0) & roles[end].is_whole()
+    choice = near[end].ends[0]
+    choices[end] = if has_one { choice } else { spare }
+  }
+
+  for end in 0..near.size {
+    choice = choices[end]
+    partners[end] = choice | (no_end * u32(choices[choice] != end))
+  }
+
+  partners
 }
 
 // Whether `doubles.plain_fate` is sure to drop the later of two segments, with these matching ends,
@@ -148,10 +205,10 @@ fn Junctions.is_plain_double(self, a: End, b: End) -> Bool {
 // doesn't separate anything.
 inline fn Junctions.are_alike(self, a: End, b: End) -> Bool {
   (first, second) = (@near[a], @near[b])
-  first.role == :inner
-    and second.role == :inner
-    and first.twins == 1
-    and second.twins == 1
+  @roles[a] == :inner
+    and @roles[b] == :inner
+    and @twins[a] == 1
+    and @twins[b] == 1
     and first.count == second.count
     and first.count <= max_listed
     and first.ends[..first.count].all(end => end == b or second.ends[..second.count].has(end))
@@ -162,7 +219,7 @@ inline fn Junctions.any_near(self, end: End, test: fn(End) -> Bool) -> Bool {
 }
 
 inline fn Junctions.hides_copy(self, end: End) -> Bool {
-  @any_near(end, other => @near[other].role == :doubled)
+  @any_near(end, other => @roles[other] == :doubled)
 }
 
 // Whether the end's segment meets nothing exactly.
@@ -196,6 +253,6 @@ inline fn Junctions.slack(self, end: End) -> Size {
 fn Junctions.drop_end(edit self, original: End, repeat: End) {
   near = @near[repeat]
   for other in near.ends[..near.count] { @near[other].remove(repeat) }
-  @near[repeat] = Near { role: :inner }
-  (@near[original].twins, @near[original].role) = (0, :doubled)
+  @near[repeat] = Near {}
+  (@twins[original], @roles[original]) = (0, :doubled)
 }

@@ -2,10 +2,17 @@ import ./doubles
 import ./drawing { SmallTolerance, drawn, scatter, tangle }
 import ./joins
 
-fn settled(segments: [Segment], tolerance: Tolerance) -> Settled {
-  var junctions = Junctions.new(tolerance, segments.size)
-  for segment in segments { junctions.add(segment, :inner, :inner) }
-  junctions.settle()
+data Settled { joints: List<Joint>, doubles: List<Double>, tangled: Size }
+
+fn settled(segments: [Segment], tolerance: Tolerance, roles: [Role] = []) -> Settled {
+  points = segments.flat_map(segment => [segment.from, segment.to])
+  ends = List.filled_by(points.size, end => u32(end))
+  junctions = Junctions.settle(points, ends.map(end => roles.get(end) else :inner), tolerance)
+  Settled {
+    joints: ends.map(end => junctions.joint(end)),
+    doubles: junctions.doubles,
+    tangled: ends.count(end => junctions.is_tangled(end)),
+  }
 }
 
 test "a near miss is joined, and its copy is dropped" {
@@ -22,11 +29,9 @@ test "a crossing and a sharp point are left to the full rules" {
 }
 
 test "an end isn't settled if some of those around it may be missing" {
-  var junctions = Junctions.new(5, 2)
-  [a, b] = drawn([[0, 0, 100, 0], [101, 0, 200, 0]]) else panic("there are two")
-  junctions.add(a, :outer, :inner)
-  junctions.add(b, :outer, :absent)
-  expect junctions.settle().joints == List.filled(4, Joint.loose)
+  segments = drawn([[0, 0, 100, 0], [101, 0, 200, 0]])
+  expect settled(segments, 5, [:outer, :inner, :outer, :absent]).joints
+    == List.filled(4, Joint.loose)
 }
 
 fn expect_as_full_rules(input: [Segment], tolerance: Tolerance) {

@@ -1,7 +1,7 @@
 import random
 import ./cuts
 import ./drawing { drawn, polygon, scraps_of, sheet_of, square }
-import ./ends { End, point_of }
+import ./ends { End }
 import ./runs { Run }
 import ./tiles { Tiles }
 
@@ -11,11 +11,12 @@ fn cutting_order(shapes: [List<[Int; 4]>]) -> List<Int> {
   segments = drawn(shapes.flatten())
   sheet = sheet_of(segments, Tiles.new(0))
   scraps = scraps_of(sheet)
-  var all = List<Run>(), partners = List<End?>(), first = 0
+  points = segments.flat_map(segment => [segment.from, segment.to])
+  var all = List<Run>(), partners = List<End>(), first = 0, scratch = List<Point>()
   for index, shape in shapes {
     chain = List.filled_by(shape.size, n => u32(2 * (first + n)))
-    all.push(Run.new(sheet, scraps, chain, end => point_of(segments, end)))
-    partners.extend([some(u32(2 * index + 1)), some(u32(2 * index))])
+    all.push(Run.new(sheet, scraps, points, chain, edit scratch))
+    partners.extend([u32(2 * index + 1), u32(2 * index)])
     first += shape.size
   }
 

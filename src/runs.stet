@@ -1,7 +1,8 @@
 // Scraps that are joined one after another. Later steps handle a whole run at a time, so that they
 // don't have to look at every scrap again.
+import cpu/simd512
 import ./discards { Dropped, Why }
-import ./ends { End, opposite, segment_of }
+import ./ends { End, no_end, opposite, segment_of }
 import ./extents { Extent }
 import ./geometry { Point }
 import ./junctions { Joint }
@@ -20,8 +21,8 @@ pub data Run {
 }
 
 // The artwork once every join is decided. Runs have two ends, numbered as in ends.stet, and
-// `partners` has the one that each is joined to.
-pub data Joined { runs: List<Run>, partners: List<End?>, discards: List<Dropped> }
+// `partners` has the one that each is joined to, or `no_end`.
+pub data Joined { runs: List<Run>, partners: List<End>, discards: List<Dropped> }
 
 // The artwork while some joins are undecided. `joints` has one for each end of a run, and `tangled`
 // counts those that are undecided for another reason than a tile's border.
@@ -30,6 +31,10 @@ pub data Stitched {
   joints: List<Joint> = [],
   discards: List<Dropped> = [],
   tangled: Size = 0,
+}
+
+pub fn Stitched.partners(self) -> List<End> {
+  @joints.map(joint => if joint is :to(end) { end } else { no_end })
 }
 
 // Discards a run of one scrap.
@@ -46,29 +51,44 @@ pub fn end_of(runs: [Run], tip: End) -> End {
   if tip % 2 == 0 { runs[segment_of(tip)].start() } else { runs[segment_of(tip)].finish() }
 }
 
-// `chain` numbers its ends by their positions in `scraps`, which is in the order of the input.
-pub inline fn Run.new(sheet: Sheet, scraps: [Scrap], chain: [End], point: fn(End) -> Point) -> Run {
-  var extent = Extent.of(point(chain[0])), first = chain[0]
-  var ahead = Leftmost { point: point(first), end: first }
-  var behind = Leftmost { point: point(opposite(first)), end: opposite(first) }
-  entries = chain.map(entry => {
-    (from, to) = (point(entry), point(opposite(entry)))
-    extent.include(from)
-    extent.include(to)
+// `chain` numbers its ends by their positions in `scraps`, which is in the order of the input,
+// and in `points`. `scratch` is only there to be used again.
+pub simd fn Run.new(
+  sheet: Sheet,
+  scraps: [Scrap],
+  points: [Point],
+  chain: [End],
+  edit scratch: List<Point>,
+) -> Run {
+  scratch.grow_to(2 * chain.size, points[0])
+  edit route = scratch[..2 * chain.size]
+  var entries = List.filled(chain.size, u32(0)), first = chain[0]
+  var ahead = Leftmost { point: points[first], end: first }
+  var behind = Leftmost { point: points[opposite(first)], end: opposite(first) }
+  for index, entry in chain {
+    (from, to) = (points[entry], points[opposite(entry)])
+    (route[2 * index], route[2 * index + 1]) = (from, to)
     ahead.include(from, entry)
     behind.include(to, opposite(entry))
     first = min(first, entry)
-    on_sheet(scraps, entry)
-  })
+    entries[index] = on_sheet(scraps, entry)
+  }
 
   Run {
     entries,
-    extent,
+    extent: extent_of(route),
     earliest: on_sheet(scraps, first),
     earliest_line: sheet.line(scraps[segment_of(first)]),
     leftmost: on_sheet(scraps, ahead.end),
     leftmost_reversed: on_sheet(scraps, behind.end),
   }
+}
+
+simd fn extent_of(points: [Point]) -> Extent {
+  simd512.enable()
+  var extent = Extent.of(points[0])
+  for point in points { extent.include(point) }
+  extent
 }
 
 // Two ends at one point are only in the same run if it's a whole cut, which is never reversed if

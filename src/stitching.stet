@@ -1,23 +1,18 @@
 // Joins the sheet in three rounds. Each bin's plain junctions are settled on a core of its own,
 // which leaves long runs. Those on the tiles' borders are settled next, and what's still undecided
 // goes to the full rules.
-import arrays
+import hint
 import parallel
-import splitmix
+import cpu/simd512
 import ./discards { Dropped, Why }
 import ./ends { End, each_chain, opposite, segment_of }
 import ./geometry { Point }
-import ./junctions { Joint, Junctions, Role }
-import ./neighbors { max_in_cell }
+import ./junctions { Junctions, Role }
 import ./runs { Joined, Run, Stitched, end_of, on_sheet }
 import ./sheet { Scrap, Sheet }
 import ./sweep { TooDense }
 import ./tangles
-import ./tiles { Bin, bin_count }
-
-// The full rules treat a crowd differently, and count it by hash bucket, which may hold two cells.
-// So artwork that has even half a crowd in one cell is left to them whole.
-const half_crowd = max_in_cell / 2
+import ./tiles { Bin, Tiles, bin_count }
 
 // Any artwork may have this many tangled ends. Past that, it's quicker to leave it to the full
 // rules once a quarter of its ends are.
@@ -26,7 +21,7 @@ const few_tangled = 1000
 // The result is the one that `tangles.join_all` gives, except in how it's divided into runs.
 pub fn join(sheet: Sheet) -> Joined {
   stitched = stitch(sheet) catch TooDense(_) { return tangles.join_all(sheet) }
-  partners = stitched.joints.map(joint => joint.partner())
+  partners = stitched.partners()
   Joined { runs: take stitched.runs, partners, discards: take stitched.discards }
 }
 
@@ -56,80 +51,78 @@ fn check_tangled(count: Size, sheet: Sheet) {
   if count > max(few_tangled, sheet.size / 2) { fail TooDense {} }
 }
 
-simd fn stitch_bin(sheet: Sheet, bin: Bin) -> Stitched {
-  tiles = sheet.tiles
-  (size, visitors) = (sheet.prefetch_bin(bin), sheet.visitors_to(bin))
+fn stitch_bin(sheet: Sheet, bin: Bin) -> Stitched {
   var stitched = Stitched {}
-  if size == 0 { return stitched }
-  var junctions = Junctions.new(tiles.tolerance, size + visitors.size)
-  var census = Census.new(2 * size + visitors.size, tiles.cells.shift), scraps = List<Scrap>()
-  scraps.reserve_exact(size)
-  sheet.each_in_bin(bin, (scrap, segment) => {
-    if segment.from == segment.to {
-      stitched.discards.push(Dropped { scrap, why: :zero_length })
-      return
-    }
-
-    is_here = tiles.are_together(segment.from, segment.to)
-    census.add(segment.from)
-    if is_here { census.add(segment.to) }
-    to = if is_here { role_at(sheet, segment.to) } else { :absent }
-    junctions.add(segment, role_at(sheet, segment.from), to)
-    scraps.push(scrap)
-  })
-
-  for scrap in visitors {
-    segment = sheet.segment(scrap)
-    census.add(segment.to)
-    junctions.add(segment, :absent, :outer)
-  }
-
-  if census.has_crowd { fail TooDense {} }
-  settled = junctions.settle()
-  joints = settled.joints
-  stitched.tangled = settled.tangled
-  for double in settled.doubles {
+  (scraps, points) = load_bin(sheet, bin, edit stitched.discards)
+  if scraps.is_empty() { return stitched }
+  junctions =
+    Junctions.settle(points, roles_of(points, scraps.size, sheet.tiles), sheet.tiles.tolerance)
+  stitched.discards.reserve_exact(junctions.doubles.size)
+  for double in junctions.doubles {
     why = Why.double_of(scraps[double.original])
     stitched.discards.push(Dropped { scrap: scraps[double.repeat], why })
   }
 
-  each_chain(
-    scraps.size,
-    end => joints[end].partner(),
-    (chain, is_loop) => {
-      if joints[chain[0]] == :dropped { return }
-      start = u32(stitched.joints.size)
-      stitched.joints.push(if is_loop { :to(start + 1) } else { joints[chain[0]] })
-      stitched.joints.push(
-        if is_loop { :to(start) } else { joints[opposite(chain[chain.size - 1])] }
-      )
-      stitched.runs.push(Run.new(sheet, scraps, chain, end => junctions.points[end]))
-    },
-  )
+  var scratch = List<Point>()
+  repeats = junctions.doubles.map(double => double.repeat)
+  each_chain(junctions.partners[..2 * scraps.size], repeats, (chain, is_loop) => {
+    start = u32(stitched.joints.size)
+    if is_loop {
+      stitched.joints.extend([:to(start + 1), :to(start)])
+    } else {
+      for tip in [chain[0], opposite(chain[chain.size - 1])] {
+        stitched.joints.push(junctions.joint(tip))
+        stitched.tangled += Int(junctions.is_tangled(tip))
+      }
+    }
+
+    stitched.runs.push(Run.new(sheet, scraps, points, chain, edit scratch))
+  })
 
   stitched
 }
 
-inline fn role_at(sheet: Sheet, point: Point) -> Role {
-  if sheet.tiles.is_inner(point) { :inner } else { :outer }
+// Returns the bin's scraps that have a length, and the points of their ends and then of its
+// visitors'.
+simd fn load_bin(
+  sheet: Sheet,
+  bin: Bin,
+  edit discards: List<Dropped>,
+) -> (List<Scrap>, List<Point>) {
+  (size, visitors) = (sheet.prefetch_bin(bin), sheet.visitors_to(bin))
+  for scrap in visitors { sheet.prefetch(scrap) }
+  var scraps = List<Scrap>(), points = List<Point>()
+  scraps.reserve_exact(size)
+  points.reserve_exact(2 * (size + visitors.size))
+  sheet.each_in_bin(bin, (scrap, segment) => {
+    if segment.from == segment.to {
+      hint.cold_path()
+      discards.push(Dropped { scrap, why: :zero_length })
+    } else {
+      scraps.push(scrap)
+      points.extend([segment.from, segment.to])
+    }
+  })
+
+  for scrap in visitors {
+    segment = sheet.segment(scrap)
+    points.extend([segment.from, segment.to])
+  }
+
+  (scraps, points)
 }
 
-// Counts the ends in each cell, by its hash. A count can only be too high.
-type Census { counts: List<u8>, cell_shift: Shift, hash_shift: Shift, has_crowd: Bool = false }
+// The first `own_count` segments start in this bin. The rest are visitors, and only end in it.
+simd fn roles_of(points: [Point], own_count: Size, tiles: Tiles) -> List<Role> {
+  simd512.enable()
+  own = points[..2 * own_count]
+  var roles = own.map(point => if tiles.is_inner(point) { Role.inner } else { :outer })
+  for index in 0..own_count {
+    if not tiles.are_together(own[2 * index], own[2 * index + 1]) { roles[2 * index + 1] = :absent }
+  }
 
-type Shift = Int where 0 <= it < 64
-
-fn Census.new(ends: Size, cell_shift: Shift) -> Census {
-  require ends > 0
-
-  bits = ends.bit_width()
-  Census { counts: List.filled(1 << bits, u8(0)), cell_shift, hash_shift: 64 - bits }
-}
-
-inline fn Census.add(edit self, point: Point) {
-  cell = (u64.wrap(point.x >> @cell_shift) <<% 32) +% u64.wrap(point.y >> @cell_shift)
-  edit count = @counts[Int((cell *% splitmix.increment) >> @hash_shift)]
-  if count == half_crowd { @has_crowd = true } else { count += 1 }
+  while roles.size < points.size { roles.extend([Role.absent, :outer]) }
+  roles
 }
 
 // A scrap that has an undecided end. `tips` has the end of a run that each of its ends is, if that
@@ -151,20 +144,24 @@ fn stitch_borders(sheet: Sheet, edit all: Stitched) {
 
   borders.parallel_each((_, edit border) => { border.line = sheet.line(border.scrap) })
   parallel.sort_by_int(edit borders, border => border.line)
-  var junctions = Junctions.new(sheet.tiles.tolerance, borders.size)
-  for border in borders {
-    roles = arrays.map(border.tips, tip => match tip {
-      none => Role.absent
-      some(end) => if all.joints[end] == :doubled { :doubled } else { :inner }
-    })
-
-    junctions.add(sheet.segment(border.scrap), roles[0], roles[1])
+  segments = parallel.map(borders, border => sheet.segment(border.scrap))
+  var points = List<Point>(), roles = List<Role>()
+  for index, border in borders {
+    points.extend([segments[index].from, segments[index].to])
+    for tip in border.tips {
+      roles.push(match tip {
+        none => Role.absent
+        some(end) => if all.joints[end] == :doubled { :doubled } else { :inner }
+      })
+    }
   }
 
-  settled = junctions.settle()
-  all.tangled = settled.tangled
-  for end, joint in settled.joints {
+  settled = Junctions.settle(points, roles, sheet.tiles.tolerance)
+  all.tangled = 0
+  for end in 0..points.size {
     tip = borders[end / 2].tips[end % 2] else continue
+    joint = settled.joint(u32(end))
+    all.tangled += Int(joint.is_undecided())
     all.joints[tip] = if joint is :to(other) {
       :to(borders[other / 2].tips[other % 2] else panic("an end that's absent isn't joined"))
     } else {

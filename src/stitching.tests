@@ -1,6 +1,7 @@
 import ./drawing { SmallTolerance, drawn, polygon, scatter, sheet_of, tangle }
 import ./flat
 import ./geometry { Segment }
+import ./junctions { half_crowd }
 import ./tiles { Tiles }
 
 // From tiles that nearly every scrap reaches out of, to tiles that hold all of them.

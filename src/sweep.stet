@@ -3,7 +3,7 @@
 // The points are hashed into slanted strips, each a little wider than the tolerance, and sorted by
 // strip. So a point's partners are among the next few, and one vector comparison finds them.
 import masks
-import ./geometry { Point, Tolerance, is_within }
+import ./geometry { Point, Reach, Tolerance }
 
 // How many points one comparison covers.
 const lanes = 16
@@ -11,8 +11,8 @@ const lanes = 16
 // Candidates are collected for this many points, and then measured.
 const batch_size = 1024
 
-// If the average point shares its strip with more than this, sweeping takes too long.
-const max_in_strip = 4096
+// If the average point has to be compared with more than this, sweeping takes too long.
+const max_in_reach = 4096
 
 // A strip's number has this many bits of fraction.
 const fraction_bits = 36
@@ -27,73 +27,78 @@ pub inline fn each_pair(
   visit: fn(u32, u32),
 ) {
   strips = Strips.new(points, is_present, tolerance)
+  reach = Reach.new(tolerance)
   var candidates = List<(u32, u32)>()
-  for start in 0..strips.size by batch_size {
-    count = strips.find_candidates(start, min(start + batch_size, strips.size), edit candidates)
-    for (a, b) in candidates[..count] {
-      (first, second) = (strips.positions[a], strips.positions[b])
-      if is_within(points[first], points[second], tolerance) { visit(first, second) }
-    }
-  }
-
-  // The numbers of the strips wrap around, so the last one is next to the first.
-  for first in strips.positions[strips.starts[strips.count - 1]..strips.size] {
-    for second in strips.positions[..strips.starts[1]] {
-      if is_within(points[first], points[second], tolerance) { visit(first, second) }
+  for batch in 0..strips.batch_count() {
+    count = strips.find_candidates(batch, edit candidates)
+    for (first, second) in candidates[..count] {
+      if reach.spans(points[first], points[second]) { visit(first, second) }
     }
   }
 }
 
 type Strips {
   count: Size,
-  // How many points they have.
-  size: Size,
   // Strip s has the slots from starts[s] up to starts[s + 1].
   starts: List<u32>,
-  // The strip of the point at each position.
-  homes: List<u32>,
-  // The position and the mark of the point in each slot.
+  // The position and the mark of the point in each slot. Both lists have some padding after `size`.
+  size: Size,
   positions: List<u32>,
   marks: List<u32>,
+  // The strips where some point has more to be compared with than one vector holds.
+  full: List<u32>,
 }
 
 inline fn Strips.new(points: [Point], is_present: fn(Int) -> Bool, tolerance: Tolerance) -> Strips {
-  count = 1 << points.size.bit_width().clamp(2, 64 - fraction_bits)
+  count = 1 << (points.size / 2).bit_width().clamp(2, 64 - fraction_bits)
 
   // The strips slant by 17 degrees, which lettering seldom does. 28² + 96² is 100², so points
-  // within the tolerance are less than a strip apart.
+  // within the tolerance are less than a strip apart. Those that aren't present go after the last.
   scale = (1 << fraction_bits) / (tolerance + 1)
   (across, up) = (u64(scale * 28 / 100), u64(scale * 96 / 100))
-  var starts = List.filled(count + 3, u32(0)), homes = List.filled(points.size, u32(0))
-  for position, point in points {
-    if not is_present(position) { continue }
-    offset = u64.wrap(point.x) *% across +% u64.wrap(point.y) *% up
-    home = Int(offset >> fraction_bits) & (count - 1)
-    homes[position] = u32(home)
-    starts[home + 2] += 1
+  (shift, mask, nowhere) = (mark_shift(tolerance), u32(count - 1), u32(count))
+  var homes = List.filled(points.size, u32(0)), marks = List.filled(points.size, u32(0))
+  for position in 0..points.size {
+    (x, y) = (points[position].x, points[position].y)
+    home = u32((u64.wrap(x) *% across +% u64.wrap(y) *% up) >> fraction_bits) & mask
+    homes[position] = if is_present(position) { home } else { nowhere }
+    marks[position] = u32.wrap(x >> shift) +% (u32.wrap(y >> shift) <<% 16)
   }
 
-  var size = 0, comparisons = 0
+  Strips.sorted(homes, marks, count)
+}
+
+fn Strips.sorted(homes: [u32], unsorted_marks: [u32], count: Size) -> Strips {
+  require homes.size == unsorted_marks.size
+
+  var starts = List.filled(count + 3, u32(0)), total: u32 = 0
+  for home in homes { starts[Int(home) + 2] += 1 }
   for edit start in starts {
-    comparisons += Int(start) * start
-    size += start
-    start = u32(size)
+    total += start
+    start = total
   }
-
-  if comparisons > max_in_strip * size { fail TooDense {} }
 
   // Filling a strip moves its start, which is one place late, up to the start of the next.
-  shift = mark_shift(tolerance)
-  var positions = List.filled(size, u32(0)), marks = List.filled(size + lanes, u32(0))
-  for position, point in points {
-    if not is_present(position) { continue }
-    edit slot = starts[homes[position] + 1]
-    positions[slot] = u32(position)
-    marks[slot] = u32.wrap(point.x >> shift) +% (u32.wrap(point.y >> shift) <<% 16)
-    slot += 1
+  var positions = List.filled(homes.size + lanes + 1, u32(0))
+  var marks = List.filled(positions.size, u32(0))
+  for position, home in homes {
+    slot = starts[Int(home) + 1]
+    starts[Int(home) + 1] = slot + 1
+    (positions[slot], marks[slot]) = (u32(position), unsorted_marks[position])
   }
 
-  Strips { count, size, starts, homes, positions, marks }
+  size = Int(starts[count])
+  starts[count + 1] = starts[count]
+  var full = List<u32>(), comparisons = 0
+  for strip in 0..count {
+    reached = Int(starts[strip + 2]) - starts[strip]
+    if reached <= lanes + 1 { continue }
+    full.push(u32(strip))
+    comparisons += reached * (starts[strip + 1] - starts[strip])
+  }
+
+  if comparisons > max_in_reach * size { fail TooDense {} }
+  Strips { count, starts, size, positions, marks, full }
 }
 
 // A mark holds a rough x and y, in steps so large that the tolerance is under seven of them.
@@ -102,30 +107,45 @@ fn mark_shift(tolerance: Tolerance) -> Size { (tolerance / 7).bit_width() }
 // It's true of any two points within the tolerance, and of few others.
 inline fn may_be_near(a: u32, b: u32) -> Bool { (b -% a +% 0x0008_0008) & 0xfff0_fff0 == 0 }
 
-// Lists pairs of slots that may be near each other, with the first from `start` up to `end`.
-// Returns how many there are.
-simd fn Strips.find_candidates(self, start: Size, end: Size, edit found: List<(u32, u32)>) -> Size {
+// Each point is compared with the next vector of them, a batch at a time. Then each full strip is a
+// batch, and so is the seam where the strips' numbers wrap around.
+fn Strips.batch_count(self) -> Size { @size.ceil_div(batch_size) + @full.size + 1 }
+
+// Lists pairs of positions that may be near each other, and returns how many there are.
+fn Strips.find_candidates(self, batch: Size, edit found: List<(u32, u32)>) -> Size {
+  start = batch * batch_size
+  if start < @size {
+    return @compare_nearby(start, min(start + batch_size, @size), edit found)
+  }
+
+  found.clear()
+  if @full.get(batch - @size.ceil_div(batch_size)) is some(strip) {
+    @compare_distant(@starts[strip], @starts[strip + 1], 0, @starts[strip + 2], edit found)
+  } else {
+    @compare_distant(0, @starts[1], @starts[@count - 1], @size, edit found)
+  }
+
+  found.size
+}
+
+simd fn Strips.compare_nearby(self, start: Size, end: Size, edit found: List<(u32, u32)>) -> Size {
   found.grow_to(batch_size + 1, (0, 0))
   var count = 0, rest = List<(u32, u32)>()
-  for slot in start..end {
-    mark = @marks[slot]
-    limit = Int(@starts[@homes[@positions[slot]] + 2])
-    var next = slot + 1
-    var hits = @hits(mark, next, limit)
+  (marks, positions) = (@marks[start..end + lanes + 1], @positions[start..end + lanes + 1])
+  last = @size - 1 - start
+  edit firsts = found[..batch_size + 1]
+  for slot in 0..end - start {
+    var hits = hits_among(marks[slot + 1..slot + 1 + lanes], marks[slot])
+    if last - slot < lanes { hits &= (u64(1) << (last - slot)) - 1 }
 
     // About half of the points have one hit and half have none, so the first takes no branch.
-    found[count] = (u32(slot), u32(next + masks.first_set_bit(hits)))
-    count += Int(hits != 0)
+    first = masks.first_set_bit(hits | (1 << lanes))
+    firsts[count] = (positions[slot], positions[slot + 1 + first])
+    count += 1 - first / lanes
     hits = masks.clear_first_set_bit(hits)
-    loop {
-      while hits != 0 {
-        rest.push((u32(slot), u32(next + masks.first_set_bit(hits))))
-        hits = masks.clear_first_set_bit(hits)
-      }
-
-      next += lanes
-      if next >= limit { break }
-      hits = @hits(mark, next, limit)
+    while hits != 0 {
+      rest.push((positions[slot], positions[slot + 1 + masks.first_set_bit(hits)]))
+      hits = masks.clear_first_set_bit(hits)
     }
   }
 
@@ -134,9 +154,31 @@ simd fn Strips.find_candidates(self, start: Size, end: Size, edit found: List<(u
   count + rest.size
 }
 
-// Has a bit for each of the slots from `first` on, and below `limit`, that may be near the mark.
-inline fn Strips.hits(self, mark: u32, first: Size, limit: Size) -> u64 {
-  marks = @marks[first..first + lanes]
+// Compares the slots from `start` up to `end` with those from `first` up to `limit` that
+// `compare_nearby` didn't get to.
+simd fn Strips.compare_distant(
+  self,
+  start: Size,
+  end: Size,
+  first: Size,
+  limit: Size,
+  edit found: List<(u32, u32)>,
+) {
+  for slot in start..end {
+    for next in max(first, slot + 1 + lanes)..limit by lanes {
+      var hits = hits_among(@marks[next..next + lanes], @marks[slot])
+      hits &= (u64(1) << min(limit - next, lanes)) - 1
+      while hits != 0 {
+        found.push((@positions[slot], @positions[next + masks.first_set_bit(hits)]))
+        hits = masks.clear_first_set_bit(hits)
+      }
+    }
+  }
+}
+
+// Has a bit for each of the marks that may be near this one.
+inline fn hits_among(marks: [u32], mark: u32) -> u64 {
+  require marks.size == lanes
+
   u64(masks.bitmask_x16(k => may_be_near(mark, marks[k])))
-    & ((u64(1) << min(limit - first, lanes)) - 1)
 }

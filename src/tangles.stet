@@ -3,7 +3,7 @@ import graph
 import parallel
 import ./discards { Dropped, Why }
 import ./doubles
-import ./ends { End, each_chain, opposite, point_of, segment_of }
+import ./ends { End, each_chain, no_end, opposite, point_of, segment_of }
 import ./geometry { Point, Segment }
 import ./joins
 import ./runs { Joined, Run, Stitched, end_of, on_sheet }
@@ -59,18 +59,19 @@ fn position_of(line: Int, segments: [Segment]) -> Int {
 pub fn join_all(sheet: Sheet) -> Joined {
   Untangled { kept, segments, partners, discards } =
     untangle(sheet, sheet.scraps()) else panic("nothing is cut off")
-  var chains = List<List<End>>(), loops = List<End?>()
-  each_chain(
-    kept.size,
-    end => partners[end],
-    (chain, is_loop) => {
-      start = u32(2 * chains.size)
-      loops.extend(if is_loop { [some(start + 1), some(start)] } else { [none, none] })
-      chains.push(copy chain)
-    },
-  )
+  var chains = List<List<End>>(), loops = List<End>()
+  each_chain(partners.map(partner => partner else no_end), [], (chain, is_loop) => {
+    start = u32(2 * chains.size)
+    loops.extend(if is_loop { [start + 1, start] } else { [no_end, no_end] })
+    chains.push(copy chain)
+  })
 
-  runs = parallel.map(chains, chain => Run.new(sheet, kept, chain, end => point_of(segments, end)))
+  points = parallel.filled_by(partners.size, end => point_of(segments, u32(end)))
+  runs = parallel.map(chains, chain => {
+    var scratch = List<Point>()
+    Run.new(sheet, kept, points, chain, edit scratch)
+  })
+
   Joined { runs, partners: loops, discards }
 }
 
@@ -113,20 +114,16 @@ fn copy_of(scrap: Scrap, discards: [Dropped]) -> Scrap? {
 
 fn find_tangles(sheet: Sheet, all: Stitched) -> List<List<Strand>> {
   var strands = List<Strand>(), points = List<Point>(), owners = List<Size>()
-  each_chain(
-    all.runs.size,
-    end => all.joints[end].partner(),
-    (legs, _) => {
-      count = points.size
-      for tip in [legs[0], opposite(legs[legs.size - 1])] {
-        if not all.joints[tip].is_undecided() { continue }
-        points.push(sheet.point(end_of(all.runs, tip)))
-        owners.push(strands.size)
-      }
+  each_chain(all.partners(), [], (legs, _) => {
+    count = points.size
+    for tip in [legs[0], opposite(legs[legs.size - 1])] {
+      if not all.joints[tip].is_undecided() { continue }
+      points.push(sheet.point(end_of(all.runs, tip)))
+      owners.push(strands.size)
+    }
 
-      if points.size > count { strands.push(Strand { legs: copy legs }) }
-    },
-  )
+    if points.size > count { strands.push(Strand { legs: copy legs }) }
+  })
 
   var sets = graph.UnionFind.new()
   sweep.each_pair(points, _ => true, sheet.tiles.tolerance, (a, b) => {
