@@ -4,7 +4,7 @@ import parallel
 import ./cuts { Cut }
 import ./discards { Dropped }
 import ./ends { End }
-import ./geometry { Segment, Tolerance, is_within }
+import ./geometry { Segment, Tolerance, is_close, is_within }
 import ./plan { Plan }
 import ./sheet { Scrap, Sheet }
 import ./tiles { Bin, bin_count }
@@ -60,7 +60,7 @@ simd fn has_wide_join(sheet: Sheet, group: BinRuns, tolerance: Tolerance) -> Boo
     var knife = sheet.point(run[0])
     for entry in run {
       segment = sheet.segment_from(entry)
-      if not is_within(knife, segment.from, tolerance) { return true }
+      if not is_close(knife, segment.from, tolerance) { return true }
       knife = segment.to
     }
   }

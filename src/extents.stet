@@ -1,4 +1,5 @@
 // Measures how far a shape reaches, and from that, how early it has to be cut.
+import cpu/simd512
 import ./geometry { Point, max_coordinate }
 
 pub type Offset = Int where -2 * max_coordinate <= it <= 2 * max_coordinate
@@ -17,6 +18,21 @@ pub fn Extent.of(point: Point) -> Extent {
     y: Span.of(point.y),
     sum: Span.of(point.x + point.y),
     difference: Span.of(point.x - point.y),
+  }
+}
+
+pub simd fn Extent.around(points: [Point]) -> Extent {
+  require not points.is_empty()
+  tested claim every outer: Extent {
+    result.fits_in(outer) == points.all(point => outer.holds(point))
+  }
+
+  simd512.enable()
+  Extent {
+    x: Span.around(points, point => point.x),
+    y: Span.around(points, point => point.y),
+    sum: Span.around(points, point => point.x + point.y),
+    difference: Span.around(points, point => point.x - point.y),
   }
 }
 
@@ -70,6 +86,19 @@ pub proof fn inner_is_due_first(inner: Extent, outer: Extent) {
 }
 
 fn Span.of(offset: Offset) -> Span { Span { low: offset, high: offset } }
+
+inline fn Span.around(points: [Point], measure: fn(Point) -> Offset) -> Span {
+  require not points.is_empty()
+
+  var low = measure(points[0]), high = low
+  for point in points {
+    offset = measure(point)
+    low = min(low, offset)
+    high = max(high, offset)
+  }
+
+  Span { low, high }
+}
 
 fn Span.include(edit self, offset: Offset) {
   @low = min(@low, offset)

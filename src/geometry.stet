@@ -28,29 +28,18 @@ pub fn is_within(a: Point, b: Point, limit: Size) -> Bool {
   squared_distance(a, b) <= i128(limit) * limit
 }
 
-// Tells whether points are within a tolerance, without multiplying unless it's a close call.
-// `inner` and `outer` are powers of two: half the sides of a square inside the circle, and of one
-// around it. `inner` is 0 if there's no such square.
-pub type Reach { pub readonly tolerance: Tolerance, inner: Size, outer: Size }
+// The same, for points that are usually well within the limit.
+pub inline fn is_close(a: Point, b: Point, limit: Size) -> Bool {
+  claim result == no_farther(a, b, limit)
 
-pub fn Reach.new(tolerance: Tolerance) -> Reach {
-  inner = (1 << (tolerance * 7 / 10).bit_width()) / 2
-  Reach { tolerance, inner, outer: 1 << tolerance.bit_width() }
+  (a.x - b.x).abs() + (a.y - b.y).abs() <= limit or is_within(a, b, limit)
 }
 
-// It's quickest when the answer is yes.
-pub inline fn Reach.spans(self, a: Point, b: Point) -> Bool {
-  is_in_square(a, b, @inner) or is_within(a, b, @tolerance)
-}
+// The opposite, for points that are usually far beyond it.
+pub inline fn is_far(a: Point, b: Point, limit: Size) -> Bool {
+  claim result != no_farther(a, b, limit)
 
-// It's quickest when the answer is yes.
-pub inline fn Reach.falls_short(self, a: Point, b: Point) -> Bool {
-  not is_in_square(a, b, @outer) or not is_within(a, b, @tolerance)
-}
-
-// A negative offset wraps to a large one.
-inline fn is_in_square(a: Point, b: Point, half_side: Size) -> Bool {
-  u64.wrap((a.x - b.x + half_side) | (a.y - b.y + half_side)) < u64(2 * half_side)
+  (a.x - b.x).abs() + (a.y - b.y).abs() > 2 * limit or not is_within(a, b, limit)
 }
 
 // Rounded down to a whole nanometer.
@@ -86,12 +75,4 @@ test "opposite corners of the largest sheet don't overflow" {
   low = Point { x: -max_coordinate, y: -max_coordinate }
   high = Point { x: max_coordinate, y: max_coordinate }
   expect not is_within(low, high, 2 * max_coordinate) and is_within(low, high, 3 * max_coordinate)
-}
-
-test "a reach agrees with the exact test" (x: i8, y: i8) {
-  (a, b) = (Point { x: 0, y: 0 }, Point { x, y })
-  for tolerance in 0..200 {
-    expect Reach.new(tolerance).spans(a, b) == is_within(a, b, tolerance)
-    expect Reach.new(tolerance).falls_short(a, b) != is_within(a, b, tolerance)
-  }
 }

@@ -2,11 +2,10 @@
 // most artwork is nearly all of them. It looks at nothing but the ends within the tolerance.
 //
 // A change to doubles.stet, sides.stet or joins.stet has to keep the reasons given here true.
-import splitmix
 import cpu/simd512
 import ./cells { Cells }
 import ./ends { End, no_end, opposite }
-import ./geometry { Point, Reach, Segment, Tolerance, is_within, squared_distance }
+import ./geometry { Point, Segment, Tolerance, is_far, is_within, squared_distance }
 import ./neighbors { max_in_cell }
 import ./sweep { TooDense }
 
@@ -46,20 +45,42 @@ pub const half_crowd = max_in_cell / 2
 // A copy, and an original and its copy on the other side of the junction.
 const max_listed = 3
 
-// The ends within the tolerance of one end. `ends` is only complete if `count` is at most
-// `max_listed`.
-data Near { ends: [End; max_listed] = [0; max_listed], count: u32 = 0 }
+// The ends within the tolerance of each end. Each has `max_listed` places in `listed`, so they're
+// only all there if its count is at most that.
+type Near { counts: List<u16>, listed: List<End> }
 
-inline fn Near.add(edit self, end: End) {
-  @ends[min(@count, max_listed - 1)] = end
-  @count += 1
+fn Near.new(ends: Size) -> Near {
+  Near { counts: List.filled(ends, u16(0)), listed: List.filled(max_listed * ends, u32(0)) }
 }
 
-fn Near.remove(edit self, end: End) {
-  if @count > max_listed { return }
-  position = @ends[..@count].find(end) else return
-  @count -= 1
-  @ends[position] = @ends[@count]
+// The first places of all the ends are together, since most ends use no other.
+inline fn Near.place(self, end: End, index: Int) -> Int { index * @counts.size + end }
+
+inline fn Near.get(self, end: End, index: Int) -> End { @listed[@place(end, index)] }
+
+inline fn Near.add(edit self, end: End, other: End) {
+  count = @counts[end]
+  @listed[@place(end, min(count, max_listed - 1))] = other
+  @counts[end] = count + 1
+}
+
+fn Near.remove(edit self, end: End, other: End) {
+  count = Int(@counts[end])
+  if count > max_listed { return }
+  for index in 0..count {
+    if @get(end, index) != other { continue }
+    @listed[@place(end, index)] = @get(end, count - 1)
+    @counts[end] -= 1
+    return
+  }
+}
+
+inline fn Near.any(self, end: End, test: fn(End) -> Bool) -> Bool {
+  for index in 0..Int(@counts[end]) {
+    if test(@get(end, index)) { return true }
+  }
+
+  false
 }
 
 inline fn Role.is_whole(self) -> Bool { (self == :inner) | (self == :doubled) }
@@ -69,7 +90,7 @@ pub type Junctions {
   points: [Point],
   tolerance: Tolerance,
   roles: List<Role>,
-  near: List<Near>,
+  near: Near,
   // How many of the ends around it have far ends that are within the tolerance too, up to 2.
   twins: List<u8>,
   // The end that it's joined to, or `no_end`. A copy's two ends have each other.
@@ -87,7 +108,8 @@ pub fn Junctions.settle(
   require roles.size == points.size
 
   if has_crowd(points, Cells.for_radius(tolerance)) { fail TooDense {} }
-  var near = List.filled(points.size, Near {}), twins = List.filled(points.size, u8(0))
+  var near = Near.new(points.size)
+  var twins = List.filled(points.size, u8(0))
   var pairs = find_neighbors(points, roles, tolerance, edit near, edit twins)
   var junctions = Junctions { points, tolerance, roles, near, twins }
   pairs.retain(((a, b)) => junctions.is_plain_double(a, b))
@@ -109,7 +131,7 @@ pub fn Junctions.joint(self, end: End) -> Joint {
   partner = @partners[end]
   if partner == opposite(end) { return :dropped }
   if partner != no_end { return :to(partner) }
-  if @near[end].count == 0 and @roles[end].is_whole() { return :open }
+  if @near.counts[end] == 0 and @roles[end].is_whole() { return :open }
   if @twins[end] > 0 { :twinned } else if @roles[end] == :doubled { :doubled } else { :loose }
 }
 
@@ -122,11 +144,13 @@ pub fn Junctions.is_tangled(self, end: End) -> Bool {
 simd fn has_crowd(points: [Point], cells: Cells) -> Bool {
   if points.size <= half_crowd { return false }
   simd512.enable()
-  bits = min(points.size.bit_width(), 32)
-  buckets = points.map(point => {
-    cell = (u64.wrap(point.x >> cells.shift) <<% 32) +% u64.wrap(point.y >> cells.shift)
-    u32.wrap((cell *% splitmix.increment) >> (64 - bits))
-  })
+  bits = points.size.bit_width().clamp(1, 32)
+  var buckets = List.filled(points.size, u32(0))
+  for index in 0..points.size {
+    column = u32.wrap(points[index].x >> cells.shift)
+    row = u32.wrap(points[index].y >> cells.shift)
+    buckets[index] = (column *% 0x9e37_79b9 +% row *% 0x6c8e_9cf5) >> (32 - bits)
+  }
 
   var counts = List.filled(1 << bits, u8(0))
   for bucket in buckets {
@@ -143,18 +167,17 @@ simd fn find_neighbors(
   points: [Point],
   roles: [Role],
   tolerance: Tolerance,
-  edit near: [Near],
+  edit near: Near,
   edit twins: [u8],
 ) -> List<(End, End)> {
-  require roles.size == points.size, near.size == points.size, twins.size == points.size
+  require roles.size == points.size, near.counts.size == points.size, twins.size == points.size
 
   simd512.enable()
-  reach = Reach.new(tolerance)
   var pairs = List<(End, End)>()
   sweep.each_pair(points, end => roles[end] != :absent, tolerance, (a, b) => {
-    near[a].add(b)
-    near[b].add(a)
-    if reach.falls_short(points[opposite(a)], points[opposite(b)]) { return }
+    near.add(a, b)
+    near.add(b, a)
+    if is_far(points[opposite(a)], points[opposite(b)], tolerance) { return }
     (twins[a], twins[b]) = (min(twins[a] + 1, 2), min(twins[b] + 1, 2))
     if min(a, b) % 2 == 0 and twins[min(a, b)] == 1 { pairs.push((min(a, b), max(a, b))) }
   })
@@ -164,19 +187,21 @@ simd fn find_neighbors(
 
 // Two ends that reach nothing else are joined, whichever pairs go first. If neither is a twin's,
 // both segments are kept.
-simd fn sole_partners(near: [Near], twins: [u8], roles: [Role]) -> List<End> {
-  require twins.size == near.size, roles.size == near.size
+simd fn sole_partners(near: Near, twins: [u8], roles: [Role]) -> List<End> {
+  require twins.size == near.counts.size, roles.size == twins.size
 
   // An end that doesn't have just one choice chooses a spare place at the end of the list.
-  spare = u32(near.size)
-  var choices = List.filled(near.size + 1, spare), partners = List.filled(near.size, no_end)
-  for end in 0..near.size {
-    has_one = (near[end].count == 1) & (twins[end] == 0) & roles[end].is_whole()
-    choice = near[end].ends[0]
-    choices[end] = if has_one { choice } else { spare }
+  (size, firsts) = (twins.size, near.listed[..twins.size])
+  spare = u32(size)
+  var choices = List.filled(size + 1, u32(0)), partners = List.filled(size, u32(0))
+  for end in 0..size {
+    has_one = (near.counts[end] == 1) & (twins[end] == 0) & roles[end].is_whole()
+    first = firsts[end]
+    choices[end] = if has_one { first } else { spare }
   }
 
-  for end in 0..near.size {
+  choices[size] = spare
+  for end in 0..size {
     choice = choices[end]
     partners[end] = choice | (no_end * u32(choices[choice] != end))
   }
@@ -204,27 +229,22 @@ fn Junctions.is_plain_double(self, a: End, b: End) -> Bool {
 // Whether each is the other's only twin, and they reach the same other ends. So dropping one
 // doesn't separate anything.
 inline fn Junctions.are_alike(self, a: End, b: End) -> Bool {
-  (first, second) = (@near[a], @near[b])
   @roles[a] == :inner
     and @roles[b] == :inner
     and @twins[a] == 1
     and @twins[b] == 1
-    and first.count == second.count
-    and first.count <= max_listed
-    and first.ends[..first.count].all(end => end == b or second.ends[..second.count].has(end))
-}
-
-inline fn Junctions.any_near(self, end: End, test: fn(End) -> Bool) -> Bool {
-  @near[end].ends[..@near[end].count].any(test)
+    and @near.counts[a] == @near.counts[b]
+    and @near.counts[a] <= max_listed
+    and not @near.any(a, end => end != b and not @near.any(b, other => other == end))
 }
 
 inline fn Junctions.hides_copy(self, end: End) -> Bool {
-  @any_near(end, other => @roles[other] == :doubled)
+  @near.any(end, other => @roles[other] == :doubled)
 }
 
 // Whether the end's segment meets nothing exactly.
 inline fn Junctions.is_own_outline(self, end: End) -> Bool {
-  not [end, opposite(end)].any(own => @any_near(own, other => @points[other] == @points[own]))
+  not [end, opposite(end)].any(own => @near.any(own, other => @points[other] == @points[own]))
 }
 
 // Whether twins go on into the same piece, without meeting at a tip.
@@ -235,7 +255,8 @@ inline fn Junctions.merge(self, a: End, b: End) -> Bool {
 // As in `Neighbors.next`, except that it's none for a tie.
 inline fn Junctions.next(self, end: End, twin: End) -> End? {
   var best: End? = none, least = i128.max_value()
-  for other in @near[end].ends[..@near[end].count] {
+  for index in 0..Int(@near.counts[end]) {
+    other = @near.get(end, index)
     if other == twin { continue }
     if not is_within(@points[end], @points[other], min(@slack(end), @slack(other))) { continue }
     gap = squared_distance(@points[end], @points[other])
@@ -251,8 +272,7 @@ inline fn Junctions.slack(self, end: End) -> Size {
 }
 
 fn Junctions.drop_end(edit self, original: End, repeat: End) {
-  near = @near[repeat]
-  for other in near.ends[..near.count] { @near[other].remove(repeat) }
-  @near[repeat] = Near {}
+  for index in 0..Int(@near.counts[repeat]) { @near.remove(@near.get(repeat, index), repeat) }
+  @near.counts[repeat] = 0
   (@twins[original], @roles[original]) = (0, :doubled)
 }

@@ -1,6 +1,5 @@
 // Scraps that are joined one after another. Later steps handle a whole run at a time, so that they
 // don't have to look at every scrap again.
-import cpu/simd512
 import ./discards { Dropped, Why }
 import ./ends { End, no_end, opposite, segment_of }
 import ./extents { Extent }
@@ -76,19 +75,12 @@ pub simd fn Run.new(
 
   Run {
     entries,
-    extent: extent_of(route),
+    extent: Extent.around(route),
     earliest: on_sheet(scraps, first),
     earliest_line: sheet.line(scraps[segment_of(first)]),
     leftmost: on_sheet(scraps, ahead.end),
     leftmost_reversed: on_sheet(scraps, behind.end),
   }
-}
-
-simd fn extent_of(points: [Point]) -> Extent {
-  simd512.enable()
-  var extent = Extent.of(points[0])
-  for point in points { extent.include(point) }
-  extent
 }
 
 // Two ends at one point are only in the same run if it's a whole cut, which is never reversed if

@@ -100,7 +100,8 @@ simd fn load_bin(
       discards.push(Dropped { scrap, why: :zero_length })
     } else {
       scraps.push(scrap)
-      points.extend([segment.from, segment.to])
+      points.push(segment.from)
+      points.push(segment.to)
     }
   })
 

@@ -3,7 +3,7 @@
 // The points are hashed into slanted strips, each a little wider than the tolerance, and sorted by
 // strip. So a point's partners are among the next few, and one vector comparison finds them.
 import masks
-import ./geometry { Point, Reach, Tolerance }
+import ./geometry { Point, Tolerance, is_close }
 
 // How many points one comparison covers.
 const lanes = 16
@@ -27,12 +27,11 @@ pub inline fn each_pair(
   visit: fn(u32, u32),
 ) {
   strips = Strips.new(points, is_present, tolerance)
-  reach = Reach.new(tolerance)
   var candidates = List<(u32, u32)>()
   for batch in 0..strips.batch_count() {
     count = strips.find_candidates(batch, edit candidates)
     for (first, second) in candidates[..count] {
-      if reach.spans(points[first], points[second]) { visit(first, second) }
+      if is_close(points[first], points[second], tolerance) { visit(first, second) }
     }
   }
 }

@@ -1,6 +1,6 @@
 // Reads the lines that exporters usually write, with a few vector instructions each. Such a line is
-// short, and has four numbers with no exponent and up to six digits before the point. It's up to
-// artwork.stet to read or refuse any other.
+// short, and has four numbers with no exponent and up to six digits on each side of the point. It's
+// up to artwork.stet to read or refuse any other.
 //
 // Most lines of a file differ only in their digits. So the first line of each form is looked at a
 // byte at a time, to note where its digits are, and the rest only have to match that form.
@@ -11,13 +11,12 @@ import ./pages { Ends, Rows }
 pub const separators = ascii_set(" \t\r,")
 const digits = ascii_set("0123456789")
 
-// A line is looked at in one piece of this size, and its last number's piece may pass its end.
+// A line is looked at in one piece of this size.
 const line_size = 64
-const piece_size = 16
 
-// A number's digits are lined up in a piece: six whole ones, six places, and one to round by.
-const whole_digits = 6
-const max_places = 7
+// The whole millimeters of each number, and then the fractions, are lined up in words of this size.
+const word_size = 8
+const max_digits = 6
 
 const hash_bits = 12
 
@@ -27,18 +26,16 @@ pub data Place { at: Size, line: Size }
 type Digit = u8 where it <= 9
 type Pair = i16 where 0 <= it <= 99
 type Group = i32 where 0 <= it <= 9999
-type Column = u8 where it < line_size
+type Part = i32 where 0 <= it <= 999_999
 
 data Form {
   // A bit for each byte of the line that isn't a digit, including its line feed.
   stops: u64 = u64.max_value(),
   // What those bytes are. With these defaults, no line matches.
   template: [u8; line_size] = ['0'; line_size],
-  // Where each number's piece is read from.
-  starts: [Column; 4] = [0; 4],
-  // For each lined-up digit, where it is in the piece, and its limit: 9, or 0 if there's none.
-  picks: [[u8; piece_size]; 4] = [[0; piece_size]; 4],
-  limits: [[Digit; piece_size]; 4] = [[0; piece_size]; 4],
+  // For each lined-up digit, where it is in the line, and its limit: 9, or 0 if there's none.
+  picks: [u8; line_size] = [0; line_size],
+  limits: [Digit; line_size] = [0; line_size],
   signs: [Int; 4] = [1; 4],
 }
 
@@ -52,7 +49,7 @@ pub fn Reader.read(edit self, text: [u8], start: Place, edit rows: Rows) -> Plac
   var place = start
   loop {
     place = @read_known(text, place, edit rows)
-    if place.at > text.size - line_size - piece_size { return place }
+    if place.at > text.size - line_size { return place }
     form = form_of(text[place.at..place.at + line_size]) else return place
     if @forms.size > u8.max_value() { self = Reader.new() }
     @positions[hash(form.stops)] = u8(@forms.size)
@@ -64,8 +61,8 @@ inline fn hash(stops: u64) -> Int { Int((stops *% splitmix.increment) >> (64 - h
 
 simd fn Reader.read_known(self, text: [u8], start: Place, edit rows: Rows) -> Place {
   var at = start.at, line = start.line
-  while at <= text.size - line_size - piece_size {
-    window = text[at..at + line_size + piece_size]
+  while at <= text.size - line_size {
+    window = text[at..at + line_size]
     feeds = masks.bitmask_x64(k => window[k] == '\n')
     stops = masks.bitmask_x64(k => window[k] -% '0' > 9) & (feeds ^ (feeds -% 1))
     form = @forms[@positions[hash(stops)]]
@@ -81,28 +78,26 @@ simd fn Reader.read_known(self, text: [u8], start: Place, edit rows: Rows) -> Pl
   Place { at, line }
 }
 
-// In nanometers, with halves going away from zero.
+// In nanometers.
 inline fn Form.numbers(self, window: [u8]) -> Ends {
-  require window.size == line_size + piece_size
+  require window.size == line_size
 
-  var lined_up: [Digit; 4 * piece_size] = [0; 4 * piece_size]
-  for n in 0..4 {
-    var piece = [u8(0); piece_size]
-    for k in 0..piece_size { piece[k] = window[Int(@starts[n]) + k] }
-    for k in 0..piece_size {
-      lined_up[piece_size * n + k] = min(piece[Int(@picks[n][k] & 15)] & 0x0f, @limits[n][k])
-    }
-  }
-
-  var pairs: [Pair; 32] = [0; 32], groups: [Group; 16] = [0; 16], numbers: Ends = [0; 4]
+  var line = [u8(0); line_size], lined_up: [Digit; line_size] = [0; line_size]
+  for k in 0..line_size { line[k] = window[k] -% '0' }
+  for k in 0..line_size { lined_up[k] = min(line[Int(@picks[k] & 63)], @limits[k]) }
+  var pairs: [Pair; 32] = [0; 32], groups: [Group; 16] = [0; 16]
+  var parts: [Part; 8] = [0; 8], numbers: Ends = [0; 4]
   for k in 0..32 { pairs[k] = i16(lined_up[2 * k]) * 10 + lined_up[2 * k + 1] }
   for k in 0..16 { groups[k] = i32(pairs[2 * k]) * 100 + pairs[2 * k + 1] }
-  for n in 0..4 {
-    size = Int(groups[4 * n]) * 100_000_000 + Int(groups[4 * n + 1]) * 10_000 + groups[4 * n + 2]
 
-    // The last group is the seventh place, times 1,000. It carries from 5,000 up.
-    rounded = size + ((Int(groups[4 * n + 3]) + (1 << 13) - 5000) >> 13)
-    numbers[n] = if @signs[n] < 0 { -rounded } else { rounded }
+  // A word starts with two zeros, so its first pair can be left out.
+  for k in 0..8 {
+    parts[k] = i32(pairs[4 * k + 1]) * 10_000 + groups[2 * k + 1]
+  }
+
+  for n in 0..4 {
+    size = Int(parts[n]) * 1_000_000 + parts[4 + n]
+    numbers[n] = if @signs[n] < 0 { -size } else { size }
   }
 
   numbers
@@ -134,12 +129,13 @@ fn Form.add_number(edit self, n: Int, line: [u8], start: Size) -> Size? {
   has_point = line.get(point) is some('.')
   end = if has_point { line.skip(point + 1, digits) } else { point }
   (wholes, places) = (point - first, end - point - Int(has_point))
-  if wholes > whole_digits or wholes + places == 0 { return none }
-  (@starts[n], @signs[n]) = (u8(first), if sign == '-' { -1 } else { 1 })
-  for k in -wholes..min(places, max_places) {
-    @picks[n][whole_digits + k] = u8(wholes + k + Int(k >= 0))
-    @limits[n][whole_digits + k] = 9
-  }
-
+  if max(wholes, places) > max_digits or wholes + places == 0 { return none }
+  @signs[n] = if sign == '-' { -1 } else { 1 }
+  @line_up(first, wholes, word_size * (n + 1) - wholes)
+  @line_up(point + 1, places, word_size * (n + 5) - max_digits)
   end
+}
+
+fn Form.line_up(edit self, from: Size, count: Size, to: Size) {
+  for k in 0..count { (@picks[to + k], @limits[to + k]) = (u8(from + k), 9) }
 }
