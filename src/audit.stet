@@ -47,7 +47,7 @@ fn runs_by_bin(cuts: [Cut], sheet: Sheet) -> List<BinRuns> {
     for run in cut.runs { runs.push(run) }
   }
 
-  bins = parallel.map(runs, run => sheet.tiles.bin(sheet.segment(run[0] / 2).from))
+  bins = parallel.map(runs, run => sheet.bin_of(run[0] / 2))
   for index, run in runs { found[bins[index]].runs.push(run) }
   found
 }

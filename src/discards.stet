@@ -23,18 +23,30 @@ pub inline fn each_loaded(discards: [Dropped], sheet: Sheet, visit: fn(Dropped))
   }
 }
 
-// Sorts them by page, and then each page by line, so that a page is in the cache while it's read.
-pub fn sort_by_line(edit discards: [Dropped], sheet: Sheet) {
-  parallel.sort_by_int(edit discards, dropped => sheet.page_of(dropped.scrap))
-  var bounds: List<Int> = [0]
-  sheet.each_page((first, size) => {
-    bounds.push(discards.partition_point(dropped => dropped.scrap < Int(first) + size))
-  })
+// Deals them out by page, and then sorts each page's by line.
+pub fn sorted_by_line(take groups: List<List<Dropped>>, sheet: Sheet) -> List<Dropped> {
+  var bounds = List.filled(sheet.page_count() + 1, 0)
+  for group in groups {
+    for dropped in group { bounds[sheet.page_of(dropped.scrap) + 1] += 1 }
+  }
 
-  parallel.parts(edit discards, bounds, (_, edit page) => {
+  for page in 1..bounds.size { bounds[page] += bounds[page - 1] }
+  var sorted = List.filled(bounds[bounds.size - 1], Dropped { scrap: 0, why: :speck })
+  var next = copy bounds
+  for group in take groups {
+    for dropped in group {
+      edit place = next[sheet.page_of(dropped.scrap)]
+      sorted[place] = dropped
+      place += 1
+    }
+  }
+
+  parallel.parts(edit sorted, bounds, (_, edit page) => {
     for dropped in page { sheet.prefetch(dropped.scrap) }
     var by_line = page.map(dropped => (sheet.line(dropped.scrap), dropped))
     by_line.sort_by_int(((line, _)) => line)
     for index, (_, dropped) in by_line { page[index] = dropped }
   })
+
+  sorted
 }

@@ -5,7 +5,7 @@
 import cpu/simd512
 import ./cells { Cells }
 import ./ends { End, no_end, opposite }
-import ./geometry { Point, Segment, Tolerance, is_far, is_within, squared_distance }
+import ./geometry { Point, Segment, Tolerance, is_close, is_far, squared_distance }
 import ./neighbors { max_in_cell }
 import ./sweep { TooDense }
 
@@ -218,8 +218,8 @@ fn Junctions.is_plain_double(self, a: End, b: End) -> Bool {
 
   // They have to be real twins, in different outlines, that merge at once in some direction.
   slack = min(@slack(a), @slack(b))
-  is_within(@points[a], @points[b], slack)
-    and is_within(@points[far_a], @points[far_b], slack)
+  is_close(@points[a], @points[b], slack)
+    and is_close(@points[far_a], @points[far_b], slack)
     and not @hides_copy(a)
     and not @hides_copy(far_a)
     and (@is_own_outline(b) or @is_own_outline(a))
@@ -258,7 +258,7 @@ inline fn Junctions.next(self, end: End, twin: End) -> End? {
   for index in 0..Int(@near.counts[end]) {
     other = @near.get(end, index)
     if other == twin { continue }
-    if not is_within(@points[end], @points[other], min(@slack(end), @slack(other))) { continue }
+    if not is_close(@points[end], @points[other], min(@slack(end), @slack(other))) { continue }
     gap = squared_distance(@points[end], @points[other])
     if gap == least { return none }
     if gap < least { (best, least) = (other, gap) }
@@ -268,6 +268,8 @@ inline fn Junctions.next(self, end: End, twin: End) -> End? {
 }
 
 inline fn Junctions.slack(self, end: End) -> Size {
+  // Most segments are so long that their length needn't be worked out.
+  if is_far(@points[end], @points[opposite(end)], 2 * @tolerance + 2) { return @tolerance }
   Segment { from: @points[end], to: @points[opposite(end)], line: 0 }.slack(@tolerance)
 }
 

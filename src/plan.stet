@@ -33,15 +33,16 @@ pub fn make(sheet: Sheet) -> Plan {
 
 fn draft(sheet: Sheet) -> Plan {
   joined = stitching.join(sheet)
-  var dropped = take joined.discards
+  var groups = take joined.discards, specks = List<Dropped>()
   var shapes = cuts.trace(sheet, take joined.runs, joined.partners)
   shapes.retain(shape => {
     if not is_speck(shape.cut, sheet) { return true }
-    dropped.push(Dropped { scrap: shape.cut.start() / 2, why: :speck })
+    specks.push(Dropped { scrap: shape.cut.start() / 2, why: :speck })
     false
   })
 
-  discards.sort_by_line(edit dropped, sheet)
+  groups.push(specks)
+  dropped = discards.sorted_by_line(groups, sheet)
   ordered = order.arrange(sheet, shapes)
   open_ends = gaps.open_ends(sheet, ordered)
   Plan { cuts: ordered, open_ends, discards: dropped }

@@ -1,6 +1,6 @@
 // Scraps that are joined one after another. Later steps handle a whole run at a time, so that they
 // don't have to look at every scrap again.
-import ./discards { Dropped, Why }
+import ./discards { Dropped }
 import ./ends { End, no_end, opposite, segment_of }
 import ./extents { Extent }
 import ./geometry { Point }
@@ -20,15 +20,16 @@ pub data Run {
 }
 
 // The artwork once every join is decided. Runs have two ends, numbered as in ends.stet, and
-// `partners` has the one that each is joined to, or `no_end`.
-pub data Joined { runs: List<Run>, partners: List<End>, discards: List<Dropped> }
+// `partners` has the one that each is joined to, or `no_end`. The discards are in any groups.
+pub data Joined { runs: List<Run>, partners: List<End>, discards: List<List<Dropped>> }
 
 // The artwork while some joins are undecided. `joints` has one for each end of a run, and `tangled`
 // counts those that are undecided for another reason than a tile's border.
 pub data Stitched {
   runs: List<Run> = [],
   joints: List<Joint> = [],
-  discards: List<Dropped> = [],
+  // For each bin. A copy is in the bin of its original.
+  discards: List<List<Dropped>> = [],
   tangled: Size = 0,
 }
 
@@ -36,11 +37,12 @@ pub fn Stitched.partners(self) -> List<End> {
   @joints.map(joint => if joint is :to(end) { end } else { no_end })
 }
 
-// Discards a run of one scrap.
-pub fn Stitched.drop(edit self, run: Size, why: Why) {
+// Discards a run of one scrap, as a copy.
+pub fn Stitched.drop(edit self, sheet: Sheet, run: Size, original: Scrap) {
   require @runs[run].entries.size == 1
 
-  @discards.push(Dropped { scrap: @runs[run].start() / 2, why })
+  dropped = Dropped { scrap: @runs[run].start() / 2, why: :double_of(original) }
+  @discards[sheet.bin_of(original)].push(dropped)
   @runs[run].entries.clear()
   (@joints[2 * run], @joints[2 * run + 1]) = (:dropped, :dropped)
 }

@@ -77,6 +77,10 @@ pub inline fn Sheet.each_entered(self, entries: [End], visit: fn(Segment)) {
   }
 }
 
+pub fn Sheet.page_count(self) -> Size { @pages.size }
+
+pub fn Sheet.bin_of(self, scrap: Scrap) -> Bin { @tiles.bin(@segment(scrap).from) }
+
 pub fn Sheet.page_of(self, scrap: Scrap) -> Int { @slots[scrap / slot_size].page }
 
 // All the scraps, in the order of the input.

@@ -30,7 +30,7 @@ fn stitch(sheet: Sheet) -> Stitched {
   check_tangled(bins.sum(bin => bin.tangled), sheet)
   var all = Stitched {}
   all.runs.reserve_exact(bins.sum(bin => bin.runs.size))
-  all.discards.reserve_exact(bins.sum(bin => bin.discards.size) * 9 / 8)
+  all.joints.reserve_exact(bins.sum(bin => bin.joints.size))
   for bin in take bins {
     offset = u32(all.joints.size)
     for joint in bin.joints {
@@ -52,15 +52,15 @@ fn check_tangled(count: Size, sheet: Sheet) {
 }
 
 fn stitch_bin(sheet: Sheet, bin: Bin) -> Stitched {
-  var stitched = Stitched {}
-  (scraps, points) = load_bin(sheet, bin, edit stitched.discards)
+  var stitched = Stitched { discards: [[]] }
+  (scraps, points) = load_bin(sheet, bin, edit stitched.discards[0])
   if scraps.is_empty() { return stitched }
   junctions =
     Junctions.settle(points, roles_of(points, scraps.size, sheet.tiles), sheet.tiles.tolerance)
-  stitched.discards.reserve_exact(junctions.doubles.size)
+  stitched.discards[0].reserve_exact(junctions.doubles.size)
   for double in junctions.doubles {
     why = Why.double_of(scraps[double.original])
-    stitched.discards.push(Dropped { scrap: scraps[double.repeat], why })
+    stitched.discards[0].push(Dropped { scrap: scraps[double.repeat], why })
   }
 
   var scratch = List<Point>()
@@ -131,11 +131,12 @@ simd fn roles_of(points: [Point], own_count: Size, tiles: Tiles) -> List<Role> {
 data Border { scrap: Scrap, line: Int, tips: [End?; 2] }
 
 fn stitch_borders(sheet: Sheet, edit all: Stitched) {
+  ends = parallel.filled_by(all.joints.size, tip => end_of(all.runs, u32(tip)))
   var borders = List<Border>()
   for number, joint in all.joints {
     if not joint.is_undecided() { continue }
     tip = u32(number)
-    end = end_of(all.runs, tip)
+    end = ends[tip]
     if borders.last() is not some(last) or last.scrap != end / 2 {
       borders.push(Border { scrap: end / 2, line: 0, tips: [none, none] })
     }
@@ -148,7 +149,8 @@ fn stitch_borders(sheet: Sheet, edit all: Stitched) {
   segments = parallel.map(borders, border => sheet.segment(border.scrap))
   var points = List<Point>(), roles = List<Role>()
   for index, border in borders {
-    points.extend([segments[index].from, segments[index].to])
+    points.push(segments[index].from)
+    points.push(segments[index].to)
     for tip in border.tips {
       roles.push(match tip {
         none => Role.absent
@@ -173,6 +175,6 @@ fn stitch_borders(sheet: Sheet, edit all: Stitched) {
   for double in settled.doubles {
     repeat = borders[double.repeat]
     run = segment_of(repeat.tips[0] else panic("both ends of a twin are undecided"))
-    all.drop(run, :double_of(borders[double.original].scrap))
+    all.drop(sheet, run, borders[double.original].scrap)
   }
 }

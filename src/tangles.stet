@@ -72,7 +72,7 @@ pub fn join_all(sheet: Sheet) -> Joined {
     Run.new(sheet, kept, points, chain, edit scratch)
   })
 
-  Joined { runs, partners: loops, discards }
+  Joined { runs, partners: loops, discards: [discards] }
 }
 
 // Runs that are joined already, and whose two ends, or one of them, are undecided. `legs` has the
@@ -82,15 +82,15 @@ data Strand { legs: List<End> }
 fn Strand.tips(self) -> [End; 2] { [@legs[0], opposite(@legs[@legs.size - 1])] }
 
 // What the full rules decide about one tangle: the partner of each undecided end of a run, and the
-// runs that are copies.
-data Verdict { partners: List<(End, End?)> = [], copies: List<(Size, Why)> = [] }
+// runs that are copies, each with its original.
+data Verdict { partners: List<(End, End?)> = [], copies: List<(Size, Scrap)> = [] }
 
 // Decides the ends that are left. A tangle is a set of strands whose undecided ends reach each
 // other. The rules never look from one tangle into another, so each can have a core of its own.
 pub fn settle_rest(sheet: Sheet, edit all: Stitched) {
   tangles = find_tangles(sheet, all)
   if all.joints.has(:twinned) {
-    parallel.sort_by_int(edit all.discards, dropped => original_of(dropped))
+    all.discards.parallel_each((_, edit bin) => bin.sort_by_int(dropped => original_of(dropped)))
   }
 
   for verdict in parallel.map(tangles, tangle => judge(sheet, all, tangle)) {
@@ -98,7 +98,7 @@ pub fn settle_rest(sheet: Sheet, edit all: Stitched) {
       all.joints[tip] = if partner is some(other) { :to(other) } else { :open }
     }
 
-    for (run, why) in verdict.copies { all.drop(run, why) }
+    for (run, original) in verdict.copies { all.drop(sheet, run, original) }
   }
 }
 
@@ -201,7 +201,7 @@ fn Excerpt.add_from(
         opposite(entries[entries.size - 1 - index])
       }
 
-      repeat = copy_of(entry / 2, all.discards)
+      repeat = copy_of(entry / 2, all.discards[sheet.bin_of(entry / 2)])
       if plain_exit is some(exit) and repeat is none and sheet.point(exit) != sheet.point(entry) {
         plain_joins += 1
         if plain_joins == depth { return (count, exit) }
@@ -234,9 +234,9 @@ fn verdict_on(tips: Map<End, End>, untangled: Untangled) -> Verdict {
   }
 
   for dropped in untangled.discards {
-    if tips.get(2 * dropped.scrap) is some(tip) {
-      verdict.copies.push((segment_of(tip), dropped.why))
-    }
+    tip = tips.get(2 * dropped.scrap) else continue
+    :double_of(original) = dropped.why else panic("every scrap in a run has a length")
+    verdict.copies.push((segment_of(tip), original))
   }
 
   verdict

@@ -8,8 +8,8 @@ pub const bin_count = 1 << bin_bits
 
 pub type Bin = Int where 0 <= it < bin_count
 
-// A tile is at least 67 mm across, and at least 256 cells.
-const min_shift = 26
+// A tile is at least 134 mm across, and at least 256 cells.
+const min_shift = 27
 const min_cell_bits = 8
 
 // Artwork often runs along an axis, so the borders are moved this many cells off them.
