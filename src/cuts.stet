@@ -38,45 +38,52 @@ pub data Shape { cut: Cut, extent: Extent, rank: Int }
 
 // Every run that has scraps is in exactly one of the cuts.
 pub fn trace(sheet: Sheet, take runs: List<Run>, partners: [End]) -> List<Shape> {
-  var chains = List<Chain>()
-  each_chain(partners, [], (entries, is_closed) => {
-    if runs[segment_of(entries[0])].entries.is_empty() { return }
-    legs = entries.map(entry => Leg {
-      run: replace(edit runs[segment_of(entry)], Run.empty()),
-      is_reversed: entry % 2 == 1,
-    })
-
-    chains.push(Chain { legs, is_closed })
-  })
-
-  var shapes = List.filled(chains.size, Shape.empty())
-  parallel.each_index(chains.size, index => { shapes[index] = chains[index].take_shape(sheet) })
-  shapes
+  var chains = chains_of(runs, partners)
+  parallel.map_parts(
+    edit chains.legs,
+    chains.bounds,
+    (index, edit legs) => take_shape(edit legs, chains.loops[index], sheet),
+  )
 }
 
-pub fn Shape.empty() -> Shape {
-  Shape { cut: Cut { runs: [], is_closed: false }, extent: Run.empty().extent, rank: 0 }
+// Chain n has the legs from bounds[n] up to bounds[n + 1], and is closed if loops[n].
+data Chains { legs: List<Leg>, bounds: List<Int>, loops: List<Bool> }
+
+fn chains_of(take runs: List<Run>, partners: [End]) -> Chains {
+  var legs = List<Leg>(), bounds: List<Int> = [0], loops = List<Bool>()
+  legs.reserve_exact(runs.size)
+  each_chain(partners, [], (entries, is_loop) => {
+    if runs[segment_of(entries[0])].entries.is_empty() { return }
+    for entry in entries {
+      run = replace(edit runs[segment_of(entry)], Run.empty())
+      legs.push(Leg { run, is_reversed: entry % 2 == 1 })
+    }
+
+    bounds.push(legs.size)
+    loops.push(is_loop)
+  })
+
+  Chains { legs, bounds, loops }
 }
 
 data Leg { run: Run, is_reversed: Bool }
-data Chain { legs: List<Leg>, is_closed: Bool }
 
 // An open cut runs from its left end. A closed one goes the way that its earliest line was drawn.
-fn Chain.take_shape(edit self, sheet: Sheet) -> Shape {
-  var extent = @legs[0].run.extent
-  for leg in @legs[1..] { extent.include_all(leg.run.extent) }
-  if not @is_closed {
-    (start, finish) = (@legs[0].start(), @legs[@legs.size - 1].finish())
-    @face(is_backward: left_to_right(sheet, finish) < left_to_right(sheet, start))
-    cut = Cut { runs: @take_runs(), is_closed: false }
+fn take_shape(edit legs: [Leg], is_closed: Bool, sheet: Sheet) -> Shape {
+  var extent = legs[0].run.extent
+  for leg in legs[1..] { extent.include_all(leg.run.extent) }
+  if not is_closed {
+    (start, finish) = (legs[0].start(), legs[legs.size - 1].finish())
+    face(edit legs, is_backward: left_to_right(sheet, finish) < left_to_right(sheet, start))
+    cut = Cut { runs: take_runs(edit legs), is_closed: false }
     return Shape { cut, extent, rank: min(sheet.rank(start), sheet.rank(finish)) }
   }
 
-  first = @legs[@earliest_leg()]
+  first = legs[earliest_leg(legs)]
   rank = first.run.earliest_line
-  @face(is_backward: (first.run.earliest % 2 == 1) != first.is_reversed)
-  (leg, index) = @leftmost_entry(sheet)
-  var runs = @take_runs()
+  face(edit legs, is_backward: (first.run.earliest % 2 == 1) != first.is_reversed)
+  (leg, index) = leftmost_entry(legs, sheet)
+  var runs = take_runs(edit legs)
   runs.rotate_left(leg)
   if runs.size == 1 {
     runs[0].rotate_left(index)
@@ -101,31 +108,31 @@ fn left_to_right(sheet: Sheet, end: End) -> (Int, Int, Int) {
   (point.x, point.y, sheet.rank(end))
 }
 
-fn Chain.earliest_leg(self) -> Int {
-  @legs.find_min_by(leg => leg.run.earliest_line) else panic("a chain has a run")
+fn earliest_leg(legs: [Leg]) -> Int {
+  legs.find_min_by(leg => leg.run.earliest_line) else panic("a chain has a run")
 }
 
 // Turns every run the way that the knife goes.
-fn Chain.face(edit self, is_backward: Bool) {
-  if is_backward { @legs.reverse() }
-  for edit leg in @legs {
+fn face(edit legs: [Leg], is_backward: Bool) {
+  if is_backward { legs.reverse() }
+  for edit leg in legs {
     if leg.is_reversed != is_backward { leg.run.reverse() }
     leg.is_reversed = false
   }
 }
 
-fn Chain.take_runs(edit self) -> List<List<End>> {
-  List.filled_by(@legs.size, index => @legs[index].run.entries.take())
+fn take_runs(edit legs: [Leg]) -> List<List<End>> {
+  List.filled_by(legs.size, index => legs[index].run.entries.take())
 }
 
 // A closed cut's leftmost point is on its outer edge. So if it curls inside itself, starting there
 // finishes the inner loop before the outer one. A tie goes to the first from the earliest line on.
-fn Chain.leftmost_entry(self, sheet: Sheet) -> (Int, Int) {
-  first_leg = @earliest_leg()
-  first = (first_leg, @legs[first_leg].run.position_of(@legs[first_leg].run.earliest))
+fn leftmost_entry(legs: [Leg], sheet: Sheet) -> (Int, Int) {
+  first_leg = earliest_leg(legs)
+  first = (first_leg, legs[first_leg].run.position_of(legs[first_leg].run.earliest))
   var best = (Int.max_value(), 0, false, first)
-  for leg in @legs.sorted_indexes((a, b) => a.run.extent.x.low < b.run.extent.x.low) {
-    run = @legs[leg].run
+  for leg in legs.sorted_indexes((a, b) => a.run.extent.x.low < b.run.extent.x.low) {
+    run = legs[leg].run
     if run.extent.x.low > best.0 { break }
     point = sheet.point(run.leftmost)
     place = (leg, run.position_of(run.leftmost))

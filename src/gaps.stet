@@ -28,33 +28,44 @@ pub fn open_ends(sheet: Sheet, cuts: [Cut]) -> List<OpenEnd> {
 // Widens the search until every end has a neighbor. Ends that are still searching are far from all
 // the others, so few of them ever look through the same cell.
 fn find_nearest(sheet: Sheet, edit found: [OpenEnd]) {
-  entries = parallel.map(found, open => Entry { point: sheet.point(open.end), value: open.end })
+  var entries = parallel.filled_by(found.size, index => {
+    end = found[index].end
+    Entry {
+      point: sheet.point(end),
+      value: Searcher { end, index: u32(index), rank: sheet.rank(end) },
+    }
+  })
 
   // There's nothing within the tolerance, or it would have been joined.
   var radius = sheet.tiles.tolerance + 1
   while found.any(open => open.nearest is none) {
     radius *= 4
-    grid = Grid.new(copy entries, radius)
-    found.parallel_each((index, edit open) => {
-      if open.nearest is none { open.nearest = nearest_to(sheet, entries[index], grid) }
+    grid = Grid.new(entries, radius)
+
+    // In the grid's own order, most searches find their cells in the cache.
+    nearest = parallel.map(grid.entries, entry => {
+      if found[entry.value.index].nearest is none { nearest_to(entry, grid) } else { none }
     })
+
+    for slot, entry in grid.entries {
+      if nearest[slot] is some(end) { found[entry.value.index].nearest = end }
+    }
+
+    entries = grid.into_entries()
   }
 }
 
-// A tie goes to the earlier line.
-fn nearest_to(sheet: Sheet, from: Entry<End>, grid: Grid<End>) -> End? {
-  var best: (i128, End)? = none
+// `index` is its position among the open ends. A tie goes to the lower rank.
+data Searcher { end: End, index: u32, rank: Int }
+
+fn nearest_to(from: Entry<Searcher>, grid: Grid<Searcher>) -> End? {
+  var best: End? = none, least = (i128.max_value(), 0)
   grid.each_near(from.point, slot => {
     other = grid.entries[slot]
-    if segment_of(other.value) == segment_of(from.value) { return }
-    gap = squared_distance(from.point, other.point)
-    if best is some((least, end))
-        and (gap > least or (gap == least and sheet.rank(other.value) > sheet.rank(end))) {
-      return
-    }
-
-    best = (gap, other.value)
+    if segment_of(other.value.end) == segment_of(from.value.end) { return }
+    rank = (squared_distance(from.point, other.point), other.value.rank)
+    if rank < least { (best, least) = (other.value.end, rank) }
   })
 
-  best?.1
+  best
 }

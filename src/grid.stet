@@ -29,6 +29,8 @@ pub fn Grid.new<T: Plain>(take entries: List<Entry<T>>, radius: Size) -> Grid<T>
   Grid { entries, starts, cells, radius }
 }
 
+pub fn Grid.into_entries<T: Plain>(take self) -> List<Entry<T>> { take @entries }
+
 // Passes on the position in `entries` of each one that's within the radius.
 pub inline fn Grid.each_near<T: Plain>(self, point: Point, visit: fn(Int)) {
   // The radius reaches at most four cells, and two of them may share a bucket.

@@ -33,7 +33,10 @@ fn read_blocks(path: Path?, tiles: Tiles, block_size: Size) -> List<Block> {
 fn read_file(take file: io.File, tiles: Tiles, block_size: Size) -> List<Block> {
   // Some special files have text, but claim to be empty.
   size = file.size()
-  if size <= block_size { return read_in_order(file.into_reader(), tiles, block_size) }
+  if size <= block_size {
+    return [artwork.read_block(file.into_reader().read_all(), tiles, is_first: true)]
+  }
+
   cores.map(List.filled_by(size.ceil_div(block_size), n => n * block_size), start => {
     (text, first) = lines_starting_in(file, size, start, min(start + block_size, size))
     artwork.read_block(text[first..], tiles, is_first: start == 0)

@@ -135,9 +135,12 @@ pub fn Junctions.joint(self, end: End) -> Joint {
   if @twins[end] > 0 { :twinned } else if @roles[end] == :doubled { :doubled } else { :loose }
 }
 
-// Whether an end is undecided though all the ends around it are here.
+// Whether an end has a twin or several choices, so that only the full rules are likely to decide
+// it.
 pub fn Junctions.is_tangled(self, end: End) -> Bool {
-  @roles[end].is_whole() and @joint(end).is_undecided()
+  @roles[end].is_whole()
+    and (@near.counts[end] > 1 or @twins[end] > 0)
+    and @joint(end).is_undecided()
 }
 
 // Counts the points in each cell by its hash, so a count can only be too high.

@@ -29,8 +29,10 @@ pub fn Printer.print_each<T: Any>(
   lines: pure fn(T) -> Size,
   format: pure fn(edit Buffer, T),
 ) {
+  all = batches(items, lines)
+  if all is [only] { return @print(formatted(items, only.lines, format).text()) }
   self = cores.fold(
-    batches(items, lines),
+    all,
     :in_order,
     Printer { pending: @pending.take() },
     batch => formatted(items[batch.start..batch.end], batch.lines, format),

@@ -24,7 +24,7 @@ pub data Run {
 pub data Joined { runs: List<Run>, partners: List<End>, discards: List<List<Dropped>> }
 
 // The artwork while some joins are undecided. `joints` has one for each end of a run, and `tangled`
-// counts those that are undecided for another reason than a tile's border.
+// counts those that only the full rules are likely to decide.
 pub data Stitched {
   runs: List<Run> = [],
   joints: List<Joint> = [],

@@ -1,4 +1,4 @@
-// Joins the sheet in three rounds. Each bin's plain junctions are settled on a core of its own,
+// Joins the sheet in three steps. Each bin's plain junctions are settled on a core of its own,
 // which leaves long runs. Those on the tiles' borders are settled next, and what's still undecided
 // goes to the full rules.
 import hint
@@ -15,8 +15,11 @@ import ./tangles
 import ./tiles { Bin, Tiles, bin_count }
 
 // Any artwork may have this many tangled ends. Past that, it's quicker to leave it to the full
-// rules once a quarter of its ends are.
+// rules once a tenth of its ends are.
 const few_tangled = 1000
+
+// The bins are done in this many rounds, to find that out early.
+const rounds = 4
 
 // The result is the one that `tangles.join_all` gives, except in how it's divided into runs.
 pub fn join(sheet: Sheet) -> Joined {
@@ -26,8 +29,12 @@ pub fn join(sheet: Sheet) -> Joined {
 }
 
 fn stitch(sheet: Sheet) -> Stitched {
-  bins = parallel.filled_by(bin_count, bin => stitch_bin(sheet, bin))
-  check_tangled(bins.sum(bin => bin.tangled), sheet)
+  var bins = List<Stitched>()
+  while bins.size < bin_count {
+    bins.append(parallel.filled_by(bin_count / rounds, n => stitch_bin(sheet, bins.size + n)))
+    check_tangled(bins.sum(bin => bin.tangled), sheet)
+  }
+
   var all = Stitched {}
   all.runs.reserve_exact(bins.sum(bin => bin.runs.size))
   all.joints.reserve_exact(bins.sum(bin => bin.joints.size))
@@ -48,7 +55,7 @@ fn stitch(sheet: Sheet) -> Stitched {
 }
 
 fn check_tangled(count: Size, sheet: Sheet) {
-  if count > max(few_tangled, sheet.size / 2) { fail TooDense {} }
+  if count > max(few_tangled, 2 * sheet.size / 10) { fail TooDense {} }
 }
 
 fn stitch_bin(sheet: Sheet, bin: Bin) -> Stitched {
@@ -164,7 +171,7 @@ fn stitch_borders(sheet: Sheet, edit all: Stitched) {
   for end in 0..points.size {
     tip = borders[end / 2].tips[end % 2] else continue
     joint = settled.joint(u32(end))
-    all.tangled += Int(joint.is_undecided())
+    all.tangled += Int(settled.is_tangled(u32(end)))
     all.joints[tip] = if joint is :to(other) {
       :to(borders[other / 2].tips[other % 2] else panic("an end that's absent isn't joined"))
     } else {
