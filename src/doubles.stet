@@ -39,6 +39,7 @@ pub fn sift(segments: [Segment], tolerance: Tolerance, cut_off: [End] = []) -> S
   }
 
   var sifted = Sifted { kept: [], discards: [], sides: [], was_cut_off }
+  sifted.kept.reserve_exact(fates.count(fate => fate is :kept | :side))
   for position, segment in segments {
     match fates[position] {
       :kept => sifted.kept.push(segment)

@@ -85,14 +85,14 @@ pub fn Sheet.page_of(self, scrap: Scrap) -> Int { @slots[scrap / slot_size].page
 
 // All the scraps, in the order of the input.
 pub fn Sheet.scraps(self) -> List<Scrap> {
-  parallel
-    .filled_by(@pages.size, number => {
-      page = @pages[number]
-      var scraps = List.filled_by(page.size, index => @firsts[number] + u32(index))
-      scraps.sort_by_int(scrap => page.segment(scrap - @firsts[number]).line)
-      scraps
-    })
-    .flatten()
+  by_page = parallel.filled_by(@pages.size, number => {
+    page = @pages[number]
+    var by_line = List.filled_by(page.size, index => (page.segment(u32(index)).line, u32(index)))
+    by_line.sort_by_int(((line, _)) => line)
+    by_line.map(((_, index)) => @firsts[number] + index)
+  })
+
+  by_page.flatten()
 }
 
 pub inline fn Sheet.prefetch(self, scrap: Scrap) {
