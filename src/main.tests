@@ -135,9 +135,9 @@ test "whatever fails, no partial SVG is left for the cutter" with scenarios {
   with_tool(() => check_all_or_nothing("in --svg out.svg"))
 }
 
-test "a path that's formatted in several stretches has no seams" with scenarios {
+test "a path that's formatted in several runs, stretches and batches has no seams" with scenarios {
   var input = "", listed = "path 1 closed\nmove 0 0\n", drawn = "M0 0"
-  for n in 0..1100 {
+  for n in 0..9000 {
     input.add("{n} 0 {n}.99 0\n")
     if n > 0 {
       listed.add("bridge {n} 0\n")
@@ -148,10 +148,10 @@ test "a path that's formatted in several stretches has no seams" with scenarios 
     drawn.add(" L{n}.99 0")
   }
 
-  input.add("1099.99 0 5 5\n5 5 0 0.01\n")
+  input.add("8999.99 0 5 5\n5 5 0 0.01\n")
   with_tool(() => {
     expect run_command("--svg out.svg", input: input).stdout
-      == "{listed}cut 5 5 line 1101\ncut 0 0.01 line 1102\nbridge 0 0\n"
+      == "{listed}cut 5 5 line 9001\ncut 0 0.01 line 9002\nbridge 0 0\n"
     expect read_file("out.svg") is some(picture) and picture.contains("\"{drawn} L5 5 L0 0.01 Z\"")
   })
 }

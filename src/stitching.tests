@@ -1,3 +1,4 @@
+import random
 import ./drawing { SmallTolerance, drawn, polygon, scatter, sheet_of, tangle }
 import ./flat
 import ./geometry { Segment }
@@ -46,4 +47,29 @@ test "sides are followed as far as they go, though their ends never come near ea
   input = drawn(polygon(corners).map(([x1, y1, x2, y2]) => [x1, y1, x2 + 1, y2]))
   expect flat.make(input, 10).discards.is_empty()
   expect_plain_plan(input, 10, each(0, 6))
+}
+
+// A letter V with a serif and a sharp notch, 150 mm tall, so that it crosses the borders of the
+// usual tiles. It's broken up as the artwork that the program was tuned on is.
+test "lettering at its real size gets the plain plan" (seed: u64) {
+  var rng = random.new(seed), rows = List<[Int; 4]>()
+  corners = [(0, 150), (30, 150), (30, 145), (48, 145), (50, 30), (53, 150), (100, 150), (50, 0)]
+  for [x1, y1, x2, y2] in polygon(corners.map(((x, y)) => (x * 1_000_000, y * 1_000_000))) {
+    pieces = ((x2 - x1).abs() + (y2 - y1).abs()) / 400_000
+    for n in 0..pieces {
+      if rng.chance(0.002) { continue }
+      for _ in 0..1 + Int(rng.chance(0.05)) {
+        (dx, dy) = ((x2 - x1) / pieces, (y2 - y1) / pieces)
+        var row = [x1 + n * dx, y1 + n * dy, x1 + (n + 1) * dx, y1 + (n + 1) * dy]
+        for edit number in row { number = (number + rng.between(-5000, 5000)) / 100 * 100 }
+        if rng.chance(0.5) { row.rotate_left(2) }
+        rows.push(row)
+      }
+    }
+  }
+
+  rng.shuffle(edit rows)
+  sheet = sheet_of(drawn(rows), Tiles.new(50_000), page_size: 500)
+  expect stitch(sheet).runs.size < rows.size / 10
+  expect flat.of_sheet(sheet) == flat.plain(drawn(rows), 50_000)
 }
