@@ -23,7 +23,7 @@ pub fn Extent.of(point: Point) -> Extent {
 
 pub simd fn Extent.around(points: [Point]) -> Extent {
   require not points.is_empty()
-  tested claim every outer: Extent {
+  claim every outer: Extent {
     result.fits_in(outer) == points.all(point => outer.holds(point))
   }
 
@@ -87,8 +87,11 @@ pub proof fn inner_is_due_first(inner: Extent, outer: Extent) {
 
 fn Span.of(offset: Offset) -> Span { Span { low: offset, high: offset } }
 
-inline fn Span.around(points: [Point], measure: fn(Point) -> Offset) -> Span {
+inline fn Span.around(points: [Point], measure: pure fn(Point) -> Offset) -> Span {
   require not points.is_empty()
+  claim points.all(point => result.low <= measure(point) <= result.high)
+  claim points.any(point => measure(point) == result.low)
+  claim points.any(point => measure(point) == result.high)
 
   var low = measure(points[0]), high = low
   for point in points {

@@ -39,7 +39,7 @@ pub inline fn is_close(a: Point, b: Point, limit: Size) -> Bool {
 pub inline fn is_far(a: Point, b: Point, limit: Size) -> Bool {
   claim result != no_farther(a, b, limit)
 
-  (a.x - b.x).abs() + (a.y - b.y).abs() > 2 * limit or not is_within(a, b, limit)
+  max((a.x - b.x).abs(), (a.y - b.y).abs()) > limit or not is_within(a, b, limit)
 }
 
 // Rounded down to a whole nanometer.
