@@ -49,6 +49,7 @@ fn read_lines(text: [u8], edit rows: Rows) -> Size {
   var place = Place { at: 0, line: 1 }, usual = usual_lines.Reader.new()
   while place.at < text.size {
     Place { at, line } = usual.read(text, place, edit rows)
+    if at == text.size { return line - 1 }
     end = at + text[at..].find_or_end('\n')
     ends = read_line(text[at..end]) catch problem { fail BadLine { line, problem } }
     if ends is some(found) { rows.push(found, line) }

@@ -43,3 +43,8 @@ test "only the first line may have a byte-order mark" {
   text = concat(["0 0 1 1\n", [0xef, 0xbb, 0xbf], "0 0 1 1\n"])
   expect segments_in(text, each(1, 8)) fails BadLine { line: 2, problem: :not_a_segment }
 }
+
+test "a block may end with a line that's just as long as the quick reader's window" {
+  line = "0 0 0 0.000001".pad_start(each(62, 63, 64)) + "\n"
+  expect segments_in(line.repeat(3), line.size) == drawn(List.filled(3, [0, 0, 0, 1]))
+}
