@@ -14,11 +14,9 @@ const parts = 4
 
 // No join spans more than the tolerance, including the one that closes a cut.
 pub fn joins_are_close(plan: Plan, sheet: Sheet, tolerance: Tolerance) -> Bool {
+  bins = runs_by_bin(plan.cuts, sheet)
   parallel.find_where(plan.cuts, cut => has_wide_seam(sheet, cut, tolerance)) is none
-    and parallel.find_where(
-      runs_by_bin(plan.cuts, sheet),
-      bin => has_wide_join(sheet, bin, tolerance),
-    ) is none
+    and parallel.find_where(bins, bin => has_wide_join(sheet, bin, tolerance)) is none
 }
 
 // Looks at the joins between the cut's runs.
@@ -82,11 +80,8 @@ pub fn accounts_for(plan: Plan, sheet: Sheet) -> Bool {
   for dropped in plan.discards { used.add(dropped.scrap) }
   var is_whole = true
   sheet.each_page((first, size) => { is_whole = is_whole and used.has_all(first, size) })
-  is_whole
-    and parallel.find_where(
-      plan.discards.chunks(discards.batch_size).list(),
-      batch => has_misfit(batch, kept, sheet),
-    ) is none
+  batches = plan.discards.chunks(discards.batch_size).list()
+  is_whole and parallel.find_where(batches, batch => has_misfit(batch, kept, sheet)) is none
 }
 
 fn has_misfit(batch: [Dropped], kept: Scraps, sheet: Sheet) -> Bool {

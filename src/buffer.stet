@@ -1,5 +1,4 @@
 // Collects text for the output, and writes numbers into it from tables of their digits.
-import hint
 import ./geometry { Point }
 
 // The most that one step of a plan takes, with room for a store of eight bytes at its end.
@@ -35,10 +34,7 @@ pub fn Buffer.text(self) -> [u8] { @bytes[..@at] }
 
 // Call it before every line or two, since nothing else grows the buffer.
 pub inline fn Buffer.make_room(edit self) {
-  if @at > @bytes.size - max_step {
-    hint.cold_path()
-    @bytes.grow_by(@at / 8 + max_step, 0)
-  }
+  if @at > @bytes.size - max_step { @bytes.grow_by(@at / 8 + max_step, 0) }
 }
 
 pub inline fn Buffer.put(edit self, text: [u8]) {
@@ -63,7 +59,6 @@ pub inline fn Buffer.put_count(edit self, count: Size) {
     @put_three(u32(count / 1000 % 1000))
     @put_three(u32(count % 1000))
   } else {
-    hint.cold_path()
     @put("{count}")
   }
 }

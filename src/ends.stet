@@ -24,20 +24,17 @@ pub inline fn each_chain(partners: [End], skipped: [u32], visit: fn([End], Bool)
   var entries = List.filled(is_traced.size, u32(0))
   for index in skipped { is_traced[index] = 1 }
   for is_loop in [false, true] {
+    step = if is_loop { 2 } else { 1 }
     var start = 0
     loop {
       // Whatever couldn't be reached from an open end is part of a loop.
-      start += (if is_loop {
-        is_traced[start / 2..].find(0).map(n => 2 * n)
-      } else {
-        partners[start..].find(no_end)
-      }) else break
-
+      skip = if is_loop { is_traced[start / 2..].find(0) } else { partners[start..].find(no_end) }
+      start += step * (skip else break)
       if is_traced[start / 2] == 0 {
         visit(entries[..follow(partners, u32(start), edit is_traced, edit entries)], is_loop)
       }
 
-      start += if is_loop { 2 } else { 1 }
+      start += step
     }
   }
 }

@@ -85,7 +85,7 @@ inline fn Near.any(self, end: End, test: fn(End) -> Bool) -> Bool {
 
 inline fn Role.is_whole(self) -> Bool { (self == :inner) | (self == :doubled) }
 
-// Ends are numbered as in ends.stet, and each list but the last has an item for each.
+// Ends are numbered as in ends.stet, and each list but `doubles` has an item for each.
 pub type Junctions {
   points: [Point],
   tolerance: Tolerance,

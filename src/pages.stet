@@ -1,6 +1,5 @@
 // Packs some thousands of segments into as few bits as their numbers need, sorted by bin. A scrap
 // of lettering takes about 12 bytes, where a Segment takes 40.
-import arrays
 import cpu/simd512
 import ./geometry { Coordinate, Point, Segment }
 import ./tiles { Bin, Tiles, bin_count }
@@ -209,7 +208,8 @@ simd fn fill_words(
   var inverse: u64 = 1, all_bits: u64 = 0
   for _ in 0..zeros { inverse = inverse *% inverse_of_five }
   Rows { ends, lines } = rows
-  moves = arrays.map(fields, field => Move.of(field, first))
+  var moves = [Move.of(fields[0], first); 5]
+  for k in 1..5 { moves[k] = Move.of(fields[k], first) }
   for position in 0..words.size {
     (x1, y1) = (ends[position][0], ends[position][1])
     (x2, y2) = (ends[position][2], ends[position][3])

@@ -1,14 +1,13 @@
 // Joins the sheet in three steps. Each bin's plain junctions are settled on a core of its own,
 // which leaves long runs. Those on the tiles' borders are settled next, and what's still undecided
 // goes to the full rules.
-import hint
 import parallel
 import cpu/simd512
 import ./discards { Dropped, Why }
 import ./ends { End, each_chain, opposite, segment_of }
 import ./geometry { Point }
 import ./junctions { Junctions, Role }
-import ./runs { Joined, Run, Stitched, end_of, on_sheet }
+import ./runs { Joined, Run, Stitched, end_of }
 import ./sheet { Scrap, Sheet }
 import ./sweep { TooDense }
 import ./tangles
@@ -103,7 +102,6 @@ simd fn load_bin(
   points.reserve_exact(2 * (size + visitors.size))
   sheet.each_in_bin(bin, (scrap, segment) => {
     if segment.from == segment.to {
-      hint.cold_path()
       discards.push(Dropped { scrap, why: :zero_length })
     } else {
       scraps.push(scrap)

@@ -222,15 +222,11 @@ fn verdict_on(tips: Map<End, End>, untangled: Untangled) -> Verdict {
   var verdict = Verdict {}
   for end, partner in untangled.partners {
     tip = tips.get(on_sheet(untangled.kept, u32(end))) else continue
-    verdict.partners.push(
-      (
-        tip,
-        partner.map(other => {
-          tips.get(on_sheet(untangled.kept, other))
-            else panic("only undecided ends reach each other")
-        }),
-      )
-    )
+    other_tip = partner.map(other => {
+      tips.get(on_sheet(untangled.kept, other)) else panic("only undecided ends reach each other")
+    })
+
+    verdict.partners.push((tip, other_tip))
   }
 
   for dropped in untangled.discards {
