@@ -10,19 +10,30 @@ pub type Shift = Int where 0 <= it < 62
 // Cells that are 4 to 8 times the radius. Most searches then need only one or two of them.
 pub fn Cells.for_radius(radius: Size) -> Cells { Cells { shift: (4 * radius).bit_width() } }
 
-pub fn Cells.hash(self, point: Point) -> u64 { @hash_at(point.x >> @shift, point.y >> @shift) }
+pub data Cell { column: Int, row: Int }
 
-// Passes on the hash of the point's own cell, and of each adjoining one that the radius reaches.
-pub inline fn Cells.each_near(self, point: Point, radius: Size, visit: fn(u64)) {
+pub fn Cells.cell_of(self, point: Point) -> Cell {
+  Cell { column: point.x >> @shift, row: point.y >> @shift }
+}
+
+pub fn Cells.hash(self, point: Point) -> u64 { @hash_of(@cell_of(point)) }
+
+// Passes on the point's own cell, and each adjoining one that the radius reaches.
+pub inline fn Cells.each_cell_near(self, point: Point, radius: Size, visit: fn(Cell)) {
   for column in ((point.x - radius) >> @shift)..=((point.x + radius) >> @shift) {
     for row in ((point.y - radius) >> @shift)..=((point.y + radius) >> @shift) {
-      visit(@hash_at(column, row))
+      visit(Cell { column, row })
     }
   }
 }
 
-fn Cells.hash_at(self, column: Int, row: Int) -> u64 {
-  splitmix.mix(u64.wrap(column) *% splitmix.increment +% u64.wrap(row * 64 + @shift))
+// Passes on the hashes of those cells.
+pub inline fn Cells.each_near(self, point: Point, radius: Size, visit: fn(u64)) {
+  @each_cell_near(point, radius, cell => visit(@hash_of(cell)))
+}
+
+fn Cells.hash_of(self, cell: Cell) -> u64 {
+  splitmix.mix(u64.wrap(cell.column) *% splitmix.increment +% u64.wrap(cell.row * 64 + @shift))
 }
 
 // Maps a hash evenly onto a table of `count` buckets.

@@ -1,6 +1,6 @@
 // A spatial hash that's built once, and finds the entries within a fixed radius of a point.
 import parallel
-import ./cells { Cells, bucket }
+import ./cells { Cell, Cells, bucket }
 import ./geometry { Point, is_within }
 
 pub data Entry<T: Plain> { point: Point, value: T }
@@ -52,20 +52,30 @@ pub fn Grid.has_near<T: Plain>(self, point: Point) -> Bool {
   is_found
 }
 
-// Whether a search would look through a cell that has more than `limit` entries.
-pub fn Grid.is_crowded_near<T: Plain>(self, point: Point, limit: Size) -> Bool {
-  var is_crowded = false
-  @cells.each_near(point, @radius, hash => {
-    home = bucket(hash, @starts.size - 1)
-    entries = @entries[Int(@starts[home])..Int(@starts[home + 1])]
-
-    // The bucket may have been filled by a cell that's far away.
-    if entries.size > limit and @cells.hash(entries[entries.size / 2].point) == hash {
-      is_crowded = true
+// The cells that have more than `limit` entries. A bucket may hold several cells, depending on the
+// size of the grid, so each is counted by itself.
+pub fn Grid.crowded_cells<T: Plain>(self, limit: Size) -> Set<Cell> {
+  var crowded = Set<Cell>()
+  for home in 0..@starts.size - 1 {
+    (start, end) = (Int(@starts[home]), Int(@starts[home + 1]))
+    if end - start <= limit { continue }
+    var uncounted = @entries[start..end].map(entry => @cells.cell_of(entry.point))
+    while uncounted.size > limit {
+      (cell, size) = (uncounted[0], uncounted.size)
+      uncounted.retain(other => other != cell)
+      if size - uncounted.size > limit { crowded.add(cell) }
     }
-  })
+  }
 
-  is_crowded
+  crowded
+}
+
+// Whether a search would look through one of these cells.
+pub fn Grid.reaches_any<T: Plain>(self, point: Point, cells: Set<Cell>) -> Bool {
+  if cells.is_empty() { return false }
+  var is_found = false
+  @cells.each_cell_near(point, @radius, cell => { is_found = is_found or cells.has(cell) })
+  is_found
 }
 
 test "a search finds exactly the entries within the radius" (spots: List<(i8, i8)>, radius: u8) {

@@ -38,10 +38,6 @@ pub fn Joint.is_undecided(self) -> Bool { self is :loose | :doubled | :twinned }
 // Two positions among the segments.
 pub data Double { original: u32, repeat: u32 }
 
-// The full rules treat a crowd differently, and count it by hash bucket, which may hold two cells.
-// So artwork that has even half a crowd in one cell is left to them whole.
-pub const half_crowd = max_in_cell / 2
-
 // A copy, and an original and its copy on the other side of the junction.
 const max_listed = 3
 
@@ -143,9 +139,10 @@ pub fn Junctions.is_tangled(self, end: End) -> Bool {
     and @joint(end).is_undecided()
 }
 
-// Counts the points in each cell by its hash, so a count can only be too high.
+// The full rules treat a crowd differently, so artwork that may have one is left to them whole.
+// This counts the points in each cell by its hash, so a count can only be too high.
 simd fn has_crowd(points: [Point], cells: Cells) -> Bool {
-  if points.size <= half_crowd { return false }
+  if points.size <= max_in_cell { return false }
   simd512.enable()
   bits = points.size.bit_width().clamp(1, 32)
   var buckets = List.filled(points.size, u32(0))
@@ -157,7 +154,7 @@ simd fn has_crowd(points: [Point], cells: Cells) -> Bool {
 
   var counts = List.filled(1 << bits, u8(0))
   for bucket in buckets {
-    if counts[bucket] == half_crowd { return true }
+    if counts[bucket] == max_in_cell { return true }
     counts[bucket] += 1
   }
 

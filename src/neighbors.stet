@@ -3,6 +3,7 @@
 // Two segments are twins if both their ends match, within the slack of both. They're either a
 // stroke and its copy, or two parts of an outline that run close together.
 import parallel
+import ./cells { Cell }
 import ./ends { End, opposite, point_of, segment_of }
 import ./geometry { Point, Segment, Tolerance, is_within, squared_distance }
 import ./grid { Entry, Grid }
@@ -50,6 +51,7 @@ pub fn find(
   crowd: Size = max_in_cell,
 ) -> List<Neighbors> {
   grids = grids_by_slack(segments, tolerance)
+  crowds = grids.map(grid => grid.crowded_cells(crowd))
   var found = parallel.filled_by(2 * segments.size, end => Neighbors { corner: u32(end) })
   var crowded = List<End>()
   for grid in grids {
@@ -58,7 +60,7 @@ pub fn find(
         segments.prefetch(segment_of(coming.value.end))
       }
 
-      search(segments, grids, grid.entries[slot], crowd)
+      search(segments, grids, grid.entries[slot], crowds)
     })
 
     for slot, entry in grid.entries {
@@ -96,9 +98,17 @@ fn grids_by_slack(segments: [Segment], tolerance: Tolerance) -> List<Grid<Reach>
   grids
 }
 
-// Returns none if the end is in a crowd.
-fn search(segments: [Segment], grids: [Grid<Reach>], own: Entry<Reach>, crowd: Size) -> Neighbors? {
-  if grids.any(grid => grid.is_crowded_near(own.point, crowd)) { return none }
+// Returns none if the end is in a crowd. `crowds` has each grid's crowded cells.
+fn search(
+  segments: [Segment],
+  grids: [Grid<Reach>],
+  own: Entry<Reach>,
+  crowds: [Set<Cell>],
+) -> Neighbors? {
+  for level, grid in grids {
+    if grid.reaches_any(own.point, crowds[level]) { return none }
+  }
+
   end = own.value.end
   far = point_of(segments, opposite(end))
   var found = Neighbors { corner: end }

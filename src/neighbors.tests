@@ -49,3 +49,33 @@ test "a crowd doesn't affect ends that are far from it" {
   found = find(drawn(List.filled(20, [0, 0, 0, 100]) + strokes), 5, crowd: 10)
   expect found.count(near => near.is_crowded) == 40
 }
+
+// Counts the ends in each cell that a search reaches, with no hashing. Each size of slack has its
+// own cells.
+fn plain_is_crowded(segments: [Segment], point: Point, tolerance: Int, crowd: Int) -> Bool {
+  var counts = Map<(Int, Int, Int), Int>()
+  for segment in segments {
+    if segment.from == segment.to { continue }
+    bits = min(tolerance, squared(segment.from, segment.to).isqrt() / 2).bit_width()
+    radius = min(2.pow(bits) - 1, tolerance)
+    side = 2.pow((4 * radius).bit_width())
+    for end in [segment.from, segment.to] {
+      (left, top) = (end.x - end.x.floor_mod(side), end.y - end.y.floor_mod(side))
+      if -radius <= point.x - left < side + radius and -radius <= point.y - top < side + radius {
+        counts.increment((bits, left, top))
+      }
+    }
+  }
+
+  counts.any((_, count) => count > crowd)
+}
+
+test "a crowd is counted by its cell, whatever shares its bucket" (
+  seed: u64,
+  tolerance: SmallTolerance,
+) {
+  segments = tangle(seed).filter(segment => segment.from != segment.to)
+  for end, near in find(segments, tolerance, crowd: 3) {
+    expect near.is_crowded == plain_is_crowded(segments, point_of(segments, u32(end)), tolerance, 3)
+  }
+}

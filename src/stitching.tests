@@ -1,8 +1,9 @@
 import random
+import ./cells { Cells, bucket }
 import ./drawing { SmallTolerance, drawn, polygon, scatter, sheet_of, tangle }
 import ./flat
-import ./geometry { Segment }
-import ./junctions { half_crowd }
+import ./geometry { Point, Segment }
+import ./neighbors { max_in_cell }
 import ./tiles { Tiles }
 
 // From tiles that nearly every scrap reaches out of, to tiles that hold all of them.
@@ -32,7 +33,7 @@ test "tiles don't change the plan for strokes" (
 test "artwork with a crowd is left to the full rules" (seed: u64, bits: TileBits) {
   rows: List<[Int; 4]> =
     scatter(seed, 5).map(each => [each.from.x, each.from.y, each.to.x, each.to.y])
-  input = drawn(rows + List.filled(half_crowd + 1, [0, 0, -50, -50]))
+  input = drawn(rows + List.filled(max_in_cell + 1, [0, 0, -50, -50]))
   expect stitch(sheet_of(input, Tiles.of_cells(5, bits))) fails TooDense {}
   expect_plain_plan(input, 5, bits)
 }
@@ -72,4 +73,28 @@ test "lettering at its real size gets the plain plan" (seed: u64) {
   sheet = sheet_of(drawn(rows), Tiles.new(50_000), page_size: 500)
   expect stitch(sheet).runs.size < rows.size / 10
   expect flat.of_sheet(sheet) == flat.plain(drawn(rows), 50_000)
+}
+
+// Three wedges have 90 ends at their tips, in cells that share a bucket of the whole sheet's grid.
+test "dense cells that are far apart don't add up to a crowd" {
+  wedge: List<[Int; 4]> = [
+    [0, 0, 400, 20],
+    [400, 20, 2000, 400],
+    [0, 0, 400, -20],
+    [400, -20, 2000, -400],
+  ]
+  cells = Cells.for_radius(50)
+  ends = 3 * 2 * (wedge.size + 88)
+  origins = List.filled_by(5000, n => Point { x: 4096 * n + 100, y: 100 })
+  by_bucket = origins.group_by(origin => bucket(cells.hash(origin), ends + 1)).values()
+  colliding = by_bucket.first_where(group => group.size >= 3) else panic("buckets are few")
+  var rows = List<[Int; 4]>()
+  for origin in colliding[..3] {
+    for [x1, y1, x2, y2] in wedge + List.filled(88, wedge[0]) {
+      rows.push([origin.x + x1, origin.y + y1, origin.x + x2, origin.y + y2])
+    }
+  }
+
+  expect flat.plain(drawn(rows), 50).cuts.map(cut => cut.entries.size) == [4, 4, 4]
+  expect_plain_plan(drawn(rows), 50, each(0, 6))
 }
