@@ -1,4 +1,5 @@
-import ./drawing { SmallTolerance, drawn, polygon, square, squared, tangle }
+import ./drawing { SmallTolerance, drawn, polygon, scatter, square, tangle }
+import ./plain_doubles { plain_sift }
 
 test "a copy is dropped in either direction, up to the tolerance" {
   segments = drawn([[0, 0, 100, 0], [100, 0, 0, 0], [3, 4, 100, -5], [0, 0, 100, 6], [7, 7, 7, 7]])
@@ -92,35 +93,40 @@ test "a copy of a stroke is dropped on both sides of a piece that's too tiny to 
   expect doubles_in(shifted(stroke, 0, 0) + shifted(stroke, 0, 10)) == [(4, 1), (6, 3)]
 }
 
-fn plain_is_double(a: Segment, b: Segment, tolerance: Int) -> Bool {
-  shorter = min(squared(a.from, a.to), squared(b.from, b.to)).isqrt()
-  forward = max(squared(a.from, b.from), squared(a.to, b.to))
-  backward = max(squared(a.from, b.to), squared(a.to, b.from))
-  min(forward, backward) <= min(tolerance, shorter / 2).pow(2)
+fn expect_as_plain(segments: [Segment], tolerance: Tolerance) {
+  expect sift(segments, tolerance) == plain_sift(segments, tolerance)
 }
 
-// Which twins are sides is taken from the result. The tests in whole_outlines.tests judge that.
-test "hashing finds what comparing every pair does" (seed: u64, tolerance: SmallTolerance) {
-  segments = tangle(seed)
-  sifted = sift(segments, tolerance)
-  sides = sifted.sides.map(side => sifted.kept[side])
-  var kept = List<Segment>(), discards = List<Discard>()
-  for segment in segments {
-    twins = kept.filter(other => plain_is_double(segment, other, tolerance))
-    if squared(segment.from, segment.to) == 0 {
-      discards.push(Discard { line: segment.line, reason: :zero_length })
-    } else if twins.is_empty() or (sides.has(segment) and twins.all(twin => sides.has(twin))) {
-      kept.push(segment)
-    } else if twins.any(twin => sides.has(twin)) {
-      found = sifted.discards[discards.size]
-      expect twins.any(
-        twin => found == Discard { line: segment.line, reason: :double_of(twin.line) }
-      )
-      discards.push(found)
-    } else {
-      discards.push(Discard { line: segment.line, reason: :double_of(twins[0].line) })
-    }
-  }
+test "the doubles and the sides are those of following every pair" (
+  seed: u64,
+  tolerance: SmallTolerance,
+) {
+  expect_as_plain(tangle(seed), tolerance)
+  expect_as_plain(scatter(seed, tolerance), tolerance)
+}
 
-  expect sifted.kept == kept and sifted.discards == discards
+test "sides go on along a track that was first followed from two copies" {
+  rows = [
+    [-29, 1, -28, 1],
+    [-29, 0, -27, -28],
+    [1, 2, -29, 1],
+    [-27, 1, 0, 2],
+    [-28, 1, 1, 0],
+    [-27, 0, 1, 2],
+  ]
+  expect sift(drawn(rows), 4).sides == [0, 1, 2, 3]
+}
+
+test "a blunt tip's miss doesn't depend on which side was followed first" {
+  rows = [
+    [2, 2, -8, 1],
+    [2, -6, 0, 2],
+    [2, 1, -6, 0],
+    [-6, -8, -8, -7],
+    [2, 1, -8, -7],
+    [-8, -7, -6, -7],
+    [-6, -7, 2, 2],
+    [0, 2, -6, -7],
+  ]
+  expect_as_plain(drawn(rows), 4)
 }

@@ -92,8 +92,12 @@ fn Strokes.step(self, fronts: Fronts) -> Step {
 
 // If the strokes run into each other here, returns how far they miss by.
 fn Strokes.tip_between(self, a: End, b: End) -> Size? {
-  // At a blunt tip, they've crossed the same piece from its two ends.
-  if are_twins(@segments, a, opposite(b), @tolerance) { return @gap(a, opposite(b)) }
+  // At a blunt tip, they've crossed the same piece from its two ends, or it and its copy. A walk
+  // is remembered for both orders of `a` and `b`, so the answer mustn't depend on that.
+  if are_twins(@segments, a, opposite(b), @tolerance) {
+    return max(@gap(a, opposite(b)), @gap(opposite(a), b))
+  }
+
   gap = @gap(a, b)
   is_tip = gap == 0
     or @leads_to(a, b)
@@ -123,12 +127,14 @@ fn Strokes.slack(self, end: End) -> Size { @segments[segment_of(end)].slack(@tol
 
 // Follows twins as far as it takes, and remembers the way, so that no stretch is followed twice.
 pub type Walks {
-  // The position in `walks` of the first one that passed each place.
-  passed_by: Map<Fronts, Int> = Map(),
-  walks: List<Walk> = [],
+  // The position in `places` of each one that has been passed.
+  positions: Map<Fronts, u32> = Map(),
+  places: List<Place> = [],
+  endings: List<Ending> = [],
 }
 
-data Walk { ending: Ending, is_along_sides: Bool = false }
+// `ending` and `next` are positions in `endings` and `places`. The last place is its own next.
+data Place { ending: u32, next: u32, is_along_sides: Bool = false }
 
 pub fn Walks.new() -> Walks { Walks {} }
 
@@ -155,45 +161,59 @@ fn Walks.follow_both_ways(
 ) -> Bool {
   ahead = @follow(strokes, (a, b))
   behind = @follow(strokes, (opposite(a), opposite(b)))
-  if not are_sides(@walks[ahead].ending, @walks[behind].ending, is_one_outline) { return false }
-  @walks[ahead].is_along_sides = true
-  @walks[behind].is_along_sides = true
+  if not are_sides(@ending_from(ahead), @ending_from(behind), is_one_outline) { return false }
+  @mark_sides_from(ahead)
+  @mark_sides_from(behind)
   true
 }
 
-pub fn Walks.was_cut_off(self) -> Bool { @walks.any(walk => walk.ending == :cut_off) }
+fn Walks.ending_from(self, place: u32) -> Ending { @endings[@places[place].ending] }
+
+// It goes on along any earlier walk's track, so the order in which twins are tried doesn't matter.
+fn Walks.mark_sides_from(edit self, start: u32) {
+  var place = start
+  while not @places[place].is_along_sides {
+    @places[place].is_along_sides = true
+    place = @places[place].next
+  }
+}
+
+pub fn Walks.was_cut_off(self) -> Bool { @endings.has(:cut_off) }
 
 // Passes on the position of each segment along the sides that were found, whether or not it's a
 // twin.
 pub fn Walks.each_side(self, visit: fn(Int)) {
-  for (a, b), walk in @passed_by {
-    if not @walks[walk].is_along_sides { continue }
+  for (a, b), place in @positions {
+    if not @places[place].is_along_sides { continue }
     visit(segment_of(a))
     visit(segment_of(b))
   }
 }
 
-// Returns the position of the walk that passes `start`.
-fn Walks.follow(edit self, strokes: Strokes, start: Fronts) -> Int {
-  if @passed_by.get(sorted(start)) is some(earlier) { return earlier }
-  walk = @walks.size
-  @walks.push(Walk { ending: :unclear })  // This stands if it comes round to its own track.
-  var step = Step.go_on(start)
+// Returns the position of `start` among the places.
+fn Walks.follow(edit self, strokes: Strokes, start: Fronts) -> u32 {
+  first = u32(@places.size)
+  known = @positions.get_or_insert(sorted(start), first)
+  if known != first { return known }
+  walk = u32(@endings.size)
+  @endings.push(:unclear)  // This stands if it comes round to its own track.
+  var fronts = start
   loop {
-    match step {
-      :go_on(fronts) => {
-        count = @passed_by.size
-        first = @passed_by.get_or_insert(sorted(fronts), walk)
-        step = if @passed_by.size > count {
-          strokes.step(fronts)
-        } else {
-          :stop(@walks[first].ending)
-        }
-      }
+    place = u32(@places.size)
+    @places.push(Place { ending: walk, next: place })
+    match strokes.step(fronts) {
+      :go_on(onward) => fronts = onward
       :stop(ending) => {
-        @walks[walk].ending = ending
-        return walk
+        @endings[walk] = ending
+        return first
       }
+    }
+
+    next = @positions.get_or_insert(sorted(fronts), place + 1)
+    @places[place].next = next
+    if next <= place {
+      @endings[walk] = @ending_from(next)
+      return first
     }
   }
 }
