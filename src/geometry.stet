@@ -11,6 +11,11 @@ pub data Point { x: Coordinate, y: Coordinate }
 // `line` is the line of the input that the segment came from, counting from 1.
 pub data Segment { from: Point, to: Point, line: Int }
 
+// What the square of a distance is, in claims.
+pub spec fn squared_gap(a: Point, b: Point) -> Int {
+  (a.x - b.x) * (a.x - b.x) + (a.y - b.y) * (a.y - b.y)
+}
+
 pub fn squared_distance(a: Point, b: Point) -> i128 {
   dx = i128(a.x - b.x)
   dy = i128(a.y - b.y)
@@ -19,7 +24,7 @@ pub fn squared_distance(a: Point, b: Point) -> i128 {
 
 // What it means for two points to be no farther apart than `limit`.
 pub spec fn no_farther(a: Point, b: Point, limit: Int) -> Bool {
-  (a.x - b.x) * (a.x - b.x) + (a.y - b.y) * (a.y - b.y) <= limit * limit
+  squared_gap(a, b) <= limit * limit
 }
 
 pub fn is_within(a: Point, b: Point, limit: Size) -> Bool {
@@ -44,9 +49,21 @@ pub inline fn is_far(a: Point, b: Point, limit: Size) -> Bool {
 
 // Rounded down to a whole nanometer.
 pub fn distance(a: Point, b: Point) -> Size {
-  dx = F64(a.x - b.x)
-  dy = F64(a.y - b.y)
-  (dx * dx + dy * dy).sqrt().to_int() else panic("coordinates are in range")
+  claim result * result <= squared_gap(a, b) < (result + 1) * (result + 1)
+
+  (dx, dy) = (F64(a.x - b.x), F64(a.y - b.y))
+  var root: Size = (dx * dx + dy * dy).sqrt().to_int() else panic("coordinates are in range")
+
+  // From about 67 mm up, that may be off by one.
+  squared = squared_distance(a, b)
+  while i128(root + 1) * (root + 1) <= squared { root += 1 }
+  while i128(root) * root > squared {
+    invariant squared < (root + 1) * (root + 1)
+
+    root -= 1
+  }
+
+  root
 }
 
 pub fn Segment.length(self) -> Size { distance(@from, @to) }
@@ -75,4 +92,15 @@ test "opposite corners of the largest sheet don't overflow" {
   low = Point { x: -max_coordinate, y: -max_coordinate }
   high = Point { x: max_coordinate, y: max_coordinate }
   expect not is_within(low, high, 2 * max_coordinate) and is_within(low, high, 3 * max_coordinate)
+}
+
+test "a long distance is rounded down, however near it is to the next nanometer" {
+  // The squares of these add up to 200,000,001² - 1, which a float can't tell from that square.
+  expect distance(Point { x: 0, y: 0 }, Point { x: 200_000_000, y: 20_000 }) == 200_000_000
+}
+
+test "a whole distance is exact" (step: u32) {
+  length = 100 * Int(step) + 1
+  expect distance(Point { x: -length, y: -2 * length }, Point { x: 2 * length, y: 2 * length })
+    == 5 * length
 }
