@@ -93,6 +93,26 @@ pub fn scatter(seed: u64, tolerance: Int) -> List<Segment> {
   drawn(rows)
 }
 
+// A scatter that's partly drawn again a little to one side. A few pieces are repeated so often that
+// their ends make a crowd, or nearly do.
+pub fn overdrawn(seed: u64, tolerance: Int) -> List<Segment> {
+  var rng = random.new(seed), rows = List<[Int; 4]>()
+  (dx, dy, share) = (rng.below(tolerance / 2 + 1), rng.below(tolerance / 2 + 1), rng.float())
+  for segment in scatter(rng.next(), tolerance) {
+    Segment { from, to, .. } = segment
+    rows.grow_by(if rng.chance(0.01) { rng.between(50, 220) } else { 1 }, [
+      from.x,
+      from.y,
+      to.x,
+      to.y,
+    ])
+    if rng.chance(share) { rows.push([from.x + dx, from.y + dy, to.x + dx, to.y + dy]) }
+  }
+
+  rng.shuffle(edit rows)
+  drawn(rows)
+}
+
 fn stroke(unit: Int, edit rng: random.Rng) -> List<[Int; 4]> {
   var corners: List<(Int, Int)> = [(rng.below(20 * unit), rng.below(20 * unit))]
   for _ in 0..rng.between(1, 16) {

@@ -27,6 +27,10 @@ pub spec fn no_farther(a: Point, b: Point, limit: Int) -> Bool {
   squared_gap(a, b) <= limit * limit
 }
 
+pub proof fn near_along_each_axis(a: Point, b: Point, limit: Size) {
+  claim if no_farther(a, b, limit) { (a.x - b.x).abs() <= limit and (a.y - b.y).abs() <= limit }
+}
+
 pub fn is_within(a: Point, b: Point, limit: Size) -> Bool {
   claim result == no_farther(a, b, limit)
 

@@ -5,7 +5,7 @@
 import cpu/simd512
 import ./cells { Cells }
 import ./ends { End, no_end, opposite }
-import ./geometry { Point, Segment, Tolerance, is_close, is_far, squared_distance }
+import ./geometry { Point, Segment, Tolerance, distance, is_close, is_far, squared_distance }
 import ./neighbors { max_in_cell }
 import ./sweep { TooDense }
 
@@ -268,6 +268,8 @@ inline fn Junctions.next(self, end: End, twin: End) -> End? {
 }
 
 inline fn Junctions.slack(self, end: End) -> Size {
+  claim result == min(@tolerance, distance(@points[end], @points[opposite(end)]) / 2)
+
   // Most segments are so long that their length needn't be worked out.
   if is_far(@points[end], @points[opposite(end)], 2 * @tolerance + 2) { return @tolerance }
   Segment { from: @points[end], to: @points[opposite(end)], line: 0 }.slack(@tolerance)

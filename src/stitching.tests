@@ -1,6 +1,6 @@
 import random
 import ./cells { Cells, bucket }
-import ./drawing { SmallTolerance, drawn, polygon, scatter, sheet_of, tangle }
+import ./drawing { SmallTolerance, drawn, overdrawn, polygon, scatter, sheet_of, tangle }
 import ./flat
 import ./geometry { Point, Segment }
 import ./neighbors { max_in_cell }
@@ -8,6 +8,14 @@ import ./tiles { Tiles }
 
 // From tiles that nearly every scrap reaches out of, to tiles that hold all of them.
 type TileBits = Int where 0 <= it <= 6
+
+// The pieces at its tip are twins at a tolerance of 50.
+const open_wedge: List<[Int; 4]> = [
+  [0, 0, 400, 20],
+  [400, 20, 2000, 400],
+  [0, 0, 400, -20],
+  [400, -20, 2000, -400],
+]
 
 fn expect_plain_plan(input: [Segment], tolerance: Int, bits: TileBits) {
   expect flat.of_sheet(sheet_of(input, Tiles.of_cells(tolerance, bits)))
@@ -28,6 +36,21 @@ test "tiles don't change the plan for strokes" (
   bits: TileBits,
 ) {
   expect_plain_plan(scatter(seed, tolerance), tolerance, bits)
+}
+
+test "tiles don't change the plan for shifted copies and dense cells" (
+  seed: u64,
+  tolerance: SmallTolerance,
+  bits: TileBits,
+) {
+  expect_plain_plan(overdrawn(seed, tolerance), tolerance, bits)
+}
+
+test "a sharp point's sides are followed until its tip is a crowd, with tiles or without" {
+  ends_at_tip = max_in_cell + each(0, 1)
+  input = drawn(open_wedge + List.filled(ends_at_tip - 2, open_wedge[0]))
+  expect flat.make(input, 50).segments.size == if ends_at_tip > 200 { 3 } else { 4 }
+  expect_plain_plan(input, 50, each(0, 6))
 }
 
 test "artwork with a crowd is left to the full rules" (seed: u64, bits: TileBits) {
@@ -77,20 +100,14 @@ test "lettering at its real size gets the plain plan" (seed: u64) {
 
 // Three wedges have 90 ends at their tips, in cells that share a bucket of the whole sheet's grid.
 test "dense cells that are far apart don't add up to a crowd" {
-  wedge: List<[Int; 4]> = [
-    [0, 0, 400, 20],
-    [400, 20, 2000, 400],
-    [0, 0, 400, -20],
-    [400, -20, 2000, -400],
-  ]
   cells = Cells.for_radius(50)
-  ends = 3 * 2 * (wedge.size + 88)
+  ends = 3 * 2 * (open_wedge.size + 88)
   origins = List.filled_by(5000, n => Point { x: 4096 * n + 100, y: 100 })
   by_bucket = origins.group_by(origin => bucket(cells.hash(origin), ends + 1)).values()
   colliding = by_bucket.first_where(group => group.size >= 3) else panic("buckets are few")
   var rows = List<[Int; 4]>()
   for origin in colliding[..3] {
-    for [x1, y1, x2, y2] in wedge + List.filled(88, wedge[0]) {
+    for [x1, y1, x2, y2] in open_wedge + List.filled(88, open_wedge[0]) {
       rows.push([origin.x + x1, origin.y + y1, origin.x + x2, origin.y + y2])
     }
   }

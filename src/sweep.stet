@@ -3,7 +3,8 @@
 // The points are hashed into slanted strips, each a little wider than the tolerance, and sorted by
 // strip. So a point's partners are among the next few, and one vector comparison finds them.
 import masks
-import ./geometry { Point, Tolerance, is_close }
+import ./cells { Shift }
+import ./geometry { Point, Tolerance, is_close, no_farther }
 
 // How many points one comparison covers.
 const lanes = 16
@@ -61,7 +62,7 @@ inline fn Strips.new(points: [Point], is_present: fn(Int) -> Bool, tolerance: To
     (x, y) = (points[position].x, points[position].y)
     home = u32((u64.wrap(x) *% across +% u64.wrap(y) *% up) >> fraction_bits) & mask
     homes[position] = if is_present(position) { home } else { nowhere }
-    marks[position] = u32.wrap(x >> shift) +% (u32.wrap(y >> shift) <<% 16)
+    marks[position] = mark_at(x, y, shift)
   }
 
   Strips.sorted(homes, marks, count)
@@ -101,10 +102,28 @@ fn Strips.sorted(homes: [u32], unsorted_marks: [u32], count: Size) -> Strips {
 }
 
 // A mark holds a rough x and y, in steps so large that the tolerance is under seven of them.
-fn mark_shift(tolerance: Tolerance) -> Size { (tolerance / 7).bit_width() }
+fn mark_shift(tolerance: Tolerance) -> Shift { (tolerance / 7).bit_width() }
+
+inline fn mark_at(x: Int, y: Int, shift: Shift) -> u32 {
+  u32.wrap(x >> shift) +% (u32.wrap(y >> shift) <<% 16)
+}
 
 // It's true of any two points within the tolerance, and of few others.
 inline fn may_be_near(a: u32, b: u32) -> Bool { (b -% a +% 0x0008_0008) & 0xfff0_fff0 == 0 }
+
+pub proof fn marks_miss_no_pair(a: Point, b: Point, tolerance: Tolerance) {
+  require no_farther(a, b, tolerance)
+  claim may_be_near(
+    mark_at(a.x, a.y, mark_shift(tolerance)),
+    mark_at(b.x, b.y, mark_shift(tolerance)),
+  )
+
+  spec shift = mark_shift(tolerance)
+  prove (a.x - b.x).abs() <= tolerance and (a.y - b.y).abs() <= tolerance
+  prove tolerance < 7 * (1 << shift)
+  prove -7 <= (b.x >> shift) - (a.x >> shift) <= 7
+  prove -7 <= (b.y >> shift) - (a.y >> shift) <= 7
+}
 
 // Each point is compared with the next vector of them, a batch at a time. Then each full strip is a
 // batch, and so is the seam where the strips' numbers wrap around.

@@ -1,7 +1,7 @@
 // Divides the plane into square tiles, and deals them into bins. A bin's scraps fit in one core's
 // cache, and most of them meet nothing outside their own tile.
 import ./cells { Cells, Shift }
-import ./geometry { Coordinate, Point, Tolerance }
+import ./geometry { Coordinate, Point, Tolerance, no_farther }
 
 const bin_bits = 10
 pub const bin_count = 1 << bin_bits
@@ -46,13 +46,38 @@ pub inline fn Tile.bin(self) -> Bin {
 pub inline fn Tiles.bin(self, point: Point) -> Bin { @tile_at(point.x, point.y).bin() }
 
 pub inline fn Tiles.are_together(self, a: Point, b: Point) -> Bool {
-  (((a.x + @offset) ^ (b.x + @offset)) | ((a.y + @offset) ^ (b.y + @offset))) >> @shift == 0
+  claim result == (@tile_at(a.x, a.y) == @tile_at(b.x, b.y))
+
+  have_same_high_bits(a.x + @offset, b.x + @offset, a.y + @offset, b.y + @offset, @shift)
 }
 
 // Whether everything within the tolerance of the point is in its own tile.
 pub inline fn Tiles.is_inner(self, point: Point) -> Bool {
+  claim every other: Point {
+    if result and no_farther(point, other, @tolerance) {
+      @tile_at(other.x, other.y) == @tile_at(point.x, point.y)
+    }
+  }
+
   (x, y) = (point.x + @offset, point.y + @offset)
-  (((x - @tolerance) ^ (x + @tolerance)) | ((y - @tolerance) ^ (y + @tolerance))) >> @shift == 0
+  prove every other: Point {
+    if no_farther(point, other, @tolerance) {
+      (x - @tolerance) >> @shift <= (other.x + @offset) >> @shift <= (x + @tolerance) >> @shift
+        and (y - @tolerance) >> @shift
+          <= (other.y + @offset) >> @shift
+          <= (y + @tolerance) >> @shift
+    }
+  } by {
+    geometry.near_along_each_axis(point, other, @tolerance)
+  }
+
+  have_same_high_bits(x - @tolerance, x + @tolerance, y - @tolerance, y + @tolerance, @shift)
+}
+
+inline fn have_same_high_bits(x1: Int, x2: Int, y1: Int, y2: Int, shift: Shift) -> Bool {
+  claim result == (x1 >> shift == x2 >> shift and y1 >> shift == y2 >> shift)
+
+  ((x1 ^ x2) | (y1 ^ y2)) >> shift == 0
 }
 
 test "an inner point's neighbors are all in its tile, and so in its bin" (x: i8, y: i8) {
