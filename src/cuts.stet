@@ -32,6 +32,13 @@ pub inline fn Cut.each_point(self, sheet: Sheet, visit: fn(Point)) {
   }
 }
 
+// The corners of what it covers. An open cut covers nothing.
+pub fn Cut.outline(self, sheet: Sheet) -> List<Point> {
+  var corners = List<Point>()
+  if @is_closed { @each_point(sheet, point => corners.push(point)) }
+  corners
+}
+
 // A cut, and what decides its turn. `rank` only settles ties: it's the lower rank of an open cut's
 // two ends, or a closed cut's earliest line.
 pub data Shape { cut: Cut, extent: Extent, rank: Int }

@@ -8,7 +8,7 @@ import ./extents { Extent }
 import ./gaps { OpenEnd }
 import ./geometry { Point, Segment, Tolerance, is_within, squared_distance }
 import ./joins
-import ./order
+import ./plain_cover { plain_area, plain_scanned_length }
 import ./plan
 import ./sheet { Sheet }
 import ./tiles { Tiles }
@@ -149,11 +149,16 @@ fn arranged(segments: [Segment], cuts: [Cut]) -> List<Cut> {
   keys = List.filled_by(cuts.size, index => {
     is_measured = cuts[index].is_closed and reaches.count(reach => reach == reaches[index]) > 1
     outline = cuts[index].points(segments)
-    cover = if is_measured { order.cover(outline, extents[index].y) } else { (0, i128(0)) }
+    cover = if is_measured { cover_of(outline) } else { (0.0, 0.0) }
     (reaches[index], cover, index)
   })
 
   keys.sorted().map(key => cuts[key.2])
+}
+
+// The area is rounded, so that a float's error doesn't tell equal ones apart.
+fn cover_of(outline: [Point]) -> (F64, F64) {
+  (plain_scanned_length(outline), (1e6 * plain_area(outline)).round())
 }
 
 fn open_ends_of(segments: [Segment], cuts: [Cut]) -> List<OpenEnd> {

@@ -2,6 +2,7 @@ import random
 import ./cuts
 import ./drawing { drawn, polygon, scraps_of, sheet_of, square }
 import ./ends { End }
+import ./geometry { Point }
 import ./runs { Run }
 import ./tiles { Tiles }
 
@@ -90,14 +91,36 @@ fn lies_inside(inner: [[Int; 4]], outer: [[Int; 4]]) -> Bool {
   is_smaller
 }
 
-test "no shape is cut after one that it lies inside" (seed: u64) {
-  var rng = random.new(seed)
-  shapes = List.filled_by(10, _ => {
-    polygon(List.filled_by(rng.between(3, 5), _ => (1000 * rng.below(4), 1000 * rng.below(4))))
-  })
+fn lattice_corners(edit rng: random.Rng) -> List<(Int, Int)> {
+  List.filled_by(rng.between(3, 5), _ => (1000 * rng.below(4), 1000 * rng.below(4)))
+}
 
+fn expect_none_after_its_frame(shapes: [List<[Int; 4]>]) {
   ordered = cutting_order(shapes).map(index => shapes[index])
   for later in 0..ordered.size {
     for earlier in 0..later { expect not lies_inside(ordered[later], ordered[earlier]) }
   }
+}
+
+test "no shape is cut after one that it lies inside" (seed: u64) {
+  var rng = random.new(seed)
+  expect_none_after_its_frame(List.filled_by(10, _ => polygon(lattice_corners(edit rng))))
+}
+
+// Two long strokes, out and back, give them all one octagon, and put the scan lines far apart.
+test "nor is one that only differs from it between two scan lines" (seed: u64) {
+  var rng = random.new(seed)
+  far = 10_000_000
+  whiskers = [(0, 0), (far, far), (-far, -far), (0, 0), (far, -far), (-far, far), (0, 0)]
+  expect_none_after_its_frame(
+    List.filled_by(6, _ => polygon(whiskers[..] + lattice_corners(edit rng)))
+  )
+}
+
+test "a dent between two scan lines counts in either lobe of a figure eight" {
+  side = 1_000_000
+  dent = [(side, side / 2 + 10), (side - 1, side / 2), (side, side / 2 - 10)]
+  left = each(0, 100_000, -100_000)
+  (before, after) = ([(0, left), (side, side)], [(side, 0), (0, side - left)])
+  expect_inner_first(polygon(before[..] + dent + after), polygon(before[..] + after))
 }
