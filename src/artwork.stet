@@ -1,7 +1,9 @@
 // Reads the input: a segment on each line, as `x1 y1 x2 y2` in millimeters.
 import ./millimeters
-import ./pages { Ends, Page, Rows }
-import ./sheet { Sheet }
+import ./geometry { Segment }
+import ./pages { Page, moved_down }
+import ./records { Ends, Rows }
+import ./sheet { Sheet, input_of }
 import ./tiles { Tiles }
 import ./usual_lines { Place, separators }
 
@@ -27,10 +29,30 @@ pub fn read_block(text: [u8], tiles: Tiles, is_first: Bool) -> Block {
   :read(Page.new(rows, tiles), lines)
 }
 
+// The blocks' segments, with their lines counted from the start of the first block.
+spec fn numbered(blocks: [Block]) -> [Segment] {
+  last = blocks.last() else return []
+  before = blocks[..blocks.size - 1]
+  numbered(before)
+    + if last is :read(page, _) { moved_down(page.input, line_count(before)) } else { [] }
+}
+
+spec fn line_count(blocks: [Block]) -> Int {
+  blocks.sum(block => if block is :read(_, lines) { lines } else { 0 })
+}
+
 // Puts the blocks together, or fails with the first bad line.
 pub fn gather(take blocks: List<Block>, tiles: Tiles) -> Sheet {
+  claim fails == (old blocks).any(block => block is :refused(_))
+  claim if succeeds {
+    result.input() == numbered(old blocks) and result.tiles == tiles
+  }
+
   var pages = List<Page>(), earlier_lines = 0
-  for block in take blocks {
+  for number, block in take blocks {
+    invariant earlier_lines == line_count((old blocks)[..number])
+    invariant input_of(pages) == numbered((old blocks)[..number])
+
     match take block {
       :refused(bad) => fail BadLine { ..bad, line: earlier_lines + bad.line }
       :read(page, lines) => {

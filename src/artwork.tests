@@ -1,6 +1,6 @@
 import random
 import ./drawing { segments_of }
-import ./geometry { Point, Segment }
+import ./geometry { Point }
 
 fn segments_in(text: [u8]) -> List<Segment> {
   segments_of(gather([read_block(text, Tiles.new(0), is_first: true)], Tiles.new(0)))

@@ -1,7 +1,8 @@
 // Helpers that draw artwork for the tests. Their numbers are in nanometers.
 import random
 import ./geometry { Point, Segment }
-import ./pages { Page, Rows }
+import ./pages { Page }
+import ./records { Rows }
 import ./sheet { Scrap, Sheet }
 import ./tiles { Tiles }
 

@@ -2,7 +2,7 @@
 import parallel
 import ./ends { End }
 import ./geometry { Point, Segment }
-import ./pages { Page }
+import ./pages { Page, in_line_order }
 import ./tiles { Bin, Tiles, bin_count }
 
 // The number of a segment on the sheet. Its ends are numbered as in ends.stet. Within one bin, the
@@ -28,27 +28,138 @@ pub type Sheet {
   // For each bin, the scraps that end in one of its tiles, but start in another tile.
   visitors: List<List<Scrap>>,
 }
+  claim @firsts.size == @pages.size
+  claim every number, page in @pages { leads_to(@slots, number, @firsts[number], page.size) }
+  claim @size == input_of(@pages).size
+  claim in_line_order(input_of(@pages))
+
+// Whether the slots find each scrap of this page.
+spec fn leads_to(slots: [Slot], page: Int, first: Int, size: Int) -> Bool {
+  every scrap in first..first + size {
+    slots.get(scrap / slot_size) is some(slot) and slot.page == page and slot.first == first
+  }
+}
+
+pub spec fn input_of(pages: [Page]) -> [Segment] { pages.flat_map(page => page.input) }
+
+// The segments as they were read, before they were packed.
+pub spec fn Sheet.input(self) -> [Segment] { input_of(@pages) }
 
 // The pages have to be in the order of their lines, and have been made with these tiles.
 pub fn Sheet.new(take pages: List<Page>, tiles: Tiles) -> Sheet {
-  var firsts = List<Scrap>(), slots = List<Slot>(), visitors = List.filled(bin_count, List<Scrap>())
-  for number, edit page in pages {
-    first = u32(slots.size * slot_size)
-    firsts.push(first)
-    slots.grow_by(page.size.ceil_div(slot_size), Slot { page: u32(number), first })
-    for visitor in page.take_visitors() { visitors[visitor.bin].push(first + visitor.index) }
-  }
+  claim result.input() == input_of(old pages) and result.tiles == tiles
 
+  (firsts, slots) = number_scraps(pages.map(page => page.size))
+  visitors = take_visitors(edit pages, firsts)
+  if not are_in_order(pages) { panic("the pages are out of order") }
+  proof sizes_add_up(pages)
   Sheet { tiles, size: pages.sum(page => page.size), pages, firsts, slots, visitors }
 }
 
+proof fn sizes_add_up(pages: [Page]) { claim input_of(pages).size == pages.sum(page => page.size) }
+
+// Returns each page's first scrap, and the slots.
+fn number_scraps(sizes: [Size]) -> (List<Scrap>, List<Slot>) {
+  claim result.0.size == sizes.size
+  claim every number, size in sizes { leads_to(result.1, number, result.0[number], size) }
+
+  var firsts = List<Scrap>(), slots = List<Slot>()
+  for number, size in sizes {
+    invariant firsts.size == number
+    invariant every done in 0..number { leads_to(slots, done, firsts[done], sizes[done]) }
+
+    first = u32(slots.size * slot_size)
+    firsts.push(first)
+    slots.grow_by(size.ceil_div(slot_size), Slot { page: u32(number), first })
+  }
+
+  (firsts, slots)
+}
+
+fn take_visitors(edit pages: List<Page>, firsts: [Scrap]) -> List<List<Scrap>> {
+  claim pages.size == old pages.size
+  claim every number, page in pages { page.input == (old pages)[number].input }
+
+  var visitors = List.filled(bin_count, List<Scrap>())
+  for number, edit page in pages {
+    for visitor in page.take_visitors() {
+      visitors[visitor.bin].push(firsts[number] + visitor.index)
+    }
+  }
+
+  visitors
+}
+
+fn are_in_order(pages: [Page]) -> Bool {
+  claim if result { in_line_order(input_of(pages)) }
+
+  var last_line = -1
+  for number, page in pages {
+    invariant in_line_order(input_of(pages[..number]))
+    invariant every segment in input_of(pages[..number]) { segment.line <= last_line }
+
+    prove input_of(pages[..number + 1]) == input_of(pages[..number]) + page.input
+    if page.size == 0 { continue }
+    if page.first_line <= last_line { return false }
+    prove page.first_line <= page.input[0].line <= page.last_line
+    last_line = page.last_line
+  }
+
+  true
+}
+
+// What `segment` returns, for claims to use. It has some value for any number.
+pub spec fn Sheet.stored(self, scrap: Int) -> Segment {
+  opaque
+  if @slots.get(scrap / slot_size) is some(slot) and slot.page < @pages.size {
+    return @pages[slot.page].stored(scrap - slot.first)
+  }
+
+  Segment { from: Point { x: 0, y: 0 }, to: Point { x: 0, y: 0 }, line: 0 }
+}
+
 pub inline fn Sheet.segment(self, scrap: Scrap) -> Segment {
+  claim result == @stored(scrap)
+
   slot = @slots[scrap / slot_size]
   @pages[slot.page].segment(scrap - slot.first)
 }
 
+// The number of a page's first scrap, and how many it has.
+pub fn Sheet.span_of(self, page: Int) -> (Scrap, Size) { (@firsts[page], @pages[page].size) }
+
+pub spec fn Sheet.has(self, scrap: Int) -> Bool {
+  any number, page in @pages { @firsts[number] <= scrap < @firsts[number] + page.size }
+}
+
+pub proof fn nothing_is_lost(sheet: Sheet, segment: Segment) {
+  require sheet.input().has(segment)
+  claim any scrap: Int { sheet.has(scrap) and sheet.stored(scrap) == segment }
+
+  number = sheet.pages.find_where(page => page.input.has(segment)) else 0
+  page = sheet.pages[number]
+  prove page.input.has(segment)
+  prove every index in 0..page.size {
+    sheet.has(sheet.firsts[number] + index)
+      and sheet.stored(sheet.firsts[number] + index) == page.stored(index)
+  }
+}
+
+// Where an end is, for claims to use.
+pub spec fn Sheet.position(self, end: Int) -> Point {
+  if end % 2 == 0 { @stored(end / 2).from } else { @stored(end / 2).to }
+}
+
+// Where the other end of its segment is.
+pub spec fn Sheet.far_position(self, end: Int) -> Point {
+  if end % 2 == 0 { @stored(end / 2).to } else { @stored(end / 2).from }
+}
+
 // An end's segment, turned so that it starts at that end.
 pub inline fn Sheet.segment_from(self, end: End) -> Segment {
+  claim result.from == @position(end) and result.to == @far_position(end)
+  claim result.line == @stored(end / 2).line
+
   Segment { from, to, line } = @segment(end / 2)
 
   // Half of all scraps are reversed, at random, so a branch here would be slow.
@@ -61,7 +172,11 @@ pub inline fn Sheet.segment_from(self, end: End) -> Segment {
   }
 }
 
-pub fn Sheet.point(self, end: End) -> Point { @segment_from(end).from }
+pub fn Sheet.point(self, end: End) -> Point {
+  claim result == @position(end)
+
+  @segment_from(end).from
+}
 
 pub fn Sheet.line(self, scrap: Scrap) -> Int { @segment(scrap).line }
 

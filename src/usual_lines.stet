@@ -6,7 +6,7 @@
 // byte at a time, to note where its digits are, and the rest only have to match that form.
 import masks
 import splitmix
-import ./pages { Ends, Rows }
+import ./records { Ends, Rows }
 
 pub const separators = ascii_set(" \t\r,")
 const digits = ascii_set("0123456789")
