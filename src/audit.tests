@@ -1,3 +1,5 @@
+import ./accounts { accounts_for }
+import ./discards { Dropped }
 import ./drawing { drawn, sheet_of }
 import ./plan as plans
 import ./tiles { Tiles }
@@ -61,4 +63,16 @@ test "each slip in the accounts is caught" {
   }
 
   expect not accounts_for(job, sample())
+}
+
+test "a double has to match within half of the shorter one's length" {
+  miss = each(5, 6)
+  sheet = sheet_of(drawn([[0, 0, 10, 0], [10 + miss, 0, 0, 0]]), Tiles.new(9))
+  job = Plan {
+    cuts: [Cut { runs: [[0]], is_closed: false }],
+    open_ends: [],
+    discards: [Dropped { scrap: 1, why: :double_of(0) }],
+  }
+
+  expect accounts_for(job, sheet) == (miss == 5)
 }

@@ -10,7 +10,11 @@ import ./sheet { Sheet }
 // aren't empty. In a closed cut, the last scrap is joined back to the first.
 pub data Cut { runs: List<List<End>>, is_closed: Bool }
 
-pub fn Cut.size(self) -> Size { @runs.sum(run => run.size) }
+pub fn Cut.size(self) -> Size {
+  claim result == @runs.flat_map(run => run).size
+
+  @runs.sum(run => run.size)
+}
 
 pub fn Cut.start(self) -> End { @runs[0][0] }
 

@@ -14,13 +14,16 @@ pub type Why = zero_length | double_of(Scrap) | speck
 // Passes on each discard, while the scraps of the next ones are loaded.
 pub inline fn each_loaded(discards: [Dropped], sheet: Sheet, visit: fn(Dropped)) {
   for index, dropped in discards {
-    if discards.get(index + look_ahead) is some(coming) {
-      sheet.prefetch(coming.scrap)
-      if coming.why is :double_of(original) { sheet.prefetch(original) }
-    }
-
+    load_ahead(discards, index, sheet)
     visit(dropped)
   }
+}
+
+// Starts loading the scraps of a discard that comes a little after this one.
+pub inline fn load_ahead(discards: [Dropped], index: Size, sheet: Sheet) {
+  coming = discards.get(index + look_ahead) else return
+  sheet.prefetch(coming.scrap)
+  if coming.why is :double_of(original) { sheet.prefetch(original) }
 }
 
 // Deals them out by page, and then sorts each page's by line.

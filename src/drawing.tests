@@ -65,7 +65,11 @@ pub fn sheet_of(segments: [Segment], tiles: Tiles, page_size: Size = 16) -> Shee
 // The scraps in the order of their lines.
 pub fn scraps_of(sheet: Sheet) -> List<Scrap> {
   var scraps = List<Scrap>()
-  sheet.each_page((first, size) => for index in 0..size { scraps.push(first + u32(index)) })
+  for page in 0..sheet.page_count() {
+    (first, size) = sheet.span_of(page)
+    for index in 0..size { scraps.push(first + u32(index)) }
+  }
+
   scraps.sorted_by(scrap => sheet.line(scrap))
 }
 

@@ -17,6 +17,8 @@ pub spec fn squared_gap(a: Point, b: Point) -> Int {
 }
 
 pub fn squared_distance(a: Point, b: Point) -> i128 {
+  claim result == squared_gap(a, b)
+
   dx = i128(a.x - b.x)
   dy = i128(a.y - b.y)
   dx * dx + dy * dy

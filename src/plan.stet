@@ -1,10 +1,12 @@
 // Turns loose segments into a plan for the cutter.
+import ./accounts
 import ./audit
 import ./cuts { Cut }
 import ./discards { Dropped }
 import ./gaps { OpenEnd }
 import ./geometry { is_within }
 import ./order
+import ./rules
 import ./runs { Joined }
 import ./sheet { Sheet }
 import ./stitching
@@ -19,11 +21,11 @@ pub data Plan {
 }
 
 pub fn make(sheet: Sheet) -> Plan {
-  claim audit.accounts_for(result, sheet)
+  claim rules.are_kept(result, sheet)
   claim audit.joins_are_close(result, sheet, sheet.tiles.tolerance)
 
   plan = draft(sheet)
-  if not audit.accounts_for(plan, sheet) { panic("the plan loses or repeats a segment") }
+  if not accounts.accounts_for(plan, sheet) { panic("the plan loses or repeats a segment") }
   if not audit.joins_are_close(plan, sheet, sheet.tiles.tolerance) {
     panic("the plan joins ends that are too far apart")
   }

@@ -129,7 +129,11 @@ pub inline fn Sheet.segment(self, scrap: Scrap) -> Segment {
 pub fn Sheet.span_of(self, page: Int) -> (Scrap, Size) { (@firsts[page], @pages[page].size) }
 
 pub spec fn Sheet.has(self, scrap: Int) -> Bool {
-  any number, page in @pages { @firsts[number] <= scrap < @firsts[number] + page.size }
+  any page in 0..@pages.size { @is_on_page(scrap, page) }
+}
+
+pub spec fn Sheet.is_on_page(self, scrap: Int, page: Int) -> Bool {
+  0 <= page < @pages.size and @firsts[page] <= scrap < @firsts[page] + @pages[page].size
 }
 
 pub proof fn nothing_is_lost(sheet: Sheet, segment: Segment) {
@@ -217,11 +221,6 @@ pub inline fn Sheet.prefetch(self, scrap: Scrap) {
 
 // Every scrap's number is below this, but not every such number is a scrap's.
 pub fn Sheet.scrap_limit(self) -> Size { @slots.size * slot_size }
-
-// Passes on the number of each page's first scrap, and how many it has.
-pub fn Sheet.each_page(self, visit: fn(Scrap, Size)) {
-  for number, page in @pages { visit(@firsts[number], page.size) }
-}
 
 // Starts loading the bin's scraps, and returns how many there are.
 pub fn Sheet.prefetch_bin(self, bin: Bin) -> Size {

@@ -1,0 +1,62 @@
+// The rules that every plan is proved to keep. None of this runs, so it's written to be read.
+import ./cuts { Cut }
+import ./discards { Dropped }
+import ./ends { End }
+import ./geometry { Point, Segment, no_farther, squared_gap }
+import ./plan { Plan }
+import ./sheet { Sheet }
+
+pub spec fn are_kept(plan: Plan, sheet: Sheet) -> Bool {
+  uses_each_once(plan, sheet) and reasons_are_true(plan, sheet)
+}
+
+// The end at which the knife enters each of a cut's scraps, in order.
+pub spec fn entries_of(cut: Cut) -> [End] { cut.runs.flat_map(run => run) }
+
+pub spec fn cut_scraps(cuts: [Cut]) -> [Int] {
+  cuts.flat_map(cut => entries_of(cut)).map(entry => entry / 2)
+}
+
+pub spec fn used_scraps(plan: Plan) -> [Int] {
+  cut_scraps(plan.cuts) + plan.discards.map(dropped => Int(dropped.scrap))
+}
+
+// What's cut and what's discarded are together just the segments that were read, each with its own
+// ends and its own line.
+pub spec fn uses_each_once(plan: Plan, sheet: Sheet) -> Bool {
+  is_permutation(used_scraps(plan).map(scrap => sheet.stored(scrap)), sheet.input())
+}
+
+pub spec fn reasons_are_true(plan: Plan, sheet: Sheet) -> Bool {
+  every dropped in plan.discards { is_true(dropped, plan, sheet) }
+}
+
+pub spec fn is_true(dropped: Dropped, plan: Plan, sheet: Sheet) -> Bool {
+  segment = sheet.stored(dropped.scrap)
+  match dropped.why {
+    :zero_length => segment.from == segment.to
+    :speck =>
+      segment.from != segment.to and no_farther(segment.from, segment.to, sheet.tiles.tolerance)
+    :double_of(scrap) => is_original(scrap, plan)
+      and sheet.stored(scrap).line < segment.line
+      and are_twins(segment, sheet.stored(scrap), sheet.tiles.tolerance)
+  }
+}
+
+// A double has to name a segment that's cut, or a speck.
+pub spec fn is_original(scrap: Int, plan: Plan) -> Bool {
+  cut_scraps(plan.cuts).has(scrap)
+    or any dropped in plan.discards { dropped.scrap == scrap and dropped.why == :speck }
+}
+
+pub spec fn are_twins(a: Segment, b: Segment, tolerance: Int) -> Bool {
+  shorter = min(squared_gap(a.from, a.to), squared_gap(b.from, b.to))
+  (ends_match(a.from, b.from, shorter, tolerance) and ends_match(a.to, b.to, shorter, tolerance))
+    or (ends_match(a.from, b.to, shorter, tolerance)
+      and ends_match(a.to, b.from, shorter, tolerance))
+}
+
+// They're within the tolerance, and within half of the length.
+pub spec fn ends_match(a: Point, b: Point, squared_length: Int, tolerance: Int) -> Bool {
+  no_farther(a, b, tolerance) and 4 * squared_gap(a, b) <= squared_length
+}
