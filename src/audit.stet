@@ -1,63 +1,93 @@
 // Checks a finished plan against the input, so that a bug in the fast code can't spoil a sheet of
-// vinyl.
+// vinyl. A plan that passes is proved to keep the rules in rules.stet.
 import parallel
+import ./accounts
 import ./cuts { Cut }
 import ./ends { End }
-import ./geometry { Segment, Tolerance, is_close, is_within }
+import ./geometry { is_within }
 import ./plan { Plan }
-import ./sheet { Scrap, Sheet }
-import ./tiles { Bin, bin_count }
+import ./rules { are_joinable, is_joined_up }
+import ./sheet { Sheet }
+import ./survey
 
-// No join spans more than the tolerance, including the one that closes a cut.
-pub fn joins_are_close(plan: Plan, sheet: Sheet, tolerance: Tolerance) -> Bool {
-  bins = runs_by_bin(plan.cuts, sheet)
-  parallel.find_where(plan.cuts, cut => has_wide_seam(sheet, cut, tolerance)) is none
-    and parallel.find_where(bins, bin => has_wide_join(sheet, bin, tolerance)) is none
+pub table Flaw | message: Str {
+  bad_accounts | "loses or repeats a segment, or gives a false reason"
+  wide_join    | "joins ends that are too far apart"
 }
 
-// Looks at the joins between the cut's runs.
-fn has_wide_seam(sheet: Sheet, cut: Cut, tolerance: Tolerance) -> Bool {
+// Fails with a Flaw.
+pub fn check(plan: Plan, sheet: Sheet) {
+  claim if succeeds { rules.are_kept(plan, sheet) }
+
+  if not accounts.accounts_for(plan, sheet) { fail Flaw.bad_accounts }
+  check_cuts(plan.cuts, sheet)
+}
+
+fn check_cuts(cuts: [Cut], sheet: Sheet) {
+  claim if succeeds {
+    every cut in cuts { rules.joins_are_close(cut, sheet) }
+  }
+
+  (runs, firsts) = runs_of(cuts)
+  if not survey.are_joined_up(runs, sheet) { fail Flaw.wide_join }
+  prove every index, cut in cuts {
+    every n, run in cut.runs { run == runs[firsts[index] + n] and is_joined_up(run, sheet) }
+  }
+
+  if parallel.map(cuts, cut => has_close_seams(cut, sheet)).has(false) { fail Flaw.wide_join }
+}
+
+// Returns all the runs in one list, and the position of each cut's first.
+fn runs_of(cuts: [Cut]) -> (List<[End]>, List<Size>) {
+  claim result.1.size == cuts.size
+  claim every index, cut in cuts { has_runs_at(result.0, result.1[index], cut.runs) }
+
+  var runs = List<[End]>(), firsts = List<Size>()
+  for index, cut in cuts {
+    invariant firsts.size == index
+    invariant every done in 0..index { has_runs_at(runs, firsts[done], cuts[done].runs) }
+
+    firsts.push(runs.size)
+    for n, run in cut.runs {
+      invariant every done in 0..index { has_runs_at(runs, firsts[done], cuts[done].runs) }
+      invariant runs.size == firsts[index] + n and has_runs_at(runs, firsts[index], cut.runs[..n])
+
+      runs.push(run)
+    }
+  }
+
+  (runs, firsts)
+}
+
+spec fn has_runs_at(all: [[End]], first: Int, runs: [List<End>]) -> Bool {
+  0 <= first <= all.size - runs.size and every n, run in runs { all[first + n] == run }
+}
+
+// Looks at the joins between the cut's runs, and the one that closes it.
+fn has_close_seams(cut: Cut, sheet: Sheet) -> Bool {
+  proved require every run in cut.runs { is_joined_up(run, sheet) }
+  claim if result { rules.joins_are_close(cut, sheet) }
+
+  var last = cut.start()
   for index, run in cut.runs {
-    before = if index > 0 {
-      cut.end_before(index, 0)
-    } else if cut.is_closed {
-      cut.finish()
-    } else {
-      continue
+    invariant is_joined_up(joined(cut.runs[..index]), sheet)
+    invariant if index > 0 {
+      joined(cut.runs[..index]).last() == last
+        and joined(cut.runs[..index]).first() == cut.runs[0][0]
     }
 
-    if not is_within(sheet.point(before), sheet.point(run[0]), tolerance) { return true }
+    if index > 0 and not can_join(last, run[0], sheet) { return false }
+    prove joined(cut.runs[..index + 1]) == joined(cut.runs[..index]) + run
+    last = run[run.size - 1]
   }
 
-  false
+  not cut.is_closed or can_join(last, cut.start(), sheet)
 }
 
-// Every run is in one of these. Most lie in one bin, whose scraps are quicker to load together.
-data BinRuns { bin: Bin, runs: List<[End]> }
+spec fn joined(runs: [List<End>]) -> [End] { runs.flat_map(run => run) }
 
-fn runs_by_bin(cuts: [Cut], sheet: Sheet) -> List<BinRuns> {
-  var runs = List<[End]>(), found = List.filled_by(bin_count, bin => BinRuns { bin, runs: [] })
-  for cut in cuts {
-    for run in cut.runs { runs.push(run) }
-  }
+fn can_join(entry: End, next: End, sheet: Sheet) -> Bool {
+  claim result == are_joinable(entry, next, sheet)
 
-  bins = parallel.map(runs, run => sheet.bin_of(run[0] / 2))
-  for index, run in runs { found[bins[index]].runs.push(run) }
-  found
-}
-
-// Looks at the joins within each run.
-simd fn has_wide_join(sheet: Sheet, group: BinRuns, tolerance: Tolerance) -> Bool {
-  if group.runs.is_empty() { return false }
-  _ = sheet.prefetch_bin(group.bin)
-  for run in group.runs {
-    var knife = sheet.point(run[0])
-    for entry in run {
-      segment = sheet.segment_from(entry)
-      if not is_close(knife, segment.from, tolerance) { return true }
-      knife = segment.to
-    }
-  }
-
-  false
+  is_within(sheet.segment_from(entry).to, sheet.point(next), sheet.tiles.tolerance)
 }

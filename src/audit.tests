@@ -5,7 +5,7 @@ import ./plan as plans
 import ./tiles { Tiles }
 
 // A triangle with gaps of 1, 2 and 3, and then a discard of each kind.
-fn sample() -> Sheet {
+fn sample(tolerance: Int = 3) -> Sheet {
   segments = drawn([
     [0, 0, 100, 0],
     [101, 0, 50, 80],
@@ -15,21 +15,16 @@ fn sample() -> Sheet {
     [500, 0, 501, 0],
   ])
 
-  sheet_of(segments, Tiles.new(3))
+  sheet_of(segments, Tiles.new(tolerance))
 }
 
-test "a join that's too wide is caught, within a cut or where it closes" {
-  var job = plans.make(sample())
-  expect joins_are_close(job, sample(), 3) and not joins_are_close(job, sample(), 2)
-  job.cuts[0].is_closed = false
-  expect joins_are_close(job, sample(), 2) and not joins_are_close(job, sample(), 1)
-}
-
-test "a join that's too wide is caught between two runs" {
-  var job = plans.make(sample())
-  entries = job.cuts[0].runs.flatten()
-  job.cuts[0] = Cut { runs: entries.map(entry => [entry]), is_closed: false }
-  expect joins_are_close(job, sample(), 2) and not joins_are_close(job, sample(), 1)
+test "a join that's too wide is caught, within a run, between two or where it closes" {
+  runs: List<List<End>> = if each(false, true) { [[0, 2, 4]] } else { [[0], [2], [4]] }
+  (closed, open) = ([Cut { runs, is_closed: true }], [Cut { runs, is_closed: false }])
+  expect check_cuts(closed, sample(3)) succeeds
+  expect check_cuts(closed, sample(2)) fails :wide_join
+  expect check_cuts(open, sample(2)) succeeds
+  expect check_cuts(open, sample(1)) fails :wide_join
 }
 
 type Slip =

@@ -5,9 +5,12 @@ import ./gaps { OpenEnd }
 import ./geometry { Point, distance }
 import ./output { Printer, Stretch, stretches }
 import ./plan { Plan }
+import ./rules
 import ./sheet { Sheet }
 
 pub fn print(plan: Plan, sheet: Sheet) {
+  proved require rules.are_kept(plan, sheet)
+
   var printer = Printer.new()
   printer.print_each(
     stretches(plan.cuts),

@@ -1,5 +1,4 @@
 // Turns loose segments into a plan for the cutter.
-import ./accounts
 import ./audit
 import ./cuts { Cut }
 import ./discards { Dropped }
@@ -22,14 +21,9 @@ pub data Plan {
 
 pub fn make(sheet: Sheet) -> Plan {
   claim rules.are_kept(result, sheet)
-  claim audit.joins_are_close(result, sheet, sheet.tiles.tolerance)
 
   plan = draft(sheet)
-  if not accounts.accounts_for(plan, sheet) { panic("the plan loses or repeats a segment") }
-  if not audit.joins_are_close(plan, sheet, sheet.tiles.tolerance) {
-    panic("the plan joins ends that are too far apart")
-  }
-
+  audit.check(plan, sheet) catch flaw { panic("the plan {flaw.message}") }
   plan
 }
 

@@ -7,7 +7,9 @@ import ./plan { Plan }
 import ./sheet { Sheet }
 
 pub spec fn are_kept(plan: Plan, sheet: Sheet) -> Bool {
-  uses_each_once(plan, sheet) and reasons_are_true(plan, sheet)
+  uses_each_once(plan, sheet)
+    and reasons_are_true(plan, sheet)
+    and plan.cuts.all(cut => joins_are_close(cut, sheet))
 }
 
 // The end at which the knife enters each of a cut's scraps, in order.
@@ -59,4 +61,21 @@ pub spec fn are_twins(a: Segment, b: Segment, tolerance: Int) -> Bool {
 // They're within the tolerance, and within half of the length.
 pub spec fn ends_match(a: Point, b: Point, squared_length: Int, tolerance: Int) -> Bool {
   no_farther(a, b, tolerance) and 4 * squared_gap(a, b) <= squared_length
+}
+
+// No join spans more than the tolerance, including the one that closes a cut.
+pub spec fn joins_are_close(cut: Cut, sheet: Sheet) -> Bool {
+  entries = entries_of(cut)
+  entries.size > 0
+    and is_joined_up(entries, sheet)
+    and (not cut.is_closed or are_joinable(entries[entries.size - 1], entries[0], sheet))
+}
+
+pub spec fn is_joined_up(entries: [End], sheet: Sheet) -> Bool {
+  every n in 1..entries.size { are_joinable(entries[n - 1], entries[n], sheet) }
+}
+
+// Whether the knife leaves one scrap within the tolerance of where it enters the next.
+pub spec fn are_joinable(entry: End, next: End, sheet: Sheet) -> Bool {
+  no_farther(sheet.far_position(entry), sheet.position(next), sheet.tiles.tolerance)
 }

@@ -196,6 +196,28 @@ pub inline fn Sheet.each_entered(self, entries: [End], visit: fn(Segment)) {
   }
 }
 
+// Fills in both ends of each entry's segment, in the order that the knife meets them.
+pub inline fn Sheet.load_route(self, entries: [End], edit route: [Point]) {
+  require route.size == 2 * entries.size
+  claim @is_route_of(route, entries)
+
+  for n, entry in entries {
+    invariant every done in 0..n {
+      route[2 * done] == @position(entries[done])
+        and route[2 * done + 1] == @far_position(entries[done])
+    }
+
+    segment = @segment_from(entry)
+    (route[2 * n], route[2 * n + 1]) = (segment.from, segment.to)
+  }
+}
+
+pub spec fn Sheet.is_route_of(self, route: [Point], entries: [End]) -> Bool {
+  route.size == 2 * entries.size and every n, entry in entries {
+    route[2 * n] == @position(entry) and route[2 * n + 1] == @far_position(entry)
+  }
+}
+
 pub fn Sheet.page_count(self) -> Size { @pages.size }
 
 pub fn Sheet.bin_of(self, scrap: Scrap) -> Bin { @tiles.bin(@segment(scrap).from) }

@@ -7,12 +7,15 @@ import ./geometry { Point }
 import ./millimeters
 import ./output { Stretch, stretches, write_each }
 import ./plan { Plan }
+import ./rules
 import ./sheet { Sheet }
 
 // A millimeter, which keeps strokes on the edge visible, and the page from being empty.
 const margin = 1_000_000
 
 pub fn write(plan: Plan, sheet: Sheet, add: fn([u8]) fails io.Error) {
+  proved require rules.are_kept(plan, sheet)
+
   add(header(plan, sheet))
   write_each(
     stretches(plan.cuts),
