@@ -4,15 +4,18 @@ import parallel
 import ./accounts
 import ./cuts { Cut }
 import ./ends { End }
+import ./extents { Extent }
 import ./geometry { is_within }
+import ./nesting { is_extent_of }
 import ./plan { Plan }
-import ./rules { are_joinable, is_joined_up }
+import ./rules { are_joinable, entries_of, is_joined_up }
 import ./sheet { Sheet }
-import ./survey
+import ./survey { is_sound }
 
 pub table Flaw | message: Str {
   bad_accounts | "loses or repeats a segment, or gives a false reason"
   wide_join    | "joins ends that are too far apart"
+  outer_first  | "may cut a shape after one around it"
 }
 
 // Fails with a Flaw.
@@ -28,13 +31,30 @@ fn check_cuts(cuts: [Cut], sheet: Sheet) {
     every cut in cuts { rules.joins_are_close(cut, sheet) }
   }
 
+  claim if succeeds { rules.inner_come_first(cuts, sheet) }
+
   (runs, firsts) = runs_of(cuts)
-  if not survey.are_joined_up(runs, sheet) { fail Flaw.wide_join }
+  parts = survey.measure(runs, sheet) else fail Flaw.wide_join
   prove every index, cut in cuts {
-    every n, run in cut.runs { run == runs[firsts[index] + n] and is_joined_up(run, sheet) }
+    every n, run in cut.runs {
+      run == runs[firsts[index] + n] and is_sound(run, parts[firsts[index] + n], sheet)
+    }
   }
 
   if parallel.map(cuts, cut => has_close_seams(cut, sheet)).has(false) { fail Flaw.wide_join }
+  octagons = parallel.filled_by(cuts.size, n => octagon_of(cuts[n], parts[firsts[n]..], sheet))
+  if not nesting.are_in_order(cuts, octagons, sheet) { fail Flaw.outer_first }
+}
+
+// `parts` starts with the extent of each of the cut's runs.
+fn octagon_of(cut: Cut, parts: [Extent], sheet: Sheet) -> Extent {
+  proved require parts.size >= cut.runs.size
+  proved require every n, run in cut.runs { is_sound(run, parts[n], sheet) }
+  claim is_extent_of(result, entries_of(cut), sheet)
+
+  whole = Extent.around_all(parts[..cut.runs.size])
+  proof nesting.runs_make_up_a_cut(cut, parts[..cut.runs.size], whole, sheet)
+  whole
 }
 
 // Returns all the runs in one list, and the position of each cut's first.

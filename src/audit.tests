@@ -1,6 +1,6 @@
 import ./accounts { accounts_for }
 import ./discards { Dropped }
-import ./drawing { drawn, sheet_of }
+import ./drawing { drawn, polygon, sheet_of, square }
 import ./plan as plans
 import ./tiles { Tiles }
 
@@ -70,4 +70,28 @@ test "a double has to match within half of the shorter one's length" {
   }
 
   expect accounts_for(job, sheet) == (miss == 5)
+}
+
+test "a shape that's cut after the one around it is caught" {
+  side = 1_000_000
+  inner = match each(0..3) {
+    0 => square(10, 10, 500)
+    // These have the frame's own octagon, and the last has its scan lines too.
+    depth => polygon([
+      (0, 0),
+      (side / 2, if depth == 1 { 100_000 } else { 1 }),
+      (side, 0),
+      (side, side / 2),
+      (side, side),
+      (side / 2, side),
+      (0, side),
+      (0, side / 2),
+    ])
+  }
+
+  sheet = sheet_of(drawn(square(0, 0, side) + inner), Tiles.new(0))
+  frame = Cut { runs: [[0, 2], [4, 6]], is_closed: true }
+  hole = Cut { runs: List.filled_by(inner.size, n => [u32(8 + 2 * n)]), is_closed: true }
+  expect check_cuts([hole, frame], sheet) succeeds
+  expect check_cuts([frame, hole], sheet) fails :outer_first
 }

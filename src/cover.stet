@@ -6,6 +6,12 @@ import ./geometry { Point }
 
 const scan_lines = 256
 
+// Whether `a` covers less than `b`, on the scan lines or, if those can't tell, by its area.
+pub fn is_less(a: [Point], b: [Point], heights: Span) -> Bool {
+  (a_length, b_length) = (scanned_length(a, heights), scanned_length(b, heights))
+  a_length < b_length or (a_length == b_length and doubled_area(a).is_below(doubled_area(b)))
+}
+
 // An edge that isn't level. `direction` is 1 if the outline goes up it, and -1 if down.
 data Edge { lower: Point, upper: Point, direction: Int }
 

@@ -36,6 +36,24 @@ pub simd fn Extent.around(points: [Point]) -> Extent {
   }
 }
 
+pub fn Extent.around_all(parts: [Extent]) -> Extent {
+  require not parts.is_empty()
+  claim every outer: Extent {
+    result.fits_in(outer) == parts.all(part => part.fits_in(outer))
+  }
+
+  var whole = parts[0]
+  for n in 1..parts.size {
+    invariant every outer: Extent {
+      whole.fits_in(outer) == parts[..n].all(part => part.fits_in(outer))
+    }
+
+    whole.include_all(parts[n])
+  }
+
+  whole
+}
+
 pub fn Extent.include(edit self, point: Point) {
   // It grows as far as the point, and no farther.
   claim every outer: Extent {

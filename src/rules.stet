@@ -2,6 +2,7 @@
 import ./cuts { Cut }
 import ./discards { Dropped }
 import ./ends { End }
+import ./extents { Extent }
 import ./geometry { Point, Segment, no_farther, squared_gap }
 import ./plan { Plan }
 import ./sheet { Sheet }
@@ -10,6 +11,7 @@ pub spec fn are_kept(plan: Plan, sheet: Sheet) -> Bool {
   uses_each_once(plan, sheet)
     and reasons_are_true(plan, sheet)
     and plan.cuts.all(cut => joins_are_close(cut, sheet))
+    and inner_come_first(plan.cuts, sheet)
 }
 
 // The end at which the knife enters each of a cut's scraps, in order.
@@ -78,4 +80,45 @@ pub spec fn is_joined_up(entries: [End], sheet: Sheet) -> Bool {
 // Whether the knife leaves one scrap within the tolerance of where it enters the next.
 pub spec fn are_joinable(entry: End, next: End, sheet: Sheet) -> Bool {
   no_farther(sheet.far_position(entry), sheet.position(next), sheet.tiles.tolerance)
+}
+
+pub spec fn inner_come_first(cuts: [Cut], sheet: Sheet) -> Bool {
+  every later in 0..cuts.size {
+    every earlier in 0..later {
+      may_follow(entries_of(cuts[later]), entries_of(cuts[earlier]), sheet)
+    }
+  }
+}
+
+// A shape may only follow one that it lies within if it reaches as far in all eight directions.
+pub spec fn may_follow(later: [End], earlier: [End], sheet: Sheet) -> Bool {
+  not lies_within(later, earlier, sheet) or every octagon: Extent {
+    surrounds(octagon, later, sheet) == surrounds(octagon, earlier, sheet)
+  }
+}
+
+// Whether `inner` is in the convex hull of `outer`: it stays behind every straight line that
+// `outer` does. That's so of any shape that's inside another, however "inside" is defined.
+pub spec fn lies_within(inner: [End], outer: [End], sheet: Sheet) -> Bool {
+  every a: Int {
+    every b: Int {
+      every limit: Int {
+        if stays_behind(outer, a, b, limit, sheet) { stays_behind(inner, a, b, limit, sheet) }
+      }
+    }
+  }
+}
+
+// Whether ax + by is at most the limit at both ends of each scrap.
+pub spec fn stays_behind(entries: [End], a: Int, b: Int, limit: Int, sheet: Sheet) -> Bool {
+  every entry in entries {
+    a * sheet.position(entry).x + b * sheet.position(entry).y <= limit
+      and a * sheet.far_position(entry).x + b * sheet.far_position(entry).y <= limit
+  }
+}
+
+pub spec fn surrounds(octagon: Extent, entries: [End], sheet: Sheet) -> Bool {
+  every entry in entries {
+    octagon.holds(sheet.position(entry)) and octagon.holds(sheet.far_position(entry))
+  }
 }

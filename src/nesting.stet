@@ -1,0 +1,117 @@
+// The part of the audit that checks that inner shapes come first.
+import parallel
+import ./cover
+import ./cuts { Cut }
+import ./ends { End }
+import ./extents { Extent, Span, inner_is_due_first }
+import ./rules { entries_of, lies_within, stays_behind, surrounds }
+import ./sheet { Sheet }
+
+// Whether it's the smallest octagon around these scraps.
+pub spec fn is_extent_of(extent: Extent, entries: [End], sheet: Sheet) -> Bool {
+  every outer: Extent { extent.fits_in(outer) == surrounds(outer, entries, sheet) }
+}
+
+// `parts` has the extent of each of the cut's runs.
+pub proof fn runs_make_up_a_cut(cut: Cut, parts: [Extent], whole: Extent, sheet: Sheet) {
+  require parts.size == cut.runs.size
+  require every n, run in cut.runs { is_extent_of(parts[n], run, sheet) }
+  require every outer: Extent {
+    whole.fits_in(outer) == parts.all(part => part.fits_in(outer))
+  }
+
+  claim is_extent_of(whole, entries_of(cut), sheet)
+
+  prove every outer: Extent {
+    surrounds(outer, entries_of(cut), sheet) == cut.runs.all(run => surrounds(outer, run, sheet))
+  }
+}
+
+pub fn are_in_order(cuts: [Cut], octagons: [Extent], sheet: Sheet) -> Bool {
+  proved require octagons.size == cuts.size
+  proved require every n, cut in cuts { is_extent_of(octagons[n], entries_of(cut), sheet) }
+  claim if result { rules.inner_come_first(cuts, sheet) }
+
+  if not are_due_in_order(octagons) { return false }
+  prove every later in 0..cuts.size {
+    every earlier in 0..later {
+      rules.may_follow(entries_of(cuts[later]), entries_of(cuts[earlier]), sheet)
+    }
+  } by {
+    what_is_due_later_may_follow(
+      entries_of(cuts[later]),
+      octagons[later],
+      entries_of(cuts[earlier]),
+      octagons[earlier],
+      sheet,
+    )
+  }
+
+  are_ties_settled(cuts, octagons, sheet)
+}
+
+fn are_due_in_order(octagons: [Extent]) -> Bool {
+  claim if result {
+    every later in 0..octagons.size {
+      every earlier in 0..later { octagons[earlier].due() <= octagons[later].due() }
+    }
+  }
+
+  for n in 1..octagons.size {
+    if octagons[n - 1].due() > octagons[n].due() { return false }
+  }
+
+  true
+}
+
+proof fn what_is_due_later_may_follow(
+  later: [End],
+  inner: Extent,
+  earlier: [End],
+  outer: Extent,
+  sheet: Sheet,
+) {
+  require is_extent_of(inner, later, sheet), is_extent_of(outer, earlier, sheet)
+  require outer.due() <= inner.due()
+  claim rules.may_follow(later, earlier, sheet)
+
+  if not lies_within(later, earlier, sheet) { return }
+  prove outer.fits_in(outer)
+  an_octagon_is_convex(outer, later, earlier, sheet)
+  if inner != outer { inner_is_due_first(inner, outer) }
+}
+
+proof fn an_octagon_is_convex(octagon: Extent, inner: [End], outer: [End], sheet: Sheet) {
+  require lies_within(inner, outer, sheet), surrounds(octagon, outer, sheet)
+  claim surrounds(octagon, inner, sheet)
+
+  a_strip_is_convex(1, 0, octagon.x, inner, outer, sheet)
+  a_strip_is_convex(0, 1, octagon.y, inner, outer, sheet)
+  a_strip_is_convex(1, 1, octagon.sum, inner, outer, sheet)
+  a_strip_is_convex(1, -1, octagon.difference, inner, outer, sheet)
+}
+
+proof fn a_strip_is_convex(a: Int, b: Int, span: Span, inner: [End], outer: [End], sheet: Sheet) {
+  require -1 <= a <= 1, -1 <= b <= 1, lies_within(inner, outer, sheet)
+  require stays_behind(outer, a, b, span.high, sheet), stays_behind(outer, -a, -b, -span.low, sheet)
+  claim stays_behind(inner, a, b, span.high, sheet), stays_behind(inner, -a, -b, -span.low, sheet)
+}
+
+// Cuts that are due together have to be in order of their heights, and then of how much they cover.
+// So of any two that have the same octagon, the later doesn't cover less.
+fn are_ties_settled(cuts: [Cut], octagons: [Extent], sheet: Sheet) -> Bool {
+  var tied = List<Size>()
+  for n in 1..cuts.size {
+    (a, b) = (octagons[n - 1], octagons[n])
+    if a.due() != b.due() { continue }
+    if (a.y.low, a.y.high) > (b.y.low, b.y.high) { return false }
+    if a.y == b.y and cuts[n - 1].is_closed { tied.push(n) }
+  }
+
+  not parallel
+    .map(
+      tied,
+      n => cover.is_less(cuts[n].outline(sheet), cuts[n - 1].outline(sheet), octagons[n].y),
+    )
+    .has(true)
+}
