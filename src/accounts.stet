@@ -143,7 +143,7 @@ fn scraps_cut_by(cuts: [Cut], start: Size, end: Size, sheet: Sheet) -> ScrapSet 
         invariant only_cut(found, cuts)
 
         prove entries_of(cuts[index]).has(entry)
-        prove cuts.flat_map(cut => entries_of(cut)).has(entry)
+        prove rules.all_entries(cuts).has(entry)
         found.add(entry / 2)
       }
     }

@@ -16,6 +16,7 @@ pub table Flaw | message: Str {
   bad_accounts | "loses or repeats a segment, or gives a false reason"
   wide_join    | "joins ends that are too far apart"
   outer_first  | "may cut a shape after one around it"
+  copy_cut     | "cuts two segments with the same ends"
 }
 
 // Fails with a Flaw.
@@ -32,15 +33,17 @@ fn check_cuts(cuts: [Cut], sheet: Sheet) {
   }
 
   claim if succeeds { rules.inner_come_first(cuts, sheet) }
+  claim if succeeds { rules.have_no_copy(rules.all_entries(cuts), sheet) }
 
   (runs, firsts) = runs_of(cuts)
-  parts = survey.measure(runs, sheet) else fail Flaw.wide_join
+  parts = survey.measure(runs, sheet)
   prove every index, cut in cuts {
     every n, run in cut.runs {
       run == runs[firsts[index] + n] and is_sound(run, parts[firsts[index] + n], sheet)
     }
   }
 
+  proof runs_have_every_entry(cuts, runs, firsts)
   if parallel.map(cuts, cut => has_close_seams(cut, sheet)).has(false) { fail Flaw.wide_join }
   octagons = parallel.filled_by(cuts.size, n => octagon_of(cuts[n], parts[firsts[n]..], sheet))
   if not nesting.are_in_order(cuts, octagons, sheet) { fail Flaw.outer_first }
@@ -81,6 +84,19 @@ fn runs_of(cuts: [Cut]) -> (List<[End]>, List<Size>) {
 
 spec fn has_runs_at(all: [[End]], first: Int, runs: [List<End>]) -> Bool {
   0 <= first <= all.size - runs.size and every n, run in runs { all[first + n] == run }
+}
+
+proof fn runs_have_every_entry(cuts: [Cut], runs: [[End]], firsts: [Size]) {
+  require firsts.size == cuts.size, every n, cut in cuts { has_runs_at(runs, firsts[n], cut.runs) }
+  claim every entry in rules.all_entries(cuts) { runs.flat_map(run => run).has(entry) }
+
+  prove every cut in cuts {
+    every run in cut.runs { runs.has(run) }
+  }
+
+  prove every cut in cuts {
+    every entry in entries_of(cut) { runs.flat_map(run => run).has(entry) }
+  }
 }
 
 // Looks at the joins between the cut's runs, and the one that closes it.

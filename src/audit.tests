@@ -95,3 +95,11 @@ test "a shape that's cut after the one around it is caught" {
   expect check_cuts([hole, frame], sheet) succeeds
   expect check_cuts([frame, hole], sheet) fails :outer_first
 }
+
+test "two exact copies are caught, whichever bins and runs they're in" (offset: i8) {
+  rows = [[Int(offset), 0, 200, 0], [200, 0, 201, each(1, 90)]]
+  sheet = sheet_of(drawn(rows[..] + [rows[1]]), Tiles.of_cells(3, each(0, 6)))
+  second = Cut { runs: [[u32(each(4, 5))]], is_closed: false }
+  first: List<End> = if each(false, true) { [0, 2] } else { [2] }
+  expect check_cuts([Cut { runs: [first], is_closed: false }, second], sheet) fails :copy_cut
+}

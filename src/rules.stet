@@ -12,14 +12,15 @@ pub spec fn are_kept(plan: Plan, sheet: Sheet) -> Bool {
     and reasons_are_true(plan, sheet)
     and plan.cuts.all(cut => joins_are_close(cut, sheet))
     and inner_come_first(plan.cuts, sheet)
+    and have_no_copy(all_entries(plan.cuts), sheet)
 }
 
 // The end at which the knife enters each of a cut's scraps, in order.
 pub spec fn entries_of(cut: Cut) -> [End] { cut.runs.flat_map(run => run) }
 
-pub spec fn cut_scraps(cuts: [Cut]) -> [Int] {
-  cuts.flat_map(cut => entries_of(cut)).map(entry => entry / 2)
-}
+pub spec fn all_entries(cuts: [Cut]) -> [End] { cuts.flat_map(cut => entries_of(cut)) }
+
+pub spec fn cut_scraps(cuts: [Cut]) -> [Int] { all_entries(cuts).map(entry => entry / 2) }
 
 pub spec fn used_scraps(plan: Plan) -> [Int] {
   cut_scraps(plan.cuts) + plan.discards.map(dropped => Int(dropped.scrap))
@@ -121,4 +122,18 @@ pub spec fn surrounds(octagon: Extent, entries: [End], sheet: Sheet) -> Bool {
   every entry in entries {
     octagon.holds(sheet.position(entry)) and octagon.holds(sheet.far_position(entry))
   }
+}
+
+// No two of these scraps have exactly the same ends.
+pub spec fn have_no_copy(entries: [End], sheet: Sheet) -> Bool {
+  every a in entries {
+    every b in entries {
+      if have_same_ends(a, b, sheet) { a / 2 == b / 2 }
+    }
+  }
+}
+
+pub spec fn have_same_ends(a: End, b: End, sheet: Sheet) -> Bool {
+  (one, other) = (sheet.stored(a / 2), sheet.stored(b / 2))
+  (one.from == other.from and one.to == other.to) or (one.from == other.to and one.to == other.from)
 }

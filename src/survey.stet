@@ -1,6 +1,8 @@
 // The part of the audit that looks at every scrap that's cut. Most runs lie in one bin, whose
 // scraps are quicker to load together, so it goes a bin at a time.
 import parallel
+import ./audit { Flaw }
+import ./copies { Collector, Compared }
 import ./ends { End }
 import ./extents { Extent }
 import ./geometry { Point, Tolerance, is_close, no_farther }
@@ -10,16 +12,21 @@ import ./rules { is_joined_up, surrounds }
 import ./sheet { Sheet }
 import ./tiles { Bin, bin_count }
 
-// Returns each run's extent, or none if one has a join that's too wide.
-pub fn measure(runs: [[End]], sheet: Sheet) -> List<Extent>? {
-  claim if result is some(found) {
-    found.size == runs.size and every n, run in runs { is_sound(run, found[n], sheet) }
+// Returns each run's extent. Fails if one has a join that's too wide, or two scraps are copies.
+pub fn measure(runs: [[End]], sheet: Sheet) -> List<Extent> {
+  claim if succeeds {
+    result.size == runs.size and every n, run in runs { is_sound(run, result[n], sheet) }
   }
+
+  claim if succeeds { rules.have_no_copy(runs.flat_map(run => run), sheet) }
 
   bins = parallel.map(runs, run => u16(sheet.bin_of(run[0] / 2)))
   by_bin = Groups.new(bins, bin_count)
   surveys = parallel.filled_by(bin_count, bin => survey_bin(runs, by_bin.members[bin], bin, sheet))
-  if surveys.any(each => each.has_wide_join) { return none }
+  if surveys.any(each => each.has_wide_join) { fail Flaw.wide_join }
+  compared = surveys.map(each => each.compared)
+  prove every n, run in runs { run.all(entry => compared[bins[n]].entries.has(entry)) }
+  if copies.has_copy(runs, compared, sheet) { fail Flaw.copy_cut }
   prove every n, run in runs {
     is_sound(run, surveys[bins[n]].extents[by_bin.ranks[n]], sheet)
   }
@@ -33,7 +40,7 @@ pub spec fn is_sound(run: [End], extent: Extent, sheet: Sheet) -> Bool {
 }
 
 // What's found in one bin. `extents` has one for each run.
-data Survey { has_wide_join: Bool = false, extents: List<Extent> = [] }
+data Survey { has_wide_join: Bool, extents: List<Extent>, compared: Compared }
 
 spec fn are_sound(runs: [[End]], members: [u32], found: [Extent], sheet: Sheet) -> Bool {
   found.size == members.size and every rank, member in members {
@@ -41,28 +48,41 @@ spec fn are_sound(runs: [[End]], members: [u32], found: [Extent], sheet: Sheet) 
   }
 }
 
+spec fn are_among(runs: [[End]], members: [u32], entries: [End]) -> Bool {
+  every member in members {
+    member < runs.size and runs[member].all(entry => entries.has(entry))
+  }
+}
+
 // `members` has the positions of the bin's runs.
 simd fn survey_bin(runs: [[End]], members: [u32], bin: Bin, sheet: Sheet) -> Survey {
   claim result.has_wide_join or are_sound(runs, members, result.extents, sheet)
+  claim result.compared.is_right(bin, sheet) and are_among(runs, members, result.compared.entries)
 
-  if members.is_empty() { return Survey {} }
-  _ = sheet.prefetch_bin(bin)
-  var scratch = List<Point>(), found = List<Extent>()
+  size = if members.is_empty() { 0 } else { sheet.prefetch_bin(bin) }
+  var scratch = List<Point>(), found = List<Extent>(), has_wide_join = false
+  var collector = Collector { bin }
   found.reserve_exact(members.size)
+  collector.entries.reserve_exact(size)
+  collector.marks.reserve_exact(size)
   for rank, member in members {
-    invariant are_sound(runs, members[..rank], found, sheet)
+    invariant found.size == rank
+      and (has_wide_join or are_sound(runs, members[..rank], found, sheet))
+    invariant collector.is_right(sheet) and collector.bin == bin
+    invariant are_among(runs, members[..rank], collector.entries)
 
     run = runs[member]
     scratch.grow_to(2 * run.size, Point { x: 0, y: 0 })
     edit route = scratch[..2 * run.size]
     sheet.load_route(run, edit route)
-    if not has_close_joins(route, sheet.tiles.tolerance) { return Survey { has_wide_join: true } }
+    if not has_close_joins(route, sheet.tiles.tolerance) { has_wide_join = true }
     found.push(Extent.around(route))
     proof route_gives_extent(run, route, found[rank], sheet)
-    prove is_sound(run, found[rank], sheet)
+    prove has_wide_join or is_sound(run, found[rank], sheet)
+    collector.add(run, route, sheet)
   }
 
-  Survey { extents: found }
+  Survey { has_wide_join, extents: found, compared: collector.compare(sheet) }
 }
 
 proof fn route_gives_extent(run: [End], route: [Point], extent: Extent, sheet: Sheet) {
