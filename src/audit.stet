@@ -6,17 +6,20 @@ import ./cuts { Cut }
 import ./ends { End }
 import ./extents { Extent }
 import ./geometry { is_within }
+import ./loose_ends
 import ./nesting { is_extent_of }
 import ./plan { Plan }
 import ./rules { are_joinable, entries_of, is_joined_up }
 import ./sheet { Sheet }
 import ./survey { is_sound }
 
-pub table Flaw | message: Str {
-  bad_accounts | "loses or repeats a segment, or gives a false reason"
-  wide_join    | "joins ends that are too far apart"
-  outer_first  | "may cut a shape after one around it"
-  copy_cut     | "cuts two segments with the same ends"
+pub table Flaw  | message: Str {
+  bad_accounts  | "loses or repeats a segment, or gives a false reason"
+  wide_join     | "joins ends that are too far apart"
+  outer_first   | "may cut a shape after one around it"
+  copy_cut      | "cuts two segments with the same ends"
+  bad_open_ends | "doesn't list just its open ends"
+  missed_join   | "leaves ends loose that could be joined"
 }
 
 // Fails with a Flaw.
@@ -25,6 +28,9 @@ pub fn check(plan: Plan, sheet: Sheet) {
 
   if not accounts.accounts_for(plan, sheet) { fail Flaw.bad_accounts }
   check_cuts(plan.cuts, sheet)
+  if not loose_ends.are_listed(plan) { fail Flaw.bad_open_ends }
+  if not loose_ends.specks_are_alone(plan, sheet) { fail Flaw.missed_join }
+  if loose_ends.has_missed_join(plan, sheet) { fail Flaw.missed_join }
 }
 
 fn check_cuts(cuts: [Cut], sheet: Sheet) {

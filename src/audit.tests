@@ -1,6 +1,7 @@
 import ./accounts { accounts_for }
 import ./discards { Dropped }
 import ./drawing { drawn, polygon, sheet_of, square }
+import ./gaps
 import ./plan as plans
 import ./tiles { Tiles }
 
@@ -102,4 +103,38 @@ test "two exact copies are caught, whichever bins and runs they're in" (offset: 
   second = Cut { runs: [[u32(each(4, 5))]], is_closed: false }
   first: List<End> = if each(false, true) { [0, 2] } else { [2] }
   expect check_cuts([Cut { runs: [first], is_closed: false }, second], sheet) fails :copy_cut
+}
+
+// Cuts some scraps by themselves, and calls the others specks.
+fn unjoined(sheet: Sheet, cut: [u32], specks: [u32]) -> Plan {
+  cuts = cut.map(scrap => Cut { runs: [[2 * scrap]], is_closed: false })
+  discards = specks.map(scrap => Dropped { scrap, why: :speck })
+  Plan { open_ends: gaps.open_ends(sheet, cuts), cuts, discards }
+}
+
+test "a speck or an open end that could have been joined is caught" {
+  (gap, left, right) = (each(5, 6), each(2, 50), each(2, 50))
+  sheet = sheet_of(drawn([[-left, 0, 0, 0], [gap, 0, gap + right, 0]]), Tiles.new(5))
+  lengths = [left, right]
+  scraps: List<u32> = [0, 1]
+  job = unjoined(sheet, scraps.filter(n => lengths[n] > 5), scraps.filter(n => lengths[n] <= 5))
+  if gap == 5 {
+    expect check(job, sheet) fails :missed_join
+  } else {
+    expect check(job, sheet) succeeds
+  }
+}
+
+test "an open end that's unlisted, misplaced or invented is caught" {
+  sheet = sheet_of(drawn([[0, 0, 50, 0], [90, 0, 150, 0]]), Tiles.new(5))
+  var job = plans.make(sheet)
+  index = each(0..4)
+  match each(0..4) {
+    0 => { _ = job.open_ends.remove(index) }
+    1 => job.open_ends[index].end ^= 1
+    2 => job.open_ends[index].cut ^= 1
+    else => job.open_ends.push(job.open_ends[index])
+  }
+
+  expect check(job, sheet) fails :bad_open_ends
 }

@@ -16,9 +16,34 @@ pub fn Cut.size(self) -> Size {
   @runs.sum(run => run.size)
 }
 
-pub fn Cut.start(self) -> End { @runs[0][0] }
+pub fn Cut.start(self) -> End {
+  claim @starts_at(result)
 
-pub fn Cut.finish(self) -> End { @end_before(@runs.size, 0) }
+  proof first_run_comes_first(@runs)
+  @runs[0][0]
+}
+
+proof fn first_run_comes_first(runs: [List<End>]) {
+  claim if runs.size > 0 {
+    runs.flat_map(run => run) == runs[0] + runs[1..].flat_map(run => run)
+  }
+
+  if runs.size == 0 { return }
+  flat_map_join(runs[..1], runs[1..], run => run)
+  prove runs[..1] + runs[1..] == runs
+}
+
+pub fn Cut.finish(self) -> End {
+  claim @finishes_at(result)
+
+  @end_before(@runs.size, 0)
+}
+
+pub spec fn Cut.starts_at(self, end: End) -> Bool { @runs.flat_map(run => run).first() == end }
+
+pub spec fn Cut.finishes_at(self, end: End) -> Bool {
+  @runs.flat_map(run => run).last() is some(entry) and end == opposite(entry)
+}
 
 // Where the knife is just before the entry at `index` of a run.
 pub fn Cut.end_before(self, run: Int, index: Int) -> End {

@@ -11,6 +11,8 @@ pub spec fn are_kept(plan: Plan, sheet: Sheet) -> Bool {
   uses_each_once(plan, sheet)
     and reasons_are_true(plan, sheet)
     and plan.cuts.all(cut => joins_are_close(cut, sheet))
+    and specks_are_alone(plan, sheet)
+    and open_ends_are_listed(plan)
     and inner_come_first(plan.cuts, sheet)
     and have_no_copy(all_entries(plan.cuts), sheet)
 }
@@ -136,4 +138,35 @@ pub spec fn have_no_copy(entries: [End], sheet: Sheet) -> Bool {
 pub spec fn have_same_ends(a: End, b: End, sheet: Sheet) -> Bool {
   (one, other) = (sheet.stored(a / 2), sheet.stored(b / 2))
   (one.from == other.from and one.to == other.to) or (one.from == other.to and one.to == other.from)
+}
+
+// No other speck, and no open end, is near enough to have been joined to a speck.
+pub spec fn specks_are_alone(plan: Plan, sheet: Sheet) -> Bool {
+  every speck: End {
+    if is_speck_end(speck, plan.discards) {
+      (every open in plan.open_ends { are_apart(open.end, speck, sheet) }) and every end: End {
+        if is_speck_end(end, plan.discards) { are_apart(end, speck, sheet) }
+      }
+    }
+  }
+}
+
+pub spec fn is_speck_end(end: End, discards: [Dropped]) -> Bool {
+  any dropped in discards { dropped.why == :speck and dropped.scrap == end / 2 }
+}
+
+// Whether two ends can't be joined.
+pub spec fn are_apart(a: End, b: End, sheet: Sheet) -> Bool {
+  a / 2 == b / 2 or not no_farther(sheet.position(a), sheet.position(b), sheet.tiles.tolerance)
+}
+
+pub spec fn open_ends_are_listed(plan: Plan) -> Bool {
+  every index, cut in plan.cuts { are_listed(cut, index, plan) }
+}
+
+// An open cut's first and last ends are both listed, with the cut's position.
+pub spec fn are_listed(cut: Cut, index: Int, plan: Plan) -> Bool {
+  cut.is_closed
+    or (plan.open_ends.any(open => open.cut == index and cut.starts_at(open.end))
+      and plan.open_ends.any(open => open.cut == index and cut.finishes_at(open.end)))
 }
