@@ -95,3 +95,13 @@ expect_summary '25,000 segments cut, 975,000 discarded, 0 closed paths, 1 open p
 
 awk 'BEGIN { for (n = 0; n < 1000000; n++) print rand() / 100, rand() / 100, 5 + rand() / 100, 5 }' > pile
 expect_summary '1 segment cut, 999,999 discarded, 0 closed paths, 1 open path' pile
+
+# The audit has to compare these specks with each other, and with the ends of the long strokes, which
+# all leave their tiles.
+awk 'BEGIN {
+  for (n = 0; n < 1000000; n++) {
+    x = int(n / 4000) * 300; y = n % 4000 / 10
+    printf "%d %.1f %.2f %.1f\n", x, y, x + (n % 2 ? 200 : 0.04), y
+  }
+}' > specks
+expect_summary '500,000 segments cut, 500,000 discarded, 0 closed paths, 500,000 open paths' specks
