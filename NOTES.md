@@ -2,6 +2,7 @@
 
 ## Open questions
 - **Should the knife go straight across a very narrow mouth?** If a notch or a spike is narrower than the tolerance at its mouth, and its sides are split so differently that no two pieces are twins, the mouth is a junction like any other. Both sides are cut, but as a path of their own.
+- **Is a pocket in an outline inside it?** An outline that touches or crosses itself can enclose a pocket that it doesn't wind around. A shape in that pocket is cut first, unless it also reaches as far as the outline in all eight directions. Then the pocket counts as outside, and whichever covers less goes first.
 
 ## Rules that must always hold
 1. Every segment that I send is cut exactly once, or is listed as discarded with a true reason.
@@ -26,6 +27,6 @@
 - Segments that cross or touch away from their ends aren't split or joined.
 - An open path starts at its left end, and a closed one at the leftmost point where the knife enters a segment.
 - Paths go roughly from left to right, with larger ones later. Open paths are ordered with the closed ones, so an outline with a gap still follows the shapes inside it.
-- Of two shapes that reach equally far in all eight directions, the one that covers less goes first. If either crosses itself, that's measured on 256 level lines, so a difference that falls wholly between those can be missed.
+- Of two shapes that reach equally far in all eight directions, the one that covers less goes first. That's measured on 256 level lines, and by their exact areas if those can't tell. A closed path covers all that it winds around. An open one covers nothing, so there it goes first, even if it's an outline with a gap.
 - A gap's width is rounded down to 0.000001 mm.
 - The SVG uses the input's coordinates as they are, so y points down. It's saved whole or not at all, before the plan is printed, and `--svg` can't name FILE.

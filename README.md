@@ -64,25 +64,36 @@ Two segments are *twins* if both their ends match, in either direction, within t
 So unless its outline is exact and closed, a sliver that's never wider than the tolerance counts as a stroke that's drawn twice. So does a point where over 200 ends crowd within a few tolerances of each other, since pieces aren't followed there.
 
 ## Speed
-On four cores, four million shuffled scraps of lettering (165 MB) take about 0.33 s and 105 MB, with the plan written to a file. A million take 0.1 s and 50 MB.
+On four cores, four million shuffled scraps of lettering (165 MB) take about 0.36 s and 105 MB, with the plan written to a file. A million take 0.12 s and 50 MB. About a fifth of that time goes to the checks below.
 
 The input is packed into about 12 bytes a scrap as it's read, and sorted into tiles. Each tile's plain junctions and doubles are settled on a core of their own, where the rules can only come out one way. Only the tangles that are left, such as crossings and sharp points, go through the full rules.
 
 Artwork goes through the full rules whole if about a tenth of its ends are tangled, or if about 100 crowd within a few tolerances of each other anywhere. That takes about 1 s and 250 MB for each million scraps. Strokes of over 100 mm leave their tiles, and cost about as much. A million random strokes that mostly join nothing take 2.5 s and 380 MB. Long strokes that run together have to be followed piece by piece, so a million scraps that are all one point, or one stroke drawn 40 times, take about 3 s. A junction's time grows with the square of the ends that meet there: 20,000 at one point take 0.3 s.
 
 ## How sure it is
-**Checked on every run,** before anything is written. It's proved that no plan skips this audit, and the program stops if one fails it. The audit itself is only tested.
-- Every segment that was read is cut once, or is discarded once, for a reason that fits it. A plan only refers to the stored segments, so it can't change one. That they're stored exactly is only tested.
-- No join is wider than the tolerance.
+The code that makes a plan isn't proved. Its answer is audited on every run, before anything is written, and the program stops with exit code 101 if the audit fails. That it never has to is only tested.
 
-**Proved:**
-- The tests of whether two points are within a distance are exact, including the quick ones.
-- Shapes are sorted by a number that comes from the smallest octagon around each. The octagon around a list of points, or around two octagons, is just large enough, and one that fits inside another always gets a lower number.
+**Checked on every run, by checks that are proved.** No plan is printed or drawn unless it keeps these rules, which src/rules.stet states exactly.
+- Every segment that was read is cut once or discarded once, with its own ends and its own line number. That's about the segments before they were packed: each is read back and compared.
+- Each reason is true. A double is the twin of an earlier segment, which is cut or is a speck. A speck is no longer than the tolerance, and no open end or other speck is within the tolerance of its ends.
+- No two segments that are cut have exactly the same ends.
+- No join is wider than the tolerance, including the one that closes a path.
+- Both ends of every open path are listed.
+- No path is cut after one that it lies inside, unless the two reach exactly as far along both axes and both diagonals.
+
+These proofs start from the numbers and line counts that were read from each block of the text, and stop at the plan that's handed over to be written.
+
+**Checked on every run, by checks that are only tested:**
+- Of two closed paths that do reach exactly as far, the one that covers less comes first. The audit measures that with the planner's own code, which the tests compare with a separate, plain version.
+- No open end is within the tolerance of the one that's listed as its nearest.
+
+**Proved of the planner's parts:**
+- The tests of whether two points are within a distance are exact, including the quick ones, and a gap's width is rounded down exactly.
+- An end that a tile takes to be clear of its borders has nothing within the tolerance in another tile, and the sweep's rough comparison never rules out a pair that's within it.
 
 **Only tested:**
-- That inner shapes come first, as a whole: feeding the points to the octagon, the sort, and shapes whose octagons are the same.
-- That the tiles and their shortcuts change nothing. Whole plans are compared with a plain version's, in src/flat.tests, on generated artwork with tiles of many sizes.
-- Finding twins, choosing joins and finding the nearest open end. Each is compared with a slow version that tries every pair.
-- Telling sides from copies, on generated spikes and notches with near misses, copies and gaps.
-- That dropping doubles never opens an exact outline that's clear of other strokes and doesn't retrace itself, and that only one of two exact copies is cut. Both are tried on generated artwork.
-- Listing every open end, reading the input, and writing the plan and the SVG. The quick ways to read and write numbers are compared with plain ones. test/million.sh checks the printed plan for a million scraps against its input, and test/lettering.sh runs four million.
+- That the tiles and their shortcuts change nothing. Whole plans are compared with those of src/flat.tests, which applies the full rules to everything at once. That's done on generated artwork, with tiles of many sizes, shifted copies and crowds.
+- Which twins are sides and which are copies, choosing joins, counting crowds and finding the nearest open end. Each is compared with a slow version that tries every pair. The one for twins leaves out crowds. Generated spikes and notches also have to come out whole.
+- That dropping doubles never opens an exact outline that's clear of other strokes and doesn't retrace itself.
+- That a path which curls inside itself finishes the curl first.
+- Reading the text, and writing the plan and the SVG. The quick ways to read and write numbers are compared with plain ones. test/million.sh checks the printed plan for a million scraps against its input, and test/lettering.sh runs four million.
