@@ -4,7 +4,7 @@ import ./cuts { Cut }
 import ./discards { Dropped, batch_size }
 import ./geometry { Point, Segment, Tolerance, is_within, squared_distance }
 import ./plan { Plan }
-import ./rules { cut_scraps, entries_of, is_original, used_scraps }
+import ./rules { cut_scraps, is_original, used_scraps }
 import ./scrap_set { ScrapSet }
 import ./sheet { Sheet, nothing_is_lost }
 
@@ -53,26 +53,13 @@ proof fn same_size_leaves_no_room(distinct: [Segment], other: [Segment]) {
   claim is_permutation(other, distinct)
 
   pigeonhole(distinct, each => each, other)
-  prove every each in other + distinct { other.count_of(each) == distinct.count_of(each) } by {
-    counted_once(other, each)
-    counted_once(distinct, each)
-  }
-}
-
-proof fn counted_once(distinct: [Segment], segment: Segment) {
-  require distinct.all_distinct(each => each)
-  claim distinct.count_of(segment) == Int(distinct.has(segment))
 }
 
 fn use_count(plan: Plan) -> Int {
   claim result == used_scraps(plan).size
 
   var count = plan.discards.size
-  for index, cut in plan.cuts {
-    invariant count == plan.discards.size + cut_scraps(plan.cuts[..index]).size
-
-    count += cut.size()
-  }
+  for cut in plan.cuts { count += cut.size() }
 
   count
 }
@@ -85,12 +72,6 @@ fn has_every_scrap(used: ScrapSet, sheet: Sheet) -> Bool {
   }
 
   for page in 0..sheet.page_count() {
-    invariant every done in 0..page {
-      every scrap: Int {
-        if sheet.is_on_page(scrap, done) { used.holds(scrap) }
-      }
-    }
-
     (first, size) = sheet.span_of(page)
     if not used.has_all(first, size) { return false }
   }
@@ -108,15 +89,9 @@ fn originals_in(plan: Plan, sheet: Sheet) -> ScrapSet {
   })
 
   var found = ScrapSet.new(sheet.scrap_limit())
-  for share in shares {
-    invariant only_originals(found, plan)
-
-    found.add_all(share)
-  }
+  for share in shares { found.add_all(share) }
 
   for dropped in plan.discards {
-    invariant only_originals(found, plan)
-
     if dropped.why == :speck { found.add(dropped.scrap) }
   }
 
@@ -134,15 +109,8 @@ fn scraps_cut_by(cuts: [Cut], start: Size, end: Size, sheet: Sheet) -> ScrapSet 
 
   var found = ScrapSet.new(sheet.scrap_limit())
   for index in start..end {
-    invariant only_cut(found, cuts)
-
     for run in cuts[index].runs {
-      invariant only_cut(found, cuts)
-
       for entry in run {
-        invariant only_cut(found, cuts)
-
-        prove entries_of(cuts[index]).has(entry)
         prove rules.all_entries(cuts).has(entry)
         found.add(entry / 2)
       }
@@ -183,10 +151,6 @@ fn batch_fits(plan: Plan, batch: Size, originals: ScrapSet, sheet: Sheet) -> Boo
 
   start = batch * batch_size
   for index in start..min(start + batch_size, plan.discards.size) {
-    invariant if only_originals(originals, plan) {
-      every done in start..index { rules.is_true(plan.discards[done], plan, sheet) }
-    }
-
     discards.load_ahead(plan.discards, index, sheet)
     if not fits(plan.discards[index], originals, sheet) { return false }
   }

@@ -72,17 +72,9 @@ fn runs_of(cuts: [Cut]) -> (List<[End]>, List<Size>) {
   claim every index, cut in cuts { has_runs_at(result.0, result.1[index], cut.runs) }
 
   var runs = List<[End]>(), firsts = List<Size>()
-  for index, cut in cuts {
-    invariant firsts.size == index
-    invariant every done in 0..index { has_runs_at(runs, firsts[done], cuts[done].runs) }
-
+  for cut in cuts {
     firsts.push(runs.size)
-    for n, run in cut.runs {
-      invariant every done in 0..index { has_runs_at(runs, firsts[done], cuts[done].runs) }
-      invariant runs.size == firsts[index] + n and has_runs_at(runs, firsts[index], cut.runs[..n])
-
-      runs.push(run)
-    }
+    for run in cut.runs { runs.push(run) }
   }
 
   (runs, firsts)
@@ -98,10 +90,6 @@ proof fn runs_have_every_entry(cuts: [Cut], runs: [[End]], firsts: [Size]) {
 
   prove every cut in cuts {
     every run in cut.runs { runs.has(run) }
-  }
-
-  prove every cut in cuts {
-    every entry in entries_of(cut) { runs.flat_map(run => run).has(entry) }
   }
 }
 
@@ -119,7 +107,6 @@ fn has_close_seams(cut: Cut, sheet: Sheet) -> Bool {
     }
 
     if index > 0 and not can_join(last, run[0], sheet) { return false }
-    prove joined(cut.runs[..index + 1]) == joined(cut.runs[..index]) + run
     last = run[run.size - 1]
   }
 

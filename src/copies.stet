@@ -5,7 +5,7 @@ import ./geometry { Point }
 import ./marks { are_marks_of, has_copy_anywhere, has_marked_copy, mark_at, mark_of }
 import ./rules { have_no_copy, have_same_ends }
 import ./sheet { Sheet }
-import ./tiles { Bin, bin_count }
+import ./tiles { Bin }
 
 // The bin that has both of a scrap's ends, or -1.
 spec fn home_of(entry: End, sheet: Sheet) -> Int {
@@ -40,7 +40,6 @@ pub inline fn Collector.add(edit self, run: [End], route: [Point], sheet: Sheet)
 
   for n, entry in run {
     invariant are_marks_of(@marks, @entries + run[..n], sheet)
-    invariant lists_strays(@strays, @entries + run[..n], @bin, sheet)
 
     (from, to) = (route[2 * n], route[2 * n + 1])
     prove mark_of(from, to) == mark_at(entry, sheet)

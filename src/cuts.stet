@@ -27,10 +27,6 @@ proof fn first_run_comes_first(runs: [List<End>]) {
   claim if runs.size > 0 {
     runs.flat_map(run => run) == runs[0] + runs[1..].flat_map(run => run)
   }
-
-  if runs.size == 0 { return }
-  flat_map_join(runs[..1], runs[1..], run => run)
-  prove runs[..1] + runs[1..] == runs
 }
 
 pub fn Cut.finish(self) -> End {

@@ -43,13 +43,7 @@ pub fn Extent.around_all(parts: [Extent]) -> Extent {
   }
 
   var whole = parts[0]
-  for n in 1..parts.size {
-    invariant every outer: Extent {
-      whole.fits_in(outer) == parts[..n].all(part => part.fits_in(outer))
-    }
-
-    whole.include_all(parts[n])
-  }
+  for n in 1..parts.size { whole.include_all(parts[n]) }
 
   whole
 }

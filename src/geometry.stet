@@ -63,11 +63,7 @@ pub fn distance(a: Point, b: Point) -> Size {
   // From about 67 mm up, that may be off by one.
   squared = squared_distance(a, b)
   while i128(root + 1) * (root + 1) <= squared { root += 1 }
-  while i128(root) * root > squared {
-    invariant squared < (root + 1) * (root + 1)
-
-    root -= 1
-  }
+  while i128(root) * root > squared { root -= 1 }
 
   root
 }

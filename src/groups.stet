@@ -11,9 +11,6 @@ pub fn Groups.new(homes: [u16], count: Size) -> Groups {
   var groups = Groups { members: List.filled(count, List<u32>()), ranks: [] }
   groups.ranks.reserve_exact(homes.size)
   for item, home in homes {
-    invariant groups.members.size == count and groups.ranks.size == item
-    invariant every done in 0..item { groups.has_at(homes[done], groups.ranks[done], done) }
-
     groups.ranks.push(u32(groups.members[home].size))
     groups.members[home].push(u32(item))
   }

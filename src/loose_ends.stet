@@ -12,8 +12,6 @@ pub fn are_listed(plan: Plan) -> Bool {
 
   var count = 0
   for index, cut in plan.cuts {
-    invariant every done in 0..index { rules.are_listed(plan.cuts[done], done, plan) }
-
     if cut.is_closed { continue }
     if count + 2 > plan.open_ends.size { return false }
     (first, second) = (plan.open_ends[count], plan.open_ends[count + 1])
@@ -68,11 +66,7 @@ fn ends_of_specks(plan: Plan) -> List<End> {
   }
 
   var found = List<End>()
-  for index, dropped in plan.discards {
-    invariant every end: End {
-      if rules.is_speck_end(end, plan.discards[..index]) { found.has(end) }
-    }
-
+  for dropped in plan.discards {
     if dropped.why == :speck { found.extend([2 * dropped.scrap, 2 * dropped.scrap + 1]) }
   }
 
@@ -89,9 +83,7 @@ fn are_clear_of(specks: [End], loose: [End], sheet: Sheet) -> Bool {
   shift = Cells.for_radius(sheet.tiles.tolerance).shift
   dots = sorted_dots(specks, shift, sheet)
   verdicts = parallel.filled_by(loose.size, n => is_clear(loose[n], dots, shift, sheet))
-  if verdicts.has(false) { return false }
-  prove every n, end in loose { verdicts[n] and misses_dots(end, dots, shift, sheet) }
-  true
+  not verdicts.has(false)
 }
 
 fn sorted_dots(specks: [End], shift: Shift, sheet: Sheet) -> List<Dot> {
@@ -151,10 +143,7 @@ fn is_clear_in_column(
   }
 
   start = dots.partition_point(dot => dot.is_before(column, low))
-  prove every n in 0..start { dots[n].is_before(column, low) }
   for n in start..dots.size {
-    invariant every done in start..n { are_apart(end, dots[done].end, sheet) }
-
     dot = dots[n]
     if not dot.is_before(column, high + 1) { return true }
     if dot.end / 2 == end / 2 { continue }

@@ -71,9 +71,6 @@ proof fn copies_share_a_group(entries: [End], homes: [u16], by_mark: Groups, she
     }
   } by {
     prove if have_same_ends(a, b, sheet) { homes[m] == homes[n] }
-    prove by_mark.members[homes[m]][by_mark.ranks[m]] == m
-    prove by_mark.members[homes[n]][by_mark.ranks[n]] == n
-    prove no_copy_among(by_mark.members[homes[m]], entries, sheet)
   }
 }
 
@@ -102,7 +99,6 @@ fn has_copy_among(members: [u32], entries: [End], marks: [u32], sheet: Sheet) ->
   claim result or no_copy_among(members, entries, sheet)
 
   (own_entries, own_marks) = (members.map(n => entries[n]), members.map(n => marks[n]))
-  prove every rank, n in members { n < entries.size and own_entries[rank] == entries[n] }
   has_marked_copy(own_entries, own_marks, sheet)
 }
 
@@ -171,11 +167,9 @@ fn has_plain_copy(entries: [End], sheet: Sheet) -> Bool {
 
     segment = sheet.segment_from(entry)
     key = left_end_first(segment.from, segment.to)
-    prove key == key_at(entry, sheet)
     if owners.get_or_insert(key, entry / 2) != entry / 2 { return true }
   }
 
-  proof copies_look_alike(entries, sheet)
   false
 }
 

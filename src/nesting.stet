@@ -21,10 +21,6 @@ pub proof fn runs_make_up_a_cut(cut: Cut, parts: [Extent], whole: Extent, sheet:
   }
 
   claim is_extent_of(whole, entries_of(cut), sheet)
-
-  prove every outer: Extent {
-    surrounds(outer, entries_of(cut), sheet) == cut.runs.all(run => surrounds(outer, run, sheet))
-  }
 }
 
 pub fn are_in_order(cuts: [Cut], octagons: [Extent], sheet: Sheet) -> Bool {
@@ -76,8 +72,9 @@ proof fn what_is_due_later_may_follow(
   claim rules.may_follow(later, earlier, sheet)
 
   if not lies_within(later, earlier, sheet) { return }
-  prove outer.fits_in(outer)
   an_octagon_is_convex(outer, later, earlier, sheet)
+
+  // So its octagon fits in the other's, and a smaller one would have been due first.
   if inner != outer { inner_is_due_first(inner, outer) }
 }
 

@@ -41,9 +41,6 @@ pub fn Page.new(rows: Rows, tiles: Tiles) -> Page {
   packed = Records.new(rows, places)
   if not packed.give_back(rows, places) { panic("packing has lost or changed a segment") }
   if not are_rising(rows.lines) { panic("the lines are out of order") }
-  prove every position in 0..places.size {
-    rows.segments()[position] == packed.stored(places[position])
-  }
 
   Page {
     records: packed,

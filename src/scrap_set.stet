@@ -55,13 +55,7 @@ pub fn ScrapSet.add_all(edit self, more: ScrapSet) {
     @holds(scrap) == ((old self).holds(scrap) or more.holds(scrap))
   }
 
-  for index, word in more.words {
-    invariant @words.size == more.words.size
-    invariant every at in index..@words.size { @words[at] == (old @words)[at] }
-    invariant every at in 0..index { @words[at] == with_bits((old @words)[at], more.words[at]) }
-
-    @words[index] = with_bits(@words[index], word)
-  }
+  for index, word in more.words { @words[index] = with_bits(@words[index], word) }
 }
 
 pub fn ScrapSet.has(self, scrap: Scrap) -> Bool {
@@ -75,8 +69,6 @@ pub fn ScrapSet.has_all(self, first: Scrap, count: Size) -> Bool {
 
   var next = Int(first)
   while next < first + count {
-    invariant first <= next and every scrap in first..next { @holds(scrap) }
-
     if not @has(u32(next)) { return false }
     next += if is_full(@words[next / 64]) { 64 - next % 64 } else { 1 }
   }

@@ -65,9 +65,6 @@ fn number_scraps(sizes: [Size]) -> (List<Scrap>, List<Slot>) {
 
   var firsts = List<Scrap>(), slots = List<Slot>()
   for number, size in sizes {
-    invariant firsts.size == number
-    invariant every done in 0..number { leads_to(slots, done, firsts[done], sizes[done]) }
-
     first = u32(slots.size * slot_size)
     firsts.push(first)
     slots.grow_by(size.ceil_div(slot_size), Slot { page: u32(number), first })
@@ -95,10 +92,8 @@ fn are_in_order(pages: [Page]) -> Bool {
 
   var last_line = -1
   for number, page in pages {
-    invariant in_line_order(input_of(pages[..number]))
     invariant every segment in input_of(pages[..number]) { segment.line <= last_line }
 
-    prove input_of(pages[..number + 1]) == input_of(pages[..number]) + page.input
     if page.size == 0 { continue }
     if page.first_line <= last_line { return false }
     prove page.first_line <= page.input[0].line <= page.last_line
@@ -142,7 +137,6 @@ pub proof fn nothing_is_lost(sheet: Sheet, segment: Segment) {
 
   number = sheet.pages.find_where(page => page.input.has(segment)) else 0
   page = sheet.pages[number]
-  prove page.input.has(segment)
   prove every index in 0..page.size {
     sheet.has(sheet.firsts[number] + index)
       and sheet.stored(sheet.firsts[number] + index) == page.stored(index)
@@ -202,11 +196,6 @@ pub inline fn Sheet.load_route(self, entries: [End], edit route: [Point]) {
   claim @is_route_of(route, entries)
 
   for n, entry in entries {
-    invariant every done in 0..n {
-      route[2 * done] == @position(entries[done])
-        and route[2 * done + 1] == @far_position(entries[done])
-    }
-
     segment = @segment_from(entry)
     (route[2 * n], route[2 * n + 1]) = (segment.from, segment.to)
   }

@@ -27,9 +27,6 @@ pub fn measure(runs: [[End]], sheet: Sheet) -> List<Extent> {
   compared = surveys.map(each => each.compared)
   prove every n, run in runs { run.all(entry => compared[bins[n]].entries.has(entry)) }
   if copies.has_copy(runs, compared, sheet) { fail Flaw.copy_cut }
-  prove every n, run in runs {
-    is_sound(run, surveys[bins[n]].extents[by_bin.ranks[n]], sheet)
-  }
 
   parallel.filled_by(runs.size, n => surveys[bins[n]].extents[by_bin.ranks[n]])
 }
@@ -68,8 +65,6 @@ simd fn survey_bin(runs: [[End]], members: [u32], bin: Bin, sheet: Sheet) -> Sur
   for rank, member in members {
     invariant found.size == rank
       and (has_wide_join or are_sound(runs, members[..rank], found, sheet))
-    invariant collector.is_right(sheet) and collector.bin == bin
-    invariant are_among(runs, members[..rank], collector.entries)
 
     run = runs[member]
     scratch.grow_to(2 * run.size, Point { x: 0, y: 0 })
@@ -78,7 +73,6 @@ simd fn survey_bin(runs: [[End]], members: [u32], bin: Bin, sheet: Sheet) -> Sur
     if not has_close_joins(route, sheet.tiles.tolerance) { has_wide_join = true }
     found.push(Extent.around(route))
     proof route_gives_extent(run, route, found[rank], sheet)
-    prove has_wide_join or is_sound(run, found[rank], sheet)
     collector.add(run, route, sheet)
   }
 
@@ -92,14 +86,6 @@ proof fn route_gives_extent(run: [End], route: [Point], extent: Extent, sheet: S
   }
 
   claim is_extent_of(extent, run, sheet)
-
-  prove every n, point in route {
-    point == sheet.position(run[n / 2]) or point == sheet.far_position(run[n / 2])
-  }
-
-  prove every outer: Extent {
-    surrounds(outer, run, sheet) == route.all(point => outer.holds(point))
-  }
 }
 
 inline fn has_close_joins(route: [Point], tolerance: Tolerance) -> Bool {

@@ -120,7 +120,6 @@ pub proof fn marks_miss_no_pair(a: Point, b: Point, tolerance: Tolerance) {
 
   spec shift = mark_shift(tolerance)
   prove (a.x - b.x).abs() <= tolerance and (a.y - b.y).abs() <= tolerance
-  prove tolerance < 7 * (1 << shift)
   prove -7 <= (b.x >> shift) - (a.x >> shift) <= 7
   prove -7 <= (b.y >> shift) - (a.y >> shift) <= 7
 }
