@@ -42,3 +42,8 @@ code=0
 "$PROGRAM" letter.txt > /dev/full 2> err || code=$?
 echo "a full disk gave exit code $code: $(cat err)"
 [ "$code" = 3 ]
+
+# The artwork is often the only copy, so the SVG never takes its place.
+cp letter.txt art.txt
+"$PROGRAM" --svg art.txt < art.txt > out 2> err || true
+cmp letter.txt art.txt
