@@ -43,7 +43,26 @@ code=0
 echo "a full disk gave exit code $code: $(cat err)"
 [ "$code" = 3 ]
 
-# The artwork is often the only copy, so the SVG never takes its place.
+# The artwork is often the only copy, so the SVG never takes its place, however each is named.
 cp letter.txt art.txt
-"$PROGRAM" --svg art.txt < art.txt > out 2> err || true
-cmp letter.txt art.txt
+ln art.txt hard-link
+ln -s art.txt soft-link
+failures=0
+for output in art.txt ./art.txt hard-link soft-link; do
+  for input in art.txt hard-link soft-link '< art.txt' '- < soft-link' '/dev/stdin < art.txt'; do
+    code=0
+    eval '"$PROGRAM" --svg "$output"' "$input" > out 2> err || code=$?
+    if [ "$code" != 2 ] || ! cmp -s letter.txt "$output"; then
+      echo "--svg $output $input wasn't refused"
+      failures=$((failures + 1))
+      cp letter.txt art.txt
+      ln -f art.txt hard-link
+    fi
+  done
+done
+[ "$failures" = 0 ]
+
+# Any other file may be replaced, even one that standard input is redirected from but isn't read.
+"$PROGRAM" --svg letter.svg < art.txt > out 2> err
+"$PROGRAM" art.txt --svg letter.svg < letter.svg > out 2> err
+diff expected out
