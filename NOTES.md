@@ -29,4 +29,4 @@
 - Paths go roughly from left to right, with larger ones later. Open paths are ordered with the closed ones, so an outline with a gap still follows the shapes inside it.
 - Of two shapes that reach equally far in all eight directions, the one that covers less goes first. That's measured on 256 level lines, and by their exact areas if those can't tell. A closed path covers all that it winds around. An open one covers nothing, so there it goes first, even if it's an outline with a gap.
 - A gap's width is rounded down to 0.000001 mm.
-- The SVG uses the input's coordinates as they are, so y points down. It's saved whole or not at all, before the plan is printed, and `--svg` can't name FILE.
+- The SVG uses the input's coordinates as they are, so y points down. It's saved whole or not at all, before the plan is printed, and `--svg` can't name FILE, or the file that standard input is redirected from. It can't tell if that file comes through a pipe, has been partly read already or is open for writing too.

@@ -63,9 +63,16 @@ fn run(options: Options) {
 }
 
 fn would_overwrite_artwork(options: Options) -> Bool {
-  artwork_path = options.file?.path() else return false
   output = options.svg else return false
-  io.is_same_file(artwork_path, output.path()) catch e { fail Failure.read_failed("{e}") }
+  is_artwork(output.path(), options.file?.path()) catch e { fail Failure.read_failed("{e}") }
+}
+
+// With no `artwork_path`, the artwork is whatever file standard input is redirected from.
+fn is_artwork(path: Path, artwork_path: Path?) -> Bool {
+  if artwork_path is some(named) { return io.is_same_file(named, path) }
+  Stdin.stat_file() is :ok(redirected)
+    and io.stat(path) is some(existing)
+    and existing.is_same_file(redirected)
 }
 
 fn report_error(exit_code: u8, message: Str) -> u8 {
