@@ -25,6 +25,10 @@ test "the first bad line is the one that's reported" {
 expect segments_in("0 0 1 1e9") fails BadLine { line: 1, problem: :out_of_range }
 expect segments_in("").is_empty()
 
+test "a comment doesn't hide the rest of a file whose lines end in CR alone" {
+  expect segments_in("# a sign\r0 0 1 1\r1 1 2 0\r") fails BadLine { line: 1, .. }
+}
+
 test "damaged input is read or refused, without a panic" (position: u8, byte: u8) {
   var input = copy "-1.5,2e-1 3 4 # note\r\n5 6 7 8".bytes
   input[Int(position) % input.size] = byte
