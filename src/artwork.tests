@@ -29,6 +29,33 @@ test "a comment doesn't hide the rest of a file whose lines end in CR alone" {
   expect segments_in("# a sign\r0 0 1 1\r1 1 2 0\r") fails BadLine { line: 1, .. }
 }
 
+type LineKind = segment | commented_segment | comment | blank
+
+table LineEnd | bytes: Str {
+  lf          | "\n"
+  cr_lf       | "\r\n"
+  cr_cr_lf    | "\r\r\n"
+  cr          | "\r"
+}
+
+test "every segment is read or the file is refused, however its lines end" (
+  lines: List<(LineKind, LineEnd)>,
+) {
+  var text = ""
+  for (kind, end) in lines {
+    if kind is :segment | :commented_segment { text.add("0 0 1 1") }
+    if kind is :comment | :commented_segment { text.add(" # note") }
+    text.add(end.bytes)
+  }
+
+  found = segments_in(text) catch _ {
+    expect lines.any(((_, end)) => end == :cr)
+    return
+  }
+
+  expect found.size == lines.count(((kind, _)) => kind is :segment | :commented_segment)
+}
+
 test "damaged input is read or refused, without a panic" (position: u8, byte: u8) {
   var input = copy "-1.5,2e-1 3 4 # note\r\n5 6 7 8".bytes
   input[Int(position) % input.size] = byte
