@@ -16,6 +16,7 @@
 ## Other rules
 - Numbers are rounded to the nearest 0.000001 mm as they're read, and the rules apply to the rounded ones. They may have an exponent, and have to be within 1 km of zero, which keeps the arithmetic exact.
 - One bad line refuses the whole file, and the first such line is named.
+- Lines end in LF or CR LF. A comment that goes on after a CR is a bad line, since it could hide segments.
 - A double is only compared with earlier segments that aren't doubles themselves. It names the earliest of its twins, except that beside a sharp point it names the side that it copies.
 - A partial overlap isn't a double. A stroke that's drawn twice, but split at different points, is cut twice.
 - An end that stops on another path, like the stem of a T, is listed as open.

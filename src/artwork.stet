@@ -15,6 +15,7 @@ pub data BadLine { line: Int, problem: Problem }
 pub table Problem | message: Str {
   not_a_segment   | "expected four numbers, x1 y1 x2 y2"
   out_of_range    | "a coordinate is more than 1000000 mm from zero"
+  lone_cr         | "a line ends in CR alone, and not in LF or CR LF"
 }
 
 // Some whole lines of the input, which one core has read. They're numbered from 1.
@@ -84,7 +85,11 @@ fn read_lines(text: [u8], edit rows: Rows) -> Size {
 // Returns none for a line that's blank or only a comment.
 fn read_line(text: [u8]) -> Ends? {
   var at = text.skip(0, separators)
-  if is_line_end(text, at) { return none }
+  if is_line_end(text, at) {
+    check_comment(text[at..])
+    return none
+  }
+
   var numbers: Ends = [0; 4]
   for edit number in numbers {
     number = millimeters.read(text, edit at) catch e {
@@ -99,7 +104,13 @@ fn read_line(text: [u8]) -> Ends? {
   }
 
   if not is_line_end(text, at) { fail Problem.not_a_segment }
+  check_comment(text[at..])
   numbers
+}
+
+// What follows a CR looks like another line, and may be a segment, so it mustn't be skipped.
+fn check_comment(comment: [u8]) {
+  if comment.trim_end().has('\r') { fail Problem.lone_cr }
 }
 
 fn is_line_end(text: [u8], at: Int) -> Bool { at == text.size or text[at] == '#' }
