@@ -53,6 +53,11 @@ test "tiny scraps that cross at one point are still cut straight through" {
   expect joined_lines(rows, 5) == [(1, 3), (2, 4)]
 }
 
+test "so are tiny scraps that miss that point slightly" {
+  rows = [[1, 1, 80, 0], [2, 2, 0, 80], [-80, 0, -1, -1], [0, -80, -2, -2]]
+  expect joined_lines(rows, 50) == [(1, 3), (2, 4)]
+}
+
 test "the knife doesn't jump between two sides, though that would be straighter" {
   // Both sides bend the same way, and each one's first piece points along the other's second.
   rows = drawn([[-100, 0, 0, 0], [0, 0, 100, 4], [-100, -1, 0, 3], [0, 3, 100, 3]])
