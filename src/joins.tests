@@ -1,3 +1,4 @@
+import random
 import ./drawing { SmallTolerance, drawn, squared, tangle }
 import ./plain_joins { plain_join }
 
@@ -56,6 +57,37 @@ test "tiny scraps that cross at one point are still cut straight through" {
 test "so are tiny scraps that miss that point slightly" {
   rows = [[1, 1, 80, 0], [2, 2, 0, 80], [-80, 0, -1, -1], [0, -80, -2, -2]]
   expect joined_lines(rows, 50) == [(1, 3), (2, 4)]
+}
+
+// From just over the jitter to far over the scraps' lengths.
+type AnyTolerance = Int where 60 <= it <= 5000
+
+test "lines that meet at a point go straight on, whatever the tolerance" (
+  seed: u64,
+  tolerance: AnyTolerance,
+) {
+  var rng = random.new(seed), rows = List<[Int; 4]>(), expected = List<(Int, Int)>()
+  var directions: List<(Int, Int)> = [(300, 0), (200, 200), (0, 300), (-200, 200)]
+  rng.shuffle(edit directions)
+  for index, (dx, dy) in directions[..rng.between(2, 4)] {
+    // The second line may stop there, like the stem of a T.
+    (scale, last) = (rng.between(1, 4), if index == 1 and rng.chance(0.5) { 0 } else { 3 })
+    for step in -3..last {
+      (x, y) = (dx * scale, dy * scale)
+      rows.push([step * x, step * y, (step + 1) * x, (step + 1) * y])
+      if step > -3 { expected.push((rows.size - 1, rows.size)) }
+    }
+  }
+
+  // Each end misses by an amount of its own, since ends that meet exactly were drawn to be joined.
+  var misses = List.filled_by(31 * 31, n => (n % 31 - 15, n / 31 - 15))
+  rng.shuffle(edit misses)
+  for n, edit row in rows {
+    (from, to) = (misses[2 * n], misses[2 * n + 1])
+    row = [row[0] + from.0, row[1] + from.1, row[2] + to.0, row[3] + to.1]
+  }
+
+  expect joined_lines(rows, tolerance) == expected
 }
 
 test "the knife doesn't jump between two sides, though that would be straighter" {
