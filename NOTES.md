@@ -25,6 +25,7 @@
 - The straightest pair is joined first. Ties go to the nearer pair, and then to the earlier lines.
 - Ends within the tolerance of an end of a tiny scrap (one no longer than twice the tolerance) are joined before the rest, nearest first and then straightest, so that the scrap isn't jumped over. Where the gaps are more than about half as long as such scraps, their order is ambiguous, and a curve may come out in pieces.
 - Ends along the two sides of a point, a notch or a neck are joined in the same way, so that the knife doesn't jump from one side to the other.
+- A junction of tiny scraps is still joined straightest first, if its three or more ends are within a quarter of the shortest scrap's length of each other. That leaves out ends that meet another exactly, and those beside the sides of a point.
 - Segments that cross or touch away from their ends aren't split or joined.
 - An open path starts at its left end, and a closed one at the leftmost point where the knife enters a segment.
 - Paths go roughly from left to right, with larger ones later. Open paths are ordered with the closed ones, so an outline with a gap still follows the shapes inside it.

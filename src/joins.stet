@@ -1,6 +1,7 @@
 // Decides which ends are joined. Each end gets at most one partner, which is within the tolerance.
 import math { tau }
 import parallel
+import ./crossings
 import ./ends { End, opposite, point_of, segment_of }
 import ./geometry { Segment, Tolerance, is_within, squared_distance }
 import ./grid { Entry, Grid }
@@ -16,13 +17,12 @@ type Preference = nearest | straightest
 // Returns each end's partner. The straightest pair is joined first, then the straightest of those
 // that are left, and so on. But the straightest join could jump right over a tiny scrap, so the
 // ends around those are joined beforehand, nearest first. So are the ends around `sides`, the
-// positions of segments that run close together, where it could jump from one to the other.
+// positions of segments that run close together, where it could jump from one to the other. A
+// junction among those is still joined straightest first, before any of them.
 pub fn join(segments: [Segment], tolerance: Tolerance, sides: [Int] = []) -> List<End?> {
   var partners = List<End?>.filled(2 * segments.size, none)
   var tips = parallel.filled_by(partners.size, end => tip(segments, u32(end)))
-  var is_fine = parallel.map(segments, segment => is_tiny(segment, tolerance))
-  for side in sides { is_fine[side] = true }
-  join_fine_detail(segments, is_fine, tips, tolerance, edit partners)
+  join_fine_detail(segments, sides, tips, tolerance, edit partners)
   tips.retain(each => partners[each.value.end] is none)
   pair_up(Grid.new(tips, tolerance), :straightest, edit partners)
   partners
@@ -38,11 +38,13 @@ fn is_tiny(segment: Segment, tolerance: Tolerance) -> Bool {
 // left.
 fn join_fine_detail(
   segments: [Segment],
-  is_fine: [Bool],
+  sides: [Int],
   tips: [Entry<Tip>],
   tolerance: Tolerance,
   edit partners: [End?],
 ) {
+  var is_fine = parallel.map(segments, segment => is_tiny(segment, tolerance))
+  for side in sides { is_fine[side] = true }
   var radius = tolerance, fine_tips = List<Entry<Tip>>()
   for index, segment in segments {
     if not is_fine[index] { continue }
@@ -56,6 +58,11 @@ fn join_fine_detail(
     is_fine[segment_of(each.value.end)] or fine.has_near(each.point)
   })
 
+  for junction in crossings.find(segments, free.map(each => each.value.end), sides, tolerance) {
+    pair_up(Grid.new(junction.map(end => tips[end]), tolerance), :straightest, edit partners)
+  }
+
+  free.retain(each => partners[each.value.end] is none)
   loop {
     grid = Grid.new(free, radius)
     pair_up(grid, :nearest, edit partners)

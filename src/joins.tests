@@ -66,7 +66,7 @@ test "lines that meet at a point go straight on, whatever the tolerance" (
   seed: u64,
   tolerance: AnyTolerance,
 ) {
-  var rng = random.new(seed), rows = List<[Int; 4]>(), expected = List<(Int, Int)>()
+  var rng = random.new(seed), rows = List<[Int; 4]>(), continued = List<Size>()
   var directions: List<(Int, Int)> = [(300, 0), (200, 200), (0, 300), (-200, 200)]
   rng.shuffle(edit directions)
   for index, (dx, dy) in directions[..rng.between(2, 4)] {
@@ -75,7 +75,7 @@ test "lines that meet at a point go straight on, whatever the tolerance" (
     for step in -3..last {
       (x, y) = (dx * scale, dy * scale)
       rows.push([step * x, step * y, (step + 1) * x, (step + 1) * y])
-      if step > -3 { expected.push((rows.size - 1, rows.size)) }
+      if step > -3 { continued.push(rows.size - 1) }
     }
   }
 
@@ -87,7 +87,9 @@ test "lines that meet at a point go straight on, whatever the tolerance" (
     row = [row[0] + from.0, row[1] + from.1, row[2] + to.0, row[3] + to.1]
   }
 
-  expect joined_lines(rows, tolerance) == expected
+  // A wide tolerance may also join the lines' outer ends to each other.
+  partners = join(drawn(rows), tolerance)
+  for n in continued { expect partners[2 * n] == u32(2 * n - 1) }
 }
 
 test "the knife doesn't jump between two sides, though that would be straighter" {

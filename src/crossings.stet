@@ -1,0 +1,76 @@
+// Finds the junctions among fine detail. Their ends are so close together, for the lengths of their
+// scraps, that which is nearest is only a matter of jitter.
+import parallel
+import ./ends { End, point_of, segment_of }
+import ./geometry { Segment, Tolerance, is_within, squared_distance }
+import ./grid { Entry, Grid }
+
+// An end, and how far from it the others at its junction may be.
+data Arm { end: End, reach: Size, is_side: Bool }
+
+// Returns the ends at each junction, out of those that are given. `sides` is as for `joins.join`.
+pub fn find(
+  segments: [Segment],
+  ends: [End],
+  sides: [Int],
+  tolerance: Tolerance,
+) -> List<List<End>> {
+  grids = grids_by_reach(segments, ends, sides, tolerance)
+  var junctions = Map<End, List<End>>()
+  for grid in grids {
+    for slot, first in parallel.map(grid.entries, arm => junction_of(arm, grids)) {
+      if first is some(name) {
+        junctions.get_or_insert(name, []).push(grid.entries[slot].value.end)
+      }
+    }
+  }
+
+  junctions.values()
+}
+
+// Each grid has the ends whose reaches have the same number of bits, so tiny scraps get tiny cells.
+fn grids_by_reach(
+  segments: [Segment],
+  ends: [End],
+  sides: [Int],
+  tolerance: Tolerance,
+) -> List<Grid<Arm>> {
+  var is_side = List.filled(segments.size, false)
+  for side in sides { is_side[side] = true }
+  var levels = List.filled(tolerance.bit_width() + 1, List<Entry<Arm>>())
+  for end in ends {
+    reach = min(tolerance, segments[segment_of(end)].length() / 4)
+    arm = Arm { end, reach, is_side: is_side[segment_of(end)] }
+    levels[reach.bit_width()].push(Entry { point: point_of(segments, end), value: arm })
+  }
+
+  var grids = List<Grid<Arm>>()
+  for bits, level in take levels {
+    if not level.is_empty() { grids.push(Grid.new(level, min((1 << bits) - 1, tolerance))) }
+  }
+
+  grids
+}
+
+// If this end is at a junction, returns the first end there. One that meets another exactly was
+// drawn to be joined to it, and one that's near a side mustn't jump to the other side.
+fn junction_of(own: Entry<Arm>, grids: [Grid<Arm>]) -> End? {
+  var first = own.value.end, others = 0, least_reach = own.value.reach, widest: i128 = 0
+  var is_ruled_out = own.value.is_side
+  for grid in grids {
+    grid.each_near(own.point, slot => {
+      Entry { point, value: arm } = grid.entries[slot]
+      if arm.end == own.value.end
+          or not is_within(own.point, point, min(own.value.reach, arm.reach)) {
+        return
+      }
+
+      (first, others, least_reach) = (min(first, arm.end), others + 1, min(least_reach, arm.reach))
+      widest = max(widest, squared_distance(own.point, point))
+      if arm.is_side or point == own.point { is_ruled_out = true }
+    })
+  }
+
+  if others < 2 or is_ruled_out or widest > i128(least_reach) * least_reach { return none }
+  first
+}
