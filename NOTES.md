@@ -1,13 +1,18 @@
 # Notes
 
 ## Open questions
+- **At a junction, does "straightest" or "inner first" give way?** Today the straightest join wins, and paths are ordered whole. So rule 3 can be broken for a shape that was drawn closed, but is divided among paths or has another stroke joined into it. Some drawings can't keep both rules in any order, such as a hole that's joined to its outline at a notch and has a stub of its own. The alternative is to keep a closed shape closed, and not go straight on there. These are the known cases, and all but the last have open ends listed:
+  - A frame whose sides run on past its corners is cut as open paths, which may come before a large shape inside it.
+  - A hole with a stroke that leads from its corner out of the frame may be cut after the frame.
+  - Where two or more circles touch the inside of another, one of them is finished after it about one time in fifty.
+  - A shape that lies between an outline and a hole that's joined to it is cut before both.
 - **Should the knife go straight across a very narrow mouth?** If a notch or a spike is narrower than the tolerance at its mouth, and its sides are split so differently that no two pieces are twins, the mouth is a junction like any other. Both sides are cut, but as a path of their own.
 - **Is a pocket in an outline inside it?** An outline that touches or crosses itself can enclose a pocket that it doesn't wind around. A shape in that pocket is cut first, unless it also reaches as far as the outline in all eight directions. Then the pocket counts as outside, and whichever covers less goes first.
 
 ## Rules that must always hold
 1. Every segment that I send is cut exactly once, or is listed as discarded with a true reason.
 2. Ends farther apart than the tolerance are never joined.
-3. A closed shape lying inside another is cut before the one around it.
+3. A closed shape lying inside another is cut before the one around it. The first open question has the exceptions.
 4. Of two segments with exactly the same ends, only one is cut, and a curve doesn't lose pieces just because they're tiny.
 5. Ends that could be joined aren't left open, and the knife goes as straight as it can through a junction.
 6. Every end that's left open is listed.
@@ -28,6 +33,7 @@
 - A junction of tiny scraps is still joined straightest first, if its three or more ends are within a quarter of the shortest scrap's length of each other. That leaves out ends that meet another exactly, and those beside the sides of a point.
 - Segments that cross or touch away from their ends aren't split or joined.
 - An open path starts at its left end, and a closed one at the leftmost point where the knife enters a segment.
+- But a path that comes back to one of its own ends is turned so that its outermost loop is finished last. An open one may then start at its right end. A closed one starts just after that loop.
 - Paths go roughly from left to right, with larger ones later. Open paths are ordered with the closed ones, so an outline with a gap still follows the shapes inside it.
 - Of two shapes that reach equally far in all eight directions, the one that covers less goes first. That's measured on 256 level lines, and by their exact areas if those can't tell. A closed path covers all that it winds around. An open one covers nothing, so there it goes first, even if it's an outline with a gap.
 - A gap's width is rounded down to 0.000001 mm.

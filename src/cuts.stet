@@ -1,6 +1,6 @@
 // Follows the joins from run to run, to make continuous cuts.
 import parallel
-import ./ends { End, each_chain, opposite, segment_of }
+import ./ends { End, each_chain, opposite, reverse_chain, segment_of }
 import ./extents { Extent }
 import ./geometry { Point }
 import ./runs { Run }
@@ -57,11 +57,43 @@ pub inline fn Cut.each_point(self, sheet: Sheet, visit: fn(Point)) {
   }
 }
 
+pub fn Cut.route(self, sheet: Sheet) -> List<Point> {
+  var points = List<Point>()
+  @each_point(sheet, point => points.push(point))
+  points
+}
+
 // The corners of what it covers. An open cut covers nothing.
 pub fn Cut.outline(self, sheet: Sheet) -> List<Point> {
-  var corners = List<Point>()
-  if @is_closed { @each_point(sheet, point => corners.push(point)) }
-  corners
+  if @is_closed { @route(sheet) } else { [] }
+}
+
+pub fn Cut.reverse(edit self) {
+  @runs.reverse()
+  for edit run in @runs { reverse_chain(edit run) }
+}
+
+// Moves the first `count` scraps of a closed cut to its end.
+pub fn Cut.rotate(edit self, count: Size) {
+  var run = 0, index = count
+  while index >= @runs[run].size {
+    index -= @runs[run].size
+    run += 1
+  }
+
+  @start_at(run, index)
+}
+
+fn Cut.start_at(edit self, run: Size, index: Size) {
+  require @is_closed
+
+  @runs.rotate_left(run)
+  if @runs.size == 1 {
+    @runs[0].rotate_left(index)
+  } else if index > 0 {
+    @runs.push(copy @runs[0][..index])
+    @runs[0].remove_range(0, index)
+  }
 }
 
 // A cut, and what decides its turn. `rank` only settles ties: it's the lower rank of an open cut's
@@ -115,16 +147,9 @@ fn take_shape(edit legs: [Leg], is_closed: Bool, sheet: Sheet) -> Shape {
   rank = first.run.earliest_line
   face(edit legs, is_backward: (first.run.earliest % 2 == 1) != first.is_reversed)
   (leg, index) = leftmost_entry(legs, sheet)
-  var runs = take_runs(edit legs)
-  runs.rotate_left(leg)
-  if runs.size == 1 {
-    runs[0].rotate_left(index)
-  } else if index > 0 {
-    runs.push(copy runs[0][..index])
-    runs[0].remove_range(0, index)
-  }
-
-  Shape { cut: Cut { runs, is_closed: true }, extent, rank }
+  var cut = Cut { runs: take_runs(edit legs), is_closed: true }
+  cut.start_at(leg, index)
+  Shape { cut, extent, rank }
 }
 
 fn Leg.start(self) -> End {

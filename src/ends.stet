@@ -13,6 +13,12 @@ pub fn point_of(segments: [Segment], end: End) -> Point {
   if end % 2 == 0 { segment.from } else { segment.to }
 }
 
+// `entries` has the end at which each segment is entered.
+pub fn reverse_chain(edit entries: [End]) {
+  entries.reverse()
+  for edit entry in entries { entry = opposite(entry) }
+}
+
 // Stands for no partner, where a list of partners has to be small.
 pub const no_end: End = End.max_value()
 

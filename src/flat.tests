@@ -8,6 +8,7 @@ import ./extents { Extent }
 import ./gaps { OpenEnd }
 import ./geometry { Point, Segment, Tolerance, is_within, squared_distance }
 import ./joins
+import ./loops
 import ./plain_cover { plain_area, plain_scanned_length }
 import ./plan
 import ./sheet { Sheet }
@@ -77,7 +78,7 @@ pub fn plain(input: [Segment], tolerance: Tolerance) -> Plan {
     reason: if discard.reason is :double_of(line) { :double_of(line) } else { :zero_length },
   })
 
-  for cut in trace(segments, joins.join(segments, tolerance, sifted.sides)) {
+  for cut in trace(segments, joins.join(segments, tolerance, sifted.sides), tolerance) {
     first = segments[segment_of(cut.start())]
     if cut.entries.size == 1 and is_within(first.from, first.to, tolerance) {
       discards.push(Discard { line: first.line, reason: :speck })
@@ -95,7 +96,7 @@ pub fn Cut.start(self) -> End { @entries[0] }
 
 fn Cut.finish(self) -> End { opposite(@entries[@entries.size - 1]) }
 
-fn trace(segments: [Segment], partners: [End?]) -> List<Cut> {
+fn trace(segments: [Segment], partners: [End?], tolerance: Tolerance) -> List<Cut> {
   var cuts = List<Cut>(), is_traced = List.filled(segments.size, false)
   for end, partner in partners {
     if partner is none and not is_traced[segment_of(u32(end))] {
@@ -107,7 +108,11 @@ fn trace(segments: [Segment], partners: [End?]) -> List<Cut> {
     if not is_traced[index] { cuts.push(follow(u32(2 * index), partners, edit is_traced)) }
   }
 
-  for edit cut in cuts { cut.start_at_left(segments) }
+  for edit cut in cuts {
+    cut.start_at_left(segments)
+    cut.put_outer_last(segments, tolerance)
+  }
+
   cuts
 }
 
@@ -127,10 +132,19 @@ fn Cut.start_at_left(edit self, segments: [Segment]) {
     @entries.rotate_left(leftmost else panic("a cut has a segment"))
   } else if left_to_right(point_of(segments, @finish()))
       < left_to_right(point_of(segments, @start())) {
-    @entries.reverse()
-    for edit entry in @entries { entry = opposite(entry) }
+    @reverse()
   }
 }
+
+fn Cut.put_outer_last(edit self, segments: [Segment], tolerance: Tolerance) {
+  if @is_closed {
+    @entries.rotate_left(loops.best_start(@points(segments), tolerance))
+  } else if loops.is_better_backward(@points(segments), tolerance) {
+    @reverse()
+  }
+}
+
+fn Cut.reverse(edit self) { @entries = @entries.reversed().map(entry => opposite(entry)) }
 
 fn left_to_right(point: Point) -> (Int, Int) { (point.x, point.y) }
 

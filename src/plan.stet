@@ -4,6 +4,7 @@ import ./cuts { Cut }
 import ./discards { Dropped }
 import ./gaps { OpenEnd }
 import ./geometry { is_within }
+import ./loops
 import ./order
 import ./rules
 import ./runs { Joined }
@@ -35,6 +36,10 @@ fn draft(sheet: Sheet) -> Plan {
     if not is_speck(shape.cut, sheet) { return true }
     specks.push(Dropped { scrap: shape.cut.start() / 2, why: :speck })
     false
+  })
+
+  shapes.parallel_each((_, edit shape) => {
+    loops.put_outer_last(edit shape.cut, sheet, joined.has_plain_runs)
   })
 
   groups.push(specks)

@@ -1,7 +1,7 @@
 // Scraps that are joined one after another. Later steps handle a whole run at a time, so that they
 // don't have to look at every scrap again.
 import ./discards { Dropped }
-import ./ends { End, no_end, opposite, segment_of }
+import ./ends { End, no_end, opposite, reverse_chain, segment_of }
 import ./extents { Extent }
 import ./geometry { Point }
 import ./junctions { Joint }
@@ -21,7 +21,13 @@ pub data Run {
 
 // The artwork once every join is decided. Runs have two ends, numbered as in ends.stet, and
 // `partners` has the one that each is joined to, or `no_end`. The discards are in any groups.
-pub data Joined { runs: List<Run>, partners: List<End>, discards: List<List<Dropped>> }
+pub data Joined {
+  runs: List<Run>,
+  partners: List<End>,
+  discards: List<List<Dropped>>,
+  // If so, no third end is within the tolerance of a join inside a run.
+  has_plain_runs: Bool,
+}
 
 // The artwork while some joins are undecided. `joints` has one for each end of a run, and `tangled`
 // counts those that only the full rules are likely to decide.
@@ -113,8 +119,7 @@ pub fn Run.start(self) -> End { @entries[0] }
 pub fn Run.finish(self) -> End { opposite(@entries[@entries.size - 1]) }
 
 pub fn Run.reverse(edit self) {
-  @entries.reverse()
-  for edit entry in @entries { entry = opposite(entry) }
+  reverse_chain(edit @entries)
   @earliest = opposite(@earliest)
   swap(edit @leftmost, edit @leftmost_reversed)
 }

@@ -24,7 +24,12 @@ const rounds = 4
 pub fn join(sheet: Sheet) -> Joined {
   stitched = stitch(sheet) catch TooDense(_) { return tangles.join_all(sheet) }
   partners = stitched.partners()
-  Joined { runs: take stitched.runs, partners, discards: take stitched.discards }
+  Joined {
+    runs: take stitched.runs,
+    partners,
+    discards: take stitched.discards,
+    has_plain_runs: true,
+  }
 }
 
 fn stitch(sheet: Sheet) -> Stitched {

@@ -72,7 +72,7 @@ pub fn join_all(sheet: Sheet) -> Joined {
     Run.new(sheet, kept, points, chain, edit scratch)
   })
 
-  Joined { runs, partners: loops, discards: [discards] }
+  Joined { runs, partners: loops, discards: [discards], has_plain_runs: false }
 }
 
 // Runs that are joined already, and whose two ends, or one of them, are undecided. `legs` has the
