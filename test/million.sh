@@ -105,3 +105,18 @@ awk 'BEGIN {
   }
 }' > specks
 expect_summary '500,000 segments cut, 500,000 discarded, 0 closed paths, 500,000 open paths' specks
+
+# A comb with teeth of many heights, drawn twice and split differently. Only their exact areas could
+# tell the two apart, and those take time that grows with the square of the teeth.
+awk 'function side(x, y) {
+    print last_x, last_y, x, y
+    print last_x, last_y, (last_x + x) / 2, (last_y + y) / 2
+    print (last_x + x) / 2, (last_y + y) / 2, x, y
+    last_x = x; last_y = y
+  }
+  BEGIN {
+    OFMT = "%.4f"; last_x = last_y = 0
+    for (n = 1; n <= 100000; n++) side(n, n % 2 * (10 + n * 7919 % 100000 / 1000))
+    side(100000, -5); side(0, -5); side(0, 0)
+  }' > comb
+expect_summary '300,009 segments cut, 0 discarded, 2 closed paths, 0 open paths' comb
