@@ -9,7 +9,29 @@ const scan_lines = 256
 // Whether `a` covers less than `b`, on the scan lines or, if those can't tell, by its area.
 pub fn is_less(a: [Point], b: [Point], heights: Span) -> Bool {
   (a_length, b_length) = (scanned_length(a, heights), scanned_length(b, heights))
-  a_length < b_length or (a_length == b_length and doubled_area(a).is_below(doubled_area(b)))
+  if a_length != b_length { return a_length < b_length }
+  not are_one_outline(a, b) and doubled_area(a).is_below(doubled_area(b))
+}
+
+// Whether they start at one point and only differ in direction, or in where their sides are split.
+// Then they cover just as much, and exact areas, which can take very long, needn't be worked out.
+pub fn are_one_outline(a: [Point], b: [Point]) -> Bool {
+  (ours, theirs) = (corners_of(a), corners_of(b))
+  ours == theirs or ours == theirs.reversed()
+}
+
+// Goes round to the start again, and leaves out each point that's in line with its neighbors.
+fn corners_of(outline: [Point]) -> List<Point> {
+  var corners = List<Point>()
+  for c in outline + outline.first_items(1) {
+    while corners is [.., a, b] and i128(b.x - a.x) * (c.y - a.y) == i128(b.y - a.y) * (c.x - a.x) {
+      _ = corners.pop()
+    }
+
+    if corners.last() != c { corners.push(c) }
+  }
+
+  corners
 }
 
 // An edge that isn't level. `direction` is 1 if the outline goes up it, and -1 if down.

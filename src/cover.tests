@@ -47,3 +47,26 @@ test "both measures are the plain version's, for any scribble" (seed: u64) {
   expect Fraction(millionths - 1, 1_000_000).is_below(found)
   expect found.is_below(Fraction(millionths + 1, 1_000_000))
 }
+
+// Splitting its sides, or drawing it the other way, mustn't make an outline's area be worked out.
+test "an outline is known again however it's split, and only if it covers as much" (seed: u64) {
+  var rng = random.new(seed)
+  [a, b] = List.filled_by(2, _ => {
+    List.filled_by(rng.between(1, 6), _ => Point { x: 6 * rng.below(3), y: 6 * rng.below(3) })
+  }) else panic("there are two")
+
+  var split = List<Point>()
+  for n, from in a {
+    (to, parts) = (a[(n + 1) % a.size], rng.between(1, 3))
+    for k in 0..parts {
+      split.push(Point {
+        x: from.x + (to.x - from.x) * k / parts,
+        y: from.y + (to.y - from.y) * k / parts,
+      })
+    }
+  }
+
+  if rng.chance(0.5) { split[1..].reverse() }
+  expect are_one_outline(a, split)
+  expect not are_one_outline(a, b) or (plain_area(a) - plain_area(b)).abs() < 1e-6
+}

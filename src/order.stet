@@ -47,8 +47,9 @@ fn settle_tie(sheet: Sheet, shapes: [Shape], edit tied: [Place]) {
 
 // This is slower than the scan lines, and is for shapes that only differ between them.
 fn sort_by_area(sheet: Sheet, shapes: [Shape], edit tied: [Place]) {
-  var measured =
-    parallel.map(tied, place => (cover.doubled_area(shapes[place.index].cut.outline(sheet)), place))
+  outlines = parallel.map(tied, place => shapes[place.index].cut.outline(sheet))
+  if outlines[1..].all(outline => cover.are_one_outline(outlines[0], outline)) { return }
+  var measured = parallel.filled_by(tied.size, n => (cover.doubled_area(outlines[n]), tied[n]))
   measured.sort_with((a, b) => a.0.is_below(b.0))
   for index, (_, place) in measured { tied[index] = place }
 }
