@@ -14,6 +14,8 @@ const overhang = 256
 
 // Reads standard input if there's no path. The result doesn't depend on `block_size`.
 pub fn read(path: Path?, tiles: Tiles, block_size: Size = usual_block_size) -> Sheet {
+  claim if succeeds { result.tiles == tiles }
+
   artwork.gather(read_blocks(path, tiles, block_size), tiles)
 }
 

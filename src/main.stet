@@ -42,6 +42,9 @@ Millimeters is FromText {
 type Failure = bad_artwork(Text) | bad_usage(Text) | read_failed(Text) | write_failed(Text)
 
 fn run(options: Options) {
+  // The rules take their tolerance from the sheet, so it has to be the one that was asked for.
+  claim before plan.make(given) { given.tiles.tolerance == options.tolerance.nanometers }
+
   if would_overwrite_artwork(options) { fail Failure.bad_usage("--svg names the input file") }
   sheet = input.read(options.file?.path(), Tiles.new(options.tolerance.nanometers)) catch e {
     fail match e {

@@ -24,6 +24,8 @@ pub type Tiles {
 }
 
 pub fn Tiles.new(tolerance: Tolerance) -> Tiles {
+  claim result.tolerance == tolerance
+
   Tiles.of_cells(tolerance, max(min_cell_bits, min_shift - Cells.for_radius(tolerance).shift))
 }
 
