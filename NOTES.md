@@ -8,6 +8,9 @@
   - A shape that lies between an outline and a hole that's joined to it is cut before both.
 - **Should the knife go straight across a very narrow mouth?** If a notch or a spike is narrower than the tolerance at its mouth, and its sides are split so differently that no two pieces are twins, the mouth is a junction like any other. Both sides are cut, but as a path of their own.
 - **Is a pocket in an outline inside it?** An outline that touches or crosses itself can enclose a pocket that it doesn't wind around. A shape in that pocket is cut first, unless it also reaches as far as the outline in all eight directions. Then the pocket counts as outside, and whichever covers less goes first.
+- **Should a stroke that's drawn twice, but split at different points, count as a double?** Today both are cut. If it stands alone, they're joined at both ends into a closed path, so no open end is listed. Dropping one would need a new reason for a discard, since no one line is its original.
+- **Which copy should be kept?** Today it's the earlier of each pair of pieces, so the cut switches between an outline and its near copy. If they're nearly the tolerance apart, that can open a gap that neither had, which is listed. The alternative is to keep one outline whole.
+- **Does an outline with a gap count as closed, when a shape inside it reaches as far in all eight directions?** Today it covers nothing and goes first, as a star's frame would if it had a gap. The alternative is to measure it as if the gap were bridged, which could put an open stroke after the outline around it.
 
 ## Rules that must always hold
 1. Every segment that I send is cut exactly once, or is listed as discarded with a true reason.
