@@ -1,6 +1,5 @@
 // Draws one shape inside another that it touches, and checks that the knife finishes the inner one
 // first. These tests go by the shapes that were drawn, whatever paths the joins make of them.
-import arrays
 import math { tau }
 import random
 import ./drawing { drawn, polygon }
@@ -35,10 +34,10 @@ fn sketch(contact: Contact, edit rng: random.Rng) -> Sketch {
 }
 
 fn turned(x: F64, y: F64, angle: F64) -> [Int; 2] {
-  arrays.map([x * angle.cos() - y * angle.sin(), x * angle.sin() + y * angle.cos()], tenths => {
-    (tenths * 1e5).round().to_int() else panic("the sketch is small")
-  })
+  [nanometers(x * angle.cos() - y * angle.sin()), nanometers(x * angle.sin() + y * angle.cos())]
 }
+
+fn nanometers(tenths: F64) -> Int { (tenths * 1e5).round().to_int() else panic("it's finite") }
 
 // Splits a side into equal scraps, of at least `step` tenths of a millimeter.
 fn scraps_along(side: [Int; 4], step: F64, angle: F64) -> List<[Int; 4]> {
