@@ -66,3 +66,8 @@ done
 "$PROGRAM" --svg letter.svg < art.txt > out 2> err
 "$PROGRAM" art.txt --svg letter.svg < letter.svg > out 2> err
 diff expected out
+
+# Saving the SVG mustn't take the printed plan's place.
+code=0
+"$PROGRAM" art.txt --svg out > out 2> err || code=$?
+[ "$code" = 2 ] || { echo "--svg out > out gave exit code $code"; exit 1; }
