@@ -67,7 +67,29 @@ done
 "$PROGRAM" art.txt --svg letter.svg < letter.svg > out 2> err
 diff expected out
 
-# Saving the SVG mustn't take the printed plan's place.
-code=0
-"$PROGRAM" art.txt --svg out > out 2> err || code=$?
-[ "$code" = 2 ] || { echo "--svg out > out gave exit code $code"; exit 1; }
+# Nor does it take the plan's place. That's refused before anything is written.
+ln out hard-out
+ln -s out soft-out
+for output in out ./out "$PWD/out" hard-out soft-out /dev/fd/3; do
+  for redirect in '>' '>>' '1<>'; do
+    echo earlier > out
+    ln -f out hard-out
+    if [ "$redirect" = '>' ]; then left=''; else left=earlier; fi
+    code=0
+    eval '"$PROGRAM" art.txt --svg "$output"' "$redirect" out '3>> out' 2> err || code=$?
+    if [ "$code" != 2 ] || ! grep -q -e --svg err || [ "$(cat out)" != "$left" ]; then
+      echo "--svg $output $redirect out wasn't refused"
+      failures=$((failures + 1))
+    fi
+  done
+done
+[ "$failures" = 0 ]
+
+# Standard output itself gets the SVG and then the whole plan, whether it's a file or a pipe.
+cat letter.svg expected > both
+for output in /dev/stdout /dev/fd/1 /proc/self/fd/1; do
+  "$PROGRAM" art.txt --svg "$output" > out 2> err
+  cmp both out
+  "$PROGRAM" art.txt --svg "$output" 2> err | cmp both -
+done
+"$PROGRAM" art.txt --svg /dev/null > /dev/null 2> err
