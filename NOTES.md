@@ -20,6 +20,7 @@
 5. Ends that could be joined aren't left open, and the knife goes as straight as it can through a junction.
 6. Every end that's left open is listed.
 7. Dropping doubles never opens an outline whose pieces meet exactly, unless it exactly retraces itself or comes within the tolerance of another stroke.
+8. Exit code 0 means that the whole plan was written.
 
 ## Other rules
 - Numbers are rounded to the nearest 0.000001 mm as they're read, and the rules apply to the rounded ones. They may have an exponent, and have to be within 1 km of zero, which keeps the arithmetic exact.
@@ -41,3 +42,4 @@
 - Of two shapes that reach equally far in all eight directions, the one that covers less goes first. That's measured on 256 level lines, and by their exact areas if those can't tell. A closed path covers all that it winds around. An open one covers nothing, so there it goes first, even if it's an outline with a gap.
 - A gap's width is rounded down to 0.000001 mm.
 - The SVG uses the input's coordinates as they are, so y points down. It's saved whole or not at all, before the plan is printed, and `--svg` can't name FILE, or the file that standard input is redirected from. It can't tell if that file comes through a pipe, has been partly read already or is open for writing too.
+- Nor can `--svg` name the file that standard output is redirected to, even through a link or as /dev/stderr. Only /dev/stdout, /dev/fd/1 and /proc/self/fd/1 print the SVG there, ahead of the plan.

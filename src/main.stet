@@ -46,6 +46,10 @@ fn run(options: Options) {
   claim before plan.make(given) { given.tiles.tolerance == options.tolerance.nanometers }
 
   if would_overwrite_artwork(options) { fail Failure.bad_usage("--svg names the input file") }
+  if would_overwrite_plan(options) {
+    fail Failure.bad_usage("--svg names the file that the plan is printed to")
+  }
+
   sheet = input.read(options.file?.path(), Tiles.new(options.tolerance.nanometers)) catch e {
     fail match e {
       BadLine(bad) => Failure.bad_artwork("line {bad.line}: {bad.problem.message}")
@@ -76,6 +80,20 @@ fn is_artwork(path: Path, artwork_path: Path?) -> Bool {
   Stdin.stat_file() is :ok(redirected)
     and io.stat(path) is some(existing)
     and existing.is_same_file(redirected)
+}
+
+// Under the names of standard output itself, the SVG is printed ahead of the plan.
+fn would_overwrite_plan(options: Options) -> Bool {
+  output = options.svg else return false
+  if output.text() is "/dev/stdout" | "/dev/fd/1" | "/proc/self/fd/1" { return false }
+  is_printed_to(output.path()) catch e { fail Failure.write_failed("{e}") }
+}
+
+// Only a regular file counts, since a pipe or a terminal takes one output after the other.
+fn is_printed_to(path: Path) -> Bool {
+  io.stat(path) is some(existing)
+    and existing.kind == :file
+    and io.is_same_file(path, "/dev/stdout")
 }
 
 fn report_error(exit_code: u8, message: Str) -> u8 {
