@@ -26,6 +26,15 @@ pub fn square(x: Int, y: Int, side: Int) -> List<[Int; 4]> {
   polygon([(x, y), (x + side, y), (x + side, y + side), (x, y + side)])
 }
 
+// A square whose sides each run on for 10 past both corners. Each side is three segments, and the
+// middle one is part of the square.
+pub fn overshot_square(x: Int, y: Int, side: Int) -> List<[Int; 4]> {
+  square(x, y, side).flat_map(([x1, y1, x2, y2]) => {
+    (dx, dy) = (10 * (x2 - x1).sign(), 10 * (y2 - y1).sign())
+    [[x1 - dx, y1 - dy, x1, y1], [x1, y1, x2, y2], [x2, y2, x2 + dx, y2 + dy]]
+  })
+}
+
 // Up to 40 segments between a few jittered points, so that there are many junctions, near misses,
 // doubles and ties, and lengths on both sides of a small tolerance.
 pub fn tangle(seed: u64) -> List<Segment> {

@@ -83,6 +83,18 @@ pub fn Segment.distance_to(self, point: Point) -> Size {
     else panic("the segment has a length")
 }
 
+// Twice the area of a loop, which is negative if it runs clockwise. Unlike the one in cover.stet,
+// it takes one pass however tangled the loop is.
+pub fn signed_area(corners: [Point]) -> i128 {
+  var total: i128 = 0, last = corners[corners.size - 1]
+  for point in corners {
+    total += i128(last.x) * point.y - i128(point.x) * last.y
+    last = point
+  }
+
+  total
+}
+
 test "a distance is measured in a straight line, and the limit itself is within it" {
   origin = Point { x: 0, y: 0 }
   expect is_within(origin, Point { x: 3, y: -4 }, 5)

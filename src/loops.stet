@@ -2,7 +2,7 @@
 // where such a path starts, so that a loop isn't closed before one that lies inside it.
 import ./cuts { Cut }
 import ./extents { Extent }
-import ./geometry { Point, Tolerance, is_far, is_within }
+import ./geometry { Point, Tolerance, is_far, is_within, signed_area }
 import ./sheet { Sheet }
 
 // Near misses can change a shape's `Extent.due` by up to this many tolerances.
@@ -77,16 +77,9 @@ fn returns(route: [Point], tolerance: Tolerance) -> List<Size> {
 // stretch may reach equally far, give or take their near misses, and then the smaller goes first.
 fn goes_before(a: [Point], b: [Point], tolerance: Tolerance) -> Bool {
   lead = Extent.around(b).due() - Extent.around(a).due()
-  if lead.abs() > due_margin * tolerance { lead > 0 } else { doubled_area(a) < doubled_area(b) }
-}
-
-// Unlike the one in cover.stet, it takes one pass however tangled the loop is.
-fn doubled_area(corners: [Point]) -> i128 {
-  var total: i128 = 0, last = corners[corners.size - 1]
-  for point in corners {
-    total += i128(last.x) * point.y - i128(point.x) * last.y
-    last = point
+  if lead.abs() > due_margin * tolerance {
+    lead > 0
+  } else {
+    signed_area(a).abs() < signed_area(b).abs()
   }
-
-  total.abs()
 }

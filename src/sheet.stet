@@ -190,6 +190,14 @@ pub inline fn Sheet.each_entered(self, entries: [End], visit: fn(Segment)) {
   }
 }
 
+// Both ends of each entry's segment, in the order that the knife meets them.
+pub fn Sheet.route(self, entries: [End]) -> List<Point> {
+  var points = List<Point>()
+  points.reserve_exact(2 * entries.size)
+  @each_entered(entries, segment => points.extend([segment.from, segment.to]))
+  points
+}
+
 // Fills in both ends of each entry's segment, in the order that the knife meets them.
 pub inline fn Sheet.load_route(self, entries: [End], edit route: [Point]) {
   require route.size == 2 * entries.size

@@ -1,0 +1,57 @@
+// Finds the ends that meet, whether or not they were joined to each other.
+import graph
+import parallel
+import ./geometry { Point, Tolerance, is_within }
+import ./grid { Entry, Grid }
+
+// An end, and the stop on a path that it belongs to. The two ends of a join share a stop.
+pub data Tip { point: Point, slack: Size, stop: u32 }
+
+// Labels each stop with the first of those that it meets, directly or through others. Two ends meet
+// if they're within the slack of either, so a wide tolerance doesn't run tiny scraps together.
+pub fn labels(tips: [Tip], stop_count: Size, tolerance: Tolerance) -> List<Size> {
+  grids = grids_by_slack(tips, tolerance)
+  var sets = graph.UnionFind.new()
+  for grid in grids {
+    meeting = parallel.filter(grid.entries, entry => {
+      var has_met = false
+      each_met(entry, grids, _ => { has_met = true })
+      has_met
+    })
+
+    for entry in meeting {
+      each_met(entry, grids, other => { _ = sets.union(entry.value.stop, other) })
+    }
+  }
+
+  sets.labels(stop_count)
+}
+
+data Reach { stop: u32, slack: Size }
+
+// Each grid has the ends whose slacks have the same number of bits, so tiny scraps get tiny cells.
+fn grids_by_slack(tips: [Tip], tolerance: Tolerance) -> List<Grid<Reach>> {
+  var levels = List.filled(tolerance.bit_width() + 1, List<Entry<Reach>>())
+  for Tip { point, slack, stop } in tips {
+    levels[slack.bit_width()].push(Entry { point, value: Reach { stop, slack } })
+  }
+
+  var grids = List<Grid<Reach>>()
+  for bits, level in take levels {
+    if not level.is_empty() { grids.push(Grid.new(level, min((1 << bits) - 1, tolerance))) }
+  }
+
+  grids
+}
+
+// Passes on the other stops that have this end within their slack.
+inline fn each_met(own: Entry<Reach>, grids: [Grid<Reach>], visit: fn(u32)) {
+  for grid in grids {
+    grid.each_near(own.point, slot => {
+      Entry { point, value: other } = grid.entries[slot]
+      if other.stop != own.value.stop and is_within(own.point, point, other.slack) {
+        visit(other.stop)
+      }
+    })
+  }
+}

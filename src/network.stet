@@ -1,0 +1,206 @@
+// Divides the paths into strands, which run from one junction to the next. Every ring of segments
+// is made of whole strands, however the ends at the junctions were joined.
+import parallel
+import ./cuts { Cut, Shape }
+import ./ends { End, opposite, segment_of }
+import ./extents { Extent }
+import ./geometry { Point, distance, signed_area }
+import ./meetings { Tip }
+import ./sheet { Sheet }
+
+// A longer loop is never taken for a sliver, so that whole letters needn't be measured.
+const max_sliver_scraps = 32
+
+// `start` is how many scraps its path cuts before it. `nodes` has where it starts and finishes:
+// strands that meet have the same number there.
+pub data Strand { path: Size, start: Size, entries: List<End>, extent: Extent, nodes: [Size; 2] }
+
+// An end of a strand, numbered as in ends.stet.
+pub type Arm = End
+
+pub data Network {
+  // In the order that they're cut. One that runs past a closed path's start is that path's last.
+  strands: List<Strand>,
+  // Path n has the strands from bounds[n] up to bounds[n + 1].
+  bounds: List<Size>,
+  is_closed: List<Bool>,
+  node_count: Size,
+}
+
+// Returns none if there's no junction. `has_plain_runs` is as in `Joined`.
+pub fn Network.of(shapes: [Shape], sheet: Sheet, has_plain_runs: Bool) -> Network? {
+  var tips = List<(End, u32)>(), offsets = List<Size>(), firsts: List<Size> = [0]
+  for shape in shapes {
+    add_stops(shape.cut, has_plain_runs, edit offsets, edit tips)
+    firsts.push(offsets.size)
+  }
+
+  tolerance = sheet.tiles.tolerance
+  loaded = parallel.map(tips, ((end, stop)) => {
+    segment = sheet.segment_from(end)
+    Tip { point: segment.from, slack: segment.slack(tolerance), stop }
+  })
+
+  nodes = meetings.labels(loaded, offsets.size, tolerance)
+  var visits = List.filled(nodes.size, 0)
+  for node in nodes { visits[node] += 1 }
+  if visits.all(count => count == 1) { return none }
+
+  stops = parallel.filled_by(shapes.size, path => {
+    (first, last) = (firsts[path], firsts[path + 1])
+    dividing_stops(shapes[path].cut, offsets[first..last], nodes[first..last], visits, sheet)
+  })
+
+  if stops.all(own => own.all(stop => stop.visits == visits[stop.node])) { return none }
+  by_path = parallel.filled_by(shapes.size, path => divide(shapes[path], path, stops[path], sheet))
+  var strands = List<Strand>(), bounds: List<Size> = [0]
+  for own in take by_path {
+    strands.append(own)
+    bounds.push(strands.size)
+  }
+
+  is_closed = shapes.map(shape => shape.cut.is_closed)
+  Network { strands, bounds, is_closed, node_count: nodes.size }
+}
+
+pub fn Network.node(self, arm: Arm) -> Size { @strands[segment_of(arm)].nodes[arm % 2] }
+
+// Both ends of each segment, going along the strands from these arms.
+pub fn Network.route(self, arms: [Arm], sheet: Sheet) -> List<Point> {
+  var points = List<Point>()
+  for arm in arms {
+    start = points.size
+    points.append(sheet.route(@strands[segment_of(arm)].entries))
+    if arm % 2 == 1 { points[start..].reverse() }
+  }
+
+  points
+}
+
+// A stop is an open end, or a join that may be at a junction. `offsets` gets how many scraps come
+// before each, and `tips` its ends, with its position in `offsets`.
+fn add_stops(
+  cut: Cut,
+  has_plain_runs: Bool,
+  edit offsets: List<Size>,
+  edit tips: List<(End, u32)>,
+) {
+  var done = 0, last: End? = if cut.is_closed { cut.finish() } else { none }
+  for run in cut.runs {
+    for index in 0..if has_plain_runs { 1 } else { run.size } {
+      before = if index == 0 { last } else { opposite(run[index - 1]) }
+      if before is some(end) { tips.push((end, u32(offsets.size))) }
+      tips.push((run[index], u32(offsets.size)))
+      offsets.push(done + index)
+    }
+
+    done += run.size
+    last = opposite(run[run.size - 1])
+  }
+
+  if not cut.is_closed {
+    tips.push((cut.finish(), u32(offsets.size)))
+    offsets.push(done)
+  }
+}
+
+// `visits` counts the stops that it stands for. `lead` has the scraps since the stop before, apart
+// from slivers, and is cut short once there are too many for one.
+data Stop { offset: Size, node: Size, visits: Int = 1, lead: List<End> = [] }
+
+// The stops where a path's strands start, and an open path's last one. `visits` counts the stops
+// at each node.
+fn dividing_stops(
+  cut: Cut,
+  offsets: [Size],
+  nodes: [Size],
+  visits: [Int],
+  sheet: Sheet,
+) -> List<Stop> {
+  (first, last) = if cut.is_closed { (0, nodes.size) } else { (1, nodes.size - 1) }
+  var stops = List<Stop>()
+  for n in first..last {
+    if visits[nodes[n]] > 1 { stops.push(Stop { offset: offsets[n], node: nodes[n] }) }
+  }
+
+  if not stops.is_empty() { stops = without_slivers(stops, cut, visits, sheet) }
+  if not cut.is_closed {
+    stops.insert(0, Stop { offset: 0, node: nodes[0] })
+    stops.push(Stop { offset: offsets[last], node: nodes[last] })
+  } else if stops.is_empty() {
+    stops.push(Stop { offset: 0, node: nodes[0], visits: visits[nodes[0]] })
+  }
+
+  stops
+}
+
+// A path meets itself along a sharp point, and on each side of a tiny scrap. That's no junction.
+fn without_slivers(take stops: List<Stop>, cut: Cut, visits: [Int], sheet: Sheet) -> List<Stop> {
+  entries = cut.runs.flatten()
+  var start = if cut.is_closed { stops[stops.size - 1].offset - entries.size } else { 0 }
+  for edit stop in stops {
+    size = min(stop.offset - start, max_sliver_scraps + 1)
+    stop.lead = List.filled_by(size, n => entries[(start + n).floor_mod(entries.size)])
+    start = stop.offset
+  }
+
+  var kept = merge_across_slivers(stops, visits, sheet)
+  if not cut.is_closed { return kept }
+
+  // The path may start inside a point.
+  kept.rotate_left(kept.size / 2)
+  merge_across_slivers(kept, visits, sheet).sorted_by(stop => stop.offset)
+}
+
+// Works outward from each tip, and drops a stop once no other visit to its node is left.
+fn merge_across_slivers(take stops: List<Stop>, visits: [Int], sheet: Sheet) -> List<Stop> {
+  var kept = List<Stop>(), carried = List<End>()
+  for stop in take stops {
+    lead = joined_leads(carried.take(), stop.lead)
+    if kept.last() is some(last) and last.node == stop.node and is_sliver(lead, sheet) {
+      edit merged = kept[kept.size - 1]
+      merged.visits += stop.visits
+      if merged.visits == visits[stop.node] {
+        carried = merged.lead.take()
+        _ = kept.pop()
+      }
+    } else {
+      kept.push(Stop { ..stop, lead })
+    }
+  }
+
+  if not kept.is_empty() { kept[0].lead = joined_leads(carried, kept[0].lead) }
+  kept
+}
+
+fn joined_leads(take first: List<End>, second: [End]) -> List<End> {
+  first.extend(second)
+  first.truncate(max_sliver_scraps + 1)
+  first
+}
+
+// Whether these scraps make a short loop that's on average no wider than the tolerance.
+pub fn is_sliver(entries: [End], sheet: Sheet) -> Bool {
+  if entries.size > max_sliver_scraps { return false }
+  route = sheet.route(entries)
+  length = route.chunks(2).map(ends => distance(ends[0], ends[1])).sum()
+  signed_area(route).abs() <= i128(length) * sheet.tiles.tolerance
+}
+
+fn divide(shape: Shape, path: Size, stops: [Stop], sheet: Sheet) -> List<Strand> {
+  var entries = shape.cut.runs.flatten()
+  (size, count) = (entries.size, if shape.cut.is_closed { stops.size } else { stops.size - 1 })
+  entries.rotate_left(stops[0].offset)
+  if count == 1 {
+    nodes = [stops[0].node, stops[stops.size - 1].node]
+    return [Strand { path, start: stops[0].offset, entries, extent: shape.extent, nodes }]
+  }
+
+  List.filled_by(count, n => {
+    (from, to) = (stops[n], stops[(n + 1) % stops.size])
+    end = if n + 1 == stops.size { size } else { to.offset - stops[0].offset }
+    own = copy entries[from.offset - stops[0].offset..end]
+    extent = Extent.around(sheet.route(own))
+    Strand { path, start: from.offset, entries: own, extent, nodes: [from.node, to.node] }
+  })
+}
