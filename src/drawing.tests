@@ -35,6 +35,19 @@ pub fn overshot_square(x: Int, y: Int, side: Int) -> List<[Int; 4]> {
   })
 }
 
+// A grid of boxes, in which each side of a box is a segment.
+pub fn boxes(columns: Int, rows: Int, side: Int) -> List<[Int; 4]> {
+  var sides = List<[Int; 4]>()
+  for x in 0..=columns * side by side {
+    for y in 0..=rows * side by side {
+      if x < columns * side { sides.push([x, y, x + side, y]) }
+      if y < rows * side { sides.push([x, y, x, y + side]) }
+    }
+  }
+
+  sides
+}
+
 // Up to 40 segments between a few jittered points, so that there are many junctions, near misses,
 // doubles and ties, and lengths on both sides of a small tolerance.
 pub fn tangle(seed: u64) -> List<Segment> {

@@ -65,6 +65,12 @@ pub fn Network.of(shapes: [Shape], sheet: Sheet, has_plain_runs: Bool) -> Networ
 
 pub fn Network.node(self, arm: Arm) -> Size { @strands[segment_of(arm)].nodes[arm % 2] }
 
+// The end of the sheet that an arm is.
+pub fn Network.end(self, arm: Arm) -> End {
+  entries = @strands[segment_of(arm)].entries
+  if arm % 2 == 0 { entries[0] } else { opposite(entries[entries.size - 1]) }
+}
+
 // Both ends of each segment, going along the strands from these arms.
 pub fn Network.route(self, arms: [Arm], sheet: Sheet) -> List<Point> {
   var points = List<Point>()

@@ -1,0 +1,186 @@
+// Finds the ring that runs around the outside of a block.
+//
+// The strands are put in order around each node. Always taking the next one then leads around an
+// area that they bound, and the outside is the largest of those.
+import math { tau }
+import parallel
+import ./ends { End, opposite, segment_of }
+import ./geometry { Point, Tolerance, distance }
+import ./network { Arm, Network }
+import ./sheet { Sheet }
+
+pub data Rim {
+  // The arm at which each of its strands is entered, in order.
+  arms: List<Arm>,
+  // Its strands, apart from any that jitter alone could have put outside another.
+  clear: List<Size>,
+  // Whether the block has other rings too.
+  is_mesh: Bool,
+}
+
+pub fn Rim.of(block: [Size], network: Network, sheet: Sheet) -> Rim {
+  if block is [only] {
+    return Rim { arms: [u32(2 * only)], clear: [only], is_mesh: false }
+  }
+
+  chart = Chart.new(block, network, sheet)
+  var next = List.filled(2 * block.size, u32(0)), is_blurred = List.filled(block.size, false)
+  for fan in chart.fans {
+    around = chart.counterclockwise(fan, edit is_blurred)
+    for n, arm in around { next[opposite(arm)] = around[(n + 1) % around.size] }
+  }
+
+  walk = chart.largest_walk(next)
+  strands = walk.map(arm => segment_of(arm))
+  clear = strands.filter(strand => not is_blurred[strand])
+  Rim {
+    arms: walk.map(arm => u32(2 * block[segment_of(arm)]) + arm % 2),
+    clear: (if clear.is_empty() { strands } else { clear }).map(strand => block[strand]),
+    is_mesh: chart.fans.size < block.size,
+  }
+}
+
+// A block's strands, with their arms numbered afresh.
+type Chart {
+  tolerance: Tolerance,
+  // The arms at each node, and the position here of each arm's node.
+  fans: List<List<End>>,
+  fan_of: List<Size>,
+  // Each strand's points, between one that stands for each of its nodes.
+  routes: List<List<Point>>,
+  // Twice the area that each strand sweeps out around the origin.
+  swept: List<i128>,
+}
+
+fn Chart.new(block: [Size], network: Network, sheet: Sheet) -> Chart {
+  arms = block.flat_map(strand => [u32(2 * strand), u32(2 * strand + 1)])
+  by_node = List.filled_by(arms.size, n => u32(n)).group_by(n => network.node(arms[n]))
+  fans = by_node.values()
+  var fan_of = List<Size>.filled(arms.size, 0)
+  for number, fan in fans {
+    for arm in fan { fan_of[arm] = number }
+  }
+
+  centers = parallel.map(fans, fan => sheet.point(network.end(arms[fan[0]])))
+  routes = parallel.filled_by(block.size, n => {
+    [centers[fan_of[2 * n]]][..]
+      + sheet.route(network.strands[block[n]].entries)
+      + [centers[fan_of[2 * n + 1]]]
+  })
+
+  swept = parallel.map(routes, route => geometry.signed_area(route + [Point { x: 0, y: 0 }]))
+  Chart { tolerance: sheet.tiles.tolerance, fans, fan_of, routes, swept }
+}
+
+fn Chart.swept_from(self, arm: End) -> i128 {
+  if arm % 2 == 0 { @swept[segment_of(arm)] } else { -@swept[segment_of(arm)] }
+}
+
+// `next` has the arm that's taken after each. Only the walk around the outside is counterclockwise.
+fn Chart.largest_walk(self, next: [End]) -> List<End> {
+  var is_walked = List.filled(next.size, false), best = (i128.min_value(), List<End>())
+  for start in 0..next.size {
+    var walk = List<End>(), area: i128 = 0, arm = u32(start)
+    while not is_walked[arm] {
+      is_walked[arm] = true
+      walk.push(arm)
+      area += @swept_from(arm)
+      arm = next[arm]
+    }
+
+    if not walk.is_empty() and area > best.0 { best = (area, walk) }
+  }
+
+  best.1
+}
+
+// Where an arm's point is from its node.
+data Offset { x: F64, y: F64 }
+
+fn Offset.dot(self, other: Offset) -> F64 { @x * other.x + @y * other.y }
+
+fn Offset.minus(self, other: Offset) -> Offset { Offset { x: @x - other.x, y: @y - other.y } }
+
+fn Offset.is_left_of(self, other: Offset) -> Bool {
+  @dot(other) > 0.0 and other.x * @y > other.y * @x
+}
+
+// Where an arm first gets this far from its node, and true. If it never does, its far end.
+fn Chart.exit(self, arm: End, radius: F64) -> (Offset, Bool) {
+  route = @routes[segment_of(arm)]
+  (first, step) = if arm % 2 == 0 { (0, 1) } else { (route.size - 1, -1) }
+  var last = Offset { x: 0.0, y: 0.0 }
+  for n in 1..route.size {
+    point = route[first + step * n]
+    here = Offset { x: F64(point.x - route[first].x), y: F64(point.y - route[first].y) }
+    if here.dot(here) > radius * radius {
+      way = here.minus(last)
+      (ahead, room) = (last.dot(way), radius * radius - last.dot(last))
+      along = ((ahead * ahead + way.dot(way) * room).sqrt() - ahead) / way.dot(way)
+      return (Offset { x: last.x + along * way.x, y: last.y + along * way.y }, true)
+    }
+
+    last = here
+  }
+
+  (last, false)
+}
+
+// Just outside the jitter at a node.
+fn Chart.first_radius(self) -> F64 { F64(4 * @tolerance + 1) }
+
+// Sorts a node's arms by the way that they leave it, and then mends the order of any that leave it
+// side by side, as touching circles do.
+fn Chart.counterclockwise(self, fan: [End], edit is_blurred: [Bool]) -> List<End> {
+  if fan.size == 2 { return fan.list() }
+  headings = fan
+    .map(arm => {
+      (way, _) = @exit(arm, @first_radius())
+      (way.y.atan2(way.x), arm)
+    })
+    .sorted()
+
+  // The list starts after the widest gap, so that it doesn't divide such a pair.
+  gaps = List.filled_by(fan.size, n => {
+    headings[n].0 - if n == 0 { headings[fan.size - 1].0 - tau } else { headings[n - 1].0 }
+  })
+
+  var arms = headings.map(((_, arm)) => arm)
+  arms.rotate_left(gaps.find_max_by(gap => gap) else panic("a node has arms"))
+  for right in 1..arms.size {
+    for slot in reverse 0..right {
+      if not @goes_left_of(arms[slot], arms[slot + 1], edit is_blurred) { break }
+      arms.swap(slot, slot + 1)
+    }
+  }
+
+  arms
+}
+
+// Follows two arms until they part.
+fn Chart.goes_left_of(self, a: End, b: End, edit is_blurred: [Bool]) -> Bool {
+  var radius = @first_radius()
+  loop {
+    ((ours, we_go_on), (theirs, they_go_on)) = (@exit(a, radius), @exit(b, radius))
+    if not we_go_on or not they_go_on {
+      if @fan_of[opposite(a)] != @fan_of[opposite(b)] { return ours.is_left_of(theirs) }
+      return @bulges_left_of(a, b, edit is_blurred)
+    }
+
+    apart = ours.minus(theirs)
+    if apart.dot(apart).sqrt() > F64(2 * @tolerance + 1) { return ours.is_left_of(theirs) }
+    radius *= 2.0
+  }
+}
+
+// For two strands between the same nodes. They may cross, so both nodes go by the area between
+// them, and agree.
+fn Chart.bulges_left_of(self, a: End, b: End, edit is_blurred: [Bool]) -> Bool {
+  between = @swept_from(a) - @swept_from(b)
+  route = @routes[segment_of(a)]
+  if between.abs() <= i128(2 * @tolerance) * distance(route[0], route[route.size - 1]) {
+    (is_blurred[segment_of(a)], is_blurred[segment_of(b)]) = (true, true)
+  }
+
+  if between != 0 { between < 0 } else { (a < b) == (@fan_of[a] < @fan_of[opposite(a)]) }
+}
