@@ -84,13 +84,12 @@ pub fn Cut.rotate(edit self, count: Size) {
   @start_at(run, index)
 }
 
+// A run is split and not turned, so that any junction stays between two runs.
 fn Cut.start_at(edit self, run: Size, index: Size) {
   require @is_closed
 
   @runs.rotate_left(run)
-  if @runs.size == 1 {
-    @runs[0].rotate_left(index)
-  } else if index > 0 {
+  if index > 0 {
     @runs.push(copy @runs[0][..index])
     @runs[0].remove_range(0, index)
   }

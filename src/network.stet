@@ -65,6 +65,10 @@ pub fn Network.of(shapes: [Shape], sheet: Sheet, has_plain_runs: Bool) -> Networ
 
 pub fn Network.node(self, arm: Arm) -> Size { @strands[segment_of(arm)].nodes[arm % 2] }
 
+pub fn Network.strands_of(self, path: Size) -> List<Size> {
+  List.filled_by(@bounds[path + 1] - @bounds[path], n => @bounds[path] + n)
+}
+
 // The end of the sheet that an arm is.
 pub fn Network.end(self, arm: Arm) -> End {
   entries = @strands[segment_of(arm)].entries

@@ -1,4 +1,7 @@
-import ./drawing { overshot_square, polygon, square }
+import ./cuts
+import ./drawing { SmallTolerance, overshot_square, polygon, scatter, sheet_of, square, tangle }
+import ./stitching
+import ./tiles { Tiles }
 import ./traced { lines_of, network_of, sheet_with }
 
 // The lines of each strand, or none if there's no junction.
@@ -48,4 +51,16 @@ test "nor is a tiny scrap, or a curve that's far finer than the tolerance" {
   expect strands_of(polygon([(0, 0), (90, 0), (92, 2), (90, 90)]), 5) is none
   zigzag = List.filled_by(40, n => (10 * n + 8 * (n % 2), n % 3))
   expect strands_of(polygon(zigzag + [(400, 900), (0, 900)]), each(5, 20)) is none
+}
+
+test "no junction is hidden inside a run" (seed: u64, tolerance: SmallTolerance) {
+  input = if each(false, true) { tangle(seed) } else { scatter(seed, tolerance) }
+  sheet = sheet_of(input, Tiles.new(tolerance))
+  joined = stitching.join(sheet)
+  shapes = cuts.trace(sheet, joined.runs, joined.partners)
+  found = [joined.has_plain_runs, false].map(has_plain_runs => {
+    Network.of(shapes, sheet, has_plain_runs).map(all => all.strands.map(each => each.entries))
+  })
+
+  expect found[0] == found[1]
 }

@@ -55,7 +55,7 @@ fn sort_by_area(sheet: Sheet, shapes: [Shape], edit tied: [Place]) {
 }
 
 // Where each stretch of two or more items with the same key starts and ends.
-fn ties<T: Any, K: Equal>(items: [T], key: fn(T) -> K) -> List<(Size, Size)> {
+pub fn ties<T: Any, K: Equal>(items: [T], key: fn(T) -> K) -> List<(Size, Size)> {
   var found = List<(Size, Size)>(), start = 0
   for end in 1..=items.size {
     if end < items.size and key(items[end]) == key(items[start]) { continue }

@@ -1,0 +1,96 @@
+// Finds the shapes that were drawn, whichever paths they fall in.
+import parallel
+import ./blocks
+import ./extents { Extent }
+import ./geometry { signed_area }
+import ./network { Arm, Network, is_sliver }
+import ./order
+import ./rims { Rim }
+import ./sheet { Sheet }
+
+pub type Form =
+  | ring
+  // Rings that are connected in several places, like a grid's boxes.
+  | mesh
+  // What's left of an open path without its rings. It may be an outline with a gap.
+  | gapped
+
+// No strand is in two figures.
+pub data Figure {
+  form: Form,
+  strands: List<Size>,
+  // The arm at which each strand around its outside is entered, in order.
+  outline: List<Arm>,
+  // The strands of the outline. It's finished with the last of these.
+  closers: List<Size>,
+  extent: Extent,
+  // The paths that cut it, in order.
+  paths: List<Size>,
+  // Whether it's all of one closed path.
+  is_own_path: Bool,
+}
+
+// Each comes before any that it lies inside.
+pub fn find(network: Network, sheet: Sheet) -> List<Figure> {
+  rings = blocks.find(network).into_filtered(block => not is_stray_loop(block, network, sheet))
+  var found = parallel.map(rings, block => {
+    Rim { arms, clear, is_mesh } = Rim.of(block, network, sheet)
+    Figure.new(if is_mesh { :mesh } else { :ring }, block, arms, clear, network)
+  })
+
+  var is_on_ring = List.filled(network.strands.size, false)
+  for block in rings {
+    for strand in block { is_on_ring[strand] = true }
+  }
+
+  for path, is_closed in network.is_closed {
+    if is_closed { continue }
+    rest = network.strands_of(path).into_filtered(strand => not is_on_ring[strand])
+    if rest.sum(strand => network.strands[strand].entries.size) > 1 {
+      found.push(Figure.new(:gapped, rest, rest.map(strand => u32(2 * strand)), rest, network))
+    }
+  }
+
+  inside_out(found, network, sheet)
+}
+
+// A path's end may meet the join before it, across a tiny scrap.
+fn is_stray_loop(block: [Size], network: Network, sheet: Sheet) -> Bool {
+  [only] = block else return false
+  strand = network.strands[only]
+  not network.is_closed[strand.path] and is_sliver(strand.entries, sheet)
+}
+
+fn Figure.new(
+  form: Form,
+  take strands: List<Size>,
+  take outline: List<Arm>,
+  take closers: List<Size>,
+  network: Network,
+) -> Figure {
+  extent = Extent.around_all(strands.map(strand => network.strands[strand].extent))
+  var paths = strands.map(strand => network.strands[strand].path)
+  paths.dedup()
+  is_own_path = paths is [path]
+    and network.is_closed[path]
+    and strands.size == network.bounds[path + 1] - network.bounds[path]
+  Figure { form, strands, outline, closers, extent, paths, is_own_path }
+}
+
+// By the measures that order.stet gives to whole paths, but with a quicker area.
+fn inside_out(take found: List<Figure>, network: Network, sheet: Sheet) -> List<Figure> {
+  found.sort_by(figure => figure.reach())
+  for (start, end) in order.ties(found, figure => figure.reach()) {
+    var tied = found[start..end].map(figure => (figure.area(network, sheet), copy figure))
+    tied.sort_by(((area, _)) => area)
+    for n, (_, figure) in take tied { found[start + n] = figure }
+  }
+
+  found
+}
+
+fn Figure.reach(self) -> (Int, Int, Int) { (@extent.due(), @extent.y.low, @extent.y.high) }
+
+fn Figure.area(self, network: Network, sheet: Sheet) -> i128 {
+  if @form == :gapped { 0 } else { signed_area(network.route(@outline, sheet)).abs() }
+}
