@@ -85,6 +85,28 @@ pub spec fn Extent.fits_in(self, outer: Extent) -> Bool {
   )
 }
 
+// Whether it fits, if its points may be out by `margin` along each axis.
+pub fn Extent.nearly_fits_in(self, outer: Extent, margin: Size) -> Bool {
+  @x.nearly_fits_in(outer.x, margin)
+    and @y.nearly_fits_in(outer.y, margin)
+    and @sum.nearly_fits_in(outer.sum, 2 * margin)
+    and @difference.nearly_fits_in(outer.difference, 2 * margin)
+}
+
+// It fits in whatever either of them does. Where they're apart, its spans run backward.
+pub fn Extent.overlap(self, other: Extent) -> Extent {
+  claim every outer: Extent {
+    if @fits_in(outer) or other.fits_in(outer) { result.fits_in(outer) }
+  }
+
+  Extent {
+    x: @x.overlap(other.x),
+    y: @y.overlap(other.y),
+    sum: @sum.overlap(other.sum),
+    difference: @difference.overlap(other.difference),
+  }
+}
+
 // Shapes are cut in order of this number. It's mostly the right edge, so the roll feeds one way.
 // But a larger shape waits longer, so it still follows a small one that jitter has pushed over its
 // edge.
@@ -123,6 +145,14 @@ fn Span.include(edit self, offset: Offset) {
 fn Span.include_all(edit self, other: Span) {
   @low = min(@low, other.low)
   @high = max(@high, other.high)
+}
+
+fn Span.nearly_fits_in(self, outer: Span, margin: Int) -> Bool {
+  outer.low - margin <= @low and @high <= outer.high + margin
+}
+
+fn Span.overlap(self, other: Span) -> Span {
+  Span { low: max(@low, other.low), high: min(@high, other.high) }
 }
 
 pub fn Span.width(self) -> Int { @high - @low }
