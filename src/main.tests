@@ -348,3 +348,347 @@ test "an open stroke that's drawn twice is cut once" with scenarios {
     """
   expect_plan(input, expected)
 }
+
+test "a frame whose sides run on waits for the panel that nearly fills it" with scenarios {
+  input = """
+    -5 0 0 0
+    0 0 100 0
+    100 0 105 0
+    -5 60 0 60
+    0 60 100 60
+    100 60 105 60
+    0 -4 0 0
+    0 0 0 60
+    0 60 0 64
+    100 -4 100 0
+    100 0 100 60
+    100 60 100 64
+    2 2 98 2
+    98 2 98 58
+    98 58 2 58
+    2 58 2 2
+    30 20 70 20
+    70 20 70 40
+    70 40 30 40
+    30 40 30 20
+    """
+  expected = """
+    path 1 closed
+    move 30 20
+    cut 70 20 line 17
+    cut 70 40 line 18
+    cut 30 40 line 19
+    cut 30 20 line 20
+    path 2 closed
+    move 2 2
+    cut 98 2 line 13
+    cut 98 58 line 14
+    cut 2 58 line 15
+    cut 2 2 line 16
+    path 3 open
+    move 0 -4
+    cut 0 0 line 7
+    cut 0 60 line 8
+    cut 0 64 line 9
+    path 4 open
+    move 100 -4
+    cut 100 0 line 10
+    cut 100 60 line 11
+    cut 100 64 line 12
+    path 5 open
+    move -5 0
+    cut 0 0 line 1
+    cut 100 0 line 2
+    cut 105 0 line 3
+    path 6 open
+    move -5 60
+    cut 0 60 line 4
+    cut 100 60 line 5
+    cut 105 60 line 6
+    open 0 -4 path 3 line 7 gap 6.403124 to -5 0
+    open 0 64 path 3 line 9 gap 6.403124 to -5 60
+    open 100 -4 path 4 line 10 gap 6.403124 to 105 0
+    open 100 64 path 4 line 12 gap 6.403124 to 105 60
+    open -5 0 path 5 line 1 gap 6.403124 to 0 -4
+    open 105 0 path 5 line 3 gap 6.403124 to 100 -4
+    open -5 60 path 6 line 4 gap 6.403124 to 0 64
+    open 105 60 path 6 line 6 gap 6.403124 to 100 64
+    """
+  expect_plan(input, expected)
+}
+
+test "a frame waits for a hole whose stroke leads out of it" with scenarios {
+  input = """
+    0 0 100 0
+    100 0 100 60
+    100 60 0 60
+    0 60 0 0
+    40 20 60 20
+    60 20 60 40
+    60 40 40 40
+    40 40 40 20
+    60 20 300 20
+    """
+  expected = """
+    path 1 open
+    move 60 20
+    cut 60 40 line 6
+    cut 40 40 line 7
+    cut 40 20 line 8
+    cut 60 20 line 5
+    cut 300 20 line 9
+    path 2 closed
+    move 0 0
+    cut 100 0 line 1
+    cut 100 60 line 2
+    cut 0 60 line 3
+    cut 0 0 line 4
+    open 60 20 path 1 line 6 gap 240 to 300 20
+    open 300 20 path 1 line 9 gap 240 to 60 20
+    """
+  expect_plan(input, expected)
+}
+
+test "a hole with a slit is cut by itself, before the shape between it and its outline"
+    with scenarios {
+  input = """
+    0 0 100 0
+    100 0 100 100
+    100 100 0 100
+    0 100 0 60
+    0 60 10 50
+    10 50 0 50
+    0 50 0 0
+    10 50 40 50
+    40 50 60 50
+    60 50 60 70
+    60 70 40 70
+    40 70 40 50
+    30 30 80 30
+    80 30 80 80
+    80 80 30 80
+    30 80 30 30
+    """
+  expected = """
+    path 1 closed
+    move 40 50
+    cut 60 50 line 9
+    cut 60 70 line 10
+    cut 40 70 line 11
+    cut 40 50 line 12
+    path 2 closed
+    move 30 30
+    cut 80 30 line 13
+    cut 80 80 line 14
+    cut 30 80 line 15
+    cut 30 30 line 16
+    path 3 open
+    move 40 50
+    cut 10 50 line 8
+    cut 0 50 line 6
+    cut 0 0 line 7
+    cut 100 0 line 1
+    cut 100 100 line 2
+    cut 0 100 line 3
+    cut 0 60 line 4
+    cut 10 50 line 5
+    open 40 50 path 3 line 8 gap 30 to 10 50
+    open 10 50 path 3 line 5 gap 30 to 40 50
+    """
+  expect_plan(input, expected)
+}
+
+test "a hole with a stub that meets its outline at a notch is cut by itself" with scenarios {
+  input = """
+    0 0 100 0
+    100 0 100 100
+    100 100 0 100
+    0 100 0 60
+    0 60 20 50
+    20 50 0 40
+    0 40 0 0
+    20 50 60 30
+    60 30 60 70
+    60 70 20 50
+    60 70 80 80
+    """
+  expected = """
+    path 1 closed
+    move 20 50
+    cut 60 30 line 8
+    cut 60 70 line 9
+    cut 20 50 line 10
+    path 2 open
+    move 60 70
+    cut 80 80 line 11
+    path 3 closed
+    move 0 0
+    cut 100 0 line 1
+    cut 100 100 line 2
+    cut 0 100 line 3
+    cut 0 60 line 4
+    cut 20 50 line 5
+    cut 0 40 line 6
+    cut 0 0 line 7
+    open 60 70 path 2 line 11
+    open 80 80 path 2 line 11
+    """
+  expect_plan(input, expected)
+}
+
+test "a frame with near misses at its corners waits for its panel too" with scenarios {
+  input = """
+    -5 0 0 0
+    0.01 0 100 0
+    100.01 0 105 0
+    -5 60 0 60
+    0.01 60 100 60
+    100.01 60 105 60
+    0 -4 0 -0.01
+    0 0.01 0 59.99
+    0 60.01 0 64
+    100 -4 100 -0.01
+    100 0.01 100 59.99
+    100 60.01 100 64
+    2 2 98 2
+    98 2 98 58
+    98 58 2 58
+    2 58 2 2
+    """
+  expected = """
+    path 1 closed
+    move 2 2
+    cut 98 2 line 13
+    cut 98 58 line 14
+    cut 2 58 line 15
+    cut 2 2 line 16
+    path 2 open
+    move 0 -4
+    cut 0 -0.01 line 7
+    bridge 0 0.01
+    cut 0 59.99 line 8
+    bridge 0 60.01
+    cut 0 64 line 9
+    path 3 open
+    move 100 -4
+    cut 100 -0.01 line 10
+    bridge 100 0.01
+    cut 100 59.99 line 11
+    bridge 100 60.01
+    cut 100 64 line 12
+    path 4 open
+    move -5 0
+    cut 0 0 line 1
+    bridge 0.01 0
+    cut 100 0 line 2
+    bridge 100.01 0
+    cut 105 0 line 3
+    path 5 open
+    move -5 60
+    cut 0 60 line 4
+    bridge 0.01 60
+    cut 100 60 line 5
+    bridge 100.01 60
+    cut 105 60 line 6
+    open 0 -4 path 2 line 7 gap 6.403124 to -5 0
+    open 0 64 path 2 line 9 gap 6.403124 to -5 60
+    open 100 -4 path 3 line 10 gap 6.403124 to 105 0
+    open 100 64 path 3 line 12 gap 6.403124 to 105 60
+    open -5 0 path 4 line 1 gap 6.403124 to 0 -4
+    open 105 0 path 4 line 3 gap 6.403124 to 100 -4
+    open -5 60 path 5 line 4 gap 6.403124 to 0 64
+    open 105 60 path 5 line 6 gap 6.403124 to 100 64
+    """
+  expect_plan(input, expected)
+}
+
+test "a frame doesn't wait for a panel beside it" with scenarios {
+  input = """
+    -5 0 0 0
+    0 0 100 0
+    100 0 105 0
+    -5 60 0 60
+    0 60 100 60
+    100 60 105 60
+    0 -4 0 0
+    0 0 0 60
+    0 60 0 64
+    100 -4 100 0
+    100 0 100 60
+    100 60 100 64
+    110 2 206 2
+    206 2 206 58
+    206 58 110 58
+    110 58 110 2
+    """
+  expected = """
+    path 1 open
+    move 0 -4
+    cut 0 0 line 7
+    cut 0 60 line 8
+    cut 0 64 line 9
+    path 2 open
+    move 100 -4
+    cut 100 0 line 10
+    cut 100 60 line 11
+    cut 100 64 line 12
+    path 3 open
+    move -5 0
+    cut 0 0 line 1
+    cut 100 0 line 2
+    cut 105 0 line 3
+    path 4 open
+    move -5 60
+    cut 0 60 line 4
+    cut 100 60 line 5
+    cut 105 60 line 6
+    path 5 closed
+    move 110 2
+    cut 206 2 line 13
+    cut 206 58 line 14
+    cut 110 58 line 15
+    cut 110 2 line 16
+    open 0 -4 path 1 line 7 gap 6.403124 to -5 0
+    open 0 64 path 1 line 9 gap 6.403124 to -5 60
+    open 100 -4 path 2 line 10 gap 6.403124 to 105 0
+    open 100 64 path 2 line 12 gap 6.403124 to 105 60
+    open -5 0 path 3 line 1 gap 6.403124 to 0 -4
+    open 105 0 path 3 line 3 gap 6.403124 to 100 -4
+    open -5 60 path 4 line 4 gap 6.403124 to 0 64
+    open 105 60 path 4 line 6 gap 6.403124 to 100 64
+    """
+  expect_plan(input, expected)
+}
+
+test "the knife goes straight on from a hole into a stroke that stays inside the frame"
+    with scenarios {
+  input = """
+    0 0 100 0
+    100 0 100 60
+    100 60 0 60
+    0 60 0 0
+    40 20 60 20
+    60 20 60 40
+    60 40 40 40
+    40 40 40 20
+    60 20 80 20
+    """
+  expected = """
+    path 1 open
+    move 60 20
+    cut 60 40 line 6
+    cut 40 40 line 7
+    cut 40 20 line 8
+    cut 60 20 line 5
+    cut 80 20 line 9
+    path 2 closed
+    move 0 0
+    cut 100 0 line 1
+    cut 100 60 line 2
+    cut 0 60 line 3
+    cut 0 0 line 4
+    open 60 20 path 1 line 6 gap 20 to 80 20
+    open 80 20 path 1 line 9 gap 20 to 60 20
+    """
+  expect_plan(input, expected)
+}
