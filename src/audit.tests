@@ -1,6 +1,6 @@
 import ./accounts { accounts_for }
 import ./discards { Dropped }
-import ./drawing { drawn, polygon, sheet_of, square }
+import ./drawing { drawn, overshot_square, polygon, scraps_of, sheet_of, square }
 import ./gaps
 import ./plan as plans
 import ./tiles { Tiles }
@@ -95,6 +95,33 @@ test "a shape that's cut after the one around it is caught" {
   hole = Cut { runs: List.filled_by(inner.size, n => [u32(8 + 2 * n)]), is_closed: true }
   expect check_cuts([hole, frame], sheet) succeeds
   expect check_cuts([frame, hole], sheet) fails :outer_first
+}
+
+// A frame's four sides, which run on, and then a panel inside it, in this order.
+fn framed_panel(order: [Int]) -> (Plan, Sheet) {
+  sheet = sheet_of(drawn(overshot_square(0, 0, 100) + square(2, 2, 96)), Tiles.new(0))
+  scraps = scraps_of(sheet)
+  cuts = order.map(n => Cut {
+    runs: [scraps[3 * n..3 * n + if n < 4 { 3 } else { 4 }].map(scrap => 2 * scrap)],
+    is_closed: n == 4,
+  })
+
+  nest = Nest { outline: [1, 4, 7, 10].map(n => scraps[n]), rest: [], inside: copy scraps[12..] }
+  (Plan { open_ends: gaps.open_ends(sheet, cuts), cuts, discards: [], nests: [nest] }, sheet)
+}
+
+test "a shape that's finished after a frame of several paths is caught" {
+  (sound, sheet) = framed_panel([4, 3, 1, 0, 2])
+  expect check(sound, sheet) succeeds
+  var (job, _) = framed_panel([3, 1, 0, 2, 4])
+  if each(false, true) { swap(edit job.nests[0].inside, edit job.nests[0].rest) }
+  expect check(job, sheet) fails :outer_first
+}
+
+test "only the paths of a nest's outer shape may wait" {
+  var (job, sheet) = framed_panel([4, 3, 1, 0, 2])
+  _ = job.nests[0].outline.remove(each(0..4))
+  expect check(job, sheet) fails :outer_first
 }
 
 test "two exact copies are caught, whichever bins and runs they're in" (offset: i8) {

@@ -1,9 +1,11 @@
-// The part of the audit that checks that inner shapes come first.
+// The part of the audit that checks that inner paths come first.
 import parallel
 import ./cover
 import ./cuts { Cut }
 import ./ends { End }
 import ./extents { Extent, Span, inner_is_due_first }
+import ./finishes
+import ./plan { Nest }
 import ./rules { entries_of, lies_within, stays_behind, surrounds }
 import ./sheet { Sheet }
 
@@ -23,38 +25,48 @@ pub proof fn runs_make_up_a_cut(cut: Cut, parts: [Extent], whole: Extent, sheet:
   claim is_extent_of(whole, entries_of(cut), sheet)
 }
 
-pub fn are_in_order(cuts: [Cut], octagons: [Extent], sheet: Sheet) -> Bool {
+pub fn are_in_order(cuts: [Cut], octagons: [Extent], nests: [Nest], sheet: Sheet) -> Bool {
   proved require octagons.size == cuts.size
   proved require every n, cut in cuts { is_extent_of(octagons[n], entries_of(cut), sheet) }
-  claim if result { rules.inner_come_first(cuts, sheet) }
+  claim if result { rules.inner_come_first(cuts, nests, sheet) }
 
-  if not are_due_in_order(octagons) { return false }
+  may_wait = finishes.which_may_wait(cuts, nests, sheet)
+  if not are_due_in_order(octagons, may_wait) { return false }
   prove every later in 0..cuts.size {
     every earlier in 0..later {
-      rules.may_follow(entries_of(cuts[later]), entries_of(cuts[earlier]), sheet)
+      may_wait[later] or rules.may_follow(entries_of(cuts[later]), entries_of(cuts[earlier]), sheet)
     }
   } by {
-    what_is_due_later_may_follow(
-      entries_of(cuts[later]),
-      octagons[later],
-      entries_of(cuts[earlier]),
-      octagons[earlier],
-      sheet,
-    )
-  }
-
-  are_ties_settled(cuts, octagons, sheet)
-}
-
-fn are_due_in_order(octagons: [Extent]) -> Bool {
-  claim if result {
-    every later in 0..octagons.size {
-      every earlier in 0..later { octagons[earlier].due() <= octagons[later].due() }
+    if not may_wait[later] {
+      what_is_due_later_may_follow(
+        entries_of(cuts[later]),
+        octagons[later],
+        entries_of(cuts[earlier]),
+        octagons[earlier],
+        sheet,
+      )
     }
   }
 
-  for n in 1..octagons.size {
-    if octagons[n - 1].due() > octagons[n].due() { return false }
+  are_ties_settled(cuts, octagons, may_wait, sheet)
+}
+
+fn are_due_in_order(octagons: [Extent], may_wait: [Bool]) -> Bool {
+  proved require may_wait.size == octagons.size
+  claim if result {
+    every later in 0..octagons.size {
+      every earlier in 0..later {
+        may_wait[later] or octagons[earlier].due() <= octagons[later].due()
+      }
+    }
+  }
+
+  var latest = Int.min_value()
+  for n, octagon in octagons {
+    invariant every earlier in 0..n { octagons[earlier].due() <= latest }
+
+    if octagon.due() < latest and not may_wait[n] { return false }
+    latest = max(latest, octagon.due())
   }
 
   true
@@ -96,19 +108,20 @@ proof fn a_strip_is_convex(a: Int, b: Int, span: Span, inner: [End], outer: [End
 
 // Cuts that are due together have to be in order of their heights, and then of how much they cover.
 // So of any two that have the same octagon, the later doesn't cover less.
-fn are_ties_settled(cuts: [Cut], octagons: [Extent], sheet: Sheet) -> Bool {
-  var tied = List<Size>()
-  for n in 1..cuts.size {
-    (a, b) = (octagons[n - 1], octagons[n])
+fn are_ties_settled(cuts: [Cut], octagons: [Extent], may_wait: [Bool], sheet: Sheet) -> Bool {
+  var tied = List<(Size, Size)>(), last: Size? = none
+  for later in 0..cuts.size {
+    if may_wait[later] { continue }
+    earlier = replace(edit last, later) else continue
+    (a, b) = (octagons[earlier], octagons[later])
     if a.due() != b.due() { continue }
     if (a.y.low, a.y.high) > (b.y.low, b.y.high) { return false }
-    if a.y == b.y and cuts[n - 1].is_closed { tied.push(n) }
+    if a.y == b.y and cuts[earlier].is_closed { tied.push((earlier, later)) }
   }
 
-  not parallel
-    .map(
-      tied,
-      n => cover.is_less(cuts[n].outline(sheet), cuts[n - 1].outline(sheet), octagons[n].y),
-    )
-    .has(true)
+  covers_less = parallel.map(tied, ((earlier, later)) => {
+    cover.is_less(cuts[later].outline(sheet), cuts[earlier].outline(sheet), octagons[later].y)
+  })
+
+  not covers_less.has(true)
 }

@@ -8,7 +8,7 @@ import ./loops
 import ./order
 import ./rules
 import ./runs { Joined }
-import ./sheet { Sheet }
+import ./sheet { Scrap, Sheet }
 import ./stitching
 
 pub data Plan {
@@ -18,7 +18,13 @@ pub data Plan {
   open_ends: List<OpenEnd>,
   // In the order of the input.
   discards: List<Dropped>,
+  // What the order has to respect, where it isn't enough to order whole paths.
+  nests: List<Nest> = [],
 }
+
+// A shape, whichever paths cut it, and the closed shapes that were found inside it. `rest` has any
+// scraps of its own that aren't on its outline, such as the inner lines of a grid.
+pub data Nest { outline: List<Scrap>, rest: List<Scrap>, inside: List<Scrap> }
 
 pub fn make(sheet: Sheet) -> Plan {
   claim rules.are_kept(result, sheet)

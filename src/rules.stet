@@ -4,7 +4,7 @@ import ./discards { Dropped }
 import ./ends { End }
 import ./extents { Extent }
 import ./geometry { Point, Segment, no_farther, squared_gap }
-import ./plan { Plan }
+import ./plan { Nest, Plan }
 import ./sheet { Sheet }
 
 pub spec fn are_kept(plan: Plan, sheet: Sheet) -> Bool {
@@ -13,7 +13,8 @@ pub spec fn are_kept(plan: Plan, sheet: Sheet) -> Bool {
     and plan.cuts.all(cut => joins_are_close(cut, sheet))
     and specks_are_alone(plan, sheet)
     and open_ends_are_listed(plan)
-    and inner_come_first(plan.cuts, sheet)
+    and plan.nests.all(nest => outline_is_last(nest, all_entries(plan.cuts)))
+    and inner_come_first(plan.cuts, plan.nests, sheet)
     and have_no_copy(all_entries(plan.cuts), sheet)
 }
 
@@ -85,11 +86,37 @@ pub spec fn are_joinable(entry: End, next: End, sheet: Sheet) -> Bool {
   no_farther(sheet.far_position(entry), sheet.position(next), sheet.tiles.tolerance)
 }
 
-pub spec fn inner_come_first(cuts: [Cut], sheet: Sheet) -> Bool {
+// All that's in the outline has been cut by the time that some scrap of the outline is.
+pub spec fn outline_is_last(nest: Nest, entries: [End]) -> Bool {
+  any time in 0..entries.size {
+    nest.outline.has(entries[time] / 2)
+      and are_cut_by(nest.rest, time, entries)
+      and are_cut_by(nest.inside, time, entries)
+  }
+}
+
+pub spec fn are_cut_by(scraps: [u32], deadline: Int, entries: [End]) -> Bool {
+  every scrap in scraps {
+    any time in 0..entries.size { time <= deadline and entries[time] / 2 == scrap }
+  }
+}
+
+// Whole paths go from the inside out too, except that one may wait for the shapes in a nest.
+pub spec fn inner_come_first(cuts: [Cut], nests: [Nest], sheet: Sheet) -> Bool {
   every later in 0..cuts.size {
-    every earlier in 0..later {
+    may_wait(cuts[later], nests) or every earlier in 0..later {
       may_follow(entries_of(cuts[later]), entries_of(cuts[earlier]), sheet)
     }
+  }
+}
+
+pub spec fn may_wait(cut: Cut, nests: [Nest]) -> Bool {
+  any entry in entries_of(cut) { is_of_outer_shape(entry / 2, nests) }
+}
+
+pub spec fn is_of_outer_shape(scrap: Int, nests: [Nest]) -> Bool {
+  any nest in nests {
+    nest.outline.any(own => own == scrap) or nest.rest.any(own => own == scrap)
   }
 }
 
