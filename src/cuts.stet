@@ -99,6 +99,12 @@ fn Cut.start_at(edit self, run: Size, index: Size) {
 // two ends, or a closed cut's earliest line.
 pub data Shape { cut: Cut, extent: Extent, rank: Int }
 
+// Moves it out, and leaves its cut with no runs.
+pub fn Shape.take_out(edit self) -> Shape {
+  cut = Cut { runs: @cut.runs.take(), is_closed: @cut.is_closed }
+  Shape { cut, extent: @extent, rank: @rank }
+}
+
 // Every run that has scraps is in exactly one of the cuts.
 pub fn trace(sheet: Sheet, take runs: List<Run>, partners: [End]) -> List<Shape> {
   var chains = chains_of(runs, partners)

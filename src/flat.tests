@@ -1,5 +1,6 @@
 // A plan in a form that's easy to test, with each cut in one list and no sheet. `plain` makes one
 // in the plainest way, and `make` by way of the real program.
+import ./cuts as paths
 import ./discards { Dropped }
 import ./doubles
 import ./drawing { scraps_of, sheet_of }
@@ -11,8 +12,10 @@ import ./joins
 import ./loops
 import ./plain_cover { plain_area, plain_scanned_length }
 import ./plan
+import ./runs
 import ./sheet { Sheet }
 import ./tiles { Tiles }
+import ./turns
 
 pub data Plan {
   // What the ends refer to: the input, without its doubles and its zero-length segments.
@@ -87,7 +90,7 @@ pub fn plain(input: [Segment], tolerance: Tolerance) -> Plan {
     }
   }
 
-  cuts = arranged(segments, cuts)
+  cuts = in_turn(segments, arranged(segments, cuts), tolerance)
   open_ends = open_ends_of(segments, cuts)
   Plan { segments, cuts, open_ends, discards: discards.sorted_by(discard => discard.line) }
 }
@@ -168,6 +171,31 @@ fn arranged(segments: [Segment], cuts: [Cut]) -> List<Cut> {
   })
 
   keys.sorted().map(key => cuts[key.2])
+}
+
+// The cuts as they'd be on a sheet of their own, with a run for each segment.
+fn as_shapes(cuts: [Cut], sheet: Sheet) -> List<paths.Shape> {
+  scraps = scraps_of(sheet)
+  cuts.map(cut => {
+    entries = cut.entries.map(entry => runs.on_sheet(scraps, entry))
+    paths.Shape {
+      cut: paths.Cut { runs: entries.map(entry => [entry]), is_closed: cut.is_closed },
+      extent: Extent.around(sheet.route(entries)),
+      rank: 0,
+    }
+  })
+}
+
+// Who waits for whom is left to the program's own search, which touching_shapes.tests judges.
+fn in_turn(segments: [Segment], cuts: [Cut], tolerance: Tolerance) -> List<Cut> {
+  sheet = sheet_of(segments, Tiles.new(tolerance))
+  schedule = turns.Schedule.new(as_shapes(cuts, sheet), sheet, false)
+  schedule.turns.map(turn => {
+    var cut = copy cuts[turn.path]
+    cut.entries.rotate_left(turn.start.skipped)
+    if turn.start.is_reversed { cut.reverse() }
+    cut
+  })
 }
 
 // The area is rounded, so that a float's error doesn't tell equal ones apart.

@@ -4,7 +4,7 @@
 // around it, and they're sorted by those.
 import parallel
 import ./cover
-import ./cuts { Cut, Shape }
+import ./cuts { Shape }
 import ./extents { Span }
 import ./sheet { Sheet }
 
@@ -13,7 +13,7 @@ data Place { due: Int, y: Span, index: Int }
 
 fn Place.key(self) -> (Int, Int, Int) { (@due, @y.low, @y.high) }
 
-pub fn arrange(sheet: Sheet, take shapes: List<Shape>) -> List<Cut> {
+pub fn arrange(sheet: Sheet, take shapes: List<Shape>) -> List<Shape> {
   var places = parallel.filled_by(shapes.size, index => {
     Place { due: shapes[index].extent.due(), y: shapes[index].extent.y, index }
   })
@@ -23,10 +23,7 @@ pub fn arrange(sheet: Sheet, take shapes: List<Shape>) -> List<Cut> {
     settle_tie(sheet, shapes, edit places[start..end])
   }
 
-  places.map(place => Cut {
-    runs: shapes[place.index].cut.runs.take(),
-    is_closed: shapes[place.index].cut.is_closed,
-  })
+  places.map(place => shapes[place.index].take_out())
 }
 
 // A shape can touch the one around it on all eight sides, as a star does a frame through its tips.

@@ -10,6 +10,7 @@ import ./rules
 import ./runs { Joined }
 import ./sheet { Scrap, Sheet }
 import ./stitching
+import ./turns { Schedule }
 
 pub data Plan {
   // In the order that they're to be cut.
@@ -50,9 +51,11 @@ fn draft(sheet: Sheet) -> Plan {
 
   groups.push(specks)
   dropped = discards.sorted_by_line(groups, sheet)
-  ordered = order.arrange(sheet, shapes)
+  shapes = order.arrange(sheet, shapes)
+  Schedule { turns, nests } = Schedule.new(shapes, sheet, joined.has_plain_runs)
+  ordered = turns.map(turn => turn.start.applied_to(shapes[turn.path].take_out().cut))
   open_ends = gaps.open_ends(sheet, ordered)
-  Plan { cuts: ordered, open_ends, discards: dropped }
+  Plan { cuts: ordered, open_ends, discards: dropped, nests }
 }
 
 // A scrap that's joined to nothing, and no longer than the tolerance, would only nick the vinyl.

@@ -9,9 +9,10 @@ import ./network { Network }
 // Move the first `skipped` scraps to the end, and then reverse the path or not.
 pub data Start { skipped: Size = 0, is_reversed: Bool = false }
 
-pub fn Start.apply(self, edit cut: Cut) {
+pub fn Start.applied_to(self, take cut: Cut) -> Cut {
   if @skipped > 0 { cut.rotate(@skipped) }
   if @is_reversed { cut.reverse() }
+  cut
 }
 
 // A figure that has to wait for `outer`, which may be itself if it's a mesh.

@@ -10,12 +10,12 @@ fn lines_from_start(rows: [[Int; 4]], given: Start = Start {}) -> List<Int>? {
   joined = stitching.join(sheet)
   var shapes = cuts.trace(sheet, joined.runs, joined.partners)
   expect shapes.size == 1
-  given.apply(edit shapes[0].cut)
+  shapes[0].cut = given.applied_to(shapes[0].cut)
   network = Network.of(shapes, sheet, false) else panic("it has a junction")
   found = figures.find(network, sheet)
   vinyl = Vinyl.new(found, enclosures.find(found, network, sheet), network)
-  (try vinyl.start_for(0, network)).apply(edit shapes[0].cut)
-  shapes[0].cut.runs.flatten().map(entry => sheet.line(entry / 2))
+  start = try vinyl.start_for(0, network)
+  start.applied_to(shapes[0].cut).runs.flatten().map(entry => sheet.line(entry / 2))
 }
 
 const notched: List<[Int; 4]> =

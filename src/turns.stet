@@ -1,0 +1,196 @@
+// Gives each path its turn and its start, so that inner shapes are finished first whichever paths
+// cut them.
+//
+// It first works backward, as starts.stet does, always taking the latest path that can be mended.
+// That never spoils another path's chance, so it finds a way if there is one. It learns which path
+// has to finish each figure, and the paths then go forward, waiting only where they have to.
+import graph { Graph }
+import ./cuts { Shape }
+import ./enclosures
+import ./figures { Figure }
+import ./network { Network }
+import ./plan { Nest }
+import ./sheet { Scrap, Sheet }
+import ./starts { Hold, Start, Vinyl }
+import ./waits { Waits }
+
+pub data Turn { path: Size, start: Start }
+
+pub data Schedule { turns: List<Turn>, nests: List<Nest> }
+
+// The shapes are in the order of whole paths.
+pub fn Schedule.new(shapes: [Shape], sheet: Sheet, has_plain_runs: Bool) -> Schedule {
+  network = Network.of(shapes, sheet, has_plain_runs) else return unchanged(shapes.size)
+  found = figures.find(network, sheet)
+  insides = enclosures.find(found, network, sheet)
+  if insides.all(inside => inside.is_empty()) and found.all(figure => figure.form != :mesh) {
+    return unchanged(shapes.size)
+  }
+
+  var search = Search.new(network, found, insides)
+  while search.run() is some(stuck) { search.excuse(search.outermost_in_deadlock(stuck)) }
+
+  search.waits.lift(search.is_excused)
+  Schedule {
+    turns: search.waits.order().map(path => Turn { path, start: search.starts[path] }),
+    nests: List.filled_by(found.size, number => search.nest_of(number)).filter_map(nest => nest),
+  }
+}
+
+fn unchanged(path_count: Size) -> Schedule {
+  Schedule { turns: List.filled_by(path_count, path => Turn { path, start: Start {} }), nests: [] }
+}
+
+type Search {
+  network: read Network,
+  figures: [Figure],
+  insides: [List<Size>],
+  vinyl: Vinyl,
+  waits: Waits,
+  // The waits as they were at first, in both directions.
+  later: Graph,
+  earlier: Graph,
+  // For each node, whether it's been taken, and how many later ones haven't.
+  is_taken: List<Bool>,
+  pending: List<Int>,
+  // The nodes to try next, last first. So gates and finishes come before paths.
+  ready: Heap<Size>,
+  // For each figure, the paths to try again once it's open.
+  parked: List<List<Size>>,
+  // All the paths from this one on have been taken.
+  taken_from: Size,
+  starts: List<Start>,
+  // For each figure, whether its paths needn't wait, and whether it needn't even be finished last.
+  is_excused: List<Bool>,
+  is_given_up: List<Bool>,
+}
+
+fn Search.new(network: Network, figures: [Figure], insides: [List<Size>]) -> Search {
+  waits = Waits.new(figures, insides, network.is_closed.size)
+  later = waits.graph()
+  pending = List<Int>.filled_by(later.node_count, node => later.successors(node).size)
+  nodes = List<Size>.filled_by(pending.size, node => node)
+  Search {
+    network,
+    figures,
+    insides,
+    vinyl: Vinyl.new(figures, insides, network),
+    earlier: later.reversed(),
+    later,
+    is_taken: List.filled(pending.size, false),
+    ready: Heap.of(nodes.into_filtered(node => pending[node] == 0), (a, b) => a > b),
+    pending,
+    parked: List.filled(figures.size, []),
+    taken_from: waits.path_count,
+    starts: List.filled(waits.path_count, Start {}),
+    waits,
+    is_excused: List.filled(figures.size, false),
+    is_given_up: List.filled(figures.size, false),
+  }
+}
+
+// Takes all that it can, and returns the last path that's left.
+fn Search.run(edit self) -> Size? {
+  while @ready.pop((a, b) => a > b) is some(node) {
+    // A path that was parked at several figures may have been woken by each.
+    while @ready.peek() == node { @ready.pop((a, b) => a > b) }
+    if @is_taken[node] or (node < @waits.path_count and not @try_to_mend(node)) { continue }
+    @is_taken[node] = true
+    for before in @earlier.successors(node).list() {
+      @pending[before] -= 1
+      if @pending[before] == 0 { @wake(before) }
+    }
+  }
+
+  while @taken_from > 0 and @is_taken[@taken_from - 1] { @taken_from -= 1 }
+  Size.of(@taken_from - 1)
+}
+
+fn Search.wake(edit self, node: Size) { @ready.push(node, (a, b) => a > b) }
+
+fn Search.try_to_mend(edit self, path: Size) -> Bool {
+  @starts[path] = @vinyl.start_for(path, @network) else {
+    for figure in @vinyl.shut_over(path, @network) { @parked[figure].push(path) }
+    return false
+  }
+
+  for figure in @vinyl.mend(path, @network) {
+    @finish_with(figure, path)
+    for other in @parked[figure].take() { @wake(other) }
+  }
+
+  true
+}
+
+// Has this path wait for all the others that cut something inside the figure's outline.
+fn Search.finish_with(edit self, figure: Size, last: Size) {
+  var within = @insides[figure].list()
+  if @figures[figure].form == :mesh { within.push(figure) }
+  for inner in within {
+    if not @figures[inner].paths.has(last) {
+      @waits.add(@waits.finish(inner), last)
+      continue
+    }
+
+    for path in @figures[inner].paths.filter(path => path != last) { @waits.add(path, last) }
+  }
+}
+
+// What keeps a path from being taken.
+fn Search.holds_on(self, path: Size) -> List<Hold> {
+  if @pending[path] == 0 { return @vinyl.holds_on(path, @network) }
+  var holds = List<Hold>()
+  for finish in @later.successors(path) {
+    for gate in @later.successors(finish) {
+      if @is_taken[gate] { continue }
+      holds.push(Hold { inner: finish - @waits.path_count, outer: @waits.owner_of(gate) })
+    }
+  }
+
+  holds
+}
+
+// The paths of a figure that are left. Those that cut nothing inside it have to be taken first.
+fn Search.stuck_paths(self, figure: Size) -> List<Size> {
+  private = @later.successors(@waits.gates(figure)[1]).filter(path => not @is_taken[path])
+  if not private.is_empty() { return private.map(path => path) }
+  @figures[figure].paths.filter(path => not @is_taken[path])
+}
+
+// Follows the holds from a path until they go round in a circle.
+fn Search.outermost_in_deadlock(self, stuck: Size) -> Size {
+  var trail = Set<Size>(), path = stuck
+  loop {
+    outer = @holds_on(path).map(hold => hold.outer).max() else panic("a stuck path is held")
+    if not trail.add(outer) {
+      passed = trail.keys()
+      first = passed.find(outer) else panic("it's on the trail")
+      return passed[first..].max() else panic("it's on the trail")
+    }
+
+    path = @stuck_paths(outer)[0]
+  }
+}
+
+// Lets the search go on, without a figure's hold on what's inside it.
+fn Search.excuse(edit self, figure: Size) {
+  @is_excused[figure] = true
+  @is_given_up[figure] = @figures[figure].form == :gapped or not @vinyl.is_open[figure]
+  @vinyl.open(figure)
+  for node in @parked[figure].take() + @waits.gates(figure) { @wake(node) }
+}
+
+fn Search.nest_of(self, number: Size) -> Nest? {
+  (figure, inside) = (@figures[number], @insides[number])
+  if @is_given_up[number] or (inside.is_empty() and figure.form != :mesh) { return none }
+  closers = Set.of(figure.closers)
+  Nest {
+    outline: @scraps_of(figure.closers),
+    rest: @scraps_of(figure.strands.filter(strand => not closers.has(strand))),
+    inside: @scraps_of(inside.flat_map(inner => @figures[inner].strands)),
+  }
+}
+
+fn Search.scraps_of(self, strands: [Size]) -> List<Scrap> {
+  strands.flat_map(strand => @network.strands[strand].entries.map(entry => entry / 2))
+}

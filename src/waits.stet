@@ -1,0 +1,82 @@
+// Says which paths wait for which figures, as a graph whose edges lead from earlier to later.
+//
+// Paths wait at gates, or a grid's every line would need an edge from each of its decals. The nodes
+// are numbered in this order: the paths, each figure's finish, and each figure's two gates.
+import graph { Graph }
+import ./figures { Figure }
+
+pub type Waits {
+  pub readonly path_count: Size,
+  figure_count: Size,
+  pub readonly edges: List<(Int, Int)> = [],
+}
+
+// All of a figure's paths wait for each figure inside it. But a path can't wait for one that it
+// cuts itself. So if an inner figure shares a path with it, only the paths that cut nothing inside
+// wait.
+pub fn Waits.new(figures: [Figure], insides: [List<Size>], path_count: Size) -> Waits {
+  var waits = Waits { path_count, figure_count: figures.size }
+  for number, figure in figures {
+    for path in figure.paths { waits.add(path, waits.finish(number)) }
+    if insides[number].is_empty() { continue }
+    own = Set.of(figure.paths)
+    var shared = Set<Size>()
+    [common, private] = waits.gates(number)
+    for inner in insides[number] {
+      linked = figures[inner].paths.filter(path => own.has(path))
+      waits.add(waits.finish(inner), if linked.is_empty() { common } else { private })
+      shared.extend(linked)
+    }
+
+    for path in figure.paths {
+      waits.add(common, path)
+      if not shared.has(path) { waits.add(private, path) }
+    }
+  }
+
+  waits
+}
+
+pub fn Waits.add(edit self, earlier: Size, later: Size) { @edges.push((earlier, later)) }
+
+pub fn Waits.finish(self, figure: Size) -> Size { @path_count + figure }
+
+// The gate for all its paths, and the one for those that cut nothing inside it.
+pub fn Waits.gates(self, figure: Size) -> [Size; 2] {
+  first = @path_count + @figure_count + 2 * figure
+  [first, first + 1]
+}
+
+pub fn Waits.owner_of(self, gate: Size) -> Size { (gate - @path_count - @figure_count) / 2 }
+
+pub fn Waits.graph(self) -> Graph {
+  Graph.from_edges(@path_count + 3 * @figure_count, @edges) else panic("the nodes are in range")
+}
+
+// Takes away the gates of these figures.
+pub fn Waits.lift(edit self, is_lifted: [Bool]) {
+  (paths, figures) = (@path_count, @figure_count)
+  @edges.retain(
+    ((from, _)) => from < paths + figures or not is_lifted[(from - paths - figures) / 2]
+  )
+}
+
+// Each path goes as soon as its own turn has come and it has nothing to wait for.
+pub fn Waits.order(self) -> List<Size> {
+  later = @graph()
+  var pending = List.filled(later.node_count, 0), ready = Heap<(Bool, Size)>(), order = List<Size>()
+  for (_, to) in @edges { pending[to] += 1 }
+  for node, count in pending {
+    if count == 0 { ready.push((node < @path_count, node), (a, b) => a < b) }
+  }
+
+  while ready.pop((a, b) => a < b) is some((is_path, node)) {
+    if is_path { order.push(node) }
+    for next in later.successors(node) {
+      pending[next] -= 1
+      if pending[next] == 0 { ready.push((next < @path_count, next), (a, b) => a < b) }
+    }
+  }
+
+  order
+}
