@@ -75,22 +75,18 @@ fn by_line(dropped: Dropped, sheet: Sheet) -> Discard {
 pub fn plain(input: [Segment], tolerance: Tolerance) -> Plan {
   sifted = doubles.sift(input, tolerance)
   segments = sifted.kept
-  var cuts = List<Cut>()
   var discards = sifted.discards.map(discard => Discard {
     line: discard.line,
     reason: if discard.reason is :double_of(line) { :double_of(line) } else { :zero_length },
   })
 
-  for cut in trace(segments, joins.join(segments, tolerance, sifted.sides), tolerance) {
-    first = segments[segment_of(cut.start())]
-    if cut.entries.size == 1 and is_within(first.from, first.to, tolerance) {
-      discards.push(Discard { line: first.line, reason: :speck })
-    } else {
-      cuts.push(cut)
+  cuts = in_turn(segments, joins.join(segments, tolerance, sifted.sides), tolerance)
+  for position, segment in segments {
+    if not cuts.any(cut => cut.entries.any(entry => segment_of(entry) == position)) {
+      discards.push(Discard { line: segment.line, reason: :speck })
     }
   }
 
-  cuts = in_turn(segments, arranged(segments, cuts), tolerance)
   open_ends = open_ends_of(segments, cuts)
   Plan { segments, cuts, open_ends, discards: discards.sorted_by(discard => discard.line) }
 }
@@ -186,16 +182,43 @@ fn as_shapes(cuts: [Cut], sheet: Sheet) -> List<paths.Shape> {
   })
 }
 
-// Who waits for whom is left to the program's own search, which touching_shapes.tests judges.
-fn in_turn(segments: [Segment], cuts: [Cut], tolerance: Tolerance) -> List<Cut> {
+// Leaves out the specks. Who waits for whom, and what has to be closed, is left to the program's
+// own search, which touching_shapes.tests judges.
+fn in_turn(segments: [Segment], take partners: List<End?>, tolerance: Tolerance) -> List<Cut> {
   sheet = sheet_of(segments, Tiles.new(tolerance))
-  schedule = turns.Schedule.new(as_shapes(cuts, sheet), sheet, false)
-  schedule.turns.map(turn => {
-    var cut = copy cuts[turn.path]
-    cut.entries.rotate_left(turn.start.skipped)
-    if turn.start.is_reversed { cut.reverse() }
-    cut
-  })
+  scraps = scraps_of(sheet)
+  var pinned = Set<End>()
+  loop {
+    cuts = arranged(segments, trace(segments, partners, tolerance).filter(cut => {
+      first = segments[segment_of(cut.start())]
+      cut.entries.size > 1 or not is_within(first.from, first.to, tolerance)
+    }))
+
+    schedule = turns.Schedule.new(as_shapes(cuts, sheet), sheet, false, pinned)
+    if schedule.closings.is_empty() {
+      return schedule.turns.map(turn => {
+        var cut = copy cuts[turn.path]
+        cut.entries.rotate_left(turn.start.skipped)
+        if turn.start.is_reversed { cut.reverse() }
+        cut
+      })
+    }
+
+    for corner in schedule.closings.flat_map(closing => closing.corners) {
+      pinned.extend([corner.0, corner.1])
+      [a, b] = [corner.0, corner.1].map(end => {
+        u32(2 * (scraps.find(end / 2) else panic("it's on the sheet"))) + end % 2
+      }) else panic("there are two")
+
+      for edit partner in partners {
+        if partner == a or partner == b { partner = none }
+      }
+
+      (partners[a], partners[b]) = (b, a)
+    }
+
+    joins.join_rest(segments, tolerance, [], edit partners)
+  }
 }
 
 // The area is rounded, so that a float's error doesn't tell equal ones apart.

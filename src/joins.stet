@@ -21,11 +21,16 @@ type Preference = nearest | straightest
 // junction among those is still joined straightest first, before any of them.
 pub fn join(segments: [Segment], tolerance: Tolerance, sides: [Int] = []) -> List<End?> {
   var partners = List<End?>.filled(2 * segments.size, none)
+  join_rest(segments, tolerance, sides, edit partners)
+  partners
+}
+
+// The same, for the ends that have no partner yet.
+pub fn join_rest(segments: [Segment], tolerance: Tolerance, sides: [Int], edit partners: [End?]) {
   var tips = parallel.filled_by(partners.size, end => tip(segments, u32(end)))
   join_fine_detail(segments, sides, tips, tolerance, edit partners)
   tips.retain(each => partners[each.value.end] is none)
   pair_up(Grid.new(tips, tolerance), :straightest, edit partners)
-  partners
 }
 
 // Twice the tolerance, because a scrap's own gaps can bring its two neighbors closer together.
@@ -55,7 +60,8 @@ fn join_fine_detail(
   if fine_tips.is_empty() { return }
   fine = Grid.new(fine_tips, tolerance)
   var free = parallel.filter(tips, each => {
-    is_fine[segment_of(each.value.end)] or fine.has_near(each.point)
+    partners[each.value.end] is none
+      and (is_fine[segment_of(each.value.end)] or fine.has_near(each.point))
   })
 
   for junction in crossings.find(segments, free.map(each => each.value.end), sides, tolerance) {

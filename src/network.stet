@@ -69,6 +69,17 @@ pub fn Network.strands_of(self, path: Size) -> List<Size> {
   List.filled_by(@bounds[path + 1] - @bounds[path], n => @bounds[path] + n)
 }
 
+// The arm that this one is joined to.
+pub fn Network.partner(self, arm: Arm) -> Arm? {
+  path = @strands[segment_of(arm)].path
+  (first, last) = (u32(2 * @bounds[path]), u32(2 * @bounds[path + 1] - 1))
+  if arm != first and arm != last {
+    return if arm % 2 == 0 { arm - 1 } else { arm + 1 }
+  }
+
+  if @is_closed[path] { first + last - arm } else { none }
+}
+
 // The end of the sheet that an arm is.
 pub fn Network.end(self, arm: Arm) -> End {
   entries = @strands[segment_of(arm)].entries

@@ -1,7 +1,9 @@
 // Turns loose segments into a plan for the cutter.
 import ./audit
-import ./cuts { Cut }
+import ./closings
+import ./cuts { Cut, Shape }
 import ./discards { Dropped }
+import ./ends { End }
 import ./gaps { OpenEnd }
 import ./geometry { is_within }
 import ./loops
@@ -37,25 +39,46 @@ pub fn make(sheet: Sheet) -> Plan {
 
 fn draft(sheet: Sheet) -> Plan {
   joined = stitching.join(sheet)
-  var groups = take joined.discards, specks = List<Dropped>()
+  var groups = take joined.discards, pinned = Set<End>()
   var shapes = cuts.trace(sheet, take joined.runs, joined.partners)
-  shapes.retain(shape => {
-    if not is_speck(shape.cut, sheet) { return true }
-    specks.push(Dropped { scrap: shape.cut.start() / 2, why: :speck })
-    false
-  })
+  put_outer_loops_last(edit shapes, sheet, joined.has_plain_runs)
+  loop {
+    specks = take_specks(edit shapes, sheet)
+    shapes = order.arrange(sheet, shapes)
+    schedule = Schedule.new(shapes, sheet, joined.has_plain_runs, pinned)
+    if schedule.closings.is_empty() {
+      groups.push(specks.map(speck => Dropped { scrap: speck.cut.start() / 2, why: :speck }))
+      dropped = discards.sorted_by_line(groups, sheet)
+      ordered = schedule.turns.map(turn => turn.start.applied_to(shapes[turn.path].take_out().cut))
+      open_ends = gaps.open_ends(sheet, ordered)
+      return Plan { cuts: ordered, open_ends, discards: dropped, nests: take schedule.nests }
+    }
 
+    for closing in schedule.closings {
+      for (a, b) in closing.corners { pinned.extend([a, b]) }
+    }
+
+    shapes.append(specks)
+    var changed = closings.rejoin(schedule.closings, edit shapes, sheet)
+    put_outer_loops_last(edit changed, sheet, true)
+    shapes.append(changed)
+  }
+}
+
+fn put_outer_loops_last(edit shapes: [Shape], sheet: Sheet, has_plain_runs: Bool) {
   shapes.parallel_each((_, edit shape) => {
-    loops.put_outer_last(edit shape.cut, sheet, joined.has_plain_runs)
+    loops.put_outer_last(edit shape.cut, sheet, has_plain_runs)
   })
+}
 
-  groups.push(specks)
-  dropped = discards.sorted_by_line(groups, sheet)
-  shapes = order.arrange(sheet, shapes)
-  Schedule { turns, nests } = Schedule.new(shapes, sheet, joined.has_plain_runs)
-  ordered = turns.map(turn => turn.start.applied_to(shapes[turn.path].take_out().cut))
-  open_ends = gaps.open_ends(sheet, ordered)
-  Plan { cuts: ordered, open_ends, discards: dropped, nests }
+fn take_specks(edit shapes: List<Shape>, sheet: Sheet) -> List<Shape> {
+  var specks = List<Shape>()
+  for edit shape in shapes {
+    if is_speck(shape.cut, sheet) { specks.push(shape.take_out()) }
+  }
+
+  shapes.retain(shape => not shape.cut.runs.is_empty())
+  specks
 }
 
 // A scrap that's joined to nothing, and no longer than the tolerance, would only nick the vinyl.

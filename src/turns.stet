@@ -5,8 +5,10 @@
 // That never spoils another path's chance, so it finds a way if there is one. It learns which path
 // has to finish each figure, and the paths then go forward, waiting only where they have to.
 import graph { Graph }
+import ./closings { Closing }
 import ./cuts { Shape }
 import ./enclosures
+import ./ends { End }
 import ./figures { Figure }
 import ./network { Network }
 import ./plan { Nest }
@@ -16,10 +18,16 @@ import ./waits { Waits }
 
 pub data Turn { path: Size, start: Start }
 
-pub data Schedule { turns: List<Turn>, nests: List<Nest> }
+// If there are closings, they have to be made, and the rest is of no use.
+pub data Schedule { turns: List<Turn> = [], nests: List<Nest> = [], closings: List<Closing> = [] }
 
-// The shapes are in the order of whole paths.
-pub fn Schedule.new(shapes: [Shape], sheet: Sheet, has_plain_runs: Bool) -> Schedule {
+// The shapes are in the order of whole paths. `pinned` is as for `Closing.of`.
+pub fn Schedule.new(
+  shapes: [Shape],
+  sheet: Sheet,
+  has_plain_runs: Bool,
+  pinned: Set<End>,
+) -> Schedule {
   network = Network.of(shapes, sheet, has_plain_runs) else return unchanged(shapes.size)
   found = figures.find(network, sheet)
   insides = enclosures.find(found, network, sheet)
@@ -27,9 +35,14 @@ pub fn Schedule.new(shapes: [Shape], sheet: Sheet, has_plain_runs: Bool) -> Sche
     return unchanged(shapes.size)
   }
 
-  var search = Search.new(network, found, insides)
-  while search.run() is some(stuck) { search.excuse(search.outermost_in_deadlock(stuck)) }
+  var search = Search.new(network, found, insides), closings = Map<Size, Closing>()
+  while search.run() is some(stuck) {
+    outer = search.outermost_in_deadlock(stuck)
+    for (figure, closing) in search.ways_out(outer, sheet, pinned) { closings[figure] = closing }
+    search.excuse(outer)
+  }
 
+  if not closings.is_empty() { return Schedule { closings: closings.values() } }
   search.waits.lift(search.is_excused)
   Schedule {
     turns: search.waits.order().map(path => Turn { path, start: search.starts[path] }),
@@ -38,7 +51,7 @@ pub fn Schedule.new(shapes: [Shape], sheet: Sheet, has_plain_runs: Bool) -> Sche
 }
 
 fn unchanged(path_count: Size) -> Schedule {
-  Schedule { turns: List.filled_by(path_count, path => Turn { path, start: Start {} }), nests: [] }
+  Schedule { turns: List.filled_by(path_count, path => Turn { path, start: Start {} }) }
 }
 
 type Search {
@@ -170,6 +183,22 @@ fn Search.outermost_in_deadlock(self, stuck: Size) -> Size {
 
     path = @stuck_paths(outer)[0]
   }
+}
+
+// Closes the rings that hold up a figure's paths. If they can't be, or if it's a mesh that holds
+// them up, closing its own outline frees it to go last.
+fn Search.ways_out(self, outer: Size, sheet: Sheet, pinned: Set<End>) -> List<(Size, Closing)> {
+  held = Set.of(@stuck_paths(outer).flat_map(path => @holds_on(path).map(hold => hold.inner)))
+  rings = held.filter(inner => inner < outer and @figures[inner].form == :ring).keys()
+  for choice in [rings, [outer]] {
+    found = choice.filter_map(figure => {
+      (figure, try Closing.of(@figures[figure], @network, sheet, pinned))
+    })
+
+    if not found.is_empty() { return found }
+  }
+
+  []
 }
 
 // Lets the search go on, without a figure's hold on what's inside it.
