@@ -26,9 +26,7 @@ pub fn find(figures: [Figure], network: Network, sheet: Sheet) -> List<List<Size
   tolerance = sheet.tiles.tolerance
   for number, outer in figures {
     var found = unsettled.inside(outer.extent, tolerance)
-    if outer.form == :gapped {
-      found.retain(inner => not figures[inner].paths.has(outer.paths[0]))
-    } else if not outer.is_own_path {
+    if outer.form != :gapped and not outer.is_own_path {
       found.append(settled.inside(outer.extent, tolerance))
     }
 

@@ -42,6 +42,11 @@ test "a shape that may wait is inside an outline with a gap" {
   expect pairs_in(rows) == [(4, 1)]
 }
 
+test "so is a hole that's on the same path as that outline" {
+  outline = polygon([(0, 0), (100, 0), (100, 100), (0, 100), (0, 60), (20, 50), (0, 40)])
+  expect pairs_in(outline[..6] + polygon([(20, 50), (60, 30), (60, 70)])) == [(7, 1)]
+}
+
 test "a shape is listed in both of two frames that cross" {
   rows = square(0, 0, 100) + square(30, 30, 100) + square(40, 40, 20) + [[60, 40, 300, 40]]
   expect pairs_in(rows) == [(9, 1), (9, 5)]

@@ -14,7 +14,7 @@ pub data Rim {
   arms: List<Arm>,
   // Its strands, apart from any that jitter alone could have put outside another.
   clear: List<Size>,
-  // Whether the block has other rings too.
+  // Whether the block has other rings too, apart from slivers between strands that run together.
   is_mesh: Bool,
 }
 
@@ -36,7 +36,7 @@ pub fn Rim.of(block: [Size], network: Network, sheet: Sheet) -> Rim {
   Rim {
     arms: walk.map(arm => u32(2 * block[segment_of(arm)]) + arm % 2),
     clear: (if clear.is_empty() { strands } else { clear }).map(strand => block[strand]),
-    is_mesh: chart.fans.size < block.size,
+    is_mesh: chart.fans.size < chart.count_distinct(is_blurred),
   }
 }
 
@@ -74,6 +74,17 @@ fn Chart.new(block: [Size], network: Network, sheet: Sheet) -> Chart {
 
 fn Chart.swept_from(self, arm: End) -> i128 {
   if arm % 2 == 0 { @swept[segment_of(arm)] } else { -@swept[segment_of(arm)] }
+}
+
+// Counts the strands, taking those that run together as one.
+fn Chart.count_distinct(self, is_blurred: [Bool]) -> Size {
+  var stretches = Set<(Size, Size)>()
+  for n in 0..is_blurred.size {
+    (a, b) = (@fan_of[2 * n], @fan_of[2 * n + 1])
+    if is_blurred[n] { stretches.add((min(a, b), max(a, b))) }
+  }
+
+  is_blurred.count(is_so => not is_so) + stretches.size
 }
 
 // `next` has the arm that's taken after each. Only the walk around the outside is counterclockwise.
@@ -178,7 +189,7 @@ fn Chart.goes_left_of(self, a: End, b: End, edit is_blurred: [Bool]) -> Bool {
 fn Chart.bulges_left_of(self, a: End, b: End, edit is_blurred: [Bool]) -> Bool {
   between = @swept_from(a) - @swept_from(b)
   route = @routes[segment_of(a)]
-  if between.abs() <= i128(2 * @tolerance) * distance(route[0], route[route.size - 1]) {
+  if between.abs() <= i128(4 * @tolerance) * distance(route[0], route[route.size - 1]) {
     (is_blurred[segment_of(a)], is_blurred[segment_of(b)]) = (true, true)
   }
 

@@ -46,6 +46,12 @@ test "a stroke that starts just outside the rim is followed until it parts from 
   expect rim_of(square(0, 0, 1000) + stroke, 10).0 == [1, 2, 3, 4]
 }
 
+test "a ring that's doubled for a stretch is still just a ring" {
+  outline = polygon([(0, 0), (100, 0), (200, 0), (900, 900), (-700, 900)])
+  beside = [[0, 0, 40, 12], [40, 12, 150, 12], [150, 12, 200, 0]]
+  expect rim_of(outline + beside, 10) == ([1, 2, 3, 4, 5], [3, 4, 5], false)
+}
+
 test "where a shape runs along the rim, neither is clearly outside" {
   outline = polygon([(0, 0), (100, 0), (200, 0), (900, 900), (-700, 900)])
   inner = polygon([(0, 0), (40, each(-2..3)), (150, each(-2..3)), (200, 0), (100, 500)])

@@ -22,8 +22,9 @@ pub type Vinyl {
   // For each strand, its figure, and whether it's one of that figure's closers.
   pub readonly figure_of: List<Size?>,
   is_closer: List<Bool>,
-  // For each figure, those that it's listed in, and whether it's open.
+  // For each figure, those that it's listed in, whether it's a mesh and whether it's open.
   around: List<List<Size>>,
+  is_mesh: List<Bool>,
   pub readonly is_open: List<Bool>,
 }
 
@@ -33,7 +34,8 @@ pub fn Vinyl.new(figures: [Figure], insides: [List<Size>], network: Network) -> 
     figure_of: List.filled(network.strands.size, none),
     is_closer: List.filled(network.strands.size, false),
     around: List.filled(figures.size, []),
-    is_open: figures.map(figure => figure.form == :gapped),
+    is_mesh: figures.map(figure => figure.form == :mesh),
+    is_open: List.filled(figures.size, false),
   }
 
   for number, figure in figures {
@@ -101,8 +103,12 @@ fn Vinyl.try_to_mend(self, strand: Size, edit opened: Set<Size>) -> Hold? {
   }
 
   if @is_open[inner] or opened.has(inner) { return none }
-  if not @is_closer[strand] { return Hold { inner, outer: inner } }
-  opened.add(inner)
+  if @is_closer[strand] {
+    opened.add(inner)
+  } else if @is_mesh[inner] {
+    return Hold { inner, outer: inner }
+  }
+
   none
 }
 

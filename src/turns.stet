@@ -204,7 +204,7 @@ fn Search.ways_out(self, outer: Size, sheet: Sheet, pinned: Set<End>) -> List<(S
 // Lets the search go on, without a figure's hold on what's inside it.
 fn Search.excuse(edit self, figure: Size) {
   @is_excused[figure] = true
-  @is_given_up[figure] = @figures[figure].form == :gapped or not @vinyl.is_open[figure]
+  @is_given_up[figure] = not @vinyl.is_open[figure]
   @vinyl.open(figure)
   for node in @parked[figure].take() + @waits.gates(figure) { @wake(node) }
 }
@@ -212,10 +212,10 @@ fn Search.excuse(edit self, figure: Size) {
 fn Search.nest_of(self, number: Size) -> Nest? {
   (figure, inside) = (@figures[number], @insides[number])
   if @is_given_up[number] or (inside.is_empty() and figure.form != :mesh) { return none }
-  closers = Set.of(figure.closers)
+  outline = Set.of(if figure.form == :mesh { figure.closers } else { figure.strands })
   Nest {
-    outline: @scraps_of(figure.closers),
-    rest: @scraps_of(figure.strands.filter(strand => not closers.has(strand))),
+    outline: @scraps_of(outline.keys()),
+    rest: @scraps_of(figure.strands.filter(strand => not outline.has(strand))),
     inside: @scraps_of(inside.flat_map(inner => @figures[inner].strands)),
   }
 }
