@@ -23,6 +23,8 @@ pub data Figure {
   outline: List<Arm>,
   // The strands of the outline. It's finished with the last of these.
   closers: List<Size>,
+  // As in `Rim`.
+  rooms: List<List<Size>> = [],
   extent: Extent,
   // The paths that cut it, in order.
   paths: List<Size>,
@@ -34,8 +36,8 @@ pub data Figure {
 pub fn find(network: Network, sheet: Sheet) -> List<Figure> {
   rings = blocks.find(network).into_filtered(block => not is_stray_loop(block, network, sheet))
   var found = parallel.map(rings, block => {
-    Rim { arms, clear, is_mesh } = Rim.of(block, network, sheet)
-    Figure.new(if is_mesh { :mesh } else { :ring }, block, arms, clear, network)
+    Rim { arms, clear, is_mesh, rooms } = Rim.of(block, network, sheet)
+    Figure { ..Figure.new(if is_mesh { :mesh } else { :ring }, block, arms, clear, network), rooms }
   })
 
   var is_on_ring = List.filled(network.strands.size, false)

@@ -16,6 +16,8 @@ pub data Rim {
   clear: List<Size>,
   // Whether the block has other rings too, apart from slivers between strands that run together.
   is_mesh: Bool,
+  // The strands around each area that a mesh encloses. It's empty if they cross.
+  rooms: List<List<Size>> = [],
 }
 
 pub fn Rim.of(block: [Size], network: Network, sheet: Sheet) -> Rim {
@@ -30,13 +32,22 @@ pub fn Rim.of(block: [Size], network: Network, sheet: Sheet) -> Rim {
     for n, arm in around { next[opposite(arm)] = around[(n + 1) % around.size] }
   }
 
-  walk = chart.largest_walk(next)
+  var walks = walks_along(next)
+
+  // Only the walk around the outside is counterclockwise.
+  outside = walks.find_max_by(walk => walk.sum(arm => chart.swept_from(arm)))
+  walk = walks.swap_remove(outside else panic("a block has a ring"))
+  is_mesh = chart.fans.size < chart.count_distinct(is_blurred)
+
+  // By Euler's formula, strands that cross make fewer areas.
+  if not is_mesh or chart.fans.size + walks.size != block.size + 1 { walks.clear() }
   strands = walk.map(arm => segment_of(arm))
   clear = strands.filter(strand => not is_blurred[strand])
   Rim {
     arms: walk.map(arm => u32(2 * block[segment_of(arm)]) + arm % 2),
     clear: (if clear.is_empty() { strands } else { clear }).map(strand => block[strand]),
-    is_mesh: chart.fans.size < chart.count_distinct(is_blurred),
+    is_mesh,
+    rooms: walks.map(room => room.map(arm => block[segment_of(arm)])),
   }
 }
 
@@ -87,22 +98,21 @@ fn Chart.count_distinct(self, is_blurred: [Bool]) -> Size {
   is_blurred.count(is_so => not is_so) + stretches.size
 }
 
-// `next` has the arm that's taken after each. Only the walk around the outside is counterclockwise.
-fn Chart.largest_walk(self, next: [End]) -> List<End> {
-  var is_walked = List.filled(next.size, false), best = (i128.min_value(), List<End>())
+// `next` has the arm that's taken after each.
+fn walks_along(next: [End]) -> List<List<End>> {
+  var is_walked = List.filled(next.size, false), walks = List<List<End>>()
   for start in 0..next.size {
-    var walk = List<End>(), area: i128 = 0, arm = u32(start)
+    var walk = List<End>(), arm = u32(start)
     while not is_walked[arm] {
       is_walked[arm] = true
       walk.push(arm)
-      area += @swept_from(arm)
       arm = next[arm]
     }
 
-    if not walk.is_empty() and area > best.0 { best = (area, walk) }
+    if not walk.is_empty() { walks.push(walk) }
   }
 
-  best.1
+  walks
 }
 
 // Where an arm's point is from its node.

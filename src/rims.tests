@@ -36,6 +36,16 @@ test "a grid's rim is its outer sides, however it's drawn" (seed: u64) {
   expect rim_of(rows, rng.below(10)) == (outer, outer, true)
 }
 
+test "a mesh has a room for each area, unless its strands cross" {
+  is_crossed = each(false, true)
+  diagonals = [[0, 0, 100, 100], [0, 100, 100, 0]]
+  sheet = sheet_with(square(0, 0, 100) + diagonals[..1 + Int(is_crossed)])
+  network = network_of(sheet) else panic("it has a junction")
+  rim = Rim.of(blocks.find(network)[0], network, sheet)
+  rooms = rim.rooms.map(room => lines_of(room, network, sheet)).sorted()
+  if is_crossed { expect rooms.is_empty() } else { expect rooms == [[1, 2, 5], [3, 4, 5]] }
+}
+
 test "strokes that cross inside the rim don't disturb it" {
   rows = square(0, 0, 100) + [[0, 0, 100, 100], [0, 100, 100, 0]]
   expect rim_of(rows) == ([1, 2, 3, 4], [1, 2, 3, 4], true)

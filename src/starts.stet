@@ -1,10 +1,14 @@
 // Chooses where a path starts, so that it finishes no figure before one inside it.
 //
 // It works from the end of the plan, as if it were mending the vinyl. A figure is open once a
-// strand of its outline has been mended, and only then can anything inside it be.
+// strand of its outline has been mended, and only then can anything inside it be. Within a mesh,
+// each room is opened in the same way, and a wall between two is mended from one that's open.
 import ./cuts { Cut }
 import ./figures { Figure }
 import ./network { Network }
+
+// The rooms of a larger mesh are left out, since a path may be tried again as each one opens.
+const max_rooms = 100
 
 // Move the first `skipped` scraps to the end, and then reverse the path or not.
 pub data Start { skipped: Size = 0, is_reversed: Bool = false }
@@ -18,14 +22,22 @@ pub fn Start.applied_to(self, take cut: Cut) -> Cut {
 // A figure that has to wait for `outer`, which may be itself if it's a mesh.
 pub data Hold { inner: Size, outer: Size }
 
+// A figure's number, or past those, a room's.
+pub type Space = Size
+
 pub type Vinyl {
-  // For each strand, its figure, and whether it's one of that figure's closers.
-  pub readonly figure_of: List<Size?>,
+  // For each strand, its figure, whether it's one of that figure's closers, and the rooms beside
+  // it.
+  figure_of: List<Size?>,
   is_closer: List<Bool>,
-  // For each figure, those that it's listed in, whether it's a mesh and whether it's open.
+  rooms_at: List<List<Space>>,
+  // For each figure, those that it's listed in, whether it's a mesh, and its rooms.
   around: List<List<Size>>,
   is_mesh: List<Bool>,
+  pub readonly rooms_in: List<List<Space>>,
+  // For each space, whether it's open, and if it's a room, the paths along its walls.
   pub readonly is_open: List<Bool>,
+  pub readonly walls: List<List<Size>>,
 }
 
 // With everything cut.
@@ -33,15 +45,25 @@ pub fn Vinyl.new(figures: [Figure], insides: [List<Size>], network: Network) -> 
   var vinyl = Vinyl {
     figure_of: List.filled(network.strands.size, none),
     is_closer: List.filled(network.strands.size, false),
+    rooms_at: List.filled(network.strands.size, []),
     around: List.filled(figures.size, []),
     is_mesh: figures.map(figure => figure.form == :mesh),
+    rooms_in: List.filled(figures.size, []),
     is_open: List.filled(figures.size, false),
+    walls: List.filled(figures.size, []),
   }
 
   for number, figure in figures {
     for strand in figure.strands { vinyl.figure_of[strand] = number }
     for strand in figure.closers { vinyl.is_closer[strand] = true }
     for inner in insides[number] { vinyl.around[inner].push(number) }
+    if figure.rooms.size > max_rooms { continue }
+    for room in figure.rooms {
+      for strand in room { vinyl.rooms_at[strand].push(vinyl.is_open.size) }
+      vinyl.rooms_in[number].push(vinyl.is_open.size)
+      vinyl.is_open.push(false)
+      vinyl.walls.push(Set.of(room.map(strand => network.strands[strand].path)).keys())
+    }
   }
 
   vinyl
@@ -77,7 +99,7 @@ fn Vinyl.way_round(self, strands: [Size]) -> Size? {
 }
 
 fn Vinyl.first_held(self, strands: [Size]) -> Size? {
-  var opened = Set<Size>()
+  var opened = Set<Space>()
   for position, strand in strands {
     if @try_to_mend(strand, edit opened) is not none { return position }
   }
@@ -87,7 +109,7 @@ fn Vinyl.first_held(self, strands: [Size]) -> Size? {
 
 // What holds up the path's strands, from the start that it has.
 pub fn Vinyl.holds_on(self, path: Size, network: Network) -> List<Hold> {
-  var opened = Set<Size>(), holds = List<Hold>()
+  var opened = Set<Space>(), holds = List<Hold>()
   for strand in network.strands_of(path).reversed() {
     if @try_to_mend(strand, edit opened) is some(hold) { holds.push(hold) }
   }
@@ -95,40 +117,41 @@ pub fn Vinyl.holds_on(self, path: Size, network: Network) -> List<Hold> {
   holds
 }
 
-// `opened` has the figures that this try has opened so far.
-fn Vinyl.try_to_mend(self, strand: Size, edit opened: Set<Size>) -> Hold? {
+// `opened` has the spaces that this try has opened so far.
+fn Vinyl.try_to_mend(self, strand: Size, edit opened: Set<Space>) -> Hold? {
   inner = try @figure_of[strand]
-  for outer in @around[inner].reversed() {
-    if not @is_open[outer] and not opened.has(outer) { return Hold { inner, outer } }
+  if @around[inner].last_where(outer => @is_shut(outer, opened)) is some(outer) {
+    return Hold { inner, outer }
   }
 
-  if @is_open[inner] or opened.has(inner) { return none }
-  if @is_closer[strand] {
-    opened.add(inner)
-  } else if @is_mesh[inner] {
-    return Hold { inner, outer: inner }
-  }
-
+  is_walled_in = (@is_mesh[inner] and not @is_closer[strand] and @is_shut(inner, opened))
+    or (@rooms_at[strand] is [a, b] and @is_shut(a, opened) and @is_shut(b, opened))
+  if is_walled_in { return Hold { inner, outer: inner } }
+  if @is_closer[strand] { opened.add(inner) }
+  opened.extend(@rooms_at[strand])
   none
 }
 
-// The figures whose opening may help this path.
-pub fn Vinyl.shut_over(self, path: Size, network: Network) -> List<Size> {
-  own = Set.of(network.strands_of(path).filter_map(strand => @figure_of[strand])).keys()
-  (own + own.flat_map(figure => @around[figure])).filter(figure => not @is_open[figure])
+fn Vinyl.is_shut(self, space: Space, opened: Set<Space>) -> Bool {
+  not @is_open[space] and not opened.has(space)
 }
 
-// Returns the figures that it opens.
-pub fn Vinyl.mend(edit self, path: Size, network: Network) -> List<Size> {
-  var opened = List<Size>()
+// The spaces whose opening may help this path.
+pub fn Vinyl.shut_over(self, path: Size, network: Network) -> List<Space> {
+  own = Set.of(network.strands_of(path).filter_map(strand => @figure_of[strand])).keys()
+  near = own + own.flat_map(figure => @around[figure]) + own.flat_map(figure => @rooms_in[figure])
+  near.into_filtered(space => not @is_open[space])
+}
+
+// The spaces that mending this path would open.
+pub fn Vinyl.opened_by(self, path: Size, network: Network) -> List<Space> {
+  var opened = Set<Space>()
   for strand in network.strands_of(path) {
-    if @is_closer[strand] and @figure_of[strand] is some(figure) and not @is_open[figure] {
-      @open(figure)
-      opened.push(figure)
-    }
+    if @is_closer[strand] and @figure_of[strand] is some(figure) { opened.add(figure) }
+    opened.extend(@rooms_at[strand])
   }
 
-  opened
+  opened.keys().into_filtered(space => not @is_open[space])
 }
 
-pub fn Vinyl.open(edit self, figure: Size) { @is_open[figure] = true }
+pub fn Vinyl.open(edit self, space: Space) { @is_open[space] = true }

@@ -2,7 +2,7 @@
 // first. These tests go by the shapes that were drawn, whatever paths the joins make of them.
 import math { tau }
 import random
-import ./drawing { drawn, polygon }
+import ./drawing { drawn, polygon, square }
 import ./flat
 
 const default_tolerance = 50_000
@@ -184,4 +184,25 @@ test "nested shapes are finished from the inside out, whatever is joined to them
   for depth, time in finished {
     if depth >= 0 and finished.get(depth + 1) is some(outer) { expect time < outer }
   }
+}
+
+test "a shape that's tied to another in two places is first, though both are tied to a third" {
+  var rng = random.new(each(0, 1, 2)), pieces = List<(Int, [Int; 4])>()
+  for depth, side in [20, 60, 100] {
+    for row in square(-side / 2, -side / 2, side) { pieces.push((depth, row)) }
+  }
+
+  // The innermost has a stroke that reaches past them all.
+  ties = [[10, 10, 30, 30], [-10, 10, -30, 30], [30, -30, 50, -50], [-30, -30, -50, -50]]
+  for row in ties[..2] + [[10, -10, 300, -10]] { pieces.push((-1, row)) }
+  for [x1, y1, x2, y2] in ties[2..] {
+    pieces.extend([(-1, [x1, y1, x1 / 2, -40]), (-1, [x1 / 2, -40, x2, y2])])
+  }
+
+  for edit piece in pieces {
+    for edit number in piece.1 { number *= 1_000_000 }
+  }
+
+  finished = finishing_times(pieces, 0, edit rng)
+  expect [0, 1, 2].filter_map(depth => finished.get(depth)).is_sorted()
 }

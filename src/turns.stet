@@ -13,7 +13,7 @@ import ./figures { Figure }
 import ./network { Network }
 import ./plan { Nest }
 import ./sheet { Scrap, Sheet }
-import ./starts { Hold, Start, Vinyl }
+import ./starts { Hold, Space, Start, Vinyl }
 import ./waits { Waits }
 
 pub data Turn { path: Size, start: Start }
@@ -38,6 +38,7 @@ pub fn Schedule.new(
   var search = Search.new(network, found, insides), closings = Map<Size, Closing>()
   while search.run() is some(stuck) {
     outer = search.outermost_in_deadlock(stuck)
+    if search.give_up_rooms(outer) { continue }
     for (figure, closing) in search.ways_out(outer, sheet, pinned) { closings[figure] = closing }
     search.excuse(outer)
   }
@@ -68,7 +69,7 @@ type Search {
   pending: List<Int>,
   // The nodes to try next, last first. So gates and finishes come before paths.
   ready: Heap<Size>,
-  // For each figure, the paths to try again once it's open.
+  // For each space, the paths to try again once it's open.
   parked: List<List<Size>>,
   // All the paths from this one on have been taken.
   taken_from: Size,
@@ -80,20 +81,20 @@ type Search {
 
 fn Search.new(network: Network, figures: [Figure], insides: [List<Size>]) -> Search {
   waits = Waits.new(figures, insides, network.is_closed.size)
-  later = waits.graph()
+  (later, vinyl) = (waits.graph(), Vinyl.new(figures, insides, network))
   pending = List<Int>.filled_by(later.node_count, node => later.successors(node).size)
   nodes = List<Size>.filled_by(pending.size, node => node)
   Search {
     network,
     figures,
     insides,
-    vinyl: Vinyl.new(figures, insides, network),
+    parked: List.filled(vinyl.is_open.size, []),
+    vinyl,
     earlier: later.reversed(),
     later,
     is_taken: List.filled(pending.size, false),
     ready: Heap.of(nodes.into_filtered(node => pending[node] == 0), (a, b) => a > b),
     pending,
-    parked: List.filled(figures.size, []),
     taken_from: waits.path_count,
     starts: List.filled(waits.path_count, Start {}),
     waits,
@@ -123,16 +124,22 @@ fn Search.wake(edit self, node: Size) { @ready.push(node, (a, b) => a > b) }
 
 fn Search.try_to_mend(edit self, path: Size) -> Bool {
   @starts[path] = @vinyl.start_for(path, @network) else {
-    for figure in @vinyl.shut_over(path, @network) { @parked[figure].push(path) }
+    for space in @vinyl.shut_over(path, @network) { @parked[space].push(path) }
     return false
   }
 
-  for figure in @vinyl.mend(path, @network) {
-    @finish_with(figure, path)
-    for other in @parked[figure].take() { @wake(other) }
+  for space in @vinyl.opened_by(path, @network) {
+    if space < @figures.size { @finish_with(space, path) }
+    for other in @vinyl.walls[space].filter(other => other != path) { @waits.add(other, path) }
+    @open(space)
   }
 
   true
+}
+
+fn Search.open(edit self, space: Space) {
+  @vinyl.open(space)
+  for path in @parked[space].take() { @wake(path) }
 }
 
 // Has this path wait for all the others that cut something inside the figure's outline.
@@ -185,6 +192,13 @@ fn Search.outermost_in_deadlock(self, stuck: Size) -> Size {
   }
 }
 
+// No join is changed for the sake of a mesh's rooms. Returns whether any was still shut.
+fn Search.give_up_rooms(edit self, figure: Size) -> Bool {
+  shut = @vinyl.rooms_in[figure].filter(room => not @vinyl.is_open[room])
+  for room in shut { @open(room) }
+  not shut.is_empty()
+}
+
 // Closes the rings that hold up a figure's paths. If they can't be, or if it's a mesh that holds
 // them up, closing its own outline frees it to go last.
 fn Search.ways_out(self, outer: Size, sheet: Sheet, pinned: Set<End>) -> List<(Size, Closing)> {
@@ -205,8 +219,8 @@ fn Search.ways_out(self, outer: Size, sheet: Sheet, pinned: Set<End>) -> List<(S
 fn Search.excuse(edit self, figure: Size) {
   @is_excused[figure] = true
   @is_given_up[figure] = not @vinyl.is_open[figure]
-  @vinyl.open(figure)
-  for node in @parked[figure].take() + @waits.gates(figure) { @wake(node) }
+  @open(figure)
+  for gate in @waits.gates(figure) { @wake(gate) }
 }
 
 fn Search.nest_of(self, number: Size) -> Nest? {
