@@ -34,15 +34,15 @@ pub data Figure {
 
 // Each comes before any that it lies inside.
 pub fn find(network: Network, sheet: Sheet) -> List<Figure> {
-  rings = blocks.find(network).into_filtered(block => not is_stray_loop(block, network, sheet))
-  var found = parallel.map(rings, block => {
+  var found = parallel.map(blocks.find(network), block => {
     Rim { arms, clear, is_mesh, rooms } = Rim.of(block, network, sheet)
     Figure { ..Figure.new(if is_mesh { :mesh } else { :ring }, block, arms, clear, network), rooms }
   })
 
+  found.retain(figure => not figure.is_stray(network, sheet))
   var is_on_ring = List.filled(network.strands.size, false)
-  for block in rings {
-    for strand in block { is_on_ring[strand] = true }
+  for figure in found {
+    for strand in figure.strands { is_on_ring[strand] = true }
   }
 
   for path, is_closed in network.is_closed {
@@ -56,11 +56,9 @@ pub fn find(network: Network, sheet: Sheet) -> List<Figure> {
   inside_out(found, network, sheet)
 }
 
-// A path's end may meet the join before it, across a tiny scrap.
-fn is_stray_loop(block: [Size], network: Network, sheet: Sheet) -> Bool {
-  [only] = block else return false
-  strand = network.strands[only]
-  not network.is_closed[strand.path] and is_sliver(strand.entries, sheet)
+// Tiny scraps, and stray copies beside a sharp point, make rings that enclose no vinyl to speak of.
+fn Figure.is_stray(self, network: Network, sheet: Sheet) -> Bool {
+  not @is_own_path and is_sliver(network.route(@outline, sheet), sheet.tiles.tolerance)
 }
 
 fn Figure.new(

@@ -34,3 +34,15 @@ test "of two rings that reach equally far, the smaller comes first" {
 test "a tiny scrap at the end of a stroke is no ring" {
   expect figures_of([[0, 0, 100, 0], [100, 0, 102, 2]], 5) == [(:gapped, [1, 2], 1)]
 }
+
+test "nor is a sliver between two strokes" {
+  width = each(8, 12)
+  rows = [
+    [-99, 0, 0, 0],
+    [0, 0, 200, 0],
+    [200, 0, 299, 0],
+    [0, 0, 100, width],
+    [100, width, 200, 0],
+  ]
+  expect figures_of(rows, 5).any(each => each.0 == :ring) == (width == 12)
+}

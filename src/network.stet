@@ -4,11 +4,12 @@ import parallel
 import ./cuts { Cut, Shape }
 import ./ends { End, opposite, segment_of }
 import ./extents { Extent }
-import ./geometry { Point, distance, signed_area }
+import ./geometry { Point, Tolerance, distance, signed_area }
 import ./meetings { Tip }
 import ./sheet { Sheet }
 
-// A longer loop is never taken for a sliver, so that whole letters needn't be measured.
+// A path is only taken to run on around a sliver this short, so that whole letters needn't be
+// measured.
 const max_sliver_scraps = 32
 
 // `start` is how many scraps its path cuts before it. `nodes` has where it starts and finishes:
@@ -178,7 +179,10 @@ fn merge_across_slivers(take stops: List<Stop>, visits: [Int], sheet: Sheet) -> 
   var kept = List<Stop>(), carried = List<End>()
   for stop in take stops {
     lead = joined_leads(carried.take(), stop.lead)
-    if kept.last() is some(last) and last.node == stop.node and is_sliver(lead, sheet) {
+    if kept.last() is some(last)
+        and last.node == stop.node
+        and lead.size <= max_sliver_scraps
+        and is_sliver(sheet.route(lead), sheet.tiles.tolerance) {
       edit merged = kept[kept.size - 1]
       merged.visits += stop.visits
       if merged.visits == visits[stop.node] {
@@ -200,12 +204,10 @@ fn joined_leads(take first: List<End>, second: [End]) -> List<End> {
   first
 }
 
-// Whether these scraps make a short loop that's on average no wider than the tolerance.
-pub fn is_sliver(entries: [End], sheet: Sheet) -> Bool {
-  if entries.size > max_sliver_scraps { return false }
-  route = sheet.route(entries)
+// Whether a loop is on average no wider than the tolerance. `route` has both ends of each segment.
+pub fn is_sliver(route: [Point], tolerance: Tolerance) -> Bool {
   length = route.chunks(2).map(ends => distance(ends[0], ends[1])).sum()
-  signed_area(route).abs() <= i128(length) * sheet.tiles.tolerance
+  signed_area(route).abs() <= i128(length) * tolerance
 }
 
 fn divide(shape: Shape, path: Size, stops: [Stop], sheet: Sheet) -> List<Strand> {
