@@ -11,20 +11,22 @@ pub data Tip { point: Point, slack: Size, stop: u32 }
 // if they're within the slack of either, so a wide tolerance doesn't run tiny scraps together.
 pub fn labels(tips: [Tip], stop_count: Size, tolerance: Tolerance) -> List<Size> {
   grids = grids_by_slack(tips, tolerance)
-  var sets = graph.UnionFind.new()
-  for grid in grids {
-    meeting = parallel.filter(grid.entries, entry => {
-      var has_met = false
-      each_met(entry, grids, _ => { has_met = true })
-      has_met
-    })
+  var sets = graph.UnionFind.new(), searching = grids.flat_map(grid => grid.entries)
 
-    for entry in meeting {
-      each_met(entry, grids, other => { _ = sets.union(entry.value.stop, other) })
+  // Each round links every end to one more set, so a crowd's many pairs are only tried in parallel.
+  loop {
+    found = sets.labels(stop_count)
+    others = parallel.map(searching, entry => first_met(entry, grids, found))
+    var count = 0
+    for n, other in others {
+      _ = sets.union(searching[n].value.stop, other else continue)
+      searching[count] = searching[n]
+      count += 1
     }
-  }
 
-  sets.labels(stop_count)
+    if count == 0 { return found }
+    searching.truncate(count)
+  }
 }
 
 data Reach { stop: u32, slack: Size }
@@ -44,14 +46,17 @@ fn grids_by_slack(tips: [Tip], tolerance: Tolerance) -> List<Grid<Reach>> {
   grids
 }
 
-// Passes on the other stops that have this end within their slack.
-inline fn each_met(own: Entry<Reach>, grids: [Grid<Reach>], visit: fn(u32)) {
+// The lowest label, apart from its own, of the stops that have this end within their slack.
+fn first_met(own: Entry<Reach>, grids: [Grid<Reach>], known: [Size]) -> Size? {
+  var first = known.size
   for grid in grids {
     grid.each_near(own.point, slot => {
       Entry { point, value: other } = grid.entries[slot]
-      if other.stop != own.value.stop and is_within(own.point, point, other.slack) {
-        visit(other.stop)
-      }
+      label = known[other.stop]
+      if label >= first or label == known[own.value.stop] { return }
+      if is_within(own.point, point, other.slack) { first = label }
     })
   }
+
+  if first < known.size { first } else { none }
 }
