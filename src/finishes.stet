@@ -10,44 +10,57 @@ pub fn outlines_are_last(cuts: [Cut], nests: [Nest], sheet: Sheet) -> Bool {
   claim if result { nests.all(nest => outline_is_last(nest, all_entries(cuts))) }
 
   if nests.is_empty() { return true }
-  entries = cuts.flat_map(cut => cut.runs.flatten())
+  entries = in_order(cuts)
   times = times_of(entries, sheet.scrap_limit())
   not parallel.map(nests, nest => is_in_order(nest, times, entries)).has(false)
 }
 
-const uncut = u32.max_value()
+fn in_order(cuts: [Cut]) -> List<End> {
+  claim result == all_entries(cuts)
 
-spec fn are_times_of(times: [u32], entries: [End]) -> Bool {
-  every scrap, time in times {
-    time == uncut or (time < entries.size and entries[time] / 2 == scrap)
+  var entries = List<End>()
+  entries.reserve_exact(cuts.sum(cut => cut.size()))
+  for cut in cuts {
+    for run in cut.runs { entries.extend(run) }
   }
+
+  entries
 }
 
-// When each scrap is cut.
+// When each scrap is cut. Nothing is proved of it, since each time is checked as it's used.
 fn times_of(entries: [End], scrap_limit: Size) -> List<u32> {
-  claim are_times_of(result, entries)
+  var times = List.filled(scrap_limit, u32(0))
 
-  var times = List.filled(scrap_limit, uncut)
-  for time, entry in entries { times[entry / 2] = u32(time) }
+  // Nearly every write misses the cache, so it pays for several cores to read all the entries.
+  times.parallel_chunks(scrap_limit.ceil_div(4), (first, edit part) => {
+    for time, entry in entries {
+      if edit part.get(Int(entry / 2) - first) is some(slot) { slot = u32(time) }
+    }
+  })
+
   times
 }
 
 fn is_in_order(nest: Nest, times: [u32], entries: [End]) -> Bool {
-  proved require are_times_of(times, entries)
   claim if result { outline_is_last(nest, entries) }
 
   last = nest.outline.max_by(scrap => times[scrap]) else return false
   finish = times[last]
-  finish != uncut
+  entries[finish] / 2 == last
     and are_done(nest.rest, finish, times, entries)
     and are_done(nest.inside, finish, times, entries)
 }
 
 fn are_done(scraps: [Scrap], deadline: u32, times: [u32], entries: [End]) -> Bool {
-  proved require are_times_of(times, entries), deadline != uncut
   claim if result { are_cut_by(scraps, deadline, entries) }
 
-  scraps.all(scrap => times[scrap] <= deadline)
+  parallel.find_where(scraps, scrap => not is_done(scrap, deadline, times, entries)) is none
+}
+
+fn is_done(scrap: Scrap, deadline: u32, times: [u32], entries: [End]) -> Bool {
+  claim if result { rules.is_cut_by(scrap, deadline, entries) }
+
+  times[scrap] <= deadline and entries[times[scrap]] / 2 == scrap
 }
 
 pub fn which_may_wait(cuts: [Cut], nests: [Nest], sheet: Sheet) -> List<Bool> {

@@ -194,7 +194,7 @@ fn in_turn(segments: [Segment], take partners: List<End?>, tolerance: Tolerance)
       cut.entries.size > 1 or not is_within(first.from, first.to, tolerance)
     }))
 
-    schedule = turns.Schedule.new(as_shapes(cuts, sheet), sheet, false, pinned)
+    schedule = turns.Schedule.new(as_shapes(cuts, sheet), sheet, none, pinned)
     if schedule.closings.is_empty() {
       return schedule.turns.map(turn => {
         var cut = copy cuts[turn.path]

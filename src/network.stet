@@ -28,11 +28,12 @@ pub data Network {
   node_count: Size,
 }
 
-// Returns none if there's no junction. `has_plain_runs` is as in `Joined`.
-pub fn Network.of(shapes: [Shape], sheet: Sheet, has_plain_runs: Bool) -> Network? {
+// Returns none if there's no junction. `tangled_ends` is as in `Joined`.
+pub fn Network.of(shapes: [Shape], sheet: Sheet, tangled_ends: Set<End>?) -> Network? {
+  if tangled_ends is some(ends) and ends.is_empty() { return none }
   var tips = List<(End, u32)>(), offsets = List<Size>(), firsts: List<Size> = [0]
   for shape in shapes {
-    add_stops(shape.cut, has_plain_runs, edit offsets, edit tips)
+    add_stops(shape.cut, tangled_ends, edit offsets, edit tips)
     firsts.push(offsets.size)
   }
 
@@ -99,17 +100,18 @@ pub fn Network.route(self, arms: [Arm], sheet: Sheet) -> List<Point> {
   points
 }
 
-// A stop is an open end, or a join that may be at a junction. `offsets` gets how many scraps come
-// before each, and `tips` its ends, with its position in `offsets`.
+// A stop is a path's start or open end, or a join that may be at a junction. `offsets` gets how
+// many scraps come before each, and `tips` its ends, with its position in `offsets`.
 fn add_stops(
   cut: Cut,
-  has_plain_runs: Bool,
+  tangled_ends: Set<End>?,
   edit offsets: List<Size>,
   edit tips: List<(End, u32)>,
 ) {
   var done = 0, last: End? = if cut.is_closed { cut.finish() } else { none }
   for run in cut.runs {
-    for index in 0..if has_plain_runs { 1 } else { run.size } {
+    for index in 0..if tangled_ends is none { run.size } else { 1 } {
+      if done + index > 0 and tangled_ends is some(ends) and not ends.has(run[index]) { continue }
       before = if index == 0 { last } else { opposite(run[index - 1]) }
       if before is some(end) { tips.push((end, u32(offsets.size))) }
       tips.push((run[index], u32(offsets.size)))

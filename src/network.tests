@@ -58,8 +58,8 @@ test "no junction is hidden inside a run" (seed: u64, tolerance: SmallTolerance)
   sheet = sheet_of(input, Tiles.new(tolerance))
   joined = stitching.join(sheet)
   shapes = cuts.trace(sheet, joined.runs, joined.partners)
-  found = [joined.has_plain_runs, false].map(has_plain_runs => {
-    Network.of(shapes, sheet, has_plain_runs).map(all => all.strands.map(each => each.entries))
+  found = [joined.tangled_ends, none].map(tangled_ends => {
+    Network.of(shapes, sheet, tangled_ends).map(all => all.strands.map(each => each.entries))
   })
 
   expect found[0] == found[1]

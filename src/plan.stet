@@ -45,7 +45,7 @@ fn draft(sheet: Sheet) -> Plan {
   loop {
     specks = take_specks(edit shapes, sheet)
     shapes = order.arrange(sheet, shapes)
-    schedule = Schedule.new(shapes, sheet, joined.has_plain_runs, pinned)
+    schedule = Schedule.new(shapes, sheet, joined.tangled_ends, pinned)
     if schedule.closings.is_empty() {
       groups.push(specks.map(speck => Dropped { scrap: speck.cut.start() / 2, why: :speck }))
       dropped = discards.sorted_by_line(groups, sheet)

@@ -96,9 +96,11 @@ pub spec fn outline_is_last(nest: Nest, entries: [End]) -> Bool {
 }
 
 pub spec fn are_cut_by(scraps: [u32], deadline: Int, entries: [End]) -> Bool {
-  every scrap in scraps {
-    any time in 0..entries.size { time <= deadline and entries[time] / 2 == scrap }
-  }
+  every scrap in scraps { is_cut_by(scrap, deadline, entries) }
+}
+
+pub spec fn is_cut_by(scrap: Int, deadline: Int, entries: [End]) -> Bool {
+  any time in 0..entries.size { time <= deadline and entries[time] / 2 == scrap }
 }
 
 // Whole paths go from the inside out too, except that one may wait for the shapes in a nest.

@@ -27,6 +27,9 @@ pub data Joined {
   discards: List<List<Dropped>>,
   // If so, no third end is within the tolerance of a join inside a run.
   has_plain_runs: Bool,
+  // If they're plain, the ends of the sheet that were left to the full rules. No other end is at a
+  // junction, and none of these is inside a run.
+  tangled_ends: Set<End>? = none,
 }
 
 // The artwork while some joins are undecided. `joints` has one for each end of a run, and `tangled`
@@ -37,6 +40,8 @@ pub data Stitched {
   // For each bin. A copy is in the bin of its original.
   discards: List<List<Dropped>> = [],
   tangled: Size = 0,
+  // As in `Joined`.
+  tangled_ends: Set<End> = Set(),
 }
 
 pub fn Stitched.partners(self) -> List<End> {

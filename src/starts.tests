@@ -11,7 +11,7 @@ fn lines_from_start(rows: [[Int; 4]], given: Start = Start {}) -> List<Int>? {
   var shapes = cuts.trace(sheet, joined.runs, joined.partners)
   expect shapes.size == 1
   shapes[0].cut = given.applied_to(shapes[0].cut)
-  network = Network.of(shapes, sheet, false) else panic("it has a junction")
+  network = Network.of(shapes, sheet, none) else panic("it has a junction")
   found = figures.find(network, sheet)
   vinyl = Vinyl.new(found, enclosures.find(found, network, sheet), network)
   start = try vinyl.start_for(0, network)

@@ -29,6 +29,7 @@ pub fn join(sheet: Sheet) -> Joined {
     partners,
     discards: take stitched.discards,
     has_plain_runs: true,
+    tangled_ends: take stitched.tangled_ends,
   }
 }
 
@@ -54,6 +55,10 @@ fn stitch(sheet: Sheet) -> Stitched {
 
   stitch_borders(sheet, edit all)
   check_tangled(all.tangled, sheet)
+  for tip, joint in all.joints {
+    if joint.is_undecided() { all.tangled_ends.add(end_of(all.runs, u32(tip))) }
+  }
+
   tangles.settle_rest(sheet, edit all)
   all
 }

@@ -13,7 +13,7 @@ pub fn sheet_with(rows: [[Int; 4]], tolerance: Tolerance = 0) -> Sheet {
 
 pub fn network_of(sheet: Sheet) -> Network? {
   joined = stitching.join(sheet)
-  Network.of(cuts.trace(sheet, joined.runs, joined.partners), sheet, joined.has_plain_runs)
+  Network.of(cuts.trace(sheet, joined.runs, joined.partners), sheet, joined.tangled_ends)
 }
 
 // The lines of these strands, in order.

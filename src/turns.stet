@@ -25,10 +25,10 @@ pub data Schedule { turns: List<Turn> = [], nests: List<Nest> = [], closings: Li
 pub fn Schedule.new(
   shapes: [Shape],
   sheet: Sheet,
-  has_plain_runs: Bool,
+  tangled_ends: Set<End>?,
   pinned: Set<End>,
 ) -> Schedule {
-  network = Network.of(shapes, sheet, has_plain_runs) else return unchanged(shapes.size)
+  network = Network.of(shapes, sheet, tangled_ends) else return unchanged(shapes.size)
   found = figures.find(network, sheet)
   insides = enclosures.find(found, network, sheet)
   if insides.all(inside => inside.is_empty()) and found.all(figure => figure.form != :mesh) {
