@@ -1,8 +1,9 @@
 // Draws shapes inside others that they touch, and checks that the knife finishes the inner ones
 // first. These tests go by the shapes that were drawn, whatever paths the joins make of them.
+import arrays
 import math { tau }
 import random
-import ./drawing { drawn, polygon, square }
+import ./drawing { boxes, drawn, polygon, square, squared }
 import ./flat
 
 const default_tolerance = 50_000
@@ -65,19 +66,28 @@ fn times_of(job: flat.Plan) -> Map<Int, Int> {
   times
 }
 
-// Jitters, reverses and shuffles the pieces. Returns when the last of each owner's is cut.
-fn finishing_times<T: Key + Plain>(
-  take pieces: List<(T, [Int; 4])>,
+// Jitters, reverses and shuffles the pieces, and plans them.
+fn scrambled_plan<T: Plain>(
+  edit pieces: [(T, [Int; 4])],
   jitter: Int,
   edit rng: random.Rng,
-) -> Map<T, Int> {
+) -> flat.Plan {
   for edit piece in pieces {
     for edit number in piece.1 { number += rng.between(-jitter, jitter) }
     if rng.chance(0.5) { piece.1.rotate_left(2) }
   }
 
   rng.shuffle(edit pieces)
-  job = flat.make(drawn(pieces.map(piece => piece.1)), default_tolerance)
+  flat.make(drawn(pieces.map(piece => piece.1)), default_tolerance)
+}
+
+// When the last of each owner's pieces is cut.
+fn finishing_times<T: Key + Plain>(
+  take pieces: List<(T, [Int; 4])>,
+  jitter: Int,
+  edit rng: random.Rng,
+) -> Map<T, Int> {
+  job = scrambled_plan(edit pieces, jitter, edit rng)
   var finished = Map<T, Int>()
   for line, time in times_of(job) {
     edit last = finished.get_or_insert(pieces[line - 1].0, time)
@@ -91,10 +101,9 @@ test "a shape that touches the one around it is finished first" (seed: u64, cont
   var rng = random.new(seed), pieces = List<(Owner, [Int; 4])>()
   Sketch { outer, inner, slit } = sketch(contact, edit rng)
 
-  // The shortest scraps are tiny. If those are doubled too, more jitter leaves stray copies or
-  // divides a shape between paths, and what to do then is the first open question in NOTES.md.
+  // The shortest scraps are tiny.
   step = rng.choice([0.8, 3.0, 100.0]) else panic("there are choices")
-  jitter = 2000 * rng.between(0, if step < 1.0 and contact != :corner { 2 } else { 6 })
+  jitter = 2000 * rng.between(0, 6)
   angle = tau * rng.float()
   for (owner, corners) in [(Owner.outer, outer), (Owner.inner, inner), (Owner.slit, slit)] {
     for side in polygon(corners) {
@@ -120,21 +129,48 @@ fn circle(radius: F64, distance: F64, angle: F64, phase: F64) -> List<[Int; 4]> 
   }))
 }
 
+// Whether these lines are still a ring, with each double's original in its place.
+fn is_ring(lines: [Int], job: flat.Plan) -> Bool {
+  var kept = Map.of(job.segments, segment => (segment.line, segment))
+  for discard in job.discards {
+    :double_of(original) = discard.reason else panic("only doubles are dropped")
+    kept[discard.line] = kept.get(original) else panic("an original is kept")
+  }
+
+  ring = lines.map(line => kept.get(line) else panic("it's kept or a double"))
+  List.filled_by(ring.size, n => (ring[n], ring[(n + 1) % ring.size])).all(((a, b)) => {
+    [a.from, a.to].any(end => {
+      min(squared(end, b.from), squared(end, b.to)) <= default_tolerance.pow(2)
+    })
+  })
+}
+
 test "a circle is finished after those that touch its inside" (seed: u64) {
-  var rng = random.new(seed)
+  var rng = random.new(seed), circles = [circle(200.0, 0.0, 0.0, 0.0)].list()
   (count, first) = (rng.between(2, 3), rng.below(125))
-  var pieces = circle(200.0, 0.0, 0.0, 0.0).map(row => (Owner.outer, row))
   for n in 0..count {
     // Each touches at or near a corner of the outer one, and they don't reach each other.
     (radius, angle) = (F64(rng.between(30, 90)), tau * F64(first + n * 125 / count) / 125.0)
     phase = if rng.chance(0.7) { 0.0 } else { rng.float() / 10.0 }
-    for row in circle(radius, 200.0 - radius, angle, phase) { pieces.push((Owner.inner, row)) }
+    circles.push(circle(radius, 200.0 - radius, angle, phase))
   }
 
-  finished = finishing_times(pieces, 10_000, edit rng)
-  expect finished.get(:inner) is some(inner)
-    and finished.get(:outer) is some(outer)
-    and inner <= outer
+  var pieces = List<((Int, Int), [Int; 4])>(), lines = circles.map(rows => rows.map(_ => 0))
+  for owner, rows in circles {
+    for n, row in rows { pieces.push(((owner, n), row)) }
+  }
+
+  job = scrambled_plan(edit pieces, 10_000, edit rng)
+  for index, ((owner, n), _) in pieces { lines[owner][n] = index + 1 }
+  times = times_of(job)
+  finished = lines.map(own => own.filter_map(line => times.get(line)).max() else panic("it's cut"))
+
+  // Where they run together, dropping a twin can open either. It's no closed shape then.
+  for inner in 1..=count {
+    if is_ring(lines[0], job) and is_ring(lines[inner], job) {
+      expect finished[inner] <= finished[0]
+    }
+  }
 }
 
 // Up to five shapes of eight corners, one inside the next, each with its depth. Each may be joined
@@ -186,6 +222,10 @@ test "nested shapes are finished from the inside out, whatever is joined to them
   }
 }
 
+fn in_millimeters<T: Plain>(pieces: [(T, [Int; 4])]) -> List<(T, [Int; 4])> {
+  pieces.map(((owner, row)) => (owner, arrays.map(row, number => number * 1_000_000)))
+}
+
 test "a shape that's tied to another in two places is first, though both are tied to a third" {
   var rng = random.new(each(0, 1, 2)), pieces = List<(Int, [Int; 4])>()
   for depth, side in [20, 60, 100] {
@@ -199,10 +239,50 @@ test "a shape that's tied to another in two places is first, though both are tie
     pieces.extend([(-1, [x1, y1, x1 / 2, -40]), (-1, [x1 / 2, -40, x2, y2])])
   }
 
-  for edit piece in pieces {
-    for edit number in piece.1 { number *= 1_000_000 }
+  finished = finishing_times(in_millimeters(pieces), 0, edit rng)
+  expect [0, 1, 2].filter_map(depth => finished.get(depth)).is_sorted()
+}
+
+test "a grid finishes each decal before its box, and each box before its outline" (seed: u64) {
+  var rng = random.new(seed), pieces = List<((Int, Int), [Int; 4])>(), centers = List<(Int, Int)>()
+  (columns, rows) = if rng.chance(0.1) { (11, 10) } else { (rng.between(1, 4), rng.between(1, 3)) }
+  (width, height) = (100 * columns, 100 * rows)
+
+  // A side is known by its middle, and a decal by its box's. Some sides run on past the outline.
+  var outline = List<(Int, Int)>()
+  for [x1, y1, x2, y2] in boxes(columns, rows, 100) {
+    (x, y) = ((x1 + x2) / 2, (y1 + y2) / 2)
+    pieces.push(((x, y), [x1, y1, x2, y2]))
+    if x % width == 0 or y % height == 0 { outline.push((x, y)) }
+    if x < width and y1 == y2 and y < height { centers.push((x, y + 50)) }
+    if ((x2 == width and y1 == y2) or (y2 == height and x1 == x2)) and rng.chance(0.5) {
+      far = rng.between(1, 20)
+      pieces.push(((-1, -1), [x2, y2, x2 + far * (x2 - x), y2 + far * (y2 - y)]))
+    }
   }
 
-  finished = finishing_times(pieces, 0, edit rng)
+  for (x, y) in centers {
+    half = rng.between(1, 49)
+    for row in square(x - half, y - half, 2 * half) { pieces.push(((x, y), row)) }
+  }
+
+  times = finishing_times(in_millimeters(pieces), 10_000 * rng.below(2), edit rng)
+  last = outline.filter_map(side => times.get(side)).max() else panic("it's cut")
+  for (x, y) in centers {
+    sides = [(x - 50, y), (x + 50, y), (x, y - 50), (x, y + 50)]
+    box = sides.filter_map(side => times.get(side)).max() else panic("it's cut")
+    expect times.get((x, y)) is some(decal) and decal < box <= last
+  }
+}
+
+test "an outline with a gap follows a frame that has to wait" {
+  var rng = random.new(each(0, 1, 2)), pieces = List<(Int, [Int; 4])>()
+  for depth, side in [20, 60, 100] {
+    for row in square(-side / 2, -side / 2, side) { pieces.push((depth, row)) }
+  }
+
+  pieces[pieces.size - 1].1[3] += each(1, 99)
+  pieces.push((-1, [10, -10, 300, -10]))
+  finished = finishing_times(in_millimeters(pieces), 0, edit rng)
   expect [0, 1, 2].filter_map(depth => finished.get(depth)).is_sorted()
 }
