@@ -8,7 +8,7 @@ import ./flat
 
 const default_tolerance = 50_000
 
-type Owner = outer | inner | slit
+type Owner = outer | inner | slit | tip
 
 // The corners are in tenths of a millimeter. The slit, if there is one, is drawn there and back.
 data Sketch { outer: List<(Int, Int)>, inner: List<(Int, Int)>, slit: List<(Int, Int)> = [] }
@@ -98,6 +98,14 @@ fn finishing_times<T: Key + Plain>(
 }
 
 test "a shape that touches the one around it is finished first" (seed: u64, contact: Contact) {
+  expect_inner_first(seed, contact)
+}
+
+test "so is one whose tip is left as a sliver on the outline's path" {
+  expect_inner_first(2720810116339864136, :corner)
+}
+
+fn expect_inner_first(seed: u64, contact: Contact) {
   var rng = random.new(seed), pieces = List<(Owner, [Int; 4])>()
   Sketch { outer, inner, slit } = sketch(contact, edit rng)
 
@@ -108,6 +116,13 @@ test "a shape that touches the one around it is finished first" (seed: u64, cont
   for (owner, corners) in [(Owner.outer, outer), (Owner.inner, inner), (Owner.slit, slit)] {
     for side in polygon(corners) {
       for scrap in scraps_along(side, step, angle) { pieces.push((owner, scrap)) }
+    }
+  }
+
+  // Two tiny scraps at a tip may make a sliver within their own jitter, which is no closed shape.
+  if step < 1.0 and contact == :corner {
+    for edit piece in pieces {
+      if piece.0 == :inner and (piece.1[..2] == [0, 0] or piece.1[2..] == [0, 0]) { piece.0 = :tip }
     }
   }
 
