@@ -31,12 +31,15 @@ None.
 - Segments that cross or touch away from their ends aren't split or joined.
 - An open path starts at its left end, and a closed one at the leftmost point where the knife enters a segment.
 - But a path that comes back to one of its own ends is turned so that its outermost loop is finished last. An open one may then start at its right end. A closed one starts just after that loop.
-- Paths go roughly from left to right, with larger ones later. Open paths are ordered with the closed ones, so an outline with a gap still follows the shapes inside it.
+- Unless they have to wait, paths go roughly from left to right, with larger ones later. Open paths are ordered with the closed ones, so an outline with a gap still follows the shapes inside it.
 - Of two shapes that reach equally far in all eight directions, the one that covers less goes first. That's measured on 256 level lines, and by their exact areas if those can't tell. A closed path covers all that it winds around. An open one covers nothing, so there it goes first, even if it's an outline with a gap.
 - A shape in a pocket that an outline encloses, but doesn't wind around, is cut first, unless it also reaches as far as the outline in all eight directions.
 - A closed shape is any ring of cut segments, each meeting the next within the tolerance. It's finished when its last segment is cut, and two that share that segment finish together.
 - All the paths that cut a shape wait until the shapes inside it are finished, and otherwise keep their order. A path that cuts both is started so that it finishes the inner one first.
 - Where order and starts can't do it, the inner shape is cut as a closed path of its own. The ends that this frees are joined by the usual rules, or listed as open. Other joins stay.
+- If that inner shape is a mesh, or its own ends are too far apart to be joined, the outer shape is cut as a closed path of its own instead.
+- A frame's paths wait for the shapes inside it even if its last side would have come late enough anyway. If a path cuts both the frame and one of those shapes, it doesn't wait for another that shares a path with the frame.
+- An outline with a gap waits as a closed one does, if the shapes inside it have to wait or share a path. Any bent open path counts as one.
 - A gap's width is rounded down to 0.000001 mm.
 - The SVG uses the input's coordinates as they are, so y points down. It's saved whole or not at all, before the plan is printed, and `--svg` can't name FILE, or the file that standard input is redirected from. It can't tell if that file comes through a pipe, has been partly read already or is open for writing too.
 - Nor can `--svg` name the file that standard output is redirected to, even through a link or as /dev/stderr. Only /dev/stdout, /dev/fd/1 and /proc/self/fd/1 print the SVG there, ahead of the plan.

@@ -1,6 +1,6 @@
 # Cut Path Joiner
 
-`cutjoin` turns artwork made of loose line segments into continuous cuts for a vinyl cutter. It drops doubled strokes, joins ends that are within a tolerance, goes straight on at junctions, cuts inner shapes first, and lists the ends that are still open.
+`cutjoin` turns artwork made of loose line segments into continuous cuts for a vinyl cutter. It drops doubled strokes, joins ends that are within a tolerance, goes straight on at junctions, finishes inner shapes first, and lists the ends that are still open.
 
 ## Running it
 Build it with `stet build -o cutjoin`.
@@ -50,9 +50,9 @@ The last line goes to standard error. With `--tolerance 0.5`, the outline closes
 | `open X Y path N line L gap D to X Y` | An open end, and the nearest open end of another segment, D mm away. It stops before `gap` if there's none. |
 | `discard line L REASON` | `zero-length`, `double of line M`, or `speck`: joined to nothing, and no longer than the tolerance. |
 
-`--svg` also saves the paths at true size and in cutting order, with the open ones in red.
+`--svg` also saves the paths at true size and in cutting order, with the open ones in red. `--svg /dev/stdout` prints them ahead of the plan. Any other name for the file that the plan is printed to is refused, and so is the input file.
 
-It exits with 0 once the plan is written, even if ends are open. It exits with 1 for a bad line, 2 for a bad option or input that can't be read, and 3 if the output can't be written. If its reader stops early, as `head` does, it ends quietly with 141.
+It exits with 0 once the whole plan is written, even if ends are open. It exits with 1 for a bad line, 2 for a bad option or input that can't be read, and 3 if the output can't be written. If its reader stops early, as `head` does, it ends quietly with 141.
 
 ## Doubles and sharp points
 Two segments are *twins* if both their ends match, in either direction, within the tolerance and within half the shorter one's length. The later twin is dropped as a double, and an exact copy always is. But twins are both cut if they're:
@@ -63,12 +63,23 @@ Two segments are *twins* if both their ends match, in either direction, within t
 
 So unless its outline is exact and closed, a sliver that's never wider than the tolerance counts as a stroke that's drawn twice. So does a point where over 200 ends crowd within a few tolerances of each other, since pieces aren't followed there.
 
+## Inner shapes first
+A *closed shape* is any ring of cut segments, each meeting the next within the tolerance, whichever paths they fall in. It's finished when its last segment is cut, and none is finished before one that lies inside it.
+
+All the paths that cut a shape wait for the shapes inside it. A path that cuts both is started so that it finishes the inner one first. Where that can't do it, the inner shape is cut as a closed path of its own, and the knife doesn't go straight on at its junctions. An outline with a gap follows the shapes inside it too. Artwork without a junction is just ordered path by path.
+
+**The limits, where the shapes or "inside" are unclear:**
+- **Shapes that are connected in several places,** like a grid's boxes or circles that share a few scraps, count as one *mesh*. Its outline is finished last, as a closed path of its own if need be. Its paths wait for every other shape within its reach along both axes and both diagonals, so a decal is finished before its box. Within the outline, shapes are only put in order if the mesh has at most 100 areas, nothing in it crosses, and no join has to change. A shape that's around just a part of a mesh doesn't wait for that part.
+- **Shapes that cross.** One is inside another if it reaches no farther, and the middles of up to eight of its scraps are inside it or within the tolerance of it. Where over four shapes that cross each other are all around a fifth, only the four that are due first are sure to wait for it.
+- **Tiny scraps and slivers.** Ends that weren't joined only meet within half of the longer scrap's length, if that's less than the tolerance. A ring that's on average no wider than the tolerance isn't a shape, unless it's a path of its own. If two ends of an outline only meet by way of a third, it's put in order where that's possible, but it isn't made a path of its own.
+- **Outlines with gaps.** The gap is taken to be a straight line, and each path is taken by itself. Where shapes run together, dropping a double can open them. Circles in 1 mm scraps with 0.01 mm of jitter that touch the inside of another are then out of order about once in a thousand tries.
+
 ## Speed
-On four cores, four million shuffled scraps of lettering (165 MB) take about 0.36 s and 105 MB, with the plan written to a file. A million take 0.12 s and 50 MB. About a fifth of that time goes to the checks below.
+On four cores, four million shuffled scraps of lettering (165 MB) take about 0.36 s and 105 MB, with the plan written to a file. A million take 0.12 s and 50 MB. About a fifth of that time goes to the checks below. If some shapes have to be put in order at junctions, as in a weeding frame, it takes about a quarter longer.
 
 The input is packed into about 12 bytes a scrap as it's read, and sorted into tiles. Each tile's plain junctions and doubles are settled on a core of their own, where the rules can only come out one way. Only the tangles that are left, such as crossings and sharp points, go through the full rules.
 
-Artwork goes through the full rules whole if about a tenth of its ends are tangled, or if about 100 crowd within a few tolerances of each other anywhere. That takes about 1 s and 250 MB for each million scraps. Strokes of over 100 mm leave their tiles, and cost about as much. A million random strokes that mostly join nothing take 2.5 s and 380 MB. Long strokes that run together have to be followed piece by piece, so a million scraps that are all one point, or one stroke drawn 40 times, take about 3 s. A junction's time grows with the square of the ends that meet there: 20,000 at one point take from 0.3 to 2 s. Two different outlines that only their exact areas can put in order take time that grows at least with the square of their sides: seconds, for 1,000 sides that often cross.
+Artwork goes through the full rules whole if about a tenth of its ends are tangled, or if about 100 crowd within a few tolerances of each other anywhere. That takes about 1 s and 250 MB for each million scraps. Strokes of over 100 mm leave their tiles, and cost about as much. A million random strokes that mostly join nothing take 2.5 s and 380 MB. Long strokes that run together have to be followed piece by piece, so a million scraps that are all one point, or one stroke drawn 40 times, take about 3 s. A junction's time grows with the square of the ends that meet there: 20,000 at one point take about 2 s. A million scraps that all end at junctions, as in a weeding grid, take 3 to 5 s and up to 600 MB. A grid in 1 mm scraps takes 0.3 s. Two different outlines that only their exact areas can put in order take time that grows at least with the square of their sides: seconds, for 1,000 sides that often cross.
 
 ## How sure it is
 The code that makes a plan isn't proved. Its answer is audited on every run, before anything is written, and the program stops with exit code 101 if the audit fails. That it never has to is only tested.
@@ -79,12 +90,13 @@ The code that makes a plan isn't proved. Its answer is audited on every run, bef
 - No two segments that are cut have exactly the same ends.
 - No join is wider than the tolerance that you gave, including the one that closes a path.
 - Both ends of every open path are listed.
-- No path is cut after one that it lies inside, unless the two reach exactly as far along both axes and both diagonals. That's about whole paths. At a junction, a shape that you drew may become part of a larger path, or of several, and then it isn't always cut in its turn. NOTES.md lists the cases.
+- Where the planner found shapes inside an outline, all their segments are cut before the outline's last, whichever paths they fall in. So are the inner segments of a mesh. Finding the shapes, and which is inside which, is only tested: the audit takes the planner's list.
+- No path is cut after one that it lies inside, unless it cuts one of those outer shapes, or the two reach exactly as far along both axes and both diagonals. This is what covers shapes that are paths of their own and have nothing to wait for, which the list leaves out.
 
 These proofs start from the numbers and line counts that were read from each block of the text, and stop at the plan that's handed over to be written.
 
 **Checked on every run, by checks that are only tested:**
-- Of two closed paths that do reach exactly as far, the one that covers less comes first. The audit measures that with the planner's own code, which the tests compare with a separate, plain version.
+- Of two closed paths that do reach exactly as far, and cut none of those outer shapes, the one that covers less comes first. The audit measures that with the planner's own code, which the tests compare with a separate, plain version.
 - No open end is within the tolerance of the one that's listed as its nearest. The audit takes the planner's word for which that is, so nothing proves that ends get joined, or which are.
 
 **Proved of the planner's parts:**
@@ -92,9 +104,11 @@ These proofs start from the numbers and line counts that were read from each blo
 - An end that a tile takes to be clear of its borders has nothing within the tolerance in another tile, and the sweep's rough comparison never rules out a pair that's within it.
 
 **Only tested:**
-- That the tiles and their shortcuts change nothing. Whole plans are compared with those of src/flat.tests, which applies the full rules to everything at once. That's done on generated artwork, with tiles of many sizes, shifted copies and crowds.
+- That the tiles and their shortcuts change nothing. Whole plans are compared with those of src/flat.tests, which applies the full rules to everything at once, but shares the search for shapes and their turns. That's done on generated artwork, with tiles of many sizes, shifted copies and crowds.
 - Which twins are sides and which are copies, choosing joins, counting crowds and finding the nearest open end. Each is compared with a slow version that tries every pair. The one for twins leaves out crowds. Generated spikes and notches also have to come out whole.
 - That dropping doubles never opens an exact outline that's clear of other strokes and doesn't retrace itself.
 - That lines go straight on at a junction, even in tiny scraps.
-- That a shape which shares a corner, a side or a slit with the one around it is finished first, if nothing else touches them. Doubled scraps of 0.08 mm are only tried with up to 0.004 mm of jitter.
-- Reading the text, and writing the plan and the SVG. The quick ways to read and write numbers are compared with plain ones. test/million.sh checks the printed plan for a million scraps against its input, and test/lettering.sh runs four million.
+- That the shapes are found, and so that inner ones are finished first. Generated drawings are judged by the shapes that were drawn: nests with notches, slits and strokes, shapes that share a corner or a side, touching circles that are still closed, and grids with decals. That a decal comes before its own box, and the order within a mesh, aren't audited.
+- That a join is only changed where order won't do, and that paths which needn't wait keep their starts. Only examples test those.
+- That `--svg` never replaces the artwork or the plan.
+- Reading the text, and writing the plan and the SVG. The quick ways to read and write numbers are compared with plain ones. test/million.sh checks the printed plan for a million scraps against its input, test/lettering.sh runs four million, and test/junctions.sh runs grids and frames.

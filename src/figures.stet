@@ -21,7 +21,7 @@ pub data Figure {
   strands: List<Size>,
   // The arm at which each strand around its outside is entered, in order.
   outline: List<Arm>,
-  // The strands of the outline. It's finished with the last of these.
+  // The strands that are clearly on its outline, one of which has to finish it.
   closers: List<Size>,
   // As in `Rim`.
   rooms: List<List<Size>> = [],
