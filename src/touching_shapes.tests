@@ -1,6 +1,5 @@
 // Draws shapes inside others that they touch, and checks that the knife finishes the inner ones
 // first. These tests go by the shapes that were drawn, whatever paths the joins make of them.
-import arrays
 import math { tau }
 import random
 import ./drawing { boxes, drawn, polygon, square, squared }
@@ -238,7 +237,8 @@ test "nested shapes are finished from the inside out, whatever is joined to them
 }
 
 fn in_millimeters<T: Plain>(pieces: [(T, [Int; 4])]) -> List<(T, [Int; 4])> {
-  pieces.map(((owner, row)) => (owner, arrays.map(row, number => number * 1_000_000)))
+  mm = 1_000_000
+  pieces.map(((owner, [x1, y1, x2, y2])) => (owner, [x1 * mm, y1 * mm, x2 * mm, y2 * mm]))
 }
 
 test "a shape that's tied to another in two places is first, though both are tied to a third" {
