@@ -1,7 +1,9 @@
 # Notes
 
 ## Open questions
-None.
+1. Should a DXF be refused for a fault in something that isn't cut? For now it isn't: a bad number, a malformed curve, a far point or a block that inserts itself doesn't count in a skipped entity or an unused block.
+2. Is an ARC or ELLIPSE whose two angles are equal a whole turn, or nothing? Programs differ. For now it's a whole turn.
+3. Should an entity that's marked invisible (group 60) be `hidden`? The ticket only names paper space and layers, so for now it's cut.
 
 ## Rules that must always hold
 1. Every segment that I send is cut exactly once, or is listed as discarded with a true reason.
@@ -12,10 +14,13 @@ None.
 6. Every end that's left open is listed.
 7. Dropping doubles never opens an outline whose pieces meet exactly, unless it exactly retraces itself or comes within the tolerance of another stroke.
 8. Exit code 0 means that the whole plan was written.
+9. Nothing in a DXF drawing vanishes unannounced: every entity is cut, discarded or listed as skipped.
+10. A drawing's pieces are at true size, within 0.01 mm of what was drawn, and keep every rule for segments.
+11. An entity's pieces meet exactly, and a closed one ends exactly where it starts. The same curve drawn twice, in either direction, is cut once.
 
 ## Other rules
 - Numbers are rounded to the nearest 0.000001 mm as they're read, and the rules apply to the rounded ones. They may have an exponent, and have to be within 1 km of zero, which keeps the arithmetic exact.
-- One bad line refuses the whole file, and the first such line is named.
+- One bad line refuses a whole plain list, and the first such line is named.
 - Lines end in LF or CR LF. A comment that goes on after a CR is a bad line, since it could hide segments.
 - A double is only compared with earlier segments that aren't doubles themselves. It names the earliest of its twins, except that beside a sharp point it names the side that it copies.
 - A partial overlap isn't a double. A stroke that's drawn twice, but split at different points, is cut twice. If it stands alone, the two are joined into a closed path.
@@ -41,5 +46,20 @@ None.
 - A frame's paths wait for the shapes inside it even if its last side would have come late enough anyway. If a path cuts both the frame and one of those shapes, it doesn't wait for another that shares a path with the frame.
 - An outline with a gap waits as a closed one does, if the shapes inside it have to wait or share a path. Any bent open path counts as one.
 - A gap's width is rounded down to 0.000001 mm.
-- The SVG uses the input's coordinates as they are, so y points down. It's saved whole or not at all, before the plan is printed, and `--svg` can't name FILE, or the file that standard input is redirected from. It can't tell if that file comes through a pipe, has been partly read already or is open for writing too.
+- The SVG uses a plain list's coordinates as they are, so y points down, and negates a DXF's y. It's saved whole or not at all, before the plan is printed, and `--svg` can't name FILE, or the file that standard input is redirected from. It can't tell if that file comes through a pipe, has been partly read already or is open for writing too.
 - Nor can `--svg` name the file that standard output is redirected to, even through a link or as /dev/stderr. Only /dev/stdout, /dev/fd/1 and /proc/self/fd/1 print the SVG there, ahead of the plan.
+
+## Other rules for DXF
+- Only the final millimeters are rounded, and only they have to be within 1 km of zero, along each axis. An arc's center or a control point may be farther.
+- Where a rule goes by the earlier line, pieces that share a line go by their order. An INSERT's copies go row by row.
+- A far point, or the piece that's one too many, is blamed on the line that the piece would have had. Other faults name their own line.
+- A curve is malformed if it lacks a coordinate, a radius or an angle, if its own counts are wrong, or if its radius is negative or its ratio isn't positive. So is a VERTEX outside a POLYLINE, and a SPLINE whose knots don't fit or go backward, that has a weight that isn't positive, or that jumps.
+- A polyline with one vertex, a vertex that's repeated and a radius of 0 give `zero-length` discards.
+- A polyline with no vertex, an INSERT of a block that's empty or in another file, and an entity outside any section or block are `unsupported`.
+- An ATTRIB is listed by itself, and is `hidden` if its INSERT is.
+- A plane is tilted if it leans by more than one in a billion. A LINE or a 3D POLYLINE has no plane, so it's always cut. A smoothed POLYLINE is cut along its fitted vertices, and not its frame.
+- An arc that's up to 0.000001 radians short of a whole turn, or 0.0001 over, is a whole turn, since files round 2π.
+- A SPLINE that's marked closed, but whose ends are over 0.0001 mm apart, is closed by a straight piece.
+- A curve with the same ends as an earlier one, whose corners are all within 0.0001 mm of that one's, gets its pieces. So does a whole circle or ellipse that's drawn again from another start. A curve that's drawn again in several parts is still cut twice, unless the pieces happen to match.
+- Block names ignore case too. In a name that isn't UTF-8, only A to Z do. An INSERT with 0 rows or columns has one.
+- In a `skip` line, each byte of a type that isn't printable ASCII, or is a space, is shown as `?`.
