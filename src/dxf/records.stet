@@ -16,6 +16,10 @@ pub table Problem | message: Str {
   cut_short       | "the file ends before EOF"
   bad_code        | "expected the number of a group"
   bad_number      | "bad number"
+  unknown_unit | "unknown $INSUNITS code, so give the unit with --units"
+  malformed | "malformed curve"
+  too_far | "a point is more than 1000000 mm from zero"
+  too_many | "the drawing has more than 20 million pieces"
 }
 
 pub type Format = list | dxf | binary_dxf
@@ -59,6 +63,11 @@ pub fn Record.text(self, code: Int) -> [u8]? { (try @group(code)).value }
 pub fn Record.number(self, code: Int) -> F64? { (try @group(code)).number() }
 
 pub fn Record.whole_number(self, code: Int) -> Int? { (try @group(code)).whole_number() }
+
+// For a number that a curve can't do without.
+pub fn Record.required(self, code: Int) -> F64 { @number(code) else fail @malformed() }
+
+pub fn Record.malformed(self) -> Refusal { Refusal { line: @line, problem: :malformed } }
 
 // Whether any of these bits is set in its flags.
 pub fn Record.has_flag(self, bits: Int) -> Bool { (@whole_number(70) else 0) & bits != 0 }
