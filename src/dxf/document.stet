@@ -1,6 +1,6 @@
 // Goes through a DXF file once, to find its unit, its layers and where its entities are. They're
 // read later, since the sections may come in any order.
-import ./records { Group, Parser, Record, Refusal, key_of }
+import ./syntax { Group, Parser, Record, Refusal, key_of }
 
 const frozen_flag = 1
 
