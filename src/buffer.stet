@@ -2,7 +2,7 @@
 import ./geometry { Point }
 
 // The most that one step of a plan takes, with room for a store of eight bytes at its end.
-const max_step = 256
+pub const max_step = 256
 
 // Up to seven bytes of text, with the first in the lowest byte and their count in the highest.
 type Word = u64

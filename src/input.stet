@@ -1,8 +1,12 @@
-// Reads the artwork a block of whole lines at a time, on all cores, so that its text is never held
-// whole.
+// Reads the artwork. A plain list is read a block of whole lines at a time, on all cores, so that
+// its text is never held whole.
 import cores
 import io
 import ./artwork { Block }
+import ./dxf/document { Unit }
+import ./dxf/dxf
+import ./dxf/syntax { Format, Refusal }
+import ./origins { Origin }
 import ./sheet { Sheet }
 import ./tiles { Tiles }
 
@@ -12,23 +16,78 @@ const usual_block_size = 1 << 19
 // How much is read past a block's end, at first, to finish its last line.
 const overhang = 256
 
-// Reads standard input if there's no path. The result doesn't depend on `block_size`.
-pub fn read(path: Path?, tiles: Tiles, block_size: Size = usual_block_size) -> Sheet {
-  claim if succeeds { result.tiles == tiles }
+// A unit was given for a plain list, which is always in millimeters.
+pub data NeedlessUnit {}
 
-  artwork.gather(read_blocks(path, tiles, block_size), tiles)
+// Reads standard input if there's no path. The result doesn't depend on `block_size`.
+pub fn read(
+  path: Path?,
+  tiles: Tiles,
+  unit: Unit?,
+  block_size: Size = usual_block_size,
+) -> (Sheet, Origin) {
+  claim if succeeds { result.0.tiles == tiles }
+
+  var source = open(path)
+  match source.format() {
+    :list => {
+      if unit is not none { fail NeedlessUnit {} }
+      (artwork.gather(source.read_blocks(tiles, block_size), tiles), :list)
+    }
+    :dxf => {
+      drawing = dxf.read(source.read_all(), unit)
+      origins.lay_out(drawing, tiles)
+    }
+    :binary_dxf => fail Refusal { line: 1, problem: :binary }
+  }
 }
 
-fn read_blocks(path: Path?, tiles: Tiles, block_size: Size) -> List<Block> {
-  named = path else {
-    file = io.open_stdin() else return read_in_order(io.stdin(), tiles, block_size)
-    return read_file(file, tiles, block_size)
-  }
+// A file can be read anywhere, and a stream only in order.
+type Source = file(io.File) | stream(io.Reader)
 
+fn open(path: Path?) -> Source {
+  named = path else return :file(io.open_stdin() else return :stream(io.stdin()))
   if io.stat(named) is some(stat) and stat.kind == :file {
-    read_file(io.open(named), tiles, block_size)
+    :file(io.open(named))
   } else {
-    read_in_order(io.reader(named), tiles, block_size)
+    :stream(io.reader(named))
+  }
+}
+
+// It's still at its start afterward.
+fn Source.format(edit self) -> Format {
+  match edit self {
+    :stream(reader) => peek_at_format(edit reader)
+    :file(file) => {
+      var reader = file.reader()
+      peek_at_format(edit reader)
+    }
+  }
+}
+
+fn peek_at_format(edit reader: io.Reader) -> Format {
+  var wanted = overhang
+  loop {
+    count = reader.fill(wanted)
+    if syntax.format_of(reader.buffered(), is_whole: count < wanted) is some(format) {
+      return format
+    }
+
+    wanted = 2 * count
+  }
+}
+
+fn Source.read_all(take self) -> List<u8> {
+  match take self {
+    :file(file) => file.into_reader().read_all()
+    :stream(reader) => reader.read_all()
+  }
+}
+
+fn Source.read_blocks(take self, tiles: Tiles, block_size: Size) -> List<Block> {
+  match take self {
+    :file(file) => read_file(file, tiles, block_size)
+    :stream(reader) => read_in_order(reader, tiles, block_size)
   }
 }
 

@@ -1,39 +1,48 @@
 // Writes a plan as text. README.md describes the format.
-import ./buffer { Buffer }
+import ./buffer { Buffer, max_step }
 import ./discards { Dropped }
+import ./dxf/dxf { Skip }
 import ./gaps { OpenEnd }
 import ./geometry { Point, distance }
+import ./origins { Origin }
 import ./output { Printer, Stretch, stretches }
 import ./plan { Plan }
 import ./rules
 import ./sheet { Sheet }
 
-pub fn print(plan: Plan, sheet: Sheet) {
+pub fn print(plan: Plan, sheet: Sheet, origin: Origin) {
   proved require rules.are_kept(plan, sheet)
 
   var printer = Printer.new()
   printer.print_each(
     stretches(plan.cuts),
     stretch => stretch.lines(),
-    (edit out, stretch) => write_stretch(edit out, plan, sheet, stretch),
+    (edit out, stretch) => write_stretch(edit out, plan, sheet, origin, stretch),
   )
   printer.print_each(
     plan.open_ends,
     _ => 1,
-    (edit out, open) => write_open_end(edit out, sheet, open),
+    (edit out, open) => write_open_end(edit out, sheet, origin, open),
   )
   printer.print_each(
     plan.discards.chunks(discards.batch_size).list(),
     batch => batch.size,
     (edit out, batch) => {
-      discards.each_loaded(batch, sheet, dropped => write_discard(edit out, sheet, dropped))
+      discards.each_loaded(batch, sheet, dropped => write_discard(edit out, sheet, origin, dropped))
     },
   )
+  printer.print_each(origin.skips(), _ => 1, (edit out, skip) => write_skip(edit out, skip))
 
   printer.finish()
 }
 
-simd fn write_stretch(edit out: Buffer, plan: Plan, sheet: Sheet, stretch: Stretch) {
+simd fn write_stretch(
+  edit out: Buffer,
+  plan: Plan,
+  sheet: Sheet,
+  origin: Origin,
+  stretch: Stretch,
+) {
   cut = plan.cuts[stretch.cut]
   var knife = sheet.point(cut.end_before(stretch.run, stretch.start))
   if stretch.is_first() {
@@ -50,7 +59,7 @@ simd fn write_stretch(edit out: Buffer, plan: Plan, sheet: Sheet, stretch: Stret
     out.put("cut ")
     out.put_point(knife)
     out.put(" line ")
-    out.put_count(segment.line)
+    out.put_count(origin.line(segment.line))
     out.put("\n")
   })
 
@@ -66,14 +75,14 @@ inline fn write_move(edit out: Buffer, command: Str, to: Point) {
   out.put("\n")
 }
 
-fn write_open_end(edit out: Buffer, sheet: Sheet, open: OpenEnd) {
+fn write_open_end(edit out: Buffer, sheet: Sheet, origin: Origin, open: OpenEnd) {
   here = sheet.point(open.end)
   out.put("open ")
   out.put_point(here)
   out.put(" path ")
   out.put_count(open.cut + 1)
   out.put(" line ")
-  out.put_count(sheet.line(open.end / 2))
+  out.put_count(origin.line(sheet.line(open.end / 2)))
   if open.nearest is some(end) {
     there = sheet.point(end)
     out.put(" gap ")
@@ -85,30 +94,39 @@ fn write_open_end(edit out: Buffer, sheet: Sheet, open: OpenEnd) {
   out.put("\n")
 }
 
-fn write_discard(edit out: Buffer, sheet: Sheet, discard: Dropped) {
+fn write_discard(edit out: Buffer, sheet: Sheet, origin: Origin, discard: Dropped) {
   out.make_room()
   out.put("discard line ")
-  out.put_count(sheet.line(discard.scrap))
+  out.put_count(origin.line(sheet.line(discard.scrap)))
   match discard.why {
     :zero_length => out.put(" zero-length")
     :speck => out.put(" speck")
     :double_of(original) => {
       out.put(" double of line ")
-      out.put_count(sheet.line(original))
+      out.put_count(origin.line(sheet.line(original)))
     }
   }
 
   out.put("\n")
 }
 
+fn write_skip(edit out: Buffer, skip: Skip) {
+  // A type's name may be of any length.
+  for part in "skip line {skip.line} {skip.kind} {skip.reason.name}\n".bytes.chunks(max_step) {
+    out.make_room()
+    out.put(part)
+  }
+}
+
 // One line for the operator.
-pub fn summary(plan: Plan) -> Text {
+pub fn summary(plan: Plan, origin: Origin) -> Text {
   closed = plan.cuts.count(cut => cut.is_closed)
   used = plan.cuts.sum(cut => cut.size())
+  skipped = origin.skips().size
   [
     "{used.with_noun("segment", "segments")} cut",
     "{plan.discards.size.with_commas()} discarded",
     closed.with_noun("closed path", "closed paths"),
     (plan.cuts.size - closed).with_noun("open path", "open paths"),
-  ].join(", ")
+  ].join(", ") + if skipped > 0 { ", {skipped.with_commas()} skipped" } else { "" }
 }

@@ -4,7 +4,9 @@ import cores
 import io
 import system
 import ./artwork { BadLine }
-import ./input
+import ./dxf/document { Unit }
+import ./dxf/syntax { Refusal }
+import ./input { NeedlessUnit }
 import ./geometry { Tolerance }
 import ./listing
 import ./millimeters
@@ -14,13 +16,14 @@ import ./tiles { Tiles }
 
 // Joins loose line segments into continuous cutting paths.
 data Options {
-  file: cli.FileOrDash?,  // a segment on each line, as x1 y1 x2 y2 in mm (default: standard input)
+  file: cli.FileOrDash?,  // a DXF, or lines of x1 y1 x2 y2 in mm (default: standard input)
   tolerance: Millimeters = Millimeters { nanometers: 50_000 },  // join ends this close together
   svg: cli.File?,  // also save the paths as an SVG, with the open ones in red
+  units: Units?,  // read a DXF in mm, cm, m, in or ft, whatever it says
 }
 
 Options is cli.Cli {
-  file as "FILE", tolerance as "-t --tolerance MM", svg as "--svg FILE"
+  file as "FILE", tolerance as "-t --tolerance MM", svg as "--svg FILE", units as "--units UNIT"
 }
 
 data Millimeters { nanometers: Tolerance }
@@ -38,6 +41,20 @@ Millimeters is FromText {
   }
 }
 
+data Units { unit: Unit }
+
+Units is Shown {
+  fn text(self) -> Text { @unit.symbol }
+}
+
+Units is FromText {
+  misfit = "must be mm, cm, m, in or ft"
+
+  fn read(text: Str) -> Units? {
+    Units { unit: try Unit.all.first_where(unit => unit.symbol == text) }
+  }
+}
+
 // Each case holds the message for the user.
 type Failure = bad_artwork(Text) | bad_usage(Text) | read_failed(Text) | write_failed(Text)
 
@@ -50,23 +67,28 @@ fn run(options: Options) {
     fail Failure.bad_usage("--svg names the file that the plan is printed to")
   }
 
-  sheet = input.read(options.file?.path(), Tiles.new(options.tolerance.nanometers)) catch e {
+  tiles = Tiles.new(options.tolerance.nanometers)
+  (sheet, origin) = input.read(options.file?.path(), tiles, options.units?.unit) catch e {
     fail match e {
       BadLine(bad) => Failure.bad_artwork("line {bad.line}: {bad.problem.message}")
+      Refusal(bad) => Failure.bad_artwork("line {bad.line}: {bad.problem.message}")
+      NeedlessUnit(_) => Failure.bad_usage("--units is only for DXF, and a plain list is in mm")
       io.Error(reason) => Failure.read_failed("{reason}")
     }
   }
 
   job = plan.make(sheet)
   if options.svg is some(file) {
-    io.save_or_print(file.path(), add => svg.write(job, sheet, add)) catch e {
+    io.save_or_print(file.path(), add => svg.write(job, sheet, origin, add)) catch e {
       fail Failure.write_failed("{e}")
     }
   }
 
-  listing.print(job, sheet) catch e { fail Failure.write_failed("the output is incomplete: {e}") }
+  listing.print(job, sheet, origin) catch e {
+    fail Failure.write_failed("the output is incomplete: {e}")
+  }
 
-  io.print_error(listing.summary(job))
+  io.print_error(listing.summary(job, origin))
 }
 
 fn would_overwrite_artwork(options: Options) -> Bool {

@@ -5,6 +5,7 @@ import ./buffer { Buffer }
 import ./extents { Extent }
 import ./geometry { Point }
 import ./millimeters
+import ./origins { Origin }
 import ./output { Stretch, stretches, write_each }
 import ./plan { Plan }
 import ./rules
@@ -13,21 +14,21 @@ import ./sheet { Sheet }
 // A millimeter, which keeps strokes on the edge visible, and the page from being empty.
 const margin = 1_000_000
 
-pub fn write(plan: Plan, sheet: Sheet, add: fn([u8]) fails io.Error) {
+pub fn write(plan: Plan, sheet: Sheet, origin: Origin, add: fn([u8]) fails io.Error) {
   proved require rules.are_kept(plan, sheet)
 
-  add(header(plan, sheet))
+  add(header(plan, sheet, origin))
   write_each(
     stretches(plan.cuts),
     add,
     stretch => stretch.lines(),
-    (edit out, stretch) => write_stretch(edit out, plan, sheet, stretch),
+    (edit out, stretch) => write_stretch(edit out, plan, sheet, origin, stretch),
   )
   add("</svg>\n")
 }
 
-fn header(plan: Plan, sheet: Sheet) -> Text {
-  page = page_extent(plan, sheet)
+fn header(plan: Plan, sheet: Sheet, origin: Origin) -> Text {
+  page = page_extent(plan, sheet, origin)
   left = millimeters.text(page.x.low - margin)
   top = millimeters.text(page.y.low - margin)
   width = millimeters.text(page.x.width() + 2 * margin)
@@ -39,20 +40,22 @@ fn header(plan: Plan, sheet: Sheet) -> Text {
     """
 }
 
-fn page_extent(plan: Plan, sheet: Sheet) -> Extent {
+fn page_extent(plan: Plan, sheet: Sheet, origin: Origin) -> Extent {
   first = plan.cuts.first() else return Extent.of(Point { x: 0, y: 0 })
-  var extent = Extent.of(sheet.point(first.start()))
-  for cut in plan.cuts { cut.each_point(sheet, point => extent.include(point)) }
+  var extent = Extent.of(origin.on_page(sheet.point(first.start())))
+  for cut in plan.cuts {
+    cut.each_point(sheet, point => extent.include(origin.on_page(point)))
+  }
 
   extent
 }
 
-fn write_stretch(edit out: Buffer, plan: Plan, sheet: Sheet, stretch: Stretch) {
+fn write_stretch(edit out: Buffer, plan: Plan, sheet: Sheet, origin: Origin, stretch: Stretch) {
   cut = plan.cuts[stretch.cut]
   var knife = sheet.point(cut.end_before(stretch.run, stretch.start))
   if stretch.is_first() {
     out.put(if cut.is_closed { `<path d="M` } else { `<path stroke="red" d="M` })
-    out.put_point(knife)
+    out.put_point(origin.on_page(knife))
   }
 
   sheet.each_entered(stretch.entries(cut), segment => {
@@ -60,7 +63,7 @@ fn write_stretch(edit out: Buffer, plan: Plan, sheet: Sheet, stretch: Stretch) {
     for point in [segment.from, segment.to] {
       if point == knife { continue }
       out.put(" L")
-      out.put_point(point)
+      out.put_point(origin.on_page(point))
       knife = point
     }
   })

@@ -16,10 +16,10 @@ pub table Problem | message: Str {
   cut_short       | "the file ends before EOF"
   bad_code        | "expected the number of a group"
   bad_number      | "bad number"
-  unknown_unit | "unknown $INSUNITS code, so give the unit with --units"
-  malformed | "malformed curve"
-  too_far | "a point is more than 1000000 mm from zero"
-  too_many | "the drawing has more than 20 million pieces"
+  unknown_unit    | "unknown $INSUNITS code, so give the unit with --units"
+  malformed       | "malformed curve"
+  too_far         | "a point is more than 1000000 mm from zero"
+  too_many        | "the drawing has more than 20 million pieces"
 }
 
 pub type Format = list | dxf | binary_dxf

@@ -20,9 +20,15 @@ fn rounded(nanometers: F64) -> Int? {
 pub data Placement { origin: Vector, across: Vector, up: Vector }
 
 pub fn Placement.scaled(x: F64, y: F64) -> Placement {
-  Placement { origin: Vector { x: 0.0, y: 0.0 }, across: Vector { x, y: 0.0 }, up: Vector { x: 0.0, y } }
+  Placement {
+    origin: Vector { x: 0.0, y: 0.0 },
+    across: Vector { x, y: 0.0 },
+    up: Vector { x: 0.0, y },
+  }
 }
 
-pub fn Placement.step(self, step: Vector) -> Vector { @across.times(step.x).plus(@up.times(step.y)) }
+pub fn Placement.step(self, step: Vector) -> Vector {
+  @across.times(step.x).plus(@up.times(step.y))
+}
 
 pub fn Placement.point(self, point: Vector) -> Vector { @origin.plus(@step(point)) }
