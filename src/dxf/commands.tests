@@ -11,6 +11,10 @@ fn expect_result(options: Str, text: Str, expected: CommandResult) {
   })
 }
 
+fn planned(plan: Str, summary: Str) -> CommandResult {
+  CommandResult { stdout: "{plan}\n", stderr: "{summary}\n" }
+}
+
 fn refused(exit_code: Int, message: Str) -> CommandResult {
   CommandResult { exit_code, stderr: "cutjoin: {message}\n" }
 }
@@ -70,4 +74,179 @@ test "--units has to name a unit, and come with a drawing" with scenarios {
     result = run_command("--units yd", input: file_of(""))
     expect result.exit_code == 2 and result.stderr.contains("--units")
   })
+}
+
+test "a sign with padding and CR LF is cut, and its guides and notes are listed" with scenarios {
+  words = """
+    999 sent-by-a-customer
+    0 SECTION 2 HEADER 9 $INSUNITS 70 4 0 ENDSEC
+    0 SECTION 2 TABLES 0 TABLE 2 LAYER 0 LAYER 2 Cut 70 0 62 7 0 LAYER 2 Guides 70 0 62 -5
+    0 LAYER 2 Notes 70 1 62 3 0 ENDTAB 0 ENDSEC
+    0 SECTION 2 ENTITIES
+    0 LWPOLYLINE 8 Cut 90 4 70 1 10 0 20 0 10 60 20 0 10 60 20 40 10 0 20 40
+    0 LINE 8 Cut 10 10 20 10 11 30 21 10
+    0 LINE 8 Cut 10 20 20 30 11 30.02 21 10
+    0 LINE 8 Cut 10 20 20 30 11 10 21 10
+    0 LINE 8 Cut 10 30 20 10 11 10 21 10
+    0 TEXT 8 Cut 10 35 20 15 40 8 1 OPEN
+    0 LINE 8 GUIDES 10 0 20 20 11 60 21 20
+    0 TEXT 8 Notes 10 0 20 50 40 3 1 red-vinyl
+    0 LINE 67 1 8 Cut 10 -9 20 -9 11 99 21 -9
+    0 SPLINE 8 Cut 70 8 71 3 72 0 73 0 74 3 11 40 21 5 11 45 21 9 11 50 21 5 0 ENDSEC 0 EOF
+    """
+  plan = """
+    path 1 closed
+    move 10 10
+    cut 30 10 line 78
+    bridge 30.02 10
+    cut 20 30 line 90
+    cut 10 10 line 102
+    path 2 closed
+    move 0 0
+    cut 60 0 line 54
+    cut 60 40 line 54
+    cut 0 40 line 54
+    cut 0 0 line 54
+    discard line 114 double of line 78
+    skip line 126 TEXT unsupported
+    skip line 138 LINE hidden
+    skip line 150 TEXT hidden
+    skip line 162 LINE hidden
+    skip line 176 SPLINE unsupported
+    """
+  expect_result(
+    "",
+    lines_of(words).replace("\n", " \r\n"),
+    planned(plan, "7 segments cut, 1 discarded, 2 closed paths, 0 open paths, 5 skipped"),
+  )
+}
+
+test "a drawing in inches keeps its tolerance in millimeters" with scenarios {
+  words = """
+    0 SECTION 2 HEADER 9 $INSUNITS 70 1 0 ENDSEC
+    0 SECTION 2 ENTITIES
+    0 POLYLINE 66 1 70 0 0 VERTEX 10 0 20 0 0 VERTEX 10 2 20 0 0 VERTEX 10 2 20 1
+    0 VERTEX 10 0 20 1 0 VERTEX 10 0 20 0.002 0 SEQEND
+    0 POLYLINE 66 1 70 1 0 VERTEX 10 0.5 20 0.25 0 VERTEX 10 1.5 20 0.25
+    0 VERTEX 10 1 20 0.75 0 SEQEND
+    0 LINE 10 3 20 0 11 4 21 0
+    0 LINE 10 4.001 20 0 11 4 21 1 0 ENDSEC 0 EOF
+    """
+  plan = """
+    path 1 closed
+    move 12.7 6.35
+    cut 38.1 6.35 line 54
+    cut 25.4 19.05 line 54
+    cut 12.7 6.35 line 54
+    path 2 open
+    move 0 0
+    cut 50.8 0 line 16
+    cut 50.8 25.4 line 16
+    cut 0 25.4 line 16
+    cut 0 0.0508 line 16
+    path 3 open
+    move 76.2 0
+    cut 101.6 0 line 80
+    bridge 101.6254 0
+    cut 101.6 25.4 line 90
+    open 0 0 path 2 line 16 gap 0.0508 to 0 0.0508
+    open 0 0.0508 path 2 line 16 gap 0.0508 to 0 0
+    open 76.2 0 path 3 line 80 gap 35.921024 to 101.6 25.4
+    open 101.6 25.4 path 3 line 90 gap 35.921024 to 76.2 0
+    """
+  expect_result(
+    "",
+    lines_of(words),
+    planned(plan, "9 segments cut, 0 discarded, 1 closed path, 2 open paths"),
+  )
+}
+
+test "a mirrored arc that repeats a bulge is discarded piece by piece" with scenarios {
+  words = """
+    0 SECTION 2 ENTITIES
+    0 LWPOLYLINE 90 4 70 1 10 0 20 0 42 0 10 4 20 0 42 1 10 4 20 2 42 0 10 0 20 2 42 0
+    0 CIRCLE 10 2 20 1 40 0.5
+    0 ARC 10 -4 20 1 40 1 50 90 51 270 210 0 220 0 230 -1 0 ENDSEC 0 EOF
+    """
+  plan = """
+    path 1 closed
+    move 1.5 1
+    cut 1.53806 0.808658 line 36
+    cut 1.646447 0.646447 line 36
+    cut 1.808658 0.53806 line 36
+    cut 2 0.5 line 36
+    cut 2.191342 0.53806 line 36
+    cut 2.353553 0.646447 line 36
+    cut 2.46194 0.808658 line 36
+    cut 2.5 1 line 36
+    cut 2.46194 1.191342 line 36
+    cut 2.353553 1.353553 line 36
+    cut 2.191342 1.46194 line 36
+    cut 2 1.5 line 36
+    cut 1.808658 1.46194 line 36
+    cut 1.646447 1.353553 line 36
+    cut 1.53806 1.191342 line 36
+    cut 1.5 1 line 36
+    path 2 closed
+    move 0 0
+    cut 4 0 line 6
+    cut 4.258819 0.034074 line 6
+    cut 4.5 0.133975 line 6
+    cut 4.707107 0.292893 line 6
+    cut 4.866025 0.5 line 6
+    cut 4.965926 0.741181 line 6
+    cut 5 1 line 6
+    cut 4.965926 1.258819 line 6
+    cut 4.866025 1.5 line 6
+    cut 4.707107 1.707107 line 6
+    cut 4.5 1.866025 line 6
+    cut 4.258819 1.965926 line 6
+    cut 4 2 line 6
+    cut 0 2 line 6
+    cut 0 0 line 6
+    discard line 44 double of line 6
+    discard line 44 double of line 6
+    discard line 44 double of line 6
+    discard line 44 double of line 6
+    discard line 44 double of line 6
+    discard line 44 double of line 6
+    discard line 44 double of line 6
+    discard line 44 double of line 6
+    discard line 44 double of line 6
+    discard line 44 double of line 6
+    discard line 44 double of line 6
+    discard line 44 double of line 6
+    """
+  expect_result(
+    "",
+    lines_of(words),
+    planned(plan, "31 segments cut, 12 discarded, 2 closed paths, 0 open paths"),
+  )
+}
+
+test "a letter L reads properly in the SVG" with scenarios {
+  words = """
+    0 SECTION 2 ENTITIES
+    0 LWPOLYLINE 90 6 70 1 10 0 20 0 10 20 20 0 10 20 20 5 10 5 20 5 10 5 20 30 10 0 20 30
+    0 ENDSEC 0 EOF
+    """
+  plan = """
+    <svg xmlns="http://www.w3.org/2000/svg" width="22mm" height="32mm"
+      viewBox="-1 -31 22 32" fill="none" stroke="black" stroke-width="0.2">
+    <path d="M0 0 L20 0 L20 -5 L5 -5 L5 -30 L0 -30 L0 0 Z"/>
+    </svg>
+    path 1 closed
+    move 0 0
+    cut 20 0 line 6
+    cut 20 5 line 6
+    cut 5 5 line 6
+    cut 5 30 line 6
+    cut 0 30 line 6
+    cut 0 0 line 6
+    """
+  expect_result(
+    "--svg /dev/stdout",
+    lines_of(words),
+    planned(plan, "6 segments cut, 0 discarded, 1 closed path, 0 open paths"),
+  )
 }

@@ -1,4 +1,6 @@
 // Helpers that write DXF for the tests. They take each line as a word, as in "0 LINE 10 5".
+import ../records { Ends }
+import ./dxf
 
 pub fn lines_of(words: Str) -> Text { words.words().map(word => "{word}\n").join("") }
 
@@ -16,3 +18,32 @@ pub const layers = section(
   "TABLES",
   "0 TABLE 2 LAYER 0 LAYER 2 Off 62 -7 0 LAYER 2 Ice 70 5 0 LAYER 2 Locked 70 6 62 7 0 ENDTAB",
 )
+
+pub fn pieces_of(entities: Str, sections: Str = "") -> List<Ends> {
+  dxf.read(file_of(entities, sections), none).pieces
+}
+
+pub fn millimeters_of(nanometers: Int) -> F64 { F64(nanometers) / 1e6 }
+
+// The pieces have to meet exactly, and to follow the curve from its start to its end within
+// 0.01 mm, give or take their rounding. `point` gives the curve in mm, from 0 to 1.
+pub fn expect_close(pieces: [Ends], point: fn(F64) -> (F64, F64)) {
+  for n in 1..pieces.size { expect pieces[n - 1][2..] == pieces[n][..2] }
+  (first, last) = (pieces[0], pieces[pieces.size - 1])
+  expect distance(point(0.0), [first[0], first[1], first[0], first[1]]) < 1e-6
+  expect distance(point(1.0), [last[2], last[3], last[2], last[3]]) < 1e-6
+  var reached = 0
+  for step in 0..=2000 {
+    sample = point(F64(step) / 2000.0)
+    while reached < pieces.size and distance(sample, pieces[reached]) > 0.010001 { reached += 1 }
+    expect reached < pieces.size
+  }
+}
+
+fn distance(point: (F64, F64), piece: Ends) -> F64 {
+  (x, y) = (point.0 - millimeters_of(piece[0]), point.1 - millimeters_of(piece[1]))
+  (dx, dy) = (millimeters_of(piece[2] - piece[0]), millimeters_of(piece[3] - piece[1]))
+  if dx == 0.0 and dy == 0.0 { return x.hypot(y) }
+  along = ((x * dx + y * dy) / (dx * dx + dy * dy)).clamp(0.0, 1.0)
+  (x - along * dx).hypot(y - along * dy)
+}

@@ -62,6 +62,10 @@ pub fn Record.text(self, code: Int) -> [u8]? { (try @group(code)).value }
 
 pub fn Record.number(self, code: Int) -> F64? { (try @group(code)).number() }
 
+pub fn Record.numbers(self, code: Int) -> List<F64> {
+  @groups.filter(group => group.code == code).map(group => group.number())
+}
+
 pub fn Record.whole_number(self, code: Int) -> Int? { (try @group(code)).whole_number() }
 
 // For a number that a curve can't do without.

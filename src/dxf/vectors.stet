@@ -1,11 +1,33 @@
 // Points and placements in floats, which a drawing is worked out in until its final rounding.
+import math { tau }
 import ../geometry { Point, max_coordinate }
 
 pub data Vector { x: F64, y: F64 }
 
 pub fn Vector.plus(self, other: Vector) -> Vector { Vector { x: @x + other.x, y: @y + other.y } }
 
+pub fn Vector.minus(self, other: Vector) -> Vector { Vector { x: @x - other.x, y: @y - other.y } }
+
 pub fn Vector.times(self, factor: F64) -> Vector { Vector { x: @x * factor, y: @y * factor } }
+
+pub fn Vector.length(self) -> F64 { @x.hypot(@y) }
+
+// A step of 1, at an angle in turns. Quarter turns come out exactly.
+pub fn Vector.toward(turns: F64) -> Vector {
+  quarters = (4.0 * turns).round()
+  angle = (turns - quarters / 4.0) * tau
+  var step = Vector { x: angle.cos(), y: angle.sin() }
+  for _ in 0..(quarters.floor_mod(4.0).to_int() else panic("an angle is finite")) {
+    step = Vector { x: -step.y, y: step.x }
+  }
+
+  step
+}
+
+pub fn Vector.turned(self, turns: F64) -> Vector {
+  step = Vector.toward(turns)
+  Vector { x: @x * step.x - @y * step.y, y: @x * step.y + @y * step.x }
+}
 
 // For a vector in nanometers. Returns none if it's off the sheet.
 pub fn Vector.rounded(self) -> Point? { Point { x: try rounded(@x), y: try rounded(@y) } }
@@ -32,3 +54,14 @@ pub fn Placement.step(self, step: Vector) -> Vector {
 }
 
 pub fn Placement.point(self, point: Vector) -> Vector { @origin.plus(@step(point)) }
+
+// Does `inner`, and then this.
+pub fn Placement.after(self, inner: Placement) -> Placement {
+  Placement { origin: @point(inner.origin), across: @step(inner.across), up: @step(inner.up) }
+}
+
+// The most that it multiplies any length by.
+pub fn Placement.stretch(self) -> F64 {
+  ((@across.x + @up.y).hypot(@across.y - @up.x) + (@across.x - @up.y).hypot(@across.y + @up.x))
+    / 2.0
+}
