@@ -1,6 +1,7 @@
 // Turns curves into straight pieces, at their final size.
 import math { tau }
 import ./pen { Pen }
+import ./splines { Spline }
 import ./vectors { Placement, Vector }
 
 // How far a piece may be from its curve, in nanometers.
@@ -14,7 +15,7 @@ pub data Vertex { point: Vector, bulge: F64 = 0.0 }
 pub data Arc { frame: Placement, start: F64 = 0.0, sweep: F64 = 1.0 }
 
 // A closed polyline has its first vertex again at its end.
-pub type Curve = polyline(List<Vertex>) | arc(Arc)
+pub type Curve = polyline(List<Vertex>) | arc(Arc) | spline(Spline)
 
 // The placement has to lead to nanometers.
 pub fn Curve.draw(self, placement: Placement, edit pen: Pen) {
@@ -26,6 +27,7 @@ pub fn Curve.draw(self, placement: Placement, edit pen: Pen) {
       }
     }
     :arc(arc) => draw_arc(Arc { ..arc, frame: placement.after(arc.frame) }, edit pen)
+    :spline(spline) => spline.draw(placement, edit pen)
   }
 }
 

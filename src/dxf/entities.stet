@@ -2,10 +2,12 @@
 import math { tau }
 import ./curves { Arc, Curve, Vertex }
 import ./document { Entity }
+import ./splines { Control, Spline }
 import ./syntax { Record }
 import ./vectors { Placement, Vector }
 
 const closed_flag = 1
+const periodic_flag = 2
 const three_d_flag = 8
 const mesh_flags = 16 | 64
 
@@ -34,6 +36,7 @@ pub fn curve_of(entity: Entity) -> Curve? {
       record.required(51) / 360.0,
     )
     "ELLIPSE" => ellipse(record)
+    "SPLINE" => spline(record)
     else => none
   }
 }
@@ -133,4 +136,26 @@ fn arc_between(frame: Placement, start: F64, end: F64) -> Curve {
     or ((end - start).abs() > 0.5 and sweep * tau <= max_excess)
     or (1.0 - sweep) * tau <= max_shortfall
   :arc(Arc { frame, start: start.floor_mod(1.0), sweep: if is_whole { 1.0 } else { sweep } })
+}
+
+// Its points aren't in its own plane's coordinates, so it's never mirrored.
+fn spline(record: Record) -> Curve? {
+  _ = try facing(record)
+  (points, weights) = (points_of(record), record.numbers(41))
+  check_count(record, 73, points.size)
+  if points.is_empty() { return none }
+  if not weights.is_empty() and weights.size != points.size { fail record.malformed() }
+  found = Spline {
+    degree: record.whole_number(71) else fail record.malformed(),
+    knots: record.numbers(40),
+    controls: List.filled_by(points.size, n => Control {
+      point: points[n],
+      weight: weights.get(n) else 1.0,
+    }),
+    is_closed: record.has_flag(closed_flag | periodic_flag),
+  }
+
+  check_count(record, 72, found.knots.size)
+  if not found.is_well_formed() { fail record.malformed() }
+  :spline(found)
 }

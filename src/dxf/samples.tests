@@ -1,6 +1,9 @@
 // Helpers that write DXF for the tests. They take each line as a word, as in "0 LINE 10 5".
+import random
 import ../records { Ends }
 import ./dxf
+import ./splines { Control, Spline }
+import ./vectors { Vector }
 
 pub fn lines_of(words: Str) -> Text { words.words().map(word => "{word}\n").join("") }
 
@@ -46,4 +49,33 @@ fn distance(point: (F64, F64), piece: Ends) -> F64 {
   if dx == 0.0 and dy == 0.0 { return x.hypot(y) }
   along = ((x * dx + y * dy) / (dx * dx + dy * dy)).clamp(0.0, 1.0)
   (x - along * dx).hypot(y - along * dy)
+}
+
+// Its ends may be clamped or not, and its knots may be repeated as often as its degree.
+pub fn random_spline(edit rng: random.Rng) -> Spline {
+  degree = rng.between(1, 4)
+  (count, is_clamped, spread) = (degree + rng.between(1, 5), rng.chance(0.5), F64(rng.below(3)))
+  controls = List.filled_by(count, _ => Control {
+    point: Vector { x: F64(rng.between(-20, 20)), y: F64(rng.between(-20, 20)) },
+    weight: (spread * rng.float()).exp(),
+  })
+
+  var knots: List<F64> = [rng.float()]
+  for n in 1..count + degree + 1 {
+    may_repeat = n > degree + 1 and n < count and knots[n - degree] < knots[n - 1]
+    repeats = if n <= degree or n > count { is_clamped } else { may_repeat and rng.chance(0.3) }
+    knots.push(knots[n - 1] + if repeats { 0.0 } else { 0.1 + rng.float() })
+  }
+
+  Spline { degree, knots, controls, is_closed: false }
+}
+
+pub fn words_of(spline: Spline) -> Text {
+  var words = "0 SPLINE 71 {spline.degree} 72 {spline.knots.size} 73 {spline.controls.size}"
+  for knot in spline.knots { words.add(" 40 {knot}") }
+  for Control { point, weight } in spline.controls {
+    words.add(" 10 {point.x} 20 {point.y} 30 7 41 {weight}")
+  }
+
+  words
 }

@@ -10,6 +10,8 @@ pub fn Vector.minus(self, other: Vector) -> Vector { Vector { x: @x - other.x, y
 
 pub fn Vector.times(self, factor: F64) -> Vector { Vector { x: @x * factor, y: @y * factor } }
 
+pub fn Vector.dot(self, other: Vector) -> F64 { @x * other.x + @y * other.y }
+
 pub fn Vector.length(self) -> F64 { @x.hypot(@y) }
 
 // A step of 1, at an angle in turns. Quarter turns come out exactly.
