@@ -1,7 +1,7 @@
 // Writes a plan as text. README.md describes the format.
 import ./buffer { Buffer, max_step }
 import ./discards { Dropped }
-import ./dxf/dxf { Skip }
+import ./dxf/skips { Skip }
 import ./gaps { OpenEnd }
 import ./geometry { Point, distance }
 import ./origins { Origin }

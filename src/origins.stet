@@ -3,7 +3,8 @@
 // The planner tells segments apart by their lines, but a drawing's pieces share theirs. So it gets
 // them as a plain list would have them, one to a line, and the true lines are put back here.
 import parallel
-import ./dxf/dxf { Drawing, Skip }
+import ./dxf/dxf { Drawing }
+import ./dxf/skips { Skip }
 import ./geometry { Point }
 import ./pages { Page }
 import ./records { Rows }

@@ -250,3 +250,63 @@ test "a letter L reads properly in the SVG" with scenarios {
     planned(plan, "6 segments cut, 0 discarded, 1 closed path, 0 open paths"),
   )
 }
+
+test "nested blocks are placed, and --units overrides the header" with scenarios {
+  words = """
+    0 SECTION 2 HEADER 9 $INSUNITS 70 1 0 ENDSEC
+    0 SECTION 2 TABLES 0 TABLE 2 LAYER 0 LAYER 2 Old 70 1 62 7 0 ENDTAB 0 ENDSEC
+    0 SECTION 2 BLOCKS
+    0 BLOCK 2 FLAG 70 0 10 1 20 1
+    0 LWPOLYLINE 90 3 70 1 10 1 20 1 10 3 20 1 10 1 20 2
+    0 TEXT 10 1 20 1 40 1 1 A 0 ENDBLK
+    0 BLOCK 2 PAIR 70 0 10 0 20 0
+    0 INSERT 2 FLAG 10 1 20 0
+    0 INSERT 2 FLAG 10 -1 20 0 41 -1 0 ENDBLK
+    0 BLOCK 2 SPARE 70 0 10 0 20 0
+    0 POINT 10 0 20 0 0 ENDBLK 0 ENDSEC
+    0 SECTION 2 ENTITIES
+    0 INSERT 2 PAIR 10 10 20 10
+    0 INSERT 2 FLAG 10 4 20 2 41 2 42 2 50 90
+    0 INSERT 8 Old 2 FLAG 10 30 20 30
+    0 INSERT 2 LOGO 10 0 20 0 0 ENDSEC 0 EOF
+    """
+  plan = """
+    path 1 closed
+    move 20 20
+    cut 40 20 line 138
+    cut 40 60 line 138
+    cut 20 20 line 138
+    path 2 closed
+    move 70 100
+    cut 90 110 line 130
+    cut 90 100 line 130
+    cut 70 100 line 130
+    path 3 closed
+    move 110 100
+    cut 130 100 line 130
+    cut 110 110 line 130
+    cut 110 100 line 130
+    skip line 64 TEXT unsupported
+    skip line 152 INSERT hidden
+    skip line 162 INSERT unsupported
+    """
+  expect_result(
+    "--units cm",
+    lines_of(words),
+    planned(plan, "9 segments cut, 0 discarded, 3 closed paths, 0 open paths, 3 skipped"),
+  )
+}
+
+test "two blocks that insert each other are refused" with scenarios {
+  words = """
+    0 SECTION 2 BLOCKS
+    0 BLOCK 2 A 70 0 10 0 20 0
+    0 LINE 10 0 20 0 11 10 21 0
+    0 INSERT 2 B 10 1 20 1 0 ENDBLK
+    0 BLOCK 2 B 70 0 10 0 20 0
+    0 INSERT 2 A 10 1 20 1 0 ENDBLK 0 ENDSEC
+    0 SECTION 2 ENTITIES
+    0 INSERT 2 A 10 0 20 0 0 ENDSEC 0 EOF
+    """
+  expect_result("", lines_of(words), refused(1, "line 46: a block inserts itself"))
+}

@@ -1,8 +1,9 @@
-// Goes through a DXF file once, to find its unit, its layers and where its entities are. They're
-// read later, since the sections may come in any order.
+// Goes through a DXF file once, to find its unit, its layers, its blocks and where its entities
+// are. They're read later, since the sections may come in any order.
 import ./syntax { Group, Parser, Record, Refusal, key_of }
 
 const frozen_flag = 1
+const external_flags = 4 | 8
 
 // `code` is the value of $INSUNITS.
 pub table Unit | symbol: Str | code: Int | nanometers: F64 {
@@ -16,17 +17,22 @@ pub table Unit | symbol: Str | code: Int | nanometers: F64 {
 // The next `count` records from a place in the text.
 pub data Body { parser: Parser, count: Size = 0 }
 
+// `head` is the BLOCK record, which has its name and its base point.
+pub data Block { head: Record, body: Body }
+
 pub type Document {
   unit_group: Group? = none,
   hidden_layers: Set<List<u8>> = Set(),
+  pub readonly blocks: List<Block> = [],
+  block_numbers: Map<List<u8>, Size> = Map(),
   // The ENTITIES sections.
   pub readonly model: List<Body> = [],
-  // The type and the line of each record that's outside any section.
+  // The type and the line of each record that's outside any section, or between blocks.
   pub readonly strays: List<([u8], Size)> = [],
 }
 
 // Where in the file a record is.
-type Place = outside | tables | entities | other
+type Place = outside | tables | between_blocks | block | entities | other
 
 pub fn Document.new(text: [u8]) -> Document {
   var document = Document {}, parser = Parser.new(text), place = Place.outside
@@ -36,6 +42,11 @@ pub fn Document.new(text: [u8]) -> Document {
       "EOF" => return document
       "SECTION" => place = document.start_section(record, parser)
       "ENDSEC" => place = :outside
+      "BLOCK" if place is :between_blocks | :block => {
+        document.add_block(record, parser)
+        place = :block
+      }
+      "ENDBLK" if place == :block => place = :between_blocks
       else => document.add(record, place)
     }
   }
@@ -54,6 +65,7 @@ fn Document.start_section(edit self, record: Record, rest: Parser) -> Place {
       :other
     }
     "TABLES" => :tables
+    "BLOCKS" => :between_blocks
     "ENTITIES" => {
       @model.push(Body { parser: rest })
       :entities
@@ -66,11 +78,26 @@ fn Document.add(edit self, record: Record, place: Place) {
   from record
 
   match place {
-    :outside => @strays.push((record.kind, record.line))
+    :outside | :between_blocks => @strays.push((record.kind, record.line))
     :tables => if record.kind == "LAYER" { @add_layer(record) }
+    :block => @blocks[@blocks.size - 1].body.count += 1
     :entities => @model[@model.size - 1].count += 1
     :other => {}
   }
+}
+
+fn Document.add_block(edit self, head: Record, rest: Parser) {
+  from head, rest
+
+  if head.text(2) is some(name) { _ = @block_numbers.get_or_insert(key_of(name), @blocks.size) }
+  @blocks.push(Block { head: copy head, body: Body { parser: rest } })
+}
+
+// Returns none if the block is missing, empty or in another file.
+pub fn Document.find_block(self, name: [u8]) -> Size? {
+  number = try @block_numbers.get(key_of(name))
+  Block { head, body } = @blocks[number]
+  if body.count == 0 or head.has_flag(external_flags) { none } else { number }
 }
 
 // A layer that's off has a negative color.
@@ -89,9 +116,11 @@ pub fn Document.unit(self) -> Unit {
     else fail Refusal { line: group.line, problem: :unknown_unit }
 }
 
-pub fn Document.hides(self, entity: Record) -> Bool {
+// In a block, layer 0 is the INSERT's layer. That one is shown, or the block wouldn't be read.
+pub fn Document.hides(self, entity: Record, is_in_block: Bool) -> Bool {
   is_in_paper_space = (entity.whole_number(67) else 0) != 0
-  is_in_paper_space or @hidden_layers.has(key_of(entity.text(8) else "0".bytes))
+  layer = entity.text(8) else "0".bytes
+  is_in_paper_space or (not (is_in_block and layer == "0") and @hidden_layers.has(key_of(layer)))
 }
 
 // `followers` has a POLYLINE's vertices, or an INSERT's attributes.

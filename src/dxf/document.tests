@@ -16,7 +16,7 @@ fn is_hidden(groups: Str, tables: Str) -> Bool {
   text = file_of("0 LINE {groups}", tables)
   document = Document.new(text)
   var body = copy document.model[0]
-  document.hides((body.next_entity() else panic("it has a LINE")).record)
+  document.hides((body.next_entity() else panic("it has a LINE")).record, is_in_block: false)
 }
 
 test "paper space is hidden, and so is a layer that's off or frozen" {

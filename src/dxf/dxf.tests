@@ -1,12 +1,8 @@
 import ../millimeters
 import ./syntax { Refusal }
-import ./samples { file_of, layers, lines_of, units }
+import ./samples { file_of, layers, lines_of, skips_in, units }
 
 const stroke = "10 0 20 0 11 1 21 2"
-
-fn skips_in(text: [u8]) -> List<Text> {
-  read(text, none).skips.map(skip => "{skip.line} {skip.kind} {skip.reason.name}")
-}
 
 test "lines keep their order and direction, whatever their z, thickness and extrusion" {
   drawing =

@@ -1,9 +1,10 @@
 // Says what each type of entity draws, as DXF defines it.
 import math { tau }
 import ./curves { Arc, Curve, Vertex }
-import ./document { Entity }
+import ./document { Document, Entity }
+import ./inserts { Insert, Part }
 import ./splines { Control, Spline }
-import ./syntax { Record }
+import ./syntax { Record, Refusal }
 import ./vectors { Placement, Vector }
 
 const closed_flag = 1
@@ -22,7 +23,12 @@ const max_shortfall = 1e-6
 const max_excess = 1e-4
 
 // Returns none for an entity that isn't supported.
-pub fn curve_of(entity: Entity) -> Curve? {
+pub fn part_of(entity: Entity, document: Document) -> Part? {
+  if entity.record.kind == "INSERT" { return :insert(try insert(entity.record, document)) }
+  :curve(try curve_of(entity))
+}
+
+fn curve_of(entity: Entity) -> Curve? {
   record = entity.record
   match record.kind {
     "LINE" =>
@@ -158,4 +164,37 @@ fn spline(record: Record) -> Curve? {
   check_count(record, 72, found.knots.size)
   if not found.is_well_formed() { fail record.malformed() }
   :spline(found)
+}
+
+fn insert(record: Record, document: Document) -> Insert? {
+  block = try document.find_block(try record.text(2))
+  (mirror, turns) =
+    (Placement.scaled(try facing(record), 1.0), (record.number(50) else 0.0) / 360.0)
+  across = Vector.toward(turns.floor_mod(1.0))
+  frame = mirror.after(Placement { origin: anchor_of(record), across, up: across.turned(0.25) })
+  scaled = frame.after(Placement.scaled(record.number(41) else 1.0, record.number(42) else 1.0))
+  Insert {
+    line: record.line,
+    block,
+    placement: Placement {
+      ..scaled,
+      origin: scaled.point(anchor_of(document.blocks[block].head).times(-1.0)),
+    },
+    steps: frame.after(Placement.scaled(record.number(44) else 0.0, record.number(45) else 0.0)),
+    columns: copies_of(record, 70),
+    rows: copies_of(record, 71),
+  }
+}
+
+// An INSERT's point, or a block's base point.
+fn anchor_of(record: Record) -> Vector {
+  Vector { x: record.number(10) else 0.0, y: record.number(20) else 0.0 }
+}
+
+// Some programs write 0 for a single row or column.
+fn copies_of(record: Record, code: Int) -> Int {
+  group = record.group(code) else return 1
+  count = group.whole_number()
+  if count < 0 { fail Refusal { line: group.line, problem: :bad_number } }
+  max(count, 1)
 }

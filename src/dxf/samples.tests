@@ -9,6 +9,8 @@ pub fn lines_of(words: Str) -> Text { words.words().map(word => "{word}\n").join
 
 pub fn section(name: Str, words: Str) -> Text { "0 SECTION 2 {name} {words} 0 ENDSEC " }
 
+pub fn block(name: Str, words: Str) -> Text { "0 BLOCK 2 {name} {words} 0 ENDBLK " }
+
 // The first entity is on line 6, and any other sections come last.
 pub fn file_of(entities: Str, sections: Str = "") -> Text {
   lines_of("{section("ENTITIES", entities)} {sections} 0 EOF")
@@ -24,6 +26,10 @@ pub const layers = section(
 
 pub fn pieces_of(entities: Str, sections: Str = "") -> List<Ends> {
   dxf.read(file_of(entities, sections), none).pieces
+}
+
+pub fn skips_in(text: [u8]) -> List<Text> {
+  dxf.read(text, none).skips.map(skip => "{skip.line} {skip.kind} {skip.reason.name}")
 }
 
 pub fn millimeters_of(nanometers: Int) -> F64 { F64(nanometers) / 1e6 }

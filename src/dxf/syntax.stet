@@ -18,6 +18,7 @@ pub table Problem | message: Str {
   bad_number      | "bad number"
   unknown_unit    | "unknown $INSUNITS code, so give the unit with --units"
   malformed       | "malformed curve"
+  inserts_itself  | "a block inserts itself"
   too_far         | "a point is more than 1000000 mm from zero"
   too_many        | "the drawing has more than 20 million pieces"
 }
