@@ -32,10 +32,17 @@ pub fn Curve.draw(self, placement: Placement, edit pen: Pen) {
 }
 
 fn draw_arc(arc: Arc, edit pen: Pen) {
+  first = pen.pieces.size
   pen.move_to(arc.point(0.0))
   count = piece_count(arc.frame.stretch(), arc.sweep, pen)
   for n in 1..count { pen.draw_to(arc.point(F64(n) / F64(count))) }
-  pen.draw_to(arc.point(if arc.sweep == 1.0 { 0.0 } else { 1.0 }))
+  if arc.sweep == 1.0 {
+    pen.draw_to(arc.point(0.0))
+    pen.end_round(first, arc.frame)
+  } else {
+    pen.draw_to(arc.point(1.0))
+    pen.end_curve(first)
+  }
 }
 
 fn Arc.point(self, along: F64) -> Vector { @frame.point(Vector.toward(@start + along * @sweep)) }
@@ -43,6 +50,7 @@ fn Arc.point(self, along: F64) -> Vector { @frame.point(Vector.toward(@start + a
 // The corners are measured from the side's start, since a slight bulge's center is too far away
 // for a float to find them from.
 fn draw_side(from: Vertex, to: Vector, placement: Placement, edit pen: Pen) {
+  first = pen.pieces.size
   (chord, bulge) = (to.minus(from.point), from.bulge.abs())
   sweep = 4.0 * bulge.atan() / tau
   is_straight = chord.length() == 0.0
@@ -60,6 +68,7 @@ fn draw_side(from: Vertex, to: Vector, placement: Placement, edit pen: Pen) {
   }
 
   pen.draw_to(placement.point(to))
+  pen.end_curve(first)
 }
 
 // The fewest equal pieces that stay close enough to an arc, with none over a quarter turn. An

@@ -1,8 +1,9 @@
 // Collects a drawing's straight pieces. This is where they're rounded, and held to the limits.
 import ../geometry { Point }
 import ../records { Ends }
+import ./repeats { Repeats }
 import ./syntax { Problem, Refusal }
-import ./vectors { Vector }
+import ./vectors { Placement, Vector }
 
 pub const max_pieces = 20_000_000
 
@@ -16,6 +17,7 @@ pub type Pen {
   pub readonly lines: List<Size> = [],
   pub line: Size = 0,
   at: Point = Point { x: 0, y: 0 },
+  repeats: Repeats = Repeats.new(),
 }
 
 pub fn Pen.new(limit: Size) -> Pen { Pen { limit } }
@@ -33,6 +35,13 @@ pub fn Pen.draw_to(edit self, point: Vector) {
   @pieces.push([@at.x, @at.y, to.x, to.y])
   @lines.push(@line)
   @at = to
+}
+
+// Call one of these after each curve, with the position of its first piece.
+pub fn Pen.end_curve(edit self, first: Size) { @repeats.match_curve(edit @pieces, first) }
+
+pub fn Pen.end_round(edit self, first: Size, frame: Placement) {
+  @repeats.match_round(edit @pieces, first, frame)
 }
 
 // Returns the pieces, and the line of each.

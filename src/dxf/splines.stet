@@ -47,6 +47,7 @@ pub fn Spline.draw(self, placement: Placement, edit pen: Pen) {
   edit end = spans[spans.size - 1][@degree].point
   has_gap = end.minus(start).length() > max_noise
   if @is_closed and not has_gap { end = start }
+  first_piece = pen.pieces.size
   pen.move_to(start)
   var waiting = spans.reversed()
   while waiting.pop() is some(span) {
@@ -62,6 +63,7 @@ pub fn Spline.draw(self, placement: Placement, edit pen: Pen) {
     waiting.push(first)
   }
 
+  pen.end_curve(first_piece)
   if @is_closed and has_gap { pen.draw_to(start) }
 }
 
