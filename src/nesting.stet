@@ -5,6 +5,7 @@ import ./cuts { Cut }
 import ./ends { End }
 import ./extents { Extent, Span, inner_is_due_first }
 import ./finishes
+import ./late_paths { could_be_inside }
 import ./plan { Nest }
 import ./rules { entries_of, lies_within, stays_behind, surrounds }
 import ./sheet { Sheet }
@@ -32,20 +33,20 @@ pub fn are_in_order(cuts: [Cut], octagons: [Extent], nests: [Nest], sheet: Sheet
 
   may_wait = finishes.which_may_wait(cuts, nests, sheet)
   if not are_due_in_order(octagons, may_wait) { return false }
+  if not late_paths.find(cuts, octagons, nests, sheet).is_empty() { return false }
   prove every later in 0..cuts.size {
     every earlier in 0..later {
-      may_wait[later] or rules.may_follow(entries_of(cuts[later]), entries_of(cuts[earlier]), sheet)
+      could_be_inside(octagons[later], octagons[earlier])
+        or rules.may_follow(entries_of(cuts[later]), entries_of(cuts[earlier]), sheet)
     }
   } by {
-    if not may_wait[later] {
-      what_is_due_later_may_follow(
-        entries_of(cuts[later]),
-        octagons[later],
-        entries_of(cuts[earlier]),
-        octagons[earlier],
-        sheet,
-      )
-    }
+    what_is_not_inside_may_follow(
+      entries_of(cuts[later]),
+      octagons[later],
+      entries_of(cuts[earlier]),
+      octagons[earlier],
+      sheet,
+    )
   }
 
   are_ties_settled(cuts, octagons, may_wait, sheet)
@@ -72,7 +73,7 @@ fn are_due_in_order(octagons: [Extent], may_wait: [Bool]) -> Bool {
   true
 }
 
-proof fn what_is_due_later_may_follow(
+proof fn what_is_not_inside_may_follow(
   later: [End],
   inner: Extent,
   earlier: [End],
@@ -80,13 +81,12 @@ proof fn what_is_due_later_may_follow(
   sheet: Sheet,
 ) {
   require is_extent_of(inner, later, sheet), is_extent_of(outer, earlier, sheet)
-  require outer.due() <= inner.due()
-  claim rules.may_follow(later, earlier, sheet)
+  claim could_be_inside(inner, outer) or rules.may_follow(later, earlier, sheet)
 
   if not lies_within(later, earlier, sheet) { return }
   an_octagon_is_convex(outer, later, earlier, sheet)
 
-  // So its octagon fits in the other's, and a smaller one would have been due first.
+  // So its octagon fits in the other's, and a smaller one is due first.
   if inner != outer { inner_is_due_first(inner, outer) }
 }
 

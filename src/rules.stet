@@ -103,11 +103,14 @@ pub spec fn is_cut_by(scrap: Int, deadline: Int, entries: [End]) -> Bool {
   any time in 0..entries.size { time <= deadline and entries[time] / 2 == scrap }
 }
 
-// Whole paths go from the inside out too, except that one may wait for the shapes in a nest.
+// Whole paths go from the inside out too, except that one may wait for the shapes in a nest. Even
+// then, it never follows a closed path that it stands clear inside.
 pub spec fn inner_come_first(cuts: [Cut], nests: [Nest], sheet: Sheet) -> Bool {
   every later in 0..cuts.size {
-    may_wait(cuts[later], nests) or every earlier in 0..later {
+    every earlier in 0..later {
       may_follow(entries_of(cuts[later]), entries_of(cuts[earlier]), sheet)
+        or (may_wait(cuts[later], nests)
+          and not stands_clear_inside(cuts[later], cuts[earlier], nests, sheet))
     }
   }
 }
@@ -120,6 +123,81 @@ pub spec fn is_of_outer_shape(scrap: Int, nests: [Nest]) -> Bool {
   any nest in nests {
     nest.outline.any(own => own == scrap) or nest.rest.any(own => own == scrap)
   }
+}
+
+pub spec fn stands_clear_inside(inner: Cut, outer: Cut, nests: [Nest], sheet: Sheet) -> Bool {
+  inner.is_closed
+    and outer.is_closed
+    and entries_of(inner)
+      .all(entry => winding(sheet.position(entry), entries_of(outer), sheet) != 0)
+    and not entries_of(inner).any(entry => touches(entry, entries_of(outer), sheet))
+    and not is_unclear(inner, outer, nests, sheet)
+}
+
+// These are README.md's limits on meshes and on shapes that cross. One of the two paths is only
+// part of a shape that touches the outer one, or else four shapes touch that.
+pub spec fn is_unclear(inner: Cut, outer: Cut, nests: [Nest], sheet: Sheet) -> Bool {
+  nests.count(nest => runs_into(nest, outer, sheet)) >= 4 or any nest in nests {
+    runs_into(nest, outer, sheet) and (may_wait(inner, [nest]) or may_wait(outer, [nest]))
+  }
+}
+
+// Whether the nest's outer shape touches a path, with a scrap that isn't that path's.
+pub spec fn runs_into(nest: Nest, cut: Cut, sheet: Sheet) -> Bool {
+  any end: End {
+    is_of_outer_shape(end / 2, [nest])
+      and entries_of(cut).all(entry => entry / 2 != end / 2)
+      and touches(end, entries_of(cut), sheet)
+  }
+}
+
+// Whether a scrap crosses one of these, or comes within the tolerance of it along both axes.
+pub spec fn touches(end: End, entries: [End], sheet: Sheet) -> Bool {
+  (a, b) = (sheet.position(end), sheet.far_position(end))
+  any entry in entries {
+    not is_beyond(a, b, sheet.position(entry), sheet.far_position(entry), sheet.tiles.tolerance)
+      and not is_beyond(
+        sheet.position(entry),
+        sheet.far_position(entry),
+        a,
+        b,
+        sheet.tiles.tolerance,
+      )
+  }
+}
+
+// Whether both `a` and `b` are right of a segment, above it or to one side of its line, even if
+// they move by `margin` along each axis.
+pub spec fn is_beyond(a: Point, b: Point, from: Point, to: Point, margin: Int) -> Bool {
+  reach = margin * ((to.x - from.x).abs() + (to.y - from.y).abs())
+  min(a.x, b.x) > max(from.x, to.x) + margin
+    or min(a.y, b.y) > max(from.y, to.y) + margin
+    or min(leftward(from, to, a), leftward(from, to, b)) > reach
+    or max(leftward(from, to, a), leftward(from, to, b)) < -reach
+}
+
+// How far a point is to the left of a segment's line, times the segment's length.
+pub spec fn leftward(from: Point, to: Point, point: Point) -> Int {
+  (to.x - from.x) * (point.y - from.y) - (to.y - from.y) * (point.x - from.x)
+}
+
+// How many times a closed path goes counterclockwise around a point.
+pub spec fn winding(point: Point, entries: [End], sheet: Sheet) -> Int {
+  range_list(0, entries.size).sum(n => passes_at(n, point, entries, sheet))
+}
+
+// For one scrap, and the bridge to the next.
+pub spec fn passes_at(n: Int, point: Point, entries: [End], sheet: Sheet) -> Int {
+  entry = entries.get(n) else return 0
+  next = entries.get(n + 1) else entries[0]
+  passes(point, sheet.position(entry), sheet.far_position(entry))
+    + passes(point, sheet.far_position(entry), sheet.position(next))
+}
+
+// It's 1 for a side that goes up past the point's right, and -1 for one that goes down there.
+pub spec fn passes(point: Point, from: Point, to: Point) -> Int {
+  if from.y <= point.y < to.y and leftward(from, to, point) > 0 { return 1 }
+  if to.y <= point.y < from.y and leftward(from, to, point) < 0 { -1 } else { 0 }
 }
 
 // A shape may only follow one that it lies within if it reaches as far in all eight directions.

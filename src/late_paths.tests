@@ -1,0 +1,86 @@
+import random
+import ./audit
+import ./drawing { drawn, polygon, scraps_of, sheet_of, square }
+import ./gaps
+import ./plan { Plan }
+import ./tiles { Tiles }
+
+// Cuts these closed paths in order. Each nest is given as the paths of its outer shape, the first
+// of which is its outline, and has nothing listed inside it.
+fn passes_audit(paths: [List<[Int; 4]>], outer_shapes: [List<Int>]) -> Bool {
+  sheet = sheet_of(drawn(paths.flatten()), Tiles.new(2))
+  var rest = scraps_of(sheet), own = List<List<u32>>()
+  for path in paths {
+    own.push(copy rest[..path.size])
+    rest.remove_range(0, path.size)
+  }
+
+  cuts = own.map(scraps => Cut { runs: [scraps.map(scrap => 2 * scrap)], is_closed: true })
+  nests = outer_shapes.map(shape => Nest {
+    outline: own[shape[0]],
+    rest: shape[1..].flat_map(n => copy own[n]),
+    inside: [],
+  })
+
+  audit.check(
+    Plan { open_ends: gaps.open_ends(sheet, cuts), cuts, discards: [], nests },
+    sheet,
+  ) catch flaw {
+    expect flaw == :outer_first
+    return false
+  }
+
+  true
+}
+
+test "a path that waits is caught after one that it stands clear inside, though no nest says so" {
+  var outer = square(0, 0, 1000)
+  if each(false, true) {
+    outer = outer.reversed().map(([x1, y1, x2, y2]) => [x2, y2, x1, y1])
+  }
+
+  inner = square(each(3, 500, 897), each(3, 897), 100)
+  expect passes_audit([inner, outer], [[0]])
+  expect not passes_audit([outer, inner], [[1]])
+  expect not passes_audit([outer, square(2000, 0, 50), inner], [[0], [2]])
+}
+
+test "it may follow a path that it's beside, touches, crosses or is in a pocket of" {
+  cup = polygon([
+    (0, 0),
+    (900, 0),
+    (900, 900),
+    (600, 900),
+    (600, 300),
+    (300, 300),
+    (300, 900),
+    (0, 900),
+  ])
+  (x, y) = each((-500, 0), (2, 100), (250, 500), (400, 500), (400, 198))
+  expect passes_audit([cup, square(x, y, 100)], [[1]])
+  expect not passes_audit([cup, square(400, 197, 100)], [[1]])
+}
+
+test "it may follow a path that's around only a part of its shape" {
+  (outer, inner) = (square(0, 0, 1000), square(400, 400, 100))
+  expect passes_audit([outer, inner, square(500, 500, 900)], [[2, 1]])
+  expect not passes_audit([outer, inner, square(500, 500, 200)], [[2, 1]])
+}
+
+test "it may follow a path that four outer shapes cross, but not three" {
+  count = each(3, 4)
+  paths = [square(0, 0, 1000), square(400, 400, 100)][..]
+    + List.filled_by(count, n => square(10 * n + 10, 10 * n + 10, 1100))
+  expect passes_audit(paths, List.filled_by(count + 1, n => [n + 1])) == (count == 4)
+}
+
+test "one late path is caught among many that only wait" (seed: u64) {
+  var rng = random.new(seed)
+  frames = List.filled_by(rng.between(1, 30), n => square(300 * n, 300 * rng.below(9), 200))
+  var holes = frames.map(frame => square(frame[0][0] + 50, frame[0][1] + 50, 50))
+  others = frames.map(frame => square(frame[0][0] + 220, frame[0][1], 50))
+  late = holes.remove(rng.below(holes.size))
+  waiting = List.filled_by(3 * frames.size, n => List.filled(1, n))
+  expect passes_audit(holes + [late] + frames + others, waiting)
+  expect not passes_audit(holes + frames + others + [late], waiting)
+}
