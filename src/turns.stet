@@ -10,6 +10,7 @@ import ./cuts { Shape }
 import ./enclosures
 import ./ends { End }
 import ./figures { Figure }
+import ./late_paths { Overtaking }
 import ./network { Network }
 import ./plan { Nest }
 import ./sheet { Scrap, Sheet }
@@ -45,11 +46,44 @@ pub fn Schedule.new(
 
   if not closings.is_empty() { return Schedule { closings: closings.values() } }
   search.waits.lift(search.is_excused)
-  Schedule {
-    turns: search.waits.order().map(path => Turn { path, start: search.starts[path] }),
-    nests: List.filled_by(found.size, number => search.nest_of(number)).filter_map(nest => nest),
+  var nests = List.filled_by(found.size, number => search.nest_of(number)).filter_map(nest => nest)
+  order = mended_order(edit search.waits, edit nests, shapes, sheet)
+  Schedule { turns: order.map(path => Turn { path, start: search.starts[path] }), nests }
+}
+
+// Where a mesh's strands cross, its outline can be misjudged, and then a closed path of it doesn't
+// wait for those inside it. Such a path is made to wait by itself, as a nest of its own.
+fn mended_order(
+  edit waits: Waits,
+  edit nests: List<Nest>,
+  shapes: [Shape],
+  sheet: Sheet,
+) -> List<Size> {
+  loop {
+    order = waits.order()
+    if order.size < shapes.size { panic("some paths have to wait for each other") }
+    found = overtakings(order, shapes, nests, sheet)
+    if found.is_empty() { return order }
+    for Overtaking { outer, inners } in found {
+      for inner in inners { waits.add(order[inner], order[outer]) }
+      inside = inners.flat_map(inner => scraps_in(shapes[order[inner]]))
+      nests.push(Nest { outline: scraps_in(shapes[order[outer]]), rest: [], inside })
+    }
   }
 }
+
+fn overtakings(order: [Size], shapes: [Shape], nests: [Nest], sheet: Sheet) -> List<Overtaking> {
+  // This is the usual case, and saves copying the cuts.
+  if order.filter(path => shapes[path].cut.is_closed).is_sorted() { return [] }
+  late_paths.find(
+    order.map(path => copy shapes[path].cut),
+    order.map(path => shapes[path].extent),
+    nests,
+    sheet,
+  )
+}
+
+fn scraps_in(shape: Shape) -> List<Scrap> { shape.cut.runs.flatten().map(entry => entry / 2) }
 
 fn unchanged(path_count: Size) -> Schedule {
   Schedule { turns: List.filled_by(path_count, path => Turn { path, start: Start {} }) }
