@@ -1,14 +1,13 @@
 // The part of the audit that looks at closed paths which have waited past their turn. It works out
 // for itself what they're inside, so it catches a shape that the planner's nests leave out.
 import ./cuts { Cut }
-import ./ends { End }
 import ./extents { Extent }
 import ./finishes
-import ./geometry { Point }
 import ./plan { Nest }
-import ./rules { entries_of, runs_into, stands_clear_inside }
+import ./rules { entries_of, stands_clear_inside }
 import ./sheet { Sheet }
-import ./touches { Stroke, leftward }
+import ./strokes { Stroke }
+import ./unclear { Members }
 
 pub spec fn could_be_inside(inner: Extent, outer: Extent) -> Bool {
   inner.fits_in(outer) and inner.due() < outer.due()
@@ -34,7 +33,37 @@ pub fn find(cuts: [Cut], octagons: [Extent], nests: [Nest], sheet: Sheet) -> Lis
 
   late = late_turns(cuts, octagons)
   if late.is_empty() { return [] }
-  find_among(late, closed_turns(cuts, octagons), cuts, nests, sheet)
+  found = find_among(late, closed_turns(cuts, octagons), cuts, sheet)
+  if found.is_empty() { return [] }
+  without_excused(found, cuts, nests, sheet)
+}
+
+spec fn lists(found: [Overtaking], inner: Int, outer: Int) -> Bool {
+  any each in found { each.outer == outer and each.inners.any(own => own == inner) }
+}
+
+fn without_excused(
+  found: [Overtaking],
+  cuts: [Cut],
+  nests: [Nest],
+  sheet: Sheet,
+) -> List<Overtaking> {
+  claim if result.is_empty() {
+    every each in found {
+      each.outer < cuts.size and every inner in each.inners {
+        inner >= cuts.size or rules.is_unclear(cuts[inner], cuts[each.outer], nests, sheet)
+      }
+    }
+  }
+
+  members = Members.new(nests, sheet)
+  var rest = List<Overtaking>()
+  for Overtaking { outer, inners } in found {
+    clear = unclear.clear_ones(inners, cuts[outer], cuts, nests, members, sheet)
+    if not clear.is_empty() { rest.push(Overtaking { outer, inners: clear }) }
+  }
+
+  rest
 }
 
 // The closed paths that come after a closed one that's due later.
@@ -83,23 +112,17 @@ fn closed_turns(cuts: [Cut], octagons: [Extent]) -> List<Turn> {
   )
 }
 
-spec fn is_in_time(inner: Turn, outer: Turn, cuts: [Cut], nests: [Nest], sheet: Sheet) -> Bool {
-  not (outer.time < inner.time < cuts.size
+spec fn is_overtaken(inner: Turn, outer: Turn, cuts: [Cut], sheet: Sheet) -> Bool {
+  outer.time < inner.time < cuts.size
     and inner.octagon.fits_in(outer.octagon)
-    and stands_clear_inside(cuts[inner.time], cuts[outer.time], nests, sheet))
+    and rules.is_inside(cuts[inner.time], cuts[outer.time], sheet)
 }
 
 // Halves the outer paths, and keeps only the inner ones that could be late for each half.
-fn find_among(
-  inners: [Turn],
-  outers: [Turn],
-  cuts: [Cut],
-  nests: [Nest],
-  sheet: Sheet,
-) -> List<Overtaking> {
-  claim if result.is_empty() {
-    every inner in inners {
-      every outer in outers { is_in_time(inner, outer, cuts, nests, sheet) }
+fn find_among(inners: [Turn], outers: [Turn], cuts: [Cut], sheet: Sheet) -> List<Overtaking> {
+  claim every inner in inners {
+    every outer in outers {
+      if is_overtaken(inner, outer, cuts, sheet) { lists(result, inner.time, outer.time) }
     }
   }
 
@@ -108,14 +131,14 @@ fn find_among(
   suspects = inners.filter(inner => inner.time > first and inner.octagon.nearly_fits_in(whole, 0))
   if suspects.is_empty() { return [] }
   if outers is [outer] {
-    inside = clear_inside(suspects, cuts[outer.time], cuts, nests, sheet)
+    inside = times_inside(suspects, cuts[outer.time], cuts, sheet)
     if inside.is_empty() { return [] }
-    return [Overtaking { outer: outer.time, inners: inside.map(inner => inner.time) }]
+    return [Overtaking { outer: outer.time, inners: inside }]
   }
 
   half = outers.size / 2
-  find_among(suspects, outers[..half], cuts, nests, sheet)
-    + find_among(suspects, outers[half..], cuts, nests, sheet)
+  find_among(suspects, outers[..half], cuts, sheet)
+    + find_among(suspects, outers[half..], cuts, sheet)
 }
 
 // The earliest time, and an octagon around them all.
@@ -132,101 +155,30 @@ fn bounds_of(turns: [Turn]) -> (Size, Extent) {
   (first, whole)
 }
 
-fn clear_inside(
-  inners: [Turn],
-  outer: Cut,
-  cuts: [Cut],
-  nests: [Nest],
-  sheet: Sheet,
-) -> List<Turn> {
+fn times_inside(inners: [Turn], outer: Cut, cuts: [Cut], sheet: Sheet) -> List<Size> {
   claim every inner in inners {
-    if inner.time < cuts.size and stands_clear_inside(cuts[inner.time], outer, nests, sheet) {
-      result.has(inner)
+    if inner.time < cuts.size and rules.is_inside(cuts[inner.time], outer, sheet) {
+      result.has(inner.time)
     }
   }
 
-  outline = Stroke.new(finishes.in_order([outer]), sheet)
-  var inside = List<Turn>()
+  outline = Stroke.new(outer, sheet)
+  var inside = List<Size>()
   for inner in inners {
-    if is_inside(cuts[inner.time], outline, sheet) { inside.push(inner) }
+    if is_inside(cuts[inner.time], outline, sheet) { inside.push(inner.time) }
   }
 
-  if inside.is_empty() { return [] }
-  is_unclear = which_are_unclear(cuts, outer, outline, nests, sheet)
-  inside.filter(inner => not is_unclear[inner.time])
-}
-
-fn which_are_unclear(
-  cuts: [Cut],
-  outer: Cut,
-  outline: Stroke,
-  nests: [Nest],
-  sheet: Sheet,
-) -> List<Bool> {
-  proved require outline.entries == entries_of(outer)
-  claim result.size == cuts.size
-  claim every n, cut in cuts {
-    if result[n] { rules.is_unclear(cut, outer, nests, sheet) }
-  }
-
-  crossing = nests_into(outer, outline, nests, sheet)
-  if crossing.size >= 4 or finishes.which_may_wait([outer], crossing, sheet)[0] {
-    return List.filled(cuts.size, true)
-  }
-
-  finishes.which_may_wait(cuts, crossing, sheet)
+  inside
 }
 
 // A path that doesn't touch the outline is inside it if any of its points is.
 fn is_inside(cut: Cut, outline: Stroke, sheet: Sheet) -> Bool {
-  proved require sheet.is_route_of(outline.route, outline.entries)
+  proved require outline.is_on(sheet)
   claim result
     or entries_of(cut)
       .any(entry => rules.winding(sheet.position(entry), outline.entries, sheet) == 0)
     or entries_of(cut).any(entry => rules.touches(entry, outline.entries, sheet))
 
-  winding(sheet.point(cut.start()), outline, sheet) != 0
+  outline.winding(sheet.point(cut.start()), sheet) != 0
     and outline.find_touch(finishes.in_order([cut]), sheet) is none
-}
-
-fn winding(point: Point, outline: Stroke, sheet: Sheet) -> Int {
-  proved require sheet.is_route_of(outline.route, outline.entries)
-  claim result == rules.winding(point, outline.entries, sheet)
-
-  (route, size) = (outline.route, outline.entries.size)
-  var total = 0
-  for n in 0..size {
-    invariant total == range_list(0, n).sum(k => rules.passes_at(k, point, outline.entries, sheet))
-
-    next = route[if n + 1 < size { 2 * (n + 1) } else { 0 }]
-    total += passes(point, route[2 * n], route[2 * n + 1]) + passes(point, route[2 * n + 1], next)
-  }
-
-  total
-}
-
-fn passes(point: Point, from: Point, to: Point) -> Int {
-  claim result == rules.passes(point, from, to)
-
-  if (from.y <= point.y) == (to.y <= point.y) { return 0 }
-  side = leftward(from, to, point)
-  if from.y < to.y { Int(side > 0) } else { -Int(side < 0) }
-}
-
-// The nests whose outer shapes touch a path, with scraps that aren't its own.
-fn nests_into(cut: Cut, outline: Stroke, nests: [Nest], sheet: Sheet) -> List<Nest> {
-  proved require outline.entries == entries_of(cut)
-  claim result.size <= nests.count(nest => runs_into(nest, cut, sheet))
-  claim every nest in result { nests.has(nest) and runs_into(nest, cut, sheet) }
-
-  own = Set.of(outline.entries.map(entry => entry / 2))
-  var found = List<Nest>()
-  for n, nest in nests {
-    invariant found.size <= nests[..n].count(each => runs_into(each, cut, sheet))
-
-    others = (nest.outline + nest.rest).filter(scrap => not own.has(scrap)).map(scrap => 2 * scrap)
-    if outline.find_touch(others, sheet) is not none { found.push(nest) }
-  }
-
-  found
 }

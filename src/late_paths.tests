@@ -112,3 +112,13 @@ test "so does the fifth of five shapes that cross" {
   around = List.filled_by(5, n => square(-60 + 10 * n, -60 + 10 * n, 80)).flatten()
   expect order_of(hole + around) == [26, 1, 6, 10, 14, 18, 22]
 }
+
+test "an outer path of many scraps is judged by the ones that are near" (seed: u64) {
+  var rng = random.new(seed)
+  corners =
+    List.filled_by(1500, n => (10 * n, if n % 2 == 0 { 0 } else { 1 })) + [(14_990, 900), (0, 900)]
+  var outer = polygon(corners.map(((x, y)) => (y, x)))
+  outer.rotate_left(rng.below(outer.size))
+  (x, y) = (each(-50, 2, 4), rng.between(3, 14_900))
+  expect passes_audit([outer, square(x, y, 40)], [[1]]) == (x < 4)
+}

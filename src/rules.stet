@@ -126,12 +126,16 @@ pub spec fn is_of_outer_shape(scrap: Int, nests: [Nest]) -> Bool {
 }
 
 pub spec fn stands_clear_inside(inner: Cut, outer: Cut, nests: [Nest], sheet: Sheet) -> Bool {
+  is_inside(inner, outer, sheet) and not is_unclear(inner, outer, nests, sheet)
+}
+
+// Both are closed, and the outer winds around the inner without touching it.
+pub spec fn is_inside(inner: Cut, outer: Cut, sheet: Sheet) -> Bool {
   inner.is_closed
     and outer.is_closed
     and entries_of(inner)
       .all(entry => winding(sheet.position(entry), entries_of(outer), sheet) != 0)
     and not entries_of(inner).any(entry => touches(entry, entries_of(outer), sheet))
-    and not is_unclear(inner, outer, nests, sheet)
 }
 
 // These are README.md's limits on meshes and on shapes that cross. One of the two paths is only

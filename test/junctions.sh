@@ -46,3 +46,22 @@ awk 'BEGIN {
 }' > frames
 expect_summary '960,000 segments cut, 0 discarded, 0 closed paths, 320,000 open paths' frames
 awk '$1 == "cut" { frame = int(($5 - 1) / 12); if (frame < last) exit 1; last = frame }' plan
+
+# 10,000 closed paths that wait past a C of 200,000 scraps, in whose pocket they stand.
+awk 'function square(x, y, side) {
+    print x, y, x + side, y; print x + side, y, x + side, y + side
+    print x + side, y + side, x, y + side; print x, y + side, x, y
+  }
+  function corner(n) {
+    n %= 200000; radius = n < 100000 ? 5000 : 4950
+    angle = 0.3 + 0.000056 * (n < 100000 ? n : 199999 - n)
+    return sprintf("%.4f %.4f", radius * cos(angle), radius * sin(angle))
+  }
+  BEGIN {
+    for (k = 0; k < 200000; k++) print corner(k), corner(k + 1)
+    for (k = 0; k < 10000; k++) {
+      left = k % 100 * 40 - 2000; top = int(k / 100) * 40 - 2000
+      square(left, top, 12); square(left + 4, top + 4, 4); print left + 8, top + 4, 20000, top + k % 100 / 10
+    }
+  }' > pocket
+expect_summary '290,000 segments cut, 0 discarded, 10,001 closed paths, 10,000 open paths' pocket
