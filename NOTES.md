@@ -1,9 +1,11 @@
 # Notes
 
 ## Open questions
-1. Should a DXF be refused for a fault in something that isn't cut? For now it isn't: a bad number, a malformed curve, a far point or a block that inserts itself doesn't count in a skipped entity or an unused block.
-2. Is an ARC or ELLIPSE whose two angles are equal a whole turn, or nothing? Programs differ. For now it's a whole turn.
-3. Should an entity that's marked invisible (group 60) be `hidden`? The ticket only names paper space and layers, so for now it's cut.
+1. May a plain list's plan change where it cut a closed path after one that's clearly around it? "Exactly today's answers" clashes there with rule 3 and with the restored check. For now the outer path waits, on just those lists: about 1 in 4,000 random tangles, each with a mesh whose lines cross.
+2. Does a path "stand clear" inside another if it's part of a mesh that runs out across that one, if that one is itself part of a mesh, or if four shapes cross it? For now it doesn't, so those lists keep their plans, in which the outer path may come first.
+3. Should a DXF be refused for a fault in something that isn't cut? For now it isn't: a bad number, a malformed curve, a far point or a block that inserts itself doesn't count in a skipped entity or an unused block.
+4. Is an ARC or ELLIPSE whose two angles are equal a whole turn, or nothing? Programs differ. For now it's a whole turn.
+5. Should an entity that's marked invisible (group 60) be `hidden`? The ticket only names paper space and layers, so for now it's cut.
 
 ## Rules that must always hold
 1. Every segment that I send is cut exactly once, or is listed as discarded with a true reason.
@@ -60,6 +62,6 @@
 - A plane is tilted if it leans by more than one in a billion. A LINE or a 3D POLYLINE has no plane, so it's always cut. A smoothed POLYLINE is cut along its fitted vertices, and not its frame.
 - An arc that's up to 0.000001 radians short of a whole turn, or 0.0001 over, is a whole turn, since files round 2π.
 - A SPLINE that's marked closed, but whose ends are over 0.0001 mm apart, is closed by a straight piece.
-- A curve with the same ends as an earlier one, whose corners are all within 0.0001 mm of that one's, gets its pieces. So does a whole circle or ellipse that's drawn again from another start. A curve that's drawn again in several parts is still cut twice, unless the pieces happen to match.
+- A curve with the same ends as an earlier one, whose corners are all within 0.0001 mm of that one's, gets its pieces. So does a whole circle or ellipse that's drawn again from another start. A curve that's drawn again in several parts, or as an arc and as a SPLINE, is still cut twice, unless the pieces happen to match.
 - Block names ignore case too. In a name that isn't UTF-8, only A to Z do. An INSERT with 0 rows or columns has one.
 - In a `skip` line, each byte of a type that isn't printable ASCII, or is a space, is shown as `?`.

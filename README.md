@@ -1,13 +1,13 @@
 # Cut Path Joiner
 
-`cutjoin` turns artwork made of loose line segments into continuous cuts for a vinyl cutter. It drops doubled strokes, joins ends that are within a tolerance, goes straight on at junctions, finishes inner shapes first, and lists the ends that are still open.
+`cutjoin` turns a DXF drawing, or a list of loose line segments, into continuous cuts for a vinyl cutter. It drops doubled strokes, joins ends that are within a tolerance, goes straight on at junctions, finishes inner shapes first, and lists the ends that are still open.
 
 ## Running it
 Build it with `stet build -o cutjoin`.
 
-    cutjoin [FILE] [--tolerance MM] [--svg FILE]
+    cutjoin [FILE] [--tolerance MM] [--svg FILE] [--units mm|cm|m|in|ft]
 
-The input is FILE, or standard input. Each line is a segment, `x1 y1 x2 y2` in millimeters, separated by spaces, tabs or commas. `#` starts a comment. The tolerance is 0.05 mm unless you set it.
+The input is FILE, or standard input. It's either [a DXF drawing](#dxf-drawings) or a plain list. In a list, each line is a segment, `x1 y1 x2 y2` in millimeters, separated by spaces, tabs or commas. `#` starts a comment. The tolerance is 0.05 mm unless you set it.
 
 ```sh
 cat > letter.txt <<'END'
@@ -49,10 +49,22 @@ The last line goes to standard error. With `--tolerance 0.5`, the outline closes
 | `bridge X Y` | Cut to there, across a near miss. |
 | `open X Y path N line L gap D to X Y` | An open end, and the nearest open end of another segment, D mm away. It stops before `gap` if there's none. |
 | `discard line L REASON` | `zero-length`, `double of line M`, or `speck`: joined to nothing, and no longer than the tolerance. |
+| `skip line L TYPE REASON` | An entity of a DXF that's left out, as `hidden` or `unsupported`. |
 
 `--svg` also saves the paths at true size and in cutting order, with the open ones in red. `--svg /dev/stdout` prints them ahead of the plan. Any other name for the file that the plan is printed to is refused, and so is the input file.
 
-It exits with 0 once the whole plan is written, even if ends are open. It exits with 1 for a bad line, 2 for a bad option or input that can't be read, and 3 if the output can't be written. If its reader stops early, as `head` does, it ends quietly with 141.
+It exits with 0 once the whole plan is written, even if ends are open. It exits with 1 for a bad line or a drawing that's refused, 2 for a bad option or input that can't be read, and 3 if the output can't be written. If its reader stops early, as `head` does, it ends quietly with 141.
+
+## DXF drawings
+The input is a text DXF if its first group, after any byte order mark and 999 comments, is `0`, `SECTION`. Its LINE, LWPOLYLINE, POLYLINE, ARC, CIRCLE, ELLIPSE, SPLINE and INSERT entities are cut, ignoring z and widths. Curves become straight pieces that stay within 0.01 mm of them at their final size, and those are planned just as a list of them would be. A piece's line is that of its entity's type name, or of its outermost INSERT's.
+
+`$INSUNITS` gives the unit: 1 for inches, 2 for feet, 4 for mm, 5 for cm and 6 for m. If it's missing or 0, that's mm. `--units` overrides it, is needed for any other code, and is refused with a plain list. The tolerance and the plan are always in millimeters. The plan keeps the drawing's coordinates, and the SVG negates y so that lettering reads properly.
+
+Each entity that's left out is listed once, after the discards, and is counted in the summary:
+- `hidden`: it's in paper space, or on a layer that's off or frozen. Layer 0 in a block is its INSERT's layer, and a hidden INSERT is skipped whole.
+- `unsupported`: anything else, such as TEXT, ATTRIB, HATCH, a mesh, a tilted plane, a SPLINE with only fit points, or an INSERT of a missing block.
+
+A drawing is refused, with its line named and nothing written, if it's binary, ends before EOF or has an unknown unit code. So is one in which what's to be cut has a bad number, a malformed curve, a block that inserts itself, a point beyond 1 km or over 20 million pieces. NOTES.md has the finer points.
 
 ## Doubles and sharp points
 Two segments are *twins* if both their ends match, in either direction, within the tolerance and within half the shorter one's length. The later twin is dropped as a double, and an exact copy always is. But twins are both cut if they're:
@@ -69,13 +81,15 @@ A *closed shape* is any ring of cut segments, each meeting the next within the t
 All the paths that cut a shape wait for the shapes inside it. A path that cuts both is started so that it finishes the inner one first. Where that can't do it, the inner shape is cut as a closed path of its own, and the knife doesn't go straight on at its junctions. An outline with a gap follows the shapes inside it too. Artwork without a junction is just ordered path by path.
 
 **The limits, where the shapes or "inside" are unclear:**
-- **Shapes that are connected in several places,** like a grid's boxes or circles that share a few scraps, count as one *mesh*. Its outline is finished last, as a closed path of its own if need be. Its paths wait for every other shape within its reach along both axes and both diagonals, so a decal is finished before its box. Within the outline, shapes are only put in order if the mesh has at most 100 areas, nothing in it crosses, and no join has to change. A shape that's around just a part of a mesh doesn't wait for that part.
+- **Shapes that are connected in several places,** like a grid's boxes or circles that share a few scraps, count as one *mesh*. Its outline is finished last, as a closed path of its own if need be. Its paths wait for every other shape within its reach along both axes and both diagonals, so a decal is finished before its box. Within the outline, shapes are only put in order if the mesh has at most 100 areas, nothing in it crosses, and no join has to change. A shape that's around just a part of a mesh doesn't wait for that part. Where a mesh's lines cross, its outline can be misjudged, and then it may not wait. A closed path of it still follows any closed path that stands clear inside it.
 - **Shapes that cross.** One is inside another if it reaches no farther, and the middles of up to eight of its scraps are inside it or within the tolerance of it. Where over four shapes that cross each other are all around a fifth, only the four that are due first are sure to wait for it.
 - **Tiny scraps and slivers.** Ends that weren't joined only meet within half of the longer scrap's length, if that's less than the tolerance. A ring that's on average no wider than the tolerance isn't a shape, unless it's a path of its own. If two ends of an outline only meet by way of a third, it's put in order where that's possible, but it isn't made a path of its own.
 - **Outlines with gaps.** The gap is taken to be a straight line, and each path is taken by itself. Where shapes run together, dropping a double can open them. Circles in 1 mm scraps with 0.01 mm of jitter that touch the inside of another are then out of order about once in a thousand tries.
 
 ## Speed
 On four cores, four million shuffled scraps of lettering (165 MB) take about 0.36 s and 105 MB, with the plan written to a file. A million take 0.12 s and 50 MB. About a fifth of that time goes to the checks below. If some shapes have to be put in order at junctions, as in a weeding frame, it takes about a quarter longer.
+
+A DXF is held in memory whole, and read on one core. A million LINEs take about 0.7 s and 140 MB, and 20 million pieces of circles about 3 s and 1.2 GB.
 
 The input is packed into about 12 bytes a scrap as it's read, and sorted into tiles. Each tile's plain junctions and doubles are settled on a core of their own, where the rules can only come out one way. Only the tangles that are left, such as crossings and sharp points, go through the full rules.
 
@@ -92,8 +106,9 @@ The code that makes a plan isn't proved. Its answer is audited on every run, bef
 - Both ends of every open path are listed.
 - Where the planner found shapes inside an outline, all their segments are cut before the outline's last, whichever paths they fall in. So are the inner segments of a mesh. Finding the shapes, and which is inside which, is only tested: the audit takes the planner's list.
 - No path is cut after one that it lies inside, unless it cuts one of those outer shapes, or the two reach exactly as far along both axes and both diagonals. This is what covers shapes that are paths of their own and have nothing to wait for, which the list leaves out.
+- Even a closed path that does cut one of those shapes is never cut after a closed path that it *stands clear inside*: one that winds around it, and doesn't cross it or come within the tolerance of it along both axes. The audit works that out for itself. The exceptions are the limits above, and go by the planner's list: the outer path is touched by four other listed shapes, or by another part of a listed shape that either path cuts.
 
-These proofs start from the numbers and line counts that were read from each block of the text, and stop at the plan that's handed over to be written.
+These proofs start from the numbers and line counts that were read from each block of the text, and stop at the plan that's handed over to be written. For a DXF they start from its pieces, numbered in order in place of lines.
 
 **Checked on every run, by checks that are only tested:**
 - Of two closed paths that do reach exactly as far, and cut none of those outer shapes, the one that covers less comes first. The audit measures that with the planner's own code, which the tests compare with a separate, plain version.
@@ -110,5 +125,6 @@ These proofs start from the numbers and line counts that were read from each blo
 - That lines go straight on at a junction, even in tiny scraps.
 - That the shapes are found, and so that inner ones are finished first. Generated drawings are judged by the shapes that were drawn: nests with notches, slits and strokes, shapes that share a corner or a side, touching circles that are still closed, and grids with decals. That a decal comes before its own box, and the order within a mesh, aren't audited.
 - That a join is only changed where order won't do, and that paths which needn't wait keep their starts. Only examples test those.
+- All that's particular to DXF: that every entity is cut or listed, that the pieces are within 0.01 mm and meet exactly, that a repeated curve is cut once, and the line numbers that are printed. Generated arcs, ellipses, splines and nested blocks are compared with their textbook formulas, and generated layers and blocks with a plain version of the rules. No drawing from a real CAD program has been tried. test/dxf.sh compares a million LINEs with the same plain list, and runs 20 million pieces.
 - That `--svg` never replaces the artwork or the plan.
 - Reading the text, and writing the plan and the SVG. The quick ways to read and write numbers are compared with plain ones. test/million.sh checks the printed plan for a million scraps against its input, test/lettering.sh runs four million, and test/junctions.sh runs grids and frames.
