@@ -51,11 +51,9 @@ fn stretch_extent(route: [Point], number: Size) -> Extent {
     result.holds(route[n])
   }
 
-  extent = Extent.around(
+  Extent.around(
     route[2 * stretch_size * number..min(2 * stretch_size * (number + 1) + 1, route.size)]
   )
-  prove extent.fits_in(extent)
-  extent
 }
 
 pub fn Stroke.winding(self, point: Point, sheet: Sheet) -> Int {
