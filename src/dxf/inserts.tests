@@ -1,4 +1,3 @@
-import arrays
 import random
 import ../records { Ends }
 import ./dxf
@@ -52,7 +51,9 @@ test "a curve stays close however its blocks are stretched, turned and mirrored"
   )
 
   settings = List.filled_by(rng.between(1, 4), _ => {
-    [base, x, y, wide, tall, turn] = arrays.map([0; 6], _ => 12.0 * rng.float() - 6.0)
+    var numbers = [0.0; 6]
+    for edit number in numbers { number = 12.0 * rng.float() - 6.0 }
+    [base, x, y, wide, tall, turn] = numbers
     Setting {
       base,
       x,

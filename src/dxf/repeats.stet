@@ -3,7 +3,6 @@
 // The planner always drops an exact copy. But two curves with the same ends, whose corners are
 // rounded differently, are a closed sliver to it. And two circles that start in different places
 // may have no corner in common.
-import arrays
 import ../geometry { Point }
 import ../records { Ends }
 import ./pen { max_noise }
@@ -79,7 +78,9 @@ fn shape_of(frame: Placement) -> [Int; 3] {
   area = (xs.x * ys.y - xs.y * ys.x).abs()
   size = (xs.dot(xs) + ys.dot(ys) + 2.0 * area).sqrt()
   if size == 0.0 { return [0; 3] }
-  arrays.map([xs.dot(xs) + area, xs.dot(ys), ys.dot(ys) + area], entry => {
-    (entry / size).round().to_int() else panic("the ellipse is on the sheet")
-  })
+  [quotient(xs.dot(xs) + area, size), quotient(xs.dot(ys), size), quotient(ys.dot(ys) + area, size)]
+}
+
+fn quotient(entry: F64, divisor: F64) -> Int {
+  (entry / divisor).round().to_int() else panic("the ellipse is on the sheet")
 }
