@@ -1,11 +1,8 @@
 # Notes
 
 ## Open questions
-1. May a plain list's plan change where it cut a closed path after one that's clearly around it? "Exactly today's answers" clashes there with rule 3 and with the restored check. For now the outer path waits, on just those lists: about 1 in 4,000 random tangles, each with a mesh whose lines cross.
-2. Does a path "stand clear" inside another if it's part of a mesh that runs out across that one, if that one is itself part of a mesh, or if four shapes cross it? For now it doesn't, so those lists keep their plans, in which the outer path may come first.
-3. Should a DXF be refused for a fault in something that isn't cut? For now it isn't: a bad number, a malformed curve, a far point or a block that inserts itself doesn't count in a skipped entity or an unused block.
-4. Is an ARC or ELLIPSE whose two angles are equal a whole turn, or nothing? Programs differ. For now it's a whole turn.
-5. Should an entity that's marked invisible (group 60) be `hidden`? The ticket only names paper space and layers, so for now it's cut.
+1. With `--nearest`, should a letter's outline be cut before its counter, if its start is nearer? The ticket's words say so, but that breaks rule 3, which it doesn't name. For now rule 3 wins, and the knife goes to the nearest path that needn't wait. That includes README.md's limits: an outline with a gap waits too, and so do a mesh's paths for the shapes in its reach.
+2. With `--nearest`, should a shape wait for an open path inside it, such as a slit, or a counter with a gap? Without the option it does. Rule 3 only names closed shapes, so for now it doesn't.
 
 ## Rules that must always hold
 1. Every segment that I send is cut exactly once, or is listed as discarded with a true reason.
@@ -19,6 +16,7 @@
 9. Nothing in a DXF drawing vanishes unannounced: every entity is cut, discarded or listed as skipped.
 10. A drawing's pieces are at true size, within 0.01 mm of what was drawn, and keep every rule for segments.
 11. An entity's pieces meet exactly, and a closed one ends exactly where it starts. The same curve drawn twice, in either direction, is cut once.
+12. With `--nearest`, I get the very same paths as without it, each cut once.
 
 ## Other rules
 - Numbers are rounded to the nearest 0.000001 mm as they're read, and the rules apply to the rounded ones. They may have an exponent, and have to be within 1 km of zero, which keeps the arithmetic exact.
@@ -47,11 +45,21 @@
 - If that inner shape is a mesh, or its own ends are too far apart to be joined, the outer shape is cut as a closed path of its own instead.
 - A frame's paths wait for the shapes inside it even if its last side would have come late enough anyway. If a path cuts both the frame and one of those shapes, it doesn't wait for another that shares a path with the frame.
 - An outline with a gap waits as a closed one does, if the shapes inside it have to wait or share a path. Any bent open path counts as one.
+- A closed path of a tangled mesh waits for any closed path that stands clear inside it. One doesn't stand clear if it's part of a mesh that runs out across the outer path, if that is itself part of a mesh, or if four shapes cross it.
 - A gap's width is rounded down to 0.000001 mm.
 - The SVG uses a plain list's coordinates as they are, so y points down, and negates a DXF's y. It's saved whole or not at all, before the plan is printed, and `--svg` can't name FILE, or the file that standard input is redirected from. It can't tell if that file comes through a pipe, has been partly read already or is open for writing too.
 - Nor can `--svg` name the file that standard output is redirected to, even through a link or as /dev/stderr. Only /dev/stdout, /dev/fd/1 and /proc/self/fd/1 print the SVG there, ahead of the plan.
 
+## Other rules for `--nearest`
+These take the place of the rules above on which path goes when. Joins, starts and directions are still chosen by those.
+- The knife begins at 0 0, and goes to the nearest start of a path that needn't wait. A tie goes to the path that's earlier without the option. A closed path leaves the knife at its start, even if it ends with a bridge.
+- A path waits for the closed paths that it winds around, with any gap taken as a straight line. It doesn't wait for one in a pocket that it doesn't wind around, unless it's a mesh, or for one that follows it without the option.
+- Where junctions divide shapes among paths, such as a frame's sides, the nearest order is kept if it finishes every inner shape first. If it doesn't, then all such paths on the sheet wait as they do without the option.
+
 ## Other rules for DXF
+- An entity is invisible, and so `hidden`, if its group 60 is the number 1. Any other value there is ignored, as is the group on a VERTEX.
+- A bad number, a malformed curve, a far point or a block that inserts itself doesn't refuse a drawing if it's in a skipped entity or an unused block.
+- An ARC or ELLIPSE whose two angles are equal is a whole turn.
 - Only the final millimeters are rounded, and only they have to be within 1 km of zero, along each axis. An arc's center or a control point may be farther.
 - Where a rule goes by the earlier line, pieces that share a line go by their order. An INSERT's copies go row by row.
 - A far point, or the piece that's one too many, is blamed on the line that the piece would have had. Other faults name their own line.
