@@ -61,7 +61,7 @@ The input is a text DXF if its first group, after any byte order mark and 999 co
 `$INSUNITS` gives the unit: 1 for inches, 2 for feet, 4 for mm, 5 for cm and 6 for m. If it's missing or 0, that's mm. `--units` overrides it, is needed for any other code, and is refused with a plain list. The tolerance and the plan are always in millimeters. The plan keeps the drawing's coordinates, and the SVG negates y so that lettering reads properly.
 
 Each entity that's left out is listed once, after the discards, and is counted in the summary:
-- `hidden`: it's in paper space, or on a layer that's off or frozen. Layer 0 in a block is its INSERT's layer, and a hidden INSERT is skipped whole.
+- `hidden`: it's marked invisible (group 60 is 1), in paper space, or on a layer that's off or frozen. Layer 0 in a block is its INSERT's layer, and a hidden INSERT is skipped whole.
 - `unsupported`: anything else, such as TEXT, ATTRIB, HATCH, a mesh, a tilted plane, a SPLINE with only fit points, or an INSERT of a missing block.
 
 A drawing is refused, with its line named and nothing written, if it's binary, ends before EOF or has an unknown unit code. So is one in which what's to be cut has a bad number, a malformed curve, a block that inserts itself, a point beyond 1 km or over 20 million pieces. NOTES.md has the finer points.

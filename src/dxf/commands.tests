@@ -310,3 +310,33 @@ test "two blocks that insert each other are refused" with scenarios {
     """
   expect_result("", lines_of(words), refused(1, "line 46: a block inserts itself"))
 }
+
+test "invisible entities are skipped, in a block or not" with scenarios {
+  words = """
+    0 SECTION 2 BLOCKS
+    0 BLOCK 2 ARROW 70 0 10 0 20 0
+    0 LWPOLYLINE 60 0 90 3 70 1 10 0 20 0 10 20 20 5 10 0 20 10
+    0 LWPOLYLINE 60 1 90 3 70 1 10 20 20 0 10 0 20 5 10 20 20 10
+    0 ENDBLK 0 ENDSEC
+    0 SECTION 2 ENTITIES
+    0 INSERT 2 ARROW 10 0 20 0
+    0 INSERT 60 1 2 ARROW 10 50 20 0
+    0 TEXT 60 1 10 0 20 0 1 old
+    0 ENDSEC 0 EOF
+    """
+  plan = """
+    path 1 closed
+    move 0 0
+    cut 20 5 line 64
+    cut 0 10 line 64
+    cut 0 0 line 64
+    skip line 36 LWPOLYLINE hidden
+    skip line 72 INSERT hidden
+    skip line 82 TEXT hidden
+    """
+  expect_result(
+    "",
+    lines_of(words),
+    planned(plan, "3 segments cut, 0 discarded, 1 closed path, 0 open paths, 3 skipped"),
+  )
+}

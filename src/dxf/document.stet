@@ -118,10 +118,14 @@ pub fn Document.unit(self) -> Unit {
 
 // In a block, layer 0 is the INSERT's layer. That one is shown, or the block wouldn't be read.
 pub fn Document.hides(self, entity: Record, is_in_block: Bool) -> Bool {
+  if is_invisible(entity) { return true }
   is_in_paper_space = (entity.whole_number(67) else 0) != 0
   layer = entity.text(8) else "0".bytes
   is_in_paper_space or (not (is_in_block and layer == "0") and @hidden_layers.has(key_of(layer)))
 }
+
+// No other value means anything, so not even a bad number there refuses the drawing.
+fn is_invisible(entity: Record) -> Bool { entity.text(60) is some(mark) and mark.to_float() == 1.0 }
 
 // `followers` has a POLYLINE's vertices, or an INSERT's attributes.
 pub data Entity { record: Record, followers: List<Record> = [] }

@@ -26,6 +26,11 @@ test "paper space is hidden, and so is a layer that's off or frozen" {
   expect not is_hidden("8 Bold", section("TABLES", "0 STYLE 2 Bold 70 1"))
 }
 
+test "an entity is invisible if its group 60 is 1, and any other value is ignored" {
+  expect is_hidden(each("60 1", "60 1.0", "8 Locked 67 0 60 1", "60 1 67 bad"), layers)
+  expect not is_hidden(each("60 0", "60 2", "60 -1", "60 bad", "102 \{APP 60 1 102 }"), layers)
+}
+
 test "vertices and attributes go with their entity, with or without a SEQEND" {
   end = each("", "0 SEQEND")
   text = file_of("0 POLYLINE 0 VERTEX 0 VERTEX {end} 0 INSERT 0 ATTRIB {end} 0 TEXT 0 ATTRIB {end}")

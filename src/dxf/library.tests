@@ -14,6 +14,12 @@ test "layer 0 in a block is its insert's, and a hidden insert is skipped whole" 
     == ["18 INSERT hidden", "32 TEXT unsupported", "44 LINE hidden", "56 INSERT hidden"]
 }
 
+test "an invisible insert hides its attributes, and its block isn't read" {
+  blocks = section("BLOCKS", block("A", "0 TEXT 0 LINE 10 bad 0 INSERT 2 A"))
+  expect skips_in(file_of("0 INSERT 2 A 60 1 0 ATTRIB 0 SEQEND", blocks))
+    == ["6 INSERT hidden", "12 ATTRIB hidden"]
+}
+
 test "an insert that's tilted, or whose block is missing, empty or elsewhere, is listed" {
   blocks = block("Full", stroke) + block("Empty", "") + block("Far", "70 4 {stroke}")
   insert = each("2 Full 220 1", "", "2 Other", "2 Empty", "2 Far")
@@ -59,7 +65,7 @@ test "endless copies of nothing take no time, and of something reach the limit" 
 }
 
 // An entity of a generated drawing. A LINE is as many mm long as its line number.
-data Item { kind: Text, layer: Text, target: Int, line: Int }
+data Item { kind: Text, layer: Text, is_invisible: Bool, target: Int, line: Int }
 
 // What becomes of each entity, straight from the rules.
 fn follow(
@@ -71,7 +77,7 @@ fn follow(
 ) {
   for item in items {
     own = if item.layer == "0" { layer } else { item.layer[..] }
-    if own == "Off" {
+    if own == "Off" or item.is_invisible {
       skipped.add("{item.line} {item.kind} hidden")
     } else if item.kind == "LINE" {
       cut.push(item.line)
@@ -92,13 +98,15 @@ test "every entity that's reached is cut each time, or listed once" (seed: u64) 
       item = Item {
         kind,
         layer: ["0", "0", "Cut", "Off"][rng.below(4)],
+        is_invisible: rng.chance(0.1),
         target: rng.between(number + 1, 5),
         line,
       }
 
       own.add(" 0 {kind} 8 {item.layer} 2 B{item.target} 10 {line} 20 0 11 0 21 0")
+      own.add(" 60 {Int(item.is_invisible)}")
       items.push(item)
-      line += 14
+      line += 16
     }
 
     lists.push(items)
