@@ -41,6 +41,11 @@ pub spec fn Cut.finishes_at(self, end: End) -> Bool {
   @runs.flat_map(run => run).last() is some(entry) and end == opposite(entry)
 }
 
+// Where it leaves the knife. A closed cut ends at its start, even if that takes a bridge.
+pub fn Cut.last_point(self, sheet: Sheet) -> Point {
+  sheet.point(if @is_closed { @start() } else { @finish() })
+}
+
 // Where the knife is just before the entry at `index` of a run.
 pub fn Cut.end_before(self, run: Int, index: Int) -> End {
   if index > 0 { return opposite(@runs[run][index - 1]) }

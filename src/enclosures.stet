@@ -1,6 +1,6 @@
 // Works out which figures lie inside which.
 import parallel
-import ./ends { segment_of }
+import ./ends { End, segment_of }
 import ./figures { Figure }
 import ./geometry { Point, Segment, Tolerance }
 import ./network { Network }
@@ -55,13 +55,16 @@ pub fn find(figures: [Figure], network: Network, sheet: Sheet) -> List<List<Size
   insides
 }
 
-// The middles of some scraps that are spread around its outline.
 fn probes_of(figure: Figure, network: Network, sheet: Sheet) -> List<Point> {
-  size = figure.outline.sum(arm => network.strands[segment_of(arm)].entries.size)
+  probes_along(figure.outline.map(arm => network.strands[segment_of(arm)].entries[..]), sheet)
+}
+
+// The middles of some scraps that are spread along these stretches.
+pub fn probes_along(stretches: [[End]], sheet: Sheet) -> List<Point> {
+  size = stretches.sum(entries => entries.size)
   count = min(size, probe_count)
   var probes = List<Point>(), passed = 0
-  for arm in figure.outline {
-    entries = network.strands[segment_of(arm)].entries
+  for entries in stretches {
     while probes.size * size / count < passed + entries.size {
       Segment { from, to, .. } = sheet.segment(entries[probes.size * size / count - passed] / 2)
       probes.push(Point { x: (from.x + to.x) / 2, y: (from.y + to.y) / 2 })
@@ -78,7 +81,7 @@ data Probe { point: Point, owner: Size, winding: Int = 0, is_near: Bool = false 
 
 // A figure is inside if the outline winds around some of its probes, and the rest are within the
 // tolerance of the outline, where jitter may have pushed them over it.
-fn are_inside(points: [List<Point>], outline: [Point], tolerance: Tolerance) -> List<Bool> {
+pub fn are_inside(points: [List<Point>], outline: [Point], tolerance: Tolerance) -> List<Bool> {
   var probes = List<Probe>()
   for owner, own in points {
     for point in own { probes.push(Probe { point, owner }) }

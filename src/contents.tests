@@ -1,0 +1,83 @@
+import random
+import ./drawing { drawn, polygon, scraps_of, sheet_of, square }
+import ./tiles { Tiles }
+
+// For each path, the closed ones that its list leads to. They have to be in the usual order.
+fn closed_inside(paths: [List<[Int; 4]>], meshes: [Size] = []) -> List<List<Size>> {
+  sheet = sheet_of(drawn(paths.flatten()), Tiles.new(0))
+  var rest = scraps_of(sheet), cuts = List<Cut>()
+  for path in paths {
+    entries = rest[..path.size].map(scrap => 2 * scrap)
+    cuts.push(Cut { runs: [entries], is_closed: path[0][..2] == path[path.size - 1][2..] })
+    rest.remove_range(0, path.size)
+  }
+
+  extents = cuts.map(cut => Extent.around(cut.route(sheet)))
+  var reached = List<List<Size>>()
+  for listed in find(cuts, extents, Set.of(meshes), sheet) {
+    all = Set.of(listed + listed.flat_map(inner => copy reached[inner])).keys()
+    reached.push(all.filter(inner => cuts[inner].is_closed).sorted())
+  }
+
+  reached
+}
+
+data Box { left: Int, right: Int, bottom: Int, top: Int, has_gap: Bool }
+
+fn Box.sides(self) -> List<[Int; 4]> {
+  var sides = polygon([(@left, @bottom), (@right, @bottom), (@right, @top), (@left, @top)])
+  sides[3][3] += Int(@has_gap)
+  sides
+}
+
+fn Box.holds(self, inner: Box) -> Bool {
+  @left < inner.left and inner.right < @right and @bottom < inner.bottom and inner.top < @top
+}
+
+test "the lists lead to just the closed boxes inside each, however many cross" (seed: u64) {
+  var rng = random.new(seed)
+  var xs = List.filled_by(80, n => 10 * n), ys = copy xs
+  rng.shuffle(edit xs)
+  rng.shuffle(edit ys)
+  var boxes = List.filled_by(40, n => Box {
+    left: min(xs[n], xs[n + 40]),
+    right: max(xs[n], xs[n + 40]),
+    bottom: min(ys[n], ys[n + 40]),
+    top: max(ys[n], ys[n + 40]),
+    has_gap: rng.chance(0.3),
+  })
+
+  boxes.sort_by(box => box.right)
+  for outer, found in closed_inside(boxes.map(box => box.sides())) {
+    expect found == List<Size>
+      .filled_by(40, n => n)
+      .filter(inner => not boxes[inner].has_gap and boxes[outer].holds(boxes[inner]))
+  }
+}
+
+fn cup() -> List<[Int; 4]> {
+  polygon([(0, 0), (900, 0), (900, 900), (600, 900), (600, 300), (300, 300), (300, 900), (0, 900)])
+}
+
+test "a shape in a pocket is outside, unless that's a mesh's" {
+  paths = [square(400, 400, 100), square(100, 100, 100), cup()]
+  expect closed_inside(paths)[2] == [1]
+  expect closed_inside(paths, meshes: [2])[2] == [0, 1]
+}
+
+test "a shape is found within one that runs out into a pocket" {
+  expect closed_inside([square(100, 100, 50), square(50, 50, 540), cup()]) == [[], [0], [0]]
+}
+
+test "a bent stroke that's inside doesn't bring in what its gap cuts off outside" {
+  stroke = [[100, 800, 100, 100], [100, 100, 800, 100], [800, 100, 800, 800]].list()
+  expect closed_inside([square(400, 400, 100), stroke, cup()]) == [[], [0], []]
+}
+
+test "a shape is inside though it touches, or is clear by less than a nanometer" {
+  diamond = polygon([(0, 50), (50, 0), (100, 50), (50, 100)])
+  expect closed_inside([diamond, square(0, 0, 100)])[1] == [0]
+  (sliver, wedge) =
+    (polygon([(10, 91), (11, 90), (50, 90)]), polygon([(0, 101), (1000, -901), (1000, 101)]))
+  expect closed_inside([sliver, wedge])[1] == [0]
+}
