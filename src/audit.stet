@@ -9,7 +9,7 @@ import ./finishes
 import ./geometry { is_within }
 import ./loose_ends
 import ./nesting { is_extent_of }
-import ./plan { Nest, Plan }
+import ./plan { Nest, Order, Plan }
 import ./rules { are_joinable, entries_of, is_joined_up }
 import ./sheet { Sheet }
 import ./survey { is_sound }
@@ -28,19 +28,19 @@ pub fn check(plan: Plan, sheet: Sheet) {
   claim if succeeds { rules.are_kept(plan, sheet) }
 
   if not accounts.accounts_for(plan, sheet) { fail Flaw.bad_accounts }
-  check_cuts(plan.cuts, sheet, plan.nests)
+  check_cuts(plan.cuts, sheet, plan.nests, plan.order)
   if not finishes.outlines_are_last(plan.cuts, plan.nests, sheet) { fail Flaw.outer_first }
   if not loose_ends.are_listed(plan) { fail Flaw.bad_open_ends }
   if not loose_ends.specks_are_alone(plan, sheet) { fail Flaw.missed_join }
   if loose_ends.has_missed_join(plan, sheet) { fail Flaw.missed_join }
 }
 
-fn check_cuts(cuts: [Cut], sheet: Sheet, nests: [Nest] = []) {
+fn check_cuts(cuts: [Cut], sheet: Sheet, nests: [Nest] = [], order: Order = :usual) {
   claim if succeeds {
     every cut in cuts { rules.joins_are_close(cut, sheet) }
   }
 
-  claim if succeeds { rules.inner_come_first(cuts, nests, sheet) }
+  claim if succeeds { rules.inner_come_first(cuts, nests, order, sheet) }
   claim if succeeds { rules.have_no_copy(rules.all_entries(cuts), sheet) }
 
   (runs, firsts) = runs_of(cuts)
@@ -54,7 +54,7 @@ fn check_cuts(cuts: [Cut], sheet: Sheet, nests: [Nest] = []) {
   proof runs_have_every_entry(cuts, runs, firsts)
   if parallel.map(cuts, cut => has_close_seams(cut, sheet)).has(false) { fail Flaw.wide_join }
   octagons = parallel.filled_by(cuts.size, n => octagon_of(cuts[n], parts[firsts[n]..], sheet))
-  if not nesting.are_in_order(cuts, octagons, nests, sheet) { fail Flaw.outer_first }
+  if not nesting.are_in_order(cuts, octagons, nests, order, sheet) { fail Flaw.outer_first }
 }
 
 // `parts` starts with the extent of each of the cut's runs.

@@ -118,6 +118,26 @@ test "a shape that's finished after a frame of several paths is caught" {
   expect check(job, sheet) fails :outer_first
 }
 
+test "the nearest order may cut a neighbor or an open path late, but not a hole or a panel" {
+  sheet = sheet_of(drawn(square(0, 0, 100) + square(each(10, -50), 10, 20)), Tiles.new(0))
+  scraps = scraps_of(sheet)
+  is_closed = each(false, true)
+  cuts = [
+    Cut { runs: [scraps[..4].map(scrap => 2 * scrap)], is_closed: true },
+    Cut { runs: [scraps[4..].map(scrap => 2 * scrap)], is_closed },
+  ]
+
+  expect check_cuts(cuts, sheet) fails :outer_first
+  if is_closed and sheet.point(cuts[1].start()).x > 0 {
+    expect check_cuts(cuts, sheet, order: :nearest) fails :outer_first
+  } else {
+    expect check_cuts(cuts, sheet, order: :nearest) succeeds
+  }
+
+  (job, framed) = framed_panel([3, 1, 0, 2, 4])
+  expect check(Plan { ..job, order: :nearest }, framed) fails :outer_first
+}
+
 test "only the paths of a nest's outer shape may wait" {
   var (job, sheet) = framed_panel([4, 3, 1, 0, 2])
   _ = job.nests[0].outline.remove(each(0..4))

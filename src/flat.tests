@@ -31,12 +31,12 @@ pub data Discard { line: Int, reason: Reason }
 
 pub type Reason = zero_length | double_of(line: Int) | speck
 
-pub fn make(input: [Segment], tolerance: Tolerance) -> Plan {
-  of_sheet(sheet_of(input, Tiles.new(tolerance)))
+pub fn make(input: [Segment], tolerance: Tolerance, order: plan.Order = :usual) -> Plan {
+  of_sheet(sheet_of(input, Tiles.new(tolerance)), order)
 }
 
-pub fn of_sheet(sheet: Sheet) -> Plan {
-  job = plan.make(sheet)
+pub fn of_sheet(sheet: Sheet, order: plan.Order = :usual) -> Plan {
+  job = plan.make(sheet, order)
   gone = Set.of(job.discards.filter(dropped => dropped.why != :speck).map(dropped => dropped.scrap))
   kept = scraps_of(sheet).filter(scrap => not gone.has(scrap))
   var ends = Map<End, End>()

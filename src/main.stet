@@ -20,6 +20,7 @@ data Options {
   tolerance: Millimeters = Millimeters { nanometers: 50_000 },  // join ends this close together
   svg: cli.File?,  // also save the paths as an SVG, with the open ones in red
   units: Units?,  // read a DXF in mm, cm, m, in or ft, whatever it says
+  nearest: Bool,  // go to the nearest path next, but still finish inner shapes first
 }
 
 Options is cli.Cli {
@@ -60,7 +61,10 @@ type Failure = bad_artwork(Text) | bad_usage(Text) | read_failed(Text) | write_f
 
 fn run(options: Options) {
   // The rules take their tolerance from the sheet, so it has to be the one that was asked for.
-  claim before plan.make(given) { given.tiles.tolerance == options.tolerance.nanometers }
+  claim before plan.make(given, _) { given.tiles.tolerance == options.tolerance.nanometers }
+
+  // They ask less of the nearest order, so that has to have been asked for too.
+  claim before plan.make(_, wanted) { (wanted == :nearest) == options.nearest }
 
   if would_overwrite_artwork(options) { fail Failure.bad_usage("--svg names the input file") }
   if would_overwrite_plan(options) {
@@ -77,7 +81,7 @@ fn run(options: Options) {
     }
   }
 
-  job = plan.make(sheet)
+  job = plan.make(sheet, if options.nearest { :nearest } else { :usual })
   if options.svg is some(file) {
     io.save_or_print(file.path(), add => svg.write(job, sheet, origin, add)) catch e {
       fail Failure.write_failed("{e}")

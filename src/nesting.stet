@@ -6,7 +6,7 @@ import ./ends { End }
 import ./extents { Extent, Span, inner_is_due_first }
 import ./finishes
 import ./late_paths { could_be_inside }
-import ./plan { Nest }
+import ./plan { Nest, Order }
 import ./rules { entries_of, lies_within, stays_behind, surrounds }
 import ./sheet { Sheet }
 
@@ -26,12 +26,22 @@ pub proof fn runs_make_up_a_cut(cut: Cut, parts: [Extent], whole: Extent, sheet:
   claim is_extent_of(whole, entries_of(cut), sheet)
 }
 
-pub fn are_in_order(cuts: [Cut], octagons: [Extent], nests: [Nest], sheet: Sheet) -> Bool {
+pub fn are_in_order(
+  cuts: [Cut],
+  octagons: [Extent],
+  nests: [Nest],
+  order: Order,
+  sheet: Sheet,
+) -> Bool {
   proved require octagons.size == cuts.size
   proved require every n, cut in cuts { is_extent_of(octagons[n], entries_of(cut), sheet) }
-  claim if result { rules.inner_come_first(cuts, nests, sheet) }
+  claim if result { rules.inner_come_first(cuts, nests, order, sheet) }
 
-  may_wait = finishes.which_may_wait(cuts, nests, sheet)
+  may_wait = match order {
+    :usual => finishes.which_may_wait(cuts, nests, sheet)
+    :nearest => List.filled(cuts.size, true)
+  }
+
   if not are_due_in_order(octagons, may_wait) { return false }
   if not late_paths.find(cuts, octagons, nests, sheet).is_empty() { return false }
   prove every later in 0..cuts.size {

@@ -7,6 +7,7 @@ import ./ends { End }
 import ./gaps { OpenEnd }
 import ./geometry { is_within }
 import ./loops
+import ./nearest
 import ./order
 import ./rules
 import ./runs { Joined }
@@ -23,21 +24,27 @@ pub data Plan {
   discards: List<Dropped>,
   // What the order has to respect, where it isn't enough to order whole paths.
   nests: List<Nest> = [],
+  order: Order = :usual,
 }
+
+// The usual order goes along the roll. In both, inner shapes come first.
+pub type Order = usual | nearest
 
 // A shape, whichever paths cut it, and the closed shapes that were found inside it. `rest` has any
 // scraps of its own that aren't on its outline, such as the inner lines of a grid.
 pub data Nest { outline: List<Scrap>, rest: List<Scrap>, inside: List<Scrap> }
 
-pub fn make(sheet: Sheet) -> Plan {
-  claim rules.are_kept(result, sheet)
+pub fn make(sheet: Sheet, wanted: Order = :usual) -> Plan {
+  claim rules.are_kept(result, sheet) and result.order == wanted
 
-  plan = draft(sheet)
+  plan = draft(sheet, wanted)
   audit.check(plan, sheet) catch flaw { panic("the plan {flaw.message}") }
   plan
 }
 
-fn draft(sheet: Sheet) -> Plan {
+fn draft(sheet: Sheet, wanted: Order) -> Plan {
+  claim result.order == wanted
+
   joined = stitching.join(sheet)
   var groups = take joined.discards, pinned = Set<End>()
   var shapes = cuts.trace(sheet, take joined.runs, joined.partners)
@@ -49,9 +56,16 @@ fn draft(sheet: Sheet) -> Plan {
     if schedule.closings.is_empty() {
       groups.push(specks.map(speck => Dropped { scrap: speck.cut.start() / 2, why: :speck }))
       dropped = discards.sorted_by_line(groups, sheet)
-      ordered = schedule.turns.map(turn => turn.start.applied_to(shapes[turn.path].take_out().cut))
+      var ordered =
+        schedule.turns.map(turn => turn.start.applied_to(shapes[turn.path].take_out().cut))
+      if wanted == :nearest {
+        extents = schedule.turns.map(turn => shapes[turn.path].extent)
+        ordered = nearest.reorder(ordered, extents, schedule, sheet)
+      }
+
       open_ends = gaps.open_ends(sheet, ordered)
-      return Plan { cuts: ordered, open_ends, discards: dropped, nests: take schedule.nests }
+      nests = take schedule.nests
+      return Plan { cuts: ordered, open_ends, discards: dropped, nests, order: wanted }
     }
 
     for closing in schedule.closings {

@@ -4,7 +4,7 @@ import ./discards { Dropped }
 import ./ends { End }
 import ./extents { Extent }
 import ./geometry { Point, Segment, no_farther, squared_gap }
-import ./plan { Nest, Plan }
+import ./plan { Nest, Order, Plan }
 import ./sheet { Sheet }
 
 pub spec fn are_kept(plan: Plan, sheet: Sheet) -> Bool {
@@ -14,7 +14,7 @@ pub spec fn are_kept(plan: Plan, sheet: Sheet) -> Bool {
     and specks_are_alone(plan, sheet)
     and open_ends_are_listed(plan)
     and plan.nests.all(nest => outline_is_last(nest, all_entries(plan.cuts)))
-    and inner_come_first(plan.cuts, plan.nests, sheet)
+    and inner_come_first(plan.cuts, plan.nests, plan.order, sheet)
     and have_no_copy(all_entries(plan.cuts), sheet)
 }
 
@@ -103,13 +103,13 @@ pub spec fn is_cut_by(scrap: Int, deadline: Int, entries: [End]) -> Bool {
   any time in 0..entries.size { time <= deadline and entries[time] / 2 == scrap }
 }
 
-// Whole paths go from the inside out too, except that one may wait for the shapes in a nest. Even
-// then, it never follows a closed path that it stands clear inside.
-pub spec fn inner_come_first(cuts: [Cut], nests: [Nest], sheet: Sheet) -> Bool {
+// Whole paths go from the inside out too, except that one may wait for the shapes in a nest, or for
+// the knife to come near. Even then, it never follows a closed path that it stands clear inside.
+pub spec fn inner_come_first(cuts: [Cut], nests: [Nest], order: Order, sheet: Sheet) -> Bool {
   every later in 0..cuts.size {
     every earlier in 0..later {
       may_follow(entries_of(cuts[later]), entries_of(cuts[earlier]), sheet)
-        or (may_wait(cuts[later], nests)
+        or ((order == :nearest or may_wait(cuts[later], nests))
           and not stands_clear_inside(cuts[later], cuts[earlier], nests, sheet))
     }
   }

@@ -4,6 +4,7 @@ import math { tau }
 import random
 import ./drawing { boxes, drawn, polygon, square, squared }
 import ./flat
+import ./plan { Order }
 
 const default_tolerance = 50_000
 
@@ -65,7 +66,7 @@ fn times_of(job: flat.Plan) -> Map<Int, Int> {
   times
 }
 
-// Jitters, reverses and shuffles the pieces, and plans them.
+// Jitters, reverses and shuffles the pieces, and plans them in each order.
 fn scrambled_plan<T: Plain>(
   edit pieces: [(T, [Int; 4])],
   jitter: Int,
@@ -77,7 +78,16 @@ fn scrambled_plan<T: Plain>(
   }
 
   rng.shuffle(edit pieces)
-  flat.make(drawn(pieces.map(piece => piece.1)), default_tolerance)
+  order = each(Order.all)
+  if order == :nearest {
+    // This has the knife come from any side, and not just from the middle.
+    shift = List.filled_by(2, _ => rng.between(-1000, 1000) * 10.pow(rng.between(3, 8)))
+    for edit piece in pieces {
+      for n, edit number in piece.1 { number += shift[n % 2] }
+    }
+  }
+
+  flat.make(drawn(pieces.map(piece => piece.1)), default_tolerance, order)
 }
 
 // When the last of each owner's pieces is cut.

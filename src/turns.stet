@@ -20,7 +20,20 @@ import ./waits { Waits }
 pub data Turn { path: Size, start: Start }
 
 // If there are closings, they have to be made, and the rest is of no use.
-pub data Schedule { turns: List<Turn> = [], nests: List<Nest> = [], closings: List<Closing> = [] }
+pub data Schedule {
+  turns: List<Turn> = [],
+  nests: List<Nest> = [],
+  closings: List<Closing> = [],
+  // It's none if ordering whole paths was enough.
+  grounds: Grounds? = none,
+}
+
+// What the turns were worked out from. The paths are numbered as the shapes were.
+pub data Grounds {
+  figures: List<Figure>,
+  // In any order that keeps these, the same starts finish the inner figures first.
+  waits: Waits,
+}
 
 // The shapes are in the order of whole paths. `pinned` is as for `Closing.of`.
 pub fn Schedule.new(
@@ -48,7 +61,9 @@ pub fn Schedule.new(
   search.waits.lift(search.is_excused)
   var nests = List.filled_by(found.size, number => search.nest_of(number)).filter_map(nest => nest)
   order = mended_order(edit search.waits, edit nests, shapes, sheet)
-  Schedule { turns: order.map(path => Turn { path, start: search.starts[path] }), nests }
+  turns = order.map(path => Turn { path, start: search.starts[path] })
+  waits = take search.waits
+  Schedule { turns, nests, grounds: Grounds { figures: found, waits } }
 }
 
 // Where a mesh's strands cross, its outline can be misjudged, and then a closed path of it doesn't

@@ -49,8 +49,10 @@ pub fn Waits.gates(self, figure: Size) -> [Size; 2] {
 
 pub fn Waits.owner_of(self, gate: Size) -> Size { (gate - @path_count - @figure_count) / 2 }
 
+pub fn Waits.node_count(self) -> Size { @path_count + 3 * @figure_count }
+
 pub fn Waits.graph(self) -> Graph {
-  Graph.from_edges(@path_count + 3 * @figure_count, @edges) else panic("the nodes are in range")
+  Graph.from_edges(@node_count(), @edges) else panic("the nodes are in range")
 }
 
 // Takes away the gates of these figures.

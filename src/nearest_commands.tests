@@ -1,0 +1,259 @@
+// These tests run the real main with --nearest, on a simulated machine.
+import server/scenarios { CommandResult, run_command }
+import ./dxf/samples { lines_of }
+import ./main
+
+// The summary has to be the one that it gives without the option.
+fn expect_plan(options: Str, input: Str, plan: Str) {
+  scenarios.run(main.main, autostart: false, files: [("in", input)], () => {
+    expected = CommandResult { stdout: "{plan}\n", stderr: run_command("in {options}").stderr }
+    expect run_command("--nearest in {options}") == expected
+    expect run_command("--nearest {options}", input: input) == expected
+  })
+}
+
+test "the knife goes along one row and back along the next" with scenarios {
+  input = """
+    0 0 10 0
+    10 0 5 10
+    5 10 0 0
+    20 0 30 0
+    30 0 25 10
+    25 10 20 0
+    40 0 50 0
+    50 0 45 10
+    45 10 40 0
+    5 200 15 200
+    15 200 10 210
+    10 210 5 200
+    25 200 35 200
+    35 200 30 210
+    30 210 25 200
+    """
+  plan = """
+    path 1 closed
+    move 0 0
+    cut 10 0 line 1
+    cut 5 10 line 2
+    cut 0 0 line 3
+    path 2 closed
+    move 20 0
+    cut 30 0 line 4
+    cut 25 10 line 5
+    cut 20 0 line 6
+    path 3 closed
+    move 40 0
+    cut 50 0 line 7
+    cut 45 10 line 8
+    cut 40 0 line 9
+    path 4 closed
+    move 25 200
+    cut 35 200 line 13
+    cut 30 210 line 14
+    cut 25 200 line 15
+    path 5 closed
+    move 5 200
+    cut 15 200 line 10
+    cut 10 210 line 11
+    cut 5 200 line 12
+    """
+  expect_plan("", input, plan)
+  usual = """
+    path 1 closed
+    move 0 0
+    cut 10 0 line 1
+    cut 5 10 line 2
+    cut 0 0 line 3
+    path 2 closed
+    move 5 200
+    cut 15 200 line 10
+    cut 10 210 line 11
+    cut 5 200 line 12
+    path 3 closed
+    move 20 0
+    cut 30 0 line 4
+    cut 25 10 line 5
+    cut 20 0 line 6
+    path 4 closed
+    move 25 200
+    cut 35 200 line 13
+    cut 30 210 line 14
+    cut 25 200 line 15
+    path 5 closed
+    move 40 0
+    cut 50 0 line 7
+    cut 45 10 line 8
+    cut 40 0 line 9
+    """
+  scenarios.run(main.main, autostart: false, () => {
+    expect run_command("", input: input).stdout == "{usual}\n"
+  })
+}
+
+test "it goes on from an open path's far end, and the open ends are listed in the new order"
+    with scenarios {
+  input = """
+    0 0 100 0
+    10 20 30 20
+    105 10 140 10
+    90 60 120 60
+    100 0 0 0
+    """
+  plan = """
+    path 1 open
+    move 0 0
+    cut 100 0 line 1
+    path 2 open
+    move 105 10
+    cut 140 10 line 3
+    path 3 open
+    move 90 60
+    cut 120 60 line 4
+    path 4 open
+    move 10 20
+    cut 30 20 line 2
+    open 0 0 path 1 line 1 gap 22.360679 to 10 20
+    open 100 0 path 1 line 1 gap 11.180339 to 105 10
+    open 105 10 path 2 line 3 gap 11.180339 to 100 0
+    open 140 10 path 2 line 3 gap 41.231056 to 100 0
+    open 90 60 path 3 line 4 gap 52.201532 to 105 10
+    open 120 60 path 3 line 4 gap 52.201532 to 105 10
+    open 10 20 path 4 line 2 gap 22.360679 to 0 0
+    open 30 20 path 4 line 2 gap 36.055512 to 0 0
+    discard line 5 double of line 1
+    """
+  expect_plan("", input, plan)
+}
+
+test "a tie goes to the path that is earlier without the option" with scenarios {
+  input = """
+    30 40 30 45
+    0 50 0 55
+    -48 14 -48 19
+    """
+  plan = """
+    path 1 open
+    move -48 14
+    cut -48 19 line 3
+    path 2 open
+    move 0 50
+    cut 0 55 line 2
+    path 3 open
+    move 30 40
+    cut 30 45 line 1
+    open -48 14 path 1 line 3 gap 60 to 0 50
+    open -48 19 path 1 line 3 gap 57.140178 to 0 50
+    open 0 50 path 2 line 2 gap 30.413812 to 30 45
+    open 0 55 path 2 line 2 gap 31.622776 to 30 45
+    open 30 40 path 3 line 1 gap 31.622776 to 0 50
+    open 30 45 path 3 line 1 gap 30.413812 to 0 50
+    """
+  expect_plan("", input, plan)
+}
+
+test "distance is measured in a straight line" with scenarios {
+  input = """
+    -60 0 -50 0
+    -50 0 -55 10
+    -55 10 -60 0
+    0 48 10 48
+    10 48 5 58
+    5 58 0 48
+    30 30 40 30
+    40 30 35 40
+    35 40 30 30
+    38 -38 48 -38
+    48 -38 43 -28
+    43 -28 38 -38
+    """
+  plan = """
+    path 1 closed
+    move 30 30
+    cut 40 30 line 7
+    cut 35 40 line 8
+    cut 30 30 line 9
+    path 2 closed
+    move 0 48
+    cut 10 48 line 4
+    cut 5 58 line 5
+    cut 0 48 line 6
+    path 3 closed
+    move -60 0
+    cut -50 0 line 1
+    cut -55 10 line 2
+    cut -60 0 line 3
+    path 4 closed
+    move 38 -38
+    cut 48 -38 line 10
+    cut 43 -28 line 11
+    cut 38 -38 line 12
+    """
+  expect_plan("", input, plan)
+}
+
+test "a tolerance still closes a path with a bridge" with scenarios {
+  input = """
+    0 0 10 0
+    10 0 5 8
+    5 8 0.2 0
+    3 90 13 90
+    13 90 8 100
+    8 100 3 90
+    30 0 40 0
+    40 0 35 10
+    35 10 30 0
+    """
+  plan = """
+    path 1 closed
+    move 0 0
+    cut 10 0 line 1
+    cut 5 8 line 2
+    cut 0.2 0 line 3
+    bridge 0 0
+    path 2 closed
+    move 30 0
+    cut 40 0 line 7
+    cut 35 10 line 8
+    cut 30 0 line 9
+    path 3 closed
+    move 3 90
+    cut 13 90 line 4
+    cut 8 100 line 5
+    cut 3 90 line 6
+    """
+  expect_plan("-t 0.5", input, plan)
+}
+
+test "a drawing's copies are reordered too" with scenarios {
+  words = """
+    0 SECTION 2 HEADER 9 $INSUNITS 70 5 0 ENDSEC
+    0 SECTION 2 BLOCKS 0 BLOCK 2 D 70 0 10 0 20 0
+    0 LWPOLYLINE 90 3 70 1 10 0 20 0 10 1 20 0 10 0.5 20 1 0 ENDBLK 0 ENDSEC
+    0 SECTION 2 ENTITIES 0 INSERT 2 D 10 1 20 1 70 2 71 2 44 2 45 10
+    0 TEXT 10 0 20 0 1 proof 0 ENDSEC 0 EOF
+    """
+  plan = """
+    path 1 closed
+    move 10 10
+    cut 20 10 line 52
+    cut 15 20 line 52
+    cut 10 10 line 52
+    path 2 closed
+    move 30 10
+    cut 40 10 line 52
+    cut 35 20 line 52
+    cut 30 10 line 52
+    path 3 closed
+    move 30 110
+    cut 40 110 line 52
+    cut 35 120 line 52
+    cut 30 110 line 52
+    path 4 closed
+    move 10 110
+    cut 20 110 line 52
+    cut 15 120 line 52
+    cut 10 110 line 52
+    skip line 68 TEXT unsupported
+    """
+  expect_plan("", lines_of(words), plan)
+}
