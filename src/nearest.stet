@@ -41,6 +41,10 @@ fn choose_order(cuts: [Cut], extents: [Extent], schedule: Schedule, sheet: Sheet
   meshes = grounds.figures.filter(figure => figure.form == :mesh and figure.is_own_path)
   whole =
     waits_of_whole_paths(cuts, extents, Set.of(meshes.map(mesh => numbers[mesh.paths[0]])), sheet)
+
+  // Only a frame's last side has to wait, so the usual waits ask too much if all goes well without.
+  eager = tour(cuts, whole.and_also(grounds.waits_of_meshes(), numbers), sheet)
+  if grounds.allow(eager.map(number => schedule.turns[number])) { return eager }
   tour(cuts, whole.and_also(grounds.waits, numbers), sheet)
 }
 

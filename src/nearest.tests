@@ -1,6 +1,9 @@
-import ./drawing { SmallTolerance, drawn, polygon, square, tangle }
+import graph
+import random
+import ./drawing { SmallTolerance, boxes, drawn, overshot_square, polygon, square, squared, tangle }
+import ./ends { opposite, point_of }
 import ./flat
-import ./geometry { Segment }
+import ./geometry { Point, Segment }
 
 // Each path's earliest line, in the order of the plan.
 fn first_lines(rows: [[Int; 4]]) -> List<Int> {
@@ -46,4 +49,142 @@ fn expect_same_paths(input: [Segment], tolerance: Int) {
 
 test "any tangle keeps its paths, gaps and discards" (seed: u64, tolerance: SmallTolerance) {
   expect_same_paths(tangle(seed), tolerance)
+}
+
+test "a frame's sides only wait if the nearest order would finish it before its panel" {
+  frame = overshot_square(0, 0, 100)
+  expect first_lines(frame + square(80, 5, 10)) == [10, 7, 13, 4, 1]
+
+  // One side of this panel is part of a stroke that starts far away.
+  stroke = [[-900, 45, 45, 45], [55, 45, 60, 45]]
+  expect first_lines(frame + square(45, 45, 10) + stroke) == [14, 13, 4, 7, 10, 1]
+}
+
+test "a grid's lines wait for its decals" {
+  expect first_lines(square(250, 250, 10) + boxes(3, 3, 100))[0] == 1
+}
+
+// The ticket's rule by itself, which tries every path and knows nothing of shapes.
+fn plain_order(usual: flat.Plan) -> List<flat.Cut> {
+  var left = copy usual.cuts, ordered = List<flat.Cut>(), knife = Point { x: 0, y: 0 }
+  while left.find_min_by(cut => squared(knife, point_of(usual.segments, cut.start()))) is some(n) {
+    cut = left.remove(n)
+    last = if cut.is_closed { cut.start() } else { opposite(cut.entries[cut.entries.size - 1]) }
+    knife = point_of(usual.segments, last)
+    ordered.push(cut)
+  }
+
+  ordered
+}
+
+// These drawings run along the sides of square cells, and keep off the outermost cells.
+const cells_across = 12
+const cell = 10
+
+// The lowest corner of the cells.
+fn random_corner(edit rng: random.Rng) -> Point {
+  Point { x: rng.between(-200, 100), y: rng.between(-200, 100) }
+}
+
+// Splits level and upright lines, which are given in cells, into the cells' sides.
+fn on_cells(lines: [[Int; 4]], corner: Point) -> List<Segment> {
+  var sides = Set<[Int; 4]>()
+  for [x1, y1, x2, y2] in lines {
+    for x in min(x1, x2)..max(x1, x2) { sides.add([x, y1, x + 1, y1]) }
+    for y in min(y1, y2)..max(y1, y2) { sides.add([x1, y, x1, y + 1]) }
+  }
+
+  drawn(sides.map(([x1, y1, x2, y2]) => {
+    [corner.x + cell * x1, corner.y + cell * y1, corner.x + cell * x2, corner.y + cell * y2]
+  }))
+}
+
+// The two cells beside a side that was drawn rightward or upward.
+fn cells_beside(side: Segment, corner: Point) -> (Size, Size) {
+  own = (side.from.y - corner.y) / cell * cells_across + (side.from.x - corner.x) / cell
+  (own, own - if side.from.y == side.to.y { cells_across } else { 1 })
+}
+
+// The harm, whatever the paths and shapes are: a cut that parts two pieces of vinyl, when both have
+// come loose from the sheet already. It works backward, and joins up the cells.
+fn cuts_loose_vinyl(cuts: [flat.Cut], segments: [Segment], corner: Point) -> Bool {
+  var pieces = graph.UnionFind.new()
+  cut_sides = Set.of(segments.map(side => cells_beside(side, corner)))
+  for own in 1..cells_across * cells_across {
+    for other in [own - 1, own - cells_across] {
+      if other >= 0 and not cut_sides.has((own, other)) { _ = pieces.union(own, other) }
+    }
+  }
+
+  finished = pieces.labels(cells_across * cells_across)
+  for entry in reverse cuts.flat_map(cut => cut.entries) {
+    (a, b) = cells_beside(segments[entry / 2], corner)
+    _ = pieces.union(a, b)
+    if finished[a] != finished[b] and pieces.find(a) != pieces.find(0) { return true }
+  }
+
+  false
+}
+
+fn random_square(edit rng: random.Rng) -> List<[Int; 4]> {
+  side = rng.between(1, cells_across - 2)
+  square(rng.between(1, cells_across - 1 - side), rng.between(1, cells_across - 1 - side), side)
+}
+
+test "the nearest order cuts no vinyl that's loose, unless the usual one does" (seed: u64) {
+  var rng = random.new(seed), lines = List<[Int; 4]>()
+  for _ in 0..rng.between(1, 6) { lines.extend(random_square(edit rng)) }
+  for _ in 0..rng.below(4) { lines.push(random_square(edit rng)[rng.below(4)]) }
+  corner = random_corner(edit rng)
+  input = on_cells(lines, corner)
+  (usual, job) = (flat.make(input, 0), flat.make(input, 0, :nearest))
+  expect cuts_loose_vinyl(usual.cuts, input, corner)
+    or not cuts_loose_vinyl(job.cuts, input, corner)
+}
+
+test "a path that crosses itself at junctions waits for a shape in the pocket that it shuts" {
+  outside = [(6, 6), (6, 10), (1, 10), (1, 1), (10, 1), (10, 9), (5, 9), (5, 7)]
+  lines = polygon(outside[..] + [(8, 7), (8, 3), (3, 3), (3, 6)]) + square(4, 4, 1)
+  job = flat.make(on_cells(lines, Point { x: each(0, -60), y: each(0, -90) }), 0, :nearest)
+  expect job.cuts.map(cut => cut.entries.size) == [4, 60]
+}
+
+// Lines that all cross: a frame with squares in it or beside it, or else an empty grid.
+fn random_grid(edit rng: random.Rng) -> List<[Int; 4]> {
+  var lines = List<[Int; 4]>()
+  is_frame = rng.chance(0.5)
+  for at in 2..=10 {
+    if is_frame and at is not 2 | 8 { continue }
+    if is_frame or rng.chance(0.4) { lines.push([1, at, 11, at]) }
+    if is_frame or rng.chance(0.4) { lines.push([at, 1, at, 11]) }
+  }
+
+  for x in [3, 6, 9] {
+    for y in [3, 6, 9] {
+      if is_frame and rng.chance(0.3) { lines.extend(square(x, y, 1)) }
+    }
+  }
+
+  lines
+}
+
+test "frames and grids get just the ticket's order, wherever that does no harm" (seed: u64) {
+  var rng = random.new(seed)
+  corner = random_corner(edit rng)
+  input = on_cells(random_grid(edit rng), corner)
+  (plain, job) = (plain_order(flat.make(input, 0)), flat.make(input, 0, :nearest))
+  expect not cuts_loose_vinyl(job.cuts, input, corner)
+  expect job.cuts == plain or cuts_loose_vinyl(plain, input, corner)
+}
+
+test "so do strokes and decals that hold nothing" (seed: u64) {
+  var rng = random.new(seed), rows = List<[Int; 4]>()
+  for n in 0..100 {
+    (x, y) = (10 * (n % 10) - 50, 10 * (n / 10) - 50)
+    if rng.chance(0.5) {
+      rows.extend(square(x, y, rng.between(1, 9))[..rng.between(1, 4)])
+    }
+  }
+
+  expect flat.make(drawn(rows), 0, :nearest).cuts == plain_order(flat.make(drawn(rows), 0))
 }

@@ -86,6 +86,14 @@ pub fn Vinyl.start_for(self, path: Size, network: Network) -> Start? {
   Start { skipped: network.strands[forward[try @way_round(forward)]].start, is_reversed: true }
 }
 
+// Whether the path can be mended now, if it has this start.
+pub fn Vinyl.can_mend(self, path: Size, start: Start, network: Network) -> Bool {
+  var strands = network.strands_of(path)
+  strands.rotate_left(strands.count(strand => network.strands[strand].start < start.skipped))
+  if not start.is_reversed { strands.reverse() }
+  @first_held(strands) is none
+}
+
 // The first position from which all of a loop can be mended. If a strand is held up, it would be
 // from any start on the way to it too.
 fn Vinyl.way_round(self, strands: [Size]) -> Size? {

@@ -30,9 +30,31 @@ pub data Schedule {
 
 // What the turns were worked out from. The paths are numbered as the shapes were.
 pub data Grounds {
+  network: Network,
   figures: List<Figure>,
+  insides: List<List<Size>>,
   // In any order that keeps these, the same starts finish the inner figures first.
   waits: Waits,
+  // For each figure, whether its paths needn't wait.
+  is_excused: List<Bool>,
+}
+
+// Whether these turns finish the inner figures and rooms first, though they may not keep the waits.
+pub fn Grounds.allow(self, turns: [Turn]) -> Bool {
+  var vinyl = Vinyl.new(@figures, @insides, @network)
+  for Turn { path, start } in reverse turns {
+    if not vinyl.can_mend(path, start, @network) { return false }
+    for space in vinyl.opened_by(path, @network) { vinyl.open(space) }
+  }
+
+  true
+}
+
+// The waits that `allow` can't stand in for, since it doesn't know which room a figure is in.
+pub fn Grounds.waits_of_meshes(self) -> Waits {
+  var waits = Waits.new(@figures, @insides, @waits.path_count)
+  waits.lift(List.filled_by(@figures.size, n => @figures[n].form != :mesh or @is_excused[n]))
+  waits
 }
 
 // The shapes are in the order of whole paths. `pinned` is as for `Closing.of`.
@@ -62,8 +84,12 @@ pub fn Schedule.new(
   var nests = List.filled_by(found.size, number => search.nest_of(number)).filter_map(nest => nest)
   order = mended_order(edit search.waits, edit nests, shapes, sheet)
   turns = order.map(path => Turn { path, start: search.starts[path] })
-  waits = take search.waits
-  Schedule { turns, nests, grounds: Grounds { figures: found, waits } }
+  Search { waits, is_excused, .. } = take search
+  Schedule {
+    turns,
+    nests,
+    grounds: Grounds { network, figures: found, insides, waits, is_excused },
+  }
 }
 
 // Where a mesh's strands cross, its outline can be misjudged, and then a closed path of it doesn't
