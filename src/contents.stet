@@ -1,68 +1,66 @@
-// Works out which whole paths lie inside which. The usual order never has to ask, since it puts a
-// path before any that reaches farther, but any other order does.
+// Finds a closed path that's still uncut inside another path. The usual order never has to ask,
+// since it puts a path before any that reaches farther, but any other order does.
+//
+// It stops at the first few, since listing all that's inside shapes that cross takes quadratic
+// time.
 import parallel
+import random
 import ./cuts { Cut }
 import ./enclosures
 import ./extents { Extent }
 import ./geometry { Point }
-import ./octagons { Octagons }
+import ./octagons { Octagons, Search }
 import ./sheet { Sheet }
 
-// Lists some of the earlier paths that are inside each path. Following the lists leads to all the
-// closed ones, so deep nests don't take quadratic time. An open path is only listed as a way to the
-// closed ones inside it, and its gap is taken to be a straight line.
+pub type Contents {
+  cuts: [Cut],
+  extents: [Extent],
+  meshes: Set<Size>,
+  uncut: Octagons,
+  rng: random.Rng = random.new(0),
+}
+
+// With nothing cut. The cuts are in the usual order, and `meshes` has those that are taken to hold
+// all that's in their octagons.
+pub fn Contents.new(cuts: [Cut], extents: [Extent], take meshes: Set<Size>) -> Contents {
+  var uncut = Octagons.new(extents)
+  for path, cut in cuts {
+    if cut.is_closed { uncut.put(path, extents[path]) }
+  }
+
+  Contents { cuts, extents, meshes, uncut }
+}
+
+pub fn Contents.mark_cut(edit self, path: Size) { @uncut.put(path, none) }
+
+// Only the paths that come earlier count. A gap in the outer one is taken to be a straight line.
 //
-// The cuts are in the usual order. `meshes` has those that hold all that's in their octagons.
-pub fn find(cuts: [Cut], extents: [Extent], meshes: Set<Size>, sheet: Sheet) -> List<List<Size>> {
-  // A path's core fits in any octagon that it does, or that something inside it does.
-  var insides = List<List<Size>>(), cores = extents.list()
-  var unlisted = Octagons.new(extents), seen_by = List.filled(cuts.size, -1)
+// The choice among them is random. So a caller that waits for it and asks again only has to do so a
+// few times, in whatever order they're cut.
+pub fn Contents.any_inside(edit self, outer: Size, sheet: Sheet) -> Size? {
+  cut = @cuts[outer]
+  if cut.size() == 1 { return none }
 
   // A probe is rounded to a nanometer, which may push it over an outline.
   margin = max(sheet.tiles.tolerance, 1)
-  for outer, cut in cuts {
-    reach = extents[outer]
-    var found = List<Size>(), suspects = List<Size>()
-    if cut.size() > 1 { suspects = unlisted.inside(reach, margin) }
-    while not suspects.is_empty() {
-      fitting = suspects.filter(inner => extents[inner].nearly_fits_in(reach, margin))
-      var others = suspects.into_filtered(inner => not extents[inner].nearly_fits_in(reach, margin))
-      if meshes.has(outer) {
-        found.extend(fitting)
-      } else if not fitting.is_empty() {
-        probes = parallel.map(fitting, inner => probes_of(cuts[inner], sheet))
-        for n, is_inside in enclosures.are_inside(probes, cut.route(sheet), margin) {
-          if is_inside { found.push(fitting[n]) } else { others.push(fitting[n]) }
-        }
-      }
+  var search = Search.new(@extents[outer], margin, flips: @rng.next())
 
-      // A path that crosses this one may hold some that are inside both.
-      suspects = []
-      for other in others {
-        for inner in insides[other] {
-          is_new = replace(edit seen_by[inner], outer) != outer
-          if is_new and cores[inner].nearly_fits_in(reach, margin) { suspects.push(inner) }
-        }
-      }
-    }
-
-    for inner in found {
-      unlisted.put(inner, none)
-      cores[outer] = cores[outer].overlap(cores[inner])
-    }
-
-    if cut.is_closed or not found.is_empty() { unlisted.put(outer, cores[outer]) }
-    insides.push(found)
+  // Each batch takes a pass along the outline, so it has about as many probes as that has scraps.
+  var batch_size = cut.size().ceil_div(enclosures.probe_count)
+  while not search.is_over() {
+    suspects = @uncut.go_on(edit search, batch_size).into_filtered(inner => inner < outer)
+    batch_size *= 2
+    if suspects.is_empty() { continue }
+    if @meshes.has(outer) { return suspects[0] }
+    probes = parallel.map(suspects, inner => probes_of(@cuts[inner], sheet))
+    verdicts = enclosures.are_inside(probes, cut.route(sheet), margin)
+    if verdicts.find(true) is some(n) { return suspects[n] }
   }
 
-  insides
+  none
 }
 
-// One is halfway from its last point back to its first. So a gap is tried too, and a closed path
-// has a probe that needs no rounding.
+// Its start needs no rounding, so that one is inside any outline that the path stands clear inside.
 fn probes_of(cut: Cut, sheet: Sheet) -> List<Point> {
-  first = sheet.point(cut.start())
-  last = cut.last_point(sheet)
-  gap = Point { x: (first.x + last.x) / 2, y: (first.y + last.y) / 2 }
-  enclosures.probes_along(cut.runs.map(run => run[..]), sheet) + [gap]
+  enclosures.probes_along(cut.runs.map(run => run[..]), sheet) + [sheet.point(cut.start())]
 }

@@ -2,7 +2,7 @@ import random
 import ./drawing { drawn, polygon, scraps_of, sheet_of, square }
 import ./tiles { Tiles }
 
-// For each path, the closed ones that its list leads to. They have to be in the usual order.
+// For each path, all that it has to wait for. They have to be in the usual order.
 fn closed_inside(paths: [List<[Int; 4]>], meshes: [Size] = []) -> List<List<Size>> {
   sheet = sheet_of(drawn(paths.flatten()), Tiles.new(0))
   var rest = scraps_of(sheet), cuts = List<Cut>()
@@ -13,13 +13,15 @@ fn closed_inside(paths: [List<[Int; 4]>], meshes: [Size] = []) -> List<List<Size
   }
 
   extents = cuts.map(cut => Extent.around(cut.route(sheet)))
-  var reached = List<List<Size>>()
-  for listed in find(cuts, extents, Set.of(meshes), sheet) {
-    all = Set.of(listed + listed.flat_map(inner => copy reached[inner])).keys()
-    reached.push(all.filter(inner => cuts[inner].is_closed).sorted())
-  }
+  List.filled_by(cuts.size, outer => {
+    var contents = Contents.new(cuts, extents, Set.of(meshes)), found = List<Size>()
+    while contents.any_inside(outer, sheet) is some(inner) {
+      found.push(inner)
+      contents.mark_cut(inner)
+    }
 
-  reached
+    found.sorted()
+  })
 }
 
 data Box { left: Int, right: Int, bottom: Int, top: Int, has_gap: Bool }
@@ -34,7 +36,7 @@ fn Box.holds(self, inner: Box) -> Bool {
   @left < inner.left and inner.right < @right and @bottom < inner.bottom and inner.top < @top
 }
 
-test "the lists lead to just the closed boxes inside each, however many cross" (seed: u64) {
+test "just the closed boxes inside each are found, however many cross" (seed: u64) {
   var rng = random.new(seed)
   var xs = List.filled_by(80, n => 10 * n), ys = copy xs
   rng.shuffle(edit xs)

@@ -12,7 +12,7 @@ import ./sheet { Sheet }
 const max_around = 4
 
 // How many of a figure's scraps are tried, to see whether it's inside another.
-const probe_count = 8
+pub const probe_count = 8
 
 // Returns the figures inside each. They have to be in the order that `figures.find` gives.
 //

@@ -4,7 +4,7 @@
 // Here the paths are numbered in the usual order. Each only waits for earlier ones, so some path is
 // always free to go.
 import graph { Graph }
-import ./contents
+import ./contents { Contents }
 import ./cuts { Cut }
 import ./extents { Extent }
 import ./geometry { Point }
@@ -33,59 +33,28 @@ fn rearranged(cuts: [Cut], order: [Size]) -> List<Cut> {
 }
 
 fn choose_order(cuts: [Cut], extents: [Extent], schedule: Schedule, sheet: Sheet) -> List<Size> {
+  grounds = schedule.grounds
+    else return tour(cuts, Contents.new(cuts, extents, Set()), Waits.new([], [], cuts.size), sheet)
+
   var numbers = List<Size>.filled(cuts.size, 0)
   for number, turn in schedule.turns { numbers[turn.path] = number }
-  grounds = schedule.grounds
-    else return tour(cuts, waits_of_whole_paths(cuts, extents, Set(), sheet), sheet)
 
+  // The waits leave out a plain shape inside a path of its own, even if that's a mesh.
   meshes = grounds.figures.filter(figure => figure.form == :mesh and figure.is_own_path)
-  whole =
-    waits_of_whole_paths(cuts, extents, Set.of(meshes.map(mesh => numbers[mesh.paths[0]])), sheet)
+  contents = Contents.new(cuts, extents, Set.of(meshes.map(mesh => numbers[mesh.paths[0]])))
 
   // Only a frame's last side has to wait, so the usual waits ask too much if all goes well without.
-  eager = tour(cuts, whole.and_also(grounds.waits_of_meshes(), numbers), sheet)
+  eager = tour(cuts, contents, grounds.waits_of_meshes().renumbered(numbers), sheet)
   if grounds.allow(eager.map(number => schedule.turns[number])) { return eager }
-  tour(cuts, whole.and_also(grounds.waits, numbers), sheet)
+  tour(cuts, contents, grounds.waits.renumbered(numbers), sheet)
 }
 
-// Edges that lead from earlier to later. The first nodes are the paths, and the rest are gates.
-data Precedence { node_count: Size, edges: List<(Int, Int)> }
-
-// Each path has a gate, which opens once the closed paths inside it are cut.
-fn waits_of_whole_paths(
-  cuts: [Cut],
-  extents: [Extent],
-  meshes: Set<Size>,
-  sheet: Sheet,
-) -> Precedence {
-  var edges = List<(Int, Int)>()
-  for outer, inside in contents.find(cuts, extents, meshes, sheet) {
-    gate = cuts.size + outer
-    for inner in inside {
-      edges.push((if cuts[inner].is_closed { inner } else { cuts.size + inner }, gate))
-    }
-
-    edges.push((gate, outer))
-  }
-
-  Precedence { node_count: 2 * cuts.size, edges }
-}
-
-// `numbers` has the number here of each of the paths in `waits`.
-fn Precedence.and_also(self, waits: Waits, numbers: [Size]) -> Precedence {
-  gates = List<Size>.filled_by(waits.node_count() - numbers.size, gate => @node_count + gate)
-  nodes = numbers + gates
-  Precedence {
-    node_count: @node_count + gates.size,
-    edges: @edges + waits.edges.map(((earlier, later)) => (Int(nodes[earlier]), Int(nodes[later]))),
-  }
-}
-
-fn tour(cuts: [Cut], precedence: Precedence, sheet: Sheet) -> List<Size> {
-  later =
-    Graph.from_edges(precedence.node_count, precedence.edges) else panic("the nodes are in range")
-  var pending = List.filled(later.node_count, 0)
-  for (_, to) in precedence.edges { pending[to] += 1 }
+// A path is a target once its waits are over. If it's the nearest, but there's still a closed path
+// inside it, it's parked until that one is cut.
+fn tour(cuts: [Cut], take contents: Contents, waits: Waits, sheet: Sheet) -> List<Size> {
+  later = waits.graph()
+  var pending = List.filled(later.node_count, 0), parked = List.filled(cuts.size, List<Size>())
+  for (_, to) in waits.edges { pending[to] += 1 }
   var freed =
     List<Size>.filled_by(pending.size, node => node).into_filtered(node => pending[node] == 0)
   starts = cuts.map(cut => sheet.point(cut.start()))
@@ -96,8 +65,15 @@ fn tour(cuts: [Cut], precedence: Precedence, sheet: Sheet) -> List<Size> {
     }
 
     path = targets.take_nearest(knife) else return order
+    if contents.any_inside(path, sheet) is some(inner) {
+      parked[inner].push(path)
+      continue
+    }
+
     order.push(path)
     knife = cuts[path].last_point(sheet)
+    contents.mark_cut(path)
+    freed.append(parked[path].take())
     pass(path, later, edit pending, edit freed)
   }
 }

@@ -49,10 +49,18 @@ pub fn Waits.gates(self, figure: Size) -> [Size; 2] {
 
 pub fn Waits.owner_of(self, gate: Size) -> Size { (gate - @path_count - @figure_count) / 2 }
 
-pub fn Waits.node_count(self) -> Size { @path_count + 3 * @figure_count }
+// The same waits, with a new number for each path.
+pub fn Waits.renumbered(take self, numbers: [Size]) -> Waits {
+  for edit edge in @edges {
+    if edge.0 < @path_count { edge.0 = numbers[edge.0] }
+    if edge.1 < @path_count { edge.1 = numbers[edge.1] }
+  }
+
+  self
+}
 
 pub fn Waits.graph(self) -> Graph {
-  Graph.from_edges(@node_count(), @edges) else panic("the nodes are in range")
+  Graph.from_edges(@path_count + 3 * @figure_count, @edges) else panic("the nodes are in range")
 }
 
 // Takes away the gates of these figures.
