@@ -28,11 +28,7 @@ fn Patch.merged(self, other: Patch) -> Patch {
 // A squared distance, and then a number. The lower score wins.
 type Score = (i128, Size)
 
-// None of its points scores lower.
-fn Patch.best_score(self, from: Point) -> Score {
-  edge = Point { x: min(max(from.x, @low.x), @high.x), y: min(max(from.y, @low.y), @high.y) }
-  (squared_distance(from, edge), @first)
-}
+const no_score: Score = (i128.max_value(), 0)
 
 // An empty set, with a place for each of these.
 pub fn Targets.new(points: [Point]) -> Targets {
@@ -62,8 +58,8 @@ pub fn Targets.add(edit self, number: Size) { @put(number, Patch.of(@points[numb
 
 // Removes the nearest point, and returns its number. A tie goes to the lower number.
 pub fn Targets.take_nearest(edit self, from: Point) -> Size? {
-  root = try @patches[1]
-  (_, number) = @search(1, from, (i128.max_value(), root.first))
+  if @patches[1] is none { return none }
+  (_, number) = @search(1, @bound_of(1, from), from, no_score)
   @put(number, none)
   number
 }
@@ -77,17 +73,20 @@ fn Targets.put(edit self, number: Size, own: Patch?) {
   }
 }
 
-// Returns the lowest score below a node, or `best` if that's lower.
-fn Targets.search(self, node: Size, from: Point, best: Score) -> Score {
-  patch = @patches[node] else return best
-  score = patch.best_score(from)
-  if score >= best { return best }
-  if patch.low == patch.high { return score }
+// Returns the lowest score below a node, or `best` if that's lower. `bound` is the node's own.
+fn Targets.search(self, node: Size, bound: Score, from: Point, best: Score) -> Score {
+  if bound >= best { return best }
+  if @patches[node] is some(patch) and patch.low == patch.high { return bound }
 
   // Trying the nearer half first usually rules out the other.
-  is_second_nearer = @patches[2 * node] is some(first)
-    and @patches[2 * node + 1] is some(second)
-    and second.best_score(from) < first.best_score(from)
-  nearer = 2 * node + Int(is_second_nearer)
-  @search(nearer ^ 1, from, @search(nearer, from, best))
+  (first, second) = (@bound_of(2 * node, from), @bound_of(2 * node + 1, from))
+  nearer = 2 * node + Int(second < first)
+  @search(nearer ^ 1, max(first, second), from, @search(nearer, min(first, second), from, best))
+}
+
+// No point below the node scores lower.
+fn Targets.bound_of(self, node: Size, from: Point) -> Score {
+  Patch { low, high, first } = @patches[node] else return no_score
+  edge = Point { x: min(max(from.x, low.x), high.x), y: min(max(from.y, low.y), high.y) }
+  (squared_distance(from, edge), first)
 }
