@@ -1,5 +1,5 @@
 // These tests run the real main with --nearest, on a simulated machine.
-import server/scenarios { CommandResult, run_command }
+import server/scenarios { CommandResult, read_file, run_command }
 import ./dxf/samples { lines_of }
 import ./main
 
@@ -256,4 +256,28 @@ test "a drawing's copies are reordered too" with scenarios {
     skip line 68 TEXT unsupported
     """
   expect_plan("", lines_of(words), plan)
+}
+
+test "the SVG is in the new order, in which a counter still precedes its letter" with scenarios {
+  letter = "0 0 30 0\n30 0 15 40\n15 40 0 0\n10 10 20 10\n20 10 15 25\n15 25 10 10\n"
+  scenarios.run(main.main, autostart: false, () => {
+    expect run_command("--nearest --svg out.svg", input: "{letter}-50 0 -40 0\n").exit_code == 0
+    expect read_file("out.svg") == """
+      <svg xmlns="http://www.w3.org/2000/svg" width="82mm" height="42mm"
+        viewBox="-51 -1 82 42" fill="none" stroke="black" stroke-width="0.2">
+      <path d="M10 10 L20 10 L15 25 L10 10 Z"/>
+      <path d="M0 0 L30 0 L15 40 L0 0 Z"/>
+      <path stroke="red" d="M-50 0 L-40 0"/>
+      </svg>
+
+      """
+  })
+}
+
+test "the help describes it, and it changes no exit code" with scenarios {
+  scenarios.run(main.main, autostart: false, () => {
+    expect run_command("--help").stdout.contains("--nearest           go to the nearest path next")
+    input = each("", "1 1 1 1\n", "0 0 1\n")
+    expect run_command("--nearest", input: input) == run_command("", input: input)
+  })
 }

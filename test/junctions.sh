@@ -26,6 +26,8 @@ awk 'function jitter() { return (rand() - 0.5) * 0.02 }
   }' > grid
 expect_summary '1,001,236 segments cut, 0 discarded, 166,464 closed paths, 818 open paths' grid
 [ "$(awk '$1 == "path" { print $3 }' plan | uniq | xargs)" = 'closed open' ]
+expect_summary '1,001,236 segments cut, 0 discarded, 166,464 closed paths, 818 open paths' grid --nearest
+[ "$(awk '$1 == "path" { print $3 }' plan | uniq | xargs)" = 'closed open' ]
 
 # 90,000 outlines, each with a hole that has to be cut by itself.
 awk 'BEGIN {
