@@ -3,6 +3,7 @@
 ## Open questions
 1. With `--nearest`, should a letter's outline be cut before its counter, if its start is nearer? The ticket's words say so, but that breaks rule 3, which it doesn't name. For now rule 3 wins, and the knife goes to the nearest path that needn't wait. That includes README.md's limits: an outline with a gap waits too, and so do a mesh's paths for the shapes in its reach.
 2. With `--nearest`, should a shape wait for an open path inside it, such as a slit, or a counter with a gap? Without the option it does. Rule 3 only names closed shapes, so for now it doesn't.
+3. Does "a few seconds at most" cover thousands of closed shapes that each lie in the next one's hollow? For now they take quadratic time, in the planner and in the audit. README.md has the figures.
 
 ## Rules that must always hold
 1. Every segment that I send is cut exactly once, or is listed as discarded with a true reason.
@@ -53,7 +54,8 @@
 ## Other rules for `--nearest`
 These take the place of the rules above on which path goes when. Joins, starts and directions are still chosen by those.
 - The knife begins at 0 0, and goes to the nearest start of a path that needn't wait. A tie goes to the path that's earlier without the option. A closed path leaves the knife at its start, even if it ends with a bridge.
-- A path waits for the closed paths that it winds around, with any gap taken as a straight line. It doesn't wait for one in a pocket that it doesn't wind around, unless it's a mesh, or for one that follows it without the option.
+- A path waits for the closed paths that it winds around, with any gap taken as a straight line. Where they cross, the inner one's start has to be inside too, besides the middles that README.md names.
+- A path that crosses itself doesn't wait for a shape in a pocket that it doesn't wind around, unless it crosses at junctions, which makes it a mesh. Nor does a path ever wait for one that follows it without the option.
 - Where junctions divide shapes among paths, such as a frame's sides, the nearest order is kept if it finishes every inner shape first. If it doesn't, then all such paths on the sheet wait as they do without the option.
 
 ## Other rules for DXF

@@ -5,7 +5,7 @@
 ## Running it
 Build it with `stet build -o cutjoin`.
 
-    cutjoin [FILE] [--tolerance MM] [--svg FILE] [--units mm|cm|m|in|ft]
+    cutjoin [FILE] [--tolerance MM] [--svg FILE] [--units mm|cm|m|in|ft] [--nearest]
 
 The input is FILE, or standard input. It's either [a DXF drawing](#dxf-drawings) or a plain list. In a list, each line is a segment, `x1 y1 x2 y2` in millimeters, separated by spaces, tabs or commas. `#` starts a comment. The tolerance is 0.05 mm unless you set it.
 
@@ -86,10 +86,22 @@ All the paths that cut a shape wait for the shapes inside it. A path that cuts b
 - **Tiny scraps and slivers.** Ends that weren't joined only meet within half of the longer scrap's length, if that's less than the tolerance. A ring that's on average no wider than the tolerance isn't a shape, unless it's a path of its own. If two ends of an outline only meet by way of a third, it's put in order where that's possible, but it isn't made a path of its own.
 - **Outlines with gaps.** The gap is taken to be a straight line, and each path is taken by itself. Where shapes run together, dropping a double can open them. Circles in 1 mm scraps with 0.01 mm of jitter that touch the inside of another are then out of order about once in a thousand tries.
 
+## Going to the nearest path
+Paths usually go along the roll from left to right, which can take the knife back and forth across it. With `--nearest`, the knife begins at 0 0, and after each path goes from that path's last point to the nearest start, in a straight line. A tie goes to the path that's earlier without the option.
+
+Only the order changes. Each path keeps its joins, its start and its direction, and the gaps, discards, skips, summary and exit code are the same. The paths' numbers, the `open` lines and the SVG follow the new order.
+
+**Inner shapes are still finished first,** within the limits above. So the knife passes over a path that has to wait, and takes the nearest that doesn't:
+- A closed path, or an outline with a gap, waits for the closed shapes inside it. It doesn't wait for an open path inside it, or for a shape in a hollow that's open to the outside.
+- A mesh's paths wait for the shapes within its reach.
+- A frame of several paths may be started before the shapes inside it. But if that order would finish any frame or mesh too soon, then all of them wait as they do without the option.
+
 ## Speed
 On four cores, four million shuffled scraps of lettering (165 MB) take about 0.36 s and 105 MB, with the plan written to a file. A million take 0.12 s and 50 MB. About a fifth of that time goes to the checks below. If some shapes have to be put in order at junctions, as in a weeding frame, it takes about a quarter longer.
 
 A DXF is held in memory whole, and read on one core. A million LINEs take about 0.7 s and 140 MB, and 20 million pieces of circles about 3 s and 1.2 GB.
+
+On 100,000 paths, `--nearest` adds 0.2 to 0.5 s for decals, letters, nested shapes or loose strokes, about 1.5 s if the shapes overlap a lot, and up to 3 s for very long hatching or rays. A million decals take 2 to 4 s more. **The limit:** its time grows with the square of the closed shapes that are each within the last one's reach without being inside it. 5,000 Cs, each in the next one's hollow, can take 14 s.
 
 The input is packed into about 12 bytes a scrap as it's read, and sorted into tiles. Each tile's plain junctions and doubles are settled on a core of their own, where the rules can only come out one way. Only the tangles that are left, such as crossings and sharp points, go through the full rules.
 
@@ -105,13 +117,14 @@ The code that makes a plan isn't proved. Its answer is audited on every run, bef
 - No join is wider than the tolerance that you gave, including the one that closes a path.
 - Both ends of every open path are listed.
 - Where the planner found shapes inside an outline, all their segments are cut before the outline's last, whichever paths they fall in. So are the inner segments of a mesh. Finding the shapes, and which is inside which, is only tested: the audit takes the planner's list.
-- No path is cut after one that it lies inside, unless it cuts one of those outer shapes, or the two reach exactly as far along both axes and both diagonals. This is what covers shapes that are paths of their own and have nothing to wait for, which the list leaves out.
-- Even a closed path that does cut one of those shapes is never cut after a closed path that it *stands clear inside*: one that winds around it, and doesn't cross it or come within the tolerance of it along both axes. The audit works that out for itself. The exceptions are the limits above, and go by the planner's list: the outer path is touched by four other listed shapes, or by another part of a listed shape that either path cuts.
+- Without `--nearest`, no path is cut after one that it lies inside, unless it cuts one of those outer shapes, or the two reach exactly as far along both axes and both diagonals. This is what covers shapes that are paths of their own and have nothing to wait for, which the list leaves out.
+- With or without it, a closed path, even one that does cut one of those shapes, is never cut after a closed path that it *stands clear inside*: one that winds around it, and doesn't cross it or come within the tolerance of it along both axes. The audit works that out for itself. The exceptions are the limits above, and go by the planner's list: the outer path is touched by four other listed shapes, or by another part of a listed shape that either path cuts.
+- The new order that `--nearest` gives has exactly the paths that it was handed, each once, with the same joins, starts and directions. That those are the paths of the plan without the option is only tested.
 
 These proofs start from the numbers and line counts that were read from each block of the text, and stop at the plan that's handed over to be written. For a DXF they start from its pieces, numbered in order in place of lines.
 
 **Checked on every run, by checks that are only tested:**
-- Of two closed paths that do reach exactly as far, and cut none of those outer shapes, the one that covers less comes first. The audit measures that with the planner's own code, which the tests compare with a separate, plain version.
+- Without `--nearest`, of two closed paths that do reach exactly as far, and cut none of those outer shapes, the one that covers less comes first. The audit measures that with the planner's own code, which the tests compare with a separate, plain version.
 - No open end is within the tolerance of the one that's listed as its nearest. The audit takes the planner's word for which that is, so nothing proves that ends get joined, or which are.
 
 **Proved of the planner's parts:**
@@ -124,6 +137,7 @@ These proofs start from the numbers and line counts that were read from each blo
 - That dropping doubles never opens an exact outline that's clear of other strokes and doesn't retrace itself.
 - That lines go straight on at a junction, even in tiny scraps.
 - That the shapes are found, and so that inner ones are finished first. Generated drawings are judged by the shapes that were drawn: nests with notches, slits and strokes, shapes that share a corner or a side, touching circles that are still closed, and grids with decals. That a decal comes before its own box, and the order within a mesh, aren't audited.
+- That `--nearest` takes the nearest path, and only passes over one that has to wait. Generated decals, strokes, frames and grids are compared with a version that tries every path. With that option, it's also only tested that a shape precedes an outline that it touches or that has a gap. The generated drawings above are run in both orders, and others are checked for any cut in vinyl that has come loose. test/nearest.sh runs jobs of 100,000 paths.
 - That a join is only changed where order won't do, and that paths which needn't wait keep their starts. Only examples test those.
 - All that's particular to DXF: that every entity is cut or listed, that the pieces are within 0.01 mm and meet exactly, that a repeated curve is cut once, and the line numbers that are printed. Generated arcs, ellipses, splines and nested blocks are compared with their textbook formulas, and generated layers and blocks with a plain version of the rules. No drawing from a real CAD program has been tried. test/dxf.sh compares a million LINEs with the same plain list, and runs 20 million pieces.
 - That `--svg` never replaces the artwork or the plan.
