@@ -25,7 +25,6 @@ fn rearranged(cuts: [Cut], order: [Size]) -> List<Cut> {
 
   usual = List<Size>.filled_by(cuts.size, path => path)
   if order.sorted() != usual { panic("each path has one turn") }
-  prove is_permutation(order, usual)
   proof permutation_map(order, usual, path => cuts.get(path)
     else Cut { runs: [], is_closed: false })
   prove usual.map(path => cuts.get(path) else Cut { runs: [], is_closed: false }) == cuts
