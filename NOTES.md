@@ -55,7 +55,7 @@
 These take the place of the rules above on which path goes when. Joins, starts and directions are still chosen by those.
 - The knife begins at 0 0, and goes to the nearest start of a path that needn't wait. A tie goes to the path that's earlier without the option. A closed path leaves the knife at its start, even if it ends with a bridge.
 - A path waits for the closed paths that it winds around, with any gap taken as a straight line. Where they cross, the inner one's start has to be inside too, besides the middles that README.md names.
-- A path that crosses itself doesn't wait for a shape in a pocket that it doesn't wind around, unless it crosses at junctions, which makes it a mesh. Nor does a path ever wait for one that follows it without the option.
+- A path that crosses itself doesn't wait for a shape in a pocket that it doesn't wind around, unless it crosses at junctions. Nor does a path ever wait for one that follows it without the option.
 - Where junctions divide shapes among paths, such as a frame's sides, the nearest order is kept if it finishes every inner shape first. If it doesn't, then all such paths on the sheet wait as they do without the option.
 
 ## Other rules for DXF

@@ -149,6 +149,25 @@ test "a path that crosses itself at junctions waits for a shape in the pocket th
   expect job.cuts.map(cut => cut.entries.size) == [4, 60]
 }
 
+test "so does one that's a mesh, though it doesn't wind around the pocket" {
+  lines = polygon([
+    (3, 9),
+    (15, 9),
+    (15, 3),
+    (6, 3),
+    (6, 6),
+    (9, 6),
+    (9, 15),
+    (0, 15),
+    (0, 0),
+    (12, 0),
+    (12, 12),
+    (3, 12),
+  ]) + square(10, 7, 1)
+  job = flat.make(on_cells(lines, Point { x: 0, y: 0 }), 0, :nearest)
+  expect job.cuts.map(cut => cut.entries.size) == [4, 102]
+}
+
 // Lines that all cross: a frame with squares in it or beside it, or else an empty grid.
 fn random_grid(edit rng: random.Rng) -> List<[Int; 4]> {
   var lines = List<[Int; 4]>()
