@@ -110,26 +110,28 @@ Artwork goes through the full rules whole if about a tenth of its ends are tangl
 ## How sure it is
 The code that makes a plan isn't proved. Its answer is audited on every run, before anything is written, and the program stops with exit code 101 if the audit fails. That it never has to is only tested.
 
-**Checked on every run, by checks that are proved.** No plan is printed or drawn unless it keeps these rules, which src/rules.stet states exactly.
-- Every segment that was read is cut once or discarded once, with its own ends and its own line number. That's about the segments before they were packed: each is read back and compared.
+**Checked on every run, by checks that are proved.** No plan is printed or drawn unless it keeps these rules. src/rules.stet states them exactly, apart from the last, which is in src/nearest.stet.
+- Every segment that was read is cut once or discarded once, with its own ends and its own line number.
 - Each reason is true. A double is the twin of an earlier segment, which is cut or is a speck. A speck is no longer than the tolerance, and no open end or other speck is within the tolerance of its ends.
-- No two segments that are cut have exactly the same ends.
+- No two segments that are cut have exactly the same ends. That near copies are dropped is only tested.
 - No join is wider than the tolerance that you gave, including the one that closes a path.
 - Both ends of every open path are listed.
-- Where the planner found shapes inside an outline, all their segments are cut before the outline's last, whichever paths they fall in. So are the inner segments of a mesh. Finding the shapes, and which is inside which, is only tested: the audit takes the planner's list.
-- Without `--nearest`, no path is cut after one that it lies inside, unless it cuts one of those outer shapes, or the two reach exactly as far along both axes and both diagonals. This is what covers shapes that are paths of their own and have nothing to wait for, which the list leaves out.
-- With or without it, a closed path, even one that does cut one of those shapes, is never cut after a closed path that it *stands clear inside*: one that winds around it, and doesn't cross it or come within the tolerance of it along both axes. The audit works that out for itself. The exceptions are the limits above, and go by the planner's list: the outer path is touched by four other listed shapes, or by another part of a listed shape that either path cuts.
-- The new order that `--nearest` gives has exactly the paths that it was handed, each once, with the same joins, starts and directions. That those are the paths of the plan without the option is only tested.
+- A closed path is cut before any closed path that it *stands clear inside*: one that winds around it, and doesn't cross it or come within the tolerance of it along both axes. There are two exceptions, which go by the planner's list below: four other listed shapes touch the outer path, or one of the two paths cuts part of a listed shape whose other parts touch the outer path.
+- Each outline on the planner's list is finished after all that's listed as inside it, whichever paths cut them.
+- Without `--nearest`, any path is cut before the paths that it lies inside. That leaves out a path that cuts part of a listed shape, and two paths that reach exactly as far along both axes and both diagonals.
+- `--nearest` gives back exactly the paths that it was handed, each once, with the same joins, starts and directions. That those are the paths of the plan without the option is only tested.
+
+**So "inner shapes first" is only partly proved.** At junctions, the planner lists each mesh and each shape that has to wait, with its outline and what's inside it. The audit takes that list on trust, and the planner leaves out a shape that it can't put in order. So for shapes that touch, or that are divided among paths, the rule is only tested. Three or more circles that touch at one point are known to break it at times: see REVIEWS.md.
 
 These proofs start from the numbers and line counts that were read from each block of the text, and stop at the plan that's handed over to be written. For a DXF they start from its pieces, numbered in order in place of lines.
 
 **Checked on every run, by checks that are only tested:**
-- Without `--nearest`, of two closed paths that do reach exactly as far, and cut none of those outer shapes, the one that covers less comes first. The audit measures that with the planner's own code, which the tests compare with a separate, plain version.
+- Without `--nearest`, of two closed paths that do reach exactly as far, and cut no part of a listed shape, the one that covers less comes first. The audit measures that with the planner's own code, which the tests compare with a separate, plain version.
 - No open end is within the tolerance of the one that's listed as its nearest. The audit takes the planner's word for which that is, so nothing proves that ends get joined, or which are.
 
 **Proved of the planner's parts:**
 - The tests of whether two points are within a distance are exact, including the quick ones, and a gap's width is rounded down exactly.
-- An end that a tile takes to be clear of its borders has nothing within the tolerance in another tile, and the sweep's rough comparison never rules out a pair that's within it.
+- Two shortcuts in the search for ends to join are safe. An end that's taken to be clear of its tile's borders has nothing within the tolerance in another tile, and the first, rough comparison of two ends never rules out a pair that's within it. The rest of that search is only tested.
 
 **Only tested:**
 - That the tiles and their shortcuts change nothing. Whole plans are compared with those of src/flat.tests, which applies the full rules to everything at once, but shares the search for shapes and their turns. That's done on generated artwork, with tiles of many sizes, shifted copies and crowds.
