@@ -3,8 +3,8 @@
 ## 2027-01-07, of 66a3f29
 
 ### What was tried
-- About 9,000 generated drawings of boxes, frames and strokes with junctions, some turned or jittered, in both orders. Where there were few enough rings, every ring was compared with every other. `--nearest` always gave the same paths, and never spoiled an order of closed shapes that was right without it.
-- About 43,000 generated DXFs: circles that touch, curves drawn twice, and tangles at three tolerances. Then 44,000 nests of touching CIRCLEs. Nothing panicked.
+- About 9,700 generated drawings of boxes, frames and strokes with junctions, some turned or jittered, in both orders. Where there were few enough rings, every ring was compared with every other. `--nearest` always gave the same paths, and never spoiled an order of closed shapes that was right without it.
+- About 43,000 generated DXFs: circles that touch, curves drawn twice, and tangles at three tolerances. Then 36,000 nests of touching CIRCLEs. Nothing panicked.
 - About 25 large jobs of up to 100,000 paths or a little more, timed in both orders.
 - Invisible entities, hidden layers, text that looks like DXF's own words, a file cut short, points 1 km out, a plan as input, a full disk, and `--svg` onto the artwork or the plan.
 
@@ -47,6 +47,6 @@ README.md or NOTES.md allows each of these, but each could spoil a job. All exit
 1. **A weeding frame of four plain lines is cut before the panel in it.** The lines cross without sharing ends, so they aren't a closed shape. Try `-5 0 105 0`, `-5 100 105 100`, `0 -5 0 105` and `100 -5 100 105` around a square from 2 2 to 98 98. The square comes last. That's a natural way to draw a frame in CAD.
 2. **With `--nearest`, open paths are cut in vinyl that's already loose** (NOTES.md, question 2). A square from 0 0 to 100 100 is cut before the slit `40 50 60 50`, before the divider `50 0 50 100`, and before a counter with a 0.1 mm gap. Without the option, all three come first.
 3. **A stroke that's split differently is cut twice.** A CIRCLE of radius 10, with the same circle as two half ARCs, gives two closed paths and no discard. Squares of 10 and 5 mm that share part of a side have that part cut twice.
-4. **Within a mesh, a ring can be finished before one inside it.** That happened in about a tenth of the generated drawings with junctions, though never to the mesh's outline. Whether each needed a changed join, as the limit says, wasn't checked. A shape around just part of a mesh is also finished before that part.
+4. **Within a mesh, a ring can be finished before one inside it.** That happened in about a tenth of the generated drawings with junctions. In the 2,900 that were also checked for it, the mesh's outline was always last. Whether each needed a changed join, as the limit says, wasn't checked. A shape around just part of a mesh is also finished before that part.
 5. **Whatever follows a DXF's EOF vanishes unannounced.** `cat a.dxf b.dxf | tmp/main` cuts only the first, with no `skip` line.
 6. **`cat art.txt | tmp/main --svg art.txt` replaces the artwork** with the SVG.
