@@ -50,3 +50,76 @@ README.md or NOTES.md allows each of these, but each could spoil a job. All exit
 4. **Within a mesh, a ring can be finished before one inside it.** That happened in about a tenth of the generated drawings with junctions. In the 2,900 that were also checked for it, the mesh's outline was always last. Whether each needed a changed join, as the limit says, wasn't checked. A shape around just part of a mesh is also finished before that part.
 5. **Whatever follows a DXF's EOF vanishes unannounced.** `cat a.dxf b.dxf | tmp/main` cuts only the first, with no `skip` line.
 6. **`cat art.txt | tmp/main --svg art.txt` replaces the artwork** with the SVG.
+
+## 2027-01-07, a second review, of 0f8d1d5
+The code is the same as in the review above, so its bugs are still open. They aren't repeated here.
+
+### What was tried
+- Real lettering from the DejaVu fonts, as SPLINEs and as scraps, from 10 to 300 mm: doubled, shifted, jittered and shuffled. Then 12,000 single outlines at tolerances up to 0.5 mm. It came out whole, except in a few tiny or crowded outlines, and where the misses were large for the scraps.
+- 30,000 messy drawings of overlapping letters and frames, with scraps missing and numbers rounded coarsely, at tolerances from 0 to 3 mm. Nothing panicked.
+- 30,000 letters in one or two frames that often touch them. 773 were out of order. In those that were looked at, two outlines ran along each other. One led to bug 3, and the rest weren't all checked against README.md's limits.
+- About 70 large jobs, timed: sheets of labels that share sides, honeycombs, deep nests, traced bitmaps, and lettering in the wrong unit or at a wide tolerance.
+- DXF angles around 0°, names that aren't ASCII, and polylines drawn twice. A pipe, CR LF and one core all gave the same plan, and `--svg` refused both kinds of link to the artwork.
+
+### Bugs
+The DXF examples use this:
+```sh
+dxf() { printf '%s\n' 0 SECTION 2 ENTITIES "$@" 0 ENDSEC 0 EOF; }
+```
+
+**1. A very short ARC that passes through 0° is cut as a whole circle.**
+```sh
+dxf 0 ARC 10 0 20 0 40 500 50 359.998 51 0.002 | tmp/main > /dev/null
+```
+- **Right:** a DXF arc goes counterclockwise from its start to its end, so this one spans 0.004°, or 0.035 mm, and is a speck. The program says so if the start is written as -0.002. NOTES.md's allowance for rounding is for an arc that's nearly a whole turn, and this is nearly none. Rule 10 has the pieces within 0.01 mm of what was drawn.
+- **Seen:** `497 segments cut, 0 discarded, 1 closed path`, with exit code 0. The knife cuts a circle 1 m across that nobody drew.
+- So does `50 359.995 51 0`, and an ELLIPSE with `41 6.28315 42 0.00005`. A nearly straight arc, 7 mm long with a radius of 100 m, becomes a circle 200 m across. With a radius of 900 m, the drawing is refused for a far point.
+
+**2. An INSERT cuts the wrong block when the names are in Shift-JIS.** That's what older DXF versions use on Japanese Windows. Block イ is a line, block ツ is a circle, and ツ is inserted:
+```sh
+printf '%b\n' 0 SECTION 2 BLOCKS \
+  0 BLOCK 2 '\x83\x43' 0 LINE 10 0 20 0 11 10 21 0 0 ENDBLK \
+  0 BLOCK 2 '\x83\x63' 0 CIRCLE 10 0 20 0 40 50 0 ENDBLK 0 ENDSEC \
+  0 SECTION 2 ENTITIES 0 INSERT 2 '\x83\x63' 0 ENDSEC 0 EOF | tmp/main > /dev/null
+```
+- **Right:** the circle, in 158 pieces, as it is after `iconv -f sjis -t utf8`. The names are different letters, and not two cases of one. NOTES.md says that only A to Z ignore case in such a name, and neither has any. The DXF ticket says that text that isn't UTF-8 doesn't matter.
+- **Seen:** `1 segment cut`, which is the line, with no `skip` and exit code 0. It's the same with `$DWGCODEPAGE` set to `ANSI_932`. It takes two names that differ only in such a pair, as in lettering with a block for each character.
+
+**3. A frame is finished before a box that stands on its bottom side.** The frame is 120 by 60 mm, and the box goes from 10 0 to 100 40:
+```sh
+printf '%s\n' '120 0 120 60' '10 40 10 0' '20 0 70 0' '0 60 0 0' '10 0 20.03 0' '100 0 100 40' \
+  '100 40 10 40' '120 60 0 60' '70 0 100 0' '70 0 120 0' '0 0 20 0' '20.03 0 70 0' |
+  tmp/main | awk '/^cut/ { print $5 }'
+```
+- **Right:** the box (lines 9, 6, 7, 2, 5, 12) before the frame (10, 1, 8, 4, 11, 3), by SPEC.md's last rule. README.md's limits don't excuse it. The two run together, but nothing crosses or is discarded, and the same path only has to start with its other loop.
+- **Seen:** one closed path, with all of the frame and then all of the box, and exit code 0. The box is cut in loose vinyl. It's the same with `--nearest`.
+- It depends on the order of the lines. It happened in 360 of about 7,500 shuffled drawings of this kind, and in none where the 0.03 mm miss was 0.
+
+**4. A traced bitmap takes minutes.** These are the outlines of a field of 1 mm pixels, which touch at their corners:
+```sh
+python3 -c "
+import random; random.seed(1); n=1000
+B={(x,y) for x in range(n) for y in range(n) if random.random()<.5}
+for x in range(n+1):
+  for y in range(n+1):
+    if ((x,y) in B)!=((x-1,y) in B): print(x,y,x,y+1)
+    if ((x,y) in B)!=((x,y-1) in B): print(x,y,x+1,y)" > pixels.txt
+time tmp/main pixels.txt > /dev/null
+```
+- **Right:** a few seconds. README.md gives 3 to 5 s for a million scraps that all end at junctions, and none of its slow cases is this one.
+- **Seen:** 18 to 25 s for these million scraps, 1.2 s for a quarter of them (`n=500`), and 4 minutes for four million (`n=2000`). A smooth picture that was dithered by Floyd and Steinberg's method took 10 s for 840,000 scraps, and 42 s for 1.9 million.
+
+**5. An open polyline that's drawn twice is cut twice, if rounding moves a corner.**
+```sh
+dxf 0 LWPOLYLINE 10 0 20 0 10 50 20 30 10 100 20 0 \
+  0 LWPOLYLINE 10 0 20 0 10 50.000001 20 30 10 100 20 0 | tmp/main > /dev/null
+```
+- **Right:** 2 segments cut, 2 discarded and one open path, as it is with the same points as two SPLINEs of degree 1. NOTES.md's rule 11 cuts the same curve once, and a curve with the same ends as an earlier one may have its corners 0.0001 mm off. README.md does keep an exact, closed sliver, but that DXF rule is the exception to it.
+- **Seen:** `4 segments cut, 0 discarded, 1 closed path`. The knife goes out and back along one line, and the two open ends aren't listed.
+
+### Known gaps, for the owner to decide
+README.md or NOTES.md allows each of these, but each could spoil a job. All exit with 0.
+1. **A border that two shapes share is cut twice, if rounding moves a corner of it.** Try the closed polylines `0 0, 50 0, 60 25, 50 50, 0 50` and `50 0, 100 0, 100 50, 50 50, 60.000001 25`. Nothing is discarded.
+2. **Rounded angles can turn a speck into a circle, or a whole ellipse into a speck.** An ARC so short that its two angles are written the same, such as `50 30 51 30`, is a whole turn. A whole ELLIPSE whose angles have three places, `41 0.785 42 7.069`, is only listed as a speck.
+3. **A wide tolerance can open a letter that was exactly closed.** At `--tolerance 0.5`, a thin X that's 7 mm high has the corners of its waist joined straightest first. It comes out as a closed path and an open one, with bridges across its strokes.
+4. **A letter that touches its frame can be cut after it,** once a scrap of either is dropped as a double of the other's. The one that lost the scrap is then an open path, and the two aren't always put in order.
