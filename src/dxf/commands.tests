@@ -340,3 +340,56 @@ test "invisible entities are skipped, in a block or not" with scenarios {
     planned(plan, "3 segments cut, 0 discarded, 1 closed path, 0 open paths, 3 skipped"),
   )
 }
+
+test "a very short arc through 0° is a speck" with scenarios {
+  text = file_of(
+    "0 ARC 10 0 20 0 40 500 50 359.998 51 0.002 "
+      + "0 ELLIPSE 10 0 20 100 11 500 21 0 40 0.5 41 6.28315 42 0.00005"
+  )
+
+  plan = "discard line 6 speck\ndiscard line 18 speck"
+  expect_result(
+    "",
+    text,
+    planned(plan, "0 segments cut, 2 discarded, 0 closed paths, 0 open paths"),
+  )
+}
+
+test "a nearly straight arc through 0° is one cut, and 360 to 0 is a whole turn" with scenarios {
+  words = """
+    0 ARC 10 -100000 20 0 40 100000 50 359.998 51 0.002
+    0 LINE 10 -0.000061 20 3.490659 11 -20 21 0
+    0 LINE 10 -20 20 0 11 -0.000061 21 -3.490659
+    0 ARC 10 30 20 0 40 0.5 50 360 51 0
+    """
+  plan = """
+    path 1 closed
+    move -20 0
+    cut -0.000061 -3.490659 line 28
+    cut -0.000061 3.490659 line 6
+    cut -20 0 line 18
+    path 2 closed
+    move 29.5 0
+    cut 29.53806 -0.191342 line 38
+    cut 29.646447 -0.353553 line 38
+    cut 29.808658 -0.46194 line 38
+    cut 30 -0.5 line 38
+    cut 30.191342 -0.46194 line 38
+    cut 30.353553 -0.353553 line 38
+    cut 30.46194 -0.191342 line 38
+    cut 30.5 0 line 38
+    cut 30.46194 0.191342 line 38
+    cut 30.353553 0.353553 line 38
+    cut 30.191342 0.46194 line 38
+    cut 30 0.5 line 38
+    cut 29.808658 0.46194 line 38
+    cut 29.646447 0.353553 line 38
+    cut 29.53806 0.191342 line 38
+    cut 29.5 0 line 38
+    """
+  expect_result(
+    "",
+    file_of(words),
+    planned(plan, "19 segments cut, 0 discarded, 2 closed paths, 0 open paths"),
+  )
+}
