@@ -1,3 +1,4 @@
+import math { tau }
 import random
 import ../records { Ends }
 import ./dxf
@@ -65,6 +66,38 @@ test "a whole turn ends exactly where it starts, however its angles are rounded"
   expect pieces.size == 223 and pieces[0][..2] == pieces[222][2..]
   expect pieces_of("0 ARC 10 0 20 0 40 100 50 1 51 1.0001").size == 1
   expect pieces_of("0 ARC 10 0 20 0 40 100 50 0 51 359.999")[222][3] == -1745
+}
+
+// The length in mm of an ARC or a round ELLIPSE with a radius of 1 m. The angles are in radians.
+fn length_between(start: F64, end: F64) -> F64 {
+  pieces = pieces_of(
+    each(
+      "0 ARC 10 0 20 0 40 1000 50 {start.to_degrees()} 51 {end.to_degrees()}",
+      "0 ELLIPSE 10 0 20 0 11 1000 21 0 40 1 41 {start} 42 {end}",
+    )
+  )
+
+  pieces.sum(([x1, y1, x2, y2]) => millimeters_of(x2 - x1).hypot(millimeters_of(y2 - y1)))
+}
+
+test "an arc of any length keeps it, wherever it starts and however its end is written" (
+  seed: u64,
+) {
+  var rng = random.new(seed)
+  margin = 1.1e-6 * 10.0.pow(6.0 * rng.float())
+  sweep = each(margin, tau - margin)
+  start = each(tau * rng.float(), tau - sweep * rng.float(), tau - sweep, -sweep * rng.float())
+  end = start + sweep - each(0.0, tau)
+  expect (length_between(start, end) - 1000.0 * sweep).abs() <= 0.004 * sweep + 2e-6
+}
+
+test "a whole turn may miss by 0.000001 radians, or run on by 0.0001" (seed: u64) {
+  var rng = random.new(seed)
+  (start, share) = (tau * (2.0 * rng.float() - 1.0), 0.999 * rng.float())
+  miss = each(1e-6, -1e-6) * share
+  end = start + each(0.0, tau + miss, miss - tau, tau + 1e-4 * share)
+  expect (length_between(start, end) - 1000.0 * tau).abs() < 0.03
+  expect length_between(start, start + tau + 1.01e-4) < 0.11
 }
 
 test "a plane that faces down is mirrored, and a 3D polyline has no plane" {
