@@ -61,7 +61,7 @@ These take the place of the rules above on which path goes when. Joins, starts a
 ## Other rules for DXF
 - An entity is invisible, and so `hidden`, if its group 60 is the number 1. Any other value there is ignored, as is the group on a VERTEX.
 - A bad number, a malformed curve, a far point or a block that inserts itself doesn't refuse a drawing if it's in a skipped entity or an unused block.
-- An ARC or ELLIPSE whose two angles are equal is a whole turn.
+- An ARC or ELLIPSE whose two angles are equal is a whole turn. Files round 2π, so it's also one if they're a whole turn apart to within 0.000001 radians, or if its end is up to 0.0001 radians over a whole turn above its start, or up to 0.000001 below its start. Any other keeps its length, however short, even through 0°.
 - Only the final millimeters are rounded, and only they have to be within 1 km of zero, along each axis. An arc's center or a control point may be farther.
 - Where a rule goes by the earlier line, pieces that share a line go by their order. An INSERT's copies go row by row.
 - A far point, or the piece that's one too many, is blamed on the line that the piece would have had. Other faults name their own line.
@@ -70,7 +70,6 @@ These take the place of the rules above on which path goes when. Joins, starts a
 - A polyline with no vertex, an INSERT of a block that's empty or in another file, and an entity outside any section or block are `unsupported`.
 - An ATTRIB is listed by itself, and is `hidden` if its INSERT is.
 - A plane is tilted if it leans by more than one in a billion. A LINE or a 3D POLYLINE has no plane, so it's always cut. A smoothed POLYLINE is cut along its fitted vertices, and not its frame.
-- An arc that's up to 0.000001 radians short of a whole turn, or 0.0001 over, is a whole turn, since files round 2π.
 - A SPLINE that's marked closed, but whose ends are over 0.0001 mm apart, is closed by a straight piece.
 - A curve with the same ends as an earlier one, whose corners are all within 0.0001 mm of that one's, gets its pieces. So does a whole circle or ellipse that's drawn again from another start. A curve that's drawn again in several parts, or as an arc and as a SPLINE, is still cut twice, unless the pieces happen to match.
 - Block names ignore case too. In a name that isn't UTF-8, only A to Z do. An INSERT with 0 rows or columns has one.

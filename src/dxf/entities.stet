@@ -18,8 +18,11 @@ const frame_flag = 16
 // A plane that leans less than this is level, with some noise in its numbers.
 const max_lean = 1e-9
 
-// Files round 2π, so an arc that misses a whole turn by this many radians is meant to be one.
-const max_shortfall = 1e-6
+// Files round 2π, so angles that miss a whole turn by this many radians are meant to make one.
+const max_miss = 1e-6
+
+// An end may be this far over a whole turn above its start. One that's as far short of a whole turn
+// below it is a short arc through 0°.
 const max_excess = 1e-4
 
 // Returns none for an entity that isn't supported.
@@ -139,8 +142,9 @@ fn ellipse(record: Record) -> Curve? {
 fn arc_between(frame: Placement, start: F64, end: F64) -> Curve {
   sweep = (end - start).floor_mod(1.0)
   is_whole = sweep == 0.0
-    or ((end - start).abs() > 0.5 and sweep * tau <= max_excess)
-    or (1.0 - sweep) * tau <= max_shortfall
+    or ((end - start).abs() > 0.5
+      and sweep * tau <= if end > start { max_excess } else { max_miss })
+    or (1.0 - sweep) * tau <= max_miss
   :arc(Arc { frame, start: start.floor_mod(1.0), sweep: if is_whole { 1.0 } else { sweep } })
 }
 
