@@ -393,3 +393,37 @@ test "a nearly straight arc through 0° is one cut, and 360 to 0 is a whole turn
     planned(plan, "19 segments cut, 0 discarded, 2 closed paths, 0 open paths"),
   )
 }
+
+test "a circle is cut once, though rounding has moved its mirror image" with scenarios {
+  text = file_of("0 CIRCLE 10 0 20 0 40 1 0 CIRCLE 10 -0.000001 20 0 40 1 230 -1")
+  path = """
+    path 1 closed
+    move -0.990686 -0.136167
+    cut -0.917211 -0.398401 line 6
+    cut -0.775711 -0.631088 line 6
+    cut -0.57668 -0.81697 line 6
+    cut -0.33488 -0.942261 line 6
+    cut -0.068242 -0.997669 line 6
+    cut 0.203456 -0.979084 line 6
+    cut 0.460065 -0.887885 line 6
+    cut 0.682553 -0.730836 line 6
+    cut 0.854419 -0.519584 line 6
+    cut 0.962917 -0.269797 line 6
+    cut 1 0 line 6
+    cut 0.962917 0.269797 line 6
+    cut 0.854419 0.519584 line 6
+    cut 0.682553 0.730836 line 6
+    cut 0.460065 0.887885 line 6
+    cut 0.203456 0.979084 line 6
+    cut -0.068242 0.997669 line 6
+    cut -0.33488 0.942261 line 6
+    cut -0.57668 0.81697 line 6
+    cut -0.775711 0.631088 line 6
+    cut -0.917211 0.398401 line 6
+    cut -0.990686 0.136167 line 6
+    cut -0.990686 -0.136167 line 6
+    """
+  plan = path + "\ndiscard line 14 double of line 6".repeat(23)
+  summary = "23 segments cut, 23 discarded, 1 closed path, 0 open paths"
+  expect_result("", text, planned(plan, summary))
+}

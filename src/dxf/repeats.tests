@@ -3,7 +3,7 @@ import ../origins
 import ../plan
 import ../tiles { Tiles }
 import ./dxf
-import ./samples { block, file_of, pieces_of, random_spline, section, words_of }
+import ./samples { block, file_of, pieces_of, random_spline, section, units, words_of }
 import ./splines { Spline }
 
 const dot = section("BLOCKS", block("Dot", "0 CIRCLE 10 0 20 0 40 1"))
@@ -31,6 +31,15 @@ test "a circle or an ellipse is cut once, wherever its copy starts" {
   )
 
   expect_cut_once(first, second)
+}
+
+test "so is one whose copy is in a turned block in inches, or is a turned ELLIPSE" {
+  sections = units("1") + section("BLOCKS", block("A", "0 CIRCLE 10 10 20 0 40 5"))
+  circle = "0 CIRCLE 10 7.071068 20 7.071068 40 5"
+  again =
+    each("0 INSERT 2 A 50 45", "0 ELLIPSE 10 7.071068 20 7.071068 11 3.535534 21 3.535534 40 1")
+  expect pieces_of("{circle} {again}", sections)
+    == pieces_of(circle, sections) + pieces_of(circle, sections)
 }
 
 test "an arc is cut once, though its copy's bulge is rounded" {
