@@ -31,17 +31,28 @@ pub fn Pen.move_to(edit self, point: Vector) { @at = @rounded(point) }
 // A piece starts at the very point where the last one ended.
 pub fn Pen.draw_to(edit self, point: Vector) {
   to = @rounded(point)
+  @add([@at.x, @at.y, to.x, to.y])
+}
+
+fn Pen.add(edit self, ends: Ends) {
   if @pieces.size == @limit { fail @refusal(:too_many) }
-  @pieces.push([@at.x, @at.y, to.x, to.y])
+  @pieces.push(ends)
   @lines.push(@line)
-  @at = to
+  @at = Point { x: ends[2], y: ends[3] }
 }
 
 // Call one of these after each curve, with the position of its first piece.
 pub fn Pen.end_curve(edit self, first: Size) { @repeats.match_curve(edit @pieces, first) }
 
 pub fn Pen.end_round(edit self, first: Size, frame: Placement) {
-  @repeats.match_round(edit @pieces, first, frame)
+  if @repeats.original_round(@pieces, first, frame) is some(original) { @redraw(first, original) }
+}
+
+// Puts these in place of the pieces from `first` on.
+fn Pen.redraw(edit self, first: Size, pieces: [Ends]) {
+  @pieces.truncate(first)
+  @lines.truncate(first)
+  for ends in pieces { @add(ends) }
 }
 
 // Returns the pieces, and the line of each.

@@ -3,8 +3,8 @@
 // The planner always drops an exact copy. But two curves with the same ends, whose corners are
 // rounded differently, are a closed sliver to it. And two circles that start in different places
 // may have no corner in common.
-import ../geometry { Point }
 import ../records { Ends }
+import ./lookalikes { Lookalikes }
 import ./pen { max_noise }
 import ./vectors { Placement, Vector }
 
@@ -14,11 +14,19 @@ const middle_bits = 16
 // What two copies of a curve have in common. Its ends are in order from left to right.
 data Outline { count: Size, ends: Ends, middle: [Int; 2] }
 
-// The same for a whole ellipse.
-data Round { count: Size, center: Point, shape: [Int; 3] }
+// Whole ellipses are compared in these directions.
+const ways: List<Vector> = List.filled_by(48, n => Vector.toward(F64(n) / 48.0))
+
+// Where a curve's pieces are among the drawing's.
+data Stretch { first: Size, end: Size }
+
+data Round { stretch: Stretch, frame: Placement }
 
 // The position of each curve's first piece.
-pub type Repeats { outlines: Map<Outline, Size> = Map(), rounds: Map<Round, Size> = Map() }
+pub type Repeats {
+  outlines: Map<Outline, Size> = Map(),
+  rounds: Lookalikes<Round> = Lookalikes.new(),
+}
 
 pub fn Repeats.new() -> Repeats { Repeats {} }
 
@@ -62,25 +70,32 @@ fn are_alike(original: [Ends], own: [Ends]) -> Bool {
   true
 }
 
-// The whole ellipse that `frame` makes of a circle has the pieces from `first` on.
-pub fn Repeats.match_round(edit self, edit pieces: [Ends], first: Size, frame: Placement) {
-  center = frame.origin.rounded() else panic("the center is between points of the sheet")
-  count = pieces.size - first
-  earlier = @rounds.get_or_insert(Round { count, center, shape: shape_of(frame) }, first)
-  if earlier == first { return }
-  for n in 0..count { pieces[first + n] = pieces[earlier + n] }
+// Returns the pieces of an earlier whole ellipse that's the same as the one that `frame` makes of a
+// circle. If there's none, it notes that this one has the pieces from `first` on.
+pub fn Repeats.original_round(
+  edit self,
+  pieces: [Ends],
+  first: Size,
+  frame: Placement,
+) -> List<Ends>? {
+  var measures = [0; 6]
+  for n, edit measure in measures {
+    measure =
+      reach_of(frame, ways[n * ways.size / 6]).to_int() else panic("the ellipse is on the sheet")
+  }
+
+  for Round { stretch, frame: earlier } in @rounds.near(measures) {
+    if ways.all(way => (reach_of(frame, way) - reach_of(earlier, way)).abs().round() <= max_noise) {
+      return copy pieces[stretch.first..stretch.end]
+    }
+  }
+
+  @rounds.add(measures, Round { stretch: Stretch { first, end: pieces.size }, frame })
+  none
 }
 
-// The symmetric matrix that makes the same ellipse, which doesn't depend on where that starts.
-fn shape_of(frame: Placement) -> [Int; 3] {
-  xs = Vector { x: frame.across.x, y: frame.up.x }
-  ys = Vector { x: frame.across.y, y: frame.up.y }
-  area = (xs.x * ys.y - xs.y * ys.x).abs()
-  size = (xs.dot(xs) + ys.dot(ys) + 2.0 * area).sqrt()
-  if size == 0.0 { return [0; 3] }
-  [quotient(xs.dot(xs) + area, size), quotient(xs.dot(ys), size), quotient(ys.dot(ys) + area, size)]
-}
-
-fn quotient(entry: F64, divisor: F64) -> Int {
-  (entry / divisor).round().to_int() else panic("the ellipse is on the sheet")
+// How far an ellipse reaches one way, which doesn't depend on where it starts. Two ellipses are as
+// far apart as their reaches ever are.
+fn reach_of(frame: Placement, way: Vector) -> F64 {
+  frame.origin.dot(way) + (frame.across.dot(way).powi(2) + frame.up.dot(way).powi(2)).sqrt()
 }

@@ -62,7 +62,7 @@ test "a spline is cut once, though its copy runs backward and has rounded knots"
 
 test "curves that only look alike keep their own pieces" {
   (first, second) = each(
-    ("0 CIRCLE 10 0 20 0 40 1", "0 CIRCLE 10 0 20 0 40 1.00001"),
+    ("0 CIRCLE 10 0 20 0 40 1", "0 CIRCLE 10 0 20 0 40 1.00011"),
     ("0 ELLIPSE 10 0 20 0 11 3 21 4 40 0.5", "0 ELLIPSE 10 0 20 0 11 -3 21 4 40 0.5"),
     ("0 LWPOLYLINE 10 0 20 0 42 1 10 9 20 0", "0 LWPOLYLINE 10 9 20 0 42 1 10 0 20 0"),
     ("0 LWPOLYLINE 10 0 20 0 42 1 10 9 20 0", "0 LWPOLYLINE 10 0 20 0 42 1.0001 10 9 20 0"),
