@@ -16,7 +16,7 @@
 8. Exit code 0 means that the whole plan was written.
 9. Nothing in a DXF drawing vanishes unannounced: every entity is cut, discarded or listed as skipped.
 10. A drawing's pieces are at true size, within 0.01 mm of what was drawn, and keep every rule for segments.
-11. An entity's pieces meet exactly, and a closed one ends exactly where it starts. The same curve drawn twice, in either direction, is cut once.
+11. An entity's pieces meet exactly, and a closed one ends exactly where it starts. The same curve drawn twice, in either direction and to within 0.0001 mm, is cut once.
 12. With `--nearest`, I get the very same paths as without it, each cut once.
 
 ## Other rules
@@ -71,6 +71,8 @@ These take the place of the rules above on which path goes when. Joins, starts a
 - An ATTRIB is listed by itself, and is `hidden` if its INSERT is.
 - A plane is tilted if it leans by more than one in a billion. A LINE or a 3D POLYLINE has no plane, so it's always cut. A smoothed POLYLINE is cut along its fitted vertices, and not its frame.
 - A SPLINE that's marked closed, but whose ends are over 0.0001 mm apart, is closed by a straight piece.
-- A curve with the same ends as an earlier one, whose corners are all within 0.0001 mm of that one's, gets its pieces. So does a whole circle or ellipse that's drawn again from another start. A curve that's drawn again in several parts, or as an arc and as a SPLINE, is still cut twice, unless the pieces happen to match.
+- An arc, a spline or a polyline that's within 0.0001 mm of an earlier one gets that one's pieces, at any tolerance. So does a whole circle or ellipse, even from another start.
+- A bulge in a longer polyline keeps its own ends, so if they differ from its original's, it only gets as many pieces. Those go by the rule for doubles, as do a LINE and a closed polyline or spline that starts elsewhere.
+- A curve that's drawn again in several parts, or as an arc and as a SPLINE, is still cut twice, unless the pieces happen to match.
 - Block names ignore case too. In a name that isn't UTF-8, only A to Z do. An INSERT with 0 rows or columns has one.
 - In a `skip` line, each byte of a type that isn't printable ASCII, or is a space, is shown as `?`.

@@ -25,17 +25,19 @@ pub fn Lookalikes.add(edit self, measures: Measures, take entry: T) {
 
 // It may return others too.
 pub fn Lookalikes.near<T: Copy>(self, measures: Measures) -> List<T> {
-  var places = [measures].list(), found = List<T>()
+  // Each measure that's near a border has a bit in `borders`.
+  var borders = 0, found = List<T>()
   for n, measure in measures {
-    (low, high) = (measure - reach, measure + reach)
-    if cell_of(low) == cell_of(high) { continue }
-    for known in 0..places.size {
-      places.push(places[known])
-      places[known][n] = if cell_of(low) == cell_of(measure) { high } else { low }
-    }
+    borders |= Int(cell_of(measure - reach) != cell_of(measure + reach)) << n
   }
 
-  for place in places {
+  for sides in 0..=borders {
+    if sides & ~borders != 0 { continue }
+    var place = measures
+    for n, edit measure in place {
+      measure += if (sides >> n) & 1 == 1 { reach } else { -reach }
+    }
+
     var next = @latest.get(key_of(place))
     while next is some(position) {
       found.push(@links[position].entry)

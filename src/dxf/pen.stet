@@ -41,8 +41,28 @@ fn Pen.add(edit self, ends: Ends) {
   @at = Point { x: ends[2], y: ends[3] }
 }
 
-// Call one of these after each curve, with the position of its first piece.
-pub fn Pen.end_curve(edit self, first: Size) { @repeats.match_curve(edit @pieces, first) }
+// Call one of these after each curve, with the position of its first piece. If it was drawn before,
+// it gets the same pieces again. `could_be` is as for `Repeats.original_curve`.
+pub fn Pen.end_curve(edit self, first: Size, could_be: fn([Ends]) -> Bool) {
+  if @repeats.original_curve(@pieces, first, could_be) is some(original) {
+    @redraw(first, original)
+  }
+}
+
+// A side of a polyline has to keep its ends. If the earlier one's differ, this takes the side back,
+// and returns how many pieces to draw it with. The planner then finds each one's twin.
+pub fn Pen.end_side(edit self, first: Size, could_be: fn([Ends]) -> Bool) -> Size? {
+  original = try @repeats.original_curve(@pieces, first, could_be)
+  [x, y, _, _] = @pieces[first]
+  if original[0][..2] == [x, y] and original[original.size - 1][2..] == [@at.x, @at.y] {
+    @redraw(first, original)
+    return none
+  }
+
+  @redraw(first, [])
+  @at = Point { x, y }
+  original.size
+}
 
 pub fn Pen.end_round(edit self, first: Size, frame: Placement) {
   if @repeats.original_round(@pieces, first, frame) is some(original) { @redraw(first, original) }

@@ -1,18 +1,12 @@
-// Gives a curve that's drawn again the very pieces that it got the first time.
+// Finds the pieces that a curve got the first time, when it's drawn again to within `max_noise`.
 //
 // The planner always drops an exact copy. But two curves with the same ends, whose corners are
-// rounded differently, are a closed sliver to it. And two circles that start in different places
-// may have no corner in common.
+// rounded differently, are a closed sliver to it. And two that start in different places, or have
+// different numbers of pieces, may have no corner in common.
 import ../records { Ends }
-import ./lookalikes { Lookalikes }
+import ./lookalikes { Lookalikes, Measures }
 import ./pen { max_noise }
 import ./vectors { Placement, Vector }
-
-// A curve's middle is only noted to within this many bits, so that noise seldom changes it.
-const middle_bits = 16
-
-// What two copies of a curve have in common. Its ends are in order from left to right.
-data Outline { count: Size, ends: Ends, middle: [Int; 2] }
 
 // Whole ellipses are compared in these directions.
 const ways: List<Vector> = List.filled_by(48, n => Vector.toward(F64(n) / 48.0))
@@ -22,56 +16,69 @@ data Stretch { first: Size, end: Size }
 
 data Round { stretch: Stretch, frame: Placement }
 
-// The position of each curve's first piece.
 pub type Repeats {
-  outlines: Map<Outline, Size> = Map(),
+  curves: Lookalikes<Stretch> = Lookalikes.new(),
   rounds: Lookalikes<Round> = Lookalikes.new(),
 }
 
 pub fn Repeats.new() -> Repeats { Repeats {} }
 
-// The curve has the pieces from `first` on. It keeps its ends and its direction.
-pub fn Repeats.match_curve(edit self, edit pieces: [Ends], first: Size) {
-  count = pieces.size - first
-  if count < 2 { return }
-  edit earlier = @outlines.get_or_insert(Outline.of(pieces[first..]), first)
-  if earlier == first { return }
-  forward = copy pieces[earlier..earlier + count]
-  backward: List<Ends> = forward.reversed().map(([x1, y1, x2, y2]) => [x2, y2, x1, y1])
-  for original in [forward, backward] {
-    if are_alike(original, pieces[first..]) { return pieces[first..].copy_from(original) }
+// Returns the pieces of an earlier curve that's the same as the one from `first` on, and in its
+// direction. If there's none, it notes this one. `could_be` says whether a copy of this one could
+// have been given some pieces, though they don't match its own.
+pub fn Repeats.original_curve(
+  edit self,
+  pieces: [Ends],
+  first: Size,
+  could_be: fn([Ends]) -> Bool,
+) -> List<Ends>? {
+  own = pieces[first..]
+  measures = measures_of(own)
+  for stretch in @curves.near(measures) {
+    forward = copy pieces[stretch.first..stretch.end]
+    backward: List<Ends> = forward.reversed().map(([x1, y1, x2, y2]) => [x2, y2, x1, y1])
+    for original in [forward, backward] {
+      if not is_near(start_of(own[0]), start_of(original[0])) { continue }
+      if have_corners(original, own.size, n => end_of(own[n - 1])) or could_be(original) {
+        return original
+      }
+    }
   }
 
-  earlier = first
+  @curves.add(measures, Stretch { first, end: pieces.size })
+  none
 }
 
-fn Outline.of(pieces: [Ends]) -> Outline {
+// Its ends, whichever way it runs, and the middle of its box. Other pieces may move that by 0.01
+// mm, so it's scaled down.
+fn measures_of(pieces: [Ends]) -> Measures {
   ([x1, y1, _, _], [_, _, x2, y2]) = (pieces[0], pieces[pieces.size - 1])
-  Outline {
-    count: pieces.size,
-    ends: if (x1, y1) < (x2, y2) { [x1, y1, x2, y2] } else { [x2, y2, x1, y1] },
-    middle: [rough_middle(pieces, 0), rough_middle(pieces, 1)],
+  var left = x1, right = x1, bottom = y1, top = y1
+  for [_, _, x, y] in pieces {
+    (left, right, bottom, top) = (min(left, x), max(right, x), min(bottom, y), max(top, y))
   }
+
+  [min(x1, x2), max(x1, x2), min(y1, y2), max(y1, y2), (left + right) >> 8, (bottom + top) >> 8]
 }
 
-// It's rounded to the nearest, or noise would change it for every curve that's centered on an axis.
-fn rough_middle(pieces: [Ends], axis: Int) -> Int {
-  var sum: i128 = 0
-  for ends in pieces { sum += ends[axis] + ends[axis + 2] }
-  (Int(sum / (2 * pieces.size)) + (1 << (middle_bits - 1))) >> middle_bits
-}
-
-fn are_alike(original: [Ends], own: [Ends]) -> Bool {
-  if original[0][..2] != own[0][..2] { return false }
-  for n, [_, _, x, y] in original {
-    if F64(x - own[n][2]).hypot(F64(y - own[n][3])) > max_noise { return false }
+// Whether there are `count` pieces, and the first n of them always end near `corner(n)`.
+pub fn have_corners(pieces: [Ends], count: Size, corner: fn(Size) -> Vector) -> Bool {
+  if pieces.size != count { return false }
+  for n, ends in pieces {
+    if not is_near(end_of(ends), corner(n + 1)) { return false }
   }
 
   true
 }
 
-// Returns the pieces of an earlier whole ellipse that's the same as the one that `frame` makes of a
-// circle. If there's none, it notes that this one has the pieces from `first` on.
+// Either may have been rounded to a nanometer.
+pub fn is_near(a: Vector, b: Vector) -> Bool { a.minus(b).length() <= max_noise + 1.5 }
+
+pub fn start_of(piece: Ends) -> Vector { Vector { x: F64(piece[0]), y: F64(piece[1]) } }
+
+pub fn end_of(piece: Ends) -> Vector { Vector { x: F64(piece[2]), y: F64(piece[3]) } }
+
+// The same for the whole ellipse that `frame` makes of a circle.
 pub fn Repeats.original_round(
   edit self,
   pieces: [Ends],

@@ -1,6 +1,8 @@
 // Turns a spline into straight pieces. Each span between two knots is a Bézier curve, which lies
 // within its control points. So it's halved until those are all close to its chord.
+import ../records { Ends }
 import ./pen { Pen, max_noise }
+import ./repeats { end_of, is_near, start_of }
 import ./vectors { Placement, Vector }
 
 // How far a control point may be from its chord, in nanometers. It's under 0.01 mm by enough for
@@ -51,7 +53,7 @@ pub fn Spline.draw(self, placement: Placement, edit pen: Pen) {
   pen.move_to(start)
   var waiting = spans.reversed()
   while waiting.pop() is some(span) {
-    if is_flat(span) {
+    if is_flat(span, max_error) {
       pen.draw_to(span[@degree].point)
       continue
     }
@@ -63,8 +65,28 @@ pub fn Spline.draw(self, placement: Placement, edit pen: Pen) {
     waiting.push(first)
   }
 
-  pen.end_curve(first_piece)
-  if @is_closed and has_gap { pen.draw_to(start) }
+  pen.end_curve(first_piece, pieces => could_be(spans, pieces))
+  if @is_closed and has_gap { pen.draw_to(start_of(pen.pieces[first_piece])) }
+}
+
+// Whether a copy could have these pieces. It may halve a span that's only just flat, or the
+// reverse.
+fn could_be(spans: [List<Control>], pieces: [Ends]) -> Bool {
+  var waiting = spans.reversed(), passed = 0
+  while waiting.pop() is some(span) {
+    corner = end_of(pieces.get(passed) else return false)
+    if is_near(span[span.size - 1].point, corner) and is_flat(span, max_error + 2.0 * max_noise) {
+      passed += 1
+      continue
+    }
+
+    if is_flat(span, max_error - 2.0 * max_noise) { return false }
+    (first, second) = halves_of(span)
+    waiting.push(second)
+    waiting.push(first)
+  }
+
+  passed == pieces.size
 }
 
 // The Bézier curve between the middle two knots. Each of those is inserted until it's repeated as
@@ -106,7 +128,7 @@ fn between(a: Control, b: Control, along: F64) -> Control {
   Control { point: a.point.times(first / weight).plus(b.point.times(second / weight)), weight }
 }
 
-fn is_flat(span: [Control]) -> Bool {
+fn is_flat(span: [Control], limit: F64) -> Bool {
   start = span[0].point
   chord = span[span.size - 1].point.minus(start)
   span.all(control => {
@@ -117,6 +139,6 @@ fn is_flat(span: [Control]) -> Bool {
       0.0
     }
 
-    offset.minus(chord.times(along)).length() <= max_error
+    offset.minus(chord.times(along)).length() <= limit
   })
 }
