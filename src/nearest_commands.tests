@@ -281,3 +281,155 @@ test "the help describes it, and it changes no exit code" with scenarios {
     expect run_command("--nearest", input: input) == run_command("", input: input)
   })
 }
+
+test "an outline waits for a counter with a gap" with scenarios {
+  input = """
+    0 0 40 0
+    40 0 40 40
+    40 40 0 40
+    0 40 0 0
+    10 10 30 10
+    30 10 30 30
+    30 30 10 30
+    10 30 10 10.5
+    """
+  plan = """
+    path 1 open
+    move 10 10
+    cut 30 10 line 5
+    cut 30 30 line 6
+    cut 10 30 line 7
+    cut 10 10.5 line 8
+    path 2 closed
+    move 0 0
+    cut 40 0 line 1
+    cut 40 40 line 2
+    cut 0 40 line 3
+    cut 0 0 line 4
+    open 10 10 path 1 line 5 gap 0.5 to 10 10.5
+    open 10 10.5 path 1 line 8 gap 0.5 to 10 10
+    """
+  expect_plan("", input, plan)
+}
+
+test "it waits for a slit, and for a divider that ends on it" with scenarios {
+  input = """
+    0 0 100 0
+    100 0 100 100
+    100 100 0 100
+    0 100 0 0
+    40 50 60 50
+    80 0 80 100
+    150 0 190 0
+    190 0 190 40
+    190 40 150 40
+    150 40 150 0
+    170 10 170 30
+    0 300 20 300
+    """
+  plan = """
+    path 1 open
+    move 40 50
+    cut 60 50 line 5
+    path 2 open
+    move 80 0
+    cut 80 100 line 6
+    path 3 open
+    move 170 10
+    cut 170 30 line 11
+    path 4 closed
+    move 150 0
+    cut 190 0 line 7
+    cut 190 40 line 8
+    cut 150 40 line 9
+    cut 150 0 line 10
+    path 5 closed
+    move 0 0
+    cut 100 0 line 1
+    cut 100 100 line 2
+    cut 0 100 line 3
+    cut 0 0 line 4
+    path 6 open
+    move 0 300
+    cut 20 300 line 12
+    open 40 50 path 1 line 5 gap 64.031242 to 80 0
+    open 60 50 path 1 line 5 gap 53.851648 to 80 0
+    open 80 0 path 2 line 6 gap 53.851648 to 60 50
+    open 80 100 path 2 line 6 gap 53.851648 to 60 50
+    open 170 10 path 3 line 11 gap 90.553851 to 80 0
+    open 170 30 path 3 line 11 gap 94.868329 to 80 0
+    open 0 300 path 6 line 12 gap 215.406592 to 80 100
+    open 20 300 path 6 line 12 gap 208.80613 to 80 100
+    """
+  expect_plan("", input, plan)
+}
+
+test "an outline with a gap waits for a slit too" with scenarios {
+  input = """
+    0 0 60 0
+    60 0 60 40
+    60 40 0 40
+    0 40 0 1
+    20 20 40 20
+    100 0 120 0
+    5 90 25 90
+    """
+  plan = """
+    path 1 open
+    move 20 20
+    cut 40 20 line 5
+    path 2 open
+    move 0 0
+    cut 60 0 line 1
+    cut 60 40 line 2
+    cut 0 40 line 3
+    cut 0 1 line 4
+    path 3 open
+    move 5 90
+    cut 25 90 line 7
+    path 4 open
+    move 100 0
+    cut 120 0 line 6
+    open 20 20 path 1 line 5 gap 27.586228 to 0 1
+    open 40 20 path 1 line 5 gap 44.283179 to 0 1
+    open 0 0 path 2 line 1 gap 1 to 0 1
+    open 0 1 path 2 line 4 gap 1 to 0 0
+    open 5 90 path 3 line 7 gap 71.589105 to 20 20
+    open 25 90 path 3 line 7 gap 70.178344 to 20 20
+    open 100 0 path 4 line 6 gap 63.245553 to 40 20
+    open 120 0 path 4 line 6 gap 82.462112 to 40 20
+    """
+  expect_plan("", input, plan)
+}
+
+test "an outline doesn't wait for a stroke in its hollow" with scenarios {
+  input = """
+    0 0 60 0
+    60 0 60 40
+    60 40 45 40
+    45 40 45 10
+    45 10 15 10
+    15 10 15 40
+    15 40 0 40
+    0 40 0 0
+    25 25 35 25
+    """
+  plan = """
+    path 1 closed
+    move 0 0
+    cut 60 0 line 1
+    cut 60 40 line 2
+    cut 45 40 line 3
+    cut 45 10 line 4
+    cut 15 10 line 5
+    cut 15 40 line 6
+    cut 0 40 line 7
+    cut 0 0 line 8
+    path 2 open
+    move 25 25
+    cut 35 25 line 9
+    open 25 25 path 2 line 9
+    open 35 25 path 2 line 9
+    """
+  expect_plan("", input, plan)
+}
