@@ -93,8 +93,9 @@ test "a shape that's cut after the one around it is caught" {
   sheet = sheet_of(drawn(square(0, 0, side) + inner), Tiles.new(0))
   frame = Cut { runs: [[0, 2], [4, 6]], is_closed: true }
   hole = Cut { runs: List.filled_by(inner.size, n => [u32(8 + 2 * n)]), is_closed: true }
-  expect check_cuts([hole, frame], sheet) succeeds
-  expect check_cuts([frame, hole], sheet) fails :outer_first
+  order = each(Order.all)
+  expect check_cuts([hole, frame], sheet, order: order) succeeds
+  expect check_cuts([frame, hole], sheet, order: order) fails :outer_first
 }
 
 // A frame's four sides, which run on, and then a panel inside it, in this order.
@@ -118,7 +119,7 @@ test "a shape that's finished after a frame of several paths is caught" {
   expect check(job, sheet) fails :outer_first
 }
 
-test "the nearest order may cut a neighbor or an open path late, but not a hole or a panel" {
+test "the nearest order may cut a neighbor late, but not a hole, an open path inside or a panel" {
   sheet = sheet_of(drawn(square(0, 0, 100) + square(each(10, -50), 10, 20)), Tiles.new(0))
   scraps = scraps_of(sheet)
   is_closed = each(false, true)
@@ -128,7 +129,7 @@ test "the nearest order may cut a neighbor or an open path late, but not a hole 
   ]
 
   expect check_cuts(cuts, sheet) fails :outer_first
-  if is_closed and sheet.point(cuts[1].start()).x > 0 {
+  if sheet.point(cuts[1].start()).x > 0 {
     expect check_cuts(cuts, sheet, order: :nearest) fails :outer_first
   } else {
     expect check_cuts(cuts, sheet, order: :nearest) succeeds
@@ -136,6 +137,30 @@ test "the nearest order may cut a neighbor or an open path late, but not a hole 
 
   (job, framed) = framed_panel([3, 1, 0, 2, 4])
   expect check(Plan { ..job, order: :nearest }, framed) fails :outer_first
+}
+
+test "in the nearest order, a path is caught after an outline that it touches, but not in its hollow" {
+  cup = polygon([(0, 0), (90, 0), (90, 90), (60, 90), (60, 30), (30, 30), (30, 90), (0, 90)])
+  (outline, is_closed) = each((cup, true), (copy cup[..7], false))
+  (inner, is_inside) = each(
+    ([[10, 10, 80, 20]].list(), true),
+    ([[45, 0, 45, each(30, 32)]].list(), true),
+    (polygon([(10, 0), (30, 30), (10, 90)]), true),
+    ([[40, 50, 50, 50]].list(), false),
+    ([[each(10, 30), 50, 60, 50]].list(), false),
+    ([[45, 0, 45, 33]].list(), false),
+  )
+
+  sheet = sheet_of(drawn(outline + inner), Tiles.new(4))
+  entries = scraps_of(sheet).map(scrap => 2 * scrap)
+  first = Cut { runs: [copy entries[..outline.size]], is_closed }
+  second = Cut { runs: [copy entries[outline.size..]], is_closed: inner.size > 1 }
+  expect check_cuts([second, first], sheet, order: :nearest) succeeds
+  if is_inside {
+    expect check_cuts([first, second], sheet, order: :nearest) fails :outer_first
+  } else {
+    expect check_cuts([first, second], sheet, order: :nearest) succeeds
+  }
 }
 
 test "only the paths of a nest's outer shape may wait" {

@@ -105,9 +105,8 @@ fn cells_beside(side: Segment, corner: Point) -> (Size, Size) {
   (own, own - if side.from.y == side.to.y { cells_across } else { 1 })
 }
 
-// The harm, whatever the paths and shapes are: a cut that parts two pieces of vinyl, when both have
-// come loose from the sheet already. It works backward, and joins up the cells.
-fn cuts_loose_vinyl(cuts: [flat.Cut], segments: [Segment], corner: Point) -> Bool {
+// The pieces of vinyl that are left at the end. Cell 0 is part of the sheet.
+fn pieces_between(segments: [Segment], corner: Point) -> graph.UnionFind {
   var pieces = graph.UnionFind.new()
   cut_sides = Set.of(segments.map(side => cells_beside(side, corner)))
   for own in 1..cells_across * cells_across {
@@ -116,6 +115,13 @@ fn cuts_loose_vinyl(cuts: [flat.Cut], segments: [Segment], corner: Point) -> Boo
     }
   }
 
+  pieces
+}
+
+// The harm, whatever the paths and shapes are: a cut that parts two pieces of vinyl, when both have
+// come loose from the sheet already. It works backward, and joins up the cells.
+fn cuts_loose_vinyl(cuts: [flat.Cut], segments: [Segment], corner: Point) -> Bool {
+  var pieces = pieces_between(segments, corner)
   finished = pieces.labels(cells_across * cells_across)
   for entry in reverse cuts.flat_map(cut => cut.entries) {
     (a, b) = cells_beside(segments[entry / 2], corner)
@@ -140,6 +146,44 @@ test "the nearest order cuts no vinyl that's loose, unless the usual one does" (
   (usual, job) = (flat.make(input, 0), flat.make(input, 0, :nearest))
   expect cuts_loose_vinyl(usual.cuts, input, corner)
     or not cuts_loose_vinyl(job.cuts, input, corner)
+}
+
+// The other harm: the open paths that are wholly in loose vinyl before the knife starts on them.
+fn slits_in_loose_vinyl(job: flat.Plan, corner: Point) -> List<flat.Cut> {
+  var pieces = pieces_between(job.segments, corner), found = List<flat.Cut>()
+  for cut in reverse job.cuts {
+    sides = cut.entries.map(entry => cells_beside(job.segments[entry / 2], corner))
+    for (a, b) in sides { _ = pieces.union(a, b) }
+    sheet = pieces.find(0)
+    if not cut.is_closed and sides.all(((a, _)) => pieces.find(a) != sheet) { found.push(cut) }
+  }
+
+  found
+}
+
+// A square, or one whose sides run on past its corners.
+fn random_frame(edit rng: random.Rng) -> List<[Int; 4]> {
+  side = rng.between(2, cells_across - 4)
+  (x, y) = (rng.between(2, cells_across - 2 - side), rng.between(2, cells_across - 2 - side))
+  square(x, y, side).map(([x1, y1, x2, y2]) => {
+    (dx, dy) = if rng.chance(0.7) { ((x2 - x1).sign(), (y2 - y1).sign()) } else { (0, 0) }
+    [x1 - dx, y1 - dy, x2 + dx, y2 + dy]
+  })
+}
+
+test "nor does it move an open path into loose vinyl" (seed: u64) {
+  var rng = random.new(seed), lines = List<[Int; 4]>()
+  for _ in 0..rng.between(1, 3) { lines.extend(random_frame(edit rng)) }
+  for _ in 0..rng.between(1, 5) {
+    corners = square(rng.between(3, 7), rng.between(3, 7), rng.between(1, 3))
+    lines.extend(corners[rng.below(4)..].first_items(rng.between(1, 3)))
+  }
+
+  corner = random_corner(edit rng)
+  input = on_cells(lines, corner)
+  (usual, job) = (flat.make(input, 0), flat.make(input, 0, :nearest))
+  spoiled = slits_in_loose_vinyl(usual, corner)
+  expect slits_in_loose_vinyl(job, corner).all(cut => spoiled.has(cut))
 }
 
 test "a path that crosses itself at junctions waits for a shape in the pocket that it shuts" {

@@ -37,12 +37,14 @@ pub fn are_in_order(
   proved require every n, cut in cuts { is_extent_of(octagons[n], entries_of(cut), sheet) }
   claim if result { rules.inner_come_first(cuts, nests, order, sheet) }
 
-  may_wait = match order {
-    :usual => finishes.which_may_wait(cuts, nests, sheet)
-    :nearest => List.filled(cuts.size, true)
+  may_wait = finishes.which_may_wait(cuts, nests, sheet)
+  is_in_order = match order {
+    :usual =>
+      are_due_in_order(octagons, may_wait) and are_ties_settled(cuts, octagons, may_wait, sheet)
+    :nearest => not late_paths.has_enclosed(cuts, octagons, may_wait, sheet)
   }
 
-  if not are_due_in_order(octagons, may_wait) { return false }
+  if not is_in_order { return false }
   if not late_paths.find(cuts, octagons, nests, sheet).is_empty() { return false }
   prove every later in 0..cuts.size {
     every earlier in 0..later {
@@ -59,7 +61,7 @@ pub fn are_in_order(
     )
   }
 
-  are_ties_settled(cuts, octagons, may_wait, sheet)
+  true
 }
 
 fn are_due_in_order(octagons: [Extent], may_wait: [Bool]) -> Bool {

@@ -103,13 +103,15 @@ pub spec fn is_cut_by(scrap: Int, deadline: Int, entries: [End]) -> Bool {
   any time in 0..entries.size { time <= deadline and entries[time] / 2 == scrap }
 }
 
-// Whole paths go from the inside out too, except that one may wait for the shapes in a nest, or for
-// the knife to come near. Even then, it never follows a closed path that it stands clear inside.
+// Whole paths go from the inside out too, except that one may wait for the shapes in a nest. It may
+// also wait for the knife to come near, but not past an outline that encloses it. Either way, it
+// never follows a closed path that it stands clear inside.
 pub spec fn inner_come_first(cuts: [Cut], nests: [Nest], order: Order, sheet: Sheet) -> Bool {
   every later in 0..cuts.size {
     every earlier in 0..later {
       may_follow(entries_of(cuts[later]), entries_of(cuts[earlier]), sheet)
-        or ((order == :nearest or may_wait(cuts[later], nests))
+        or ((may_wait(cuts[later], nests)
+            or (order == :nearest and not is_enclosed(cuts[later], cuts[earlier], sheet)))
           and not stands_clear_inside(cuts[later], cuts[earlier], nests, sheet))
     }
   }
@@ -123,6 +125,32 @@ pub spec fn is_of_outer_shape(scrap: Int, nests: [Nest]) -> Bool {
   any nest in nests {
     nest.outline.any(own => own == scrap) or nest.rest.any(own => own == scrap)
   }
+}
+
+// Either path may be open, and they may touch. The outer one, with any gap as a straight line,
+// winds around some of the inner one's ends and middles, and has none of them outside it.
+pub spec fn is_enclosed(inner: Cut, outer: Cut, sheet: Sheet) -> Bool {
+  outline = entries_of(outer)
+  outline.size > 1
+    and entries_of(inner)
+      .any(entry => samples(entry, sheet).any(point => winding(point, outline, sheet) != 0))
+    and not entries_of(inner)
+      .any(entry => samples(entry, sheet).any(point => is_outside(point, outline, sheet)))
+}
+
+pub spec fn samples(entry: End, sheet: Sheet) -> [Point; 3] {
+  (from, to) = (sheet.position(entry), sheet.far_position(entry))
+  [from, Point { x: (from.x + to.x) / 2, y: (from.y + to.y) / 2 }, to]
+}
+
+pub spec fn is_outside(point: Point, outline: [End], sheet: Sheet) -> Bool {
+  winding(point, outline, sheet) == 0 and every entry in outline { is_off(point, entry, sheet) }
+}
+
+// Whether a point misses a scrap, even if it moves by half the tolerance along each axis.
+pub spec fn is_off(point: Point, entry: End, sheet: Sheet) -> Bool {
+  (from, to, margin) = (sheet.position(entry), sheet.far_position(entry), sheet.tiles.tolerance / 2)
+  is_beyond(point, point, from, to, margin) or is_beyond(from, to, point, point, margin)
 }
 
 pub spec fn stands_clear_inside(inner: Cut, outer: Cut, nests: [Nest], sheet: Sheet) -> Bool {

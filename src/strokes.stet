@@ -1,4 +1,5 @@
-// A closed path, loaded so that the audit can ask what it winds around and what touches it.
+// A path, loaded so that the audit can ask what it winds around and what touches it. An open one is
+// closed by a straight line.
 import ./cuts { Cut }
 import ./ends { End }
 import ./extents { Extent }
@@ -98,6 +99,37 @@ fn passes(point: Point, from: Point, to: Point) -> Int {
   if (from.y <= point.y) == (to.y <= point.y) { return 0 }
   side = leftward(from, to, point)
   if from.y < to.y { Int(side > 0) } else { -Int(side < 0) }
+}
+
+pub fn Stroke.has_outside(self, point: Point, sheet: Sheet) -> Bool {
+  proved require @is_on(sheet)
+  claim if result { rules.is_outside(point, @entries, sheet) }
+
+  if @winding(point, sheet) != 0 { return false }
+  (spot, margin) = (Segment { from: point, to: point, line: 0 }, sheet.tiles.tolerance / 2)
+  var done = 0
+  for number, extent in @stretches {
+    invariant done == min(stretch_size * number, @entries.size)
+    invariant every k in 0..done { rules.is_off(point, @entries[k], sheet) }
+
+    end = min(done + stretch_size, @entries.size)
+    if is_near(spot, extent, margin) {
+      for n in done..end {
+        invariant every k in 0..n { rules.is_off(point, @entries[k], sheet) }
+
+        own = Segment { from: @route[2 * n], to: @route[2 * n + 1], line: 0 }
+        if not are_apart(spot, own, margin) { return false }
+      }
+    } else {
+      prove every k in done..end {
+        extent.holds(@route[2 * k]) and extent.holds(@route[2 * k + 1])
+      }
+    }
+
+    done = end
+  }
+
+  true
 }
 
 // Returns one of the others that touches it. The search only proposes a pair, which is then tested.
