@@ -1,14 +1,12 @@
-// Finds a closed path that's still uncut inside another path. The usual order never has to ask,
+// Finds a path that's still uncut inside another. The usual order never has to ask,
 // since it puts a path before any that reaches farther, but any other order does.
 //
 // It stops at the first few, since listing all that's inside shapes that cross takes quadratic
 // time.
-import parallel
 import random
 import ./cuts { Cut }
 import ./enclosures
 import ./extents { Extent }
-import ./geometry { Point }
 import ./octagons { Octagons, Search }
 import ./sheet { Sheet }
 
@@ -21,13 +19,10 @@ pub type Contents {
 }
 
 // With nothing cut. The cuts are in the usual order, and `meshes` has those that are taken to hold
-// all that's in their octagons.
+// all the closed paths in their octagons.
 pub fn Contents.new(cuts: [Cut], extents: [Extent], take meshes: Set<Size>) -> Contents {
   var uncut = Octagons.new(extents)
-  for path, cut in cuts {
-    if cut.is_closed { uncut.put(path, extents[path]) }
-  }
-
+  for path, extent in extents { uncut.put(path, extent) }
   Contents { cuts, extents, meshes, uncut }
 }
 
@@ -41,9 +36,7 @@ pub fn Contents.any_inside(edit self, outer: Size, sheet: Sheet) -> Size? {
   cut = @cuts[outer]
   if cut.size() == 1 { return none }
 
-  // A probe is rounded to a nanometer, which may push it over an outline.
-  margin = max(sheet.tiles.tolerance, 1)
-  var search = Search.new(@extents[outer], margin, flips: @rng.next())
+  var search = Search.new(@extents[outer], max(sheet.tiles.tolerance, 1), flips: @rng.next())
 
   // Each batch takes a pass along the outline, so it has about as many probes as that has scraps.
   var batch_size = cut.size().ceil_div(enclosures.probe_count)
@@ -51,16 +44,13 @@ pub fn Contents.any_inside(edit self, outer: Size, sheet: Sheet) -> Size? {
     suspects = @uncut.go_on(edit search, batch_size).into_filtered(inner => inner < outer)
     batch_size *= 2
     if suspects.is_empty() { continue }
-    if @meshes.has(outer) { return suspects[0] }
-    probes = parallel.map(suspects, inner => probes_of(@cuts[inner], sheet))
-    verdicts = enclosures.are_inside(probes, cut.route(sheet), margin)
+    if @meshes.has(outer) and suspects.first_where(inner => @cuts[inner].is_closed) is some(inner) {
+      return inner
+    }
+
+    verdicts = enclosures.are_inside(suspects, cut.route(sheet), @cuts, sheet)
     if verdicts.find(true) is some(n) { return suspects[n] }
   }
 
   none
-}
-
-// Its start needs no rounding, so that one is inside any outline that the path stands clear inside.
-fn probes_of(cut: Cut, sheet: Sheet) -> List<Point> {
-  enclosures.probes_along(cut.runs.map(run => run[..]), sheet) + [sheet.point(cut.start())]
 }

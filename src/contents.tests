@@ -3,7 +3,7 @@ import ./drawing { drawn, polygon, scraps_of, sheet_of, square }
 import ./tiles { Tiles }
 
 // For each path, all that it has to wait for. They have to be in the usual order.
-fn closed_inside(paths: [List<[Int; 4]>], meshes: [Size] = []) -> List<List<Size>> {
+fn paths_inside(paths: [List<[Int; 4]>], meshes: [Size] = []) -> List<List<Size>> {
   sheet = sheet_of(drawn(paths.flatten()), Tiles.new(0))
   var rest = scraps_of(sheet), cuts = List<Cut>()
   for path in paths {
@@ -36,7 +36,7 @@ fn Box.holds(self, inner: Box) -> Bool {
   @left < inner.left and inner.right < @right and @bottom < inner.bottom and inner.top < @top
 }
 
-test "just the closed boxes inside each are found, however many cross" (seed: u64) {
+test "just the boxes inside each are found, however many cross" (seed: u64) {
   var rng = random.new(seed)
   var xs = List.filled_by(80, n => 10 * n), ys = copy xs
   rng.shuffle(edit xs)
@@ -50,10 +50,9 @@ test "just the closed boxes inside each are found, however many cross" (seed: u6
   })
 
   boxes.sort_by(box => box.right)
-  for outer, found in closed_inside(boxes.map(box => box.sides())) {
-    expect found == List<Size>
-      .filled_by(40, n => n)
-      .filter(inner => not boxes[inner].has_gap and boxes[outer].holds(boxes[inner]))
+  for outer, found in paths_inside(boxes.map(box => box.sides())) {
+    expect found
+      == List<Size>.filled_by(40, n => n).filter(inner => boxes[outer].holds(boxes[inner]))
   }
 }
 
@@ -63,23 +62,30 @@ fn cup() -> List<[Int; 4]> {
 
 test "a shape in a pocket is outside, unless that's a mesh's" {
   paths = [square(400, 400, 100), square(100, 100, 100), cup()]
-  expect closed_inside(paths)[2] == [1]
-  expect closed_inside(paths, meshes: [2])[2] == [0, 1]
+  expect paths_inside(paths)[2] == [1]
+  expect paths_inside(paths, meshes: [2])[2] == [0, 1]
 }
 
 test "a shape is found within one that runs out into a pocket" {
-  expect closed_inside([square(100, 100, 50), square(50, 50, 540), cup()]) == [[], [0], [0]]
+  expect paths_inside([square(100, 100, 50), square(50, 50, 540), cup()]) == [[], [0], [0]]
 }
 
 test "a bent stroke that's inside doesn't bring in what its gap cuts off outside" {
   stroke = [[100, 800, 100, 100], [100, 100, 800, 100], [800, 100, 800, 800]].list()
-  expect closed_inside([square(400, 400, 100), stroke, cup()]) == [[], [0], []]
+  expect paths_inside([square(400, 400, 100), stroke, cup()]) == [[], [0], [1]]
 }
 
 test "a shape is inside though it touches, or is clear by less than a nanometer" {
   diamond = polygon([(0, 50), (50, 0), (100, 50), (50, 100)])
-  expect closed_inside([diamond, square(0, 0, 100)])[1] == [0]
+  expect paths_inside([diamond, square(0, 0, 100)])[1] == [0]
   (sliver, wedge) =
     (polygon([(10, 91), (11, 90), (50, 90)]), polygon([(0, 101), (1000, -901), (1000, 101)]))
-  expect closed_inside([sliver, wedge])[1] == [0]
+  expect paths_inside([sliver, wedge])[1] == [0]
+}
+
+test "a stroke is inside if any of it is, though most of it runs along the outline" {
+  along = List.filled_by(20, n => [-1, 10 * n + 10, -1, 10 * n + 20])
+  dips_in = along + [[-1, 210, 50, 220]]
+  expect paths_inside([along, square(0, 0, 900)])[1] == []
+  expect paths_inside([dips_in, square(0, 0, 900)])[1] == [0]
 }

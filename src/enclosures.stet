@@ -1,5 +1,6 @@
 // Works out which figures lie inside which.
 import parallel
+import ./cuts { Cut }
 import ./ends { End, segment_of }
 import ./figures { Figure }
 import ./geometry { Point, Segment, Tolerance }
@@ -33,8 +34,9 @@ pub fn find(figures: [Figure], network: Network, sheet: Sheet) -> List<List<Size
     // A mesh's strands may cross, so it's safer to count all that's in its octagon.
     if outer.form != :mesh and not found.is_empty() {
       probes = parallel.map(found, inner => probes_of(figures[inner], network, sheet))
-      verdicts = are_inside(probes, network.route(outer.outline, sheet), tolerance)
-      found = List.filled_by(found.size, n => n).filter(n => verdicts[n]).map(n => found[n])
+      verdicts = judge(probes, network.route(outer.outline, sheet), tolerance)
+      found =
+        List.filled_by(found.size, n => n).filter(n => verdicts[n] == :inside).map(n => found[n])
     }
 
     if outer.form != :gapped {
@@ -59,15 +61,44 @@ fn probes_of(figure: Figure, network: Network, sheet: Sheet) -> List<Point> {
   probes_along(figure.outline.map(arm => network.strands[segment_of(arm)].entries[..]), sheet)
 }
 
+// Whether each path is inside the outline. All of a path's ends and middles are tried if a few
+// can't tell, so this holds of any path that the audit finds enclosed.
+pub fn are_inside(paths: [Size], outline: [Point], cuts: [Cut], sheet: Sheet) -> List<Bool> {
+  // A probe is rounded to a nanometer, which may push it over an outline. A start needs no
+  // rounding.
+  margin = max(sheet.tiles.tolerance, 1)
+  few = parallel.map(paths, path => {
+    cut = cuts[path]
+    probes_along(cut.runs.map(run => run[..]), sheet) + [sheet.point(cut.start())]
+  })
+
+  var verdicts = judge(few, outline, margin)
+  unsure = List.filled_by(paths.size, n => n).into_filtered(n => verdicts[n] == :along)
+  if not unsure.is_empty() {
+    all = unsure.map(n => {
+      cut = cuts[paths[n]]
+      cut.route(sheet) + cut.runs.flatten().map(entry => middle_of(entry, sheet))
+    })
+
+    for n, verdict in judge(all, outline, margin) { verdicts[unsure[n]] = verdict }
+  }
+
+  verdicts.map(verdict => verdict == :inside)
+}
+
+fn middle_of(entry: End, sheet: Sheet) -> Point {
+  Segment { from, to, .. } = sheet.segment(entry / 2)
+  Point { x: (from.x + to.x) / 2, y: (from.y + to.y) / 2 }
+}
+
 // The middles of some scraps that are spread along these stretches.
-pub fn probes_along(stretches: [[End]], sheet: Sheet) -> List<Point> {
+fn probes_along(stretches: [[End]], sheet: Sheet) -> List<Point> {
   size = stretches.sum(entries => entries.size)
   count = min(size, probe_count)
   var probes = List<Point>(), passed = 0
   for entries in stretches {
     while probes.size * size / count < passed + entries.size {
-      Segment { from, to, .. } = sheet.segment(entries[probes.size * size / count - passed] / 2)
-      probes.push(Point { x: (from.x + to.x) / 2, y: (from.y + to.y) / 2 })
+      probes.push(middle_of(entries[probes.size * size / count - passed], sheet))
     }
 
     passed += entries.size
@@ -80,8 +111,11 @@ pub fn probes_along(stretches: [[End]], sheet: Sheet) -> List<Point> {
 data Probe { point: Point, owner: Size, winding: Int = 0, is_near: Bool = false }
 
 // A figure is inside if the outline winds around some of its probes, and the rest are within the
-// tolerance of the outline, where jitter may have pushed them over it.
-pub fn are_inside(points: [List<Point>], outline: [Point], tolerance: Tolerance) -> List<Bool> {
+// tolerance of the outline, where jitter may have pushed them over it. If that's so of all of them,
+// it's along the outline.
+type Verdict = inside | along | outside
+
+fn judge(points: [List<Point>], outline: [Point], tolerance: Tolerance) -> List<Verdict> {
   var probes = List<Probe>()
   for owner, own in points {
     for point in own { probes.push(Probe { point, owner }) }
@@ -98,16 +132,14 @@ pub fn are_inside(points: [List<Point>], outline: [Point], tolerance: Tolerance)
     }
   }
 
-  var has_inner = List.filled(points.size, false), has_outer = List.filled(points.size, false)
+  var verdicts = List.filled(points.size, Verdict.along)
   for probe in probes {
-    if probe.winding != 0 {
-      has_inner[probe.owner] = true
-    } else if not probe.is_near {
-      has_outer[probe.owner] = true
-    }
+    edit verdict = verdicts[probe.owner]
+    if probe.winding == 0 and not probe.is_near { verdict = :outside }
+    if probe.winding != 0 and verdict == :along { verdict = :inside }
   }
 
-  List.filled_by(points.size, owner => has_inner[owner] and not has_outer[owner])
+  verdicts
 }
 
 fn Probe.pass(edit self, side: Segment, tolerance: Tolerance) {

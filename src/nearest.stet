@@ -48,7 +48,7 @@ fn choose_order(cuts: [Cut], extents: [Extent], schedule: Schedule, sheet: Sheet
   tour(cuts, contents, grounds.waits.renumbered(numbers), sheet)
 }
 
-// A path is a target once its waits are over. If it's the nearest, but there's still a closed path
+// A path is a target once its waits are over. If it's the nearest, but there's still a path
 // inside it, it's parked until that one is cut.
 fn tour(cuts: [Cut], take contents: Contents, waits: Waits, sheet: Sheet) -> List<Size> {
   later = waits.graph()

@@ -17,17 +17,17 @@ test "a letter waits for its counter, even if it has a gap, and a neighbor may g
   expect first_lines(outline + square(60, 60, 20) + square(-50, 0, 20)) == [9, 5, 1]
 }
 
-test "a path doesn't wait for a shape in its pocket, or for an open path inside it" {
+test "a path doesn't wait for a shape in its pocket, but does for an open path inside it" {
   cup = polygon([(0, 0), (90, 0), (90, 90), (60, 90), (60, 30), (30, 30), (30, 90), (0, 90)])
-  expect first_lines(cup + square(40, 40, 10)) == [1, 9]
-  expect first_lines(cup + square(10, 10, 10)[..each(1, 3)]) == [1, 9]
+  expect first_lines(cup + square(40, 40, 10)[..each(1, 3, 4)]) == [1, 9]
+  expect first_lines(cup + square(10, 10, 10)[..each(1, 3)]) == [9, 1]
 }
 
-test "a frame waits for a shape within an outline that has a gap, but not for that outline" {
+test "a frame waits for an outline that has a gap, and for a shape within that" {
   gapped = square(10, 10, 80)[..3] + [[10, 90, 10, 60]]
   inner = polygon([(11, 50), (20, 50), (20, 60)])
   frame = polygon([(8, 50), (9, 0), (99, 0), (99, 99), (9, 99)])
-  expect first_lines(gapped + inner + frame) == [5, 8, 1]
+  expect first_lines(gapped + inner + frame) == [5, 1, 8]
 }
 
 test "all of many shapes that cross wait for the one that's inside them all" {
