@@ -10,7 +10,7 @@ import ./sheet { Sheet }
 
 // A figure is only listed in this many of the closed ones around it, or deep nests would take
 // quadratic time. The rest are around those in turn. More than one is for shapes that cross.
-const max_around = 4
+pub const max_around = 4
 
 // How many of a figure's scraps are tried, to see whether it's inside another.
 pub const probe_count = 8

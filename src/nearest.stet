@@ -2,11 +2,13 @@
 // a path that has to wait for an inner shape.
 //
 // Here the paths are numbered in the usual order. Each only waits for earlier ones, so some path is
-// always free to go.
+// always free to go. Only fences may have one wait for a later path, unless that brings all to a
+// stop.
 import graph { Graph }
 import ./contents { Contents }
 import ./cuts { Cut }
 import ./extents { Extent }
+import ./fences { Fences }
 import ./geometry { Point }
 import ./sheet { Sheet }
 import ./targets { Targets }
@@ -32,8 +34,10 @@ fn rearranged(cuts: [Cut], order: [Size]) -> List<Cut> {
 }
 
 fn choose_order(cuts: [Cut], extents: [Extent], schedule: Schedule, sheet: Sheet) -> List<Size> {
-  grounds = schedule.grounds
-    else return tour(cuts, Contents.new(cuts, extents, Set()), Waits.new([], [], cuts.size), sheet)
+  grounds = schedule.grounds else {
+    (contents, fences) = (Contents.new(cuts, extents, Set()), Fences.without_figures(cuts.size))
+    return tour(cuts, contents, fences, Waits.new([], [], cuts.size), sheet)
+  }
 
   var numbers = List<Size>.filled(cuts.size, 0)
   for number, turn in schedule.turns { numbers[turn.path] = number }
@@ -41,16 +45,32 @@ fn choose_order(cuts: [Cut], extents: [Extent], schedule: Schedule, sheet: Sheet
   // The waits leave out a plain shape inside a path of its own, even if that's a mesh.
   meshes = grounds.figures.filter(figure => figure.form == :mesh and figure.is_own_path)
   contents = Contents.new(cuts, extents, Set.of(meshes.map(mesh => numbers[mesh.paths[0]])))
+  fences = Fences.new(grounds.figures, grounds.network, numbers, cuts, extents, sheet)
 
   // Only a frame's last side has to wait, so the usual waits ask too much if all goes well without.
-  eager = tour(cuts, contents, grounds.waits_of_meshes().renumbered(numbers), sheet)
-  if grounds.allow(eager.map(number => schedule.turns[number])) { return eager }
-  tour(cuts, contents, grounds.waits.renumbered(numbers), sheet)
+  eager = tour(cuts, contents, fences, grounds.waits_of_meshes().renumbered(numbers), sheet)
+  if eager.size == cuts.size and grounds.allow(eager.map(number => schedule.turns[number])) {
+    return eager
+  }
+
+  waits = grounds.waits.renumbered(numbers)
+  patient = tour(cuts, contents, fences, waits, sheet)
+  if patient.size == cuts.size {
+    patient
+  } else {
+    tour(cuts, contents, fences.in_usual_order(), waits, sheet)
+  }
 }
 
-// A path is a target once its waits are over. If it's the nearest, but there's still a path
-// inside it, it's parked until that one is cut.
-fn tour(cuts: [Cut], take contents: Contents, waits: Waits, sheet: Sheet) -> List<Size> {
+// A path is a target once its waits are over. If it's the nearest, but would shut in a path that's
+// uncut, it's parked until that one is cut. Any that wait for each other are left out.
+fn tour(
+  cuts: [Cut],
+  take contents: Contents,
+  take fences: Fences,
+  waits: Waits,
+  sheet: Sheet,
+) -> List<Size> {
   later = waits.graph()
   var pending = List.filled(later.node_count, 0), parked = List.filled(cuts.size, List<Size>())
   for (_, to) in waits.edges { pending[to] += 1 }
@@ -64,7 +84,7 @@ fn tour(cuts: [Cut], take contents: Contents, waits: Waits, sheet: Sheet) -> Lis
     }
 
     path = targets.take_nearest(knife) else return order
-    if contents.any_inside(path, sheet) is some(inner) {
+    if (fences.any_inside(path) else contents.any_inside(path, sheet)) is some(inner) {
       parked[inner].push(path)
       continue
     }
@@ -72,6 +92,7 @@ fn tour(cuts: [Cut], take contents: Contents, waits: Waits, sheet: Sheet) -> Lis
     order.push(path)
     knife = cuts[path].last_point(sheet)
     contents.mark_cut(path)
+    fences.mark_cut(path)
     freed.append(parked[path].take())
     pass(path, later, edit pending, edit freed)
   }

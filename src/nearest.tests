@@ -60,6 +60,28 @@ test "a frame's sides only wait if the nearest order would finish it before its 
   expect first_lines(frame + square(45, 45, 10) + stroke) == [14, 13, 4, 7, 10, 1]
 }
 
+test "a frame's last side waits for an open path inside it, even one that nearly fills it" {
+  inner = each(
+    [[80, 50, 85, 50]].list(),
+    polygon([(98, 90), (2, 90), (2, 2), (98, 2), (98, 89)])[..4].list(),
+  )
+  expect first_lines(overshot_square(0, 0, 100) + inner)[4] < 13
+}
+
+test "a mesh waits for a slit, but only to close a ring, and not for a stroke in its hollow" {
+  arms = [(90, 0), (90, 90), (60, 90), (60, 30), (45, 30), (30, 30), (30, 90), (0, 90)]
+  mesh = polygon([(0, 0), (45, 0)][..] + arms) + [[45, 0, 45, 30]]
+  expect first_lines(mesh + [[70, 80, 80, 80]]) == [11, 12, 1]
+  expect first_lines(mesh + [[40, 88, 50, 88]]) == [11, 1, 12]
+}
+
+test "a frame doesn't wait for an outline with a gap that has to wait for the frame's own path" {
+  frame = polygon([(0, 50), (0, 0), (100, 0), (100, 100), (0, 100), (-20, 50)])
+  hole = [[0, 50, 40, 50]][..] + polygon([(40, 50), (60, 45), (60, 55)])
+  gapped = polygon([(20, 40), (20, 20), (80, 20), (80, 80), (20, 80), (20, 60)])[..5]
+  expect first_lines(frame + hole + gapped + [[90, 90, 95, 90]]) == [16, 1, 11]
+}
+
 test "a grid's lines wait for its decals" {
   expect first_lines(square(250, 250, 10) + boxes(3, 3, 100))[0] == 1
 }

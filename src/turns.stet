@@ -24,7 +24,7 @@ pub data Schedule {
   turns: List<Turn> = [],
   nests: List<Nest> = [],
   closings: List<Closing> = [],
-  // It's none if ordering whole paths was enough.
+  // It's none if there's no junction.
   grounds: Grounds? = none,
 }
 
@@ -68,7 +68,9 @@ pub fn Schedule.new(
   found = figures.find(network, sheet)
   insides = enclosures.find(found, network, sheet)
   if insides.all(inside => inside.is_empty()) and found.all(figure => figure.form != :mesh) {
-    return unchanged(shapes.size)
+    (waits, is_excused) = (Waits.new([], [], shapes.size), List.filled(found.size, false))
+    grounds = Grounds { network, figures: found, insides, waits, is_excused }
+    return Schedule { ..unchanged(shapes.size), grounds }
   }
 
   var search = Search.new(network, found, insides), closings = Map<Size, Closing>()
