@@ -38,14 +38,16 @@ pub fn are_in_order(
   claim if result { rules.inner_come_first(cuts, nests, order, sheet) }
 
   may_wait = finishes.which_may_wait(cuts, nests, sheet)
-  is_in_order = match order {
-    :usual =>
-      are_due_in_order(octagons, may_wait) and are_ties_settled(cuts, octagons, may_wait, sheet)
-    :nearest => not late_paths.has_enclosed(cuts, octagons, may_wait, sheet)
-  }
+  (is_in_order, overtakings) = parallel.both_complete(
+    () => match order {
+      :usual =>
+        are_due_in_order(octagons, may_wait) and are_ties_settled(cuts, octagons, may_wait, sheet)
+      :nearest => not late_paths.has_enclosed(cuts, octagons, may_wait, sheet)
+    },
+    () => late_paths.find(cuts, octagons, nests, sheet),
+  )
 
-  if not is_in_order { return false }
-  if not late_paths.find(cuts, octagons, nests, sheet).is_empty() { return false }
+  if not is_in_order or not overtakings.is_empty() { return false }
   prove every later in 0..cuts.size {
     every earlier in 0..later {
       could_be_inside(octagons[later], octagons[earlier])
