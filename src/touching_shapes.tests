@@ -311,3 +311,34 @@ test "an outline with a gap follows a frame that has to wait" {
   finished = finishing_times(in_millimeters(pieces), 0, edit rng)
   expect [0, 1, 2].filter_map(depth => finished.get(depth)).is_sorted()
 }
+
+test "a box that stands on its frame's side is finished first, however they're shuffled" (
+  seed: u64,
+) {
+  // In hundredths of a millimeter, and in the ticket's order.
+  rows: List<(Owner, [Int; 4])> = [
+    (:outer, [12_000, 0, 12_000, 6000]),
+    (:inner, [1000, 4000, 1000, 0]),
+    (:outer, [2000, 0, 7000, 0]),
+    (:outer, [0, 6000, 0, 0]),
+    (:inner, [1000, 0, 2003, 0]),
+    (:inner, [10_000, 0, 10_000, 4000]),
+    (:inner, [10_000, 4000, 1000, 4000]),
+    (:outer, [12_000, 6000, 0, 6000]),
+    (:inner, [7000, 0, 10_000, 0]),
+    (:outer, [7000, 0, 12_000, 0]),
+    (:outer, [0, 0, 2000, 0]),
+    (:inner, [2003, 0, 7000, 0]),
+  ]
+
+  var pieces = copy rows, rng = random.new(seed)
+  for edit piece in pieces {
+    for edit number in piece.1 { number *= 10_000 }
+  }
+
+  job = flat.make(drawn(pieces.map(piece => piece.1)), default_tolerance, each(Order.all))
+  expect times_of(job).entry_list().max_by(entry => entry.value) is some(last)
+    and rows[last.key - 1].0 == :outer
+  finished = finishing_times(pieces, 0, edit rng)
+  expect finished.get(:inner) is some(first) and finished.get(:outer) is some(last) and first < last
+}

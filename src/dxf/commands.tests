@@ -427,3 +427,17 @@ test "a circle is cut once, though rounding has moved its mirror image" with sce
   summary = "23 segments cut, 23 discarded, 1 closed path, 0 open paths"
   expect_result("", text, planned(plan, summary))
 }
+
+test "three circles that touch at one point are cut from the inside out" with scenarios {
+  text =
+    file_of(["20", "19.5", "19"].map(radius => "0 CIRCLE 10 -{radius} 20 0 40 {radius}").join(" "))
+  scenarios.run(main.main, autostart: false, () => {
+    result = run_command(each("", "--nearest"), input: text)
+    var lines = result.stdout.lines().filter_map(line => line.cut_text(" line ").1)
+    lines.dedup()
+    expect lines == ["22", "14", "6"]
+    expect result.stdout.lines().filter(line => line.starts_with("move"))
+      == ["move -37.990036 -0.615256", "move -38.990183 -0.618695", "move -40 0"]
+    expect result.stderr == "296 segments cut, 0 discarded, 3 closed paths, 0 open paths\n"
+  })
+}
