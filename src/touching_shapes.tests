@@ -3,6 +3,7 @@
 import math { tau }
 import random
 import ./drawing { boxes, drawn, polygon, square, squared }
+import ./dxf/samples { pieces_of }
 import ./flat
 import ./plan { Order }
 
@@ -341,4 +342,61 @@ test "a box that stands on its frame's side is finished first, however they're s
     and rows[last.key - 1].0 == :outer
   finished = finishing_times(pieces, 0, edit rng)
   expect finished.get(:inner) is some(first) and finished.get(:outer) is some(last) and first < last
+}
+
+// Each circle's pieces, as a DXF gives them, with its depth. All pass through the origin, and have
+// their centers this way from it.
+fn touching_circles(radii: [F64], x: F64, y: F64) -> List<(Int, [Int; 4])> {
+  var pieces = List<(Int, [Int; 4])>()
+  for depth, radius in radii.sorted_by(radius => radius) {
+    for [x1, y1, x2, y2] in pieces_of("0 CIRCLE 10 {x * radius} 20 {y * radius} 40 {radius}") {
+      pieces.push((depth, [x1, y1, x2, y2]))
+    }
+  }
+
+  pieces
+}
+
+fn expect_inside_out(pieces: [(Int, [Int; 4])], jitter: Int, edit rng: random.Rng) {
+  finished = finishing_times(pieces.list(), jitter, edit rng)
+  expect finished.keys().sorted().filter_map(depth => finished.get(depth)).is_sorted()
+}
+
+test "any number of circles that touch at one point are finished from the inside out" (seed: u64) {
+  var rng = random.new(seed), steps = List.filled_by(12, n => F64(n))
+  rng.shuffle(edit steps)
+  (largest, step) = (F64(rng.between(15, 50)), F64(rng.between(1, 4)) / 4.0)
+  radii = steps[..rng.between(2, 5)].map(n => largest - step * n)
+  expect_inside_out(touching_circles(radii, -1.0, 0.0), 0, edit rng)
+}
+
+test "so are three of which only the smallest and the largest share corners" {
+  var rng = random.new(each(0, 1, 2))
+  expect_inside_out(touching_circles([17.0, 17.5, 18.5], 0.0, -1.0), 0, edit rng)
+}
+
+test "a box is finished before the frame that it stands on, however their side is split" (
+  seed: u64,
+) {
+  var rng = random.new(seed), pieces = List<(Int, [Int; 4])>()
+
+  // In tenths of a millimeter. They're split at the same places, give or take a near miss.
+  (width, height, angle) =
+    (10 * rng.between(60, 200), 10 * rng.between(20, 150), each(0.0, tau * rng.float()))
+  (left, right) = (10 * rng.between(1, 20), width - 10 * rng.between(1, 20))
+  splits = Set.of(List.filled_by(rng.between(1, 5), _ => 10 * rng.between(21, width / 10 - 21)))
+    .keys()
+    .sorted()
+  for depth, (from, to, top) in [(left, right, rng.between(10, height - 10)), (0, width, height)] {
+    side = splits.map(x => (F64(x) + F64(depth) * 0.1 * F64(rng.between(-3, 3)), 0.0))
+    corners = side + [(to, 0), (to, top), (from, top), (from, 0)].map(((x, y)) => (F64(x), F64(y)))
+    for row in polygon(corners.map(((x, y)) => {
+      [turned_x, turned_y] = turned(x, y, angle)
+      (turned_x, turned_y)
+    })) {
+      pieces.push((depth, row))
+    }
+  }
+
+  expect_inside_out(pieces, 5000 * rng.below(2), edit rng)
 }
