@@ -2,6 +2,8 @@
 //
 // The strands are put in order around each node. Always taking the next one then leads around an
 // area that they bound, and the outside is the largest of those.
+part partings
+
 import math { tau }
 import parallel
 import ./ends { End, opposite, segment_of }
@@ -26,9 +28,9 @@ pub fn Rim.of(block: [Size], network: Network, sheet: Sheet) -> Rim {
   }
 
   chart = Chart.new(block, network, sheet)
-  var next = List.filled(2 * block.size, u32(0)), is_blurred = List.filled(block.size, false)
+  var next = List.filled(2 * block.size, u32(0)), blurs = List.filled(block.size, Blur {})
   for fan in chart.fans {
-    around = chart.counterclockwise(fan, edit is_blurred)
+    around = chart.counterclockwise(fan, edit blurs)
     for n, arm in around { next[opposite(arm)] = around[(n + 1) % around.size] }
   }
 
@@ -37,12 +39,12 @@ pub fn Rim.of(block: [Size], network: Network, sheet: Sheet) -> Rim {
   // Only the walk around the outside is counterclockwise.
   outside = walks.find_max_by(walk => walk.sum(arm => chart.swept_from(arm)))
   walk = walks.swap_remove(outside else panic("a block has a ring"))
-  is_mesh = chart.fans.size < chart.count_distinct(is_blurred)
+  is_mesh = chart.fans.size < chart.count_distinct(blurs)
 
   // By Euler's formula, strands that cross make fewer areas.
   if not is_mesh or chart.fans.size + walks.size != block.size + 1 { walks.clear() }
   strands = walk.map(arm => segment_of(arm))
-  clear = strands.filter(strand => not is_blurred[strand])
+  clear = strands.filter(strand => not blurs[strand].is_doubled and not blurs[strand].is_shadowed)
   Rim {
     arms: walk.map(arm => u32(2 * block[segment_of(arm)]) + arm % 2),
     clear: (if clear.is_empty() { strands } else { clear }).map(strand => block[strand]),
@@ -50,6 +52,10 @@ pub fn Rim.of(block: [Size], network: Network, sheet: Sheet) -> Rim {
     rooms: walks.map(room => room.map(arm => block[segment_of(arm)])),
   }
 }
+
+// Whether a strand runs along another all the way. It's doubled if they have the same two nodes,
+// and shadowed if the other goes on past one.
+data Blur { is_doubled: Bool = false, is_shadowed: Bool = false }
 
 // A block's strands, with their arms numbered afresh.
 type Chart {
@@ -88,14 +94,14 @@ fn Chart.swept_from(self, arm: End) -> i128 {
 }
 
 // Counts the strands, taking those that run together as one.
-fn Chart.count_distinct(self, is_blurred: [Bool]) -> Size {
+fn Chart.count_distinct(self, blurs: [Blur]) -> Size {
   var stretches = Set<(Size, Size)>()
-  for n in 0..is_blurred.size {
+  for n in 0..blurs.size {
     (a, b) = (@fan_of[2 * n], @fan_of[2 * n + 1])
-    if is_blurred[n] { stretches.add((min(a, b), max(a, b))) }
+    if blurs[n].is_doubled { stretches.add((min(a, b), max(a, b))) }
   }
 
-  is_blurred.count(is_so => not is_so) + stretches.size
+  blurs.count(blur => not blur.is_doubled) + stretches.size
 }
 
 // `next` has the arm that's taken after each.
@@ -115,48 +121,13 @@ fn walks_along(next: [End]) -> List<List<End>> {
   walks
 }
 
-// Where an arm's point is from its node.
-data Offset { x: F64, y: F64 }
-
-fn Offset.dot(self, other: Offset) -> F64 { @x * other.x + @y * other.y }
-
-fn Offset.minus(self, other: Offset) -> Offset { Offset { x: @x - other.x, y: @y - other.y } }
-
-fn Offset.is_left_of(self, other: Offset) -> Bool {
-  @dot(other) > 0.0 and other.x * @y > other.y * @x
-}
-
-// Where an arm first gets this far from its node, and true. If it never does, its far end.
-fn Chart.exit(self, arm: End, radius: F64) -> (Offset, Bool) {
-  route = @routes[segment_of(arm)]
-  (first, step) = if arm % 2 == 0 { (0, 1) } else { (route.size - 1, -1) }
-  var last = Offset { x: 0.0, y: 0.0 }
-  for n in 1..route.size {
-    point = route[first + step * n]
-    here = Offset { x: F64(point.x - route[first].x), y: F64(point.y - route[first].y) }
-    if here.dot(here) > radius * radius {
-      way = here.minus(last)
-      (ahead, room) = (last.dot(way), radius * radius - last.dot(last))
-      along = ((ahead * ahead + way.dot(way) * room).sqrt() - ahead) / way.dot(way)
-      return (Offset { x: last.x + along * way.x, y: last.y + along * way.y }, true)
-    }
-
-    last = here
-  }
-
-  (last, false)
-}
-
-// Just outside the jitter at a node.
-fn Chart.first_radius(self) -> F64 { F64(4 * @tolerance + 1) }
-
 // Sorts a node's arms by the way that they leave it, and then mends the order of any that leave it
 // side by side, as touching circles do.
-fn Chart.counterclockwise(self, fan: [End], edit is_blurred: [Bool]) -> List<End> {
+fn Chart.counterclockwise(self, fan: [End], edit blurs: [Blur]) -> List<End> {
   if fan.size == 2 { return fan.list() }
   headings = fan
     .map(arm => {
-      (way, _) = @exit(arm, @first_radius())
+      way = @heading(arm)
       (way.y.atan2(way.x), arm)
     })
     .sorted()
@@ -170,38 +141,10 @@ fn Chart.counterclockwise(self, fan: [End], edit is_blurred: [Bool]) -> List<End
   arms.rotate_left(gaps.find_max_by(gap => gap) else panic("a node has arms"))
   for right in 1..arms.size {
     for slot in reverse 0..right {
-      if not @goes_left_of(arms[slot], arms[slot + 1], edit is_blurred) { break }
+      if not @goes_left_of(arms[slot], arms[slot + 1], edit blurs) { break }
       arms.swap(slot, slot + 1)
     }
   }
 
   arms
-}
-
-// Follows two arms until they part.
-fn Chart.goes_left_of(self, a: End, b: End, edit is_blurred: [Bool]) -> Bool {
-  var radius = @first_radius()
-  loop {
-    ((ours, we_go_on), (theirs, they_go_on)) = (@exit(a, radius), @exit(b, radius))
-    if not we_go_on or not they_go_on {
-      if @fan_of[opposite(a)] != @fan_of[opposite(b)] { return ours.is_left_of(theirs) }
-      return @bulges_left_of(a, b, edit is_blurred)
-    }
-
-    apart = ours.minus(theirs)
-    if apart.dot(apart).sqrt() > F64(2 * @tolerance + 1) { return ours.is_left_of(theirs) }
-    radius *= 2.0
-  }
-}
-
-// For two strands between the same nodes. They may cross, so both nodes go by the area between
-// them, and agree.
-fn Chart.bulges_left_of(self, a: End, b: End, edit is_blurred: [Bool]) -> Bool {
-  between = @swept_from(a) - @swept_from(b)
-  route = @routes[segment_of(a)]
-  if between.abs() <= i128(4 * @tolerance) * distance(route[0], route[route.size - 1]) {
-    (is_blurred[segment_of(a)], is_blurred[segment_of(b)]) = (true, true)
-  }
-
-  if between != 0 { between < 0 } else { (a < b) == (@fan_of[a] < @fan_of[opposite(a)]) }
 }
