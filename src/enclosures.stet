@@ -2,6 +2,7 @@
 import parallel
 import ./cuts { Cut }
 import ./ends { End, segment_of }
+import ./extents { Extent }
 import ./figures { Figure }
 import ./geometry { Point, Segment, Tolerance }
 import ./network { Network }
@@ -55,6 +56,33 @@ pub fn find(figures: [Figure], network: Network, sheet: Sheet) -> List<List<Size
   }
 
   insides
+}
+
+// Where shapes run together, two may meet past a third that's between them, as circles do that
+// touch at one point. The two are then a mesh, whose inner paths mustn't wait for the third.
+pub fn find_captives(
+  edit figures: [Figure],
+  insides: [List<Size>],
+  network: Network,
+  sheet: Sheet,
+) {
+  tolerance = sheet.tiles.tolerance
+  for number, inside in insides {
+    if figures[number].form != :mesh or inside.is_empty() { continue }
+    paths = copy figures[number].paths
+    strands = paths.map(path => network.strands[network.bounds[path]..network.bounds[path + 1]])
+    extents = strands.map(own => Extent.around_all(own.map(strand => strand.extent)))
+    var octagons = Octagons.new(extents)
+    for n, extent in extents { octagons.put(n, extent) }
+    for inner in inside {
+      found = octagons.inside(figures[inner].extent, tolerance)
+      if found.is_empty() { continue }
+      probes = found.map(n => probes_along(strands[n].map(strand => strand.entries[..]), sheet))
+      for n, verdict in judge(probes, network.route(figures[inner].outline, sheet), tolerance) {
+        if verdict == :inside { figures[inner].captives.push(paths[found[n]]) }
+      }
+    }
+  }
 }
 
 fn probes_of(figure: Figure, network: Network, sheet: Sheet) -> List<Point> {

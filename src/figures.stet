@@ -30,6 +30,8 @@ pub data Figure {
   paths: List<Size>,
   // Whether it's all of one closed path.
   is_own_path: Bool,
+  // The paths that lie inside it, but cut a mesh around it. `enclosures.find_captives` fills it in.
+  captives: List<Size> = [],
 }
 
 // Each comes before any that it lies inside.

@@ -65,8 +65,9 @@ pub fn Schedule.new(
   pinned: Set<End>,
 ) -> Schedule {
   network = Network.of(shapes, sheet, tangled_ends) else return unchanged(shapes.size)
-  found = figures.find(network, sheet)
+  var found = figures.find(network, sheet)
   insides = enclosures.find(found, network, sheet)
+  enclosures.find_captives(edit found, insides, network, sheet)
   if insides.all(inside => inside.is_empty()) and found.all(figure => figure.form != :mesh) {
     (waits, is_excused) = (Waits.new([], [], shapes.size), List.filled(found.size, false))
     grounds = Grounds { network, figures: found, insides, waits, is_excused }

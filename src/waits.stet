@@ -12,8 +12,7 @@ pub type Waits {
 }
 
 // All of a figure's paths wait for each figure inside it. But a path can't wait for one that it
-// cuts itself. So if an inner figure shares a path with it, only the paths that cut nothing inside
-// wait.
+// cuts itself, or lies inside. So for such a figure, only the paths that cut nothing inside wait.
 pub fn Waits.new(figures: [Figure], insides: [List<Size>], path_count: Size) -> Waits {
   var waits = Waits { path_count, figure_count: figures.size }
   for number, figure in figures {
@@ -23,7 +22,7 @@ pub fn Waits.new(figures: [Figure], insides: [List<Size>], path_count: Size) -> 
     var shared = Set<Size>()
     [common, private] = waits.gates(number)
     for inner in insides[number] {
-      linked = figures[inner].paths.filter(path => own.has(path))
+      linked = (figures[inner].paths + figures[inner].captives).into_filtered(path => own.has(path))
       waits.add(waits.finish(inner), if linked.is_empty() { common } else { private })
       shared.extend(linked)
     }
