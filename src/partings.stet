@@ -77,10 +77,10 @@ fn Chart.heading(self, arm: End) -> Offset {
 // Two arms that have come this far side by side. `heading` is their last step.
 data Pair { ours: Cursor, theirs: Cursor, heading: Offset? = none }
 
-fn Chart.goes_left_of(self, a: End, b: End, edit blurs: [Blur]) -> Bool {
+fn Chart.goes_left_of(self, a: End, b: End, edit blur: Blur) -> Bool {
   var pair = Pair { ours: @start(a), theirs: @start(b) }
   if @follow(edit pair) is some(is_left) { return is_left }
-  if @end_together(pair) { return @bulges_left_of(a, b, edit blurs) }
+  if @end_together(pair) { return @bulges_left_of(a, b, edit blur) }
 
   // One is too short to have left the node's jitter.
   if pair.heading is none { return @heading(a).is_left_of(@heading(b)) }
@@ -88,7 +88,7 @@ fn Chart.goes_left_of(self, a: End, b: End, edit blurs: [Blur]) -> Bool {
   // One has come to a node that the other only passes.
   for _ in 0..max_nodes_passed {
     for cursor in [pair.ours, pair.theirs] {
-      if @has_ended(cursor) { blurs[segment_of(cursor.arm)].is_shadowed = true }
+      if @has_ended(cursor) { blur.shadowed.add(segment_of(cursor.arm)) }
     }
 
     pair.ours = @onward(pair.ours) else return false
@@ -102,7 +102,7 @@ fn Chart.goes_left_of(self, a: End, b: End, edit blurs: [Blur]) -> Bool {
 
 // Returns whether ours is on the left where they part, or none if either ends first.
 fn Chart.follow(self, edit pair: Pair) -> Bool? {
-  var step = @shortest_step()
+  var step = @shortest_step(), is_closing_in = false
   loop {
     center = pair.ours.at.toward(pair.theirs.at, 0.5)
     (ours, theirs) = (@exit(pair.ours, center, step), @exit(pair.theirs, center, step))
@@ -111,9 +111,10 @@ fn Chart.follow(self, edit pair: Pair) -> Bool? {
     has_ended = @has_ended(ours) or @has_ended(theirs)
     if not has_ended and apart.dot(apart).sqrt() <= F64(2 * @tolerance + 1) {
       pair = Pair { ours, theirs, heading: our_way }
-      step *= 2.0
+      if step == @shortest_step() { is_closing_in = false }
+      step *= if is_closing_in { 0.5 } else { 2.0 }
     } else if step > @shortest_step() {
-      step /= 2.0
+      (step, is_closing_in) = (step / 2.0, true)
     } else if has_ended {
       if @has_ended(ours) { pair.ours = ours }
       if @has_ended(theirs) { pair.theirs = theirs }
@@ -149,11 +150,11 @@ fn Chart.onward(self, cursor: Cursor) -> Cursor? {
 
 // For two strands between the same nodes. They may cross, so both nodes go by the area between
 // them, and agree.
-fn Chart.bulges_left_of(self, a: End, b: End, edit blurs: [Blur]) -> Bool {
+fn Chart.bulges_left_of(self, a: End, b: End, edit blur: Blur) -> Bool {
   between = @swept_from(a) - @swept_from(b)
   route = @routes[segment_of(a)]
   if between.abs() <= i128(4 * @tolerance) * distance(route[0], route[route.size - 1]) {
-    for arm in [a, b] { blurs[segment_of(arm)].is_doubled = true }
+    blur.doubled.extend([segment_of(a), segment_of(b)])
   }
 
   if between != 0 { between < 0 } else { (a < b) == (@fan_of[a] < @fan_of[opposite(a)]) }

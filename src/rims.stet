@@ -28,10 +28,16 @@ pub fn Rim.of(block: [Size], network: Network, sheet: Sheet) -> Rim {
   }
 
   chart = Chart.new(block, network, sheet)
-  var next = List.filled(2 * block.size, u32(0)), blurs = List.filled(block.size, Blur {})
-  for fan in chart.fans {
-    around = chart.counterclockwise(fan, edit blurs)
+  ordered = parallel.map(chart.fans, fan => {
+    var own = Blur {}
+    (chart.counterclockwise(fan, edit own), own)
+  })
+
+  var next = List.filled(2 * block.size, u32(0)), blur = Blur {}
+  for (around, own) in ordered {
     for n, arm in around { next[opposite(arm)] = around[(n + 1) % around.size] }
+    blur.doubled.add_all(own.doubled)
+    blur.shadowed.add_all(own.shadowed)
   }
 
   var walks = walks_along(next)
@@ -39,12 +45,12 @@ pub fn Rim.of(block: [Size], network: Network, sheet: Sheet) -> Rim {
   // Only the walk around the outside is counterclockwise.
   outside = walks.find_max_by(walk => walk.sum(arm => chart.swept_from(arm)))
   walk = walks.swap_remove(outside else panic("a block has a ring"))
-  is_mesh = chart.fans.size < chart.count_distinct(blurs)
+  is_mesh = chart.fans.size < chart.count_distinct(blur.doubled)
 
   // By Euler's formula, strands that cross make fewer areas.
   if not is_mesh or chart.fans.size + walks.size != block.size + 1 { walks.clear() }
   strands = walk.map(arm => segment_of(arm))
-  clear = strands.filter(strand => not blurs[strand].is_doubled and not blurs[strand].is_shadowed)
+  clear = strands.filter(strand => not blur.doubled.has(strand) and not blur.shadowed.has(strand))
   Rim {
     arms: walk.map(arm => u32(2 * block[segment_of(arm)]) + arm % 2),
     clear: (if clear.is_empty() { strands } else { clear }).map(strand => block[strand]),
@@ -53,9 +59,9 @@ pub fn Rim.of(block: [Size], network: Network, sheet: Sheet) -> Rim {
   }
 }
 
-// Whether a strand runs along another all the way. It's doubled if they have the same two nodes,
-// and shadowed if the other goes on past one.
-data Blur { is_doubled: Bool = false, is_shadowed: Bool = false }
+// The strands that run along another all the way. One is doubled if the other has the same two
+// nodes, and shadowed if that goes on past one.
+data Blur { doubled: Set<Size> = Set(), shadowed: Set<Size> = Set() }
 
 // A block's strands, with their arms numbered afresh.
 type Chart {
@@ -94,14 +100,14 @@ fn Chart.swept_from(self, arm: End) -> i128 {
 }
 
 // Counts the strands, taking those that run together as one.
-fn Chart.count_distinct(self, blurs: [Blur]) -> Size {
+fn Chart.count_distinct(self, doubled: Set<Size>) -> Size {
   var stretches = Set<(Size, Size)>()
-  for n in 0..blurs.size {
+  for n in doubled {
     (a, b) = (@fan_of[2 * n], @fan_of[2 * n + 1])
-    if blurs[n].is_doubled { stretches.add((min(a, b), max(a, b))) }
+    stretches.add((min(a, b), max(a, b)))
   }
 
-  blurs.count(blur => not blur.is_doubled) + stretches.size
+  @routes.size - doubled.size + stretches.size
 }
 
 // `next` has the arm that's taken after each.
@@ -123,7 +129,7 @@ fn walks_along(next: [End]) -> List<List<End>> {
 
 // Sorts a node's arms by the way that they leave it, and then mends the order of any that leave it
 // side by side, as touching circles do.
-fn Chart.counterclockwise(self, fan: [End], edit blurs: [Blur]) -> List<End> {
+fn Chart.counterclockwise(self, fan: [End], edit blur: Blur) -> List<End> {
   if fan.size == 2 { return fan.list() }
   headings = fan
     .map(arm => {
@@ -141,7 +147,7 @@ fn Chart.counterclockwise(self, fan: [End], edit blurs: [Blur]) -> List<End> {
   arms.rotate_left(gaps.find_max_by(gap => gap) else panic("a node has arms"))
   for right in 1..arms.size {
     for slot in reverse 0..right {
-      if not @goes_left_of(arms[slot], arms[slot + 1], edit blurs) { break }
+      if not @goes_left_of(arms[slot], arms[slot + 1], edit blur) { break }
       arms.swap(slot, slot + 1)
     }
   }
