@@ -67,3 +67,12 @@ awk 'function square(x, y, side) {
     }
   }' > pocket
 expect_summary '290,000 segments cut, 0 discarded, 10,001 closed paths, 10,000 open paths' pocket
+
+# 3,000 nests of three circles that touch. Each passes through the point where they do.
+printf '%s\n' 0 SECTION 2 BLOCKS 0 BLOCK 2 O 0 CIRCLE 10 -1 20 0 40 1 0 ENDBLK 0 ENDSEC 0 SECTION 2 ENTITIES > circles
+for radius in 19 19.5 20; do
+  printf '%s\n' 0 INSERT 2 O 41 $radius 42 $radius 70 60 71 50 44 50 45 50 >> circles
+done
+printf '%s\n' 0 ENDSEC 0 EOF >> circles
+expect_summary '888,000 segments cut, 0 discarded, 9,000 closed paths, 0 open paths' circles
+awk '$1 == "cut" && $2 % 50 == 0 && $3 % 50 == 0 { if ($5 < last[$2, $3]) exit 1; last[$2, $3] = $5 }' plan

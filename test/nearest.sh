@@ -49,3 +49,16 @@ plan 'for (n = 0; n < 100000; n++) square(5000 * rand(), 5000 * rand(), 1 + 99 *
 
 # Loose strokes, which leave the knife far from where they start.
 plan 'for (n = 0; n < 100000; n++) side(5000 * rand(), 5000 * rand(), 5000 * rand(), 5000 * rand())'
+
+# Letters with a slit, each of which follows its slit.
+plan 'for (n = 0; n < 50000; n++) {
+  x = n % 200 * 10; y = int(n / 200) * 10; square(x, y, 8, n % 2 / 2); side(x + 3, y + 3, x + 5, y + 6)
+}'
+awk '$1 == "cut" { letter = int(($5 - 1) / 5); if ($5 % 5 == 0) done[letter] = 1; else if (!done[letter]) exit 1 }' plan
+
+# A grid with a slit in each box. Only lines that close no box may come before the last slit.
+plan 'for (x = 0; x <= 3160; x += 10) for (y = -10; y <= 3160; y += 10) {
+  side(x, y, x, y + 10); side(y, x, y + 10, x)
+  if (x < 3160 && y >= 0 && y < 3160) side(x + 2, y + 2, x + 6, y + 5)
+}'
+awk '$1 == "move" { x = $2; y = $3; if (x == -10) rows++; else if (y == -10) columns++; else if (rows > 1 && columns > 1) exit 1 }' plan
