@@ -1,9 +1,8 @@
 # Notes
 
 ## Open questions
-1. With `--nearest`, should a letter's outline be cut before its counter, if its start is nearer? The ticket's words say so, but that breaks rule 3, which it doesn't name. For now rule 3 wins, and the knife goes to the nearest path that needn't wait. That includes README.md's limits: an outline with a gap waits too, and so do a mesh's paths for the shapes in its reach.
-2. With `--nearest`, should a shape wait for an open path inside it, such as a slit, or a counter with a gap? Without the option it does. Rule 3 only names closed shapes, so for now it doesn't.
-3. Does "a few seconds at most" cover thousands of closed shapes that each lie in the next one's hollow? For now they take quadratic time, in the planner and in the audit. README.md has the figures.
+1. Should a join change, so that shapes within a mesh are finished in order? For now it doesn't, as README.md's limits say. It matters where three or more circles touch away from their own corners, and the straightest joins lead from one to another. About one such nest in a hundred then has two inner circles out of order.
+2. Is an arc from 359.99999° to 0.00001° a speck or a whole turn? It passes through 0°, but its angles are also a whole turn apart to within 0.000001 radians. For now it's a whole turn.
 
 ## Rules that must always hold
 1. Every segment that I send is cut exactly once, or is listed as discarded with a true reason.
@@ -17,7 +16,7 @@
 9. Nothing in a DXF drawing vanishes unannounced: every entity is cut, discarded or listed as skipped.
 10. A drawing's pieces are at true size, within 0.01 mm of what was drawn, and keep every rule for segments.
 11. An entity's pieces meet exactly, and a closed one ends exactly where it starts. The same curve drawn twice, in either direction and to within 0.0001 mm, is cut once.
-12. With `--nearest`, I get the very same paths as without it, each cut once.
+12. With `--nearest`, I get the very same paths as without it, each cut once. It never moves a path after an outline around it.
 
 ## Other rules
 - Numbers are rounded to the nearest 0.000001 mm as they're read, and the rules apply to the rounded ones. They may have an exponent, and have to be within 1 km of zero, which keeps the arithmetic exact.
@@ -45,6 +44,7 @@
 - Where order and starts can't do it, the inner shape is cut as a closed path of its own. The ends that this frees are joined by the usual rules, or listed as open. Other joins stay.
 - If that inner shape is a mesh, or its own ends are too far apart to be joined, the outer shape is cut as a closed path of its own instead.
 - A frame's paths wait for the shapes inside it even if its last side would have come late enough anyway. If a path cuts both the frame and one of those shapes, it doesn't wait for another that shares a path with the frame.
+- A mesh's path doesn't wait for a shape that it lies inside, such as the middle one of three circles that touch.
 - An outline with a gap waits as a closed one does, if the shapes inside it have to wait or share a path. Any bent open path counts as one.
 - A closed path of a tangled mesh waits for any closed path that stands clear inside it. One doesn't stand clear if it's part of a mesh that runs out across the outer path, if that is itself part of a mesh, or if four shapes cross it.
 - A gap's width is rounded down to 0.000001 mm.
@@ -54,8 +54,10 @@
 ## Other rules for `--nearest`
 These take the place of the rules above on which path goes when. Joins, starts and directions are still chosen by those.
 - The knife begins at 0 0, and goes to the nearest start of a path that needn't wait. A tie goes to the path that's earlier without the option. A closed path leaves the knife at its start, even if it ends with a bridge.
-- A path waits for the closed paths that it winds around, with any gap taken as a straight line. Where they cross, the inner one's start has to be inside too, besides the middles that README.md names.
-- A path that crosses itself doesn't wait for a shape in a pocket that it doesn't wind around, unless it crosses at junctions. Nor does a path ever wait for one that follows it without the option.
+- A path waits for the paths that it winds around, open or closed, with any gap taken as a straight line. So any bent open path counts as an outline. Where they cross, the inner one's start has to be inside too, besides the middles that README.md names.
+- A path that crosses itself doesn't wait for a shape in a pocket that it doesn't wind around, unless it crosses at junctions. Nor does a whole outline wait for a path that follows it without the option.
+- A path that would close a ring of a frame or a mesh waits for every open path inside that frame or mesh. Where a mesh's lines cross, that's every one within its reach.
+- If that would have paths wait for each other, then all the paths of every frame and mesh on the sheet wait instead, but only for the open paths that precede them without the option.
 - Where junctions divide shapes among paths, such as a frame's sides, the nearest order is kept if it finishes every inner shape first. If it doesn't, then all such paths on the sheet wait as they do without the option.
 
 ## Other rules for DXF

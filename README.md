@@ -56,7 +56,7 @@ The last line goes to standard error. With `--tolerance 0.5`, the outline closes
 It exits with 0 once the whole plan is written, even if ends are open. It exits with 1 for a bad line or a drawing that's refused, 2 for a bad option or input that can't be read, and 3 if the output can't be written. If its reader stops early, as `head` does, it ends quietly with 141.
 
 ## DXF drawings
-The input is a text DXF if its first group, after any byte order mark and 999 comments, is `0`, `SECTION`. Its LINE, LWPOLYLINE, POLYLINE, ARC, CIRCLE, ELLIPSE, SPLINE and INSERT entities are cut, ignoring z and widths. Curves become straight pieces that stay within 0.01 mm of them at their final size, and those are planned just as a list of them would be. A piece's line is that of its entity's type name, or of its outermost INSERT's.
+The input is a text DXF if its first group, after any byte order mark and 999 comments, is `0`, `SECTION`. Its LINE, LWPOLYLINE, POLYLINE, ARC, CIRCLE, ELLIPSE, SPLINE and INSERT entities are cut, ignoring z and widths. Curves become straight pieces that stay within 0.01 mm of them at their final size, and those are planned just as a list of them would be. A curve that's drawn again, to within 0.0001 mm, gets the same pieces, so it's cut once. A piece's line is that of its entity's type name, or of its outermost INSERT's.
 
 `$INSUNITS` gives the unit: 1 for inches, 2 for feet, 4 for mm, 5 for cm and 6 for m. If it's missing or 0, that's mm. `--units` overrides it, is needed for any other code, and is refused with a plain list. The tolerance and the plan are always in millimeters. The plan keeps the drawing's coordinates, and the SVG negates y so that lettering reads properly.
 
@@ -81,7 +81,7 @@ A *closed shape* is any ring of cut segments, each meeting the next within the t
 All the paths that cut a shape wait for the shapes inside it. A path that cuts both is started so that it finishes the inner one first. Where that can't do it, the inner shape is cut as a closed path of its own, and the knife doesn't go straight on at its junctions. An outline with a gap follows the shapes inside it too. Artwork without a junction is just ordered path by path.
 
 **The limits, where the shapes or "inside" are unclear:**
-- **Shapes that are connected in several places,** like a grid's boxes or circles that share a few scraps, count as one *mesh*. Its outline is finished last, as a closed path of its own if need be. Its paths wait for every other shape within its reach along both axes and both diagonals, so a decal is finished before its box. Within the outline, shapes are only put in order if the mesh has at most 100 areas, nothing in it crosses, and no join has to change. A shape that's around just a part of a mesh doesn't wait for that part. Where a mesh's lines cross, its outline can be misjudged, and then it may not wait. A closed path of it still follows any closed path that stands clear inside it.
+- **Shapes that are connected in several places,** like a grid's boxes or circles that share a few scraps, count as one *mesh*. Its outline is finished last, as a closed path of its own if need be. Its paths wait for every other shape within its reach along both axes and both diagonals, so a decal is finished before its box. Within the outline, shapes are only put in order if the mesh has at most 100 areas, nothing in it crosses, and no join has to change. Three shapes that run together may count as crossing, if they don't all have corners in the same places. A shape that's around just a part of a mesh doesn't wait for that part. Where a mesh's lines cross, its outline can be misjudged, and then it may not wait. A closed path of it still follows any closed path that stands clear inside it.
 - **Shapes that cross.** One is inside another if it reaches no farther, and the middles of up to eight of its scraps are inside it or within the tolerance of it. Where over four shapes that cross each other are all around a fifth, only the four that are due first are sure to wait for it.
 - **Tiny scraps and slivers.** Ends that weren't joined only meet within half of the longer scrap's length, if that's less than the tolerance. A ring that's on average no wider than the tolerance isn't a shape, unless it's a path of its own. If two ends of an outline only meet by way of a third, it's put in order where that's possible, but it isn't made a path of its own.
 - **Outlines with gaps.** The gap is taken to be a straight line, and each path is taken by itself. Where shapes run together, dropping a double can open them. Circles in 1 mm scraps with 0.01 mm of jitter that touch the inside of another are then out of order about once in a thousand tries.
@@ -92,8 +92,9 @@ Paths usually go along the roll from left to right, which can take the knife bac
 Only the order changes. Each path keeps its joins, its start and its direction, and the gaps, discards, skips, summary and exit code are the same. The paths' numbers, the `open` lines and the SVG follow the new order.
 
 **Inner shapes are still finished first,** within the limits above. So the knife passes over a path that has to wait, and takes the nearest that doesn't:
-- A closed path, or an outline with a gap, waits for the closed shapes inside it. It doesn't wait for an open path inside it, or for a shape in a hollow that's open to the outside.
-- A mesh's paths wait for the shapes within its reach.
+- A closed path, or an outline with a gap, waits for the paths inside it, such as a counter, a slit, or a divider that ends on it. It doesn't wait for one in a hollow that's open to the outside.
+- A mesh's paths wait for the closed shapes within its reach.
+- No ring of a frame or a mesh is closed before the open paths inside it are cut.
 - A frame of several paths may be started before the shapes inside it. But if that order would finish any frame or mesh too soon, then all of them wait as they do without the option.
 
 ## Speed
@@ -101,7 +102,7 @@ On four cores, four million shuffled scraps of lettering (165 MB) take about 0.3
 
 A DXF is held in memory whole, and read on one core. A million LINEs take about 0.7 s and 140 MB, and 20 million pieces of circles about 3 s and 1.2 GB.
 
-On 100,000 paths, `--nearest` adds 0.2 to 0.5 s for decals, letters, nested shapes or loose strokes, about 1.5 s if the shapes overlap a lot, and up to 3 s for very long hatching or rays. A million decals take 2 to 4 s more. **The limit:** its time grows with the square of the closed shapes that are each within the last one's reach without being inside it. 5,000 Cs, each in the next one's hollow, can take 14 s.
+On 100,000 paths, `--nearest` adds 0.2 to 0.5 s for decals, letters, nested shapes or loose strokes, about 1.5 s if the shapes overlap a lot, and up to 3 s for very long hatching or rays. A million decals take 2 to 4 s more. **The limit:** its time grows with the square of the paths that are within each other's reach without being inside. 5,000 Cs, each in the next one's hollow, can take 14 s, and 100,000 bent strokes that each span much of the sheet take 10 s.
 
 The input is packed into about 12 bytes a scrap as it's read, and sorted into tiles. Each tile's plain junctions and doubles are settled on a core of their own, where the rules can only come out one way. Only the tangles that are left, such as crossings and sharp points, go through the full rules.
 
@@ -119,14 +120,15 @@ The code that makes a plan isn't proved. Its answer is audited on every run, bef
 - A closed path is cut before any closed path that it *stands clear inside*: one that winds around it, and doesn't cross it or come within the tolerance of it along both axes. There are two exceptions, which go by the planner's list below: four other listed shapes touch the outer path, or one of the two paths cuts part of a listed shape whose other parts touch the outer path.
 - Each outline on the planner's list is finished after all that's listed as inside it, whichever paths cut them.
 - Without `--nearest`, any path is cut before the paths that it lies inside. That leaves out a path that cuts part of a listed shape, and two paths that reach exactly as far along both axes and both diagonals.
+- With `--nearest`, any path, open or closed, is cut before an outline that *encloses* it, closed or with a gap, even if they touch. That's one that reaches as far in every direction, winds around some of the ends and middles of the path's scraps, and has the rest within half the tolerance of its own scraps along both axes. It leaves out the same paths as the rule above.
 - `--nearest` gives back exactly the paths that it was handed, each once, with the same joins, starts and directions. That those are the paths of the plan without the option is only tested.
 
-**So "inner shapes first" is only partly proved.** At junctions, the planner lists each mesh and each shape that has to wait, with its outline and what's inside it. The audit takes that list on trust, and the planner leaves out a shape that it can't put in order. So for shapes that touch, or that are divided among paths, the rule is only tested. Three or more circles that touch at one point are known to break it at times: see REVIEWS.md.
+**So "inner shapes first" is only partly proved.** At junctions, the planner lists each mesh and each shape that has to wait, with its outline and what's inside it. The audit takes that list on trust, and the planner leaves out a shape that it can't put in order. So for shapes that touch, or that are divided among paths, the rule is only tested.
 
 These proofs start from the numbers and line counts that were read from each block of the text, and stop at the plan that's handed over to be written. For a DXF they start from its pieces, numbered in order in place of lines.
 
 **Checked on every run, by checks that are only tested:**
-- Without `--nearest`, of two closed paths that do reach exactly as far, and cut no part of a listed shape, the one that covers less comes first. The audit measures that with the planner's own code, which the tests compare with a separate, plain version.
+- Of two closed paths that do reach exactly as far, and cut no part of a listed shape, the one that covers less comes first. With `--nearest`, that's only if the other encloses it. The audit measures that with the planner's own code, which the tests compare with a separate, plain version.
 - No open end is within the tolerance of the one that's listed as its nearest. The audit takes the planner's word for which that is, so nothing proves that ends get joined, or which are.
 
 **Proved of the planner's parts:**
@@ -138,9 +140,9 @@ These proofs start from the numbers and line counts that were read from each blo
 - Which twins are sides and which are copies, choosing joins, counting crowds and finding the nearest open end. Each is compared with a slow version that tries every pair. The one for twins leaves out crowds. Generated spikes and notches also have to come out whole.
 - That dropping doubles never opens an exact outline that's clear of other strokes and doesn't retrace itself.
 - That lines go straight on at a junction, even in tiny scraps.
-- That the shapes are found, and so that inner ones are finished first. Generated drawings are judged by the shapes that were drawn: nests with notches, slits and strokes, shapes that share a corner or a side, touching circles that are still closed, and grids with decals. That a decal comes before its own box, and the order within a mesh, aren't audited.
-- That `--nearest` takes the nearest path, and only passes over one that has to wait. Generated decals, strokes, frames and grids are compared with a version that tries every path. With that option, it's also only tested that a shape precedes an outline that it touches or that has a gap. The generated drawings above are run in both orders, and others are checked for any cut in vinyl that has come loose. test/nearest.sh runs jobs of 100,000 paths.
+- That the shapes are found, and so that inner ones are finished first. Generated drawings are judged by the shapes that were drawn: nests with notches, slits and strokes, shapes that share a corner or a side, touching circles that are still closed, nests of circles that touch at one point, boxes that stand on a frame's side, and grids with decals. That a decal comes before its own box, and the order within a mesh, aren't audited.
+- That `--nearest` takes the nearest path, and only passes over one that has to wait. Generated decals, strokes, frames and grids are compared with a version that tries every path. With that option, it's also only tested that an open path precedes a frame or a mesh of several paths. The generated drawings above are run in both orders, and others are checked for any cut in vinyl that has come loose. test/nearest.sh runs jobs of 100,000 paths.
 - That a join is only changed where order won't do, and that paths which needn't wait keep their starts. Only examples test those.
-- All that's particular to DXF: that every entity is cut or listed, that the pieces are within 0.01 mm and meet exactly, that a repeated curve is cut once, and the line numbers that are printed. Generated arcs, ellipses, splines and nested blocks are compared with their textbook formulas, and generated layers and blocks with a plain version of the rules. No drawing from a real CAD program has been tried. test/dxf.sh compares a million LINEs with the same plain list, and runs 20 million pieces.
+- All that's particular to DXF: that every entity is cut or listed, that the pieces are within 0.01 mm and meet exactly, that an arc keeps its length, that a repeated curve is cut once, and the line numbers that are printed. Generated arcs, ellipses, splines and nested blocks are compared with their textbook formulas, and generated layers and blocks with a plain version of the rules. No drawing from a real CAD program has been tried. test/dxf.sh compares a million LINEs with the same plain list, and runs 20 million pieces.
 - That `--svg` never replaces the artwork or the plan.
 - Reading the text, and writing the plan and the SVG. The quick ways to read and write numbers are compared with plain ones. test/million.sh checks the printed plan for a million scraps against its input, test/lettering.sh runs four million, and test/junctions.sh runs grids and frames.
