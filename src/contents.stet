@@ -1,5 +1,5 @@
-// Finds a path that's still uncut inside another. The usual order never has to ask,
-// since it puts a path before any that reaches farther, but any other order does.
+// Finds a path that's still uncut inside another. The usual order never has to ask, since it puts a
+// path before any that reaches farther, but any other order does.
 //
 // It stops at the first few, since listing all that's inside shapes that cross takes quadratic
 // time.

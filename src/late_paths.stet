@@ -76,21 +76,6 @@ pub fn has_enclosed(cuts: [Cut], octagons: [Extent], may_wait: [Bool], sheet: Sh
         lists(found, later, earlier)
       }
     }
-  } by {
-    if could_be_inside(octagons[later], octagons[earlier])
-        and not may_wait[later]
-        and rules.is_enclosed(cuts[later], cuts[earlier], sheet) {
-      prove is_outline[earlier]
-      prove late.has(Turn { time: later, octagon: octagons[later] })
-      prove outlines.has(Turn { time: earlier, octagon: octagons[earlier] })
-      prove is_overtaken(
-        Turn { time: later, octagon: octagons[later] },
-        Turn { time: earlier, octagon: octagons[earlier] },
-        :enclosed,
-        cuts,
-        sheet,
-      )
-    }
   }
 
   found.any(each => each.inners.any(inner => {

@@ -1,9 +1,9 @@
 // Puts the paths in a new order, in which the knife goes to the nearest start next. It passes over
 // a path that has to wait for an inner shape.
 //
-// Here the paths are numbered in the usual order. Each only waits for earlier ones, so some path is
-// always free to go. Only fences may have one wait for a later path, unless that brings all to a
-// stop.
+// Here the paths are numbered in the usual order. If each only waits for earlier ones, some path is
+// always free to go. Fences may have one wait for a later path, so if that brings the knife to a
+// stop, it starts again with fences that don't.
 import graph { Graph }
 import ./contents { Contents }
 import ./cuts { Cut }

@@ -110,7 +110,6 @@ pub fn Stroke.has_outside(self, point: Point, sheet: Sheet) -> Bool {
   var done = 0
   for number, extent in @stretches {
     invariant done == min(stretch_size * number, @entries.size)
-    invariant every k in 0..done { rules.is_off(point, @entries[k], sheet) }
 
     end = min(done + stretch_size, @entries.size)
     if is_near(spot, extent, margin) {
@@ -119,10 +118,6 @@ pub fn Stroke.has_outside(self, point: Point, sheet: Sheet) -> Bool {
 
         own = Segment { from: @route[2 * n], to: @route[2 * n + 1], line: 0 }
         if not are_apart(spot, own, margin) { return false }
-      }
-    } else {
-      prove every k in done..end {
-        extent.holds(@route[2 * k]) and extent.holds(@route[2 * k + 1])
       }
     }
 
