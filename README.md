@@ -82,6 +82,7 @@ All the paths that cut a shape wait for the shapes inside it. A path that cuts b
 
 **The limits, where the shapes or "inside" are unclear:**
 - **Shapes that are connected in several places,** like a grid's boxes or circles that share a few scraps, count as one *mesh*. Its outline is finished last, as a closed path of its own if need be. Its paths wait for every other shape within its reach along both axes and both diagonals, so a decal is finished before its box. Within the outline, shapes are only put in order if the mesh has at most 100 areas, nothing in it crosses, and no join has to change. Three shapes that run together may count as crossing, if they don't all have corners in the same places. A shape that's around just a part of a mesh doesn't wait for that part. Where a mesh's lines cross, its outline can be misjudged, and then it may not wait. A closed path of it still follows any closed path that stands clear inside it.
+- **Circles that touch.** Where three or more touch away from their own corners, the straightest joins may lead from one to another. About one such nest in a hundred then has two inner circles out of order.
 - **Shapes that cross.** One is inside another if it reaches no farther, and the middles of up to eight of its scraps are inside it or within the tolerance of it. Where over four shapes that cross each other are all around a fifth, only the four that are due first are sure to wait for it.
 - **Tiny scraps and slivers.** Ends that weren't joined only meet within half of the longer scrap's length, if that's less than the tolerance. A ring that's on average no wider than the tolerance isn't a shape, unless it's a path of its own. If two ends of an outline only meet by way of a third, it's put in order where that's possible, but it isn't made a path of its own.
 - **Outlines with gaps.** The gap is taken to be a straight line, and each path is taken by itself. Where shapes run together, dropping a double can open them. Circles in 1 mm scraps with 0.01 mm of jitter that touch the inside of another are then out of order about once in a thousand tries.
