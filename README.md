@@ -98,16 +98,26 @@ Only the order changes. Each path keeps its joins, its start and its direction, 
 - No ring of a frame or a mesh is closed before the open paths inside it are cut.
 - A frame of several paths may be started before the shapes inside it. But if that order would finish any frame or mesh too soon, then all of them wait as they do without the option.
 
+## Other limits
+The program exits with 0 in each of these cases.
+- Lines that cross without sharing ends aren't a frame, so a panel inside may be cut after them.
+- A stroke that's drawn again but split differently is cut twice. So is a straight-sided border of two closed polylines, if rounding moves one of its corners.
+- A wide tolerance can open a small letter, such as an X at its waist.
+- Block names in Shift-JIS can be confused, and the wrong block is then cut.
+- Whatever follows a DXF's EOF is ignored.
+- A whole ELLIPSE whose angles have three decimal places can be taken for a speck.
+- `--svg` can replace artwork that's piped in, as in `cat art.txt | cutjoin --svg art.txt`.
+
 ## Speed
 On four cores, four million shuffled scraps of lettering (165 MB) take about 0.36 s and 105 MB, with the plan written to a file. A million take 0.12 s and 50 MB. About a fifth of that time goes to the checks below. If some shapes have to be put in order at junctions, as in a weeding frame, it takes about a quarter longer.
 
 A DXF is held in memory whole, and read on one core. A million LINEs take about 0.7 s and 140 MB, and 20 million pieces of circles about 3 s and 1.2 GB.
 
-On 100,000 paths, `--nearest` adds 0.2 to 0.5 s for decals, letters, nested shapes or loose strokes, about 1.5 s if the shapes overlap a lot, and up to 3 s for very long hatching or rays. A million decals take 2 to 4 s more. **The limit:** its time grows with the square of the paths that are within each other's reach without being inside. 5,000 Cs, each in the next one's hollow, can take 14 s, and 100,000 bent strokes that each span much of the sheet take 10 s.
+On 100,000 paths, `--nearest` adds 0.2 to 0.5 s for decals, letters, nested shapes or loose strokes, about 1.5 s if the shapes overlap a lot, and up to 3 s for very long hatching or rays. A million decals take 2 to 4 s more. **The limit:** its time grows with the square of the paths that are within each other's reach without being inside. 5,000 Cs, each in the next one's hollow, can take 14 s, and 100,000 bent strokes that each span much of the sheet take 10 s. It also takes about 9 s on 40 strips that each have 2,500 teeth with holes.
 
 The input is packed into about 12 bytes a scrap as it's read, and sorted into tiles. Each tile's plain junctions and doubles are settled on a core of their own, where the rules can only come out one way. Only the tangles that are left, such as crossings and sharp points, go through the full rules.
 
-Artwork goes through the full rules whole if about a tenth of its ends are tangled, or if about 100 crowd within a few tolerances of each other anywhere. That takes about 1 s and 250 MB for each million scraps. Strokes of over 100 mm leave their tiles, and cost about as much. A million random strokes that mostly join nothing take 2.5 s and 380 MB. Long strokes that run together have to be followed piece by piece, so a million scraps that are all one point, or one stroke drawn 40 times, take about 3 s. A junction's time grows with the square of the ends that meet there: 20,000 at one point take about 2 s. A million scraps that all end at junctions, as in a weeding grid, take 3 to 5 s and up to 600 MB. A grid in 1 mm scraps takes 0.3 s. Two different outlines that only their exact areas can put in order take time that grows at least with the square of their sides: seconds, for 1,000 sides that often cross.
+Artwork goes through the full rules whole if about a tenth of its ends are tangled, or if about 100 crowd within a few tolerances of each other anywhere. That takes about 1 s and 250 MB for each million scraps. Strokes of over 100 mm leave their tiles, and cost about as much. A million random strokes that mostly join nothing take 2.5 s and 380 MB. Long strokes that run together have to be followed piece by piece, so a million scraps that are all one point, or one stroke drawn 40 times, take about 3 s. A junction's time grows with the square of the ends that meet there: 20,000 at one point take about 2 s. A million scraps that all end at junctions, as in a weeding grid, take 3 to 5 s and up to 600 MB. A grid in 1 mm scraps takes 0.3 s, but a traced bitmap of a million scraps takes over 30 s. Two different outlines that only their exact areas can put in order take time that grows at least with the square of their sides: seconds, for 1,000 sides that often cross.
 
 ## How sure it is
 The code that makes a plan isn't proved. Its answer is audited on every run, before anything is written, and the program stops with exit code 101 if the audit fails. That it never has to is only tested.
