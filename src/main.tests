@@ -1,14 +1,11 @@
 // These tests run the real main on a simulated machine.
 import server/scenarios { CommandResult, check_all_or_nothing, read_file, run_command }
+import ./running { expect_plan, with_tool }
 
 const triangle = "0 0 10 0\n10 0 10 10\n0 0 10 10\n"
 
-fn with_tool(scene: fn()) {
-  scenarios.run(main, autostart: false, files: [("in", triangle)], scene)
-}
-
 test "the artwork comes from a file or standard input" with scenarios {
-  with_tool(() => {
+  with_tool(triangle, () => {
     expected = CommandResult {
       stdout: "path 1 closed\nmove 0 0\ncut 10 0 line 1\ncut 10 10 line 2\ncut 0 0 line 3\n",
       stderr: "3 segments cut, 0 discarded, 1 closed path, 0 open paths\n",
@@ -21,7 +18,7 @@ test "the artwork comes from a file or standard input" with scenarios {
 }
 
 test "bad artwork exits with 1, and a missing file with 2" with scenarios {
-  with_tool(() => {
+  with_tool(triangle, () => {
     expect run_command("", input: "0 0 1 1\n0 0 1\n") == CommandResult {
       exit_code: 1,
       stderr: "cutjoin: line 2: expected four numbers, x1 y1 x2 y2\n",
@@ -33,7 +30,7 @@ test "bad artwork exits with 1, and a missing file with 2" with scenarios {
 }
 
 test "a tolerance that isn't a length is refused" with scenarios {
-  with_tool(() => {
+  with_tool(triangle, () => {
     result = run_command("in --tolerance={each("-1", "wide", "1e7")}")
     expect result.exit_code == 2 and result.stderr.contains("must be from 0 to 1000000 mm")
   })
@@ -48,7 +45,7 @@ test "near misses are bridged, and each discard has its reason" with scenarios {
     10 0.01 0 0
     3 3 3 3
     """
-  with_tool(() => {
+  with_tool(triangle, () => {
     expect run_command("", input: input).stdout == """
       path 1 closed
       move 0 0
@@ -68,7 +65,7 @@ test "near misses are bridged, and each discard has its reason" with scenarios {
 }
 
 test "empty artwork gives an empty plan" with scenarios {
-  with_tool(() => {
+  with_tool(triangle, () => {
     expect run_command("", input: "# nothing\n")
       == CommandResult { stderr: "0 segments cut, 0 discarded, 0 closed paths, 0 open paths\n" }
   })
@@ -83,7 +80,7 @@ test "a letter with a gap has its counter cut first, and its open ends listed" w
     20 10 15 25
     15 25 10 10
     """
-  with_tool(() => {
+  with_tool(triangle, () => {
     expect run_command("", input: input).stdout == """
       path 1 closed
       move 10 10
@@ -103,7 +100,7 @@ test "a letter with a gap has its counter cut first, and its open ends listed" w
 }
 
 test "the SVG has the paths in cutting order, at true size" with scenarios {
-  with_tool(() => {
+  with_tool(triangle, () => {
     result = run_command("--svg out.svg", input: "0 0 10 0\n10 0.01 10 10\n0 0 10 10\n6 2 8 2.5\n")
     expect result.exit_code == 0 and result.stdout.starts_with("path 1 open")
     expect read_file("out.svg") == """
@@ -118,7 +115,7 @@ test "the SVG has the paths in cutting order, at true size" with scenarios {
 }
 
 test "the SVG never replaces the artwork" with scenarios {
-  with_tool(() => {
+  with_tool(triangle, () => {
     expect run_command("in --svg ./in")
       == CommandResult { exit_code: 2, stderr: "cutjoin: --svg names the input file\n" }
     expect read_file("in") == triangle
@@ -126,13 +123,13 @@ test "the SVG never replaces the artwork" with scenarios {
 }
 
 test "an SVG that can't be saved exits with 3" with scenarios {
-  with_tool(() => {
+  with_tool(triangle, () => {
     expect run_command("in --svg missing/out.svg").exit_code == 3
   })
 }
 
 test "whatever fails, no partial SVG is left for the cutter" with scenarios {
-  with_tool(() => check_all_or_nothing("in --svg out.svg"))
+  with_tool(triangle, () => check_all_or_nothing("in --svg out.svg"))
 }
 
 test "a path that's formatted in several runs, stretches and batches has no seams" with scenarios {
@@ -149,17 +146,10 @@ test "a path that's formatted in several runs, stretches and batches has no seam
   }
 
   input.add("8999.99 0 5 5\n5 5 0 0.01\n")
-  with_tool(() => {
+  with_tool(triangle, () => {
     expect run_command("--svg out.svg", input: input).stdout
       == "{listed}cut 5 5 line 9001\ncut 0 0.01 line 9002\nbridge 0 0\n"
     expect read_file("out.svg") is some(picture) and picture.contains("\"{drawn} L5 5 L0 0.01 Z\"")
-  })
-}
-
-fn expect_plan(input: Str, expected: Str) {
-  with_tool(() => {
-    result = run_command("", input: input)
-    expect result.exit_code == 0 and result.stdout == "{expected}\n"
   })
 }
 
@@ -180,7 +170,7 @@ test "both sides of a sharp point are cut" with scenarios {
     cut 0.2 -0.02 line 4
     cut 0 0 line 5
     """
-  expect_plan(input, expected)
+  expect_plan("", input, expected)
 }
 
 test "both sides of a notch are cut, in any order and direction" with scenarios {
@@ -216,7 +206,7 @@ test "both sides of a notch are cut, in any order and direction" with scenarios 
     cut 0 40 line 6
     cut 0 0 line 12
     """
-  expect_plan(input, expected)
+  expect_plan("", input, expected)
 }
 
 test "exact copies are dropped from an outline with a sharp point" with scenarios {
@@ -240,7 +230,7 @@ test "exact copies are dropped from an outline with a sharp point" with scenario
     discard line 6 double of line 1
     discard line 7 double of line 3
     """
-  expect_plan(input, expected)
+  expect_plan("", input, expected)
 }
 
 test "a sharp point is cut where its ends miss slightly" with scenarios {
@@ -264,7 +254,7 @@ test "a sharp point is cut where its ends miss slightly" with scenarios {
     cut 0.001 -0.001 line 5
     bridge 0 0.001
     """
-  expect_plan(input, expected)
+  expect_plan("", input, expected)
 }
 
 test "a sharp point is cut when the outline has a gap elsewhere" with scenarios {
@@ -288,7 +278,7 @@ test "a sharp point is cut when the outline has a gap elsewhere" with scenarios 
     open 20 0 path 1 line 4 gap 0.5 to 20 0.5
     open 20 0.5 path 1 line 3 gap 0.5 to 20 0
     """
-  expect_plan(input, expected)
+  expect_plan("", input, expected)
 }
 
 test "a near copy that shares an end with its original is dropped" with scenarios {
@@ -308,7 +298,7 @@ test "a near copy that shares an end with its original is dropped" with scenario
     cut 0 0 line 4
     discard line 5 double of line 1
     """
-  expect_plan(input, expected)
+  expect_plan("", input, expected)
 }
 
 test "an outline that's drawn twice is cut once" with scenarios {
@@ -330,7 +320,7 @@ test "an outline that's drawn twice is cut once" with scenarios {
     discard line 5 double of line 2
     discard line 6 double of line 3
     """
-  expect_plan(input, expected)
+  expect_plan("", input, expected)
 }
 
 test "an open stroke that's drawn twice is cut once" with scenarios {
@@ -346,7 +336,7 @@ test "an open stroke that's drawn twice is cut once" with scenarios {
     open 10 0 path 1 line 1
     discard line 2 double of line 1
     """
-  expect_plan(input, expected)
+  expect_plan("", input, expected)
 }
 
 test "a frame whose sides run on waits for the panel that nearly fills it" with scenarios {
@@ -414,7 +404,7 @@ test "a frame whose sides run on waits for the panel that nearly fills it" with 
     open -5 60 path 6 line 4 gap 6.403124 to 0 64
     open 105 60 path 6 line 6 gap 6.403124 to 100 64
     """
-  expect_plan(input, expected)
+  expect_plan("", input, expected)
 }
 
 test "a frame waits for a hole whose stroke leads out of it" with scenarios {
@@ -446,7 +436,7 @@ test "a frame waits for a hole whose stroke leads out of it" with scenarios {
     open 60 20 path 1 line 6 gap 240 to 300 20
     open 300 20 path 1 line 9 gap 240 to 60 20
     """
-  expect_plan(input, expected)
+  expect_plan("", input, expected)
 }
 
 test "a hole with a slit is cut by itself, before the shape between it and its outline"
@@ -495,7 +485,7 @@ test "a hole with a slit is cut by itself, before the shape between it and its o
     open 40 50 path 3 line 8 gap 30 to 10 50
     open 10 50 path 3 line 5 gap 30 to 40 50
     """
-  expect_plan(input, expected)
+  expect_plan("", input, expected)
 }
 
 test "a hole with a stub that meets its outline at a notch is cut by itself" with scenarios {
@@ -533,7 +523,7 @@ test "a hole with a stub that meets its outline at a notch is cut by itself" wit
     open 60 70 path 2 line 11
     open 80 80 path 2 line 11
     """
-  expect_plan(input, expected)
+  expect_plan("", input, expected)
 }
 
 test "a frame with near misses at its corners waits for its panel too" with scenarios {
@@ -599,7 +589,7 @@ test "a frame with near misses at its corners waits for its panel too" with scen
     open -5 60 path 5 line 4 gap 6.403124 to 0 64
     open 105 60 path 5 line 6 gap 6.403124 to 100 64
     """
-  expect_plan(input, expected)
+  expect_plan("", input, expected)
 }
 
 test "a frame doesn't wait for a panel beside it" with scenarios {
@@ -657,7 +647,7 @@ test "a frame doesn't wait for a panel beside it" with scenarios {
     open -5 60 path 4 line 4 gap 6.403124 to 0 64
     open 105 60 path 4 line 6 gap 6.403124 to 100 64
     """
-  expect_plan(input, expected)
+  expect_plan("", input, expected)
 }
 
 test "the knife goes straight on from a hole into a stroke that stays inside the frame"
@@ -690,5 +680,5 @@ test "the knife goes straight on from a hole into a stroke that stays inside the
     open 60 20 path 1 line 6 gap 20 to 80 20
     open 80 20 path 1 line 9 gap 20 to 60 20
     """
-  expect_plan(input, expected)
+  expect_plan("", input, expected)
 }

@@ -1,16 +1,7 @@
 // These tests run the real main with --nearest, on a simulated machine.
 import server/scenarios { CommandResult, read_file, run_command }
 import ./dxf/samples { lines_of }
-import ./main
-
-// The summary has to be the one that it gives without the option.
-fn expect_plan(options: Str, input: Str, plan: Str) {
-  scenarios.run(main.main, autostart: false, files: [("in", input)], () => {
-    expected = CommandResult { stdout: "{plan}\n", stderr: run_command("in {options}").stderr }
-    expect run_command("--nearest in {options}") == expected
-    expect run_command("--nearest {options}", input: input) == expected
-  })
-}
+import ./running { expect_plan, result_of, with_tool }
 
 test "the knife goes along one row and back along the next" with scenarios {
   input = """
@@ -57,7 +48,7 @@ test "the knife goes along one row and back along the next" with scenarios {
     cut 10 210 line 11
     cut 5 200 line 12
     """
-  expect_plan("", input, plan)
+  expect_plan("--nearest", input, plan)
   usual = """
     path 1 closed
     move 0 0
@@ -85,9 +76,7 @@ test "the knife goes along one row and back along the next" with scenarios {
     cut 45 10 line 8
     cut 40 0 line 9
     """
-  scenarios.run(main.main, autostart: false, () => {
-    expect run_command("", input: input).stdout == "{usual}\n"
-  })
+  expect_plan("", input, usual)
 }
 
 test "it goes on from an open path's far end, and the open ends are listed in the new order"
@@ -122,7 +111,7 @@ test "it goes on from an open path's far end, and the open ends are listed in th
     open 30 20 path 4 line 2 gap 36.055512 to 0 0
     discard line 5 double of line 1
     """
-  expect_plan("", input, plan)
+  expect_plan("--nearest", input, plan)
 }
 
 test "a tie goes to the path that is earlier without the option" with scenarios {
@@ -148,7 +137,7 @@ test "a tie goes to the path that is earlier without the option" with scenarios 
     open 30 40 path 3 line 1 gap 31.622776 to 0 50
     open 30 45 path 3 line 1 gap 30.413812 to 0 50
     """
-  expect_plan("", input, plan)
+  expect_plan("--nearest", input, plan)
 }
 
 test "distance is measured in a straight line" with scenarios {
@@ -188,7 +177,7 @@ test "distance is measured in a straight line" with scenarios {
     cut 43 -28 line 11
     cut 38 -38 line 12
     """
-  expect_plan("", input, plan)
+  expect_plan("--nearest", input, plan)
 }
 
 test "a tolerance still closes a path with a bridge" with scenarios {
@@ -221,7 +210,7 @@ test "a tolerance still closes a path with a bridge" with scenarios {
     cut 8 100 line 5
     cut 3 90 line 6
     """
-  expect_plan("-t 0.5", input, plan)
+  expect_plan("--nearest -t 0.5", input, plan)
 }
 
 test "a drawing's copies are reordered too" with scenarios {
@@ -255,13 +244,13 @@ test "a drawing's copies are reordered too" with scenarios {
     cut 10 110 line 52
     skip line 68 TEXT unsupported
     """
-  expect_plan("", lines_of(words), plan)
+  expect_plan("--nearest", lines_of(words), plan)
 }
 
 test "the SVG is in the new order, in which a counter still precedes its letter" with scenarios {
   letter = "0 0 30 0\n30 0 15 40\n15 40 0 0\n10 10 20 10\n20 10 15 25\n15 25 10 10\n"
-  scenarios.run(main.main, autostart: false, () => {
-    expect run_command("--nearest --svg out.svg", input: "{letter}-50 0 -40 0\n").exit_code == 0
+  with_tool("{letter}-50 0 -40 0\n", () => {
+    expect run_command("in --nearest --svg out.svg").exit_code == 0
     expect read_file("out.svg") == """
       <svg xmlns="http://www.w3.org/2000/svg" width="82mm" height="42mm"
         viewBox="-51 -1 82 42" fill="none" stroke="black" stroke-width="0.2">
@@ -274,12 +263,10 @@ test "the SVG is in the new order, in which a counter still precedes its letter"
   })
 }
 
-test "the help describes it, and it changes no exit code" with scenarios {
-  scenarios.run(main.main, autostart: false, () => {
-    expect run_command("--help").stdout.contains("--nearest           go to the nearest path next")
-    input = each("", "1 1 1 1\n", "0 0 1\n")
-    expect run_command("--nearest", input: input) == run_command("", input: input)
-  })
+test "the help describes --nearest, and the option changes no exit code" with scenarios {
+  expect result_of("--help", "").stdout.contains("--nearest           go to the nearest path next")
+  input = each("", "1 1 1 1\n", "0 0 1\n")
+  expect result_of("--nearest", input) == result_of("", input)
 }
 
 test "an outline waits for a counter with a gap" with scenarios {
@@ -309,7 +296,7 @@ test "an outline waits for a counter with a gap" with scenarios {
     open 10 10 path 1 line 5 gap 0.5 to 10 10.5
     open 10 10.5 path 1 line 8 gap 0.5 to 10 10
     """
-  expect_plan("", input, plan)
+  expect_plan("--nearest", input, plan)
 }
 
 test "it waits for a slit, and for a divider that ends on it" with scenarios {
@@ -361,7 +348,7 @@ test "it waits for a slit, and for a divider that ends on it" with scenarios {
     open 0 300 path 6 line 12 gap 215.406592 to 80 100
     open 20 300 path 6 line 12 gap 208.80613 to 80 100
     """
-  expect_plan("", input, plan)
+  expect_plan("--nearest", input, plan)
 }
 
 test "an outline with a gap waits for a slit too" with scenarios {
@@ -399,7 +386,7 @@ test "an outline with a gap waits for a slit too" with scenarios {
     open 100 0 path 4 line 6 gap 63.245553 to 40 20
     open 120 0 path 4 line 6 gap 82.462112 to 40 20
     """
-  expect_plan("", input, plan)
+  expect_plan("--nearest", input, plan)
 }
 
 test "an outline doesn't wait for a stroke in its hollow" with scenarios {
@@ -431,5 +418,5 @@ test "an outline doesn't wait for a stroke in its hollow" with scenarios {
     open 25 25 path 2 line 9
     open 35 25 path 2 line 9
     """
-  expect_plan("", input, plan)
+  expect_plan("--nearest", input, plan)
 }

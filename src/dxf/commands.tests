@@ -1,23 +1,7 @@
 // These tests give drawings to the real main, on a simulated machine.
-import server/scenarios { CommandResult, read_file, run_command }
-import ../main
+import server/scenarios { CommandResult }
+import ../running { planned, refused, result_of }
 import ./samples { file_of, lines_of, units }
-
-// Runs it on a file, and on standard input.
-fn expect_result(options: Str, text: Str, expected: CommandResult) {
-  scenarios.run(main.main, autostart: false, files: [("in", text)], () => {
-    expect run_command("in {options}") == expected
-    expect run_command(options, input: text) == expected
-  })
-}
-
-fn planned(plan: Str, summary: Str) -> CommandResult {
-  CommandResult { stdout: "{plan}\n", stderr: "{summary}\n" }
-}
-
-fn refused(exit_code: Int, message: Str) -> CommandResult {
-  CommandResult { exit_code, stderr: "cutjoin: {message}\n" }
-}
 
 test "a plan has the drawing's lines and its skips, and the SVG has every y negated"
     with scenarios {
@@ -37,43 +21,32 @@ test "a plan has the drawing's lines and its skips, and the SVG has every y nega
 
     """
   stderr = "1 segment cut, 1 discarded, 0 closed paths, 1 open path, 1 skipped\n"
-  expect_result("--units cm --svg /dev/stdout", text, CommandResult { stdout, stderr })
+  expect result_of("--units cm --svg /dev/stdout", text) == CommandResult { stdout, stderr }
 }
 
 test "a comment or a type's name may be of any length" with scenarios {
   long = "X".repeat(each(1, 240, 9000))
-  expect_result("", "999\n{long}\n{file_of("0 {long}")}", CommandResult {
+  expect result_of("", "999\n{long}\n{file_of("0 {long}")}") == CommandResult {
     stdout: "skip line 8 {long} unsupported\n",
     stderr: "0 segments cut, 0 discarded, 0 closed paths, 0 open paths, 1 skipped\n",
-  })
+  }
 }
 
 test "a drawing that's cut short, binary or in an unknown unit writes nothing" with scenarios {
   short = lines_of("0 SECTION 2 ENTITIES 0 LINE 10 0 20 0 11 10 21 0 0 LINE 10 10 20 0 11 10 21 10")
   svg = "--svg /dev/stdout"
-  expect_result(svg, short, refused(1, "line 24: the file ends before EOF"))
-  expect_result(
-    svg,
-    "AutoCAD Binary DXF\r\n",
-    refused(1, "line 1: this is a binary DXF, so save it as a text (ASCII) DXF"),
-  )
-  expect_result(
-    svg,
-    file_of("", units("3")),
-    refused(1, "line 18: unknown $INSUNITS code, so give the unit with --units"),
-  )
+  expect result_of(svg, short) == refused(1, "line 24: the file ends before EOF")
+  expect result_of(svg, "AutoCAD Binary DXF\r\n")
+    == refused(1, "line 1: this is a binary DXF, so save it as a text (ASCII) DXF")
+  expect result_of(svg, file_of("", units("3")))
+    == refused(1, "line 18: unknown $INSUNITS code, so give the unit with --units")
 }
 
 test "--units has to name a unit, and come with a drawing" with scenarios {
-  expect_result(
-    "--units {each("in", "mm")}",
-    each("0 0 1 0\n", "", "bad"),
-    refused(2, "--units is only for DXF, and a plain list is in mm"),
-  )
-  scenarios.run(main.main, autostart: false, () => {
-    result = run_command("--units yd", input: file_of(""))
-    expect result.exit_code == 2 and result.stderr.contains("--units")
-  })
+  expect result_of("--units {each("in", "mm")}", each("0 0 1 0\n", "", "bad"))
+    == refused(2, "--units is only for DXF, and a plain list is in mm")
+  result = result_of("--units yd", file_of(""))
+  expect result.exit_code == 2 and result.stderr.contains("--units")
 }
 
 test "a sign with padding and CR LF is cut, and its guides and notes are listed" with scenarios {
@@ -114,11 +87,8 @@ test "a sign with padding and CR LF is cut, and its guides and notes are listed"
     skip line 162 LINE hidden
     skip line 176 SPLINE unsupported
     """
-  expect_result(
-    "",
-    lines_of(words).replace("\n", " \r\n"),
-    planned(plan, "7 segments cut, 1 discarded, 2 closed paths, 0 open paths, 5 skipped"),
-  )
+  expect result_of("", lines_of(words).replace("\n", " \r\n"))
+    == planned(plan, "7 segments cut, 1 discarded, 2 closed paths, 0 open paths, 5 skipped")
 }
 
 test "a drawing in inches keeps its tolerance in millimeters" with scenarios {
@@ -154,11 +124,8 @@ test "a drawing in inches keeps its tolerance in millimeters" with scenarios {
     open 76.2 0 path 3 line 80 gap 35.921024 to 101.6 25.4
     open 101.6 25.4 path 3 line 90 gap 35.921024 to 76.2 0
     """
-  expect_result(
-    "",
-    lines_of(words),
-    planned(plan, "9 segments cut, 0 discarded, 1 closed path, 2 open paths"),
-  )
+  expect result_of("", lines_of(words))
+    == planned(plan, "9 segments cut, 0 discarded, 1 closed path, 2 open paths")
 }
 
 test "a mirrored arc that repeats a bulge is discarded piece by piece" with scenarios {
@@ -217,11 +184,8 @@ test "a mirrored arc that repeats a bulge is discarded piece by piece" with scen
     discard line 44 double of line 6
     discard line 44 double of line 6
     """
-  expect_result(
-    "",
-    lines_of(words),
-    planned(plan, "31 segments cut, 12 discarded, 2 closed paths, 0 open paths"),
-  )
+  expect result_of("", lines_of(words))
+    == planned(plan, "31 segments cut, 12 discarded, 2 closed paths, 0 open paths")
 }
 
 test "a letter L reads properly in the SVG" with scenarios {
@@ -244,11 +208,8 @@ test "a letter L reads properly in the SVG" with scenarios {
     cut 0 30 line 6
     cut 0 0 line 6
     """
-  expect_result(
-    "--svg /dev/stdout",
-    lines_of(words),
-    planned(plan, "6 segments cut, 0 discarded, 1 closed path, 0 open paths"),
-  )
+  expect result_of("--svg /dev/stdout", lines_of(words))
+    == planned(plan, "6 segments cut, 0 discarded, 1 closed path, 0 open paths")
 }
 
 test "nested blocks are placed, and --units overrides the header" with scenarios {
@@ -290,11 +251,8 @@ test "nested blocks are placed, and --units overrides the header" with scenarios
     skip line 152 INSERT hidden
     skip line 162 INSERT unsupported
     """
-  expect_result(
-    "--units cm",
-    lines_of(words),
-    planned(plan, "9 segments cut, 0 discarded, 3 closed paths, 0 open paths, 3 skipped"),
-  )
+  expect result_of("--units cm", lines_of(words))
+    == planned(plan, "9 segments cut, 0 discarded, 3 closed paths, 0 open paths, 3 skipped")
 }
 
 test "two blocks that insert each other are refused" with scenarios {
@@ -308,7 +266,7 @@ test "two blocks that insert each other are refused" with scenarios {
     0 SECTION 2 ENTITIES
     0 INSERT 2 A 10 0 20 0 0 ENDSEC 0 EOF
     """
-  expect_result("", lines_of(words), refused(1, "line 46: a block inserts itself"))
+  expect result_of("", lines_of(words)) == refused(1, "line 46: a block inserts itself")
 }
 
 test "invisible entities are skipped, in a block or not" with scenarios {
@@ -334,11 +292,8 @@ test "invisible entities are skipped, in a block or not" with scenarios {
     skip line 72 INSERT hidden
     skip line 82 TEXT hidden
     """
-  expect_result(
-    "",
-    lines_of(words),
-    planned(plan, "3 segments cut, 0 discarded, 1 closed path, 0 open paths, 3 skipped"),
-  )
+  expect result_of("", lines_of(words))
+    == planned(plan, "3 segments cut, 0 discarded, 1 closed path, 0 open paths, 3 skipped")
 }
 
 test "a very short arc through 0° is a speck" with scenarios {
@@ -348,11 +303,8 @@ test "a very short arc through 0° is a speck" with scenarios {
   )
 
   plan = "discard line 6 speck\ndiscard line 18 speck"
-  expect_result(
-    "",
-    text,
-    planned(plan, "0 segments cut, 2 discarded, 0 closed paths, 0 open paths"),
-  )
+  expect result_of("", text)
+    == planned(plan, "0 segments cut, 2 discarded, 0 closed paths, 0 open paths")
 }
 
 test "a nearly straight arc through 0° is one cut, and 360 to 0 is a whole turn" with scenarios {
@@ -387,11 +339,8 @@ test "a nearly straight arc through 0° is one cut, and 360 to 0 is a whole turn
     cut 29.53806 0.191342 line 38
     cut 29.5 0 line 38
     """
-  expect_result(
-    "",
-    file_of(words),
-    planned(plan, "19 segments cut, 0 discarded, 2 closed paths, 0 open paths"),
-  )
+  expect result_of("", file_of(words))
+    == planned(plan, "19 segments cut, 0 discarded, 2 closed paths, 0 open paths")
 }
 
 test "a circle is cut once, though rounding has moved its mirror image" with scenarios {
@@ -425,19 +374,17 @@ test "a circle is cut once, though rounding has moved its mirror image" with sce
     """
   plan = path + "\ndiscard line 14 double of line 6".repeat(23)
   summary = "23 segments cut, 23 discarded, 1 closed path, 0 open paths"
-  expect_result("", text, planned(plan, summary))
+  expect result_of("", text) == planned(plan, summary)
 }
 
 test "three circles that touch at one point are cut from the inside out" with scenarios {
   text =
     file_of(["20", "19.5", "19"].map(radius => "0 CIRCLE 10 -{radius} 20 0 40 {radius}").join(" "))
-  scenarios.run(main.main, autostart: false, () => {
-    result = run_command(each("", "--nearest"), input: text)
-    var lines = result.stdout.lines().filter_map(line => line.cut_text(" line ").1)
-    lines.dedup()
-    expect lines == ["22", "14", "6"]
-    expect result.stdout.lines().filter(line => line.starts_with("move"))
-      == ["move -37.990036 -0.615256", "move -38.990183 -0.618695", "move -40 0"]
-    expect result.stderr == "296 segments cut, 0 discarded, 3 closed paths, 0 open paths\n"
-  })
+  result = result_of(each("", "--nearest"), text)
+  var lines = result.stdout.lines().filter_map(line => line.cut_text(" line ").1)
+  lines.dedup()
+  expect lines == ["22", "14", "6"]
+  expect result.stdout.lines().filter(line => line.starts_with("move"))
+    == ["move -37.990036 -0.615256", "move -38.990183 -0.618695", "move -40 0"]
+  expect result.stderr == "296 segments cut, 0 discarded, 3 closed paths, 0 open paths\n"
 }
