@@ -1,6 +1,6 @@
 // These tests run the real main on a simulated machine.
 import server/scenarios { CommandResult, check_all_or_nothing, read_file, run_command }
-import ./running { expect_plan, with_tool }
+import ./running { expect_plan, planned, refused, result_of, with_tool }
 
 const triangle = "0 0 10 0\n10 0 10 10\n0 0 10 10\n"
 
@@ -115,10 +115,10 @@ test "the SVG has the paths in cutting order, at true size" with scenarios {
 }
 
 test "the SVG never replaces the artwork" with scenarios {
-  with_tool(triangle, () => {
-    expect run_command("in --svg ./in")
-      == CommandResult { exit_code: 2, stderr: "cutjoin: --svg names the input file\n" }
-    expect read_file("in") == triangle
+  artwork = each(triangle, "0 0 10 0\n")
+  with_tool(artwork, () => {
+    expect run_command("in --svg ./in") == refused(2, "--svg names the input file")
+    expect read_file("in") == artwork
   })
 }
 
@@ -681,4 +681,111 @@ test "the knife goes straight on from a hole into a stroke that stays inside the
     open 80 20 path 1 line 9 gap 20 to 60 20
     """
   expect_plan("", input, expected)
+}
+
+test "a list may have comments, commas, tabs, exponents and CR LF" with scenarios {
+  input = "# from a customer\r\n\r\n0,0,1e1,0\r\n10 0\t10 10 # a side\r\n"
+    + "5 5 5 5\r\n20 20 20.03 20.04\r\n10 10 0.0000004 0"
+  plan = """
+    path 1 closed
+    move 0 0
+    cut 10 0 line 3
+    cut 10 10 line 4
+    cut 0 0 line 7
+    discard line 5 zero-length
+    discard line 6 speck
+    """
+  expect result_of("", input)
+    == planned(plan, "3 segments cut, 2 discarded, 1 closed path, 0 open paths")
+}
+
+test "of two bad lines, the first is named" with scenarios {
+  expect result_of("", "0 0 10 0\n10 0 10\n0 0 1 1e9\n")
+    == refused(1, "line 2: expected four numbers, x1 y1 x2 y2")
+}
+
+test "an SVG on standard output comes ahead of the plan, with its bridges" with scenarios {
+  input = """
+    0 0 20 0
+    20 0 20 15
+    20.03 0.04 40 0
+    50 0 60 0
+    60 0 55 8
+    55 8 50 0
+    """
+
+  plan = """
+    <svg xmlns="http://www.w3.org/2000/svg" width="62mm" height="17mm"
+      viewBox="-1 -1 62 17" fill="none" stroke="black" stroke-width="0.2">
+    <path stroke="red" d="M20 0 L20 15"/>
+    <path stroke="red" d="M0 0 L20 0 L20.03 0.04 L40 0"/>
+    <path d="M50 0 L60 0 L55 8 L50 0 Z"/>
+    </svg>
+    path 1 open
+    move 20 0
+    cut 20 15 line 2
+    path 2 open
+    move 0 0
+    cut 20 0 line 1
+    bridge 20.03 0.04
+    cut 40 0 line 3
+    path 3 closed
+    move 50 0
+    cut 60 0 line 4
+    cut 55 8 line 5
+    cut 50 0 line 6
+    open 20 0 path 1 line 2 gap 20 to 0 0
+    open 20 15 path 1 line 2 gap 25 to 0 0
+    open 0 0 path 2 line 1 gap 20 to 20 0
+    open 40 0 path 2 line 3 gap 20 to 20 0
+    """
+
+  expect_plan("--svg /dev/stdout", input, plan)
+}
+
+test "two boxes that share a side cut their decals, then that side, then their outline"
+    with scenarios {
+  input = """
+    0 0 20 0
+    20 0 40 0
+    40 0 40 20
+    40 20 20 20
+    20 20 0 20
+    0 20 0 0
+    20 0 20 20
+    25 5 35 5
+    35 5 30 15
+    30 15 25 5
+    5 5 15 5
+    15 5 10 15
+    10 15 5 5
+    """
+
+  plan = """
+    path 1 closed
+    move 5 5
+    cut 15 5 line 11
+    cut 10 15 line 12
+    cut 5 5 line 13
+    path 2 closed
+    move 25 5
+    cut 35 5 line 8
+    cut 30 15 line 9
+    cut 25 5 line 10
+    path 3 open
+    move 20 0
+    cut 20 20 line 7
+    path 4 closed
+    move 0 0
+    cut 20 0 line 1
+    cut 40 0 line 2
+    cut 40 20 line 3
+    cut 20 20 line 4
+    cut 0 20 line 5
+    cut 0 0 line 6
+    open 20 0 path 3 line 7
+    open 20 20 path 3 line 7
+    """
+
+  expect_plan("", input, plan)
 }

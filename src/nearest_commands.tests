@@ -420,3 +420,55 @@ test "an outline doesn't wait for a stroke in its hollow" with scenarios {
     """
   expect_plan("--nearest", input, plan)
 }
+
+test "a nest goes from the inside out, between a near neighbor and a far one" with scenarios {
+  input = """
+    0 0 50 0
+    50 0 50 60
+    50 60 0 60
+    0 60 0 0
+    10 10 40 10
+    40 10 25 50
+    25 50 10 10
+    20 20 30 20
+    30 20 25 35
+    25 35 20 20
+    -20 0 -10 0
+    -10 0 -15 8
+    -15 8 -20 0
+    -90 0 -80 0
+    -80 0 -85 8
+    -85 8 -90 0
+    """
+
+  plan = """
+    path 1 closed
+    move -20 0
+    cut -10 0 line 11
+    cut -15 8 line 12
+    cut -20 0 line 13
+    path 2 closed
+    move 20 20
+    cut 30 20 line 8
+    cut 25 35 line 9
+    cut 20 20 line 10
+    path 3 closed
+    move 10 10
+    cut 40 10 line 5
+    cut 25 50 line 6
+    cut 10 10 line 7
+    path 4 closed
+    move 0 0
+    cut 50 0 line 1
+    cut 50 60 line 2
+    cut 0 60 line 3
+    cut 0 0 line 4
+    path 5 closed
+    move -90 0
+    cut -80 0 line 14
+    cut -85 8 line 15
+    cut -90 0 line 16
+    """
+
+  expect_plan("--nearest", input, plan)
+}

@@ -1,6 +1,6 @@
 // These tests give drawings to the real main, on a simulated machine.
 import server/scenarios { CommandResult }
-import ../running { planned, refused, result_of }
+import ../running { expect_plan, planned, refused, result_of }
 import ./samples { file_of, lines_of, units }
 
 test "a plan has the drawing's lines and its skips, and the SVG has every y negated"
@@ -387,4 +387,52 @@ test "three circles that touch at one point are cut from the inside out" with sc
   expect result.stdout.lines().filter(line => line.starts_with("move"))
     == ["move -37.990036 -0.615256", "move -38.990183 -0.618695", "move -40 0"]
   expect result.stderr == "296 segments cut, 0 discarded, 3 closed paths, 0 open paths\n"
+}
+
+test "a spline of degree 1 is cut at its corners, and a reversed polyline once" with scenarios {
+  words = """
+    0 SPLINE 70 1 71 1 40 0 40 0 40 1 40 2 40 2 10 0 20 0 10 20 20 0 10 10 20 15
+    0 LWPOLYLINE 10 30 20 0 10 50 20 30 10 70 20 0
+    0 LWPOLYLINE 10 70 20 0 10 50.000001 20 30 10 30 20 0
+    """
+  plan = """
+    path 1 closed
+    move 0 0
+    cut 20 0 line 6
+    cut 10 15 line 6
+    cut 0 0 line 6
+    path 2 open
+    move 30 0
+    cut 50 30 line 34
+    cut 70 0 line 34
+    open 30 0 path 2 line 34 gap 40 to 70 0
+    open 70 0 path 2 line 34 gap 40 to 30 0
+    discard line 48 double of line 34
+    discard line 48 double of line 34
+    """
+  expect_plan("", file_of(words), plan)
+}
+
+test "an arc from 359.99999° to 0.00001° is a whole turn" with scenarios {
+  plan = """
+    path 1 closed
+    move -0.5 0
+    cut -0.46194 -0.191342 line 6
+    cut -0.353553 -0.353553 line 6
+    cut -0.191342 -0.46194 line 6
+    cut 0 -0.5 line 6
+    cut 0.191342 -0.46194 line 6
+    cut 0.353553 -0.353553 line 6
+    cut 0.46194 -0.191342 line 6
+    cut 0.5 0 line 6
+    cut 0.46194 0.191342 line 6
+    cut 0.353553 0.353553 line 6
+    cut 0.191342 0.46194 line 6
+    cut 0 0.5 line 6
+    cut -0.191342 0.46194 line 6
+    cut -0.353553 0.353553 line 6
+    cut -0.46194 0.191342 line 6
+    cut -0.5 0 line 6
+    """
+  expect_plan("", file_of("0 ARC 10 0 20 0 40 0.5 50 359.99999 51 0.00001"), plan)
 }
