@@ -5,9 +5,9 @@
 // time.
 import random
 import ./cuts { Cut }
-import ./enclosures
 import ./extents { Extent }
 import ./octagons { Octagons, Search }
+import ./probes
 import ./sheet { Sheet }
 
 pub type Contents {
@@ -39,7 +39,7 @@ pub fn Contents.any_inside(edit self, outer: Size, sheet: Sheet) -> Size? {
   var search = Search.new(@extents[outer], max(sheet.tiles.tolerance, 1), flips: @rng.next())
 
   // Each batch takes a pass along the outline, so it has about as many probes as that has scraps.
-  var batch_size = cut.size().ceil_div(enclosures.probe_count)
+  var batch_size = cut.size().ceil_div(probes.probe_count)
   while not search.is_over() {
     suspects = @uncut.go_on(edit search, batch_size).into_filtered(inner => inner < outer)
     batch_size *= 2
@@ -48,8 +48,7 @@ pub fn Contents.any_inside(edit self, outer: Size, sheet: Sheet) -> Size? {
       return inner
     }
 
-    verdicts = enclosures.are_inside(suspects, cut.route(sheet), @cuts, sheet)
-    if verdicts.find(true) is some(n) { return suspects[n] }
+    if probes.paths_inside(suspects, cut.route(sheet), @cuts, sheet) is [inner, ..] { return inner }
   }
 
   none

@@ -3,12 +3,12 @@
 import graph
 import random
 import ./cuts { Cut }
-import ./enclosures
 import ./extents { Extent }
 import ./figures { Figure }
 import ./network { Network }
-import ./octagons { Octagons }
+import ./probes
 import ./sheet { Sheet }
+import ./sieve { Sieve }
 
 // A strand of a figure that has open paths inside it.
 data Rail { figure: Size, nodes: [Size; 2] }
@@ -35,29 +35,24 @@ pub fn Fences.new(
   sheet: Sheet,
 ) -> Fences {
   var fences = Fences.without_figures(cuts.size), rng = random.new(0)
-  var loose = Octagons.new(extents), counts = List.filled(cuts.size, 0)
+  var loose = Sieve.new(extents)
   for path, cut in cuts {
-    if not cut.is_closed { loose.put(path, extents[path]) }
+    if not cut.is_closed { loose.add(path, extents[path]) }
   }
 
   for figure in figures {
     if figure.form == :gapped or (figure.form == :ring and figure.is_own_path) { continue }
     own = Set.of(figure.paths.map(path => numbers[path]))
     var found =
-      loose.inside(figure.extent, sheet.tiles.tolerance).into_filtered(path => not own.has(path))
+      loose.within(figure.extent, sheet.tiles.tolerance).into_filtered(path => not own.has(path))
 
     // Where a mesh's strands cross, it has no rooms, and its outline can be misjudged.
     if not found.is_empty() and (figure.form == :ring or not figure.rooms.is_empty()) {
-      verdicts = enclosures.are_inside(found, network.route(figure.outline, sheet), cuts, sheet)
-      found = List.filled_by(found.size, n => n).filter(n => verdicts[n]).map(n => found[n])
+      found = probes.paths_inside(found, network.route(figure.outline, sheet), cuts, sheet)
     }
 
     if found.is_empty() { continue }
-    for path in found {
-      counts[path] += 1
-      if counts[path] == enclosures.max_around { loose.put(path, none) }
-    }
-
+    loose.mark_listed(found)
     for strand in figure.strands {
       rail = Rail { figure: fences.insides.size, nodes: network.strands[strand].nodes }
       fences.rails[numbers[network.strands[strand].path]].push(rail)
