@@ -9,6 +9,7 @@ import ./extents { Extent }
 import ./gaps { OpenEnd }
 import ./geometry { Point, Segment, Tolerance, is_within, squared_distance }
 import ./joins
+import ./layout { Layout }
 import ./loops
 import ./plain_cover { plain_area, plain_scanned_length }
 import ./plan
@@ -194,9 +195,10 @@ fn in_turn(segments: [Segment], take partners: List<End?>, tolerance: Tolerance)
       cut.entries.size > 1 or not is_within(first.from, first.to, tolerance)
     }))
 
-    schedule = turns.Schedule.new(as_shapes(cuts, sheet), sheet, none, pinned)
-    if schedule.closings.is_empty() {
-      return schedule.turns.map(turn => {
+    shapes = as_shapes(cuts, sheet)
+    needed = match take turns.schedule(shapes, Layout.of(shapes, sheet, none), sheet, pinned) {
+      :needs(found) => found
+      :ready(schedule) => return schedule.turns.map(turn => {
         var cut = copy cuts[turn.path]
         cut.entries.rotate_left(turn.start.skipped)
         if turn.start.is_reversed { cut.reverse() }
@@ -204,7 +206,7 @@ fn in_turn(segments: [Segment], take partners: List<End?>, tolerance: Tolerance)
       })
     }
 
-    for corner in schedule.closings.flat_map(closing => closing.corners) {
+    for corner in needed.flat_map(closing => closing.corners) {
       pinned.extend([corner.0, corner.1])
       [a, b] = [corner.0, corner.1].map(end => {
         u32(2 * (scraps.find(end / 2) else panic("it's on the sheet"))) + end % 2

@@ -10,16 +10,24 @@ import ./cuts { Cut }
 import ./extents { Extent }
 import ./fences { Fences }
 import ./geometry { Point }
+import ./layout { Layout }
 import ./sheet { Sheet }
+import ./starts { Vinyl }
 import ./targets { Targets }
-import ./turns { Schedule }
+import ./turns { Schedule, Turn }
 import ./waits { Waits }
 
 // The cuts and their extents are in the order of the schedule's turns.
-pub fn reorder(cuts: [Cut], extents: [Extent], schedule: Schedule, sheet: Sheet) -> List<Cut> {
+pub fn reorder(
+  cuts: [Cut],
+  extents: [Extent],
+  schedule: Schedule,
+  layout: read Layout?,
+  sheet: Sheet,
+) -> List<Cut> {
   claim is_permutation(result, cuts)
 
-  rearranged(cuts, choose_order(cuts, extents, schedule, sheet))
+  rearranged(cuts, choose_order(cuts, extents, schedule, layout, sheet))
 }
 
 fn rearranged(cuts: [Cut], order: [Size]) -> List<Cut> {
@@ -33,33 +41,58 @@ fn rearranged(cuts: [Cut], order: [Size]) -> List<Cut> {
   order.map(path => copy cuts[path])
 }
 
-fn choose_order(cuts: [Cut], extents: [Extent], schedule: Schedule, sheet: Sheet) -> List<Size> {
-  grounds = schedule.grounds else {
+fn choose_order(
+  cuts: [Cut],
+  extents: [Extent],
+  schedule: Schedule,
+  layout: read Layout?,
+  sheet: Sheet,
+) -> List<Size> {
+  found = layout else {
     (contents, fences) = (Contents.new(cuts, extents, Set()), Fences.without_figures(cuts.size))
-    return tour(cuts, contents, fences, Waits.new([], [], cuts.size), sheet)
+    return tour(cuts, contents, fences, schedule.waits, sheet)
   }
 
   var numbers = List<Size>.filled(cuts.size, 0)
   for number, turn in schedule.turns { numbers[turn.path] = number }
 
   // The waits leave out a plain shape inside a path of its own, even if that's a mesh.
-  meshes = grounds.figures.filter(figure => figure.form == :mesh and figure.is_own_path)
+  meshes = found.figures.filter(figure => figure.form == :mesh and figure.is_own_path)
   contents = Contents.new(cuts, extents, Set.of(meshes.map(mesh => numbers[mesh.paths[0]])))
-  fences = Fences.new(grounds.figures, grounds.network, numbers, cuts, extents, sheet)
+  fences = Fences.new(found.figures, found.network, numbers, cuts, extents, sheet)
 
   // Only a frame's last side has to wait, so the usual waits ask too much if all goes well without.
-  eager = tour(cuts, contents, fences, grounds.waits_of_meshes().renumbered(numbers), sheet)
-  if eager.size == cuts.size and grounds.allow(eager.map(number => schedule.turns[number])) {
+  eager = tour(cuts, contents, fences, waits_of_meshes(found, schedule).renumbered(numbers), sheet)
+  if eager.size == cuts.size
+      and finishes_inner_first(found, eager.map(number => schedule.turns[number])) {
     return eager
   }
 
-  waits = grounds.waits.renumbered(numbers)
+  waits = schedule.waits.renumbered(numbers)
   patient = tour(cuts, contents, fences, waits, sheet)
   if patient.size == cuts.size {
     patient
   } else {
     tour(cuts, contents, fences.in_usual_order(), waits, sheet)
   }
+}
+
+// Whether these turns finish the inner figures and rooms first, though they may not keep the waits.
+fn finishes_inner_first(layout: Layout, turns: [Turn]) -> Bool {
+  var vinyl = Vinyl.new(layout.figures, layout.insides, layout.network)
+  for Turn { path, start } in reverse turns {
+    if not vinyl.can_mend(path, start, layout.network) { return false }
+    for space in vinyl.opened_by(path, layout.network) { vinyl.open(space) }
+  }
+
+  true
+}
+
+// `finishes_inner_first` can't stand in for these, since it doesn't know which room a figure is in.
+fn waits_of_meshes(layout: Layout, schedule: Schedule) -> Waits {
+  var waits = Waits.new(layout)
+  waits.lift(figure => layout.figures[figure].form != :mesh or schedule.excused.has(figure))
+  waits
 }
 
 // A path is a target once its waits are over. If it's the nearest, but would shut in a path that's

@@ -6,6 +6,7 @@ import ./discards { Dropped }
 import ./ends { End }
 import ./gaps { OpenEnd }
 import ./geometry { is_within }
+import ./layout { Layout }
 import ./loops
 import ./nearest
 import ./order
@@ -52,31 +53,44 @@ fn draft(sheet: Sheet, wanted: Order) -> Plan {
   loop {
     specks = take_specks(edit shapes, sheet)
     shapes = order.arrange(sheet, shapes)
-    schedule = Schedule.new(shapes, sheet, joined.tangled_ends, pinned)
-    if schedule.closings.is_empty() {
-      groups.push(specks.map(speck => Dropped { scrap: speck.cut.start() / 2, why: :speck }))
-      dropped = discards.sorted_by_line(groups, sheet)
-      var ordered =
-        schedule.turns.map(turn => turn.start.applied_to(shapes[turn.path].take_out().cut))
-      if wanted == :nearest {
-        extents = schedule.turns.map(turn => shapes[turn.path].extent)
-        ordered = nearest.reorder(ordered, extents, schedule, sheet)
+    layout = Layout.of(shapes, sheet, joined.tangled_ends)
+    needed = match take turns.schedule(shapes, layout, sheet, pinned) {
+      :needs(found) => found
+      :ready(schedule) => {
+        groups.push(specks.map(speck => Dropped { scrap: speck.cut.start() / 2, why: :speck }))
+        ordered = in_order(shapes, schedule, layout, wanted, sheet)
+        return Plan {
+          open_ends: gaps.open_ends(sheet, ordered),
+          cuts: ordered,
+          discards: discards.sorted_by_line(groups, sheet),
+          nests: schedule.nests,
+          order: wanted,
+        }
       }
-
-      open_ends = gaps.open_ends(sheet, ordered)
-      nests = take schedule.nests
-      return Plan { cuts: ordered, open_ends, discards: dropped, nests, order: wanted }
     }
 
-    for closing in schedule.closings {
+    for closing in needed {
       for (a, b) in closing.corners { pinned.extend([a, b]) }
     }
 
     shapes.append(specks)
-    var changed = closings.rejoin(schedule.closings, edit shapes, sheet)
+    var changed = closings.rejoin(needed, edit shapes, sheet)
     put_outer_loops_last(edit changed, sheet, true)
     shapes.append(changed)
   }
+}
+
+fn in_order(
+  take shapes: List<Shape>,
+  schedule: Schedule,
+  layout: read Layout?,
+  wanted: Order,
+  sheet: Sheet,
+) -> List<Cut> {
+  usual = schedule.turns.map(turn => turn.start.applied_to(shapes[turn.path].take_out().cut))
+  if wanted == :usual { return usual }
+  extents = schedule.turns.map(turn => shapes[turn.path].extent)
+  nearest.reorder(usual, extents, schedule, layout, sheet)
 }
 
 fn put_outer_loops_last(edit shapes: [Shape], sheet: Sheet, has_plain_runs: Bool) {

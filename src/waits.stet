@@ -3,7 +3,7 @@
 // Paths wait at gates, or a grid's every line would need an edge from each of its decals. The nodes
 // are numbered in this order: the paths, each figure's finish, and each figure's two gates.
 import graph { Graph }
-import ./figures { Figure }
+import ./layout { Layout }
 
 pub type Waits {
   pub readonly path_count: Size,
@@ -11,10 +11,14 @@ pub type Waits {
   pub readonly edges: List<(Int, Int)> = [],
 }
 
+// No path waits.
+pub fn Waits.among(path_count: Size) -> Waits { Waits { path_count, figure_count: 0 } }
+
 // All of a figure's paths wait for each figure inside it. But a path can't wait for one that it
 // cuts itself, or lies inside. So for such a figure, only the paths that cut nothing inside wait.
-pub fn Waits.new(figures: [Figure], insides: [List<Size>], path_count: Size) -> Waits {
-  var waits = Waits { path_count, figure_count: figures.size }
+pub fn Waits.new(layout: Layout) -> Waits {
+  Layout { network, figures, insides } = layout
+  var waits = Waits { path_count: network.is_closed.size, figure_count: figures.size }
   for number, figure in figures {
     for path in figure.paths { waits.add(path, waits.finish(number)) }
     if insides[number].is_empty() { continue }
@@ -62,11 +66,11 @@ pub fn Waits.graph(self) -> Graph {
   Graph.from_edges(@path_count + 3 * @figure_count, @edges) else panic("the nodes are in range")
 }
 
-// Takes away the gates of these figures.
-pub fn Waits.lift(edit self, is_lifted: [Bool]) {
+// Takes away the gates of some figures.
+pub fn Waits.lift(edit self, is_lifted: fn(Size) -> Bool) {
   (paths, figures) = (@path_count, @figure_count)
   @edges.retain(
-    ((from, _)) => from < paths + figures or not is_lifted[(from - paths - figures) / 2]
+    ((from, _)) => from < paths + figures or not is_lifted((from - paths - figures) / 2)
   )
 }
 

@@ -1,0 +1,24 @@
+// The shapes in artwork that has junctions, and which lie inside which.
+import ./cuts { Shape }
+import ./enclosures
+import ./ends { End }
+import ./figures { Figure }
+import ./network { Network }
+import ./sheet { Sheet }
+
+// `insides` has the figures that are listed inside each.
+pub data Layout { network: Network, figures: List<Figure>, insides: List<List<Size>> }
+
+// Returns none if there's no junction. `tangled_ends` is as in `Joined`.
+pub fn Layout.of(shapes: [Shape], sheet: Sheet, tangled_ends: Set<End>?) -> Layout? {
+  network = try Network.of(shapes, sheet, tangled_ends)
+  var found = figures.find(network, sheet)
+  insides = enclosures.find(found, network, sheet)
+  enclosures.find_captives(edit found, insides, network, sheet)
+  Layout { network, figures: found, insides }
+}
+
+// Whether the order of whole paths already finishes the inner figures first.
+pub fn Layout.is_plain(self) -> Bool {
+  @insides.all(inside => inside.is_empty()) and @figures.all(figure => figure.form != :mesh)
+}
