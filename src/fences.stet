@@ -1,113 +1,109 @@
-// Finds an open path that's still uncut inside a figure, for a path that would close a ring of that
-// figure. It's for frames and meshes, whose rings needn't be whole paths.
+// Has frames and meshes wait for the open paths inside them. Their rings needn't be whole paths.
+//
+// The paths are numbered in the usual order.
 import graph
-import random
 import ./cuts { Cut }
 import ./extents { Extent }
-import ./figures { Figure }
-import ./network { Network }
+import ./layout { Layout }
 import ./probes
 import ./sheet { Sheet }
 import ./sieve { Sieve }
+import ./waits { Waits }
 
-// A strand of a figure that has open paths inside it.
-data Rail { figure: Size, nodes: [Size; 2] }
+// A frame or a mesh, and the open paths inside it, in order.
+pub type Fence { rails: List<Rail>, inside: List<Size> }
 
-pub type Fences {
-  // For each path, its rails, and whether it's been cut.
-  rails: List<List<Rail>>,
-  is_cut: List<Bool>,
-  // The open paths inside each figure. They're shuffled, for the reason given in contents.stet.
-  insides: List<List<Size>>,
-  // The nodes that are linked by rails which have been cut.
-  links: graph.UnionFind = graph.UnionFind.new(),
-  keeps_usual_order: Bool = false,
-}
+// One of its strands.
+data Rail { path: Size, nodes: [Size; 2] }
 
-// With nothing cut. The cuts are in the usual order, and `numbers` has the position there of each
-// of the network's paths.
-pub fn Fences.new(
-  figures: [Figure],
-  network: Network,
+// `numbers` has the position among the cuts of each of the layout's paths.
+pub fn find(
+  layout: Layout,
   numbers: [Size],
   cuts: [Cut],
   extents: [Extent],
   sheet: Sheet,
-) -> Fences {
-  var fences = Fences.without_figures(cuts.size), rng = random.new(0)
-  var loose = Sieve.new(extents)
+) -> List<Fence> {
+  network = layout.network
+  var open = Sieve.new(extents), fences = List<Fence>()
   for path, cut in cuts {
-    if not cut.is_closed { loose.add(path, extents[path]) }
+    if not cut.is_closed { open.add(path, extents[path]) }
   }
 
-  for figure in figures {
+  for figure in layout.figures {
     if figure.form == :gapped or (figure.form == :ring and figure.is_own_path) { continue }
     own = Set.of(figure.paths.map(path => numbers[path]))
-    var found =
-      loose.within(figure.extent, sheet.tiles.tolerance).into_filtered(path => not own.has(path))
+    var inside =
+      open.within(figure.extent, sheet.tiles.tolerance).into_filtered(path => not own.has(path))
 
     // Where a mesh's strands cross, it has no rooms, and its outline can be misjudged.
-    if not found.is_empty() and (figure.form == :ring or not figure.rooms.is_empty()) {
-      found = probes.paths_inside(found, network.route(figure.outline, sheet), cuts, sheet)
+    if not inside.is_empty() and (figure.form == :ring or not figure.rooms.is_empty()) {
+      inside = probes.paths_inside(inside, network.route(figure.outline, sheet), cuts, sheet)
     }
 
-    if found.is_empty() { continue }
-    loose.mark_listed(found)
-    for strand in figure.strands {
-      rail = Rail { figure: fences.insides.size, nodes: network.strands[strand].nodes }
-      fences.rails[numbers[network.strands[strand].path]].push(rail)
-    }
+    if inside.is_empty() { continue }
+    open.mark_listed(inside)
+    inside.sort_by_int(path => path)
+    rails = figure.strands.map(strand => Rail {
+      path: numbers[network.strands[strand].path],
+      nodes: network.strands[strand].nodes,
+    })
 
-    rng.shuffle(edit found)
-    fences.insides.push(found)
+    fences.push(Fence { rails, inside })
   }
 
   fences
 }
 
-pub fn Fences.without_figures(path_count: Size) -> Fences {
-  Fences { rails: List.filled(path_count, []), is_cut: List.filled(path_count, false), insides: [] }
-}
-
-// Has all of a figure's paths wait, but only for what precedes them in the usual order. So they
-// can't be held up for ever, and still finish no ring too soon unless that order does.
-pub fn Fences.in_usual_order(take self) -> Fences {
-  @keeps_usual_order = true
-  self
-}
-
-pub fn Fences.mark_cut(edit self, path: Size) {
-  @is_cut[path] = true
-  for Rail { nodes: [a, b], .. } in @rails[path] { _ = @links.union(a, b) }
-}
-
-pub fn Fences.any_inside(edit self, path: Size) -> Size? {
-  if @rails[path].is_empty() { return none }
-  (figures, limit) = if @keeps_usual_order {
-    (Set.of(@rails[path].map(rail => rail.figure)), path)
-  } else {
-    (@closed_by(path), @is_cut.size)
+// Has all its paths wait, but only for what precedes them. So they can't be held up for ever, and
+// still close no ring too soon unless the usual order does.
+pub fn Fence.hold_all_paths(self, edit waits: Waits) {
+  // Gate n is passed once the paths inside it up to n are cut.
+  var gates = List<Size>()
+  for inner in @inside {
+    gates.push(waits.add_gate_after(gates.last_items(1) + [inner]))
   }
 
-  for figure in figures {
-    edit inside = @insides[figure]
-    while inside.last() is some(inner) and @is_cut[inner] { _ = inside.pop() }
-    if inside.last_where(inner => inner < limit and not @is_cut[inner]) is some(inner) {
-      return inner
+  for Rail { path, .. } in @rails {
+    if gates[..@inside.partition_point(inner => inner < path)].last() is some(gate) {
+      waits.add(gate, path)
     }
   }
-
-  none
 }
 
-// The figures in which cutting this path would close a ring. No ring is in two.
-fn Fences.closed_by(edit self, path: Size) -> Set<Size> {
-  var trial = graph.UnionFind.new(), numbers = Map<Size, Size>(), closed = Set<Size>()
-  for Rail { figure, nodes: [from, to] } in @rails[path] {
-    a = copy numbers.get_or_insert(@links.find(from), numbers.size)
-    b = copy numbers.get_or_insert(@links.find(to), numbers.size)
-    if trial.find(a) == trial.find(b) { closed.add(figure) } else { _ = trial.union(a, b) }
+// Holds back just the path that would close a ring of a fence. Which one that is depends on what's
+// been cut so far.
+pub type Rings {
+  // For each path, its rails' nodes, each with the gate that's passed once that fence is empty.
+  rails: List<List<(Size, [Size; 2])>>,
+  // The nodes that are linked by rails which have been cut.
+  links: graph.UnionFind = graph.UnionFind.new(),
+}
+
+// With nothing cut. It adds the fences' gates to the waits.
+pub fn Rings.new(fences: [Fence], edit waits: Waits) -> Rings {
+  var rings = Rings { rails: List.filled(waits.path_count, []) }
+  for fence in fences {
+    gate = waits.add_gate_after(fence.inside)
+    for Rail { path, nodes } in fence.rails { rings.rails[path].push((gate, nodes)) }
   }
 
-  closed
+  rings
+}
+
+pub fn Rings.mark_cut(edit self, path: Size) {
+  for (_, [from, to]) in @rails[path] { _ = @links.union(from, to) }
+}
+
+// The gates of the fences in which cutting this path would close a ring. No ring is in two.
+pub fn Rings.gates_for(edit self, path: Size) -> List<Size> {
+  if @rails[path].is_empty() { return [] }
+  var trial = graph.UnionFind.new(), numbers = Map<Size, Size>(), gates = List<Size>()
+  for (gate, [from, to]) in @rails[path] {
+    a = copy numbers.get_or_insert(@links.find(from), numbers.size)
+    b = copy numbers.get_or_insert(@links.find(to), numbers.size)
+    if trial.find(a) == trial.find(b) { gates.push(gate) } else { _ = trial.union(a, b) }
+  }
+
+  gates
 }

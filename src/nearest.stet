@@ -1,19 +1,18 @@
 // Puts the paths in a new order, in which the knife goes to the nearest start next. It passes over
-// a path that has to wait for an inner shape.
+// a path that has to wait for what's inside it.
 //
 // Here the paths are numbered in the usual order. If each only waits for earlier ones, some path is
-// always free to go. Fences may have one wait for a later path, so if that brings the knife to a
-// stop, it starts again with fences that don't.
-import graph { Graph }
+// always free to go.
 import ./contents { Contents }
 import ./cuts { Cut }
 import ./extents { Extent }
-import ./fences { Fences }
+import ./fences { Fence, Rings }
 import ./geometry { Point }
 import ./layout { Layout }
 import ./sheet { Sheet }
 import ./starts { Vinyl }
 import ./targets { Targets }
+import ./tour { Holds }
 import ./turns { Schedule, Turn }
 import ./waits { Waits }
 
@@ -41,6 +40,17 @@ fn rearranged(cuts: [Cut], order: [Size]) -> List<Cut> {
   order.map(path => copy cuts[path])
 }
 
+// The ways for frames and meshes to wait, in the order that they're tried. The first that works is
+// used for the whole sheet. In all of them, a path also waits for what it shuts in by itself.
+type Attempt =
+  // Meshes keep their usual waits, but frames don't, since only a frame's last side has to wait. A
+  // path that would close a ring waits for the open paths inside. It may finish a frame too soon.
+  | eager
+  // Frames keep their usual waits too. A ring may still wait for a path that waits for it.
+  | patient
+  // All the paths of a frame or a mesh wait for the earlier open paths inside. It always works.
+  | cautious
+
 fn choose_order(
   cuts: [Cut],
   extents: [Extent],
@@ -49,8 +59,8 @@ fn choose_order(
   sheet: Sheet,
 ) -> List<Size> {
   found = layout else {
-    (contents, fences) = (Contents.new(cuts, extents, Set()), Fences.without_figures(cuts.size))
-    return tour(cuts, contents, fences, schedule.waits, sheet)
+    holds = Holds { waits: schedule.waits, contents: Contents.new(cuts, extents, Set()) }
+    return tour.run(cuts, holds, sheet) else panic("each path only waits for earlier ones")
   }
 
   var numbers = List<Size>.filled(cuts.size, 0)
@@ -59,82 +69,47 @@ fn choose_order(
   // The waits leave out a plain shape inside a path of its own, even if that's a mesh.
   meshes = found.figures.filter(figure => figure.form == :mesh and figure.is_own_path)
   contents = Contents.new(cuts, extents, Set.of(meshes.map(mesh => numbers[mesh.paths[0]])))
-  fences = Fences.new(found.figures, found.network, numbers, cuts, extents, sheet)
-
-  // Only a frame's last side has to wait, so the usual waits ask too much if all goes well without.
-  eager = tour(cuts, contents, fences, waits_of_meshes(found, schedule).renumbered(numbers), sheet)
-  if eager.size == cuts.size
-      and finishes_inner_first(found, eager.map(number => schedule.turns[number])) {
-    return eager
+  all_fences = fences.find(found, numbers, cuts, extents, sheet)
+  for attempt in Attempt.all {
+    waits = attempt.waits(found, schedule).renumbered(numbers)
+    order = tour.run(cuts, attempt.holds(waits, contents, all_fences), sheet) else continue
+    if attempt != :eager or finishes_inner_first(order, found, schedule) { return order }
   }
 
-  waits = schedule.waits.renumbered(numbers)
-  patient = tour(cuts, contents, fences, waits, sheet)
-  if patient.size == cuts.size {
-    patient
-  } else {
-    tour(cuts, contents, fences.in_usual_order(), waits, sheet)
-  }
+  panic("in the last attempt, each path only waits for earlier ones")
 }
 
-// Whether these turns finish the inner figures and rooms first, though they may not keep the waits.
-fn finishes_inner_first(layout: Layout, turns: [Turn]) -> Bool {
-  var vinyl = Vinyl.new(layout.figures, layout.insides, layout.network)
-  for Turn { path, start } in reverse turns {
-    if not vinyl.can_mend(path, start, layout.network) { return false }
-    for space in vinyl.opened_by(path, layout.network) { vinyl.open(space) }
-  }
+fn Attempt.waits(self, layout: Layout, schedule: Schedule) -> Waits {
+  if self != :eager { return schedule.waits }
 
-  true
-}
-
-// `finishes_inner_first` can't stand in for these, since it doesn't know which room a figure is in.
-fn waits_of_meshes(layout: Layout, schedule: Schedule) -> Waits {
+  // `finishes_inner_first` can't stand in for a mesh's waits, since it doesn't know which room a
+  // figure is in.
   var waits = Waits.new(layout)
   waits.lift(figure => layout.figures[figure].form != :mesh or schedule.excused.has(figure))
   waits
 }
 
-// A path is a target once its waits are over. If it's the nearest, but would shut in a path that's
-// uncut, it's parked until that one is cut. Any that wait for each other are left out.
-fn tour(
-  cuts: [Cut],
-  take contents: Contents,
-  take fences: Fences,
-  waits: Waits,
-  sheet: Sheet,
-) -> List<Size> {
-  later = waits.graph()
-  var pending = List.filled(later.node_count, 0), parked = List.filled(cuts.size, List<Size>())
-  for (_, to) in waits.edges { pending[to] += 1 }
-  var freed =
-    List<Size>.filled_by(pending.size, node => node).into_filtered(node => pending[node] == 0)
-  starts = cuts.map(cut => sheet.point(cut.start()))
-  var targets = Targets.new(starts), knife = Point { x: 0, y: 0 }, order = List<Size>()
-  loop {
-    while freed.pop() is some(node) {
-      if node < cuts.size { targets.add(node) } else { pass(node, later, edit pending, edit freed) }
+fn Attempt.holds(self, take waits: Waits, take contents: Contents, all_fences: [Fence]) -> Holds {
+  match self {
+    :eager | :patient => {
+      rings = Rings.new(all_fences, edit waits)
+      Holds { waits, contents, rings }
     }
-
-    path = targets.take_nearest(knife) else return order
-    if (fences.any_inside(path) else contents.any_inside(path, sheet)) is some(inner) {
-      parked[inner].push(path)
-      continue
+    :cautious => {
+      for fence in all_fences { fence.hold_all_paths(edit waits) }
+      Holds { waits, contents }
     }
-
-    order.push(path)
-    knife = cuts[path].last_point(sheet)
-    contents.mark_cut(path)
-    fences.mark_cut(path)
-    freed.append(parked[path].take())
-    pass(path, later, edit pending, edit freed)
   }
 }
 
-// Frees the nodes that were waiting only for this one.
-fn pass(node: Size, later: Graph, edit pending: [Int], edit freed: List<Size>) {
-  for next in later.successors(node) {
-    pending[next] -= 1
-    if pending[next] == 0 { freed.push(next) }
+// Whether this order finishes the inner figures and rooms first, though it may not keep the waits.
+fn finishes_inner_first(order: [Size], layout: Layout, schedule: Schedule) -> Bool {
+  var vinyl = Vinyl.new(layout.figures, layout.insides, layout.network)
+  for number in reverse order {
+    Turn { path, start } = schedule.turns[number]
+    if not vinyl.can_mend(path, start, layout.network) { return false }
+    for space in vinyl.opened_by(path, layout.network) { vinyl.open(space) }
   }
+
+  true
 }

@@ -1,24 +1,29 @@
 // Says which paths wait for which figures, as a graph whose edges lead from earlier to later.
 //
 // Paths wait at gates, or a grid's every line would need an edge from each of its decals. The nodes
-// are numbered in this order: the paths, each figure's finish, and each figure's two gates.
+// are numbered in this order: the paths, each figure's finish, each figure's two gates, and any
+// gates that are added later.
 import graph { Graph }
 import ./layout { Layout }
 
 pub type Waits {
   pub readonly path_count: Size,
   figure_count: Size,
+  pub readonly node_count: Size,
   pub readonly edges: List<(Int, Int)> = [],
 }
 
 // No path waits.
-pub fn Waits.among(path_count: Size) -> Waits { Waits { path_count, figure_count: 0 } }
+pub fn Waits.among(path_count: Size) -> Waits {
+  Waits { path_count, figure_count: 0, node_count: path_count }
+}
 
 // All of a figure's paths wait for each figure inside it. But a path can't wait for one that it
 // cuts itself, or lies inside. So for such a figure, only the paths that cut nothing inside wait.
 pub fn Waits.new(layout: Layout) -> Waits {
   Layout { network, figures, insides } = layout
-  var waits = Waits { path_count: network.is_closed.size, figure_count: figures.size }
+  (path_count, figure_count) = (network.is_closed.size, figures.size)
+  var waits = Waits { path_count, figure_count, node_count: path_count + 3 * figure_count }
   for number, figure in figures {
     for path in figure.paths { waits.add(path, waits.finish(number)) }
     if insides[number].is_empty() { continue }
@@ -42,6 +47,13 @@ pub fn Waits.new(layout: Layout) -> Waits {
 
 pub fn Waits.add(edit self, earlier: Size, later: Size) { @edges.push((earlier, later)) }
 
+// Returns a new node, which waits for all of these.
+pub fn Waits.add_gate_after(edit self, earlier: [Size]) -> Size {
+  for node in earlier { @add(node, @node_count) }
+  @node_count += 1
+  @node_count - 1
+}
+
 pub fn Waits.finish(self, figure: Size) -> Size { @path_count + figure }
 
 // The gate for all its paths, and the one for those that cut nothing inside it.
@@ -63,10 +75,10 @@ pub fn Waits.renumbered(take self, numbers: [Size]) -> Waits {
 }
 
 pub fn Waits.graph(self) -> Graph {
-  Graph.from_edges(@path_count + 3 * @figure_count, @edges) else panic("the nodes are in range")
+  Graph.from_edges(@node_count, @edges) else panic("the nodes are in range")
 }
 
-// Takes away the gates of some figures.
+// Takes away the gates of some figures. No other gate may have been added yet.
 pub fn Waits.lift(edit self, is_lifted: fn(Size) -> Bool) {
   (paths, figures) = (@path_count, @figure_count)
   @edges.retain(
