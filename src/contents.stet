@@ -10,46 +10,63 @@ import ./octagons { Octagons, Search }
 import ./probes
 import ./sheet { Sheet }
 
+// What a path is taken to shut in.
+pub type Interior =
+  | nothing
+  // The paths that it winds around, with any gap as a straight line.
+  | wound
+  // Those, and every closed path within its reach.
+  | reach
+
+pub fn Interior.of(cut: Cut) -> Interior {
+  if cut.size() == 1 { :nothing } else { :wound }
+}
+
 pub type Contents {
   cuts: [Cut],
   extents: [Extent],
-  meshes: Set<Size>,
+  interiors: [Interior],
   uncut: Octagons,
   rng: random.Rng = random.new(0),
 }
 
-// With nothing cut. The cuts are in the usual order, and `meshes` has those that are taken to hold
-// all the closed paths in their octagons.
-pub fn Contents.new(cuts: [Cut], extents: [Extent], take meshes: Set<Size>) -> Contents {
+// With nothing cut. The cuts are in the usual order.
+pub fn Contents.new(cuts: [Cut], extents: [Extent], interiors: [Interior]) -> Contents {
   var uncut = Octagons.new(extents)
   for path, extent in extents { uncut.put(path, extent) }
-  Contents { cuts, extents, meshes, uncut }
+  Contents { cuts, extents, interiors, uncut }
 }
 
 pub fn Contents.mark_cut(edit self, path: Size) { @uncut.put(path, none) }
 
-// Only the paths that come earlier count. A gap in the outer one is taken to be a straight line.
+// Only the paths that come earlier count.
 //
 // The choice among them is random. So a caller that waits for it and asks again only has to do so a
 // few times, in whatever order they're cut.
 pub fn Contents.any_inside(edit self, outer: Size, sheet: Sheet) -> Size? {
-  cut = @cuts[outer]
-  if cut.size() == 1 { return none }
+  if @interiors[outer] == :nothing { return none }
 
   var search = Search.new(@extents[outer], max(sheet.tiles.tolerance, 1), flips: @rng.next())
 
   // Each batch takes a pass along the outline, so it has about as many probes as that has scraps.
-  var batch_size = cut.size().ceil_div(probes.probe_count)
+  var batch_size = @cuts[outer].size().ceil_div(probes.probe_count)
   while not search.is_over() {
     suspects = @uncut.go_on(edit search, batch_size).into_filtered(inner => inner < outer)
     batch_size *= 2
-    if suspects.is_empty() { continue }
-    if @meshes.has(outer) and suspects.first_where(inner => @cuts[inner].is_closed) is some(inner) {
+    if not suspects.is_empty() and @first_inside(outer, suspects, sheet) is some(inner) {
       return inner
     }
-
-    if probes.paths_inside(suspects, cut.route(sheet), @cuts, sheet) is [inner, ..] { return inner }
   }
 
   none
+}
+
+// The suspects are within the outer path's reach.
+fn Contents.first_inside(self, outer: Size, suspects: [Size], sheet: Sheet) -> Size? {
+  if @interiors[outer] == :reach
+      and suspects.first_where(inner => @cuts[inner].is_closed) is some(inner) {
+    return inner
+  }
+
+  probes.paths_inside(suspects, @cuts[outer].route(sheet), @cuts, sheet).first()
 }

@@ -13,8 +13,10 @@ fn paths_inside(paths: [List<[Int; 4]>], meshes: [Size] = []) -> List<List<Size>
   }
 
   extents = cuts.map(cut => Extent.around(cut.route(sheet)))
+  var interiors = cuts.map(cut => Interior.of(cut))
+  for mesh in meshes { interiors[mesh] = :reach }
   List.filled_by(cuts.size, outer => {
-    var contents = Contents.new(cuts, extents, Set.of(meshes)), found = List<Size>()
+    var contents = Contents.new(cuts, extents, interiors), found = List<Size>()
     while contents.any_inside(outer, sheet) is some(inner) {
       found.push(inner)
       contents.mark_cut(inner)

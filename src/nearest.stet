@@ -3,7 +3,7 @@
 //
 // Here the paths are numbered in the usual order. If each only waits for earlier ones, some path is
 // always free to go.
-import ./contents { Contents }
+import ./contents { Contents, Interior }
 import ./cuts { Cut }
 import ./extents { Extent }
 import ./fences { Fence, Rings }
@@ -58,8 +58,9 @@ fn choose_order(
   layout: read Layout?,
   sheet: Sheet,
 ) -> List<Size> {
+  var interiors = cuts.map(cut => Interior.of(cut))
   found = layout else {
-    holds = Holds { waits: schedule.waits, contents: Contents.new(cuts, extents, Set()) }
+    holds = Holds { waits: schedule.waits, contents: Contents.new(cuts, extents, interiors) }
     return tour.run(cuts, holds, sheet) else panic("each path only waits for earlier ones")
   }
 
@@ -67,8 +68,11 @@ fn choose_order(
   for number, turn in schedule.turns { numbers[turn.path] = number }
 
   // The waits leave out a plain shape inside a path of its own, even if that's a mesh.
-  meshes = found.figures.filter(figure => figure.form == :mesh and figure.is_own_path)
-  contents = Contents.new(cuts, extents, Set.of(meshes.map(mesh => numbers[mesh.paths[0]])))
+  for figure in found.figures {
+    if figure.form == :mesh and figure.is_own_path { interiors[numbers[figure.paths[0]]] = :reach }
+  }
+
+  contents = Contents.new(cuts, extents, interiors)
   all_fences = fences.find(found, numbers, cuts, extents, sheet)
   for attempt in Attempt.all {
     waits = attempt.waits(found, schedule).renumbered(numbers)
