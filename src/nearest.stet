@@ -76,7 +76,7 @@ fn choose_order(
   all_fences = fences.find(found, numbers, cuts, extents, sheet)
   for attempt in Attempt.all {
     waits = attempt.waits(found, schedule).renumbered(numbers)
-    order = tour.run(cuts, attempt.holds(waits, contents, all_fences), sheet) else continue
+    order = tour.run(cuts, attempt.holds(waits, copy contents, all_fences), sheet) else continue
     if attempt != :eager or finishes_inner_first(order, found, schedule) { return order }
   }
 
