@@ -53,7 +53,8 @@ pub fn rejoin(closings: [Closing], edit shapes: List<Shape>, sheet: Sheet) -> Li
   }
 
   shapes.retain(shape => not shape.cut.runs.is_empty())
-  scraps = scraps_in(taken, sheet)
+  var scraps = taken.flat_map(shape => shape.cut.scraps())
+  sheet.sort_by_line(edit scraps, scrap => scrap)
   var partners = partners_after(corners, taken, scraps, sheet)
   segments = scraps.map(scrap => sheet.segment(scrap))
   joins.join_rest(segments, tolerance, [], edit partners)
@@ -71,14 +72,6 @@ fn has_end_in(shape: Shape, near: Grid<Bool>, sheet: Sheet) -> Bool {
     and [shape.cut.start(), shape.cut.finish()].any(end => near.has_near(sheet.point(end)))
 }
 
-// In the order of the input.
-fn scraps_in(shapes: [Shape], sheet: Sheet) -> List<Scrap> {
-  entries = shapes.flat_map(shape => shape.cut.runs.flatten())
-  var by_line = entries.map(entry => (sheet.line(entry / 2), entry / 2))
-  by_line.sort_by_int(((line, _)) => line)
-  by_line.map(((_, scrap)) => scrap)
-}
-
 // The shapes' joins, with the corners in place of any that they clash with. The ends are numbered
 // by their positions in `scraps`.
 fn partners_after(
@@ -91,7 +84,7 @@ fn partners_after(
   for end in 0..2 * scraps.size { renumbered[on_sheet(scraps, u32(end))] = u32(end) }
   var partners = List<End?>.filled(2 * scraps.size, none)
   for shape in shapes {
-    entries = shape.cut.runs.flatten().map(entry => renumbered[entry])
+    entries = shape.cut.entries().map(entry => renumbered[entry])
     for n in (if shape.cut.is_closed { 0 } else { 1 })..entries.size {
       link(opposite(entries[(n + entries.size - 1) % entries.size]), entries[n], edit partners)
     }

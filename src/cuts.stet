@@ -4,7 +4,7 @@ import ./ends { End, each_chain, opposite, reverse_chain, segment_of }
 import ./extents { Extent }
 import ./geometry { Point }
 import ./runs { Run }
-import ./sheet { Sheet }
+import ./sheet { Scrap, Sheet }
 
 // One pass of the knife. `runs` has the end at which it enters each scrap, in order, in lists that
 // aren't empty. In a closed cut, the last scrap is joined back to the first.
@@ -15,6 +15,18 @@ pub fn Cut.size(self) -> Size {
 
   @runs.sum(run => run.size)
 }
+
+// The end at which the knife enters each scrap, in order.
+pub fn Cut.entries(self) -> List<End> {
+  claim result == @runs.flat_map(run => run)
+
+  var entries = List<End>()
+  entries.reserve_exact(@size())
+  for run in @runs { entries.extend(run) }
+  entries
+}
+
+pub fn Cut.scraps(self) -> List<Scrap> { @entries().map(entry => entry / 2) }
 
 pub fn Cut.start(self) -> End {
   claim @starts_at(result)

@@ -46,9 +46,7 @@ pub fn sorted_by_line(take groups: List<List<Dropped>>, sheet: Sheet) -> List<Dr
 
   parallel.parts(edit sorted, bounds, (_, edit page) => {
     for dropped in page { sheet.prefetch(dropped.scrap) }
-    var by_line = page.map(dropped => (sheet.line(dropped.scrap), dropped))
-    by_line.sort_by_int(((line, _)) => line)
-    for index, (_, dropped) in by_line { page[index] = dropped }
+    sheet.sort_by_line(edit page, dropped => dropped.scrap)
   })
 
   sorted

@@ -15,7 +15,7 @@ pub fn outlines_are_last(cuts: [Cut], nests: [Nest], sheet: Sheet) -> Bool {
   not parallel.map(nests, nest => is_in_order(nest, times, entries)).has(false)
 }
 
-pub fn in_order(cuts: [Cut]) -> List<End> {
+fn in_order(cuts: [Cut]) -> List<End> {
   claim result == all_entries(cuts)
 
   var entries = List<End>()

@@ -48,7 +48,7 @@ pub fn of_sheet(sheet: Sheet, order: plan.Order = :usual) -> Plan {
   Plan {
     segments: kept.map(scrap => sheet.segment(scrap)),
     cuts: job.cuts.map(cut => Cut {
-      entries: cut.runs.flatten().map(end => renumbered(end, ends)),
+      entries: cut.entries().map(end => renumbered(end, ends)),
       is_closed: cut.is_closed,
     }),
     open_ends: job.open_ends.map(open => OpenEnd {

@@ -4,7 +4,6 @@ import ./cover
 import ./cuts { Cut }
 import ./ends { End }
 import ./extents { Extent }
-import ./finishes
 import ./geometry { Point, Segment }
 import ./plan { Nest }
 import ./rules { entries_of, stands_clear_inside }
@@ -246,7 +245,7 @@ fn is_inside(cut: Cut, outline: Stroke, sheet: Sheet) -> Bool {
     or entries_of(cut).any(entry => rules.touches(entry, outline.entries, sheet))
 
   outline.winding(sheet.point(cut.start()), sheet) != 0
-    and outline.find_touch(finishes.in_order([cut]), sheet) is none
+    and outline.find_touch(cut.entries(), sheet) is none
 }
 
 fn is_enclosed(cut: Cut, outline: Stroke, sheet: Sheet) -> Bool {
@@ -264,7 +263,7 @@ fn is_enclosed(cut: Cut, outline: Stroke, sheet: Sheet) -> Bool {
   // This nearly always settles it, and saves listing the scraps.
   if outline.has_outside(sheet.point(cut.start()), sheet) { return false }
   var is_wound_around = false
-  for entry in finishes.in_order([cut]) {
+  for entry in cut.entries() {
     for point in samples(entry, sheet) {
       if outline.has_outside(point, sheet) { return false }
       if outline.winding(point, sheet) != 0 { is_wound_around = true }

@@ -98,8 +98,7 @@ test "a closed path of a tangled mesh still waits for one that stands clear insi
 // The first line of each path, in the order of the plan.
 fn order_of(rows: [[Int; 4]]) -> List<Int> {
   sheet = sheet_of(drawn(rows), Tiles.new(0))
-  plan.make(sheet).cuts
-    .map(cut => cut.runs.flatten().map(entry => sheet.line(entry / 2)).min() else 0)
+  plan.make(sheet).cuts.map(cut => cut.entries().map(entry => sheet.line(entry / 2)).min() else 0)
 }
 
 test "a path around only a part of a mesh keeps its turn" {

@@ -160,7 +160,7 @@ fn dividing_stops(
 
 // A path meets itself along a sharp point, and on each side of a tiny scrap. That's no junction.
 fn without_slivers(take stops: List<Stop>, cut: Cut, visits: [Int], sheet: Sheet) -> List<Stop> {
-  entries = cut.runs.flatten()
+  entries = cut.entries()
   var start = if cut.is_closed { stops[stops.size - 1].offset - entries.size } else { 0 }
   for edit stop in stops {
     size = min(stop.offset - start, max_sliver_scraps + 1)
@@ -213,7 +213,7 @@ pub fn is_sliver(route: [Point], tolerance: Tolerance) -> Bool {
 }
 
 fn divide(shape: Shape, path: Size, stops: [Stop], sheet: Sheet) -> List<Strand> {
-  var entries = shape.cut.runs.flatten()
+  var entries = shape.cut.entries()
   (size, count) = (entries.size, if shape.cut.is_closed { stops.size } else { stops.size - 1 })
   entries.rotate_left(stops[0].offset)
   if count == 1 {

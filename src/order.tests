@@ -22,7 +22,7 @@ fn cutting_order(shapes: [List<[Int; 4]>]) -> List<Int> {
   }
 
   arrange(sheet, cuts.trace(sheet, all, partners)).map(shape => {
-    all.find_where(run => run.entries.sorted() == shape.cut.runs.flatten().sorted())
+    all.find_where(run => run.entries.sorted() == shape.cut.entries().sorted())
       else panic("a cut was changed")
   })
 }

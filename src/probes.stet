@@ -34,7 +34,7 @@ pub fn paths_inside(paths: [Size], outline: [Point], cuts: [Cut], sheet: Sheet) 
   if not unsure.is_empty() {
     all = unsure.map(n => {
       cut = cuts[paths[n]]
-      cut.route(sheet) + cut.runs.flatten().map(entry => middle_of(entry, sheet))
+      cut.route(sheet) + cut.entries().map(entry => middle_of(entry, sheet))
     })
 
     for n, verdict in judge(all, outline, margin) { verdicts[unsure[n]] = verdict }

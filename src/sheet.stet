@@ -221,13 +221,19 @@ pub fn Sheet.bin_of(self, scrap: Scrap) -> Bin { @tiles.bin(@segment(scrap).from
 
 pub fn Sheet.page_of(self, scrap: Scrap) -> Int { @slots[scrap / slot_size].page }
 
+// Puts things in the order of the input. Each one's line is only loaded once.
+pub inline fn Sheet.sort_by_line<T: Plain>(self, edit items: [T], scrap_of: fn(T) -> Scrap) {
+  var by_line = items.map(item => (@line(scrap_of(item)), item))
+  by_line.sort_by_int(((line, _)) => line)
+  for index, (_, item) in by_line { items[index] = item }
+}
+
 // All the scraps, in the order of the input.
 pub fn Sheet.scraps(self) -> List<Scrap> {
   by_page = parallel.filled_by(@pages.size, number => {
-    page = @pages[number]
-    var by_line = List.filled_by(page.size, index => (page.segment(u32(index)).line, u32(index)))
-    by_line.sort_by_int(((line, _)) => line)
-    by_line.map(((_, index)) => @firsts[number] + index)
+    var own = List.filled_by(@pages[number].size, index => @firsts[number] + u32(index))
+    @sort_by_line(edit own, scrap => scrap)
+    own
   })
 
   by_page.flatten()

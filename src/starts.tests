@@ -15,7 +15,7 @@ fn lines_from_start(rows: [[Int; 4]], given: Start = Start {}) -> List<Int>? {
   found = figures.find(network, sheet)
   vinyl = Vinyl.new(found, enclosures.find(found, network, sheet), network)
   start = try vinyl.start_for(0, network)
-  start.applied_to(shapes[0].cut).runs.flatten().map(entry => sheet.line(entry / 2))
+  start.applied_to(shapes[0].cut).entries().map(entry => sheet.line(entry / 2))
 }
 
 const notched: List<[Int; 4]> =

@@ -3,7 +3,6 @@
 import ./cuts { Cut }
 import ./ends { End }
 import ./extents { Extent }
-import ./finishes
 import ./geometry { Point, Segment, Tolerance }
 import ./rules
 import ./sheet { Sheet }
@@ -38,7 +37,7 @@ pub spec fn Stroke.is_on(self, sheet: Sheet) -> Bool {
 pub fn Stroke.new(cut: Cut, sheet: Sheet) -> Stroke {
   claim result.entries == rules.entries_of(cut) and result.is_on(sheet)
 
-  entries = finishes.in_order([cut])
+  entries = cut.entries()
   var route = List.filled(2 * entries.size, Point { x: 0, y: 0 })
   sheet.load_route(entries, edit route)
   route.push(route[0])

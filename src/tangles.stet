@@ -161,11 +161,10 @@ fn judge(sheet: Sheet, all: Stitched, tangle: [Strand]) -> Verdict {
 // Some scraps in any order, and the ends where their strokes go on without them.
 data Excerpt { scraps: List<Scrap> = [], cut_off: List<End> = [] }
 
-fn Excerpt.untangle(self, sheet: Sheet) -> Untangled? {
-  var by_line = @scraps.map(scrap => (sheet.line(scrap), scrap))
-  by_line.sort_by_int(((line, _)) => line)
-  by_line.dedup()
-  untangle(sheet, by_line.map(((_, scrap)) => scrap), @cut_off)
+fn Excerpt.untangle(take self, sheet: Sheet) -> Untangled? {
+  sheet.sort_by_line(edit @scraps, scrap => scrap)
+  @scraps.dedup()
+  untangle(sheet, take @scraps, @cut_off)
 }
 
 // Adds the strand's scraps and their copies, as far as `depth` plain joins from each undecided end.

@@ -58,8 +58,8 @@ fn mended_order(
     if found.is_empty() { return order }
     for Overtaking { outer, inners } in found {
       for inner in inners { waits.add(order[inner], order[outer]) }
-      inside = inners.flat_map(inner => scraps_in(shapes[order[inner]]))
-      nests.push(Nest { outline: scraps_in(shapes[order[outer]]), rest: [], inside })
+      inside = inners.flat_map(inner => shapes[order[inner]].cut.scraps())
+      nests.push(Nest { outline: shapes[order[outer]].cut.scraps(), rest: [], inside })
     }
   }
 }
@@ -74,8 +74,6 @@ fn overtakings(order: [Size], shapes: [Shape], nests: [Nest], sheet: Sheet) -> L
     sheet,
   )
 }
-
-fn scraps_in(shape: Shape) -> List<Scrap> { shape.cut.runs.flatten().map(entry => entry / 2) }
 
 fn unchanged(path_count: Size) -> Schedule {
   Schedule {

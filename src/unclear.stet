@@ -1,7 +1,6 @@
 // Finds out which paths are excused from coming before a closed one around them.
 import ./cuts { Cut }
 import ./extents { Extent }
-import ./finishes
 import ./octagons { Octagons }
 import ./plan { Nest }
 import ./rules { is_of_outer_shape, runs_into }
@@ -85,7 +84,7 @@ fn cuts_any(cut: Cut, scraps: Set<Scrap>, outer: Cut, nests: [Nest], sheet: Shee
     }
   }
 
-  finishes.in_order([cut]).any(entry => scraps.has(entry / 2))
+  cut.entries().any(entry => scraps.has(entry / 2))
 }
 
 // Counts the outer shapes that touch a path with scraps that aren't its own, and returns all their
