@@ -1,6 +1,5 @@
-// The part of the audit that looks at paths which have waited past their turn. It works out for
-// itself what they're inside, so it catches a shape that the planner's nests leave out.
-import ./cover
+// Searches for paths that are cut after one that they're inside. The caller says what "inside"
+// means, and the search is proved to miss no such pair.
 import ./cuts { Cut }
 import ./ends { End }
 import ./extents { Extent }
@@ -21,109 +20,50 @@ data Turn { time: Size, octagon: Extent }
 // A path, and those that are inside it but come after it, by their positions.
 pub data Overtaking { outer: Size, inners: List<Size> }
 
-// The two ways to be inside, as in `rules.is_inside` and `rules.is_enclosed`.
-type Fit = clear | enclosed
+// A way for one path to be inside another.
+pub trait Inside {
+  spec holds(self, inner: Cut, outer: Cut, sheet: Sheet) -> Bool
 
-spec fn Fit.holds(self, inner: Cut, outer: Cut, sheet: Sheet) -> Bool {
-  match self {
-    :clear => rules.is_inside(inner, outer, sheet)
-    :enclosed => rules.is_enclosed(inner, outer, sheet)
-  }
-}
-
-// Looks for closed paths that stand clear inside closed ones.
-pub fn find(cuts: [Cut], octagons: [Extent], nests: [Nest], sheet: Sheet) -> List<Overtaking> {
-  require octagons.size == cuts.size
-  claim if result.is_empty() {
-    every later in 0..cuts.size {
-      every earlier in 0..later {
-        if could_be_inside(octagons[later], octagons[earlier]) {
-          not stands_clear_inside(cuts[later], cuts[earlier], nests, sheet)
-        }
-      }
+  // The test that runs, with the outer path loaded.
+  may_hold(self, inner: Cut, outline: Stroke, sheet: Sheet) -> Bool
+    proved require outline.is_on(sheet)
+    claim result or every outer: Cut {
+      entries_of(outer) != outline.entries or not @holds(inner, outer, sheet)
     }
-  }
-
-  is_closed = cuts.map(cut => cut.is_closed)
-  late = late_turns(octagons, is_closed, is_closed, with_ties: false)
-  if late.is_empty() { return [] }
-  found = find_among(late, in_columns(octagons, is_closed), :clear, cuts, sheet)
-  if found.is_empty() { return [] }
-  without_excused(found, cuts, nests, sheet)
 }
 
-// Whether any path, apart from those that may wait, follows an outline that encloses it.
-pub fn has_enclosed(cuts: [Cut], octagons: [Extent], may_wait: [Bool], sheet: Sheet) -> Bool {
-  require octagons.size == cuts.size, may_wait.size == cuts.size
-  claim result or every later in 0..cuts.size {
-    every earlier in 0..later {
-      if could_be_inside(octagons[later], octagons[earlier]) and not may_wait[later] {
-        not rules.is_enclosed(cuts[later], cuts[earlier], sheet)
-      }
-    }
-  }
-
-  is_outline = cuts.map(cut => cut.size() > 1)
-  late = late_turns(octagons, may_wait.map(may => not may), is_outline, with_ties: true)
-  outlines = in_columns(octagons, is_outline)
-  found = find_among(late, outlines, :enclosed, cuts, sheet)
-  prove every later in 0..cuts.size {
-    every earlier in 0..later {
-      if could_be_inside(octagons[later], octagons[earlier])
-          and not may_wait[later]
-          and rules.is_enclosed(cuts[later], cuts[earlier], sheet) {
-        lists(found, later, earlier)
-      }
-    }
-  }
-
-  found.any(each => each.inners.any(inner => {
-    octagons[inner].due() < octagons[each.outer].due()
-      or (not may_wait[each.outer]
-        and covers_less(cuts[inner], cuts[each.outer], octagons[inner], sheet))
-  }))
-}
-
-// For two paths that reach exactly as far. As in the usual order, that one has to go first.
-fn covers_less(cut: Cut, other: Cut, octagon: Extent, sheet: Sheet) -> Bool {
-  cover.is_less(cut.outline(sheet), other.outline(sheet), octagon.y)
-}
-
-spec fn lists(found: [Overtaking], inner: Int, outer: Int) -> Bool {
-  any each in found { each.outer == outer and each.inners.any(own => own == inner) }
-}
-
-fn without_excused(
-  found: [Overtaking],
+// Only looks at the paths that are marked as inner ones, and as outer ones.
+pub fn find(
+  inside: any Inside,
   cuts: [Cut],
-  nests: [Nest],
-  sheet: Sheet,
-) -> List<Overtaking> {
-  claim if result.is_empty() {
-    every each in found {
-      each.outer < cuts.size and every inner in each.inners {
-        inner >= cuts.size or rules.is_unclear(cuts[inner], cuts[each.outer], nests, sheet)
-      }
-    }
-  }
-
-  members = Members.new(nests, sheet)
-  var rest = List<Overtaking>()
-  for Overtaking { outer, inners } in found {
-    clear = unclear.clear_ones(inners, cuts[outer], cuts, nests, members, sheet)
-    if not clear.is_empty() { rest.push(Overtaking { outer, inners: clear }) }
-  }
-
-  rest
-}
-
-// The inner paths that come after an outer one that's due later, or `with_ties`, no sooner.
-fn late_turns(
   octagons: [Extent],
   is_inner: [Bool],
   is_outer: [Bool],
-  with_ties: Bool,
-) -> List<Turn> {
+  sheet: Sheet,
+) -> List<Overtaking> {
+  require octagons.size == cuts.size, is_inner.size == cuts.size, is_outer.size == cuts.size
+  claim every later in 0..cuts.size {
+    every earlier in 0..later {
+      if is_inner[later]
+          and is_outer[earlier]
+          and could_be_inside(octagons[later], octagons[earlier])
+          and inside.holds(cuts[later], cuts[earlier], sheet) {
+        lists(result, later, earlier)
+      }
+    }
+  }
+
+  late = late_turns(octagons, is_inner, is_outer)
+  if late.is_empty() { return [] }
+  find_among(late, in_columns(octagons, is_outer), inside, cuts, sheet)
+}
+
+pub spec fn lists(found: [Overtaking], inner: Int, outer: Int) -> Bool {
+  any each in found { each.outer == outer and each.inners.any(own => own == inner) }
+}
+
+// The inner paths that come after an outer one that's due later.
+fn late_turns(octagons: [Extent], is_inner: [Bool], is_outer: [Bool]) -> List<Turn> {
   proved require is_inner.size == octagons.size, is_outer.size == octagons.size
   claim every later in 0..octagons.size {
     every earlier in 0..later {
@@ -139,8 +79,7 @@ fn late_turns(
       not is_outer[earlier] or octagons[earlier].due() <= latest
     }
 
-    is_late = octagon.due() < latest or (with_ties and octagon.due() == latest)
-    if is_inner[time] and is_late { late.push(Turn { time, octagon }) }
+    if is_inner[time] and octagon.due() < latest { late.push(Turn { time, octagon }) }
     if is_outer[time] { latest = max(latest, octagon.due()) }
   }
 
@@ -166,39 +105,48 @@ fn in_columns(octagons: [Extent], is_outer: [Bool]) -> List<Turn> {
   )
 }
 
-spec fn is_overtaken(inner: Turn, outer: Turn, fit: Fit, cuts: [Cut], sheet: Sheet) -> Bool {
+spec fn is_overtaken(
+  inner: Turn,
+  outer: Turn,
+  inside: any Inside,
+  cuts: [Cut],
+  sheet: Sheet,
+) -> Bool {
   outer.time < inner.time < cuts.size
-    and inner.octagon.fits_in(outer.octagon)
-    and fit.holds(cuts[inner.time], cuts[outer.time], sheet)
+    and could_be_inside(inner.octagon, outer.octagon)
+    and inside.holds(cuts[inner.time], cuts[outer.time], sheet)
 }
 
 // Halves the outer paths, and keeps only the inner ones that could be late for each half.
 fn find_among(
   inners: [Turn],
   outers: [Turn],
-  fit: Fit,
+  inside: any Inside,
   cuts: [Cut],
   sheet: Sheet,
 ) -> List<Overtaking> {
   claim every inner in inners {
     every outer in outers {
-      if is_overtaken(inner, outer, fit, cuts, sheet) { lists(result, inner.time, outer.time) }
+      if is_overtaken(inner, outer, inside, cuts, sheet) { lists(result, inner.time, outer.time) }
     }
   }
 
   if inners.is_empty() or outers.is_empty() { return [] }
   (first, whole) = bounds_of(outers)
-  suspects = inners.filter(inner => inner.time > first and inner.octagon.nearly_fits_in(whole, 0))
+  suspects = inners.filter(inner => {
+    inner.time > first and inner.octagon.nearly_fits_in(whole, 0) and inner.octagon != whole
+  })
+
   if suspects.is_empty() { return [] }
   if outers is [outer] {
-    inside = times_inside(suspects, cuts[outer.time], fit, cuts, sheet)
-    if inside.is_empty() { return [] }
-    return [Overtaking { outer: outer.time, inners: inside }]
+    times = times_inside(suspects, cuts[outer.time], inside, cuts, sheet)
+    if times.is_empty() { return [] }
+    return [Overtaking { outer: outer.time, inners: times }]
   }
 
   half = outers.size / 2
-  find_among(suspects, outers[..half], fit, cuts, sheet)
-    + find_among(suspects, outers[half..], fit, cuts, sheet)
+  find_among(suspects, outers[..half], inside, cuts, sheet)
+    + find_among(suspects, outers[half..], inside, cuts, sheet)
 }
 
 // The earliest time, and an octagon around them all.
@@ -215,67 +163,24 @@ fn bounds_of(turns: [Turn]) -> (Size, Extent) {
   (first, whole)
 }
 
-fn times_inside(inners: [Turn], outer: Cut, fit: Fit, cuts: [Cut], sheet: Sheet) -> List<Size> {
+fn times_inside(
+  inners: [Turn],
+  outer: Cut,
+  inside: any Inside,
+  cuts: [Cut],
+  sheet: Sheet,
+) -> List<Size> {
   claim every inner in inners {
-    if inner.time < cuts.size and fit.holds(cuts[inner.time], outer, sheet) {
+    if inner.time < cuts.size and inside.holds(cuts[inner.time], outer, sheet) {
       result.has(inner.time)
     }
   }
 
   outline = Stroke.new(outer, sheet)
-  var inside = List<Size>()
+  var times = List<Size>()
   for inner in inners {
-    fits = match fit {
-      :clear => is_inside(cuts[inner.time], outline, sheet)
-      :enclosed => is_enclosed(cuts[inner.time], outline, sheet)
-    }
-
-    if fits { inside.push(inner.time) }
+    if inside.may_hold(cuts[inner.time], outline, sheet) { times.push(inner.time) }
   }
 
-  inside
-}
-
-// A path that doesn't touch the outline is inside it if any of its points is.
-fn is_inside(cut: Cut, outline: Stroke, sheet: Sheet) -> Bool {
-  proved require outline.is_on(sheet)
-  claim result
-    or entries_of(cut)
-      .any(entry => rules.winding(sheet.position(entry), outline.entries, sheet) == 0)
-    or entries_of(cut).any(entry => rules.touches(entry, outline.entries, sheet))
-
-  outline.winding(sheet.point(cut.start()), sheet) != 0
-    and outline.find_touch(cut.entries(), sheet) is none
-}
-
-fn is_enclosed(cut: Cut, outline: Stroke, sheet: Sheet) -> Bool {
-  proved require outline.is_on(sheet)
-  claim result
-    or entries_of(cut).any(
-      entry => rules.samples(entry, sheet)
-        .any(point => rules.is_outside(point, outline.entries, sheet))
-    )
-    or not entries_of(cut).any(
-      entry => rules.samples(entry, sheet)
-        .any(point => rules.winding(point, outline.entries, sheet) != 0)
-    )
-
-  // This nearly always settles it, and saves listing the scraps.
-  if outline.has_outside(sheet.point(cut.start()), sheet) { return false }
-  var is_wound_around = false
-  for entry in cut.entries() {
-    for point in samples(entry, sheet) {
-      if outline.has_outside(point, sheet) { return false }
-      if outline.winding(point, sheet) != 0 { is_wound_around = true }
-    }
-  }
-
-  is_wound_around
-}
-
-fn samples(entry: End, sheet: Sheet) -> [Point; 3] {
-  claim result == rules.samples(entry, sheet)
-
-  Segment { from, to, .. } = sheet.segment_from(entry)
-  [from, Point { x: (from.x + to.x) / 2, y: (from.y + to.y) / 2 }, to]
+  times
 }

@@ -2,13 +2,16 @@
 import parallel
 import ./cover
 import ./cuts { Cut }
+import ./enclosed
 import ./ends { End }
 import ./extents { Extent, Span, inner_is_due_first }
 import ./finishes
 import ./late_paths { could_be_inside }
+import ./overtakings
 import ./plan { Nest, Order }
 import ./rules { entries_of, lies_within, stays_behind, surrounds }
 import ./sheet { Sheet }
+import ./ties
 
 // Whether it's the smallest octagon around these scraps.
 pub spec fn is_extent_of(extent: Extent, entries: [End], sheet: Sheet) -> Bool {
@@ -38,16 +41,16 @@ pub fn are_in_order(
   claim if result { rules.inner_come_first(cuts, nests, order, sheet) }
 
   may_wait = finishes.which_may_wait(cuts, nests, sheet)
-  (is_in_order, overtakings) = parallel.both_complete(
+  (keeps_own_rule, keeps_common_rules) = parallel.both_complete(
     () => match order {
-      :usual =>
-        are_due_in_order(octagons, may_wait) and are_ties_settled(cuts, octagons, may_wait, sheet)
-      :nearest => not late_paths.has_enclosed(cuts, octagons, may_wait, sheet)
+      :usual => are_due_in_order(octagons, may_wait)
+      :nearest => not enclosed.any_is_late(cuts, octagons, may_wait, sheet)
     },
-    () => late_paths.find(cuts, octagons, nests, sheet),
+    () => overtakings.find(cuts, octagons, nests, sheet).is_empty()
+      and ties.are_settled(cuts, octagons, may_wait, order, sheet),
   )
 
-  if not is_in_order or not overtakings.is_empty() { return false }
+  if not keeps_own_rule or not keeps_common_rules { return false }
   prove every later in 0..cuts.size {
     every earlier in 0..later {
       could_be_inside(octagons[later], octagons[earlier])
@@ -118,24 +121,4 @@ proof fn a_strip_is_convex(a: Int, b: Int, span: Span, inner: [End], outer: [End
   require -1 <= a <= 1, -1 <= b <= 1, lies_within(inner, outer, sheet)
   require stays_behind(outer, a, b, span.high, sheet), stays_behind(outer, -a, -b, -span.low, sheet)
   claim stays_behind(inner, a, b, span.high, sheet), stays_behind(inner, -a, -b, -span.low, sheet)
-}
-
-// Cuts that are due together have to be in order of their heights, and then of how much they cover.
-// So of any two that have the same octagon, the later doesn't cover less.
-fn are_ties_settled(cuts: [Cut], octagons: [Extent], may_wait: [Bool], sheet: Sheet) -> Bool {
-  var tied = List<(Size, Size)>(), last: Size? = none
-  for later in 0..cuts.size {
-    if may_wait[later] { continue }
-    earlier = replace(edit last, later) else continue
-    (a, b) = (octagons[earlier], octagons[later])
-    if a.due() != b.due() { continue }
-    if (a.y.low, a.y.high) > (b.y.low, b.y.high) { return false }
-    if a.y == b.y and cuts[earlier].is_closed { tied.push((earlier, later)) }
-  }
-
-  covers_less = parallel.map(tied, ((earlier, later)) => {
-    cover.is_less(cuts[later].outline(sheet), cuts[earlier].outline(sheet), octagons[later].y)
-  })
-
-  not covers_less.has(true)
 }

@@ -6,10 +6,10 @@ import ./cuts { Shape }
 import ./enclosures
 import ./ends { End }
 import ./figures { Figure }
-import ./late_paths { Overtaking }
 import ./layout { Layout }
 import ./network { Network }
 import ./plan { Nest }
+import ./repairs
 import ./search { Search }
 import ./sheet { Scrap, Sheet }
 import ./starts { Hold, Space, Start, Vinyl }
@@ -38,41 +38,9 @@ pub fn schedule(shapes: [Shape], layout: read Layout?, sheet: Sheet, pinned: Set
 
   var nests = search.nests()
   var (starts, waits, excused) = search.finish()
-  order = mended_order(edit waits, edit nests, shapes, sheet)
+  order = repairs.repaired_order(edit waits, edit nests, shapes, sheet)
   turns = order.map(path => Turn { path, start: starts[path] })
   :ready(Schedule { turns, nests, waits, excused })
-}
-
-// Where a mesh's strands cross, its outline can be misjudged, and then a closed path of it doesn't
-// wait for those inside it. Such a path is made to wait by itself, as a nest of its own.
-fn mended_order(
-  edit waits: Waits,
-  edit nests: List<Nest>,
-  shapes: [Shape],
-  sheet: Sheet,
-) -> List<Size> {
-  loop {
-    order = waits.order()
-    if order.size < shapes.size { panic("some paths have to wait for each other") }
-    found = overtakings(order, shapes, nests, sheet)
-    if found.is_empty() { return order }
-    for Overtaking { outer, inners } in found {
-      for inner in inners { waits.add(order[inner], order[outer]) }
-      inside = inners.flat_map(inner => shapes[order[inner]].cut.scraps())
-      nests.push(Nest { outline: shapes[order[outer]].cut.scraps(), rest: [], inside })
-    }
-  }
-}
-
-fn overtakings(order: [Size], shapes: [Shape], nests: [Nest], sheet: Sheet) -> List<Overtaking> {
-  // This is the usual case, and saves copying the cuts.
-  if order.filter(path => shapes[path].cut.is_closed).is_sorted() { return [] }
-  late_paths.find(
-    order.map(path => copy shapes[path].cut),
-    order.map(path => shapes[path].extent),
-    nests,
-    sheet,
-  )
 }
 
 fn unchanged(path_count: Size) -> Schedule {
