@@ -1,13 +1,10 @@
 // Turns curves into straight pieces, at their final size.
 import math { tau }
 import ../records { Ends }
-import ./pen { Pen, max_noise }
-import ./repeats { have_corners }
+import ./pen { Pen }
+import ./precision { have_corners, max_error, max_noise }
 import ./splines { Spline }
 import ./vectors { Placement, Vector }
-
-// How far a piece may be from its curve, in nanometers.
-const max_error = 10_000.0
 
 // A bulge bends the side that follows. It's the tangent of a quarter of that arc's angle.
 pub data Vertex { point: Vector, bulge: F64 = 0.0 }
@@ -40,7 +37,7 @@ fn draw_arc(arc: Arc, edit pen: Pen) {
     pen.draw_to(arc.corner(1, 1))
     pen.end_curve(first, pieces => {
       may_have(pieces.size, radius, arc.sweep)
-        and have_corners(pieces, pieces.size, n => arc.corner(n, pieces.size))
+        and have_corners(pieces, n => arc.corner(n, pieces.size))
     })
   }
 }
@@ -97,8 +94,7 @@ fn Bend.draw_pieces(self, count: Int, edit pen: Pen) {
 }
 
 fn Bend.could_be(self, pieces: [Ends]) -> Bool {
-  may_have(pieces.size, @radius(), @sweep)
-    and have_corners(pieces, pieces.size, n => @corner(n, pieces.size))
+  may_have(pieces.size, @radius(), @sweep) and have_corners(pieces, n => @corner(n, pieces.size))
 }
 
 // The corners are measured from the side's start, since a slight bulge's center is too far away

@@ -140,12 +140,20 @@ fn ellipse(record: Record) -> Curve? {
 
 // The angles are in turns.
 fn arc_between(frame: Placement, start: F64, end: F64) -> Curve {
-  sweep = (end - start).floor_mod(1.0)
-  is_whole = sweep == 0.0
-    or ((end - start).abs() > 0.5
-      and sweep * tau <= if end > start { max_excess } else { max_miss })
-    or (1.0 - sweep) * tau <= max_miss
-  :arc(Arc { frame, start: start.floor_mod(1.0), sweep: if is_whole { 1.0 } else { sweep } })
+  sweep = if is_whole_turn(end - start) { 1.0 } else { (end - start).floor_mod(1.0) }
+  :arc(Arc { frame, start: start.floor_mod(1.0), sweep })
+}
+
+// `rise` is how many turns an arc's end is above its start.
+fn is_whole_turn(rise: F64) -> Bool {
+  sweep = rise.floor_mod(1.0)
+  (radians_over, radians_short) = (sweep * tau, (1.0 - sweep) * tau)
+  if sweep == 0.0 or radians_short <= max_miss { return true }
+  if rise > 0.5 { return radians_over <= max_excess }
+  if rise < -0.5 { return radians_over <= max_miss }
+
+  // Angles that are close together make a short arc, however short.
+  false
 }
 
 // Its points aren't in its own plane's coordinates, so it's never mirrored.

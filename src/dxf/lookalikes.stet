@@ -2,12 +2,14 @@
 //
 // Rounding the measures to make a key won't do, since two that are close may round apart. So a
 // search also looks in the next cell, along each measure that's near a border.
+import ./precision { max_slip, whole }
+
+// Measures that differ by up to this much are always found. It's the next power of two over the
+// most that rounding can move a point.
+pub const reach = 1 << whole(max_slip).bit_width()
 
 // Far wider than `reach`, so that most searches look in one cell.
-const cell_bits = 13
-
-// Measures that differ by up to this much are always found.
-pub const reach = 128
+const cell_bits = reach.bit_width() + 5
 
 pub type Measures = [Int; 6]
 

@@ -7,9 +7,6 @@ import ./vectors { Placement, Vector }
 
 pub const max_pieces = 20_000_000
 
-// Two points of curves that are this many nanometers apart only differ by a file's rounding.
-pub const max_noise = 100.0
-
 pub type Pen {
   limit: Size,
   pub readonly pieces: List<Ends> = [],

@@ -4,12 +4,18 @@
 // rounded differently, are a closed sliver to it. And two that start in different places, or have
 // different numbers of pieces, may have no corner in common.
 import ../records { Ends }
-import ./lookalikes { Lookalikes, Measures }
-import ./pen { max_noise }
+import ./lookalikes { Lookalikes, Measures, reach }
+import ./precision {
+  end_of, have_corners, is_near, max_error, max_noise, max_slip, start_of, whole,
+}
 import ./vectors { Placement, Vector }
 
 // Whole ellipses are compared in these directions.
 const ways: List<Vector> = List.filled_by(48, n => Vector.toward(F64(n) / 48.0))
+
+// Other pieces may move each side of a curve's box by their error. The sum of two sides is shifted
+// by this much, to bring that within `reach`.
+const box_shift = (whole(2.0 * (max_error + max_slip)) / reach).bit_width()
 
 // Where a curve's pieces are among the drawing's.
 data Stretch { first: Size, end: Size }
@@ -39,7 +45,8 @@ pub fn Repeats.original_curve(
     backward: List<Ends> = forward.reversed().map(([x1, y1, x2, y2]) => [x2, y2, x1, y1])
     for original in [forward, backward] {
       if not is_near(start_of(own[0]), start_of(original[0])) { continue }
-      if have_corners(original, own.size, n => end_of(own[n - 1])) or could_be(original) {
+      if (original.size == own.size and have_corners(original, n => end_of(own[n - 1])))
+          or could_be(original) {
         return original
       }
     }
@@ -49,8 +56,7 @@ pub fn Repeats.original_curve(
   none
 }
 
-// Its ends, whichever way it runs, and the middle of its box. Other pieces may move that by 0.01
-// mm, so it's scaled down.
+// Its ends, whichever way it runs, and the middle of its box.
 fn measures_of(pieces: [Ends]) -> Measures {
   ([x1, y1, _, _], [_, _, x2, y2]) = (pieces[0], pieces[pieces.size - 1])
   var left = x1, right = x1, bottom = y1, top = y1
@@ -58,25 +64,15 @@ fn measures_of(pieces: [Ends]) -> Measures {
     (left, right, bottom, top) = (min(left, x), max(right, x), min(bottom, y), max(top, y))
   }
 
-  [min(x1, x2), max(x1, x2), min(y1, y2), max(y1, y2), (left + right) >> 8, (bottom + top) >> 8]
+  [
+    min(x1, x2),
+    max(x1, x2),
+    min(y1, y2),
+    max(y1, y2),
+    (left + right) >> box_shift,
+    (bottom + top) >> box_shift,
+  ]
 }
-
-// Whether there are `count` pieces, and the first n of them always end near `corner(n)`.
-pub fn have_corners(pieces: [Ends], count: Size, corner: fn(Size) -> Vector) -> Bool {
-  if pieces.size != count { return false }
-  for n, ends in pieces {
-    if not is_near(end_of(ends), corner(n + 1)) { return false }
-  }
-
-  true
-}
-
-// Either may have been rounded to a nanometer.
-pub fn is_near(a: Vector, b: Vector) -> Bool { a.minus(b).length() <= max_noise + 1.5 }
-
-pub fn start_of(piece: Ends) -> Vector { Vector { x: F64(piece[0]), y: F64(piece[1]) } }
-
-pub fn end_of(piece: Ends) -> Vector { Vector { x: F64(piece[2]), y: F64(piece[3]) } }
 
 // The same for the whole ellipse that `frame` makes of a circle.
 pub fn Repeats.original_round(

@@ -1,13 +1,13 @@
 // Turns a spline into straight pieces. Each span between two knots is a Bézier curve, which lies
 // within its control points. So it's halved until those are all close to its chord.
 import ../records { Ends }
-import ./pen { Pen, max_noise }
-import ./repeats { end_of, is_near, start_of }
+import ./pen { Pen }
+import ./precision { end_of, is_near, max_error, max_noise, start_of }
 import ./vectors { Placement, Vector }
 
-// How far a control point may be from its chord, in nanometers. It's under 0.01 mm by enough for
-// rounding, and for moving an end by `max_noise`.
-const max_error = 9_850.0
+// How far a control point may be from its chord. It leaves room for rounding, and for moving an end
+// by `max_noise`.
+const max_bow = max_error - 1.5 * max_noise
 
 pub data Control { point: Vector, weight: F64 }
 
@@ -53,7 +53,7 @@ pub fn Spline.draw(self, placement: Placement, edit pen: Pen) {
   pen.move_to(start)
   var waiting = spans.reversed()
   while waiting.pop() is some(span) {
-    if is_flat(span, max_error) {
+    if is_flat(span, max_bow) {
       pen.draw_to(span[@degree].point)
       continue
     }
@@ -75,12 +75,12 @@ fn could_be(spans: [List<Control>], pieces: [Ends]) -> Bool {
   var waiting = spans.reversed(), passed = 0
   while waiting.pop() is some(span) {
     corner = end_of(pieces.get(passed) else return false)
-    if is_near(span[span.size - 1].point, corner) and is_flat(span, max_error + 2.0 * max_noise) {
+    if is_near(span[span.size - 1].point, corner) and is_flat(span, max_bow + 2.0 * max_noise) {
       passed += 1
       continue
     }
 
-    if is_flat(span, max_error - 2.0 * max_noise) { return false }
+    if is_flat(span, max_bow - 2.0 * max_noise) { return false }
     (first, second) = halves_of(span)
     waiting.push(second)
     waiting.push(first)
