@@ -1,4 +1,4 @@
-// Turns curves into straight pieces, at their final size.
+// The curves that a drawing may have, and the straight pieces of those that are round.
 import math { tau }
 import ../records { Ends }
 import ./pen { Pen }
@@ -16,90 +16,75 @@ pub data Arc { frame: Placement, start: F64 = 0.0, sweep: F64 = 1.0 }
 // A closed polyline has its first vertex again at its end.
 pub type Curve = polyline(List<Vertex>) | arc(Arc) | spline(Spline)
 
-// The placement has to lead to nanometers.
-pub fn Curve.draw(self, placement: Placement, edit pen: Pen) {
-  match self {
-    :polyline(vertices) => draw_polyline(vertices, placement, edit pen)
-    :arc(arc) => draw_arc(Arc { ..arc, frame: placement.after(arc.frame) }, edit pen)
-    :spline(spline) => spline.draw(placement, edit pen)
-  }
+// An arc or a bulge at its final size, in nanometers. Its sweep is in turns.
+pub type Bow { start: Vector, end: Vector, radius: F64, sweep: F64, course: Course }
+
+type Course = arc(Arc) | bulge(Bulge)
+
+// A side of a polyline that bends. Its diameter is along its chord.
+data Bulge { from: Vertex, placement: Placement, sweep: F64, diameter: Vector }
+
+pub fn Arc.placed(self, placement: Placement) -> Arc {
+  Arc { ..self, frame: placement.after(@frame) }
 }
 
-fn draw_arc(arc: Arc, edit pen: Pen) {
-  (first, radius) = (pen.pieces.size, arc.frame.stretch())
-  pen.move_to(arc.corner(0, 1))
-  count = piece_count(radius, arc.sweep) else fail pen.refusal(:too_far)
-  for n in 1..count { pen.draw_to(arc.corner(n, count)) }
-  if arc.sweep == 1.0 {
-    pen.draw_to(arc.corner(0, 1))
-    pen.end_round(first, arc.frame)
-  } else {
-    pen.draw_to(arc.corner(1, 1))
-    pen.end_curve(first, pieces => {
-      may_have(pieces.size, radius, arc.sweep)
-        and have_corners(pieces, n => arc.corner(n, pieces.size))
-    })
-  }
+pub fn Arc.is_whole(self) -> Bool { @sweep == 1.0 }
+
+// The arc has to be placed already.
+pub fn Bow.of_arc(arc: Arc) -> Bow {
+  start = arc.corner(0, 1)
+  end = if arc.is_whole() { start } else { arc.corner(1, 1) }
+  Bow { start, end, radius: arc.frame.stretch(), sweep: arc.sweep, course: :arc(arc) }
 }
 
-// Where the first n of `count` equal pieces end.
-fn Arc.corner(self, n: Int, count: Int) -> Vector {
-  @frame.point(Vector.toward(@start + F64(n) / F64(count) * @sweep))
-}
-
-fn draw_polyline(vertices: [Vertex], placement: Placement, edit pen: Pen) {
-  first = pen.pieces.size
-  pen.move_to(placement.point(vertices[0].point))
-  for n in 1..vertices.size {
-    (from, to) = (vertices[n - 1], vertices[n].point)
-    if Bend.of(from, to, placement) is some(bend) {
-      bend.draw(is_alone: vertices.size == 2, edit pen)
-    } else {
-      pen.draw_to(placement.point(to))
-    }
-  }
-
-  if vertices.size > 2 { pen.end_curve(first, _ => false) }
-}
-
-// A side of a polyline that bulges. Its sweep is in turns, and its diameter is along its chord.
-data Bend { from: Vertex, to: Vector, placement: Placement, sweep: F64, diameter: Vector }
-
-// Returns none if it's so slight that any copy is one piece too.
-fn Bend.of(from: Vertex, to: Vector, placement: Placement) -> Bend? {
+// Returns none if the side is so nearly straight that any copy is one piece too.
+pub fn Bow.of_side(from: Vertex, to: Vector, placement: Placement) -> Bow? {
   (chord, bulge) = (to.minus(from.point), from.bulge.abs())
   sweep = 4.0 * bulge.atan() / tau
   is_straight = chord.length() == 0.0
     or (sweep <= 0.25
       and chord.length() * bulge / 2.0 * placement.stretch() <= max_error - 2.0 * max_noise)
   if is_straight { return none }
-  Bend { from, to, placement, sweep, diameter: chord.times((bulge + 1.0 / bulge) / 2.0) }
-}
-
-fn Bend.radius(self) -> F64 { @diameter.length() / 2.0 * @placement.stretch() }
-
-fn Bend.draw(self, is_alone: Bool, edit pen: Pen) {
-  first = pen.pieces.size
-  @draw_pieces(piece_count(@radius(), @sweep) else fail pen.refusal(:too_far), edit pen)
-  if is_alone {
-    pen.end_curve(first, pieces => @could_be(pieces))
-  } else if pen.end_side(first, pieces => @could_be(pieces)) is some(count) {
-    @draw_pieces(count, edit pen)
+  diameter = chord.times((bulge + 1.0 / bulge) / 2.0)
+  Bow {
+    start: placement.point(from.point),
+    end: placement.point(to),
+    radius: diameter.length() / 2.0 * placement.stretch(),
+    sweep,
+    course: :bulge(Bulge { from, placement, sweep, diameter }),
   }
 }
 
-fn Bend.draw_pieces(self, count: Int, edit pen: Pen) {
-  for n in 1..count { pen.draw_to(@corner(n, count)) }
-  pen.draw_to(@placement.point(@to))
+pub fn Bow.draw(self, edit pen: Pen) {
+  @draw_in(piece_count(@radius, @sweep) else fail pen.refusal(:too_far), edit pen)
 }
 
-fn Bend.could_be(self, pieces: [Ends]) -> Bool {
-  may_have(pieces.size, @radius(), @sweep) and have_corners(pieces, n => @corner(n, pieces.size))
+pub fn Bow.draw_in(self, count: Int, edit pen: Pen) {
+  pen.move_to(@start)
+  for n in 1..count { pen.draw_to(@corner(n, count)) }
+  pen.draw_to(@end)
+}
+
+// Whether a copy could have these pieces. It may have more or fewer than this gets.
+pub fn Bow.could_be(self, pieces: [Ends]) -> Bool {
+  may_have(pieces.size, @radius, @sweep) and have_corners(pieces, n => @corner(n, pieces.size))
+}
+
+// Where the first n of `count` equal pieces end.
+fn Bow.corner(self, n: Int, count: Int) -> Vector {
+  match @course {
+    :arc(arc) => arc.corner(n, count)
+    :bulge(bulge) => bulge.corner(n, count)
+  }
+}
+
+fn Arc.corner(self, n: Int, count: Int) -> Vector {
+  @frame.point(Vector.toward(@start + F64(n) / F64(count) * @sweep))
 }
 
 // The corners are measured from the side's start, since a slight bulge's center is too far away
 // for a float to find them from.
-fn Bend.corner(self, n: Int, count: Int) -> Vector {
+fn Bulge.corner(self, n: Int, count: Int) -> Vector {
   passed = @sweep * F64(n) / F64(count)
   reach = @diameter.times(Vector.toward(passed / 2.0).y)
   @placement.point(@from.point.plus(reach.turned(@from.bulge.sign() * (passed - @sweep) / 2.0)))

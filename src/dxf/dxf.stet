@@ -3,6 +3,7 @@ import ../records { Ends }
 import ./document { Document, Unit }
 import ./library { Library }
 import ./pen { Pen, max_pieces }
+import ./plotter as repeats { Plotter }
 import ./skips { Skip }
 import ./vectors { Placement }
 
@@ -13,16 +14,16 @@ pub data Drawing { pieces: List<Ends>, lines: List<Size>, skips: List<Skip> }
 pub fn read(text: [u8], unit: Unit?, limit: Size = max_pieces) -> Drawing {
   document = Document.new(text)
   scale = (unit else document.unit()).nanometers
-  var pen = Pen.new(limit), library = Library.new(document)
+  var plotter = Plotter.new(Pen.new(limit)), library = Library.new(document)
   for section in document.model {
     var body = copy section
     while body.next_entity() is some(entity) {
       part = library.part_for(entity) else continue
-      pen.line = entity.record.line
-      part.draw(Placement.scaled(scale, scale), library.contents, edit pen)
+      plotter.pen.line = entity.record.line
+      part.draw(Placement.scaled(scale, scale), library.contents, edit plotter)
     }
   }
 
-  (pieces, lines) = pen.finish()
+  (pieces, lines) = (take plotter.pen).finish()
   Drawing { pieces, lines, skips: library.finish() }
 }

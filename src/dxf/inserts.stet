@@ -1,6 +1,6 @@
 // Draws the copies of a block.
 import ./curves { Curve }
-import ./pen { Pen }
+import ./plotter as repeats { Plotter }
 import ./vectors { Placement, Vector }
 
 // `placement` is the first copy's. `steps` takes a column and a row to how far that copy is moved.
@@ -33,20 +33,24 @@ fn Insert.placement_of(self, number: Int) -> Placement {
 data Visit { insert: Insert, done: Int = 0 }
 
 // `contents` has each block's parts. Blocks may nest deeper than calls can.
-pub fn Part.draw(self, placement: Placement, contents: [List<Part>], edit pen: Pen) {
+pub fn Part.draw(self, placement: Placement, contents: [List<Part>], edit plotter: Plotter) {
   var visits = List<Visit>()
-  @start(placement, edit visits, edit pen)
+  @start(placement, edit visits, edit plotter)
   while visits.pop() is some(Visit { insert, done }) {
     parts = contents[insert.block]
     if parts.is_empty() or done / parts.size == insert.copy_count() { continue }
     visits.push(Visit { insert, done: done + 1 })
-    parts[done % parts.size].start(insert.placement_of(done / parts.size), edit visits, edit pen)
+    parts[done % parts.size].start(
+      insert.placement_of(done / parts.size),
+      edit visits,
+      edit plotter,
+    )
   }
 }
 
-fn Part.start(self, placement: Placement, edit visits: List<Visit>, edit pen: Pen) {
+fn Part.start(self, placement: Placement, edit visits: List<Visit>, edit plotter: Plotter) {
   match self {
-    :curve(curve) => curve.draw(placement, edit pen)
+    :curve(curve) => plotter.draw(curve, placement)
     :insert(insert) => visits.push(Visit { insert: insert.placed(placement) })
   }
 }

@@ -1,7 +1,6 @@
 // Collects a drawing's straight pieces. This is where they're rounded, and held to the limits.
 import ../geometry { Point }
 import ../records { Ends }
-import ./repeats { Repeats }
 import ./syntax { Problem, Refusal }
 import ./vectors { Placement, Vector }
 
@@ -14,7 +13,6 @@ pub type Pen {
   pub readonly lines: List<Size> = [],
   pub line: Size = 0,
   at: Point = Point { x: 0, y: 0 },
-  repeats: Repeats = Repeats.new(),
 }
 
 pub fn Pen.new(limit: Size) -> Pen { Pen { limit } }
@@ -31,45 +29,17 @@ pub fn Pen.draw_to(edit self, point: Vector) {
   @add([@at.x, @at.y, to.x, to.y])
 }
 
-fn Pen.add(edit self, ends: Ends) {
+pub fn Pen.add(edit self, ends: Ends) {
   if @pieces.size == @limit { fail @refusal(:too_many) }
   @pieces.push(ends)
   @lines.push(@line)
   @at = Point { x: ends[2], y: ends[3] }
 }
 
-// Call one of these after each curve, with the position of its first piece. If it was drawn before,
-// it gets the same pieces again. `could_be` is as for `Repeats.original_curve`.
-pub fn Pen.end_curve(edit self, first: Size, could_be: fn([Ends]) -> Bool) {
-  if @repeats.original_curve(@pieces, first, could_be) is some(original) {
-    @redraw(first, original)
-  }
-}
-
-// A side of a polyline has to keep its ends. If the earlier one's differ, this takes the side back,
-// and returns how many pieces to draw it with. The planner then finds each one's twin.
-pub fn Pen.end_side(edit self, first: Size, could_be: fn([Ends]) -> Bool) -> Size? {
-  original = try @repeats.original_curve(@pieces, first, could_be)
-  [x, y, _, _] = @pieces[first]
-  if original[0][..2] == [x, y] and original[original.size - 1][2..] == [@at.x, @at.y] {
-    @redraw(first, original)
-    return none
-  }
-
-  @redraw(first, [])
-  @at = Point { x, y }
-  original.size
-}
-
-pub fn Pen.end_round(edit self, first: Size, frame: Placement) {
-  if @repeats.original_round(@pieces, first, frame) is some(original) { @redraw(first, original) }
-}
-
-// Puts these in place of the pieces from `first` on.
-fn Pen.redraw(edit self, first: Size, pieces: [Ends]) {
+// Removes the pieces from `first` on.
+pub fn Pen.take_back(edit self, first: Size) {
   @pieces.truncate(first)
   @lines.truncate(first)
-  for ends in pieces { @add(ends) }
 }
 
 // Returns the pieces, and the line of each.

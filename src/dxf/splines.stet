@@ -7,7 +7,7 @@ import ./vectors { Placement, Vector }
 
 // How far a control point may be from its chord. It leaves room for rounding, and for moving an end
 // by `max_noise`.
-const max_bow = max_error - 1.5 * max_noise
+const max_offset = max_error - 1.5 * max_noise
 
 pub data Control { point: Vector, weight: F64 }
 
@@ -36,8 +36,12 @@ fn Spline.jumps(self) -> Bool {
 
 fn is_same(a: Vector, b: Vector) -> Bool { a.minus(b).length() <= 1e-12 * a.length() }
 
-// It has to be well formed, and the placement has to lead to nanometers.
-pub fn Spline.draw(self, placement: Placement, edit pen: Pen) {
+// A spline at its final size, in nanometers. If it `has_gap`, it's meant to be closed, but its ends
+// are too far apart.
+pub type Spans { all: List<List<Control>>, pub readonly has_gap: Bool }
+
+// It has to be well formed.
+pub fn Spline.placed(self, placement: Placement) -> Spans {
   controls = @controls.map(control => Control { ..control, point: placement.point(control.point) })
   var spans = List<List<Control>>()
   for n in @degree..controls.size {
@@ -47,14 +51,17 @@ pub fn Spline.draw(self, placement: Placement, edit pen: Pen) {
 
   start = spans[0][0].point
   edit end = spans[spans.size - 1][@degree].point
-  has_gap = end.minus(start).length() > max_noise
-  if @is_closed and not has_gap { end = start }
-  first_piece = pen.pieces.size
-  pen.move_to(start)
-  var waiting = spans.reversed()
+  are_apart = end.minus(start).length() > max_noise
+  if @is_closed and not are_apart { end = start }
+  Spans { all: spans, has_gap: @is_closed and are_apart }
+}
+
+pub fn Spans.draw(self, edit pen: Pen) {
+  pen.move_to(@all[0][0].point)
+  var waiting = @all.reversed()
   while waiting.pop() is some(span) {
-    if is_flat(span, max_bow) {
-      pen.draw_to(span[@degree].point)
+    if is_flat(span, max_offset) {
+      pen.draw_to(span[span.size - 1].point)
       continue
     }
 
@@ -64,23 +71,20 @@ pub fn Spline.draw(self, placement: Placement, edit pen: Pen) {
     waiting.push(second)
     waiting.push(first)
   }
-
-  pen.end_curve(first_piece, pieces => could_be(spans, pieces))
-  if @is_closed and has_gap { pen.draw_to(start_of(pen.pieces[first_piece])) }
 }
 
 // Whether a copy could have these pieces. It may halve a span that's only just flat, or the
 // reverse.
-fn could_be(spans: [List<Control>], pieces: [Ends]) -> Bool {
-  var waiting = spans.reversed(), passed = 0
+pub fn Spans.could_be(self, pieces: [Ends]) -> Bool {
+  var waiting = @all.reversed(), passed = 0
   while waiting.pop() is some(span) {
     corner = end_of(pieces.get(passed) else return false)
-    if is_near(span[span.size - 1].point, corner) and is_flat(span, max_bow + 2.0 * max_noise) {
+    if is_near(span[span.size - 1].point, corner) and is_flat(span, max_offset + 2.0 * max_noise) {
       passed += 1
       continue
     }
 
-    if is_flat(span, max_bow - 2.0 * max_noise) { return false }
+    if is_flat(span, max_offset - 2.0 * max_noise) { return false }
     (first, second) = halves_of(span)
     waiting.push(second)
     waiting.push(first)
