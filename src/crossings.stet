@@ -3,7 +3,7 @@
 import parallel
 import ./ends { End, point_of, segment_of }
 import ./geometry { Segment, Tolerance, is_within, squared_distance }
-import ./grid { Entry, Grid }
+import ./grid { Entry, Grid, Levels }
 
 // An end, and how far from it the others at its junction may be.
 data Arm { end: End, reach: Size, is_side: Bool }
@@ -15,7 +15,18 @@ pub fn find(
   sides: [Int],
   tolerance: Tolerance,
 ) -> List<List<End>> {
-  grids = grids_by_reach(segments, ends, sides, tolerance)
+  var is_side = List.filled(segments.size, false), levels = Levels.new<Arm>(tolerance)
+  for side in sides { is_side[side] = true }
+  for end in ends {
+    reach = min(tolerance, segments[segment_of(end)].length() / 4)
+    levels.add(point_of(segments, end), reach, Arm {
+      end,
+      reach,
+      is_side: is_side[segment_of(end)],
+    })
+  }
+
+  grids = levels.into_grids()
   var junctions = Map<End, List<End>>()
   for grid in grids {
     for slot, first in parallel.map(grid.entries, arm => junction_of(arm, grids)) {
@@ -26,30 +37,6 @@ pub fn find(
   }
 
   junctions.values()
-}
-
-// Each grid has the ends whose reaches have the same number of bits, so tiny scraps get tiny cells.
-fn grids_by_reach(
-  segments: [Segment],
-  ends: [End],
-  sides: [Int],
-  tolerance: Tolerance,
-) -> List<Grid<Arm>> {
-  var is_side = List.filled(segments.size, false)
-  for side in sides { is_side[side] = true }
-  var levels = List.filled(tolerance.bit_width() + 1, List<Entry<Arm>>())
-  for end in ends {
-    reach = min(tolerance, segments[segment_of(end)].length() / 4)
-    arm = Arm { end, reach, is_side: is_side[segment_of(end)] }
-    levels[reach.bit_width()].push(Entry { point: point_of(segments, end), value: arm })
-  }
-
-  var grids = List<Grid<Arm>>()
-  for bits, level in take levels {
-    if not level.is_empty() { grids.push(Grid.new(level, min((1 << bits) - 1, tolerance))) }
-  }
-
-  grids
 }
 
 // If this end is at a junction, returns the first end there. One that meets another exactly was

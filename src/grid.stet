@@ -78,6 +78,28 @@ pub fn Grid.reaches_any<T: Plain>(self, point: Point, cells: Set<Cell>) -> Bool 
   is_found
 }
 
+// Collects entries that each have a radius of their own, up to a limit. Those whose radii have the
+// same number of bits share a grid, so that tiny scraps get tiny cells.
+pub type Levels<T: Plain> { limit: Size, by_bits: List<List<Entry<T>>> }
+
+pub fn Levels.new<T: Plain>(limit: Size) -> Levels<T> {
+  Levels { limit, by_bits: List.filled(limit.bit_width() + 1, []) }
+}
+
+pub inline fn Levels.add<T: Plain>(edit self, point: Point, radius: Size, value: T) {
+  @by_bits[radius.bit_width()].push(Entry { point, value })
+}
+
+// Each grid's radius is at least that of its entries. The finest comes first.
+pub fn Levels.into_grids<T: Plain>(take self) -> List<Grid<T>> {
+  var grids = List<Grid<T>>()
+  for bits, level in take @by_bits {
+    if not level.is_empty() { grids.push(Grid.new(level, min((1 << bits) - 1, @limit))) }
+  }
+
+  grids
+}
+
 test "a search finds exactly the entries within the radius" (spots: List<(i8, i8)>, radius: u8) {
   points = spots.map(((x, y)) => Point { x, y })
   grid = Grid.new(List.filled_by(points.size, n => Entry { point: points[n], value: n }), radius)

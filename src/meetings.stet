@@ -2,7 +2,7 @@
 import graph
 import parallel
 import ./geometry { Point, Tolerance, is_within }
-import ./grid { Entry, Grid }
+import ./grid { Entry, Grid, Levels }
 
 // An end, and the stop on a path that it belongs to. The two ends of a join share a stop.
 pub data Tip { point: Point, slack: Size, stop: u32 }
@@ -10,7 +10,9 @@ pub data Tip { point: Point, slack: Size, stop: u32 }
 // Labels each stop with the first of those that it meets, directly or through others. Two ends meet
 // if they're within the slack of either, so a wide tolerance doesn't run tiny scraps together.
 pub fn labels(tips: [Tip], stop_count: Size, tolerance: Tolerance) -> List<Size> {
-  grids = grids_by_slack(tips, tolerance)
+  var levels = Levels.new<Reach>(tolerance)
+  for Tip { point, slack, stop } in tips { levels.add(point, slack, Reach { stop, slack }) }
+  grids = levels.into_grids()
   var sets = graph.UnionFind.new(), searching = grids.flat_map(grid => grid.entries)
 
   // Each round links every end to one more set, so a crowd's many pairs are only tried in parallel.
@@ -30,21 +32,6 @@ pub fn labels(tips: [Tip], stop_count: Size, tolerance: Tolerance) -> List<Size>
 }
 
 data Reach { stop: u32, slack: Size }
-
-// Each grid has the ends whose slacks have the same number of bits, so tiny scraps get tiny cells.
-fn grids_by_slack(tips: [Tip], tolerance: Tolerance) -> List<Grid<Reach>> {
-  var levels = List.filled(tolerance.bit_width() + 1, List<Entry<Reach>>())
-  for Tip { point, slack, stop } in tips {
-    levels[slack.bit_width()].push(Entry { point, value: Reach { stop, slack } })
-  }
-
-  var grids = List<Grid<Reach>>()
-  for bits, level in take levels {
-    if not level.is_empty() { grids.push(Grid.new(level, min((1 << bits) - 1, tolerance))) }
-  }
-
-  grids
-}
 
 // The lowest label, apart from its own, of the stops that have this end within their slack.
 fn first_met(own: Entry<Reach>, grids: [Grid<Reach>], known: [Size]) -> Size? {

@@ -6,7 +6,7 @@ import parallel
 import ./cells { Cell }
 import ./ends { End, opposite, point_of, segment_of }
 import ./geometry { Point, Segment, Tolerance, is_within, squared_distance }
-import ./grid { Entry, Grid }
+import ./grid { Entry, Grid, Levels }
 
 // Where more ends than this share a cell, comparing them all would take quadratic time.
 pub const max_in_cell = 200
@@ -50,7 +50,7 @@ pub fn find(
   tolerance: Tolerance,
   crowd: Size = max_in_cell,
 ) -> List<Neighbors> {
-  grids = grids_by_slack(segments, tolerance)
+  grids = grids_of_ends(segments, tolerance)
   crowds = grids.map(grid => grid.crowded_cells(crowd))
   var found = parallel.filled_by(2 * segments.size, end => Neighbors { corner: u32(end) })
   var crowded = List<End>()
@@ -78,24 +78,16 @@ pub fn find(
 
 data Reach { end: End, slack: Size }
 
-// Each grid has the segments whose slacks have the same number of bits, so that tiny scraps get
-// tiny cells.
-fn grids_by_slack(segments: [Segment], tolerance: Tolerance) -> List<Grid<Reach>> {
-  var levels = List.filled(tolerance.bit_width() + 1, List<Entry<Reach>>())
+fn grids_of_ends(segments: [Segment], tolerance: Tolerance) -> List<Grid<Reach>> {
+  var levels = Levels.new<Reach>(tolerance)
   for index, segment in segments {
     if segment.from == segment.to { continue }
     slack = segment.slack(tolerance)
-    edit level = levels[slack.bit_width()]
-    level.push(Entry { point: segment.from, value: Reach { end: u32(2 * index), slack } })
-    level.push(Entry { point: segment.to, value: Reach { end: u32(2 * index + 1), slack } })
+    levels.add(segment.from, slack, Reach { end: u32(2 * index), slack })
+    levels.add(segment.to, slack, Reach { end: u32(2 * index + 1), slack })
   }
 
-  var grids = List<Grid<Reach>>()
-  for bits, level in take levels {
-    if not level.is_empty() { grids.push(Grid.new(level, min((1 << bits) - 1, tolerance))) }
-  }
-
-  grids
+  levels.into_grids()
 }
 
 // Returns none if the end is in a crowd. `crowds` has each grid's crowded cells.
