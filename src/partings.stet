@@ -10,28 +10,8 @@ const max_nodes_passed = 32
 // An arm within this many radians of another only leads back along it.
 const max_fold = 0.5
 
-// A place on the sheet, or a step from one to another.
-data Offset { x: F64, y: F64 }
-
-fn Offset.of(point: Point) -> Offset { Offset { x: F64(point.x), y: F64(point.y) } }
-
-fn Offset.dot(self, other: Offset) -> F64 { @x * other.x + @y * other.y }
-
-fn Offset.minus(self, other: Offset) -> Offset { Offset { x: @x - other.x, y: @y - other.y } }
-
-fn Offset.toward(self, other: Offset, share: F64) -> Offset {
-  Offset { x: @x + share * (other.x - @x), y: @y + share * (other.y - @y) }
-}
-
-fn Offset.is_left_of(self, other: Offset) -> Bool {
-  @dot(other) > 0.0 and other.x * @y > other.y * @x
-}
-
-// The angle from this step to another, counterclockwise.
-fn Offset.turn_to(self, other: Offset) -> F64 { (@x * other.y - @y * other.x).atan2(@dot(other)) }
-
 // A place along an arm, past this many points of its route.
-data Cursor { arm: End, passed: Size, at: Offset }
+data Cursor { arm: End, passed: Size, at: Vector }
 
 fn Chart.point(self, arm: End, n: Size) -> Point {
   route = @routes[segment_of(arm)]
@@ -39,7 +19,7 @@ fn Chart.point(self, arm: End, n: Size) -> Point {
 }
 
 fn Chart.start(self, arm: End) -> Cursor {
-  Cursor { arm, passed: 1, at: Offset.of(@point(arm, 0)) }
+  Cursor { arm, passed: 1, at: Vector.of(@point(arm, 0)) }
 }
 
 fn Chart.has_ended(self, cursor: Cursor) -> Bool {
@@ -47,15 +27,15 @@ fn Chart.has_ended(self, cursor: Cursor) -> Bool {
 }
 
 // Goes on until it leaves a circle that it's in, or else to the arm's far end.
-fn Chart.exit(self, take cursor: Cursor, center: Offset, radius: F64) -> Cursor {
+fn Chart.exit(self, take cursor: Cursor, center: Vector, radius: F64) -> Cursor {
   while not @has_ended(cursor) {
-    next = Offset.of(@point(cursor.arm, cursor.passed))
+    next = Vector.of(@point(cursor.arm, cursor.passed))
     (last, here) = (cursor.at.minus(center), next.minus(center))
     if here.dot(here) > radius * radius {
       way = here.minus(last)
       (ahead, room) = (last.dot(way), radius * radius - last.dot(last))
       along = ((ahead * ahead + way.dot(way) * room).sqrt() - ahead) / way.dot(way)
-      return Cursor { ..cursor, at: cursor.at.toward(next, along) }
+      return Cursor { ..cursor, at: cursor.at.part_way_to(next, along) }
     }
 
     cursor.at = next
@@ -69,13 +49,13 @@ fn Chart.exit(self, take cursor: Cursor, center: Offset, radius: F64) -> Cursor 
 fn Chart.shortest_step(self) -> F64 { F64(4 * @tolerance + 1) }
 
 // The way that an arm leaves its node.
-fn Chart.heading(self, arm: End) -> Offset {
+fn Chart.heading(self, arm: End) -> Vector {
   start = @start(arm)
   @exit(start, start.at, @shortest_step()).at.minus(start.at)
 }
 
 // Two arms that have come this far side by side. `heading` is their last step.
-data Pair { ours: Cursor, theirs: Cursor, heading: Offset? = none }
+data Pair { ours: Cursor, theirs: Cursor, heading: Vector? = none }
 
 fn Chart.goes_left_of(self, a: End, b: End, edit blur: Blur) -> Bool {
   var pair = Pair { ours: @start(a), theirs: @start(b) }
@@ -104,7 +84,7 @@ fn Chart.goes_left_of(self, a: End, b: End, edit blur: Blur) -> Bool {
 fn Chart.follow(self, edit pair: Pair) -> Bool? {
   var step = @shortest_step(), is_closing_in = false
   loop {
-    center = pair.ours.at.toward(pair.theirs.at, 0.5)
+    center = pair.ours.at.part_way_to(pair.theirs.at, 0.5)
     (ours, theirs) = (@exit(pair.ours, center, step), @exit(pair.theirs, center, step))
     (our_way, their_way) = (ours.at.minus(center), theirs.at.minus(center))
     apart = our_way.minus(their_way)

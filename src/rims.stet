@@ -10,6 +10,7 @@ import ./ends { End, opposite, segment_of }
 import ./geometry { Point, Tolerance, distance }
 import ./network { Arm, Network }
 import ./sheet { Sheet }
+import ./vectors { Vector }
 
 pub data Rim {
   // The arm at which each of its strands is entered, in order.

@@ -4,7 +4,7 @@ import ../records { Ends }
 import ./pen { Pen }
 import ./precision { have_corners, max_error, max_noise }
 import ./splines { Spline }
-import ./vectors { Placement, Vector }
+import ../vectors { Placement, Vector }
 
 // A bulge bends the side that follows. It's the tangent of a quarter of that arc's angle.
 pub data Vertex { point: Vector, bulge: F64 = 0.0 }

@@ -5,7 +5,7 @@ import ./library { Library }
 import ./pen { Pen, max_pieces }
 import ./plotter as repeats { Plotter }
 import ./skips { Skip }
-import ./vectors { Placement }
+import ../vectors { Placement }
 
 // The pieces and the skips are in the order of the file. `lines` has the line of each piece.
 pub data Drawing { pieces: List<Ends>, lines: List<Size>, skips: List<Skip> }

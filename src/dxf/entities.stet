@@ -5,7 +5,7 @@ import ./document { Document, Entity }
 import ./inserts { Insert, Part }
 import ./splines { Control, Spline }
 import ./syntax { Record, Refusal }
-import ./vectors { Placement, Vector }
+import ../vectors { Placement, Vector }
 
 const closed_flag = 1
 const periodic_flag = 2

@@ -1,7 +1,7 @@
 // Draws the copies of a block.
 import ./curves { Curve }
 import ./plotter as repeats { Plotter }
-import ./vectors { Placement, Vector }
+import ../vectors { Placement, Vector }
 
 // `placement` is the first copy's. `steps` takes a column and a row to how far that copy is moved.
 pub data Insert {

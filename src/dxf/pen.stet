@@ -2,7 +2,7 @@
 import ../geometry { Point }
 import ../records { Ends }
 import ./syntax { Problem, Refusal }
-import ./vectors { Placement, Vector }
+import ../vectors { Placement, Vector }
 
 pub const max_pieces = 20_000_000
 

@@ -12,7 +12,7 @@ import ./precision {
   end_of, have_corners, is_near, max_error, max_noise, max_slip, start_of, whole,
 }
 import ./splines { Spans }
-import ./vectors { Placement, Vector }
+import ../vectors { Placement, Vector }
 
 // Whole ellipses are compared in these directions.
 const ways: List<Vector> = List.filled_by(48, n => Vector.toward(F64(n) / 48.0))

@@ -6,7 +6,7 @@ import ../tiles { Tiles }
 import ./dxf
 import ./samples { block, file_of, pieces_of, random_spline, section, units, words_of }
 import ./splines { Spline }
-import ./vectors { Vector }
+import ../vectors { Vector }
 
 const dot = section("BLOCKS", block("Dot", "0 CIRCLE 10 0 20 0 40 1"))
 

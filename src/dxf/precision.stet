@@ -1,7 +1,7 @@
 // How close the pieces are to what was drawn, and how close two curves are if they're the same. All
 // of these are in nanometers.
 import ../records { Ends }
-import ./vectors { Vector }
+import ../vectors { Vector }
 
 // How far a piece may be from its curve.
 pub const max_error = 10_000.0

@@ -3,7 +3,7 @@ import random
 import ../records { Ends }
 import ./dxf
 import ./splines { Control, Spline }
-import ./vectors { Vector }
+import ../vectors { Vector }
 
 pub fn lines_of(words: Str) -> Text { words.words().map(word => "{word}\n").join("") }
 

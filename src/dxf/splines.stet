@@ -3,7 +3,7 @@
 import ../records { Ends }
 import ./pen { Pen }
 import ./precision { end_of, is_near, max_error, max_noise, start_of }
-import ./vectors { Placement, Vector }
+import ../vectors { Placement, Vector }
 
 // How far a control point may be from its chord. It leaves room for rounding, and for moving an end
 // by `max_noise`.

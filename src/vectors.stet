@@ -1,8 +1,10 @@
-// Points and placements in floats, which a drawing is worked out in until its final rounding.
+// Points, steps and placements in floats. A DXF is worked out in them until its final rounding.
 import math { tau }
-import ../geometry { Point, max_coordinate }
+import ./geometry { Point, max_coordinate }
 
 pub data Vector { x: F64, y: F64 }
+
+pub fn Vector.of(point: Point) -> Vector { Vector { x: F64(point.x), y: F64(point.y) } }
 
 pub fn Vector.plus(self, other: Vector) -> Vector { Vector { x: @x + other.x, y: @y + other.y } }
 
@@ -13,6 +15,20 @@ pub fn Vector.times(self, factor: F64) -> Vector { Vector { x: @x * factor, y: @
 pub fn Vector.dot(self, other: Vector) -> F64 { @x * other.x + @y * other.y }
 
 pub fn Vector.length(self) -> F64 { @x.hypot(@y) }
+
+pub fn Vector.part_way_to(self, other: Vector, share: F64) -> Vector {
+  @plus(other.minus(self).times(share))
+}
+
+// Whether this step leads to the left of another, by less than a quarter turn.
+pub fn Vector.is_left_of(self, other: Vector) -> Bool {
+  @dot(other) > 0.0 and other.x * @y > other.y * @x
+}
+
+// The angle in radians from this step to another, counterclockwise.
+pub fn Vector.turn_to(self, other: Vector) -> F64 {
+  (@x * other.y - @y * other.x).atan2(@dot(other))
+}
 
 // A step of 1, at an angle in turns. Quarter turns come out exactly.
 pub fn Vector.toward(turns: F64) -> Vector {
