@@ -1,7 +1,7 @@
 // The part of the audit that accounts for every segment.
 import parallel
 import ./cuts { Cut }
-import ./discards { Dropped, batch_size }
+import ./discards { Discard, batch_size }
 import ./geometry { Point, Segment, Tolerance, is_within, squared_distance }
 import ./plan { Plan }
 import ./rules { cut_scraps, is_original, used_scraps }
@@ -20,12 +20,12 @@ pub fn accounts_for(plan: Plan, sheet: Sheet) -> Bool {
   if use_count(plan) != sheet.size { return false }
   originals = originals_in(plan, sheet)
   var used = copy originals
-  for dropped in plan.discards {
+  for discard in plan.discards {
     invariant every scrap: Int {
       if used.holds(scrap) { used_scraps(plan).has(scrap) }
     }
 
-    used.add(dropped.scrap)
+    used.add(discard.scrap)
   }
 
   if not has_every_scrap(used, sheet) { return false }
@@ -91,8 +91,8 @@ fn originals_in(plan: Plan, sheet: Sheet) -> ScrapSet {
   var found = ScrapSet.new(sheet.scrap_limit())
   for share in shares { found.add_all(share) }
 
-  for dropped in plan.discards {
-    if dropped.why == :speck { found.add(dropped.scrap) }
+  for discard in plan.discards {
+    if discard.why == :speck { found.add(discard.scrap) }
   }
 
   found
@@ -133,9 +133,9 @@ fn all_fit(plan: Plan, originals: ScrapSet, sheet: Sheet) -> Bool {
     plan.discards.size.ceil_div(batch_size),
     batch => batch_fits(plan, batch, originals, sheet),
   )
-  prove every index, dropped in plan.discards {
+  prove every index, discard in plan.discards {
     if verdicts[index / batch_size] and only_originals(originals, plan) {
-      rules.is_true(dropped, plan, sheet)
+      rules.is_true(discard, plan, sheet)
     }
   }
 
@@ -144,8 +144,8 @@ fn all_fit(plan: Plan, originals: ScrapSet, sheet: Sheet) -> Bool {
 
 fn batch_fits(plan: Plan, batch: Size, originals: ScrapSet, sheet: Sheet) -> Bool {
   claim if result and only_originals(originals, plan) {
-    every index, dropped in plan.discards {
-      if index / batch_size == batch { rules.is_true(dropped, plan, sheet) }
+    every index, discard in plan.discards {
+      if index / batch_size == batch { rules.is_true(discard, plan, sheet) }
     }
   }
 
@@ -158,9 +158,9 @@ fn batch_fits(plan: Plan, batch: Size, originals: ScrapSet, sheet: Sheet) -> Boo
   true
 }
 
-fn fits(dropped: Dropped, originals: ScrapSet, sheet: Sheet) -> Bool {
-  segment = sheet.segment(dropped.scrap)
-  match dropped.why {
+fn fits(discard: Discard, originals: ScrapSet, sheet: Sheet) -> Bool {
+  segment = sheet.segment(discard.scrap)
+  match discard.why {
     :zero_length => segment.from == segment.to
     :speck =>
       segment.from != segment.to and is_within(segment.from, segment.to, sheet.tiles.tolerance)

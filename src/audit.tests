@@ -1,5 +1,5 @@
 import ./accounts { accounts_for }
-import ./discards { Dropped }
+import ./discards { Discard }
 import ./drawing { drawn, overshot_square, polygon, scraps_of, sheet_of, square }
 import ./gaps
 import ./plan as plans
@@ -67,7 +67,7 @@ test "a double has to match within half of the shorter one's length" {
   job = Plan {
     cuts: [Cut { runs: [[0]], is_closed: false }],
     open_ends: [],
-    discards: [Dropped { scrap: 1, why: :double_of(0) }],
+    discards: [Discard { scrap: 1, why: :double_of(0) }],
   }
 
   expect accounts_for(job, sheet) == (miss == 5)
@@ -180,7 +180,7 @@ test "two exact copies are caught, whichever bins and runs they're in" (offset: 
 // Cuts some scraps by themselves, and calls the others specks.
 fn unjoined(sheet: Sheet, cut: [u32], specks: [u32]) -> Plan {
   cuts = cut.map(scrap => Cut { runs: [[2 * scrap]], is_closed: false })
-  discards = specks.map(scrap => Dropped { scrap, why: :speck })
+  discards = specks.map(scrap => Discard { scrap, why: :speck })
   Plan { open_ends: gaps.open_ends(sheet, cuts), cuts, discards }
 }
 

@@ -2,6 +2,7 @@
 // that isn't another part of the same outline.
 import parallel
 import ./cells { Cells, bucket }
+import ./discards { Discard }
 import ./ends { End, opposite, segment_of }
 import ./geometry { Segment, Tolerance }
 import ./joins
@@ -12,12 +13,9 @@ import ./sides { Strokes, Walks }
 // How many segments ahead to start loading buckets, which are nearly always cache misses.
 const look_ahead = 8
 
-pub data Discard { line: Int, reason: Reason }
-
-pub type Reason = zero_length | double_of(line: Int)
-
-// All the lists are in the order of the input. `sides` has the positions in `kept` of the segments
-// that run close to another part of their own outline. None of it can be trusted if `was_cut_off`.
+// All the lists are in the order of the input, and the discards number the segments by their
+// positions there. `sides` has the positions in `kept` of the segments that run close to another
+// part of their own outline. None of it can be trusted if `was_cut_off`.
 pub data Sifted {
   kept: List<Segment>,
   discards: List<Discard>,
@@ -47,11 +45,9 @@ pub fn sift(segments: [Segment], tolerance: Tolerance, cut_off: [End] = []) -> S
         sifted.sides.push(sifted.kept.size)
         sifted.kept.push(segment)
       }
-      :zero_length => sifted.discards.push(Discard { line: segment.line, reason: :zero_length })
-      :copy_of(original) => {
-        reason = Reason.double_of(segments[original].line)
-        sifted.discards.push(Discard { line: segment.line, reason })
-      }
+      :zero_length => sifted.discards.push(Discard { scrap: u32(position), why: :zero_length })
+      :copy_of(original) =>
+        sifted.discards.push(Discard { scrap: u32(position), why: :double_of(original) })
     }
   }
 

@@ -6,9 +6,9 @@ test "a copy is dropped in either direction, up to the tolerance" {
   sifted = sift(segments, 5)
   expect sifted.kept.map(segment => segment.line) == [1, 4]
   expect sifted.discards == [
-    Discard { line: 2, reason: :double_of(1) },
-    Discard { line: 3, reason: :double_of(1) },
-    Discard { line: 5, reason: :zero_length },
+    Discard { scrap: 1, why: :double_of(0) },
+    Discard { scrap: 2, why: :double_of(0) },
+    Discard { scrap: 4, why: :zero_length },
   ]
 }
 
@@ -26,8 +26,8 @@ test "scraps far shorter than the tolerance are kept, and their copies aren't" {
 // Each line that's dropped, with the line that it's a double of.
 fn doubles_in(rows: [[Int; 4]]) -> List<(Int, Int)> {
   sift(drawn(rows), 50).discards.map(discard => {
-    :double_of(line) = discard.reason else panic("expected a double")
-    (discard.line, line)
+    :double_of(original) = discard.why else panic("expected a double")
+    (Int(discard.scrap) + 1, Int(original) + 1)
   })
 }
 

@@ -1,7 +1,7 @@
 // A plan in a form that's easy to test, with each cut in one list and no sheet. `plain` makes one
 // in the plainest way, and `make` by way of the real program.
 import ./cuts as paths
-import ./discards { Dropped }
+import ./discards
 import ./doubles
 import ./drawing { scraps_of, sheet_of }
 import ./ends { End, opposite, point_of, segment_of }
@@ -56,30 +56,27 @@ pub fn of_sheet(sheet: Sheet, order: plan.Order = :usual) -> Plan {
       cut: open.cut,
       nearest: open.nearest.map(end => renumbered(end, ends)),
     }),
-    discards: job.discards.map(dropped => by_line(dropped, sheet)),
+    discards: job.discards.map(dropped => by_line(dropped, scrap => sheet.line(scrap))),
   }
 }
 
 fn renumbered(end: End, ends: Map<End, End>) -> End { ends.get(end) else panic("it was dropped") }
 
-fn by_line(dropped: Dropped, sheet: Sheet) -> Discard {
+fn by_line(dropped: discards.Discard, line_of: fn(u32) -> Int) -> Discard {
   reason = match dropped.why {
     :zero_length => Reason.zero_length
-    :double_of(scrap) => Reason.double_of(sheet.line(scrap))
+    :double_of(scrap) => Reason.double_of(line_of(scrap))
     :speck => Reason.speck
   }
 
-  Discard { line: sheet.line(dropped.scrap), reason }
+  Discard { line: line_of(dropped.scrap), reason }
 }
 
 // Applies the full rules to all of the input at once, a segment at a time.
 pub fn plain(input: [Segment], tolerance: Tolerance) -> Plan {
   sifted = doubles.sift(input, tolerance)
   segments = sifted.kept
-  var discards = sifted.discards.map(discard => Discard {
-    line: discard.line,
-    reason: if discard.reason is :double_of(line) { :double_of(line) } else { :zero_length },
-  })
+  var discards = sifted.discards.map(dropped => by_line(dropped, position => input[position].line))
 
   cuts = in_turn(segments, joins.join(segments, tolerance, sifted.sides), tolerance)
   for position, segment in segments {

@@ -1,3 +1,4 @@
+import ./discards { Discard }
 import ./doubles
 import ./drawing { SmallTolerance, drawn, scatter, tangle }
 import ./joins
@@ -40,8 +41,7 @@ fn expect_as_full_rules(input: [Segment], tolerance: Tolerance) {
   sifted = doubles.sift(segments, tolerance)
   partners = joins.join(sifted.kept, tolerance, sifted.sides)
   for double in found.doubles {
-    reason = doubles.Reason.double_of(segments[double.original].line)
-    expect sifted.discards.has(doubles.Discard { line: segments[double.repeat].line, reason })
+    expect sifted.discards.has(Discard { scrap: double.repeat, why: :double_of(double.original) })
   }
 
   places = segments.map(segment => sifted.kept.find(segment))

@@ -1,6 +1,6 @@
 // Writes a plan as text. README.md describes the format.
 import ./buffer { Buffer, max_step }
-import ./discards { Dropped }
+import ./discards { Discard }
 import ./dxf/skips { Skip }
 import ./gaps { OpenEnd }
 import ./geometry { Point, distance }
@@ -28,7 +28,7 @@ pub fn print(plan: Plan, sheet: Sheet, origin: Origin) {
     plan.discards.chunks(discards.batch_size).list(),
     batch => batch.size,
     (edit out, batch) => {
-      discards.each_loaded(batch, sheet, dropped => write_discard(edit out, sheet, origin, dropped))
+      discards.each_loaded(batch, sheet, discard => write_discard(edit out, sheet, origin, discard))
     },
   )
   printer.print_each(origin.skips(), _ => 1, (edit out, skip) => write_skip(edit out, skip))
@@ -94,7 +94,7 @@ fn write_open_end(edit out: Buffer, sheet: Sheet, origin: Origin, open: OpenEnd)
   out.put("\n")
 }
 
-fn write_discard(edit out: Buffer, sheet: Sheet, origin: Origin, discard: Dropped) {
+fn write_discard(edit out: Buffer, sheet: Sheet, origin: Origin, discard: Discard) {
   out.make_room()
   out.put("discard line ")
   out.put_count(origin.line(sheet.line(discard.scrap)))

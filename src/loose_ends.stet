@@ -66,8 +66,8 @@ fn ends_of_specks(plan: Plan) -> List<End> {
   }
 
   var found = List<End>()
-  for dropped in plan.discards {
-    if dropped.why == :speck { found.extend([2 * dropped.scrap, 2 * dropped.scrap + 1]) }
+  for discard in plan.discards {
+    if discard.why == :speck { found.extend([2 * discard.scrap, 2 * discard.scrap + 1]) }
   }
 
   found

@@ -1,6 +1,7 @@
 // README.md's rules for doubles and sharp points, applied by trying every pair. It has no hashing
 // and no shortcuts, remembers no walk, and calls none of the program's code.
-import ./doubles { Discard, Sifted }
+import ./discards { Discard }
+import ./doubles { Sifted }
 import ./drawing { squared }
 import ./geometry { Point, Segment }
 import ./plain_joins { plain_join }
@@ -13,16 +14,16 @@ pub fn plain_sift(input: [Segment], tolerance: Int) -> Sifted {
   opened = Set.of(art.outlines).keys().filter(outline => art.opens(outline, first_try))
   verdict = art.decide(rings + opened)
   var sifted = Sifted { kept: [], discards: [], sides: [], was_cut_off: false }
-  for segment in input {
-    line = segment.line
+  for position, segment in input {
+    scrap = u32(position)
     index = segments.find(segment) else {
-      sifted.discards.push(Discard { line, reason: :zero_length })
+      sifted.discards.push(Discard { scrap, why: :zero_length })
       continue
     }
 
     if verdict.originals[index] != index {
-      reason = doubles.Reason.double_of(segments[verdict.originals[index]].line)
-      sifted.discards.push(Discard { line, reason })
+      original = input.find(segments[verdict.originals[index]]) else panic("it's in the input")
+      sifted.discards.push(Discard { scrap, why: :double_of(u32(original)) })
       continue
     }
 

@@ -2,7 +2,7 @@
 import ./audit
 import ./closings
 import ./cuts { Cut, Shape }
-import ./discards { Dropped }
+import ./discards { Discard }
 import ./ends { End }
 import ./gaps { OpenEnd }
 import ./geometry { is_within }
@@ -22,7 +22,7 @@ pub data Plan {
   // In the order of their cuts.
   open_ends: List<OpenEnd>,
   // In the order of the input.
-  discards: List<Dropped>,
+  discards: List<Discard>,
   // What the order has to respect, where it isn't enough to order whole paths.
   nests: List<Nest> = [],
   order: Order = :usual,
@@ -57,7 +57,7 @@ fn draft(sheet: Sheet, wanted: Order) -> Plan {
     needed = match take turns.schedule(shapes, layout, sheet, pinned) {
       :needs(found) => found
       :ready(schedule) => {
-        groups.push(specks.map(speck => Dropped { scrap: speck.cut.start() / 2, why: :speck }))
+        groups.push(specks.map(speck => Discard { scrap: speck.cut.start() / 2, why: :speck }))
         ordered = in_order(shapes, schedule, layout, wanted, sheet)
         return Plan {
           open_ends: gaps.open_ends(sheet, ordered),

@@ -1,6 +1,6 @@
 // The rules that every plan is proved to keep. None of this runs, so it's written to be read.
 import ./cuts { Cut }
-import ./discards { Dropped }
+import ./discards { Discard }
 import ./ends { End }
 import ./extents { Extent }
 import ./geometry { Point, Segment, no_farther, squared_gap }
@@ -26,7 +26,7 @@ pub spec fn all_entries(cuts: [Cut]) -> [End] { cuts.flat_map(cut => entries_of(
 pub spec fn cut_scraps(cuts: [Cut]) -> [Int] { all_entries(cuts).map(entry => entry / 2) }
 
 pub spec fn used_scraps(plan: Plan) -> [Int] {
-  cut_scraps(plan.cuts) + plan.discards.map(dropped => Int(dropped.scrap))
+  cut_scraps(plan.cuts) + plan.discards.map(discard => Int(discard.scrap))
 }
 
 // What's cut and what's discarded are together just the segments that were read, each with its own
@@ -36,12 +36,12 @@ pub spec fn uses_each_once(plan: Plan, sheet: Sheet) -> Bool {
 }
 
 pub spec fn reasons_are_true(plan: Plan, sheet: Sheet) -> Bool {
-  every dropped in plan.discards { is_true(dropped, plan, sheet) }
+  every discard in plan.discards { is_true(discard, plan, sheet) }
 }
 
-pub spec fn is_true(dropped: Dropped, plan: Plan, sheet: Sheet) -> Bool {
-  segment = sheet.stored(dropped.scrap)
-  match dropped.why {
+pub spec fn is_true(discard: Discard, plan: Plan, sheet: Sheet) -> Bool {
+  segment = sheet.stored(discard.scrap)
+  match discard.why {
     :zero_length => segment.from == segment.to
     :speck =>
       segment.from != segment.to and no_farther(segment.from, segment.to, sheet.tiles.tolerance)
@@ -54,7 +54,7 @@ pub spec fn is_true(dropped: Dropped, plan: Plan, sheet: Sheet) -> Bool {
 // A double has to name a segment that's cut, or a speck.
 pub spec fn is_original(scrap: Int, plan: Plan) -> Bool {
   cut_scraps(plan.cuts).has(scrap)
-    or any dropped in plan.discards { dropped.scrap == scrap and dropped.why == :speck }
+    or any discard in plan.discards { discard.scrap == scrap and discard.why == :speck }
 }
 
 pub spec fn are_twins(a: Segment, b: Segment, tolerance: Int) -> Bool {
@@ -290,8 +290,8 @@ pub spec fn specks_are_alone(plan: Plan, sheet: Sheet) -> Bool {
   }
 }
 
-pub spec fn is_speck_end(end: End, discards: [Dropped]) -> Bool {
-  any dropped in discards { dropped.why == :speck and dropped.scrap == end / 2 }
+pub spec fn is_speck_end(end: End, discards: [Discard]) -> Bool {
+  any discard in discards { discard.why == :speck and discard.scrap == end / 2 }
 }
 
 // Whether two ends can't be joined.

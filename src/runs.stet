@@ -1,6 +1,6 @@
 // Scraps that are joined one after another. Later steps handle a whole run at a time, so that they
 // don't have to look at every scrap again.
-import ./discards { Dropped }
+import ./discards { Discard }
 import ./ends { End, no_end, opposite, reverse_chain, segment_of }
 import ./extents { Extent }
 import ./geometry { Point }
@@ -24,7 +24,7 @@ pub data Run {
 pub data Joined {
   runs: List<Run>,
   partners: List<End>,
-  discards: List<List<Dropped>>,
+  discards: List<List<Discard>>,
   // If so, no third end is within the tolerance of a join inside a run.
   has_plain_runs: Bool,
   // If they're plain, the ends of the sheet that were left to the full rules. No other end is at a
@@ -38,7 +38,7 @@ pub data Stitched {
   runs: List<Run> = [],
   joints: List<Joint> = [],
   // For each bin. A copy is in the bin of its original.
-  discards: List<List<Dropped>> = [],
+  discards: List<List<Discard>> = [],
   tangled: Size = 0,
   // As in `Joined`.
   tangled_ends: Set<End> = Set(),
@@ -52,8 +52,8 @@ pub fn Stitched.partners(self) -> List<End> {
 pub fn Stitched.drop(edit self, sheet: Sheet, run: Size, original: Scrap) {
   require @runs[run].entries.size == 1
 
-  dropped = Dropped { scrap: @runs[run].start() / 2, why: :double_of(original) }
-  @discards[sheet.bin_of(original)].push(dropped)
+  discard = Discard { scrap: @runs[run].start() / 2, why: :double_of(original) }
+  @discards[sheet.bin_of(original)].push(discard)
   @runs[run].entries.clear()
   (@joints[2 * run], @joints[2 * run + 1]) = (:dropped, :dropped)
 }

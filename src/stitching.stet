@@ -3,7 +3,7 @@
 // goes to the full rules.
 import parallel
 import cpu/simd512
-import ./discards { Dropped, Why }
+import ./discards { Discard, Why }
 import ./ends { End, each_chain, opposite, segment_of }
 import ./geometry { Point }
 import ./junctions { Junctions, Role }
@@ -76,7 +76,7 @@ fn stitch_bin(sheet: Sheet, bin: Bin) -> Stitched {
   stitched.discards[0].reserve_exact(junctions.doubles.size)
   for double in junctions.doubles {
     why = Why.double_of(scraps[double.original])
-    stitched.discards[0].push(Dropped { scrap: scraps[double.repeat], why })
+    stitched.discards[0].push(Discard { scrap: scraps[double.repeat], why })
   }
 
   var scratch = List<Point>()
@@ -103,7 +103,7 @@ fn stitch_bin(sheet: Sheet, bin: Bin) -> Stitched {
 simd fn load_bin(
   sheet: Sheet,
   bin: Bin,
-  edit discards: List<Dropped>,
+  edit discards: List<Discard>,
 ) -> (List<Scrap>, List<Point>) {
   (size, visitors) = (sheet.prefetch_bin(bin), sheet.visitors_to(bin))
   for scrap in visitors { sheet.prefetch(scrap) }
@@ -112,7 +112,7 @@ simd fn load_bin(
   points.reserve_exact(2 * (size + visitors.size))
   sheet.each_in_bin(bin, (scrap, segment) => {
     if segment.from == segment.to {
-      discards.push(Dropped { scrap, why: :zero_length })
+      discards.push(Discard { scrap, why: :zero_length })
     } else {
       scraps.push(scrap)
       points.push(segment.from)

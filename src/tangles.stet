@@ -1,7 +1,7 @@
 // Applies the rules for doubles and joins in full, to scraps of the sheet.
 import graph
 import parallel
-import ./discards { Dropped, Why }
+import ./discards { Discard, Why }
 import ./doubles
 import ./ends { End, each_chain, no_end, opposite, point_of, segment_of }
 import ./geometry { Point, Segment }
@@ -19,40 +19,32 @@ data Untangled {
   kept: List<Scrap>,
   segments: List<Segment>,
   partners: List<End?>,
-  discards: List<Dropped>,
+  discards: List<Discard>,
 }
 
 // The scraps have to be in the order of the input. `cut_off` has the ends of the sheet where their
 // strokes go on without them, and the result is none if the rules had to know how.
-fn untangle(sheet: Sheet, take scraps: List<Scrap>, cut_off: [End] = []) -> Untangled? {
+fn untangle(sheet: Sheet, scraps: [Scrap], cut_off: [End] = []) -> Untangled? {
   tolerance = sheet.tiles.tolerance
   input = parallel.map(scraps, scrap => sheet.segment(scrap))
-  frontier = cut_off.map(end => u32(2 * position_of(sheet.line(end / 2), input)) + end % 2)
+  frontier = cut_off.map(end => {
+    line = sheet.line(end / 2)
+    u32(2 * input.partition_point(segment => segment.line < line)) + end % 2
+  })
+
   var sifted = doubles.sift(input, tolerance, frontier)
   if sifted.was_cut_off { return none }
-  discards = parallel.map(sifted.discards, discard => Dropped {
-    scrap: scraps[position_of(discard.line, input)],
-    why: match discard.reason {
-      :zero_length => Why.zero_length
-      :double_of(line) => Why.double_of(scraps[position_of(line, input)])
-    },
-  })
+  discards = parallel.map(sifted.discards, discard => discard.renumbered(scraps))
+  var kept = List<Scrap>(), next = 0
+  kept.reserve_exact(sifted.kept.size)
+  for discard in sifted.discards {
+    kept.extend(scraps[next..discard.scrap])
+    next = discard.scrap + 1
+  }
 
-  var position = 0
-  kept = sifted.kept.map(segment => {
-    while input[position].line < segment.line { position += 1 }
-    scraps[position]
-  })
-
+  kept.extend(scraps[next..])
   partners = joins.join(sifted.kept, tolerance, sifted.sides)
   Untangled { kept, segments: take sifted.kept, partners, discards }
-}
-
-fn position_of(line: Int, segments: [Segment]) -> Int {
-  // This guess is right unless the input has blank lines or comments.
-  guess = line - segments[0].line
-  if segments.get(guess) is some(segment) and segment.line == line { return guess }
-  segments.partition_point(segment => segment.line < line)
 }
 
 // Joins the whole sheet.
@@ -90,7 +82,7 @@ data Verdict { partners: List<(End, End?)> = [], copies: List<(Size, Scrap)> = [
 pub fn settle_rest(sheet: Sheet, edit all: Stitched) {
   tangles = find_tangles(sheet, all)
   if all.joints.has(:twinned) {
-    all.discards.parallel_each((_, edit bin) => bin.sort_by_int(dropped => original_of(dropped)))
+    all.discards.parallel_each((_, edit bin) => bin.sort_by_int(discard => original_of(discard)))
   }
 
   for verdict in parallel.map(tangles, tangle => judge(sheet, all, tangle)) {
@@ -102,14 +94,14 @@ pub fn settle_rest(sheet: Sheet, edit all: Stitched) {
   }
 }
 
-fn original_of(dropped: Dropped) -> Int {
-  if dropped.why is :double_of(scrap) { scrap } else { -1 }
+fn original_of(discard: Discard) -> Int {
+  if discard.why is :double_of(scrap) { scrap } else { -1 }
 }
 
 // The discards have to be sorted by `original_of`. So far, no scrap has lost more than one copy.
-fn copy_of(scrap: Scrap, discards: [Dropped]) -> Scrap? {
-  dropped = try discards.get(discards.partition_point(dropped => original_of(dropped) < scrap))
-  if original_of(dropped) == scrap { dropped.scrap } else { none }
+fn copy_of(scrap: Scrap, discards: [Discard]) -> Scrap? {
+  discard = try discards.get(discards.partition_point(discard => original_of(discard) < scrap))
+  if original_of(discard) == scrap { discard.scrap } else { none }
 }
 
 fn find_tangles(sheet: Sheet, all: Stitched) -> List<List<Strand>> {
@@ -164,7 +156,7 @@ data Excerpt { scraps: List<Scrap> = [], cut_off: List<End> = [] }
 fn Excerpt.untangle(take self, sheet: Sheet) -> Untangled? {
   sheet.sort_by_line(edit @scraps, scrap => scrap)
   @scraps.dedup()
-  untangle(sheet, take @scraps, @cut_off)
+  untangle(sheet, @scraps, @cut_off)
 }
 
 // Adds the strand's scraps and their copies, as far as `depth` plain joins from each undecided end.
@@ -228,9 +220,9 @@ fn verdict_on(tips: Map<End, End>, untangled: Untangled) -> Verdict {
     verdict.partners.push((tip, other_tip))
   }
 
-  for dropped in untangled.discards {
-    tip = tips.get(2 * dropped.scrap) else continue
-    :double_of(original) = dropped.why else panic("every scrap in a run has a length")
+  for discard in untangled.discards {
+    tip = tips.get(2 * discard.scrap) else continue
+    :double_of(original) = discard.why else panic("every scrap in a run has a length")
     verdict.copies.push((segment_of(tip), original))
   }
 
