@@ -1,5 +1,5 @@
 // Makes a figure's outline a closed path of its own, where no order of the paths will do.
-import ./cuts { Shape }
+import ./cuts { MeasuredCut }
 import ./ends { End, no_end, opposite, point_of, segment_of }
 import ./figures { Figure }
 import ./geometry { Point, is_within }
@@ -37,23 +37,27 @@ pub fn Closing.of(figure: Figure, network: Network, sheet: Sheet, pinned: Set<En
   if is_closed { none } else { Closing { corners, paths: figure.paths } }
 }
 
-// Takes out the shapes that the closings may change, and returns them joined anew. They have to
+// Takes out the paths that the closings may change, and returns them joined anew. They have to
 // include the specks, since a freed end may reach one.
-pub fn rejoin(closings: [Closing], edit shapes: List<Shape>, sheet: Sheet) -> List<Shape> {
+pub fn rejoin(
+  closings: [Closing],
+  edit paths: List<MeasuredCut>,
+  sheet: Sheet,
+) -> List<MeasuredCut> {
   corners = closings.flat_map(closing => closing.corners)
   tolerance = sheet.tiles.tolerance
 
   // An end that's freed is within the tolerance of a corner, and may reach one that was open.
   points = corners.flat_map(((a, b)) => [a, b].map(end => sheet.point(end)))
   near = Grid.new(points.map(point => Entry { point, value: true }), 2 * tolerance)
-  paths = Set.of(closings.flat_map(closing => closing.paths))
-  var taken = List<Shape>()
-  for path, edit shape in shapes {
-    if paths.has(path) or has_end_in(shape, near, sheet) { taken.push(shape.take_out()) }
+  affected = Set.of(closings.flat_map(closing => closing.paths))
+  var taken = List<MeasuredCut>()
+  for path, edit measured in paths {
+    if affected.has(path) or has_end_in(measured, near, sheet) { taken.push(measured.take_out()) }
   }
 
-  shapes.retain(shape => not shape.cut.runs.is_empty())
-  var scraps = taken.flat_map(shape => shape.cut.scraps())
+  paths.retain(measured => not measured.cut.runs.is_empty())
+  var scraps = taken.flat_map(measured => measured.cut.scraps())
   sheet.sort_by_line(edit scraps, scrap => scrap)
   var partners = partners_after(corners, taken, scraps, sheet)
   segments = scraps.map(scrap => sheet.segment(scrap))
@@ -67,25 +71,25 @@ pub fn rejoin(closings: [Closing], edit shapes: List<Shape>, sheet: Sheet) -> Li
   cuts.trace(sheet, single, partners.map(partner => partner else no_end))
 }
 
-fn has_end_in(shape: Shape, near: Grid<Bool>, sheet: Sheet) -> Bool {
-  not shape.cut.is_closed
-    and [shape.cut.start(), shape.cut.finish()].any(end => near.has_near(sheet.point(end)))
+fn has_end_in(measured: MeasuredCut, near: Grid<Bool>, sheet: Sheet) -> Bool {
+  not measured.cut.is_closed
+    and [measured.cut.start(), measured.cut.finish()].any(end => near.has_near(sheet.point(end)))
 }
 
-// The shapes' joins, with the corners in place of any that they clash with. The ends are numbered
+// The paths' joins, with the corners in place of any that they clash with. The ends are numbered
 // by their positions in `scraps`.
 fn partners_after(
   corners: [(End, End)],
-  shapes: [Shape],
+  paths: [MeasuredCut],
   scraps: [Scrap],
   sheet: Sheet,
 ) -> List<End?> {
   var renumbered = List.filled(2 * sheet.scrap_limit(), no_end)
   for end in 0..2 * scraps.size { renumbered[on_sheet(scraps, u32(end))] = u32(end) }
   var partners = List<End?>.filled(2 * scraps.size, none)
-  for shape in shapes {
-    entries = shape.cut.entries().map(entry => renumbered[entry])
-    for n in (if shape.cut.is_closed { 0 } else { 1 })..entries.size {
+  for measured in paths {
+    entries = measured.cut.entries().map(entry => renumbered[entry])
+    for n in (if measured.cut.is_closed { 0 } else { 1 })..entries.size {
       link(opposite(entries[(n + entries.size - 1) % entries.size]), entries[n], edit partners)
     }
   }

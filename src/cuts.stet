@@ -6,8 +6,8 @@ import ./geometry { Point }
 import ./runs { Run }
 import ./sheet { Scrap, Sheet }
 
-// One pass of the knife. `runs` has the end at which it enters each scrap, in order, in lists that
-// aren't empty. In a closed cut, the last scrap is joined back to the first.
+// A path, which is one pass of the knife. `runs` has the end at which it enters each scrap, in
+// order, in lists that aren't empty. In a closed cut, the last scrap is joined back to the first.
 pub data Cut { runs: List<List<End>>, is_closed: Bool }
 
 pub fn Cut.size(self) -> Size {
@@ -112,23 +112,23 @@ fn Cut.start_at(edit self, run: Size, index: Size) {
   }
 }
 
-// A cut, and what decides its turn. `rank` only settles ties: it's the lower rank of an open cut's
-// two ends, or a closed cut's earliest line.
-pub data Shape { cut: Cut, extent: Extent, rank: Int }
+// A cut, with the measures that decide its turn. `rank` only settles ties: it's the lower rank of
+// an open cut's two ends, or a closed cut's earliest line.
+pub data MeasuredCut { cut: Cut, extent: Extent, rank: Int }
 
 // Moves it out, and leaves its cut with no runs.
-pub fn Shape.take_out(edit self) -> Shape {
+pub fn MeasuredCut.take_out(edit self) -> MeasuredCut {
   cut = Cut { runs: @cut.runs.take(), is_closed: @cut.is_closed }
-  Shape { cut, extent: @extent, rank: @rank }
+  MeasuredCut { cut, extent: @extent, rank: @rank }
 }
 
 // Every run that has scraps is in exactly one of the cuts.
-pub fn trace(sheet: Sheet, take runs: List<Run>, partners: [End]) -> List<Shape> {
+pub fn trace(sheet: Sheet, take runs: List<Run>, partners: [End]) -> List<MeasuredCut> {
   var chains = chains_of(runs, partners)
   parallel.map_parts(
     edit chains.legs,
     chains.bounds,
-    (index, edit legs) => take_shape(edit legs, chains.loops[index], sheet),
+    (index, edit legs) => take_cut(edit legs, chains.loops[index], sheet),
   )
 }
 
@@ -155,14 +155,14 @@ fn chains_of(take runs: List<Run>, partners: [End]) -> Chains {
 data Leg { run: Run, is_reversed: Bool }
 
 // An open cut runs from its left end. A closed one goes the way that its earliest line was drawn.
-fn take_shape(edit legs: [Leg], is_closed: Bool, sheet: Sheet) -> Shape {
+fn take_cut(edit legs: [Leg], is_closed: Bool, sheet: Sheet) -> MeasuredCut {
   var extent = legs[0].run.extent
   for leg in legs[1..] { extent.include_all(leg.run.extent) }
   if not is_closed {
     (start, finish) = (legs[0].start(), legs[legs.size - 1].finish())
     face(edit legs, is_backward: left_to_right(sheet, finish) < left_to_right(sheet, start))
     cut = Cut { runs: take_runs(edit legs), is_closed: false }
-    return Shape { cut, extent, rank: min(sheet.rank(start), sheet.rank(finish)) }
+    return MeasuredCut { cut, extent, rank: min(sheet.rank(start), sheet.rank(finish)) }
   }
 
   first = legs[earliest_leg(legs)]
@@ -171,7 +171,7 @@ fn take_shape(edit legs: [Leg], is_closed: Bool, sheet: Sheet) -> Shape {
   (leg, index) = leftmost_entry(legs, sheet)
   var cut = Cut { runs: take_runs(edit legs), is_closed: true }
   cut.start_at(leg, index)
-  Shape { cut, extent, rank }
+  MeasuredCut { cut, extent, rank }
 }
 
 fn Leg.start(self) -> End {

@@ -1,6 +1,6 @@
 // A plan in a form that's easy to test, with each cut in one list and no sheet. `plain` makes one
 // in the plainest way, and `make` by way of the real program.
-import ./cuts as paths
+import ./cuts as real
 import ./discards
 import ./doubles
 import ./drawing { scraps_of, sheet_of }
@@ -168,12 +168,12 @@ fn arranged(segments: [Segment], cuts: [Cut]) -> List<Cut> {
 }
 
 // The cuts as they'd be on a sheet of their own, with a run for each segment.
-fn as_shapes(cuts: [Cut], sheet: Sheet) -> List<paths.Shape> {
+fn as_measured(cuts: [Cut], sheet: Sheet) -> List<real.MeasuredCut> {
   scraps = scraps_of(sheet)
   cuts.map(cut => {
     entries = cut.entries.map(entry => runs.on_sheet(scraps, entry))
-    paths.Shape {
-      cut: paths.Cut { runs: entries.map(entry => [entry]), is_closed: cut.is_closed },
+    real.MeasuredCut {
+      cut: real.Cut { runs: entries.map(entry => [entry]), is_closed: cut.is_closed },
       extent: Extent.around(sheet.route(entries)),
       rank: 0,
     }
@@ -192,8 +192,8 @@ fn in_turn(segments: [Segment], take partners: List<End?>, tolerance: Tolerance)
       cut.entries.size > 1 or not is_within(first.from, first.to, tolerance)
     }))
 
-    shapes = as_shapes(cuts, sheet)
-    needed = match take turns.schedule(shapes, Layout.of(shapes, sheet, none), sheet, pinned) {
+    paths = as_measured(cuts, sheet)
+    needed = match take turns.schedule(paths, Layout.of(paths, sheet, none), sheet, pinned) {
       :needs(found) => found
       :ready(schedule) => return schedule.turns.map(turn => {
         var cut = copy cuts[turn.path]

@@ -1,5 +1,5 @@
 // The shapes in artwork that has junctions, and which lie inside which.
-import ./cuts { Shape }
+import ./cuts { MeasuredCut }
 import ./enclosures
 import ./ends { End }
 import ./figures { Figure }
@@ -10,8 +10,8 @@ import ./sheet { Sheet }
 pub data Layout { network: Network, figures: List<Figure>, insides: List<List<Size>> }
 
 // Returns none if there's no junction. `tangled_ends` is as in `Joined`.
-pub fn Layout.of(shapes: [Shape], sheet: Sheet, tangled_ends: Set<End>?) -> Layout? {
-  network = try Network.of(shapes, sheet, tangled_ends)
+pub fn Layout.of(paths: [MeasuredCut], sheet: Sheet, tangled_ends: Set<End>?) -> Layout? {
+  network = try Network.of(paths, sheet, tangled_ends)
   var found = figures.find(network, sheet)
   insides = enclosures.find(found, network, sheet)
   enclosures.find_captives(edit found, insides, network, sheet)

@@ -1,7 +1,7 @@
 // Divides the paths into strands, which run from one junction to the next. Every ring of segments
 // is made of whole strands, however the ends at the junctions were joined.
 import parallel
-import ./cuts { Cut, Shape }
+import ./cuts { Cut, MeasuredCut }
 import ./ends { End, opposite, segment_of }
 import ./extents { Extent }
 import ./geometry { Point, Tolerance, distance, signed_area }
@@ -29,11 +29,11 @@ pub data Network {
 }
 
 // Returns none if there's no junction. `tangled_ends` is as in `Joined`.
-pub fn Network.of(shapes: [Shape], sheet: Sheet, tangled_ends: Set<End>?) -> Network? {
+pub fn Network.of(paths: [MeasuredCut], sheet: Sheet, tangled_ends: Set<End>?) -> Network? {
   if tangled_ends is some(ends) and ends.is_empty() { return none }
   var tips = List<(End, u32)>(), offsets = List<Size>(), firsts: List<Size> = [0]
-  for shape in shapes {
-    add_stops(shape.cut, tangled_ends, edit offsets, edit tips)
+  for measured in paths {
+    add_stops(measured.cut, tangled_ends, edit offsets, edit tips)
     firsts.push(offsets.size)
   }
 
@@ -48,20 +48,20 @@ pub fn Network.of(shapes: [Shape], sheet: Sheet, tangled_ends: Set<End>?) -> Net
   for node in nodes { visits[node] += 1 }
   if visits.all(count => count == 1) { return none }
 
-  stops = parallel.filled_by(shapes.size, path => {
+  stops = parallel.filled_by(paths.size, path => {
     (first, last) = (firsts[path], firsts[path + 1])
-    dividing_stops(shapes[path].cut, offsets[first..last], nodes[first..last], visits, sheet)
+    dividing_stops(paths[path].cut, offsets[first..last], nodes[first..last], visits, sheet)
   })
 
   if stops.all(own => own.all(stop => stop.visits == visits[stop.node])) { return none }
-  by_path = parallel.filled_by(shapes.size, path => divide(shapes[path], path, stops[path], sheet))
+  by_path = parallel.filled_by(paths.size, path => divide(paths[path], path, stops[path], sheet))
   var strands = List<Strand>(), bounds: List<Size> = [0]
   for own in take by_path {
     strands.append(own)
     bounds.push(strands.size)
   }
 
-  is_closed = shapes.map(shape => shape.cut.is_closed)
+  is_closed = paths.map(measured => measured.cut.is_closed)
   Network { strands, bounds, is_closed, node_count: nodes.size }
 }
 
@@ -212,13 +212,13 @@ pub fn is_sliver(route: [Point], tolerance: Tolerance) -> Bool {
   signed_area(route).abs() <= i128(length) * tolerance
 }
 
-fn divide(shape: Shape, path: Size, stops: [Stop], sheet: Sheet) -> List<Strand> {
-  var entries = shape.cut.entries()
-  (size, count) = (entries.size, if shape.cut.is_closed { stops.size } else { stops.size - 1 })
+fn divide(measured: MeasuredCut, path: Size, stops: [Stop], sheet: Sheet) -> List<Strand> {
+  var entries = measured.cut.entries()
+  (size, count) = (entries.size, if measured.cut.is_closed { stops.size } else { stops.size - 1 })
   entries.rotate_left(stops[0].offset)
   if count == 1 {
     nodes = [stops[0].node, stops[stops.size - 1].node]
-    return [Strand { path, start: stops[0].offset, entries, extent: shape.extent, nodes }]
+    return [Strand { path, start: stops[0].offset, entries, extent: measured.extent, nodes }]
   }
 
   List.filled_by(count, n => {

@@ -21,8 +21,8 @@ fn cutting_order(shapes: [List<[Int; 4]>]) -> List<Int> {
     first += shape.size
   }
 
-  arrange(sheet, cuts.trace(sheet, all, partners)).map(shape => {
-    all.find_where(run => run.entries.sorted() == shape.cut.entries().sorted())
+  arrange(sheet, cuts.trace(sheet, all, partners)).map(measured => {
+    all.find_where(run => run.entries.sorted() == measured.cut.entries().sorted())
       else panic("a cut was changed")
   })
 }

@@ -1,7 +1,7 @@
 // Turns loose segments into a plan for the cutter.
 import ./audit
 import ./closings
-import ./cuts { Cut, Shape }
+import ./cuts { Cut, MeasuredCut }
 import ./discards { Discard }
 import ./ends { End }
 import ./gaps { OpenEnd }
@@ -48,17 +48,17 @@ fn draft(sheet: Sheet, wanted: Order) -> Plan {
 
   joined = stitching.join(sheet)
   var groups = take joined.discards, pinned = Set<End>()
-  var shapes = cuts.trace(sheet, take joined.runs, joined.partners)
-  put_outer_loops_last(edit shapes, sheet, joined.has_plain_runs)
+  var paths = cuts.trace(sheet, take joined.runs, joined.partners)
+  put_outer_loops_last(edit paths, sheet, joined.has_plain_runs)
   loop {
-    specks = take_specks(edit shapes, sheet)
-    shapes = order.arrange(sheet, shapes)
-    layout = Layout.of(shapes, sheet, joined.tangled_ends)
-    needed = match take turns.schedule(shapes, layout, sheet, pinned) {
+    specks = take_specks(edit paths, sheet)
+    paths = order.arrange(sheet, paths)
+    layout = Layout.of(paths, sheet, joined.tangled_ends)
+    needed = match take turns.schedule(paths, layout, sheet, pinned) {
       :needs(found) => found
       :ready(schedule) => {
         groups.push(specks.map(speck => Discard { scrap: speck.cut.start() / 2, why: :speck }))
-        ordered = in_order(shapes, schedule, layout, wanted, sheet)
+        ordered = in_order(paths, schedule, layout, wanted, sheet)
         return Plan {
           open_ends: gaps.open_ends(sheet, ordered),
           cuts: ordered,
@@ -73,39 +73,39 @@ fn draft(sheet: Sheet, wanted: Order) -> Plan {
       for (a, b) in closing.corners { pinned.extend([a, b]) }
     }
 
-    shapes.append(specks)
-    var changed = closings.rejoin(needed, edit shapes, sheet)
+    paths.append(specks)
+    var changed = closings.rejoin(needed, edit paths, sheet)
     put_outer_loops_last(edit changed, sheet, true)
-    shapes.append(changed)
+    paths.append(changed)
   }
 }
 
 fn in_order(
-  take shapes: List<Shape>,
+  take paths: List<MeasuredCut>,
   schedule: Schedule,
   layout: read Layout?,
   wanted: Order,
   sheet: Sheet,
 ) -> List<Cut> {
-  usual = schedule.turns.map(turn => turn.start.applied_to(shapes[turn.path].take_out().cut))
+  usual = schedule.turns.map(turn => turn.start.applied_to(paths[turn.path].take_out().cut))
   if wanted == :usual { return usual }
-  extents = schedule.turns.map(turn => shapes[turn.path].extent)
+  extents = schedule.turns.map(turn => paths[turn.path].extent)
   nearest.reorder(usual, extents, schedule, layout, sheet)
 }
 
-fn put_outer_loops_last(edit shapes: [Shape], sheet: Sheet, has_plain_runs: Bool) {
-  shapes.parallel_each((_, edit shape) => {
-    loops.put_outer_last(edit shape.cut, sheet, has_plain_runs)
+fn put_outer_loops_last(edit paths: [MeasuredCut], sheet: Sheet, has_plain_runs: Bool) {
+  paths.parallel_each((_, edit measured) => {
+    loops.put_outer_last(edit measured.cut, sheet, has_plain_runs)
   })
 }
 
-fn take_specks(edit shapes: List<Shape>, sheet: Sheet) -> List<Shape> {
-  var specks = List<Shape>()
-  for edit shape in shapes {
-    if is_speck(shape.cut, sheet) { specks.push(shape.take_out()) }
+fn take_specks(edit paths: List<MeasuredCut>, sheet: Sheet) -> List<MeasuredCut> {
+  var specks = List<MeasuredCut>()
+  for edit measured in paths {
+    if is_speck(measured.cut, sheet) { specks.push(measured.take_out()) }
   }
 
-  shapes.retain(shape => not shape.cut.runs.is_empty())
+  paths.retain(measured => not measured.cut.runs.is_empty())
   specks
 }
 

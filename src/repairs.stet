@@ -1,6 +1,6 @@
 // Where a mesh's strands cross, its outline can be misjudged, and then a closed path of it doesn't
 // wait for those inside it. This makes such a path wait by itself, as a nest of its own.
-import ./cuts { Shape }
+import ./cuts { MeasuredCut }
 import ./late_paths { Overtaking }
 import ./overtakings
 import ./plan { Nest }
@@ -11,28 +11,33 @@ import ./waits { Waits }
 pub fn repaired_order(
   edit waits: Waits,
   edit nests: List<Nest>,
-  shapes: [Shape],
+  paths: [MeasuredCut],
   sheet: Sheet,
 ) -> List<Size> {
   loop {
     order = waits.order()
-    if order.size < shapes.size { panic("some paths have to wait for each other") }
-    found = overtakings_in(order, shapes, nests, sheet)
+    if order.size < paths.size { panic("some paths have to wait for each other") }
+    found = overtakings_in(order, paths, nests, sheet)
     if found.is_empty() { return order }
     for Overtaking { outer, inners } in found {
       for inner in inners { waits.add(order[inner], order[outer]) }
-      inside = inners.flat_map(inner => shapes[order[inner]].cut.scraps())
-      nests.push(Nest { outline: shapes[order[outer]].cut.scraps(), rest: [], inside })
+      inside = inners.flat_map(inner => paths[order[inner]].cut.scraps())
+      nests.push(Nest { outline: paths[order[outer]].cut.scraps(), rest: [], inside })
     }
   }
 }
 
-fn overtakings_in(order: [Size], shapes: [Shape], nests: [Nest], sheet: Sheet) -> List<Overtaking> {
+fn overtakings_in(
+  order: [Size],
+  paths: [MeasuredCut],
+  nests: [Nest],
+  sheet: Sheet,
+) -> List<Overtaking> {
   // This is the usual case, and saves copying the cuts.
-  if order.filter(path => shapes[path].cut.is_closed).is_sorted() { return [] }
+  if order.filter(path => paths[path].cut.is_closed).is_sorted() { return [] }
   overtakings.find(
-    order.map(path => copy shapes[path].cut),
-    order.map(path => shapes[path].extent),
+    order.map(path => copy paths[path].cut),
+    order.map(path => paths[path].extent),
     nests,
     sheet,
   )

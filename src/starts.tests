@@ -8,14 +8,14 @@ import ./traced { sheet_with }
 fn lines_from_start(rows: [[Int; 4]], given: Start = Start {}) -> List<Int>? {
   sheet = sheet_with(rows)
   joined = stitching.join(sheet)
-  var shapes = cuts.trace(sheet, joined.runs, joined.partners)
-  expect shapes.size == 1
-  shapes[0].cut = given.applied_to(shapes[0].cut)
-  network = Network.of(shapes, sheet, none) else panic("it has a junction")
+  var paths = cuts.trace(sheet, joined.runs, joined.partners)
+  expect paths.size == 1
+  paths[0].cut = given.applied_to(paths[0].cut)
+  network = Network.of(paths, sheet, none) else panic("it has a junction")
   found = figures.find(network, sheet)
   vinyl = Vinyl.new(found, enclosures.find(found, network, sheet), network)
   start = try vinyl.start_for(0, network)
-  start.applied_to(shapes[0].cut).entries().map(entry => sheet.line(entry / 2))
+  start.applied_to(paths[0].cut).entries().map(entry => sheet.line(entry / 2))
 }
 
 const notched: List<[Int; 4]> =

@@ -2,7 +2,7 @@
 // cut them. A search learns who has to wait, and the paths then go forward, waiting only where they
 // have to.
 import ./closings { Closing }
-import ./cuts { Shape }
+import ./cuts { MeasuredCut }
 import ./enclosures
 import ./ends { End }
 import ./figures { Figure }
@@ -29,16 +29,21 @@ pub data Schedule {
 // If there are closings, they have to be made, and the paths scheduled again.
 pub type Outcome = ready(Schedule) | needs(List<Closing>)
 
-// The shapes are in the order of whole paths. `pinned` is as for `Closing.of`.
-pub fn schedule(shapes: [Shape], layout: read Layout?, sheet: Sheet, pinned: Set<End>) -> Outcome {
-  if layout is not some(found) or found.is_plain() { return :ready(unchanged(shapes.size)) }
+// The paths are in the order that order.stet gives. `pinned` is as for `Closing.of`.
+pub fn schedule(
+  paths: [MeasuredCut],
+  layout: read Layout?,
+  sheet: Sheet,
+  pinned: Set<End>,
+) -> Outcome {
+  if layout is not some(found) or found.is_plain() { return :ready(unchanged(paths.size)) }
   var search = Search.new(found)
   closings = search.run(sheet, pinned)
   if not closings.is_empty() { return :needs(closings) }
 
   var nests = search.nests()
   var (starts, waits, excused) = search.finish()
-  order = repairs.repaired_order(edit waits, edit nests, shapes, sheet)
+  order = repairs.repaired_order(edit waits, edit nests, paths, sheet)
   turns = order.map(path => Turn { path, start: starts[path] })
   :ready(Schedule { turns, nests, waits, excused })
 }
