@@ -1,7 +1,7 @@
-// Makes a figure's outline a closed path of its own, where no order of the paths will do.
+// Makes a shape's outline a closed path of its own, where no order of the paths will do.
 import ./cuts { MeasuredCut }
 import ./ends { End, no_end, opposite, point_of, segment_of }
-import ./figures { Figure }
+import ./shapes { Shape }
 import ./geometry { Point, is_within }
 import ./grid { Entry, Grid }
 import ./joins
@@ -14,9 +14,9 @@ pub data Closing { corners: List<(End, End)>, paths: List<Size> }
 
 // Returns none if the outline is a path of its own already, or can't be made one. `pinned` has the
 // ends of earlier closings. They're never parted, so the closings can't go on forever.
-pub fn Closing.of(figure: Figure, network: Network, sheet: Sheet, pinned: Set<End>) -> Closing? {
-  arms = figure.outline
-  if figure.form == :gapped or Set.of(arms.map(arm => segment_of(arm))).size < arms.size {
+pub fn Closing.of(shape: Shape, network: Network, sheet: Sheet, pinned: Set<End>) -> Closing? {
+  arms = shape.outline
+  if shape.form == :gapped or Set.of(arms.map(arm => segment_of(arm))).size < arms.size {
     return none
   }
 
@@ -34,7 +34,7 @@ pub fn Closing.of(figure: Figure, network: Network, sheet: Sheet, pinned: Set<En
     if not is_joinable or pinned.has(a) or pinned.has(b) { return none }
   }
 
-  if is_closed { none } else { Closing { corners, paths: figure.paths } }
+  if is_closed { none } else { Closing { corners, paths: shape.paths } }
 }
 
 // Takes out the paths that the closings may change, and returns them joined anew. They have to

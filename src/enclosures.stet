@@ -1,9 +1,9 @@
-// Works out which figures lie inside which.
+// Works out which shapes lie inside which.
 import parallel
 import ./cuts { Cut }
 import ./ends { End, segment_of }
 import ./extents { Extent }
-import ./figures { Figure }
+import ./shapes { Shape }
 import ./geometry { Point, Segment, Tolerance }
 import ./network { Network }
 import ./octagons { Octagons }
@@ -11,17 +11,17 @@ import ./probes
 import ./sheet { Sheet }
 import ./sieve { Sieve }
 
-// Returns the figures inside each. They have to be in the order that `figures.find` gives.
+// Returns the shapes inside each. They have to be in the order that `shapes.find` gives.
 //
-// A figure is *settled* if it's a path of its own, with none listed inside it. It never waits, so
+// A shape is *settled* if it's a path of its own, with none listed inside it. It never waits, so
 // the order of whole paths already puts it before any one path around it. It's left out of those,
 // which is what keeps lettering quick.
-pub fn find(figures: [Figure], network: Network, sheet: Sheet) -> List<List<Size>> {
-  var settled = Sieve.new(figures.map(figure => figure.extent))
+pub fn find(shapes: [Shape], network: Network, sheet: Sheet) -> List<List<Size>> {
+  var settled = Sieve.new(shapes.map(shape => shape.extent))
   var unsettled = copy settled
   var insides = List<List<Size>>()
   tolerance = sheet.tiles.tolerance
-  for number, outer in figures {
+  for number, outer in shapes {
     var found = unsettled.within(outer.extent, tolerance)
     if outer.form != :gapped and not outer.is_own_path {
       found.append(settled.within(outer.extent, tolerance))
@@ -29,7 +29,7 @@ pub fn find(figures: [Figure], network: Network, sheet: Sheet) -> List<List<Size
 
     // A mesh's strands may cross, so it's safer to count all that's in its octagon.
     if outer.form != :mesh and not found.is_empty() {
-      points = parallel.map(found, inner => probes_of(figures[inner], network, sheet))
+      points = parallel.map(found, inner => probes_of(shapes[inner], network, sheet))
       found = probes.those_inside(found, points, network.route(outer.outline, sheet), tolerance)
     }
 
@@ -48,32 +48,27 @@ pub fn find(figures: [Figure], network: Network, sheet: Sheet) -> List<List<Size
 
 // Where shapes run together, two may meet past a third that's between them, as circles do that
 // touch at one point. The two are then a mesh, whose inner paths mustn't wait for the third.
-pub fn find_captives(
-  edit figures: [Figure],
-  insides: [List<Size>],
-  network: Network,
-  sheet: Sheet,
-) {
+pub fn find_captives(edit shapes: [Shape], insides: [List<Size>], network: Network, sheet: Sheet) {
   tolerance = sheet.tiles.tolerance
   for number, inside in insides {
-    if figures[number].form != :mesh or inside.is_empty() { continue }
-    paths = copy figures[number].paths
+    if shapes[number].form != :mesh or inside.is_empty() { continue }
+    paths = copy shapes[number].paths
     strands = paths.map(path => network.strands[network.bounds[path]..network.bounds[path + 1]])
     extents = strands.map(own => Extent.around_all(own.map(strand => strand.extent)))
     var octagons = Octagons.new(extents)
     for n, extent in extents { octagons.put(n, extent) }
     for inner in inside {
-      found = octagons.inside(figures[inner].extent, tolerance)
+      found = octagons.inside(shapes[inner].extent, tolerance)
       if found.is_empty() { continue }
       points = found.map(n => probes.along(strands[n].map(strand => strand.entries[..]), sheet))
-      outline = network.route(figures[inner].outline, sheet)
+      outline = network.route(shapes[inner].outline, sheet)
       for n in probes.those_inside(found, points, outline, tolerance) {
-        figures[inner].captives.push(paths[n])
+        shapes[inner].captives.push(paths[n])
       }
     }
   }
 }
 
-fn probes_of(figure: Figure, network: Network, sheet: Sheet) -> List<Point> {
-  probes.along(figure.outline.map(arm => network.strands[segment_of(arm)].entries[..]), sheet)
+fn probes_of(shape: Shape, network: Network, sheet: Sheet) -> List<Point> {
+  probes.along(shape.outline.map(arm => network.strands[segment_of(arm)].entries[..]), sheet)
 }

@@ -1,13 +1,13 @@
 import ./drawing { boxes, overshot_square, polygon, square }
-import ./figures
+import ./shapes
 import ./traced { lines_of, network_of, sheet_with }
 
-// Each inner figure with one around it, by their first lines.
+// Each inner shape with one around it, by their first lines.
 fn pairs_in(rows: [[Int; 4]], tolerance: Int = 0) -> List<(Int, Int)> {
   sheet = sheet_with(rows, tolerance)
   network = network_of(sheet) else panic("it has a junction")
-  found = figures.find(network, sheet)
-  names = found.map(figure => lines_of(figure.strands, network, sheet)[0])
+  found = shapes.find(network, sheet)
+  names = found.map(shape => lines_of(shape.strands, network, sheet)[0])
   var pairs = List<(Int, Int)>()
   for outer, inside in find(found, network, sheet) {
     for inner in inside { pairs.push((names[inner], names[outer])) }

@@ -30,21 +30,21 @@ pub fn find(
     if not cut.is_closed { open.add(path, extents[path]) }
   }
 
-  for figure in layout.figures {
-    if figure.form == :gapped or (figure.form == :ring and figure.is_own_path) { continue }
-    own = Set.of(figure.paths.map(path => numbers[path]))
+  for shape in layout.shapes {
+    if shape.form == :gapped or (shape.form == :ring and shape.is_own_path) { continue }
+    own = Set.of(shape.paths.map(path => numbers[path]))
     var inside =
-      open.within(figure.extent, sheet.tiles.tolerance).into_filtered(path => not own.has(path))
+      open.within(shape.extent, sheet.tiles.tolerance).into_filtered(path => not own.has(path))
 
     // Where a mesh's strands cross, it has no rooms, and its outline can be misjudged.
-    if not inside.is_empty() and (figure.form == :ring or not figure.rooms.is_empty()) {
-      inside = probes.paths_inside(inside, network.route(figure.outline, sheet), cuts, sheet)
+    if not inside.is_empty() and (shape.form == :ring or not shape.rooms.is_empty()) {
+      inside = probes.paths_inside(inside, network.route(shape.outline, sheet), cuts, sheet)
     }
 
     if inside.is_empty() { continue }
     open.mark_listed(inside)
     inside.sort_by_int(path => path)
-    rails = figure.strands.map(strand => Rail {
+    rails = shape.strands.map(strand => Rail {
       path: numbers[network.strands[strand].path],
       nodes: network.strands[strand].nodes,
     })

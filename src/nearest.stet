@@ -68,8 +68,8 @@ fn choose_order(
   for number, turn in schedule.turns { numbers[turn.path] = number }
 
   // The waits leave out a plain shape inside a path of its own, even if that's a mesh.
-  for figure in found.figures {
-    if figure.form == :mesh and figure.is_own_path { interiors[numbers[figure.paths[0]]] = :reach }
+  for shape in found.shapes {
+    if shape.form == :mesh and shape.is_own_path { interiors[numbers[shape.paths[0]]] = :reach }
   }
 
   contents = Contents.new(cuts, extents, interiors)
@@ -87,9 +87,9 @@ fn Attempt.waits(self, layout: Layout, schedule: Schedule) -> Waits {
   if self != :eager { return schedule.waits }
 
   // `finishes_inner_first` can't stand in for a mesh's waits, since it doesn't know which room a
-  // figure is in.
+  // shape is in.
   var waits = Waits.new(layout)
-  waits.lift(figure => layout.figures[figure].form != :mesh or schedule.excused.has(figure))
+  waits.lift(shape => layout.shapes[shape].form != :mesh or schedule.excused.has(shape))
   waits
 }
 
@@ -106,9 +106,9 @@ fn Attempt.holds(self, take waits: Waits, take contents: Contents, all_fences: [
   }
 }
 
-// Whether this order finishes the inner figures and rooms first, though it may not keep the waits.
+// Whether this order finishes the inner shapes and rooms first, though it may not keep the waits.
 fn finishes_inner_first(order: [Size], layout: Layout, schedule: Schedule) -> Bool {
-  var vinyl = Vinyl.new(layout.figures, layout.insides, layout.network)
+  var vinyl = Vinyl.new(layout.shapes, layout.insides, layout.network)
   for number in reverse order {
     Turn { path, start } = schedule.turns[number]
     if not vinyl.can_mend(path, start, layout.network) { return false }

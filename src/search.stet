@@ -1,12 +1,12 @@
-// Searches for the paths' starts and waits, so that no figure is finished before one inside it.
+// Searches for the paths' starts and waits, so that no shape is finished before one inside it.
 //
 // It works backward, as starts.stet does, always taking the latest path that can be mended. That
 // never spoils another path's chance, so it finds a way if there is one. On the way, it learns
-// which path has to finish each figure.
+// which path has to finish each shape.
 import graph { Graph }
 import ./closings { Closing }
 import ./ends { End }
-import ./figures { Figure }
+import ./shapes { Shape }
 import ./layout { Layout }
 import ./network { Network }
 import ./plan { Nest }
@@ -16,7 +16,7 @@ import ./waits { Waits }
 
 pub type Search {
   network: read Network,
-  figures: [Figure],
+  shapes: [Shape],
   insides: [List<Size>],
   vinyl: Vinyl,
   waits: Waits,
@@ -33,21 +33,21 @@ pub type Search {
   // All the paths from this one on have been taken.
   taken_from: Size,
   starts: List<Start>,
-  // The figures whose paths needn't wait.
+  // The shapes whose paths needn't wait.
   excused: Set<Size> = Set(),
-  // For each figure, whether it needn't even be finished last.
+  // For each shape, whether it needn't even be finished last.
   is_given_up: List<Bool>,
 }
 
 pub fn Search.new(layout: Layout) -> Search {
-  Layout { network, figures, insides } = layout
+  Layout { network, shapes, insides } = layout
   waits = Waits.new(layout)
-  (later, vinyl) = (waits.graph(), Vinyl.new(figures, insides, network))
+  (later, vinyl) = (waits.graph(), Vinyl.new(shapes, insides, network))
   pending = List<Int>.filled_by(later.node_count, node => later.successors(node).size)
   nodes = List<Size>.filled_by(pending.size, node => node)
   Search {
     network,
-    figures,
+    shapes,
     insides,
     parked: List.filled(vinyl.is_open.size, []),
     vinyl,
@@ -59,7 +59,7 @@ pub fn Search.new(layout: Layout) -> Search {
     taken_from: waits.path_count,
     starts: List.filled(waits.path_count, Start {}),
     waits,
-    is_given_up: List.filled(figures.size, false),
+    is_given_up: List.filled(shapes.size, false),
   }
 }
 
@@ -69,23 +69,23 @@ pub fn Search.run(edit self, sheet: Sheet, pinned: Set<End>) -> List<Closing> {
   while @take_ready() is some(stuck) {
     outer = @outermost_in_deadlock(stuck)
     if @give_up_rooms(outer) { continue }
-    for (figure, closing) in @ways_out(outer, sheet, pinned) { closings[figure] = closing }
+    for (shape, closing) in @ways_out(outer, sheet, pinned) { closings[shape] = closing }
     @excuse(outer)
   }
 
   closings.values()
 }
 
-// Returns each path's start, the waits that were learned, and the figures that were excused.
+// Returns each path's start, the waits that were learned, and the shapes that were excused.
 pub fn Search.finish(take self) -> (List<Start>, Waits, Set<Size>) {
-  @waits.lift(figure => @excused.has(figure))
+  @waits.lift(shape => @excused.has(shape))
   (take @starts, take @waits, take @excused)
 }
 
 // Takes all that it can, and returns the last path that's left.
 fn Search.take_ready(edit self) -> Size? {
   while @ready.pop((a, b) => a > b) is some(node) {
-    // A path that was parked at several figures may have been woken by each.
+    // A path that was parked at several shapes may have been woken by each.
     while @ready.peek() == node { @ready.pop((a, b) => a > b) }
     if @is_taken[node] or (node < @waits.path_count and not @try_to_mend(node)) { continue }
     @is_taken[node] = true
@@ -108,7 +108,7 @@ fn Search.try_to_mend(edit self, path: Size) -> Bool {
   }
 
   for space in @vinyl.opened_by(path, @network) {
-    if space < @figures.size { @finish_with(space, path) }
+    if space < @shapes.size { @finish_with(space, path) }
     for other in @vinyl.walls[space].filter(other => other != path) { @waits.add(other, path) }
     @open(space)
   }
@@ -121,17 +121,17 @@ fn Search.open(edit self, space: Space) {
   for path in @parked[space].take() { @wake(path) }
 }
 
-// Has this path wait for all the others that cut something inside the figure's outline.
-fn Search.finish_with(edit self, figure: Size, last: Size) {
-  var within = @insides[figure].list()
-  if @figures[figure].form == :mesh { within.push(figure) }
+// Has this path wait for all the others that cut something inside the shape's outline.
+fn Search.finish_with(edit self, shape: Size, last: Size) {
+  var within = @insides[shape].list()
+  if @shapes[shape].form == :mesh { within.push(shape) }
   for inner in within {
-    if not @figures[inner].paths.has(last) {
+    if not @shapes[inner].paths.has(last) {
       @waits.add(@waits.finish(inner), last)
       continue
     }
 
-    for path in @figures[inner].paths.filter(path => path != last) { @waits.add(path, last) }
+    for path in @shapes[inner].paths.filter(path => path != last) { @waits.add(path, last) }
   }
 }
 
@@ -149,11 +149,11 @@ fn Search.holds_on(self, path: Size) -> List<Hold> {
   holds
 }
 
-// The paths of a figure that are left. Those that cut nothing inside it have to be taken first.
-fn Search.stuck_paths(self, figure: Size) -> List<Size> {
-  private = @later.successors(@waits.gates(figure)[1]).filter(path => not @is_taken[path])
+// The paths of a shape that are left. Those that cut nothing inside it have to be taken first.
+fn Search.stuck_paths(self, shape: Size) -> List<Size> {
+  private = @later.successors(@waits.gates(shape)[1]).filter(path => not @is_taken[path])
   if not private.is_empty() { return private.map(path => path) }
-  @figures[figure].paths.filter(path => not @is_taken[path])
+  @shapes[shape].paths.filter(path => not @is_taken[path])
 }
 
 // Follows the holds from a path until they go round in a circle.
@@ -172,20 +172,20 @@ fn Search.outermost_in_deadlock(self, stuck: Size) -> Size {
 }
 
 // No join is changed for the sake of a mesh's rooms. Returns whether any was still shut.
-fn Search.give_up_rooms(edit self, figure: Size) -> Bool {
-  shut = @vinyl.rooms_in[figure].filter(room => not @vinyl.is_open[room])
+fn Search.give_up_rooms(edit self, shape: Size) -> Bool {
+  shut = @vinyl.rooms_in[shape].filter(room => not @vinyl.is_open[room])
   for room in shut { @open(room) }
   not shut.is_empty()
 }
 
-// Closes the rings that hold up a figure's paths. If they can't be, or if it's a mesh that holds
+// Closes the rings that hold up a shape's paths. If they can't be, or if it's a mesh that holds
 // them up, closing its own outline frees it to go last.
 fn Search.ways_out(self, outer: Size, sheet: Sheet, pinned: Set<End>) -> List<(Size, Closing)> {
   held = Set.of(@stuck_paths(outer).flat_map(path => @holds_on(path).map(hold => hold.inner)))
-  rings = held.filter(inner => inner < outer and @figures[inner].form == :ring).keys()
+  rings = held.filter(inner => inner < outer and @shapes[inner].form == :ring).keys()
   for choice in [rings, [outer]] {
-    found = choice.filter_map(figure => {
-      (figure, try Closing.of(@figures[figure], @network, sheet, pinned))
+    found = choice.filter_map(shape => {
+      (shape, try Closing.of(@shapes[shape], @network, sheet, pinned))
     })
 
     if not found.is_empty() { return found }
@@ -194,26 +194,26 @@ fn Search.ways_out(self, outer: Size, sheet: Sheet, pinned: Set<End>) -> List<(S
   []
 }
 
-// Lets the search go on, without a figure's hold on what's inside it.
-fn Search.excuse(edit self, figure: Size) {
-  @excused.add(figure)
-  @is_given_up[figure] = not @vinyl.is_open[figure]
-  @open(figure)
-  for gate in @waits.gates(figure) { @wake(gate) }
+// Lets the search go on, without a shape's hold on what's inside it.
+fn Search.excuse(edit self, shape: Size) {
+  @excused.add(shape)
+  @is_given_up[shape] = not @vinyl.is_open[shape]
+  @open(shape)
+  for gate in @waits.gates(shape) { @wake(gate) }
 }
 
 pub fn Search.nests(self) -> List<Nest> {
-  List.filled_by(@figures.size, number => @nest_of(number)).filter_map(nest => nest)
+  List.filled_by(@shapes.size, number => @nest_of(number)).filter_map(nest => nest)
 }
 
 fn Search.nest_of(self, number: Size) -> Nest? {
-  (figure, inside) = (@figures[number], @insides[number])
-  if @is_given_up[number] or (inside.is_empty() and figure.form != :mesh) { return none }
-  outline = Set.of(if figure.form == :mesh { figure.closers } else { figure.strands })
+  (shape, inside) = (@shapes[number], @insides[number])
+  if @is_given_up[number] or (inside.is_empty() and shape.form != :mesh) { return none }
+  outline = Set.of(if shape.form == :mesh { shape.closers } else { shape.strands })
   Nest {
     outline: @scraps_of(outline.keys()),
-    rest: @scraps_of(figure.strands.filter(strand => not outline.has(strand))),
-    inside: @scraps_of(inside.flat_map(inner => @figures[inner].strands)),
+    rest: @scraps_of(shape.strands.filter(strand => not outline.has(strand))),
+    inside: @scraps_of(inside.flat_map(inner => @shapes[inner].strands)),
   }
 }
 

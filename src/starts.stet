@@ -1,10 +1,10 @@
-// Chooses where a path starts, so that it finishes no figure before one inside it.
+// Chooses where a path starts, so that it finishes no shape before one inside it.
 //
-// It works from the end of the plan, as if it were mending the vinyl. A figure is open once a
+// It works from the end of the plan, as if it were mending the vinyl. A shape is open once a
 // strand of its outline has been mended, and only then can anything inside it be. Within a mesh,
 // each room is opened in the same way, and a wall between two is mended from one that's open.
 import ./cuts { Cut }
-import ./figures { Figure }
+import ./shapes { Shape }
 import ./network { Network }
 
 // The rooms of a larger mesh are left out, since a path may be tried again as each one opens.
@@ -19,19 +19,19 @@ pub fn Start.applied_to(self, take cut: Cut) -> Cut {
   cut
 }
 
-// A figure that has to wait for `outer`, which may be itself if it's a mesh.
+// A shape that has to wait for `outer`, which may be itself if it's a mesh.
 pub data Hold { inner: Size, outer: Size }
 
-// A figure's number, or past those, a room's.
+// A shape's number, or past those, a room's.
 pub type Space = Size
 
 pub type Vinyl {
-  // For each strand, its figure, whether it's one of that figure's closers, and the rooms beside
+  // For each strand, its shape, whether it's one of that shape's closers, and the rooms beside
   // it.
-  figure_of: List<Size?>,
+  shape_of: List<Size?>,
   is_closer: List<Bool>,
   rooms_at: List<List<Space>>,
-  // For each figure, those that it's listed in, whether it's a mesh, and its rooms.
+  // For each shape, those that it's listed in, whether it's a mesh, and its rooms.
   around: List<List<Size>>,
   is_mesh: List<Bool>,
   pub readonly rooms_in: List<List<Space>>,
@@ -41,24 +41,24 @@ pub type Vinyl {
 }
 
 // With everything cut.
-pub fn Vinyl.new(figures: [Figure], insides: [List<Size>], network: Network) -> Vinyl {
+pub fn Vinyl.new(shapes: [Shape], insides: [List<Size>], network: Network) -> Vinyl {
   var vinyl = Vinyl {
-    figure_of: List.filled(network.strands.size, none),
+    shape_of: List.filled(network.strands.size, none),
     is_closer: List.filled(network.strands.size, false),
     rooms_at: List.filled(network.strands.size, []),
-    around: List.filled(figures.size, []),
-    is_mesh: figures.map(figure => figure.form == :mesh),
-    rooms_in: List.filled(figures.size, []),
-    is_open: List.filled(figures.size, false),
-    walls: List.filled(figures.size, []),
+    around: List.filled(shapes.size, []),
+    is_mesh: shapes.map(shape => shape.form == :mesh),
+    rooms_in: List.filled(shapes.size, []),
+    is_open: List.filled(shapes.size, false),
+    walls: List.filled(shapes.size, []),
   }
 
-  for number, figure in figures {
-    for strand in figure.strands { vinyl.figure_of[strand] = number }
-    for strand in figure.closers { vinyl.is_closer[strand] = true }
+  for number, shape in shapes {
+    for strand in shape.strands { vinyl.shape_of[strand] = number }
+    for strand in shape.closers { vinyl.is_closer[strand] = true }
     for inner in insides[number] { vinyl.around[inner].push(number) }
-    if figure.rooms.size > max_rooms { continue }
-    for room in figure.rooms {
+    if shape.rooms.size > max_rooms { continue }
+    for room in shape.rooms {
       for strand in room { vinyl.rooms_at[strand].push(vinyl.is_open.size) }
       vinyl.rooms_in[number].push(vinyl.is_open.size)
       vinyl.is_open.push(false)
@@ -127,7 +127,7 @@ pub fn Vinyl.holds_on(self, path: Size, network: Network) -> List<Hold> {
 
 // `opened` has the spaces that this try has opened so far.
 fn Vinyl.try_to_mend(self, strand: Size, edit opened: Set<Space>) -> Hold? {
-  inner = try @figure_of[strand]
+  inner = try @shape_of[strand]
   if @around[inner].last_where(outer => @is_shut(outer, opened)) is some(outer) {
     return Hold { inner, outer }
   }
@@ -146,8 +146,8 @@ fn Vinyl.is_shut(self, space: Space, opened: Set<Space>) -> Bool {
 
 // The spaces whose opening may help this path.
 pub fn Vinyl.shut_over(self, path: Size, network: Network) -> List<Space> {
-  own = Set.of(network.strands_of(path).filter_map(strand => @figure_of[strand])).keys()
-  near = own + own.flat_map(figure => @around[figure]) + own.flat_map(figure => @rooms_in[figure])
+  own = Set.of(network.strands_of(path).filter_map(strand => @shape_of[strand])).keys()
+  near = own + own.flat_map(shape => @around[shape]) + own.flat_map(shape => @rooms_in[shape])
   near.into_filtered(space => not @is_open[space])
 }
 
@@ -155,7 +155,7 @@ pub fn Vinyl.shut_over(self, path: Size, network: Network) -> List<Space> {
 pub fn Vinyl.opened_by(self, path: Size, network: Network) -> List<Space> {
   var opened = Set<Space>()
   for strand in network.strands_of(path) {
-    if @is_closer[strand] and @figure_of[strand] is some(figure) { opened.add(figure) }
+    if @is_closer[strand] and @shape_of[strand] is some(shape) { opened.add(shape) }
     opened.extend(@rooms_at[strand])
   }
 

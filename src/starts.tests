@@ -1,6 +1,6 @@
 import ./drawing { polygon }
 import ./enclosures
-import ./figures
+import ./shapes
 import ./stitching
 import ./traced { sheet_with }
 
@@ -12,7 +12,7 @@ fn lines_from_start(rows: [[Int; 4]], given: Start = Start {}) -> List<Int>? {
   expect paths.size == 1
   paths[0].cut = given.applied_to(paths[0].cut)
   network = Network.of(paths, sheet, none) else panic("it has a junction")
-  found = figures.find(network, sheet)
+  found = shapes.find(network, sheet)
   vinyl = Vinyl.new(found, enclosures.find(found, network, sheet), network)
   start = try vinyl.start_for(0, network)
   start.applied_to(paths[0].cut).entries().map(entry => sheet.line(entry / 2))

@@ -5,7 +5,7 @@ import ./closings { Closing }
 import ./cuts { MeasuredCut }
 import ./enclosures
 import ./ends { End }
-import ./figures { Figure }
+import ./shapes { Shape }
 import ./layout { Layout }
 import ./network { Network }
 import ./plan { Nest }
@@ -20,9 +20,9 @@ pub data Turn { path: Size, start: Start }
 pub data Schedule {
   turns: List<Turn>,
   nests: List<Nest> = [],
-  // In any order that keeps these, the same starts finish the inner figures first.
+  // In any order that keeps these, the same starts finish the inner shapes first.
   waits: Waits,
-  // The figures whose paths needn't wait, since no order would do for them.
+  // The shapes whose paths needn't wait, since no order would do for them.
   excused: Set<Size> = Set(),
 }
 

@@ -1,42 +1,42 @@
-// Says which paths wait for which figures, as a graph whose edges lead from earlier to later.
+// Says which paths wait for which shapes, as a graph whose edges lead from earlier to later.
 //
 // Paths wait at gates, or a grid's every line would need an edge from each of its decals. The nodes
-// are numbered in this order: the paths, each figure's finish, each figure's two gates, and any
+// are numbered in this order: the paths, each shape's finish, each shape's two gates, and any
 // gates that are added later.
 import graph { Graph }
 import ./layout { Layout }
 
 pub type Waits {
   pub readonly path_count: Size,
-  figure_count: Size,
+  shape_count: Size,
   pub readonly node_count: Size,
   pub readonly edges: List<(Int, Int)> = [],
 }
 
 // No path waits.
 pub fn Waits.among(path_count: Size) -> Waits {
-  Waits { path_count, figure_count: 0, node_count: path_count }
+  Waits { path_count, shape_count: 0, node_count: path_count }
 }
 
-// All of a figure's paths wait for each figure inside it. But a path can't wait for one that it
-// cuts itself, or lies inside. So for such a figure, only the paths that cut nothing inside wait.
+// All of a shape's paths wait for each shape inside it. But a path can't wait for one that it
+// cuts itself, or lies inside. So for such a shape, only the paths that cut nothing inside wait.
 pub fn Waits.new(layout: Layout) -> Waits {
-  Layout { network, figures, insides } = layout
-  (path_count, figure_count) = (network.is_closed.size, figures.size)
-  var waits = Waits { path_count, figure_count, node_count: path_count + 3 * figure_count }
-  for number, figure in figures {
-    for path in figure.paths { waits.add(path, waits.finish(number)) }
+  Layout { network, shapes, insides } = layout
+  (path_count, shape_count) = (network.is_closed.size, shapes.size)
+  var waits = Waits { path_count, shape_count, node_count: path_count + 3 * shape_count }
+  for number, shape in shapes {
+    for path in shape.paths { waits.add(path, waits.finish(number)) }
     if insides[number].is_empty() { continue }
-    own = Set.of(figure.paths)
+    own = Set.of(shape.paths)
     var shared = Set<Size>()
     [common, private] = waits.gates(number)
     for inner in insides[number] {
-      linked = (figures[inner].paths + figures[inner].captives).into_filtered(path => own.has(path))
+      linked = (shapes[inner].paths + shapes[inner].captives).into_filtered(path => own.has(path))
       waits.add(waits.finish(inner), if linked.is_empty() { common } else { private })
       shared.extend(linked)
     }
 
-    for path in figure.paths {
+    for path in shape.paths {
       waits.add(common, path)
       if not shared.has(path) { waits.add(private, path) }
     }
@@ -54,15 +54,15 @@ pub fn Waits.add_gate_after(edit self, earlier: [Size]) -> Size {
   @node_count - 1
 }
 
-pub fn Waits.finish(self, figure: Size) -> Size { @path_count + figure }
+pub fn Waits.finish(self, shape: Size) -> Size { @path_count + shape }
 
 // The gate for all its paths, and the one for those that cut nothing inside it.
-pub fn Waits.gates(self, figure: Size) -> [Size; 2] {
-  first = @path_count + @figure_count + 2 * figure
+pub fn Waits.gates(self, shape: Size) -> [Size; 2] {
+  first = @path_count + @shape_count + 2 * shape
   [first, first + 1]
 }
 
-pub fn Waits.owner_of(self, gate: Size) -> Size { (gate - @path_count - @figure_count) / 2 }
+pub fn Waits.owner_of(self, gate: Size) -> Size { (gate - @path_count - @shape_count) / 2 }
 
 // The same waits, with a new number for each path.
 pub fn Waits.renumbered(take self, numbers: [Size]) -> Waits {
@@ -78,12 +78,10 @@ pub fn Waits.graph(self) -> Graph {
   Graph.from_edges(@node_count, @edges) else panic("the nodes are in range")
 }
 
-// Takes away the gates of some figures. No other gate may have been added yet.
+// Takes away the gates of some shapes. No other gate may have been added yet.
 pub fn Waits.lift(edit self, is_lifted: fn(Size) -> Bool) {
-  (paths, figures) = (@path_count, @figure_count)
-  @edges.retain(
-    ((from, _)) => from < paths + figures or not is_lifted((from - paths - figures) / 2)
-  )
+  (paths, shapes) = (@path_count, @shape_count)
+  @edges.retain(((from, _)) => from < paths + shapes or not is_lifted((from - paths - shapes) / 2))
 }
 
 // Each path goes as soon as its own turn has come and it has nothing to wait for.

@@ -1,8 +1,8 @@
 import ./drawing { boxes, overshot_square, polygon, square }
 import ./traced { lines_of, network_of, sheet_with }
 
-// Each figure's form, its lines, and how many paths cut it.
-fn figures_of(rows: [[Int; 4]], tolerance: Int = 0) -> List<(Form, List<Int>, Int)> {
+// Each shape's form, its lines, and how many paths cut it.
+fn shapes_of(rows: [[Int; 4]], tolerance: Int = 0) -> List<(Form, List<Int>, Int)> {
   sheet = sheet_with(rows, tolerance)
   network = network_of(sheet) else panic("it has a junction")
   find(network, sheet).map(each => {
@@ -11,16 +11,16 @@ fn figures_of(rows: [[Int; 4]], tolerance: Int = 0) -> List<(Form, List<Int>, In
 }
 
 test "a panel comes before a frame that's divided among four paths" {
-  found = figures_of(overshot_square(0, 0, 100) + square(2, 2, 96))
+  found = shapes_of(overshot_square(0, 0, 100) + square(2, 2, 96))
   expect found.filter(each => each.0 != :gapped)
     == [(:ring, [13, 14, 15, 16], 1), (:ring, [2, 5, 8, 11], 4)]
 }
 
-test "a grid is one mesh" { expect figures_of(boxes(2, 1, 50)) is [(:mesh, _, 2)] }
+test "a grid is one mesh" { expect shapes_of(boxes(2, 1, 50)) is [(:mesh, _, 2)] }
 
 test "an open path's rings are apart from the rest of it" {
   rows = square(0, 0, 20) + [[20, 0, 300, 0], [300, 0, 300, 90]]
-  expect figures_of(rows) == [(:ring, [1, 2, 3, 4], 1), (:gapped, [5, 6], 1)]
+  expect shapes_of(rows) == [(:ring, [1, 2, 3, 4], 1), (:gapped, [5, 6], 1)]
 }
 
 test "of two rings that reach equally far, the smaller comes first" {
@@ -28,11 +28,11 @@ test "of two rings that reach equally far, the smaller comes first" {
   frame = polygon([(4, 0), (8, 0), (12, 4), (12, 8), (8, 12), (4, 12), (0, 8), (0, 4)])
   star = polygon([(6, 0), (10, 2), (12, 6), (10, 10), (6, 12), (2, 10), (0, 6), (6, 6), (2, 2)])
   rows = if each(false, true) { frame + star } else { star + frame }
-  expect figures_of(rows + [[4, 0, 4, -9]]).map(each => each.1.size) == [9, 8]
+  expect shapes_of(rows + [[4, 0, 4, -9]]).map(each => each.1.size) == [9, 8]
 }
 
 test "a tiny scrap at the end of a stroke is no ring" {
-  expect figures_of([[0, 0, 100, 0], [100, 0, 102, 2]], 5) == [(:gapped, [1, 2], 1)]
+  expect shapes_of([[0, 0, 100, 0], [100, 0, 102, 2]], 5) == [(:gapped, [1, 2], 1)]
 }
 
 test "nor is a sliver between two strokes" {
@@ -44,5 +44,5 @@ test "nor is a sliver between two strokes" {
     [0, 0, 100, width],
     [100, width, 200, 0],
   ]
-  expect figures_of(rows, 5).any(each => each.0 == :ring) == (width == 12)
+  expect shapes_of(rows, 5).any(each => each.0 == :ring) == (width == 12)
 }
