@@ -6,7 +6,7 @@
 import random
 import ./cuts { Cut }
 import ./extents { Extent }
-import ./octagons { Octagons, Search }
+import ./octagons { Octagons, Query }
 import ./probes
 import ./sheet { Sheet }
 
@@ -46,12 +46,12 @@ pub fn Contents.mark_cut(edit self, path: Size) { @uncut.put(path, none) }
 pub fn Contents.any_inside(edit self, outer: Size, sheet: Sheet) -> Size? {
   if @interiors[outer] == :nothing { return none }
 
-  var search = Search.new(@extents[outer], max(sheet.tiles.tolerance, 1), flips: @rng.next())
+  var query = Query.new(@extents[outer], max(sheet.tiles.tolerance, 1), flips: @rng.next())
 
   // Each batch takes a pass along the outline, so it has about as many probes as that has scraps.
   var batch_size = @cuts[outer].size().ceil_div(probes.probe_count)
-  while not search.is_over() {
-    suspects = @uncut.go_on(edit search, batch_size).into_filtered(inner => inner < outer)
+  while not query.is_over() {
+    suspects = @uncut.go_on(edit query, batch_size).into_filtered(inner => inner < outer)
     batch_size *= 2
     if not suspects.is_empty() and @first_inside(outer, suspects, sheet) is some(inner) {
       return inner

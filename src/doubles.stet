@@ -95,7 +95,7 @@ fn are_both_cut(strokes: Strokes, outlines: Outlines, edit walks: Walks, a: End,
   if misfit(strokes.segments, a, b) == 0 { return false }
   is_one_outline = outlines.are_one(segment_of(a), segment_of(b))
   walks.find_sides(strokes, a, b, is_one_outline)
-    or (is_one_outline and outlines.form(segment_of(a)) == :ring)
+    or (is_one_outline and outlines.closure(segment_of(a)) == :ring)
 }
 
 // Settles the usual kind of double, which can be done on all cores: two segments that have no other
@@ -146,7 +146,7 @@ fn opened_knots(strokes: Strokes, outlines: Outlines, fates: [Fate]) -> List<Int
   var sifted = Set<Int>()
   for position, fate in fates {
     if fate is :copy_of(_)
-        and outlines.form(position) == :knot
+        and outlines.closure(position) == :knot
         and not strokes.neighbors[2 * position].is_repeat {
       sifted.add(outlines.first(position))
     }

@@ -7,7 +7,7 @@ import ./geometry { Point, Segment }
 import ./late_paths { Inside, could_be_inside }
 import ./rules { entries_of }
 import ./sheet { Sheet }
-import ./strokes { Stroke }
+import ./contours { Contour }
 
 // Whether any path, apart from those that may wait, follows an outline that encloses it. Two with
 // the same octagon are left to ties.stet.
@@ -32,12 +32,12 @@ Enclosed is Inside {
     rules.is_enclosed(inner, outer, sheet)
   }
 
-  fn may_hold(self, inner: Cut, outline: Stroke, sheet: Sheet) -> Bool {
+  fn may_hold(self, inner: Cut, outline: Contour, sheet: Sheet) -> Bool {
     is_enclosed(inner, outline, sheet)
   }
 }
 
-pub fn is_enclosed(cut: Cut, outline: Stroke, sheet: Sheet) -> Bool {
+pub fn is_enclosed(cut: Cut, outline: Contour, sheet: Sheet) -> Bool {
   proved require outline.is_on(sheet)
   claim result
     or entries_of(cut).any(

@@ -1,13 +1,13 @@
 // Decides which ends are joined. Each end gets at most one partner, which is within the tolerance.
 import math { tau }
 import parallel
-import ./crossings
+import ./fine_junctions
 import ./ends { End, opposite, point_of, segment_of }
 import ./geometry { Segment, Tolerance, is_within, squared_distance }
 import ./grid { Entry, Grid }
 
 // An end, and the direction in which its segment leaves it. A full circle is 2^32.
-data Tip { end: End, heading: u32 }
+data Ray { end: End, heading: u32 }
 
 const half_circle: u32 = 1 << 31
 
@@ -27,10 +27,10 @@ pub fn join(segments: [Segment], tolerance: Tolerance, sides: [Int] = []) -> Lis
 
 // The same, for the ends that have no partner yet.
 pub fn join_rest(segments: [Segment], tolerance: Tolerance, sides: [Int], edit partners: [End?]) {
-  var tips = parallel.filled_by(partners.size, end => tip(segments, u32(end)))
-  join_fine_detail(segments, sides, tips, tolerance, edit partners)
-  tips.retain(each => partners[each.value.end] is none)
-  pair_up(Grid.new(tips, tolerance), :straightest, edit partners)
+  var rays = parallel.filled_by(partners.size, end => ray(segments, u32(end)))
+  join_fine_detail(segments, sides, rays, tolerance, edit partners)
+  rays.retain(each => partners[each.value.end] is none)
+  pair_up(Grid.new(rays, tolerance), :straightest, edit partners)
 }
 
 // Twice the tolerance, because a scrap's own gaps can bring its two neighbors closer together.
@@ -38,34 +38,39 @@ fn is_tiny(segment: Segment, tolerance: Tolerance) -> Bool {
   is_within(segment.from, segment.to, 2 * tolerance)
 }
 
-// Joins the tips that are within the tolerance of a fine segment's end. Thousands of them may be
+// Joins the rays that are within the tolerance of a fine segment's end. Thousands of them may be
 // within the tolerance of each other, so the search starts small, and widens for those that are
 // left.
 fn join_fine_detail(
   segments: [Segment],
   sides: [Int],
-  tips: [Entry<Tip>],
+  rays: [Entry<Ray>],
   tolerance: Tolerance,
   edit partners: [End?],
 ) {
   var is_fine = parallel.map(segments, segment => is_tiny(segment, tolerance))
   for side in sides { is_fine[side] = true }
-  var radius = tolerance, fine_tips = List<Entry<Tip>>()
+  var radius = tolerance, fine_rays = List<Entry<Ray>>()
   for index, segment in segments {
     if not is_fine[index] { continue }
-    fine_tips.extend(tips[2 * index..2 * index + 2])
+    fine_rays.extend(rays[2 * index..2 * index + 2])
     radius = min(radius, segment.length() / 2)
   }
 
-  if fine_tips.is_empty() { return }
-  fine = Grid.new(fine_tips, tolerance)
-  var free = parallel.filter(tips, each => {
+  if fine_rays.is_empty() { return }
+  fine = Grid.new(fine_rays, tolerance)
+  var free = parallel.filter(rays, each => {
     partners[each.value.end] is none
       and (is_fine[segment_of(each.value.end)] or fine.has_near(each.point))
   })
 
-  for junction in crossings.find(segments, free.map(each => each.value.end), sides, tolerance) {
-    pair_up(Grid.new(junction.map(end => tips[end]), tolerance), :straightest, edit partners)
+  for junction in fine_junctions.find(
+    segments,
+    free.map(each => each.value.end),
+    sides,
+    tolerance,
+  ) {
+    pair_up(Grid.new(junction.map(end => rays[end]), tolerance), :straightest, edit partners)
   }
 
   free.retain(each => partners[each.value.end] is none)
@@ -78,45 +83,45 @@ fn join_fine_detail(
   }
 }
 
-fn tip(segments: [Segment], end: End) -> Entry<Tip> {
+fn ray(segments: [Segment], end: End) -> Entry<Ray> {
   point = point_of(segments, end)
   far = point_of(segments, opposite(end))
   circles = F64(far.y - point.y).atan2(F64(far.x - point.x)) / tau
   steps = (circles * F64(1 << 32)).round().to_int() else panic("an angle is finite")
-  Entry { point, value: Tip { end, heading: u32.wrap(steps) } }
+  Entry { point, value: Ray { end, heading: u32.wrap(steps) } }
 }
 
-// How far the knife turns when it arrives at one tip and leaves by the other.
-fn turn(a: Tip, b: Tip) -> Int { Int(i32.wrap(a.heading -% b.heading -% half_circle)).abs() }
+// How far the knife turns when it arrives at one ray and leaves by the other.
+fn turn(a: Ray, b: Ray) -> Int { Int(i32.wrap(a.heading -% b.heading -% half_circle)).abs() }
 
 // Lower is better. The end's number settles ties, so no two partners rank the same.
-fn Preference.rank(self, tip: Entry<Tip>, partner: Entry<Tip>) -> (i128, i128, End) {
-  angle = i128(turn(tip.value, partner.value))
-  gap = squared_distance(tip.point, partner.point)
+fn Preference.rank(self, ray: Entry<Ray>, partner: Entry<Ray>) -> (i128, i128, End) {
+  angle = i128(turn(ray.value, partner.value))
+  gap = squared_distance(ray.point, partner.point)
   match self {
     :nearest => (gap, angle, partner.value.end)
     :straightest => (angle, gap, partner.value.end)
   }
 }
 
-// Returns the slot of the best tip that isn't taken. A segment is never joined to itself.
-fn best_partner(grid: Grid<Tip>, preference: Preference, is_taken: [Bool], slot: Int) -> u32? {
-  tip = grid.entries[slot]
+// Returns the slot of the best ray that isn't taken. A segment is never joined to itself.
+fn best_partner(grid: Grid<Ray>, preference: Preference, is_taken: [Bool], slot: Int) -> u32? {
+  ray = grid.entries[slot]
   var best: u32? = none, best_rank = (i128.max_value(), i128.max_value(), End.max_value())
-  grid.each_near(tip.point, other => {
+  grid.each_near(ray.point, other => {
     candidate = grid.entries[other]
-    if is_taken[other] or segment_of(candidate.value.end) == segment_of(tip.value.end) { return }
-    rank = preference.rank(tip, candidate)
+    if is_taken[other] or segment_of(candidate.value.end) == segment_of(ray.value.end) { return }
+    rank = preference.rank(ray, candidate)
     if rank < best_rank { (best, best_rank) = (u32(other), rank) }
   })
 
   best
 }
 
-// Joins the tips best pair first, without listing the pairs, which a crowded junction has too many
-// of. Following each tip to its favorite leads to ever better pairs, and so to two tips that favor
+// Joins the rays best pair first, without listing the pairs, which a crowded junction has too many
+// of. Following each ray to its favorite leads to ever better pairs, and so to two rays that favor
 // each other. No better pair could claim either of those, so they can be joined at once.
-fn pair_up(grid: Grid<Tip>, preference: Preference, edit partners: [End?]) {
+fn pair_up(grid: Grid<Ray>, preference: Preference, edit partners: [End?]) {
   var is_taken = List.filled(grid.entries.size, false)
   var favorites =
     parallel.filled_by(is_taken.size, slot => best_partner(grid, preference, is_taken, slot))

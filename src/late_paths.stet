@@ -7,7 +7,7 @@ import ./geometry { Point, Segment }
 import ./plan { Nest }
 import ./rules { entries_of, stands_clear_inside }
 import ./sheet { Sheet }
-import ./strokes { Stroke }
+import ./contours { Contour }
 import ./unclear { Members }
 
 pub spec fn could_be_inside(inner: Extent, outer: Extent) -> Bool {
@@ -15,7 +15,7 @@ pub spec fn could_be_inside(inner: Extent, outer: Extent) -> Bool {
 }
 
 // A path, and its position among the cuts.
-data Turn { time: Size, octagon: Extent }
+data TimedPath { time: Size, octagon: Extent }
 
 // A path, and those that are inside it but come after it, by their positions.
 pub data Overtaking { outer: Size, inners: List<Size> }
@@ -25,7 +25,7 @@ pub trait Inside {
   spec holds(self, inner: Cut, outer: Cut, sheet: Sheet) -> Bool
 
   // The test that runs, with the outer path loaded.
-  may_hold(self, inner: Cut, outline: Stroke, sheet: Sheet) -> Bool
+  may_hold(self, inner: Cut, outline: Contour, sheet: Sheet) -> Bool
     proved require outline.is_on(sheet)
     claim result or every outer: Cut {
       entries_of(outer) != outline.entries or not @holds(inner, outer, sheet)
@@ -53,7 +53,7 @@ pub fn find(
     }
   }
 
-  late = late_turns(octagons, is_inner, is_outer)
+  late = late_ones(octagons, is_inner, is_outer)
   if late.is_empty() { return [] }
   find_among(late, in_columns(octagons, is_outer), inside, cuts, sheet)
 }
@@ -63,23 +63,23 @@ pub spec fn lists(found: [Overtaking], inner: Int, outer: Int) -> Bool {
 }
 
 // The inner paths that come after an outer one that's due later.
-fn late_turns(octagons: [Extent], is_inner: [Bool], is_outer: [Bool]) -> List<Turn> {
+fn late_ones(octagons: [Extent], is_inner: [Bool], is_outer: [Bool]) -> List<TimedPath> {
   proved require is_inner.size == octagons.size, is_outer.size == octagons.size
   claim every later in 0..octagons.size {
     every earlier in 0..later {
       if is_inner[later] and is_outer[earlier] and octagons[later].due() < octagons[earlier].due() {
-        result.has(Turn { time: later, octagon: octagons[later] })
+        result.has(TimedPath { time: later, octagon: octagons[later] })
       }
     }
   }
 
-  var late = List<Turn>(), latest = Int.min_value()
+  var late = List<TimedPath>(), latest = Int.min_value()
   for time, octagon in octagons {
     invariant every earlier in 0..time {
       not is_outer[earlier] or octagons[earlier].due() <= latest
     }
 
-    if is_inner[time] and octagon.due() < latest { late.push(Turn { time, octagon }) }
+    if is_inner[time] and octagon.due() < latest { late.push(TimedPath { time, octagon }) }
     if is_outer[time] { latest = max(latest, octagon.due()) }
   }
 
@@ -87,27 +87,27 @@ fn late_turns(octagons: [Extent], is_inner: [Bool], is_outer: [Bool]) -> List<Tu
 }
 
 // The outer paths, sorted so that those which are close in the list are close on the sheet.
-fn in_columns(octagons: [Extent], is_outer: [Bool]) -> List<Turn> {
+fn in_columns(octagons: [Extent], is_outer: [Bool]) -> List<TimedPath> {
   proved require is_outer.size == octagons.size
   claim every time, octagon in octagons {
-    if is_outer[time] { result.has(Turn { time, octagon }) }
+    if is_outer[time] { result.has(TimedPath { time, octagon }) }
   }
 
-  var outers = List<Turn>()
+  var outers = List<TimedPath>()
   for time, octagon in octagons {
-    if is_outer[time] { outers.push(Turn { time, octagon }) }
+    if is_outer[time] { outers.push(TimedPath { time, octagon }) }
   }
 
-  lefts = outers.map(turn => turn.octagon.x.low).sorted()
+  lefts = outers.map(path => path.octagon.x.low).sorted()
   bits = outers.size.bit_width() / 2
   outers.sorted_by(
-    turn => (lefts.partition_point(left => left < turn.octagon.x.low) >> bits, turn.octagon.y.low)
+    path => (lefts.partition_point(left => left < path.octagon.x.low) >> bits, path.octagon.y.low)
   )
 }
 
 spec fn is_overtaken(
-  inner: Turn,
-  outer: Turn,
+  inner: TimedPath,
+  outer: TimedPath,
   inside: any Inside,
   cuts: [Cut],
   sheet: Sheet,
@@ -119,8 +119,8 @@ spec fn is_overtaken(
 
 // Halves the outer paths, and keeps only the inner ones that could be late for each half.
 fn find_among(
-  inners: [Turn],
-  outers: [Turn],
+  inners: [TimedPath],
+  outers: [TimedPath],
   inside: any Inside,
   cuts: [Cut],
   sheet: Sheet,
@@ -150,21 +150,21 @@ fn find_among(
 }
 
 // The earliest time, and an octagon around them all.
-fn bounds_of(turns: [Turn]) -> (Size, Extent) {
-  require not turns.is_empty()
-  claim every turn in turns { result.0 <= turn.time and turn.octagon.fits_in(result.1) }
+fn bounds_of(paths: [TimedPath]) -> (Size, Extent) {
+  require not paths.is_empty()
+  claim every path in paths { result.0 <= path.time and path.octagon.fits_in(result.1) }
 
-  var first = turns[0].time, whole = turns[0].octagon
-  for turn in turns {
-    first = min(first, turn.time)
-    whole.include_all(turn.octagon)
+  var first = paths[0].time, whole = paths[0].octagon
+  for path in paths {
+    first = min(first, path.time)
+    whole.include_all(path.octagon)
   }
 
   (first, whole)
 }
 
 fn times_inside(
-  inners: [Turn],
+  inners: [TimedPath],
   outer: Cut,
   inside: any Inside,
   cuts: [Cut],
@@ -176,7 +176,7 @@ fn times_inside(
     }
   }
 
-  outline = Stroke.new(outer, sheet)
+  outline = Contour.new(outer, sheet)
   var times = List<Size>()
   for inner in inners {
     if inside.may_hold(cuts[inner.time], outline, sheet) { times.push(inner.time) }

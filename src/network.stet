@@ -5,7 +5,7 @@ import ./cuts { Cut, MeasuredCut }
 import ./ends { End, opposite, segment_of }
 import ./extents { Extent }
 import ./geometry { Point, Tolerance, distance, signed_area }
-import ./meetings { Tip }
+import ./nodes { StopEnd, label_stops }
 import ./sheet { Sheet }
 
 // A path is only taken to run on around a sliver this short, so that whole letters needn't be
@@ -31,19 +31,19 @@ pub data Network {
 // Returns none if there's no junction. `tangled_ends` is as in `Joined`.
 pub fn Network.of(paths: [MeasuredCut], sheet: Sheet, tangled_ends: Set<End>?) -> Network? {
   if tangled_ends is some(ends) and ends.is_empty() { return none }
-  var tips = List<(End, u32)>(), offsets = List<Size>(), firsts: List<Size> = [0]
+  var stop_ends = List<(End, u32)>(), offsets = List<Size>(), firsts: List<Size> = [0]
   for measured in paths {
-    add_stops(measured.cut, tangled_ends, edit offsets, edit tips)
+    add_stops(measured.cut, tangled_ends, edit offsets, edit stop_ends)
     firsts.push(offsets.size)
   }
 
   tolerance = sheet.tiles.tolerance
-  loaded = parallel.map(tips, ((end, stop)) => {
+  loaded = parallel.map(stop_ends, ((end, stop)) => {
     segment = sheet.segment_from(end)
-    Tip { point: segment.from, slack: segment.slack(tolerance), stop }
+    StopEnd { point: segment.from, slack: segment.slack(tolerance), stop }
   })
 
-  nodes = meetings.labels(loaded, offsets.size, tolerance)
+  nodes = label_stops(loaded, offsets.size, tolerance)
   var visits = List.filled(nodes.size, 0)
   for node in nodes { visits[node] += 1 }
   if visits.all(count => count == 1) { return none }
@@ -101,20 +101,20 @@ pub fn Network.route(self, arms: [Arm], sheet: Sheet) -> List<Point> {
 }
 
 // A stop is a path's start or open end, or a join that may be at a junction. `offsets` gets how
-// many scraps come before each, and `tips` its ends, with its position in `offsets`.
+// many scraps come before each, and `stop_ends` its ends, with its position in `offsets`.
 fn add_stops(
   cut: Cut,
   tangled_ends: Set<End>?,
   edit offsets: List<Size>,
-  edit tips: List<(End, u32)>,
+  edit stop_ends: List<(End, u32)>,
 ) {
   var done = 0, last: End? = if cut.is_closed { cut.finish() } else { none }
   for run in cut.runs {
     for index in 0..if tangled_ends is none { run.size } else { 1 } {
       if done + index > 0 and tangled_ends is some(ends) and not ends.has(run[index]) { continue }
       before = if index == 0 { last } else { opposite(run[index - 1]) }
-      if before is some(end) { tips.push((end, u32(offsets.size))) }
-      tips.push((run[index], u32(offsets.size)))
+      if before is some(end) { stop_ends.push((end, u32(offsets.size))) }
+      stop_ends.push((run[index], u32(offsets.size)))
       offsets.push(done + index)
     }
 
@@ -123,7 +123,7 @@ fn add_stops(
   }
 
   if not cut.is_closed {
-    tips.push((cut.finish(), u32(offsets.size)))
+    stop_ends.push((cut.finish(), u32(offsets.size)))
     offsets.push(done)
   }
 }

@@ -36,35 +36,35 @@ pub fn Octagons.put(edit self, number: Size, extent: Extent?) {
 }
 
 pub fn Octagons.inside(self, outer: Extent, margin: Size) -> List<Size> {
-  var search = Search.new(outer, margin)
-  @go_on(edit search, @numbers.size)
+  var query = Query.new(outer, margin)
+  @go_on(edit query, @numbers.size)
 }
 
 // A search for the octagons that fit in one, which can be stopped and taken up again. Each bit of
 // `flips` says which child is tried first at one depth.
-pub type Search { outer: Extent, margin: Size, flips: u64, waiting: List<Size> = [1] }
+pub type Query { outer: Extent, margin: Size, flips: u64, waiting: List<Size> = [1] }
 
-pub fn Search.new(outer: Extent, margin: Size, flips: u64 = 0) -> Search {
-  Search { outer, margin, flips }
+pub fn Query.new(outer: Extent, margin: Size, flips: u64 = 0) -> Query {
+  Query { outer, margin, flips }
 }
 
-pub fn Search.is_over(self) -> Bool { @waiting.is_empty() }
+pub fn Query.is_over(self) -> Bool { @waiting.is_empty() }
 
 // Returns up to `limit` more.
-pub fn Octagons.go_on(self, edit search: Search, limit: Size) -> List<Size> {
+pub fn Octagons.go_on(self, edit query: Query, limit: Size) -> List<Size> {
   var found = List<Size>()
   first_leaf = @overlaps.size / 2
-  while found.size < limit and search.waiting.pop() is some(node) {
+  while found.size < limit and query.waiting.pop() is some(node) {
     if @overlaps[node] is not some(overlap)
-        or not overlap.nearly_fits_in(search.outer, search.margin) {
+        or not overlap.nearly_fits_in(query.outer, query.margin) {
       continue
     }
 
     if node >= first_leaf {
       found.push(@numbers[node - first_leaf])
     } else {
-      child = 2 * node + Int((search.flips >> node.bit_width()) & 1)
-      search.waiting.extend([child, child ^ 1])
+      child = 2 * node + Int((query.flips >> node.bit_width()) & 1)
+      query.waiting.extend([child, child ^ 1])
     }
   }
 

@@ -8,7 +8,7 @@ import ./late_paths { Inside, Overtaking, could_be_inside }
 import ./plan { Nest }
 import ./rules { entries_of, stands_clear_inside }
 import ./sheet { Sheet }
-import ./strokes { Stroke }
+import ./contours { Contour }
 import ./unclear { Members }
 
 // It works out for itself what they're inside, so it catches a shape that the nests leave out.
@@ -37,13 +37,13 @@ Clear is Inside {
     rules.is_inside(inner, outer, sheet)
   }
 
-  fn may_hold(self, inner: Cut, outline: Stroke, sheet: Sheet) -> Bool {
+  fn may_hold(self, inner: Cut, outline: Contour, sheet: Sheet) -> Bool {
     is_inside(inner, outline, sheet)
   }
 }
 
 // A path that doesn't touch the outline is inside it if any of its points is.
-fn is_inside(cut: Cut, outline: Stroke, sheet: Sheet) -> Bool {
+fn is_inside(cut: Cut, outline: Contour, sheet: Sheet) -> Bool {
   proved require outline.is_on(sheet)
   claim result
     or entries_of(cut)

@@ -4,7 +4,7 @@ import ./discards { Discard }
 import ./ends { End, no_end, opposite, reverse_chain, segment_of }
 import ./extents { Extent }
 import ./geometry { Point }
-import ./junctions { Joint }
+import ./shortcuts { Joint }
 import ./sheet { Scrap, Sheet }
 
 pub data Run {
@@ -59,8 +59,12 @@ pub fn Stitched.drop(edit self, sheet: Sheet, run: Size, original: Scrap) {
 }
 
 // The end of the sheet that an end of a run is.
-pub fn end_of(runs: [Run], tip: End) -> End {
-  if tip % 2 == 0 { runs[segment_of(tip)].start() } else { runs[segment_of(tip)].finish() }
+pub fn end_of(runs: [Run], run_end: End) -> End {
+  if run_end % 2 == 0 {
+    runs[segment_of(run_end)].start()
+  } else {
+    runs[segment_of(run_end)].finish()
+  }
 }
 
 // `chain` numbers its ends by their positions in `scraps`, which is in the order of the input,

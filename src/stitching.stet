@@ -6,7 +6,7 @@ import cpu/simd512
 import ./discards { Discard, Why }
 import ./ends { End, each_chain, opposite, segment_of }
 import ./geometry { Point }
-import ./junctions { Junctions, Role }
+import ./shortcuts { Shortcuts, Role }
 import ./runs { Joined, Run, Stitched, end_of }
 import ./sheet { Scrap, Sheet }
 import ./sweep { TooDense }
@@ -55,8 +55,8 @@ fn stitch(sheet: Sheet) -> Stitched {
 
   stitch_borders(sheet, edit all)
   check_tangled(all.tangled, sheet)
-  for tip, joint in all.joints {
-    if joint.is_undecided() { all.tangled_ends.add(end_of(all.runs, u32(tip))) }
+  for run_end, joint in all.joints {
+    if joint.is_undecided() { all.tangled_ends.add(end_of(all.runs, u32(run_end))) }
   }
 
   tangles.settle_rest(sheet, edit all)
@@ -71,24 +71,24 @@ fn stitch_bin(sheet: Sheet, bin: Bin) -> Stitched {
   var stitched = Stitched { discards: [[]] }
   (scraps, points) = load_bin(sheet, bin, edit stitched.discards[0])
   if scraps.is_empty() { return stitched }
-  junctions =
-    Junctions.settle(points, roles_of(points, scraps.size, sheet.tiles), sheet.tiles.tolerance)
-  stitched.discards[0].reserve_exact(junctions.doubles.size)
-  for double in junctions.doubles {
+  shortcuts =
+    Shortcuts.settle(points, roles_of(points, scraps.size, sheet.tiles), sheet.tiles.tolerance)
+  stitched.discards[0].reserve_exact(shortcuts.doubles.size)
+  for double in shortcuts.doubles {
     why = Why.double_of(scraps[double.original])
     stitched.discards[0].push(Discard { scrap: scraps[double.repeat], why })
   }
 
   var scratch = List<Point>()
-  repeats = junctions.doubles.map(double => double.repeat)
-  each_chain(junctions.partners[..2 * scraps.size], repeats, (chain, is_loop) => {
+  repeats = shortcuts.doubles.map(double => double.repeat)
+  each_chain(shortcuts.partners[..2 * scraps.size], repeats, (chain, is_loop) => {
     start = u32(stitched.joints.size)
     if is_loop {
       stitched.joints.extend([:to(start + 1), :to(start)])
     } else {
-      for tip in [chain[0], opposite(chain[chain.size - 1])] {
-        stitched.joints.push(junctions.joint(tip))
-        stitched.tangled += Int(junctions.is_tangled(tip))
+      for run_end in [chain[0], opposite(chain[chain.size - 1])] {
+        stitched.joints.push(shortcuts.joint(run_end))
+        stitched.tangled += Int(shortcuts.is_tangled(run_end))
       }
     }
 
@@ -141,22 +141,22 @@ simd fn roles_of(points: [Point], own_count: Size, tiles: Tiles) -> List<Role> {
   roles
 }
 
-// A scrap that has an undecided end. `tips` has the end of a run that each of its ends is, if that
-// one is undecided.
-data Border { scrap: Scrap, line: Int, tips: [End?; 2] }
+// A scrap that has an undecided end. `run_ends` has the end of a run that each of its ends is, if
+// that one is undecided.
+data Border { scrap: Scrap, line: Int, run_ends: [End?; 2] }
 
 fn stitch_borders(sheet: Sheet, edit all: Stitched) {
-  ends = parallel.filled_by(all.joints.size, tip => end_of(all.runs, u32(tip)))
+  ends = parallel.filled_by(all.joints.size, run_end => end_of(all.runs, u32(run_end)))
   var borders = List<Border>()
   for number, joint in all.joints {
     if not joint.is_undecided() { continue }
-    tip = u32(number)
-    end = ends[tip]
+    run_end = u32(number)
+    end = ends[run_end]
     if borders.last() is not some(last) or last.scrap != end / 2 {
-      borders.push(Border { scrap: end / 2, line: 0, tips: [none, none] })
+      borders.push(Border { scrap: end / 2, line: 0, run_ends: [none, none] })
     }
 
-    borders[borders.size - 1].tips[end % 2] = tip
+    borders[borders.size - 1].run_ends[end % 2] = run_end
   }
 
   borders.parallel_each((_, edit border) => { border.line = sheet.line(border.scrap) })
@@ -166,22 +166,22 @@ fn stitch_borders(sheet: Sheet, edit all: Stitched) {
   for index, border in borders {
     points.push(segments[index].from)
     points.push(segments[index].to)
-    for tip in border.tips {
-      roles.push(match tip {
+    for run_end in border.run_ends {
+      roles.push(match run_end {
         none => Role.absent
         some(end) => if all.joints[end] == :doubled { :doubled } else { :inner }
       })
     }
   }
 
-  settled = Junctions.settle(points, roles, sheet.tiles.tolerance)
+  settled = Shortcuts.settle(points, roles, sheet.tiles.tolerance)
   all.tangled = 0
   for end in 0..points.size {
-    tip = borders[end / 2].tips[end % 2] else continue
+    run_end = borders[end / 2].run_ends[end % 2] else continue
     joint = settled.joint(u32(end))
     all.tangled += Int(settled.is_tangled(u32(end)))
-    all.joints[tip] = if joint is :to(other) {
-      :to(borders[other / 2].tips[other % 2] else panic("an end that's absent isn't joined"))
+    all.joints[run_end] = if joint is :to(other) {
+      :to(borders[other / 2].run_ends[other % 2] else panic("an end that's absent isn't joined"))
     } else {
       joint
     }
@@ -189,7 +189,7 @@ fn stitch_borders(sheet: Sheet, edit all: Stitched) {
 
   for double in settled.doubles {
     repeat = borders[double.repeat]
-    run = segment_of(repeat.tips[0] else panic("both ends of a twin are undecided"))
+    run = segment_of(repeat.run_ends[0] else panic("both ends of a twin are undecided"))
     all.drop(sheet, run, borders[double.original].scrap)
   }
 }

@@ -10,7 +10,7 @@ import ./runs { Joined, Run, Stitched, end_of, on_sheet }
 import ./sheet { Scrap, Sheet }
 import ./sweep
 
-// How many plain joins along a strand are looked at first. Twins nearly always part or merge by
+// How many plain joins along a thread are looked at first. Twins nearly always part or merge by
 // then.
 const usual_depth = 3
 
@@ -69,15 +69,15 @@ pub fn join_all(sheet: Sheet) -> Joined {
 
 // Runs that are joined already, and whose two ends, or one of them, are undecided. `legs` has the
 // end at which each run is entered.
-data Strand { legs: List<End> }
+data Thread { legs: List<End> }
 
-fn Strand.tips(self) -> [End; 2] { [@legs[0], opposite(@legs[@legs.size - 1])] }
+fn Thread.run_ends(self) -> [End; 2] { [@legs[0], opposite(@legs[@legs.size - 1])] }
 
 // What the full rules decide about one tangle: the partner of each undecided end of a run, and the
 // runs that are copies, each with its original.
 data Verdict { partners: List<(End, End?)> = [], copies: List<(Size, Scrap)> = [] }
 
-// Decides the ends that are left. A tangle is a set of strands whose undecided ends reach each
+// Decides the ends that are left. A tangle is a set of threads whose undecided ends reach each
 // other. The rules never look from one tangle into another, so each can have a core of its own.
 pub fn settle_rest(sheet: Sheet, edit all: Stitched) {
   tangles = find_tangles(sheet, all)
@@ -86,8 +86,8 @@ pub fn settle_rest(sheet: Sheet, edit all: Stitched) {
   }
 
   for verdict in parallel.map(tangles, tangle => judge(sheet, all, tangle)) {
-    for (tip, partner) in verdict.partners {
-      all.joints[tip] = if partner is some(other) { :to(other) } else { :open }
+    for (run_end, partner) in verdict.partners {
+      all.joints[run_end] = if partner is some(other) { :to(other) } else { :open }
     }
 
     for (run, original) in verdict.copies { all.drop(sheet, run, original) }
@@ -104,17 +104,17 @@ fn copy_of(scrap: Scrap, discards: [Discard]) -> Scrap? {
   if original_of(discard) == scrap { discard.scrap } else { none }
 }
 
-fn find_tangles(sheet: Sheet, all: Stitched) -> List<List<Strand>> {
-  var strands = List<Strand>(), points = List<Point>(), owners = List<Size>()
+fn find_tangles(sheet: Sheet, all: Stitched) -> List<List<Thread>> {
+  var threads = List<Thread>(), points = List<Point>(), owners = List<Size>()
   each_chain(all.partners(), [], (legs, _) => {
     count = points.size
-    for tip in [legs[0], opposite(legs[legs.size - 1])] {
-      if not all.joints[tip].is_undecided() { continue }
-      points.push(sheet.point(end_of(all.runs, tip)))
-      owners.push(strands.size)
+    for run_end in [legs[0], opposite(legs[legs.size - 1])] {
+      if not all.joints[run_end].is_undecided() { continue }
+      points.push(sheet.point(end_of(all.runs, run_end)))
+      owners.push(threads.size)
     }
 
-    if points.size > count { strands.push(Strand { legs: copy legs }) }
+    if points.size > count { threads.push(Thread { legs: copy legs }) }
   })
 
   var sets = graph.UnionFind.new()
@@ -122,32 +122,32 @@ fn find_tangles(sheet: Sheet, all: Stitched) -> List<List<Strand>> {
     _ = sets.union(owners[a], owners[b])
   })
 
-  var tangles = List.filled(strands.size, List<Strand>())
-  labels = sets.labels(strands.size)
-  for index, strand in take strands { tangles[labels[index]].push(strand) }
+  var tangles = List.filled(threads.size, List<Thread>())
+  labels = sets.labels(threads.size)
+  for index, thread in take threads { tangles[labels[index]].push(thread) }
   tangles.into_filtered(tangle => not tangle.is_empty())
 }
 
-fn judge(sheet: Sheet, all: Stitched, tangle: [Strand]) -> Verdict {
-  var tips = Map<End, End>(), has_twins = false
-  for strand in tangle {
-    for tip in strand.tips() {
-      if all.joints[tip].is_undecided() { tips[end_of(all.runs, tip)] = tip }
-      if all.joints[tip] == :twinned { has_twins = true }
+fn judge(sheet: Sheet, all: Stitched, tangle: [Thread]) -> Verdict {
+  var run_ends = Map<End, End>(), has_twins = false
+  for thread in tangle {
+    for run_end in thread.run_ends() {
+      if all.joints[run_end].is_undecided() { run_ends[end_of(all.runs, run_end)] = run_end }
+      if all.joints[run_end] == :twinned { has_twins = true }
     }
   }
 
   // Twins are followed along their strokes. Without them, only the ends themselves matter.
   for depth in [usual_depth, Int.max_value()] {
-    var excerpt = Excerpt { scraps: tips.map((end, _) => end / 2) }
+    var excerpt = Excerpt { scraps: run_ends.map((end, _) => end / 2) }
     if has_twins {
-      for strand in tangle { excerpt.add_strand(sheet, all, strand, depth) }
+      for thread in tangle { excerpt.add_thread(sheet, all, thread, depth) }
     }
 
-    if excerpt.untangle(sheet) is some(untangled) { return verdict_on(tips, untangled) }
+    if excerpt.untangle(sheet) is some(untangled) { return verdict_on(run_ends, untangled) }
   }
 
-  panic("whole strands aren't cut off")
+  panic("whole threads aren't cut off")
 }
 
 // Some scraps in any order, and the ends where their strokes go on without them.
@@ -159,14 +159,14 @@ fn Excerpt.untangle(take self, sheet: Sheet) -> Untangled? {
   untangle(sheet, @scraps, @cut_off)
 }
 
-// Adds the strand's scraps and their copies, as far as `depth` plain joins from each undecided end.
-fn Excerpt.add_strand(edit self, sheet: Sheet, all: Stitched, strand: Strand, depth: Int) {
-  [first, last] = strand.tips()
-  backward = strand.legs.reversed().map(leg => opposite(leg))
+// Adds the thread's scraps and their copies, as far as `depth` plain joins from each undecided end.
+fn Excerpt.add_thread(edit self, sheet: Sheet, all: Stitched, thread: Thread, depth: Int) {
+  [first, last] = thread.run_ends()
+  backward = thread.legs.reversed().map(leg => opposite(leg))
   var ahead: (Int, End?) = (0, none), behind = ahead
-  if all.joints[first].is_undecided() { ahead = @add_from(sheet, all, strand.legs, depth) }
+  if all.joints[first].is_undecided() { ahead = @add_from(sheet, all, thread.legs, depth) }
   if all.joints[last].is_undecided() { behind = @add_from(sheet, all, backward, depth) }
-  if ahead.0 + behind.0 >= strand.legs.sum(leg => all.runs[segment_of(leg)].entries.size) { return }
+  if ahead.0 + behind.0 >= thread.legs.sum(leg => all.runs[segment_of(leg)].entries.size) { return }
   for frontier in [ahead.1, behind.1] {
     if frontier is some(end) { @cut_off.push(end) }
   }
@@ -208,22 +208,23 @@ fn Excerpt.add_from(
   (count, none)
 }
 
-// `tips` has the end of a run that each undecided end of the sheet is.
-fn verdict_on(tips: Map<End, End>, untangled: Untangled) -> Verdict {
+// `run_ends` has the end of a run that each undecided end of the sheet is.
+fn verdict_on(run_ends: Map<End, End>, untangled: Untangled) -> Verdict {
   var verdict = Verdict {}
   for end, partner in untangled.partners {
-    tip = tips.get(on_sheet(untangled.kept, u32(end))) else continue
-    other_tip = partner.map(other => {
-      tips.get(on_sheet(untangled.kept, other)) else panic("only undecided ends reach each other")
+    run_end = run_ends.get(on_sheet(untangled.kept, u32(end))) else continue
+    other_run_end = partner.map(other => {
+      run_ends.get(on_sheet(untangled.kept, other))
+        else panic("only undecided ends reach each other")
     })
 
-    verdict.partners.push((tip, other_tip))
+    verdict.partners.push((run_end, other_run_end))
   }
 
   for discard in untangled.discards {
-    tip = tips.get(2 * discard.scrap) else continue
+    run_end = run_ends.get(2 * discard.scrap) else continue
     :double_of(original) = discard.why else panic("every scrap in a run has a length")
-    verdict.copies.push((segment_of(tip), original))
+    verdict.copies.push((segment_of(run_end), original))
   }
 
   verdict

@@ -10,7 +10,7 @@ import ./enclosed { is_enclosed }
 import ./extents { Extent }
 import ./plan { Order }
 import ./sheet { Sheet }
-import ./strokes { Stroke }
+import ./contours { Contour }
 
 // The positions of two cuts. The earlier is closed, since an open one covers nothing.
 data Tie { earlier: Size, later: Size }
@@ -63,7 +63,7 @@ fn in_nearest_order(cuts: [Cut], octagons: [Extent], may_wait: [Bool], sheet: Sh
   for group in hashed.chunks_by(((hash, _)) => hash) {
     for n, (_, earlier) in group[..group.size - 1] {
       if not cuts[earlier].is_closed { continue }
-      outline = Stroke.new(cuts[earlier], sheet)
+      outline = Contour.new(cuts[earlier], sheet)
       for (_, later) in group[n + 1..] {
         if octagons[later] == octagons[earlier] and is_enclosed(cuts[later], outline, sheet) {
           ties.push(Tie { earlier, later })

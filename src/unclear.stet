@@ -5,7 +5,7 @@ import ./octagons { Octagons }
 import ./plan { Nest }
 import ./rules { is_of_outer_shape, runs_into }
 import ./sheet { Scrap, Sheet }
-import ./strokes { Stroke }
+import ./contours { Contour }
 
 // A scrap of a nest's outer shape, by the positions of both.
 data Member { nest: Size, position: Size }
@@ -93,7 +93,7 @@ fn shapes_into(cut: Cut, nests: [Nest], members: Members, sheet: Sheet) -> (Size
   claim result.0 <= nests.count(nest => runs_into(nest, cut, sheet))
   claim are_of_shapes_into(result.1, cut, nests, sheet)
 
-  outline = Stroke.new(cut, sheet)
+  outline = Contour.new(cut, sheet)
   own = Set.of(outline.entries.map(entry => entry / 2))
   var count = 0, found = Set<Scrap>(), passed = 0
   for (number, positions) in members.near(outline.extent, sheet.tiles.tolerance) {

@@ -79,7 +79,7 @@ pub fn Placement.after(self, inner: Placement) -> Placement {
 }
 
 // The most that it multiplies any length by.
-pub fn Placement.stretch(self) -> F64 {
+pub fn Placement.max_scale(self) -> F64 {
   ((@across.x + @up.y).hypot(@across.y - @up.x) + (@across.x - @up.y).hypot(@across.y + @up.x))
     / 2.0
 }

@@ -34,7 +34,7 @@ pub fn Arc.is_whole(self) -> Bool { @sweep == 1.0 }
 pub fn Bow.of_arc(arc: Arc) -> Bow {
   start = arc.corner(0, 1)
   end = if arc.is_whole() { start } else { arc.corner(1, 1) }
-  Bow { start, end, radius: arc.frame.stretch(), sweep: arc.sweep, course: :arc(arc) }
+  Bow { start, end, radius: arc.frame.max_scale(), sweep: arc.sweep, course: :arc(arc) }
 }
 
 // Returns none if the side is so nearly straight that any copy is one piece too.
@@ -43,13 +43,13 @@ pub fn Bow.of_side(from: Vertex, to: Vector, placement: Placement) -> Bow? {
   sweep = 4.0 * bulge.atan() / tau
   is_straight = chord.length() == 0.0
     or (sweep <= 0.25
-      and chord.length() * bulge / 2.0 * placement.stretch() <= max_error - 2.0 * max_noise)
+      and chord.length() * bulge / 2.0 * placement.max_scale() <= max_error - 2.0 * max_noise)
   if is_straight { return none }
   diameter = chord.times((bulge + 1.0 / bulge) / 2.0)
   Bow {
     start: placement.point(from.point),
     end: placement.point(to),
-    radius: diameter.length() / 2.0 * placement.stretch(),
+    radius: diameter.length() / 2.0 * placement.max_scale(),
     sweep,
     course: :bulge(Bulge { from, placement, sweep, diameter }),
   }

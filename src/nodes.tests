@@ -4,19 +4,19 @@ test "the labels are those of trying every pair" (
   spots: List<(i8, i8, SmallTolerance)>,
   tolerance: SmallTolerance,
 ) {
-  tips = List.filled_by(spots.size, n => {
+  ends = List.filled_by(spots.size, n => {
     (x, y, slack) = spots[n]
-    Tip { point: Point { x: x / 2, y: y / 2 }, slack: min(slack, tolerance), stop: u32(n / 2) }
+    StopEnd { point: Point { x: x / 2, y: y / 2 }, slack: min(slack, tolerance), stop: u32(n / 2) }
   })
 
   var sets = graph.UnionFind.new()
-  for a in tips {
-    for b in tips {
+  for a in ends {
+    for b in ends {
       if squared(a.point, b.point) <= max(a.slack, b.slack).pow(2) {
         _ = sets.union(a.stop, b.stop)
       }
     }
   }
 
-  expect labels(tips, tips.size, tolerance) == sets.labels(tips.size)
+  expect label_stops(ends, ends.size, tolerance) == sets.labels(ends.size)
 }

@@ -1,4 +1,4 @@
-// A path, loaded so that the audit can ask what it winds around and what touches it. An open one is
+// A path, loaded so that a check can ask what it winds around and what touches it. An open one is
 // closed by a straight line.
 import ./cuts { Cut }
 import ./ends { End }
@@ -7,26 +7,26 @@ import ./geometry { Point, Segment, Tolerance }
 import ./rules
 import ./sheet { Sheet }
 
-// A question only looks into the stretches of this many scraps that it's near.
-const stretch_size = 512
+// A question only looks into the sections of this many scraps that it's near.
+const section_size = 512
 
-pub type Stroke {
+pub type Contour {
   pub readonly entries: List<End>,
   pub readonly extent: Extent,
   // Both ends of each scrap, and then the first again.
   route: List<Point>,
-  // Each stretch's octagon, which includes the bridge to the next.
-  stretches: List<Extent>,
+  // Each section's octagon, which includes the bridge to the next.
+  sections: List<Extent>,
 }
   claim @route.size == 2 * @entries.size + 1
-    and @stretches.size == @entries.size.ceil_div(stretch_size)
-  claim every number, extent in @stretches {
-    every n in 2 * stretch_size * number..min(2 * stretch_size * (number + 1) + 1, @route.size) {
+    and @sections.size == @entries.size.ceil_div(section_size)
+  claim every number, extent in @sections {
+    every n in 2 * section_size * number..min(2 * section_size * (number + 1) + 1, @route.size) {
       extent.holds(@route[n])
     }
   }
 
-pub spec fn Stroke.is_on(self, sheet: Sheet) -> Bool {
+pub spec fn Contour.is_on(self, sheet: Sheet) -> Bool {
   every n, entry in @entries {
     @route[2 * n] == sheet.position(entry)
       and @route[2 * n + 1] == sheet.far_position(entry)
@@ -34,38 +34,38 @@ pub spec fn Stroke.is_on(self, sheet: Sheet) -> Bool {
   }
 }
 
-pub fn Stroke.new(cut: Cut, sheet: Sheet) -> Stroke {
+pub fn Contour.new(cut: Cut, sheet: Sheet) -> Contour {
   claim result.entries == rules.entries_of(cut) and result.is_on(sheet)
 
   entries = cut.entries()
   var route = List.filled(2 * entries.size, Point { x: 0, y: 0 })
   sheet.load_route(entries, edit route)
   route.push(route[0])
-  stretches =
-    List.filled_by(entries.size.ceil_div(stretch_size), number => stretch_extent(route, number))
-  Stroke { entries, extent: Extent.around_all(stretches), route, stretches }
+  sections =
+    List.filled_by(entries.size.ceil_div(section_size), number => section_extent(route, number))
+  Contour { entries, extent: Extent.around_all(sections), route, sections }
 }
 
-fn stretch_extent(route: [Point], number: Size) -> Extent {
-  claim every n in 2 * stretch_size * number..min(2 * stretch_size * (number + 1) + 1, route.size) {
+fn section_extent(route: [Point], number: Size) -> Extent {
+  claim every n in 2 * section_size * number..min(2 * section_size * (number + 1) + 1, route.size) {
     result.holds(route[n])
   }
 
   Extent.around(
-    route[2 * stretch_size * number..min(2 * stretch_size * (number + 1) + 1, route.size)]
+    route[2 * section_size * number..min(2 * section_size * (number + 1) + 1, route.size)]
   )
 }
 
-pub fn Stroke.winding(self, point: Point, sheet: Sheet) -> Int {
+pub fn Contour.winding(self, point: Point, sheet: Sheet) -> Int {
   proved require @is_on(sheet)
   claim result == rules.winding(point, @entries, sheet)
 
   var total = 0, done = 0
-  for number, extent in @stretches {
-    invariant done == min(stretch_size * number, @entries.size)
+  for number, extent in @sections {
+    invariant done == min(section_size * number, @entries.size)
     invariant total == range_list(0, done).sum(n => rules.passes_at(n, point, @entries, sheet))
 
-    end = min(done + stretch_size, @entries.size)
+    end = min(done + section_size, @entries.size)
     if point.y < extent.y.low or point.y > extent.y.high {
       proof nothing_passes(point, done, end, @entries, sheet)
     } else {
@@ -100,17 +100,17 @@ fn passes(point: Point, from: Point, to: Point) -> Int {
   if from.y < to.y { Int(side > 0) } else { -Int(side < 0) }
 }
 
-pub fn Stroke.has_outside(self, point: Point, sheet: Sheet) -> Bool {
+pub fn Contour.has_outside(self, point: Point, sheet: Sheet) -> Bool {
   proved require @is_on(sheet)
   claim if result { rules.is_outside(point, @entries, sheet) }
 
   if @winding(point, sheet) != 0 { return false }
   (spot, margin) = (Segment { from: point, to: point, line: 0 }, sheet.tiles.tolerance / 2)
   var done = 0
-  for number, extent in @stretches {
-    invariant done == min(stretch_size * number, @entries.size)
+  for number, extent in @sections {
+    invariant done == min(section_size * number, @entries.size)
 
-    end = min(done + stretch_size, @entries.size)
+    end = min(done + section_size, @entries.size)
     if is_near(spot, extent, margin) {
       for n in done..end {
         invariant every k in 0..n { rules.is_off(point, @entries[k], sheet) }
@@ -127,7 +127,7 @@ pub fn Stroke.has_outside(self, point: Point, sheet: Sheet) -> Bool {
 }
 
 // Returns one of the others that touches it. The search only proposes a pair, which is then tested.
-pub fn Stroke.find_touch(self, others: [End], sheet: Sheet) -> End? {
+pub fn Contour.find_touch(self, others: [End], sheet: Sheet) -> End? {
   claim if result is some(other) { others.has(other) and rules.touches(other, @entries, sheet) }
 
   tolerance = sheet.tiles.tolerance
@@ -140,14 +140,14 @@ pub fn Stroke.find_touch(self, others: [End], sheet: Sheet) -> End? {
 }
 
 // Returns the positions of a scrap of its own, and of one of the others.
-fn Stroke.propose_touch(self, others: [Segment], tolerance: Tolerance) -> (Size, Size)? {
-  for number, extent in @stretches {
+fn Contour.propose_touch(self, others: [Segment], tolerance: Tolerance) -> (Size, Size)? {
+  for number, extent in @sections {
     var near = List<(Size, Segment)>()
     for n, other in others {
       if is_near(other, extent, tolerance) { near.push((n, other)) }
     }
 
-    (first, end) = (stretch_size * number, min(stretch_size * (number + 1), @entries.size))
+    (first, end) = (section_size * number, min(section_size * (number + 1), @entries.size))
     if search(@route[2 * first..2 * end], first, near, tolerance) is some(pair) { return pair }
   }
 

@@ -8,11 +8,11 @@ data Settled { joints: List<Joint>, doubles: List<Double>, tangled: Size }
 fn settled(segments: [Segment], tolerance: Tolerance, roles: [Role] = []) -> Settled {
   points = segments.flat_map(segment => [segment.from, segment.to])
   ends = List.filled_by(points.size, end => u32(end))
-  junctions = Junctions.settle(points, ends.map(end => roles.get(end) else :inner), tolerance)
+  shortcuts = Shortcuts.settle(points, ends.map(end => roles.get(end) else :inner), tolerance)
   Settled {
-    joints: ends.map(end => junctions.joint(end)),
-    doubles: junctions.doubles,
-    tangled: ends.count(end => junctions.is_tangled(end)),
+    joints: ends.map(end => shortcuts.joint(end)),
+    doubles: shortcuts.doubles,
+    tangled: ends.count(end => shortcuts.is_tangled(end)),
   }
 }
 

@@ -1,4 +1,4 @@
-// Settles the junctions and the doubles where the full rules can only come out one way, which in
+// Settles the joins and the doubles where the full rules can only come out one way, which in
 // most artwork is nearly all of them. It looks at nothing but the ends within the tolerance.
 //
 // A change to doubles.stet, sides.stet or joins.stet has to keep the reasons given here true.
@@ -82,7 +82,7 @@ inline fn Near.any(self, end: End, test: fn(End) -> Bool) -> Bool {
 inline fn Role.is_whole(self) -> Bool { (self == :inner) | (self == :doubled) }
 
 // Ends are numbered as in ends.stet, and each list but `doubles` has an item for each.
-pub type Junctions {
+pub type Shortcuts {
   points: [Point],
   tolerance: Tolerance,
   roles: List<Role>,
@@ -96,34 +96,34 @@ pub type Junctions {
 
 // The segments that have inner ends have to be in the order of the input, and have a length. Fails
 // if there's a crowd.
-pub fn Junctions.settle(
+pub fn Shortcuts.settle(
   points: [Point],
   take roles: List<Role>,
   tolerance: Tolerance,
-) -> Junctions {
+) -> Shortcuts {
   require roles.size == points.size
 
   if has_crowd(points, Cells.for_radius(tolerance)) { fail TooDense {} }
   var near = Near.new(points.size)
   var twins = List.filled(points.size, u8(0))
   var pairs = find_neighbors(points, roles, tolerance, edit near, edit twins)
-  var junctions = Junctions { points, tolerance, roles, near, twins }
-  pairs.retain(((a, b)) => junctions.is_plain_double(a, b))
+  var shortcuts = Shortcuts { points, tolerance, roles, near, twins }
+  pairs.retain(((a, b)) => shortcuts.is_plain_double(a, b))
   for (original, repeat) in pairs {
-    junctions.drop_end(original, repeat)
-    junctions.drop_end(opposite(original), opposite(repeat))
-    junctions.doubles.push(Double { original: original / 2, repeat: repeat / 2 })
+    shortcuts.drop_end(original, repeat)
+    shortcuts.drop_end(opposite(original), opposite(repeat))
+    shortcuts.doubles.push(Double { original: original / 2, repeat: repeat / 2 })
   }
 
-  junctions.partners = sole_partners(junctions.near, junctions.twins, junctions.roles)
+  shortcuts.partners = sole_partners(shortcuts.near, shortcuts.twins, shortcuts.roles)
   for (_, repeat) in pairs {
-    (junctions.partners[repeat], junctions.partners[opposite(repeat)]) = (opposite(repeat), repeat)
+    (shortcuts.partners[repeat], shortcuts.partners[opposite(repeat)]) = (opposite(repeat), repeat)
   }
 
-  junctions
+  shortcuts
 }
 
-pub fn Junctions.joint(self, end: End) -> Joint {
+pub fn Shortcuts.joint(self, end: End) -> Joint {
   partner = @partners[end]
   if partner == opposite(end) { return :dropped }
   if partner != no_end { return :to(partner) }
@@ -133,7 +133,7 @@ pub fn Junctions.joint(self, end: End) -> Joint {
 
 // Whether an end has a twin or several choices, so that only the full rules are likely to decide
 // it.
-pub fn Junctions.is_tangled(self, end: End) -> Bool {
+pub fn Shortcuts.is_tangled(self, end: End) -> Bool {
   @roles[end].is_whole()
     and (@near.counts[end] > 1 or @twins[end] > 0)
     and @joint(end).is_undecided()
@@ -211,7 +211,7 @@ simd fn sole_partners(near: Near, twins: [u8], roles: [Role]) -> List<End> {
 
 // Whether `doubles.plain_fate` is sure to drop the later of two segments, with these matching ends,
 // as a copy of the earlier.
-fn Junctions.is_plain_double(self, a: End, b: End) -> Bool {
+fn Shortcuts.is_plain_double(self, a: End, b: End) -> Bool {
   (far_a, far_b) = (opposite(a), opposite(b))
   if b == far_a or not @are_alike(a, b) or not @are_alike(far_a, far_b) { return false }
   if @points[a] == @points[b] and @points[far_a] == @points[far_b] { return true }
@@ -228,7 +228,7 @@ fn Junctions.is_plain_double(self, a: End, b: End) -> Bool {
 
 // Whether each is the other's only twin, and they reach the same other ends. So dropping one
 // doesn't separate anything.
-inline fn Junctions.are_alike(self, a: End, b: End) -> Bool {
+inline fn Shortcuts.are_alike(self, a: End, b: End) -> Bool {
   @roles[a] == :inner
     and @roles[b] == :inner
     and @twins[a] == 1
@@ -238,22 +238,22 @@ inline fn Junctions.are_alike(self, a: End, b: End) -> Bool {
     and not @near.any(a, end => end != b and not @near.any(b, other => other == end))
 }
 
-inline fn Junctions.hides_copy(self, end: End) -> Bool {
+inline fn Shortcuts.hides_copy(self, end: End) -> Bool {
   @near.any(end, other => @roles[other] == :doubled)
 }
 
 // Whether the end's segment meets nothing exactly.
-inline fn Junctions.is_own_outline(self, end: End) -> Bool {
+inline fn Shortcuts.is_own_outline(self, end: End) -> Bool {
   not [end, opposite(end)].any(own => @near.any(own, other => @points[other] == @points[own]))
 }
 
 // Whether twins go on into the same piece, without meeting at a tip.
-inline fn Junctions.merge(self, a: End, b: End) -> Bool {
+inline fn Shortcuts.merge(self, a: End, b: End) -> Bool {
   @points[a] != @points[b] and @next(a, b) is some(end) and @next(b, a) == end
 }
 
 // As in `Neighbors.next`, except that it's none for a tie.
-inline fn Junctions.next(self, end: End, twin: End) -> End? {
+inline fn Shortcuts.next(self, end: End, twin: End) -> End? {
   var best: End? = none, least = i128.max_value()
   for index in 0..Int(@near.counts[end]) {
     other = @near.get(end, index)
@@ -267,7 +267,7 @@ inline fn Junctions.next(self, end: End, twin: End) -> End? {
   best
 }
 
-inline fn Junctions.slack(self, end: End) -> Size {
+inline fn Shortcuts.slack(self, end: End) -> Size {
   claim result == min(@tolerance, distance(@points[end], @points[opposite(end)]) / 2)
 
   // Most segments are so long that their length needn't be worked out.
@@ -275,7 +275,7 @@ inline fn Junctions.slack(self, end: End) -> Size {
   Segment { from: @points[end], to: @points[opposite(end)], line: 0 }.slack(@tolerance)
 }
 
-fn Junctions.drop_end(edit self, original: End, repeat: End) {
+fn Shortcuts.drop_end(edit self, original: End, repeat: End) {
   for index in 0..Int(@near.counts[repeat]) { @near.remove(@near.get(repeat, index), repeat) }
   @near.counts[repeat] = 0
   (@twins[original], @roles[original]) = (0, :doubled)

@@ -1,17 +1,17 @@
-// Finds the ends that meet, whether or not they were joined to each other.
+// Finds the network's nodes: the ends that meet, whether or not they were joined to each other.
 import graph
 import parallel
 import ./geometry { Point, Tolerance, is_within }
 import ./grid { Entry, Grid, Levels }
 
 // An end, and the stop on a path that it belongs to. The two ends of a join share a stop.
-pub data Tip { point: Point, slack: Size, stop: u32 }
+pub data StopEnd { point: Point, slack: Size, stop: u32 }
 
 // Labels each stop with the first of those that it meets, directly or through others. Two ends meet
 // if they're within the slack of either, so a wide tolerance doesn't run tiny scraps together.
-pub fn labels(tips: [Tip], stop_count: Size, tolerance: Tolerance) -> List<Size> {
+pub fn label_stops(ends: [StopEnd], stop_count: Size, tolerance: Tolerance) -> List<Size> {
   var levels = Levels.new<Reach>(tolerance)
-  for Tip { point, slack, stop } in tips { levels.add(point, slack, Reach { stop, slack }) }
+  for StopEnd { point, slack, stop } in ends { levels.add(point, slack, Reach { stop, slack }) }
   grids = levels.into_grids()
   var sets = graph.UnionFind.new(), searching = grids.flat_map(grid => grid.entries)
 
