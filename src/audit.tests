@@ -1,7 +1,7 @@
 import ./accounts { accounts_for }
+import ./by_hand { cuts_of, plan_of }
 import ./discards { Discard }
-import ./drawing { drawn, overshot_square, polygon, scraps_of, sheet_of, square }
-import ./gaps
+import ./drawing { cup, drawn, overshot_square, polygon, scraps_of, sheet_of, square }
 import ./plan as plans
 import ./tiles { Tiles }
 
@@ -100,15 +100,15 @@ test "a shape that's cut after the one around it is caught" {
 
 // A frame's four sides, which run on, and then a panel inside it, in this order.
 fn framed_panel(order: [Int]) -> (Plan, Sheet) {
-  sheet = sheet_of(drawn(overshot_square(0, 0, 100) + square(2, 2, 96)), Tiles.new(0))
-  scraps = scraps_of(sheet)
-  cuts = order.map(n => Cut {
-    runs: [scraps[3 * n..3 * n + if n < 4 { 3 } else { 4 }].map(scrap => 2 * scrap)],
-    is_closed: n == 4,
-  })
+  sides = overshot_square(0, 0, 100).chunks(3).map(side => side.list())
+  (cuts, sheet) = cuts_of(sides + [square(2, 2, 96)])
+  nest = Nest {
+    outline: cuts[..4].map(side => side.scraps()[1]),
+    rest: [],
+    inside: cuts[4].scraps(),
+  }
 
-  nest = Nest { outline: [1, 4, 7, 10].map(n => scraps[n]), rest: [], inside: copy scraps[12..] }
-  (Plan { open_ends: gaps.open_ends(sheet, cuts), cuts, discards: [], nests: [nest] }, sheet)
+  (Plan { ..plan_of(order.map(n => copy cuts[n]), sheet), nests: [nest] }, sheet)
 }
 
 test "a shape that's finished after a frame of several paths is caught" {
@@ -120,13 +120,8 @@ test "a shape that's finished after a frame of several paths is caught" {
 }
 
 test "the nearest order may cut a neighbor late, but not a hole, an open path inside or a panel" {
-  sheet = sheet_of(drawn(square(0, 0, 100) + square(each(10, -50), 10, 20)), Tiles.new(0))
-  scraps = scraps_of(sheet)
-  is_closed = each(false, true)
-  cuts = [
-    Cut { runs: [scraps[..4].map(scrap => 2 * scrap)], is_closed: true },
-    Cut { runs: [scraps[4..].map(scrap => 2 * scrap)], is_closed },
-  ]
+  var (cuts, sheet) = cuts_of([square(0, 0, 100), square(each(10, -50), 10, 20)])
+  cuts[1].is_closed = each(false, true)
 
   expect check_cuts(cuts, sheet) fails :outer_first
   if sheet.point(cuts[1].start()).x > 0 {
@@ -140,8 +135,7 @@ test "the nearest order may cut a neighbor late, but not a hole, an open path in
 }
 
 test "in the nearest order, a path is caught after an outline that it touches, but not in its hollow" {
-  cup = polygon([(0, 0), (90, 0), (90, 90), (60, 90), (60, 30), (30, 30), (30, 90), (0, 90)])
-  (outline, is_closed) = each((cup, true), (copy cup[..7], false))
+  outline = cup()[..each(8, 7)].list()
   (inner, is_inside) = each(
     ([[10, 10, 80, 20]].list(), true),
     ([[45, 0, 45, each(30, 32)]].list(), true),
@@ -151,10 +145,8 @@ test "in the nearest order, a path is caught after an outline that it touches, b
     ([[45, 0, 45, 33]].list(), false),
   )
 
-  sheet = sheet_of(drawn(outline + inner), Tiles.new(4))
-  entries = scraps_of(sheet).map(scrap => 2 * scrap)
-  first = Cut { runs: [copy entries[..outline.size]], is_closed }
-  second = Cut { runs: [copy entries[outline.size..]], is_closed: inner.size > 1 }
+  (cuts, sheet) = cuts_of([outline, inner], 4)
+  (first, second) = (cuts[0], cuts[1])
   expect check_cuts([second, first], sheet, order: :nearest) succeeds
   if is_inside {
     expect check_cuts([first, second], sheet, order: :nearest) fails :outer_first
@@ -181,7 +173,7 @@ test "two exact copies are caught, whichever bins and runs they're in" (offset: 
 fn unjoined(sheet: Sheet, cut: [u32], specks: [u32]) -> Plan {
   cuts = cut.map(scrap => Cut { runs: [[2 * scrap]], is_closed: false })
   discards = specks.map(scrap => Discard { scrap, why: :speck })
-  Plan { open_ends: gaps.open_ends(sheet, cuts), cuts, discards }
+  Plan { ..plan_of(cuts, sheet), discards }
 }
 
 test "a speck or an open end that could have been joined is caught" {

@@ -1,13 +1,5 @@
 import ./drawing { drawn, polygon, square }
-import ./flat
-
-// Whether each path is closed, and its lines.
-fn paths_of(rows: [[Int; 4]], tolerance: Int) -> List<(Bool, List<Int>)> {
-  job = flat.make(drawn(rows), tolerance)
-  job.cuts.map(
-    cut => (cut.is_closed, cut.entries.map(entry => job.segments[entry / 2].line).sorted())
-  )
-}
+import ./flat { paths_of }
 
 // An outline with a notch, and a slit from there to a hole's corner at (400, 500).
 const slit_outline: List<[Int; 4]> = polygon([

@@ -1,17 +1,10 @@
 import random
-import ./drawing { drawn, polygon, scraps_of, sheet_of, square }
-import ./tiles { Tiles }
+import ./by_hand { cuts_of }
+import ./drawing { cup, drawn, polygon, scraps_of, sheet_of, square }
 
 // For each path, all that it has to wait for. They have to be in the usual order.
 fn paths_inside(paths: [List<[Int; 4]>], meshes: [Size] = []) -> List<List<Size>> {
-  sheet = sheet_of(drawn(paths.flatten()), Tiles.new(0))
-  var rest = scraps_of(sheet), cuts = List<Cut>()
-  for path in paths {
-    entries = rest[..path.size].map(scrap => 2 * scrap)
-    cuts.push(Cut { runs: [entries], is_closed: path[0][..2] == path[path.size - 1][2..] })
-    rest.remove_range(0, path.size)
-  }
-
+  (cuts, sheet) = cuts_of(paths)
   extents = cuts.map(cut => Extent.around(cut.route(sheet)))
   var interiors = cuts.map(cut => Interior.of(cut))
   for mesh in meshes { interiors[mesh] = :reach }
@@ -58,23 +51,19 @@ test "just the boxes inside each are found, however many cross" (seed: u64) {
   }
 }
 
-fn cup() -> List<[Int; 4]> {
-  polygon([(0, 0), (900, 0), (900, 900), (600, 900), (600, 300), (300, 300), (300, 900), (0, 900)])
-}
-
 test "a shape in a pocket is outside, unless that's a mesh's" {
-  paths = [square(400, 400, 100), square(100, 100, 100), cup()]
+  paths = [square(400, 400, 100), square(100, 100, 100), cup(10)]
   expect paths_inside(paths)[2] == [1]
   expect paths_inside(paths, meshes: [2])[2] == [0, 1]
 }
 
 test "a shape is found within one that runs out into a pocket" {
-  expect paths_inside([square(100, 100, 50), square(50, 50, 540), cup()]) == [[], [0], [0]]
+  expect paths_inside([square(100, 100, 50), square(50, 50, 540), cup(10)]) == [[], [0], [0]]
 }
 
 test "a bent stroke that's inside doesn't bring in what its gap cuts off outside" {
   stroke = [[100, 800, 100, 100], [100, 100, 800, 100], [800, 100, 800, 800]].list()
-  expect paths_inside([square(400, 400, 100), stroke, cup()]) == [[], [0], [1]]
+  expect paths_inside([square(400, 400, 100), stroke, cup(10)]) == [[], [0], [1]]
 }
 
 test "a shape is inside though it touches, or is clear by less than a nanometer" {

@@ -26,6 +26,12 @@ pub fn square(x: Int, y: Int, side: Int) -> List<[Int; 4]> {
   polygon([(x, y), (x + side, y), (x + side, y + side), (x, y + side)])
 }
 
+// A square from the origin, 90 units across. Its hollow is the middle third, from 30 units up.
+pub fn cup(unit: Int = 1) -> List<[Int; 4]> {
+  corners = [(0, 0), (90, 0), (90, 90), (60, 90), (60, 30), (30, 30), (30, 90), (0, 90)]
+  polygon(corners.map(((x, y)) => (unit * x, unit * y)))
+}
+
 // A square whose sides each run on for 10 past both corners. Each side is three segments, and the
 // middle one is part of the square.
 pub fn overshot_square(x: Int, y: Int, side: Int) -> List<[Int; 4]> {

@@ -3,7 +3,7 @@
 import ./cuts as real
 import ./discards
 import ./doubles
-import ./drawing { scraps_of, sheet_of }
+import ./drawing { drawn, scraps_of, sheet_of }
 import ./ends { End, opposite, point_of, segment_of }
 import ./extents { Extent }
 import ./gaps { OpenEnd }
@@ -34,6 +34,23 @@ pub type Reason = zero_length | double_of(line: Int) | speck
 
 pub fn make(input: [Segment], tolerance: Tolerance, order: plan.Order = :usual) -> Plan {
   of_sheet(sheet_of(input, Tiles.new(tolerance)), order)
+}
+
+// Whether each path of the plan is closed, and its lines in rising order.
+pub fn paths_of(
+  rows: [[Int; 4]],
+  tolerance: Tolerance,
+  order: plan.Order = :usual,
+) -> List<(Bool, List<Int>)> {
+  job = make(drawn(rows), tolerance, order)
+  job.cuts.map(
+    cut => (cut.is_closed, cut.entries.map(entry => job.segments[entry / 2].line).sorted())
+  )
+}
+
+// Each path's earliest line, with no tolerance.
+pub fn first_lines(rows: [[Int; 4]], order: plan.Order = :usual) -> List<Int> {
+  paths_of(rows, 0, order).map(((_, lines)) => lines[0])
 }
 
 pub fn of_sheet(sheet: Sheet, order: plan.Order = :usual) -> Plan {

@@ -1,38 +1,33 @@
 import graph
 import random
-import ./drawing { SmallTolerance, boxes, drawn, overshot_square, polygon, square, squared, tangle }
-import ./ends { opposite, point_of }
-import ./flat
-import ./geometry { Point, Segment }
-
-// Each path's earliest line, in the order of the plan.
-fn first_lines(rows: [[Int; 4]]) -> List<Int> {
-  job = flat.make(drawn(rows), 0, :nearest)
-  job.cuts.filter_map(cut => cut.entries.map(entry => job.segments[entry / 2].line).min())
+import ./drawing {
+  SmallTolerance, boxes, cup, drawn, overshot_square, polygon, square, squared, tangle,
 }
+import ./ends { opposite, point_of }
+import ./flat { first_lines }
+import ./geometry { Point, Segment }
 
 test "a letter waits for its counter, even if it has a gap, and a neighbor may go first" {
   var outline = square(0, 0, 100)
   outline[3][3] += each(0, 1)
-  expect first_lines(outline + square(60, 60, 20) + square(-50, 0, 20)) == [9, 5, 1]
+  expect first_lines(outline + square(60, 60, 20) + square(-50, 0, 20), :nearest) == [9, 5, 1]
 }
 
 test "a path doesn't wait for a shape in its pocket, but does for an open path inside it" {
-  cup = polygon([(0, 0), (90, 0), (90, 90), (60, 90), (60, 30), (30, 30), (30, 90), (0, 90)])
-  expect first_lines(cup + square(40, 40, 10)[..each(1, 3, 4)]) == [1, 9]
-  expect first_lines(cup + square(10, 10, 10)[..each(1, 3)]) == [9, 1]
+  expect first_lines(cup() + square(40, 40, 10)[..each(1, 3, 4)], :nearest) == [1, 9]
+  expect first_lines(cup() + square(10, 10, 10)[..each(1, 3)], :nearest) == [9, 1]
 }
 
 test "a frame waits for an outline that has a gap, and for a shape within that" {
   gapped = square(10, 10, 80)[..3] + [[10, 90, 10, 60]]
   inner = polygon([(11, 50), (20, 50), (20, 60)])
   frame = polygon([(8, 50), (9, 0), (99, 0), (99, 99), (9, 99)])
-  expect first_lines(gapped + inner + frame) == [5, 1, 8]
+  expect first_lines(gapped + inner + frame, :nearest) == [5, 1, 8]
 }
 
 test "all of many shapes that cross wait for the one that's inside them all" {
   around = List.filled_by(8, n => square(10 * n, 10 * n, 100)).flatten()
-  expect first_lines(square(80, 80, 10) + around) == [1, 33, 29, 25, 21, 17, 13, 9, 5]
+  expect first_lines(square(80, 80, 10) + around, :nearest) == [1, 33, 29, 25, 21, 17, 13, 9, 5]
 }
 
 fn expect_same_paths(input: [Segment], tolerance: Int) {
@@ -53,11 +48,11 @@ test "any tangle keeps its paths, gaps and discards" (seed: u64, tolerance: Smal
 
 test "a frame's sides only wait if the nearest order would finish it before its panel" {
   frame = overshot_square(0, 0, 100)
-  expect first_lines(frame + square(80, 5, 10)) == [10, 7, 13, 4, 1]
+  expect first_lines(frame + square(80, 5, 10), :nearest) == [10, 7, 13, 4, 1]
 
   // One side of this panel is part of a stroke that starts far away.
   stroke = [[-900, 45, 45, 45], [55, 45, 60, 45]]
-  expect first_lines(frame + square(45, 45, 10) + stroke) == [14, 13, 4, 7, 10, 1]
+  expect first_lines(frame + square(45, 45, 10) + stroke, :nearest) == [14, 13, 4, 7, 10, 1]
 }
 
 test "a frame's last side waits for an open path inside it, even one that nearly fills it" {
@@ -65,25 +60,25 @@ test "a frame's last side waits for an open path inside it, even one that nearly
     [[80, 50, 85, 50]].list(),
     polygon([(98, 90), (2, 90), (2, 2), (98, 2), (98, 89)])[..4].list(),
   )
-  expect first_lines(overshot_square(0, 0, 100) + inner)[4] < 13
+  expect first_lines(overshot_square(0, 0, 100) + inner, :nearest)[4] < 13
 }
 
 test "a mesh waits for a slit, but only to close a ring, and not for a stroke in its hollow" {
   arms = [(90, 0), (90, 90), (60, 90), (60, 30), (45, 30), (30, 30), (30, 90), (0, 90)]
   mesh = polygon([(0, 0), (45, 0)][..] + arms) + [[45, 0, 45, 30]]
-  expect first_lines(mesh + [[70, 80, 80, 80]]) == [11, 12, 1]
-  expect first_lines(mesh + [[40, 88, 50, 88]]) == [11, 1, 12]
+  expect first_lines(mesh + [[70, 80, 80, 80]], :nearest) == [11, 12, 1]
+  expect first_lines(mesh + [[40, 88, 50, 88]], :nearest) == [11, 1, 12]
 }
 
 test "a frame doesn't wait for an outline with a gap that has to wait for the frame's own path" {
   frame = polygon([(0, 50), (0, 0), (100, 0), (100, 100), (0, 100), (-20, 50)])
   hole = [[0, 50, 40, 50]][..] + polygon([(40, 50), (60, 45), (60, 55)])
   gapped = polygon([(20, 40), (20, 20), (80, 20), (80, 80), (20, 80), (20, 60)])[..5]
-  expect first_lines(frame + hole + gapped + [[90, 90, 95, 90]]) == [16, 1, 11]
+  expect first_lines(frame + hole + gapped + [[90, 90, 95, 90]], :nearest) == [16, 1, 11]
 }
 
 test "a grid's lines wait for its decals" {
-  expect first_lines(square(250, 250, 10) + boxes(3, 3, 100))[0] == 1
+  expect first_lines(square(250, 250, 10) + boxes(3, 3, 100), :nearest)[0] == 1
 }
 
 // The ticket's rule by itself, which tries every path and knows nothing of shapes.
