@@ -27,7 +27,7 @@ test "an outline that's joined to its hole by a slit finishes the hole first" {
   expect cut.entries.map(entry => segment_of(entry)) == [6, 7, 8, 9, 3, 4, 5, 0, 1, 2]
 }
 
-test "a curl at a closed cut's leftmost point is finished first too" {
+test "a curl at a closed cut's leftmost point is finished first" {
   // The ends of both shapes are at (0, 2) and (0, -2), so each is joined to the other.
   outline = polygon([(0, 2), (40, 80), (900, 900), (900, -900), (40, -80), (0, -2)])
   curl = polygon([(0, -2), (85, -30), (600, -200), (600, 200), (85, 30), (0, 2)])

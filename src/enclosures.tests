@@ -42,7 +42,7 @@ test "a shape that may wait is inside an outline with a gap" {
   expect pairs_in(rows) == [(4, 1)]
 }
 
-test "so is a hole that's on the same path as that outline" {
+test "a hole is inside an outline with a gap that's on the same path" {
   outline = polygon([(0, 0), (100, 0), (100, 100), (0, 100), (0, 60), (20, 50), (0, 40)])
   expect pairs_in(outline[..6] + polygon([(20, 50), (60, 30), (60, 70)])) == [(7, 1)]
 }

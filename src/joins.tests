@@ -54,7 +54,7 @@ test "tiny scraps that cross at one point are still cut straight through" {
   expect joined_lines(rows, 5) == [(1, 3), (2, 4)]
 }
 
-test "so are tiny scraps that miss that point slightly" {
+test "tiny scraps that cross with near misses are cut straight through" {
   rows = [[1, 1, 80, 0], [2, 2, 0, 80], [-80, 0, -1, -1], [0, -80, -2, -2]]
   expect joined_lines(rows, 50) == [(1, 3), (2, 4)]
 }

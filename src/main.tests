@@ -526,7 +526,7 @@ test "a hole with a stub that meets its outline at a notch is cut by itself" wit
   expect_plan("", input, expected)
 }
 
-test "a frame with near misses at its corners waits for its panel too" with scenarios {
+test "a frame with near misses at its corners waits for its panel" with scenarios {
   input = """
     -5 0 0 0
     0.01 0 100 0

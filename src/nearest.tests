@@ -81,7 +81,7 @@ test "a grid's lines wait for its decals" {
   expect first_lines(square(250, 250, 10) + boxes(3, 3, 100), :nearest)[0] == 1
 }
 
-// The ticket's rule by itself, which tries every path and knows nothing of shapes.
+// Always goes to the nearest start. It tries every path, and knows nothing of shapes.
 fn plain_order(usual: flat.Plan) -> List<flat.Cut> {
   var left = copy usual.cuts, ordered = List<flat.Cut>(), knife = Point { x: 0, y: 0 }
   while left.find_min_by(cut => squared(knife, point_of(usual.segments, cut.start()))) is some(n) {
@@ -188,7 +188,7 @@ fn random_frame(edit rng: random.Rng) -> List<[Int; 4]> {
   })
 }
 
-test "nor does it move an open path into loose vinyl" (seed: u64) {
+test "the nearest order moves no open path into loose vinyl" (seed: u64) {
   var rng = random.new(seed), lines = List<[Int; 4]>()
   for _ in 0..rng.between(1, 3) { lines.extend(random_frame(edit rng)) }
   for _ in 0..rng.between(1, 5) {
@@ -210,7 +210,7 @@ test "a path that crosses itself at junctions waits for a shape in the pocket th
   expect job.cuts.map(cut => cut.entries.size) == [4, 60]
 }
 
-test "so does one that's a mesh, though it doesn't wind around the pocket" {
+test "a path that's a mesh waits for a shape in a pocket that it doesn't wind around" {
   lines = polygon([
     (3, 9),
     (15, 9),
@@ -248,7 +248,7 @@ fn random_grid(edit rng: random.Rng) -> List<[Int; 4]> {
   lines
 }
 
-test "frames and grids get just the ticket's order, wherever that does no harm" (seed: u64) {
+test "frames and grids go to the nearest start, wherever that does no harm" (seed: u64) {
   var rng = random.new(seed)
   corner = random_corner(edit rng)
   input = on_cells(random_grid(edit rng), corner)
@@ -257,7 +257,7 @@ test "frames and grids get just the ticket's order, wherever that does no harm" 
   expect job.cuts == plain or cuts_loose_vinyl(plain, input, corner)
 }
 
-test "so do strokes and decals that hold nothing" (seed: u64) {
+test "strokes and decals that hold nothing always go to the nearest start" (seed: u64) {
   var rng = random.new(seed), rows = List<[Int; 4]>()
   for n in 0..100 {
     (x, y) = (10 * (n % 10) - 50, 10 * (n / 10) - 50)

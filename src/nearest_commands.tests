@@ -79,7 +79,7 @@ test "the knife goes along one row and back along the next" with scenarios {
   expect_plan("", input, usual)
 }
 
-test "it goes on from an open path's far end, and the open ends are listed in the new order"
+test "the knife goes on from an open path's far end, and open ends are listed in the new order"
     with scenarios {
   input = """
     0 0 100 0
@@ -213,7 +213,7 @@ test "a tolerance still closes a path with a bridge" with scenarios {
   expect_plan("--nearest -t 0.5", input, plan)
 }
 
-test "a drawing's copies are reordered too" with scenarios {
+test "the copies of a DXF's block are put in the nearest order" with scenarios {
   words = """
     0 SECTION 2 HEADER 9 $INSUNITS 70 5 0 ENDSEC
     0 SECTION 2 BLOCKS 0 BLOCK 2 D 70 0 10 0 20 0
@@ -299,7 +299,7 @@ test "an outline waits for a counter with a gap" with scenarios {
   expect_plan("--nearest", input, plan)
 }
 
-test "it waits for a slit, and for a divider that ends on it" with scenarios {
+test "an outline waits for a slit, and for a divider that ends on it" with scenarios {
   input = """
     0 0 100 0
     100 0 100 100
@@ -351,7 +351,7 @@ test "it waits for a slit, and for a divider that ends on it" with scenarios {
   expect_plan("--nearest", input, plan)
 }
 
-test "an outline with a gap waits for a slit too" with scenarios {
+test "an outline with a gap waits for a slit" with scenarios {
   input = """
     0 0 60 0
     60 0 60 40

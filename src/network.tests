@@ -47,7 +47,7 @@ test "a sharp point is no junction, even where the path starts" {
   expect strands_of(polygon(corners), 20) is none
 }
 
-test "nor is a tiny scrap, or a curve that's far finer than the tolerance" {
+test "a tiny scrap is no junction, and nor is a curve that's far finer than the tolerance" {
   expect strands_of(polygon([(0, 0), (90, 0), (92, 2), (90, 90)]), 5) is none
   zigzag = List.filled_by(40, n => (10 * n + 8 * (n % 2), n % 3))
   expect strands_of(polygon(zigzag + [(400, 900), (0, 900)]), each(5, 20)) is none

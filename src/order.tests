@@ -108,7 +108,9 @@ test "no shape is cut after one that it lies inside" (seed: u64) {
 }
 
 // Two long strokes, out and back, give them all one octagon, and put the scan lines far apart.
-test "nor is one that only differs from it between two scan lines" (seed: u64) {
+test "an inner shape goes first, though it only differs from the outer between two scan lines" (
+  seed: u64,
+) {
   var rng = random.new(seed)
   far = 10_000_000
   whiskers = [(0, 0), (far, far), (-far, -far), (0, 0), (far, -far), (-far, far), (0, 0)]

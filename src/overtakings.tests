@@ -34,19 +34,19 @@ test "a path that waits is caught after one that it stands clear inside, though 
   expect not passes_audit([outer, square(2000, 0, 50), inner], [[0], [2]])
 }
 
-test "it may follow a path that it's beside, touches, crosses or is in a pocket of" {
+test "a late path may follow one that it's beside, touches, crosses or is in a pocket of" {
   (x, y) = each((-500, 0), (2, 100), (250, 500), (400, 500), (400, 198))
   expect passes_audit([cup(10), square(x, y, 100)], [[1]])
   expect not passes_audit([cup(10), square(400, 197, 100)], [[1]])
 }
 
-test "it may follow a path that's around only a part of its shape" {
+test "a late path may follow one that's around only a part of its shape" {
   (outer, inner) = (square(0, 0, 1000), square(400, 400, 100))
   expect passes_audit([outer, inner, square(500, 500, 900)], [[2, 1]])
   expect not passes_audit([outer, inner, square(500, 500, 200)], [[2, 1]])
 }
 
-test "it may follow a path that four outer shapes cross, but not three" {
+test "a late path may follow one that four outer shapes cross, but not three" {
   count = each(3, 4)
   paths = [square(0, 0, 1000), square(400, 400, 100)][..]
     + List.filled_by(count, n => square(10 * n + 10, 10 * n + 10, 1100))

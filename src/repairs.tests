@@ -16,7 +16,7 @@ test "a path around only a part of a mesh keeps its turn" {
   expect first_lines(square(-5, -5, 10) + square(-20, -20, 40) + rest)[0] == 5
 }
 
-test "so does the fifth of five shapes that cross" {
+test "the fifth of five shapes that cross around a hole keeps its turn" {
   hole = square(-2, -2, 4) + [[2, -2, 900, -2]] + square(-5, -5, 10)
   around = List.filled_by(5, n => square(-60 + 10 * n, -60 + 10 * n, 80)).flatten()
   expect first_lines(hole + around) == [26, 1, 6, 10, 14, 18, 22]

@@ -35,7 +35,7 @@ test "a tiny scrap at the end of a stroke is no ring" {
   expect shapes_of([[0, 0, 100, 0], [100, 0, 102, 2]], 5) == [(:gapped, [1, 2], 1)]
 }
 
-test "nor is a sliver between two strokes" {
+test "a sliver between two strokes is no ring" {
   width = each(8, 12)
   rows = [
     [-99, 0, 0, 0],

@@ -43,7 +43,7 @@ test "pairs are found across batches" {
   expect pairs_in(points, 5) == plain_pairs(points, 5)
 }
 
-test "it gives up on a row of points along one strip" {
+test "the sweep gives up on a row of points along one strip" {
   points = List.filled_by(6000, n => Point { x: 96 * n, y: -28 * n })
   expect pairs_in(points, 63) fails TooDense {}
 }

@@ -111,7 +111,7 @@ test "a shape that touches the one around it is finished first" (seed: u64, cont
   expect_inner_first(seed, contact)
 }
 
-test "so is one whose tip is left as a sliver on the outline's path" {
+test "a shape is finished first, though its tip is left as a sliver on the outline's path" {
   expect_inner_first(2720810116339864136, :corner)
 }
 
@@ -316,7 +316,7 @@ test "an outline with a gap follows a frame that has to wait" {
 test "a box that stands on its frame's side is finished first, however they're shuffled" (
   seed: u64,
 ) {
-  // In hundredths of a millimeter, and in the ticket's order.
+  // In hundredths of a millimeter, and in an order that once had the frame finished first.
   rows: List<(Owner, [Int; 4])> = [
     (:outer, [12_000, 0, 12_000, 6000]),
     (:inner, [1000, 4000, 1000, 0]),
@@ -370,7 +370,7 @@ test "any number of circles that touch at one point are finished from the inside
   expect_inside_out(touching_circles(radii, -1.0, 0.0), 0, edit rng)
 }
 
-test "so are three of which only the smallest and the largest share corners" {
+test "three circles go from the inside out, though only the smallest and largest share corners" {
   var rng = random.new(each(0, 1, 2))
   expect_inside_out(touching_circles([17.0, 17.5, 18.5], 0.0, -1.0), 0, edit rng)
 }

@@ -35,7 +35,7 @@ test "a circle or an ellipse is cut once, wherever its copy starts" {
   expect_cut_once(first, second)
 }
 
-test "so is one whose copy is in a turned block in inches, or is a turned ELLIPSE" {
+test "a circle is cut once, if its copy is in a turned block in inches, or is a turned ELLIPSE" {
   sections = units("1") + section("BLOCKS", block("A", "0 CIRCLE 10 10 20 0 40 5"))
   circle = "0 CIRCLE 10 7.071068 20 7.071068 40 5"
   again =
@@ -172,7 +172,7 @@ test "any spline is cut once if its copy is within 0.0001 mm" (seed: u64) {
   expect_cut_once("{words_of(spline)} {flags}", "{words_of(moved)} {flags}")
 }
 
-test "so is one that's only just flat enough for a piece, when its copy isn't" {
+test "a spline is cut once, if it's only just flat enough for a piece and its copy isn't" {
   [low, high] = each([0.00982, 0.00988], [0.00988, 0.00982]).map(height => {
     "0 SPLINE 71 2 40 0 40 0 40 0 40 1 40 1 40 1 10 0 20 0 10 5 20 {height} 10 10 20 0"
   }) else panic("there are two")
