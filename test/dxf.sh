@@ -2,13 +2,7 @@
 # Runs large DXF drawings through the built program, $PROGRAM. The time limit is far above what it
 # needs.
 set -eu
-
-# Usage: expect_result EXIT_CODE MESSAGE FILE
-expect_result() {
-  code=0
-  timeout 60 "$PROGRAM" "$3" > plan 2> err || code=$?
-  [ "$code $(cat err)" = "$1 $2" ] || { echo "$3: expected $1 '$2', but got $code: $(cat err)"; exit 1; }
-}
+. "$(dirname "$0")/helpers.sh"
 
 # A million LINEs: 1,000 jittered rings, scattered through the file. The list has each segment on
 # the line of its LINE, so the two plans have to be the same.
@@ -27,7 +21,7 @@ awk 'function jitter() { return (rand() - 0.5) * 0.01 }
     }
     printf "  0\r\nENDSEC\r\n  0\r\nEOF\r\n"
   }' > lines.dxf
-expect_result 0 '1,000,000 segments cut, 0 discarded, 1,000 closed paths, 0 open paths' lines.dxf
+expect_summary '1,000,000 segments cut, 0 discarded, 1,000 closed paths, 0 open paths' lines.dxf
 "$PROGRAM" list 2> err | cmp - plan
 cat lines.dxf | timeout 60 "$PROGRAM" 2> err | cmp - plan
 
@@ -50,4 +44,4 @@ awk 'BEGIN {
   print "0\nENDBLK\n0\nENDSEC\n0\nSECTION\n2\nENTITIES"
   print "0\nINSERT\n2\n200000\n70\n100000\n44\n5\n0\nENDSEC\n0\nEOF"
 }' > deep.dxf
-expect_result 0 '100,000 segments cut, 0 discarded, 0 closed paths, 100,000 open paths' deep.dxf
+expect_summary '100,000 segments cut, 0 discarded, 0 closed paths, 100,000 open paths' deep.dxf

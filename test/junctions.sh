@@ -2,14 +2,7 @@
 # Runs a million scraps with many junctions through the built program, $PROGRAM. The time limit is
 # far above what it needs, and far below what comparing every pair of shapes would.
 set -eu
-
-# Usage: expect_summary SUMMARY ARGUMENTS...
-expect_summary() {
-  summary=$1
-  shift
-  timeout 60 "$PROGRAM" "$@" > plan 2> err
-  [ "$(cat err)" = "$summary" ] || { echo "$*: expected '$summary', but got: $(cat err)"; exit 1; }
-}
+. "$(dirname "$0")/helpers.sh"
 
 # A weeding grid whose lines run on past its outline, with a decal that nearly fills each box.
 awk 'function jitter() { return (rand() - 0.5) * 0.02 }

@@ -2,14 +2,7 @@
 # Runs a million scraps through the built program, $PROGRAM. The time limit is far above what it
 # needs, and far below what comparing every pair would.
 set -eu
-
-# Usage: expect_summary SUMMARY ARGUMENTS...
-expect_summary() {
-  summary=$1
-  shift
-  timeout 60 "$PROGRAM" "$@" > plan 2> err
-  [ "$(cat err)" = "$summary" ] || { echo "$*: expected '$summary', but got: $(cat err)"; exit 1; }
-}
+. "$(dirname "$0")/helpers.sh"
 
 # 2,500 letters O, each two rings of 200 scraps. They're scattered through the file, jittered, and
 # half of them reversed. Every 20th is doubled.
