@@ -122,7 +122,7 @@ Artwork goes through the full rules whole if about a tenth of its ends are tangl
 ## How sure it is
 The code that makes a plan isn't proved. Its answer is audited on every run, before anything is written, and the program stops with exit code 101 if the audit fails. That it never has to is only tested.
 
-**Checked on every run, by checks that are proved.** No plan is printed or drawn unless it keeps these rules. src/rules.stet states them exactly, apart from the last, which is in src/nearest.stet.
+**Checked on every run, by checks that are proved.** No plan is printed or drawn unless it keeps these rules. src/rules.stet states them exactly, apart from the last, which is in src/nearest/nearest.stet.
 - Every segment that was read is cut once or discarded once, with its own ends and its own line number.
 - Each reason is true. A double is the twin of an earlier segment, which is cut or is a speck. A speck is no longer than the tolerance, and no open end or other speck is within the tolerance of its ends.
 - No two segments that are cut have exactly the same ends. That near copies are dropped is only tested.
@@ -147,7 +147,7 @@ These proofs start from the numbers and line counts that were read from each blo
 - Two shortcuts in the search for ends to join are safe. An end that's taken to be clear of its tile's borders has nothing within the tolerance in another tile, and the first, rough comparison of two ends never rules out a pair that's within it. The rest of that search is only tested.
 
 **Only tested:**
-- That the tiles and their shortcuts change nothing. Whole plans are compared with those of src/flat.tests, which applies the full rules to everything at once, but shares the search for shapes and their turns. That's done on generated artwork, with tiles of many sizes, shifted copies and crowds.
+- That the tiles and their shortcuts change nothing. Whole plans are compared with those of src/testing/flat.tests, which applies the full rules to everything at once, but shares the search for shapes and their turns. That's done on generated artwork, with tiles of many sizes, shifted copies and crowds.
 - Which twins are sides and which are copies, choosing joins, counting crowds and finding the nearest open end. Each is compared with a slow version that tries every pair. The one for twins leaves out crowds. Generated spikes and notches also have to come out whole.
 - That dropping doubles never opens an exact outline that's clear of other strokes and doesn't retrace itself.
 - That lines go straight on at a junction, even in tiny scraps.

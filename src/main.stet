@@ -3,16 +3,16 @@ import cli
 import cores
 import io
 import system
-import ./artwork { BadLine }
-import ./dxf/document { Unit }
-import ./dxf/syntax { Refusal }
-import ./input { NeedlessUnit }
-import ./geometry { Tolerance }
-import ./listing
-import ./millimeters
+import ./geometry/geometry { Tolerance }
+import ./geometry/millimeters
+import ./input/artwork { BadLine }
+import ./input/dxf/document { Unit }
+import ./input/dxf/syntax { Refusal }
+import ./input/input { NeedlessUnit }
+import ./output/listing
+import ./output/svg
 import ./plan
-import ./svg
-import ./tiles { Tiles }
+import ./sheet/tiles { Tiles }
 
 // Joins loose line segments into continuous cutting paths.
 data Options {

@@ -1,6 +1,6 @@
 // These tests run the real main on a simulated machine.
 import server/scenarios { CommandResult, check_all_or_nothing, read_file, run_command }
-import ./running { expect_plan, planned, refused, result_of, with_tool }
+import ./testing/running { expect_plan, planned, refused, result_of, with_tool }
 
 const triangle = "0 0 10 0\n10 0 10 10\n0 0 10 10\n"
 

@@ -1,20 +1,20 @@
 // Turns loose segments into a plan for the cutter.
-import ./audit
-import ./closings
-import ./cuts { Cut, MeasuredCut }
-import ./discards { Discard }
-import ./ends { End }
-import ./gaps { OpenEnd }
-import ./geometry { is_within }
-import ./layout { Layout }
-import ./loops
-import ./nearest
-import ./order
+import ./audit/audit
+import ./geometry/ends { End }
+import ./geometry/geometry { is_within }
+import ./joining/discards { Discard }
+import ./joining/runs
+import ./joining/stitching
+import ./nearest/nearest
+import ./ordering/closings
+import ./ordering/order
+import ./ordering/turns { Schedule }
+import ./paths/cuts { Cut, MeasuredCut }
+import ./paths/gaps { OpenEnd }
+import ./paths/loops
 import ./rules
-import ./runs { Joined }
-import ./sheet { Scrap, Sheet }
-import ./stitching
-import ./turns { Schedule }
+import ./shapes/layout { Layout }
+import ./sheet/sheet { Scrap, Sheet }
 
 pub data Plan {
   // In the order that they're to be cut.

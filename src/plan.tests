@@ -1,8 +1,8 @@
 import random
-import ./drawing { SmallTolerance, drawn, square, squared, tangle }
-import ./ends { opposite, point_of }
-import ./flat
-import ./geometry { Segment }
+import ./geometry/ends { opposite, point_of }
+import ./geometry/geometry { Segment }
+import ./testing/drawing { SmallTolerance, drawn, square, squared, tangle }
+import ./testing/flat
 
 test "the rules hold for any tangle" (seed: u64, tolerance: SmallTolerance) {
   input = tangle(seed)

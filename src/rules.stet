@@ -1,11 +1,11 @@
 // The rules that every plan is proved to keep. None of this runs, so it's written to be read.
-import ./cuts { Cut }
-import ./discards { Discard }
-import ./ends { End }
-import ./extents { Extent }
-import ./geometry { Point, Segment, no_farther, squared_gap }
+import ./geometry/ends { End }
+import ./geometry/extents { Extent }
+import ./geometry/geometry { Point, Segment, no_farther, squared_gap }
+import ./joining/discards { Discard }
+import ./paths/cuts { Cut }
 import ./plan { Nest, Order, Plan }
-import ./sheet { Sheet }
+import ./sheet/sheet { Sheet }
 
 pub spec fn are_kept(plan: Plan, sheet: Sheet) -> Bool {
   uses_each_once(plan, sheet)
