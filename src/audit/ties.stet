@@ -63,11 +63,11 @@ fn in_nearest_order(cuts: [Cut], octagons: [Extent], may_wait: [Bool], sheet: Sh
   for group in hashed.chunks_by(((hash, _)) => hash) {
     for n, (_, earlier) in group[..group.size - 1] {
       if not cuts[earlier].is_closed { continue }
+      alike = group[n + 1..].filter(((_, later)) => octagons[later] == octagons[earlier])
+      if alike.is_empty() { continue }
       outline = Contour.new(cuts[earlier], sheet)
-      for (_, later) in group[n + 1..] {
-        if octagons[later] == octagons[earlier] and is_enclosed(cuts[later], outline, sheet) {
-          ties.push(Tie { earlier, later })
-        }
+      for (_, later) in alike {
+        if is_enclosed(cuts[later], outline, sheet) { ties.push(Tie { earlier, later }) }
       }
     }
   }
@@ -75,11 +75,12 @@ fn in_nearest_order(cuts: [Cut], octagons: [Extent], may_wait: [Bool], sheet: Sh
   ties
 }
 
+// It's short, so that the sort takes few passes.
 fn hash_of(octagon: Extent) -> Int {
   var hash: u64 = 0
   for span in [octagon.x, octagon.y, octagon.sum, octagon.difference] {
-    hash = splitmix.mix(splitmix.mix(hash ^ u64.wrap(span.low)) ^ u64.wrap(span.high))
+    hash = (hash +% u64.wrap(span.low)) *% splitmix.increment +% u64.wrap(span.high)
   }
 
-  Int(hash >> 16)
+  Int(splitmix.mix(hash) >> 32)
 }

@@ -133,13 +133,12 @@ fn find_among(
 
   if inners.is_empty() or outers.is_empty() { return [] }
   (first, whole) = bounds_of(outers)
-  suspects = inners.filter(inner => {
-    inner.time > first and inner.octagon.nearly_fits_in(whole, 0) and inner.octagon != whole
-  })
-
+  suspects = inners.filter(inner => inner.time > first and inner.octagon.nearly_fits_in(whole, 0))
   if suspects.is_empty() { return [] }
   if outers is [outer] {
-    times = times_inside(suspects, cuts[outer.time], inside, cuts, sheet)
+    smaller = suspects.filter(inner => inner.octagon != outer.octagon)
+    if smaller.is_empty() { return [] }
+    times = times_inside(smaller, cuts[outer.time], inside, cuts, sheet)
     if times.is_empty() { return [] }
     return [Overtaking { outer: outer.time, inners: times }]
   }

@@ -38,7 +38,7 @@ pub fn Bow.of_arc(arc: Arc) -> Bow {
 }
 
 // Returns none if the side is so nearly straight that any copy is one piece too.
-pub fn Bow.of_side(from: Vertex, to: Vector, placement: Placement) -> Bow? {
+pub inline fn Bow.of_side(from: Vertex, to: Vector, placement: Placement) -> Bow? {
   (chord, bulge) = (to.minus(from.point), from.bulge.abs())
   sweep = 4.0 * bulge.atan() / tau
   is_straight = chord.length() == 0.0
@@ -71,7 +71,7 @@ pub fn Bow.could_be(self, pieces: [Ends]) -> Bool {
 }
 
 // Where the first n of `count` equal pieces end.
-fn Bow.corner(self, n: Int, count: Int) -> Vector {
+inline fn Bow.corner(self, n: Int, count: Int) -> Vector {
   match @course {
     :arc(arc) => arc.corner(n, count)
     :bulge(bulge) => bulge.corner(n, count)
@@ -84,7 +84,7 @@ fn Arc.corner(self, n: Int, count: Int) -> Vector {
 
 // The corners are measured from the side's start, since a slight bulge's center is too far away
 // for a float to find them from.
-fn Bulge.corner(self, n: Int, count: Int) -> Vector {
+inline fn Bulge.corner(self, n: Int, count: Int) -> Vector {
   passed = @sweep * F64(n) / F64(count)
   reach = @diameter.times(Vector.toward(passed / 2.0).y)
   @placement.point(@from.point.plus(reach.turned(@from.bulge.sign() * (passed - @sweep) / 2.0)))

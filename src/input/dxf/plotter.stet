@@ -117,11 +117,10 @@ fn Plotter.original_curve(edit self, curve: Placed, first: Size) -> List<Ends>? 
   own = @pen.pieces[first..]
   measures = measures_of(own)
   for range in @curves.near(measures) {
-    forward = copy @pen.pieces[range.first..range.end]
+    forward = @pen.pieces[range.first..range.end]
+    if curve.is_copy(own, forward) { return copy forward }
     backward: List<Ends> = forward.reversed().map(([x1, y1, x2, y2]) => [x2, y2, x1, y1])
-    for earlier in [forward, backward] {
-      if curve.is_copy(own, earlier) { return earlier }
-    }
+    if curve.is_copy(own, backward) { return backward }
   }
 
   @curves.add(measures, PieceRange { first, end: @pen.pieces.size })
