@@ -3,7 +3,6 @@ import ./audit/audit
 import ./geometry/ends { End }
 import ./geometry/geometry { is_within }
 import ./joining/discards { Discard }
-import ./joining/runs
 import ./joining/stitching
 import ./nearest/nearest
 import ./ordering/closings

@@ -1,6 +1,5 @@
 // The part of the audit that checks that inner paths come first.
 import parallel
-import ../geometry/cover
 import ../geometry/ends { End }
 import ../geometry/extents { Extent, Span, inner_is_due_first }
 import ../overtaking/late_paths { could_be_inside }

@@ -13,7 +13,6 @@ import ../shapes/layout { Layout }
 import ../sheet/sheet { Sheet }
 import ./contents { Contents, Interior }
 import ./fences { Fence, Rings }
-import ./targets
 import ./tour { Holds }
 
 // The cuts and their extents are in the order of the schedule's turns.

@@ -4,10 +4,7 @@
 import ../geometry/ends { End }
 import ../paths/cuts { MeasuredCut }
 import ../plan { Nest }
-import ../shapes/enclosures
 import ../shapes/layout { Layout }
-import ../shapes/network
-import ../shapes/shapes
 import ../sheet/sheet { Sheet }
 import ./closings { Closing }
 import ./repairs

@@ -1,14 +1,10 @@
 // Searches for paths that are cut after one that they're inside. The caller says what "inside"
 // means, and the search is proved to miss no such pair.
-import ../geometry/ends
 import ../geometry/extents { Extent }
-import ../geometry/geometry
 import ../paths/cuts { Cut }
-import ../plan
 import ../rules { entries_of }
 import ../sheet/sheet { Sheet }
 import ./contours { Contour }
-import ./unclear
 
 pub spec fn could_be_inside(inner: Extent, outer: Extent) -> Bool {
   inner.fits_in(outer) and inner.due() < outer.due()

@@ -4,7 +4,6 @@ import ../geometry/ends { segment_of }
 import ../geometry/extents { Extent }
 import ../geometry/geometry { Point }
 import ../geometry/octagons { Octagons }
-import ../paths/cuts
 import ../sheet/sheet { Sheet }
 import ./network { Network }
 import ./probes
