@@ -20,7 +20,7 @@ pub fn measure(runs: [[End]], sheet: Sheet) -> List<Extent> {
 
   claim if succeeds { rules.have_no_copy(runs.flat_map(run => run), sheet) }
 
-  bins = parallel.map(runs, run => u16(sheet.bin_of(run[0] / 2)))
+  bins = bins_of(runs, sheet)
   by_bin = Groups.new(bins, bin_count)
   surveys = parallel.filled_by(bin_count, bin => survey_bin(runs, by_bin.members[bin], bin, sheet))
   if surveys.any(each => each.has_wide_join) { fail Flaw.wide_join }
@@ -29,6 +29,14 @@ pub fn measure(runs: [[End]], sheet: Sheet) -> List<Extent> {
   if copies.has_copy(runs, compared, sheet) { fail Flaw.copy_cut }
 
   parallel.filled_by(runs.size, n => surveys[bins[n]].extents[by_bin.ranks[n]])
+}
+
+// A run goes with the bin of its first scrap. The claim saves `measure`'s proof from looking
+// inside.
+fn bins_of(runs: [[End]], sheet: Sheet) -> List<u16> {
+  claim result.size == runs.size
+
+  parallel.map(runs, run => u16(sheet.bin_of(run[0] / 2)))
 }
 
 pub spec fn is_sound(run: [End], extent: Extent, sheet: Sheet) -> Bool {
