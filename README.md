@@ -1,15 +1,12 @@
 # Cut Path Joiner
 
-`cutjoin` turns a DXF drawing, or a list of loose line segments, into continuous cuts for a vinyl cutter. It drops doubled strokes, joins ends that are within a tolerance, goes straight on at junctions, finishes inner shapes first, and lists the ends that are still open.
+Artwork for a vinyl sign often looks whole, but is really a great many loose scraps of line. `cutjoin` turns those scraps into continuous paths for the cutter. It drops strokes that were drawn twice, joins ends that nearly meet, and cuts the hole in a letter before the letter's outline. It also lists the ends that are still open, since those would stop a letter from peeling cleanly.
 
 ## Running it
-Build it with `stet build -o cutjoin`.
-
-    cutjoin [FILE] [--tolerance MM] [--svg FILE] [--units mm|cm|m|in|ft] [--nearest]
-
-The input is FILE, or standard input. It's either [a DXF drawing](#dxf-drawings) or a plain list. In a list, each line is a segment, `x1 y1 x2 y2` in millimeters, separated by spaces, tabs or commas. `#` starts a comment. The tolerance is 0.05 mm unless you set it.
+These commands build the program, and plan the cuts for a letter A.
 
 ```sh
+stet build -o cutjoin
 cat > letter.txt <<'END'
 # A letter A with a gap in its outline
 0 0 30 0
@@ -39,8 +36,39 @@ open 0.3 0.4 path 2 line 4 gap 0.5 to 0 0
 discard line 8 double of line 2
 6 segments cut, 1 discarded, 1 closed path, 1 open path
 ```
-The last line goes to standard error. With `--tolerance 0.5`, the outline closes too.
 
+The plan cuts the hole first and then the outline, which has a gap of 0.5 mm. Line 8 repeats line 2, so it's discarded. The last line is a summary, and goes to standard error. With `--tolerance 0.5`, the outline closes too.
+
+    cutjoin [FILE] [--tolerance MM] [--svg FILE] [--units mm|cm|m|in|ft] [--nearest]
+
+The artwork comes from FILE, or from standard input. It's either [a DXF drawing](#dxf-drawings) or a plain list. Each line of a list is a segment, `x1 y1 x2 y2` in millimeters, separated by spaces, tabs or commas. A `#` starts a comment.
+- `--tolerance` says how far apart two ends may be and still be joined. It's 0.05 mm unless you set it.
+- `--svg` also saves the paths as a picture, at true size and in cutting order, with the open ones in red.
+- `--units` gives a DXF's unit, whatever the file says.
+- `--nearest` has the knife [go to the nearest path next](#going-to-the-nearest-path), and not along the roll.
+
+## What's proved, and what's only tested
+The code that makes a plan isn't proved. Instead, an audit checks every plan before it's written, and the audit is proved. If a plan breaks one of these rules, the program stops with exit code 101. That it never has to is only tested.
+
+**These rules are checked on every run, by checks that are proved.**
+- Every segment is cut once, or is discarded once for a true reason.
+- No two segments with exactly the same ends are both cut.
+- Ends that are farther apart than the tolerance are never joined.
+- Both ends of every open path are listed.
+- A closed path is cut before a closed path that it stands clear inside, with two exceptions where other shapes touch the outer one.
+- `--nearest` gives back the very paths that it was handed, in a new order.
+
+**The rest is only tested.** That includes:
+- reading the artwork, turning a DXF's curves into segments, and writing the plan and the SVG;
+- that near copies are dropped, that ends which could be joined are joined, and that the knife goes straight on at a junction;
+- that inner shapes come first where shapes touch, or where several paths cut one shape;
+- that `--nearest` really takes the nearest path.
+
+No drawing from a real CAD program has been tried. [The checks in detail](#the-checks-in-detail) says exactly what's covered.
+
+The rest of this page gives the finer points and the limits. NOTES.md has the remaining rules, and [src/README.md](src/README.md) is a map of the code.
+
+## The plan
 | Line | Meaning |
 |-|-|
 | `path N closed`, `path N open` | A path starts. They come in cutting order. |
@@ -51,9 +79,15 @@ The last line goes to standard error. With `--tolerance 0.5`, the outline closes
 | `discard line L REASON` | `zero-length`, `double of line M`, or `speck`: joined to nothing, and no longer than the tolerance. |
 | `skip line L TYPE REASON` | An entity of a DXF that's left out, as `hidden` or `unsupported`. |
 
-`--svg` also saves the paths at true size and in cutting order, with the open ones in red. `--svg /dev/stdout` prints them ahead of the plan. Any other name for the file that the plan is printed to is refused, and so is the input file.
+`--svg /dev/stdout` prints the SVG ahead of the plan. Any other name for the file that the plan is printed to is refused, and so is the input file.
 
-It exits with 0 once the whole plan is written, even if ends are open. It exits with 1 for a bad line or a drawing that's refused, 2 for a bad option or input that can't be read, and 3 if the output can't be written. If its reader stops early, as `head` does, it ends quietly with 141.
+| Exit code | Meaning |
+|-|-|
+| 0 | The whole plan was written, even if some ends are open. |
+| 1 | A line is bad, or a drawing is refused. |
+| 2 | An option is bad, or the input can't be read. |
+| 3 | The output can't be written. |
+| 141 | The plan's reader stopped early, as `head` does. Nothing is reported. |
 
 ## DXF drawings
 The input is a text DXF if its first group, after any byte order mark and 999 comments, is `0`, `SECTION`. Its LINE, LWPOLYLINE, POLYLINE, ARC, CIRCLE, ELLIPSE, SPLINE and INSERT entities are cut, ignoring z and widths. Curves become straight pieces that stay within 0.01 mm of them at their final size, and those are planned just as a list of them would be. A curve that's drawn again, to within 0.0001 mm, gets the same pieces, so it's cut once. A piece's line is that of its entity's type name, or of its outermost INSERT's.
@@ -64,7 +98,7 @@ Each entity that's left out is listed once, after the discards, and is counted i
 - `hidden`: it's marked invisible (group 60 is 1), in paper space, or on a layer that's off or frozen. Layer 0 in a block is its INSERT's layer, and a hidden INSERT is skipped whole.
 - `unsupported`: anything else, such as TEXT, ATTRIB, HATCH, a mesh, a tilted plane, a SPLINE with only fit points, or an INSERT of a missing block.
 
-A drawing is refused, with its line named and nothing written, if it's binary, ends before EOF or has an unknown unit code. So is one in which what's to be cut has a bad number, a malformed curve, a block that inserts itself, a point beyond 1 km or over 20 million pieces. NOTES.md has the finer points.
+A drawing is refused, with its line named and nothing written, if it's binary, ends before EOF or has an unknown unit code. So is one in which what's to be cut has a bad number, a malformed curve, a block that inserts itself, a point beyond 1 km or over 20 million pieces.
 
 ## Doubles and sharp points
 Two segments are *twins* if both their ends match, in either direction, within the tolerance and within half the shorter one's length. The later twin is dropped as a double, and an exact copy always is. But twins are both cut if they're:
@@ -99,7 +133,7 @@ Only the order changes. Each path keeps its joins, its start and its direction, 
 - A frame of several paths may be started before the shapes inside it. But if that order would finish any frame or mesh too soon, then all of them wait as they do without the option.
 
 ## Other limits
-The program exits with 0 in each of these cases.
+The program gives no error in any of these cases.
 - Lines that cross without sharing ends aren't a frame, so a panel inside may be cut after them.
 - A stroke that's drawn again but split differently is cut twice. So is a straight-sided border of two closed polylines, if rounding moves one of its corners.
 - A wide tolerance can open a small letter, such as an X at its waist.
@@ -109,51 +143,44 @@ The program exits with 0 in each of these cases.
 - `--svg` can replace artwork that's piped in, as in `cat art.txt | cutjoin --svg art.txt`.
 
 ## Speed
-On four cores, four million shuffled scraps of lettering (165 MB) take about 0.36 s and 105 MB, with the plan written to a file. A million take 0.12 s and 50 MB. About a fifth of that time goes to the checks below. If some shapes have to be put in order at junctions, as in a weeding frame, it takes about a quarter longer.
+These times are on four cores, with the plan written to a file.
 
-A DXF is held in memory whole, and read on one core. A million LINEs take about 0.7 s and 140 MB, and 20 million pieces of circles about 3 s and 1.2 GB.
+| Artwork | Time | Memory |
+|-|-|-|
+| A million shuffled scraps of lettering | 0.12 s | 50 MB |
+| Four million of them (165 MB) | 0.36 s | 105 MB |
+| A DXF of a million LINEs | 0.7 s | 140 MB |
+| A DXF of circles, in 20 million pieces | 3 s | 1.2 GB |
+| A million random strokes that mostly join nothing | 2.5 s | 380 MB |
+| A million scraps that are all one sharp point, or one stroke drawn 40 times | 3 s | |
+| A weeding grid in 1 mm scraps | 0.3 s | |
+| A million scraps that all end at junctions, as in a weeding grid | 3 to 5 s | up to 600 MB |
+| A traced bitmap of a million scraps | over 30 s | |
 
-On 100,000 paths, `--nearest` adds 0.2 to 0.5 s for decals, letters, nested shapes or loose strokes, about 1.5 s if the shapes overlap a lot, and up to 3 s for very long hatching or rays. A million decals take 2 to 4 s more. **The limit:** its time grows with the square of the paths that are within each other's reach without being inside. 5,000 Cs, each in the next one's hollow, can take 14 s, and 100,000 bent strokes that each span much of the sheet take 10 s. It also takes about 9 s on 40 strips that each have 2,500 teeth with holes.
+Lettering takes about a quarter longer if some shapes have to be put in order at junctions, as in a weeding frame. Artwork takes about 1 s and 250 MB for each million scraps if about a tenth of its ends are tangled, or if about 100 crowd within a few tolerances of each other anywhere. Strokes of over 100 mm cost about as much.
 
-The input is packed into about 12 bytes a scrap as it's read, and sorted into tiles. Each tile's plain junctions and doubles are settled on a core of their own, where the rules can only come out one way. Only the tangles that are left, such as crossings and sharp points, go through the full rules.
+A junction's time grows with the square of the ends that meet there, so 20,000 at one point take about 2 s. Two different outlines that only their exact areas can put in order take time that grows at least with the square of their sides. That's seconds for 1,000 sides that often cross.
 
-Artwork goes through the full rules whole if about a tenth of its ends are tangled, or if about 100 crowd within a few tolerances of each other anywhere. That takes about 1 s and 250 MB for each million scraps. Strokes of over 100 mm leave their tiles, and cost about as much. A million random strokes that mostly join nothing take 2.5 s and 380 MB. Long strokes that run together have to be followed piece by piece, so a million scraps that are all one point, or one stroke drawn 40 times, take about 3 s. A junction's time grows with the square of the ends that meet there: 20,000 at one point take about 2 s. A million scraps that all end at junctions, as in a weeding grid, take 3 to 5 s and up to 600 MB. A grid in 1 mm scraps takes 0.3 s, but a traced bitmap of a million scraps takes over 30 s. Two different outlines that only their exact areas can put in order take time that grows at least with the square of their sides: seconds, for 1,000 sides that often cross.
+On 100,000 paths, `--nearest` adds 0.2 to 0.5 s for decals, letters, nested shapes or loose strokes. It adds about 1.5 s if the shapes overlap a lot, up to 3 s for very long hatching or rays, and 2 to 4 s for a million decals. Its time grows with the square of the paths that are within each other's reach without being inside. So 5,000 Cs, each in the next one's hollow, can take 14 s, and 100,000 bent strokes that each span much of the sheet take 10 s. It takes about 9 s on 40 strips that each have 2,500 teeth with holes.
 
-## How sure it is
-The code that makes a plan isn't proved. Its answer is audited on every run, before anything is written, and the program stops with exit code 101 if the audit fails. That it never has to is only tested.
+## The checks in detail
+src/rules.stet states the proved rules exactly, apart from the one on `--nearest`'s paths, which is in src/nearest/nearest.stet. The proofs start from the numbers and line counts that were read, or from a DXF's pieces, and stop at the plan that's handed over to be written.
 
-**Checked on every run, by checks that are proved.** No plan is printed or drawn unless it keeps these rules. src/rules.stet states them exactly, apart from the last, which is in src/nearest/nearest.stet.
-- Every segment that was read is cut once or discarded once, with its own ends and its own line number.
-- Each reason is true. A double is the twin of an earlier segment, which is cut or is a speck. A speck is no longer than the tolerance, and no open end or other speck is within the tolerance of its ends.
-- No two segments that are cut have exactly the same ends. That near copies are dropped is only tested.
-- No join is wider than the tolerance that you gave, including the one that closes a path.
-- Both ends of every open path are listed.
-- A closed path is cut before any closed path that it *stands clear inside*: one that winds around it, and doesn't cross it or come within the tolerance of it along both axes. There are two exceptions, which go by the planner's list below: four other listed shapes touch the outer path, or one of the two paths cuts part of a listed shape whose other parts touch the outer path.
-- Each outline on the planner's list is finished after all that's listed as inside it, whichever paths cut them.
+**The proved checks also cover these points.**
+- Each segment keeps its own ends and its own line number, and the join that closes a path is within the tolerance too.
+- A double is the twin of an earlier segment, which is cut or is a speck. A speck is no longer than the tolerance, and no open end or other speck is within the tolerance of its ends.
+- At junctions, the planner lists each mesh and each shape that has to wait, with its outline and what's inside it. Each listed outline is finished after all that's listed inside it. The audit takes that list on trust, and the planner leaves out a shape that it can't put in order.
+- A path *stands clear inside* one that winds around it, and doesn't cross it or come within the tolerance of it along both axes. The two exceptions are that four other listed shapes touch the outer path, and that one of the two paths cuts part of a listed shape whose other parts touch the outer path.
 - Without `--nearest`, any path is cut before the paths that it lies inside. That leaves out a path that cuts part of a listed shape, and two paths that reach exactly as far along both axes and both diagonals.
-- With `--nearest`, any path, open or closed, is cut before an outline that *encloses* it, closed or with a gap, even if they touch. That's one that reaches as far in every direction, winds around some of the ends and middles of the path's scraps, and has the rest within half the tolerance of its own scraps along both axes. It leaves out the same paths as the rule above.
-- `--nearest` gives back exactly the paths that it was handed, each once, with the same joins, starts and directions. That those are the paths of the plan without the option is only tested.
+- With `--nearest`, any path is cut before an outline that *encloses* it, closed or with a gap, even if they touch. Such an outline reaches as far in every direction, winds around some of the ends and middles of the path's scraps, and has the rest within half the tolerance of its own scraps along both axes. This leaves out the same paths as the rule above.
 
-**So "inner shapes first" is only partly proved.** At junctions, the planner lists each mesh and each shape that has to wait, with its outline and what's inside it. The audit takes that list on trust, and the planner leaves out a shape that it can't put in order. So for shapes that touch, or that are divided among paths, the rule is only tested.
+**Two more checks run every time, but are only tested.**
+- Of two closed paths that reach exactly as far, and cut no part of a listed shape, the one that covers less comes first. With `--nearest`, that's only if the other encloses it. The audit measures them with the planner's own code.
+- No open end is within the tolerance of the one that's listed as its nearest. The audit takes the planner's word for which that is.
 
-These proofs start from the numbers and line counts that were read from each block of the text, and stop at the plan that's handed over to be written. For a DXF they start from its pieces, numbered in order in place of lines.
+**A few of the planner's parts are proved.** Its tests of whether two points are within a distance are exact, and so is the rounding of a gap's width. Two shortcuts in its search for ends never rule out a pair that's within the tolerance, but the rest of that search is only tested.
 
-**Checked on every run, by checks that are only tested:**
-- Of two closed paths that do reach exactly as far, and cut no part of a listed shape, the one that covers less comes first. With `--nearest`, that's only if the other encloses it. The audit measures that with the planner's own code, which the tests compare with a separate, plain version.
-- No open end is within the tolerance of the one that's listed as its nearest. The audit takes the planner's word for which that is, so nothing proves that ends get joined, or which are.
-
-**Proved of the planner's parts:**
-- The tests of whether two points are within a distance are exact, including the quick ones, and a gap's width is rounded down exactly.
-- Two shortcuts in the search for ends to join are safe. An end that's taken to be clear of its tile's borders has nothing within the tolerance in another tile, and the first, rough comparison of two ends never rules out a pair that's within it. The rest of that search is only tested.
-
-**Only tested:**
-- That the tiles and their shortcuts change nothing. Whole plans are compared with those of src/testing/flat.tests, which applies the full rules to everything at once, but shares the search for shapes and their turns. That's done on generated artwork, with tiles of many sizes, shifted copies and crowds.
-- Which twins are sides and which are copies, choosing joins, counting crowds and finding the nearest open end. Each is compared with a slow version that tries every pair. The one for twins leaves out crowds. Generated spikes and notches also have to come out whole.
-- That dropping doubles never opens an exact outline that's clear of other strokes and doesn't retrace itself.
-- That lines go straight on at a junction, even in tiny scraps.
-- That the shapes are found, and so that inner ones are finished first. Generated drawings are judged by the shapes that were drawn: nests with notches, slits and strokes, shapes that share a corner or a side, touching circles that are still closed, nests of circles that touch at one point, boxes that stand on a frame's side, and grids with decals. That a decal comes before its own box, and the order within a mesh, aren't audited.
-- That `--nearest` takes the nearest path, and only passes over one that has to wait. Generated decals, strokes, frames and grids are compared with a version that tries every path. With that option, it's also only tested that an open path precedes a frame or a mesh of several paths. The generated drawings above are run in both orders, and others are checked for any cut in vinyl that has come loose. test/nearest.sh runs jobs of 100,000 paths.
-- That a join is only changed where order won't do, and that paths which needn't wait keep their starts. Only examples test those.
-- All that's particular to DXF: that every entity is cut or listed, that the pieces are within 0.01 mm and meet exactly, that an arc keeps its length, that a repeated curve is cut once, and the line numbers that are printed. Generated arcs, ellipses, splines and nested blocks are compared with their textbook formulas, and generated layers and blocks with a plain version of the rules. No drawing from a real CAD program has been tried. test/dxf.sh compares a million LINEs with the same plain list, and runs 20 million pieces.
-- That `--svg` never replaces the artwork or the plan.
-- Reading the text, and writing the plan and the SVG. The quick ways to read and write numbers are compared with plain ones. test/million.sh checks the printed plan for a million scraps against its input, test/lettering.sh runs four million, and test/junctions.sh runs grids and frames.
+**The tests work in three ways.**
+- They compare the program with slow, plain versions on generated artwork. That covers whole plans, twins and sides, joins, crowds, gaps, areas, the nearest order, numbers, and a DXF's curves, layers and blocks. The version for whole plans shares the planner's rules for doubles and joins and its search for shapes, and the one for twins leaves out crowds.
+- They judge generated drawings by the shapes that were drawn, in both orders. Inner shapes have to be finished first, exact outlines have to stay closed, and `--nearest` mustn't move a cut into vinyl that has come loose. Nothing but tests checks the order within a mesh, that a decal precedes its own box, that an open path precedes a frame of several paths with `--nearest`, or that the option is handed the paths of the usual plan.
+- They run examples. Only those check that a join is changed just where order won't do, that paths which needn't wait keep their starts, and that `--svg` refuses the artwork's file and the plan's. The scripts in test/ run jobs of up to 20 million pieces.
