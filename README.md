@@ -48,7 +48,7 @@ The artwork comes from FILE, or from standard input. It's either [a DXF drawing]
 - `--nearest` has the knife [go to the nearest path next](#going-to-the-nearest-path), and not along the roll.
 
 ## What's proved, and what's only tested
-The code that makes a plan isn't proved. Instead, an audit checks every plan before it's written, and the audit is proved. If a plan breaks one of these rules, the program stops with exit code 101. That it never has to is only tested.
+The code that makes a plan isn't proved. Instead, an audit checks every plan before it's written, and nearly all of the audit is proved. If a plan breaks one of these rules, the program stops with exit code 101. That it never has to is only tested.
 
 **These rules are checked on every run, by checks that are proved.**
 - Every segment is cut once, or is discarded once for a true reason.
@@ -143,7 +143,7 @@ The program gives no error in any of these cases.
 - `--svg` can replace artwork that's piped in, as in `cat art.txt | cutjoin --svg art.txt`.
 
 ## Speed
-These times are on four cores, with the plan written to a file.
+These times are on four cores, with the plan written to a file. A DXF is held in memory whole, and read on one core.
 
 | Artwork | Time | Memory |
 |-|-|-|
